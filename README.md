@@ -1,0 +1,3 @@
+# dumps
+
+Reads the debug printouts of many languages into one tree. SPEC.md describes it.
