@@ -1,0 +1,177 @@
+// Cuts text into tokens. A quoted string is one token, so no later stage sees what's inside it.
+
+pub type Bracket = round | square | curly | angle
+
+pub type TokenKind =
+  | word
+  | string
+  | cut_string  // The text ended before the closing quote.
+  | open(Bracket)
+  | close(Bracket)
+  | comma
+  | semicolon
+  | colon
+  | equals
+  | fat_arrow
+  | arrow
+  | ellipsis
+  | space
+  | newline  // Any run of whitespace that has a line break in it.
+
+// start and end are byte offsets.
+pub data Token { kind: TokenKind, start: Size, end: Size }
+
+pub const quotes = ascii_set("\"'`")
+
+const whitespace = ascii_set(" \t\r\n")
+const operator_characters = ascii_set("=<>!")
+const color_parameters = ascii_set("0123456789;")
+const hex_digits = ascii_set("0123456789abcdef")
+const class_characters = ascii_set_where(c => is_alphanumeric(c) or c is '.' | '$' | '_')
+const escape: u8 = 0x1b
+const string_prefixes: List<Text> = ["b", "u", "r", "f", "br", "rb", "@", "~c"]
+const emoticons: List<Text> = [":)", ":(", ";)", ":-)", ":-(", ";-)"]
+
+pub fn tokenize(text: [u8]) -> List<Token> {
+  var tokens = List<Token>(), start: Size = 0
+  while start < text.size {
+    token = token_at(text, start)
+    tokens.push(token)
+    start = token.end
+  }
+
+  tokens
+}
+
+fn token_at(text: [u8], start: Size) -> Token {
+  if opening_quote(text, start) is some(quote) {
+    closing = closing_quote(text, quote)
+      else return Token { kind: :cut_string, start, end: text.size }
+
+    return Token { kind: :string, start, end: closing + 1 }
+  }
+
+  if prose_symbol_end(text, start) is some(end) { return Token { kind: :word, start, end } }
+  if java_array_end(text, start) is some(end) { return Token { kind: :word, start, end } }
+  punctuation_at(text, start) else Token { kind: :word, start, end: word_end(text, start) }
+}
+
+// If a string starts here, returns the position of its quote, which may follow a prefix such as b.
+fn opening_quote(text: [u8], start: Size) -> Size? {
+  if quotes.has(text[start]) {
+    return if is_possessive(text, start) { none } else { start }
+  }
+
+  for quote in start + 1..min(start + 3, text.size) {
+    if quotes.has(text[quote]) and string_prefixes.any(it => it.bytes == text[start..quote]) {
+      return quote
+    }
+  }
+
+  none
+}
+
+// Recognizes the apostrophe in "User(7)'s cart".
+fn is_possessive(text: [u8], at: Size) -> Bool {
+  at > 0 and text[at - 1] is ')' | ']' | '}' and text[at..].starts_with("'s ")
+}
+
+// Java and others don't escape the quotes in a string, as in 'O'Brien'. No printer puts a letter or
+// a second quote right after a string, so a quote that's followed by one doesn't close it.
+fn closing_quote(text: [u8], opening: Size) -> Size? {
+  quote = text[opening]
+  var at = opening + 1
+  while at < text.size {
+    is_followed = text.get(at + 1) is some(next) and (next == quote or is_alphanumeric(next))
+    if text[at] == quote and not is_followed { return at }
+    at += if text[at] == '\\' { 2 } else { 1 }
+  }
+
+  none
+}
+
+// An emoticon or a comparison in an unquoted sentence is a word, and not a bracket or a separator.
+fn prose_symbol_end(text: [u8], start: Size) -> Size? {
+  if start == 0 or text[start - 1] != ' ' { return none }
+  if text[start] is ':' | ';' {
+    end = start + (try emoticons.first_where(it => text[start..].starts_with(it))).size
+    return if text.get(end) is some(next) and is_alphanumeric(next) { none } else { end }
+  }
+
+  end = text.skip(start, operator_characters)
+  operator = text[start..end]
+  if end == start or operator == "=" or operator == "=>" or text.get(end) != ' ' { return none }
+  end
+}
+
+// Java prints an array as [I@1a38c59b or [Ljava.lang.String;@1b6d3586, with no closing bracket.
+fn java_array_end(text: [u8], start: Size) -> Size? {
+  if text[start] != '[' { return none }
+  code = start + 1
+  hash = match text[code..] {
+    ['B' | 'C' | 'D' | 'F' | 'I' | 'J' | 'S' | 'Z', '@', ..] => code + 2
+    ['L', ..] => {
+      name_end = text.skip(code, class_characters)
+      if not text[name_end..].starts_with(";@") { return none }
+      name_end + 2
+    }
+    else => return none
+  }
+
+  end = text.skip(hash, hex_digits)
+  if end - hash >= 6 { end } else { none }
+}
+
+fn punctuation_at(text: [u8], start: Size) -> Token? {
+  (kind, size): (TokenKind, Size) = match text[start..] {
+    ['(', ..] => (:open(:round), 1)
+    ['[', ..] => (:open(:square), 1)
+    ['{', ..] => (:open(:curly), 1)
+    ['<', ..] => (:open(:angle), 1)
+    [')', ..] => (:close(:round), 1)
+    [']', ..] => (:close(:square), 1)
+    ['}', ..] => (:close(:curly), 1)
+    ['>', ..] => (:close(:angle), 1)
+    [',', ..] => (:comma, 1)
+    [';', ..] => (:semicolon, 1)
+    [':', ':', ..] => return none
+    [':', ..] => (:colon, 1)
+    ['=', '>', ..] => (:fat_arrow, 2)
+    ['=', ..] => (:equals, 1)
+    ['-', '>', ..] => (:arrow, 2)
+    ['.', '.', '.', ..] => (:ellipsis, text.skip(start, ".") - start)
+    [0xe2, 0x80, 0xa6, ..] => (:ellipsis, 3)
+    else => return whitespace_at(text, start)
+  }
+
+  Token { kind, start, end: start + size }
+}
+
+// A terminal's color codes count as whitespace, since their "[" would otherwise open a list.
+fn whitespace_at(text: [u8], start: Size) -> Token? {
+  var end = start
+  loop {
+    end = text.skip(end, whitespace)
+    if text.get(end) != escape or text.get(end + 1) != '[' { break }
+    last = text.skip(end + 2, color_parameters)
+    if text.get(last) != 'm' { break }
+    end = last + 1
+  }
+
+  if end == start { return none }
+  Token { kind: if text[start..end].has('\n') { :newline } else { :space }, start, end }
+}
+
+// A quote inside a word is part of it, as in O'Brien or 5'10", unless it follows an operator.
+fn word_end(text: [u8], start: Size) -> Size {
+  var end = start
+  loop {
+    end += if text[end..].starts_with("::") { 2 } else { 1 }
+    if end == text.size { return end }
+    if is_alphanumeric(text[end]) { continue }
+    if quotes.has(text[end]) and text[end - 1] is '|' | '+' | '*' | '/' { return end }
+    if punctuation_at(text, end) is not none { return end }
+  }
+}
+
+pub fn is_alphanumeric(byte: u8) -> Bool { byte.is_letter() or byte.is_digit() }
