@@ -1,0 +1,87 @@
+// Pairs up brackets, and works out where a group ends if its closing bracket is missing.
+import ./tokens { Bracket, Token, is_alphanumeric }
+
+// A group starts at its opening bracket. end is the index after its last token, which is its
+// closing bracket if is_closed.
+pub data Group { end: Size, is_closed: Bool }
+
+// A doubtful "<" may be a less-than sign, so it only starts a group if a ">" closes it.
+data Opening { index: Size, bracket: Bracket, is_doubtful: Bool }
+
+type Matcher {
+  groups: List<Group?>,
+  stack: List<Opening> = [],
+  // Counts the stack's brackets of each kind, so that a stray one needs no search of it.
+  open_counts: [Int; 4] = [0; 4],
+}
+
+// Returns the group that each token starts, if any.
+pub fn find_groups(text: [u8], tokens: [Token]) -> List<Group?> {
+  var matcher = Matcher { groups: List<Group?>.filled(tokens.size, none) }
+  for index, token in tokens {
+    match token.kind {
+      :open(:angle) => if angle_opening(text, token.start, index) is some(opening) {
+        matcher.push(opening)
+      }
+      :open(bracket) => matcher.push(Opening { index, bracket, is_doubtful: false })
+      :close(:angle) => matcher.close_angle(index, text.get(token.end))
+      :close(bracket) => matcher.close(index, bracket)
+      :equals | :newline => matcher.drop_doubtful()
+      else => {}
+    }
+  }
+
+  while not matcher.stack.is_empty() { matcher.pop(Group { end: tokens.size, is_closed: false }) }
+  matcher.groups
+}
+
+// <User 0x1f> and #PID<0.1.0> surely open a group. List<Int>, a<b and <3 are doubtful.
+fn angle_opening(text: [u8], at: Size, index: Size) -> Opening? {
+  next = text.get(at + 1) else return Opening { index, bracket: :angle, is_doubtful: false }
+  if next.is_space() or next is '=' | '-' | '/' | ',' | ')' | ']' | '}' { return none }
+
+  var name_start = at
+  while name_start > 0 and (is_alphanumeric(text[name_start - 1]) or text[name_start - 1] == '.') {
+    name_start -= 1
+  }
+
+  has_hash = name_start > 0 and text[name_start - 1] == '#'
+  follows_bracket = at > 0 and text[at - 1] == '<'
+  is_doubtful = name_start < at or (next.is_digit() and not follows_bracket)
+  Opening { index, bracket: :angle, is_doubtful: is_doubtful and not has_hash }
+}
+
+fn Matcher.push(edit self, opening: Opening) {
+  @stack.push(opening)
+  @open_counts[Int(opening.bracket)] += 1
+}
+
+fn Matcher.pop(edit self, group: Group) {
+  opening = @stack.pop() else panic("only an open bracket is popped")
+  @open_counts[Int(opening.bracket)] -= 1
+  if group.is_closed or not opening.is_doubtful { @groups[opening.index] = group }
+}
+
+// Closes the nearest open bracket of this kind. Any that were opened since then were cut short.
+fn Matcher.close(edit self, index: Size, bracket: Bracket) {
+  if @open_counts[Int(bracket)] == 0 { return }
+  while @stack.last() is some(top) {
+    if top.bracket == bracket { return @pop(Group { end: index + 1, is_closed: true }) }
+    @pop(Group { end: index, is_closed: false })
+  }
+}
+
+// A ">" is often a greater-than sign, so it never cuts another group short.
+fn Matcher.close_angle(edit self, index: Size, next: u8?) {
+  top = @stack.last() else return
+  if top.bracket != :angle { return }
+  is_comparison = top.is_doubtful and next is some(byte) and is_alphanumeric(byte)
+  if not is_comparison { @pop(Group { end: index + 1, is_closed: true }) }
+}
+
+// A type's arguments have no "=" or line break, so one of those shows that a "<" was a comparison.
+fn Matcher.drop_doubtful(edit self) {
+  while @stack.last() is some(top) and top.is_doubtful {
+    @pop(Group { end: top.index + 1, is_closed: false })
+  }
+}
