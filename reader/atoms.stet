@@ -1,0 +1,79 @@
+// Shows one level of nesting at a time, with each inner group folded into a single atom.
+import ./brackets { Group, find_groups }
+import ./tokens { Bracket, Token, TokenKind, tokenize }
+
+pub data Source { text: Str, tokens: List<Token>, groups: List<Group?> }
+
+// A token or a whole group, which covers the tokens first..end. A group has the kind of its opening
+// bracket, and a closing bracket only shows up here if it's a stray one.
+pub data Atom { kind: TokenKind, text: Str, first: Size, end: Size, is_cut: Bool }
+
+pub fn Source.new(text: Str) -> Source {
+  all = tokenize(text)
+  Source { text, groups: find_groups(text, all), tokens: all }
+}
+
+// The byte offset where a token starts. The index after the last token gives the end of the text.
+pub fn Source.offset(self, index: Size) -> Size {
+  if index == @tokens.size { @text.size } else { @tokens[index].start }
+}
+
+pub fn Source.text_of(self, atoms: [Atom]) -> Str {
+  from self
+
+  [first, ..] = atoms else return ""
+  @text[@offset(first.first)..@offset(atoms[atoms.size - 1].end)]
+}
+
+pub fn Source.atoms(self, start: Size, limit: Size) -> List<Atom> {
+  var atoms = List<Atom>(), first = start
+  while first < limit {
+    group = @groups[first]
+    end = group?.end else first + 1
+    kind = @tokens[first].kind
+    is_comparison = group is none and kind is :open(:angle) | :close(:angle)
+    atoms.push(Atom {
+      kind: if is_comparison { :word } else { kind },
+      text: @text[@offset(first)..@offset(end)],
+      first,
+      end,
+      is_cut: kind is :cut_string or group?.is_closed == false,
+    })
+
+    first = end
+  }
+
+  atoms
+}
+
+// The atoms between a group's brackets.
+pub fn Source.inside(self, group: Atom) -> List<Atom> {
+  from self
+
+  @atoms(group.first + 1, if group.is_cut { group.end } else { group.end - 1 })
+}
+
+pub fn Atom.bracket(self) -> Bracket? {
+  if @kind is :open(bracket) { bracket } else { none }
+}
+
+pub fn Atom.is_group(self) -> Bool { @kind is :open(_) }
+
+pub fn Atom.is_blank(self) -> Bool { @kind is :space | :newline }
+
+pub fn Atom.is_string(self) -> Bool { @kind is :string | :cut_string }
+
+// The atoms start..end of some level.
+pub data Range { start: Size, end: Size }
+
+pub fn Range.is_empty(self) -> Bool { @start == @end }
+
+pub fn Range.of(self, atoms: [Atom]) -> [Atom] { atoms[@start..@end] }
+
+// The range start..end, without the whitespace at its edges.
+pub fn trimmed(atoms: [Atom], start: Size, end: Size) -> Range {
+  var range = Range { start, end }
+  while range.start < range.end and atoms[range.end - 1].is_blank() { range.end -= 1 }
+  while range.start < range.end and atoms[range.start].is_blank() { range.start += 1 }
+  range
+}
