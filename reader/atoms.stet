@@ -25,22 +25,26 @@ pub fn Source.text_of(self, atoms: [Atom]) -> Str {
   @text[@offset(first.first)..@offset(atoms[atoms.size - 1].end)]
 }
 
+pub fn Source.atom_at(self, first: Size) -> Atom {
+  group = @groups[first]
+  end = group?.end else first + 1
+  kind = @tokens[first].kind
+  is_comparison = group is none and kind is :open(:angle) | :close(:angle)
+  Atom {
+    kind: if is_comparison { :word } else { kind },
+    text: @text[@offset(first)..@offset(end)],
+    first,
+    end,
+    is_cut: kind is :cut_string or group?.is_closed == false,
+  }
+}
+
 pub fn Source.atoms(self, start: Size, limit: Size) -> List<Atom> {
   var atoms = List<Atom>(), first = start
   while first < limit {
-    group = @groups[first]
-    end = group?.end else first + 1
-    kind = @tokens[first].kind
-    is_comparison = group is none and kind is :open(:angle) | :close(:angle)
-    atoms.push(Atom {
-      kind: if is_comparison { :word } else { kind },
-      text: @text[@offset(first)..@offset(end)],
-      first,
-      end,
-      is_cut: kind is :cut_string or group?.is_closed == false,
-    })
-
-    first = end
+    atom = @atom_at(first)
+    first = atom.end
+    atoms.push(atom)
   }
 
   atoms

@@ -1,0 +1,19 @@
+// What a caller can learn about a node.
+
+pub type Kind =
+  | record  // A named group of fields or arguments, such as Order(id=7) or <User 0x1f>.
+  | list    // A list, a tuple or a set, which may have a name.
+  | map
+  | string  // A quoted string.
+  | text    // An unquoted value that's no other scalar.
+  | number
+  | boolean
+  | null
+  | raw    // Text that couldn't be read as a value.
+  | mixed  // Values and raw text side by side, as in a log line.
+
+pub fn Kind.is_collection(self) -> Bool { self is :record | :list | :map }
+
+// Why a node is incomplete.
+pub type Loss =
+  | cut_off  // Its end is missing, or may be.

@@ -1,0 +1,139 @@
+// Builds the tree from the top down. The nodes are kept in a list and the unread groups on a stack,
+// so nothing recurses, however deep the input is.
+import ./atoms { Atom, Range, Source, trimmed }
+import ./entries
+import ./labels { Kind, Loss }
+import ./scalars
+
+// The root's is 0.
+pub type Id = Size
+
+// A node, which covers the tokens first..end.
+pub data Slot {
+  kind: Kind,
+  first: Size,
+  end: Size,
+  // The first token after a collection's name and opening bracket.
+  body: Size,
+  name: Text? = none,
+  parent: Id?,
+  children: List<Id> = [],
+  loss: Loss? = none,
+}
+
+pub data Tree {
+  slots: List<Slot>,
+  // For each token, the innermost node that covers it.
+  owners: List<Id>,
+}
+
+// A collection whose entries haven't been read yet.
+data Pending { id: Id, opening: Size }
+
+type Builder { tree: Tree, pending: List<Pending> = [] }
+
+pub fn build(source: Source) -> Tree {
+  size = source.tokens.size
+  root = Slot { kind: :mixed, first: 0, end: size, body: 0, parent: none }
+  var builder = Builder { tree: Tree { slots: [root], owners: List<Id>.filled(size, 0) } }
+  builder.read_top(source)
+  while builder.pending.pop() is some(pending) { builder.read_collection(source, pending) }
+  builder.tree
+}
+
+fn Builder.read_top(edit self, source: Source) {
+  atoms = source.atoms(0, source.tokens.size)
+  content = trimmed(atoms, 0, atoms.size).of(atoms)
+  if not content.is_empty() { @adopt(0, @add_value(source, 0, content, content[0].first)) }
+}
+
+fn Builder.read_collection(edit self, source: Source, pending: Pending) {
+  id = pending.id
+  group = source.atom_at(pending.opening)
+  atoms = source.inside(group)
+  @own_level(id, atoms)
+  for entry in entries.split(atoms) {
+    position = atoms.get(entry.value.start)?.first else atoms[atoms.size - 1].end
+    value = @add_value(source, id, entry.value.of(atoms), position)
+    @adopt(id, value)
+
+    // Only a closing quote or bracket would show that the last value is all there.
+    is_exposed = group.is_cut and entry.value.end == atoms.size
+    if is_exposed and not @has_own_ending(value) { @tree.slots[value].loss = :cut_off }
+  }
+}
+
+fn Builder.has_own_ending(self, id: Id) -> Bool {
+  kind = @tree.slots[id].kind
+  kind is :string or kind.is_collection()
+}
+
+// position is the token where the value starts, which an empty value's atoms can't tell.
+fn Builder.add_value(edit self, source: Source, parent: Id, atoms: [Atom], position: Size) -> Id {
+  text = source.text_of(atoms)
+  if constant_kind(text) is some(kind) { return @add_leaf(parent, kind, atoms, position) }
+  if atoms is [Atom { kind: :word, .. }, Atom { kind: :open(_), .. }]
+      | [Atom { kind: :open(_), .. }] {
+    return @add_collection(parent, atoms)
+  }
+
+  kind: Kind = if atoms is [only] and only.is_string() {
+    :string
+  } else if parent == 0 or atoms.any(atom => atom.is_cut or atom.kind is :close(_)) {
+    :raw
+  } else {
+    :text
+  }
+
+  @add_leaf(parent, kind, atoms, position)
+}
+
+fn constant_kind(text: Str) -> Kind? {
+  if scalars.is_number(text) { return :number }
+  if scalars.boolean(text) is not none { return :boolean }
+  if scalars.is_null(text) { :null } else { none }
+}
+
+fn Builder.add_leaf(edit self, parent: Id, kind: Kind, atoms: [Atom], first: Size) -> Id {
+  end = atoms.last()?.end else first
+  loss: Loss? = if atoms.any(atom => atom.is_cut) { :cut_off } else { none }
+  id = @add(Slot { kind, first, end, body: first, parent, loss })
+  @own(id, first, end)
+  id
+}
+
+// The last atom is the group, and any others are its name.
+fn Builder.add_collection(edit self, parent: Id, atoms: [Atom]) -> Id {
+  group = atoms[atoms.size - 1]
+  name: Text? = if atoms.size > 1 { copy atoms[0].text } else { none }
+  id = @add(Slot {
+    kind: if name is none { :list } else { :record },
+    first: atoms[0].first,
+    end: group.end,
+    body: group.first + 1,
+    name,
+    parent,
+    loss: if group.is_cut { :cut_off } else { none },
+  })
+
+  @own(id, atoms[0].first, group.first + 1)
+  if not group.is_cut { @own(id, group.end - 1, group.end) }
+  @pending.push(Pending { id, opening: group.first })
+  id
+}
+
+fn Builder.add(edit self, take slot: Slot) -> Id {
+  @tree.slots.push(slot)
+  @tree.slots.size - 1
+}
+
+fn Builder.adopt(edit self, parent: Id, child: Id) { @tree.slots[parent].children.push(child) }
+
+fn Builder.own(edit self, id: Id, first: Size, end: Size) {
+  for token in first..end { @tree.owners[token] = id }
+}
+
+// Gives a node all the tokens of one level. It keeps those that no child takes, its separators.
+fn Builder.own_level(edit self, id: Id, atoms: [Atom]) {
+  for atom in atoms { @tree.owners[atom.first] = id }
+}
