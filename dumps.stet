@@ -2,6 +2,8 @@
 
 pub module
 
+part pieces
+
 import ./reader/atoms { Source }
 import ./reader/labels
 import ./reader/scalars
@@ -10,6 +12,7 @@ import ./reader/tree { Id, Slot, Tree }
 
 pub type Kind = labels.Kind
 pub type Loss = labels.Loss
+pub type Role = labels.Role
 
 // A parsed text. It has its own copy of the text.
 pub type Dump { text: Text, tokens: List<Token>, tree: Tree }

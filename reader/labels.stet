@@ -17,3 +17,11 @@ pub fn Kind.is_collection(self) -> Bool { self is :record | :list | :map }
 // Why a node is incomplete.
 pub type Loss =
   | cut_off  // Its end is missing, or may be.
+
+// What a piece of the text is to the node that it belongs to.
+pub type Role =
+  | value  // All of a scalar or a raw node.
+  | name
+  | bracket
+  | separator
+  | whitespace

@@ -1,0 +1,57 @@
+// Rule 1: every character belongs to a node or a separator.
+import dumps { Node }
+import random
+import ./noise { noise }
+
+// The nodes that are directly inside this one, in the order of the text.
+fn parts_of(node: Node) -> List<Node> { node.children() }
+
+// Checks the tree by itself, as a caller who browses it would, and then the pieces against it.
+pub fn expect_nothing_lost(text: Str) {
+  dump = dumps.parse(text)
+  expect dump.root().source() == text
+  var leaves = List<(Int, Int)>()
+  for node in dump.root().walk() {
+    if node.kind() is not :record | :list | :map | :mixed {
+      if node.start() < node.end() { leaves.push((node.start(), node.end())) }
+      continue
+    }
+
+    var at = node.start()
+    for part in parts_of(node) {
+      expect at <= part.start() <= part.end() <= node.end()
+      expect part.parent()?.start() == node.start()
+      at = part.end()
+    }
+  }
+
+  var spelled = "", values = List<(Int, Int)>()
+  for piece in dump.pieces() {
+    part = text[piece.start..piece.end]
+    spelled.add(part)
+    expect piece.node.start() <= piece.start < piece.end <= piece.node.end()
+    match piece.role {
+      :value => values.push((piece.start, piece.end))
+      :name => expect piece.node.kind() is :record | :list | :map
+      :bracket => expect part.size == 1 and "()[]\{}<>".contains(part)
+      :separator => expect part is "," | ";" | ":" | "=" | "=>" | "->"
+      :whitespace => expect part.is_blank() or part.has(0x1b)
+    }
+  }
+
+  expect spelled == text and values == leaves
+}
+
+test "pieces say what each character is" {
+  text = "P(a b, [1])"
+  dump = dumps.parse(text)
+  expect dump.pieces().map(piece => "{piece.role}:{text[piece.start..piece.end]}").join("|")
+    == "name:P|bracket:(|value:a b|separator:,|whitespace: |bracket:[|value:1|bracket:]|bracket:)"
+}
+
+test "nothing is lost from any text" (text: Text) { expect_nothing_lost(text) }
+
+test "nothing is lost from garbage" {
+  var rng = random.new(each(0..20))
+  for _ in 0..500 { expect_nothing_lost(noise(edit rng)) }
+}
