@@ -12,6 +12,7 @@ import ./reader/tree { Id, Slot, Tree }
 
 pub type Kind = labels.Kind
 pub type Loss = labels.Loss
+pub type Guess = labels.Guess
 pub type Role = labels.Role
 
 // A parsed text. It has its own copy of the text.
@@ -84,12 +85,33 @@ pub fn Node.child_count(self) -> Size { @slot().children.size }
 
 pub fn Node.at(self, index: Int) -> Node? { @other(try @slot().children.get(index)) }
 
-// This node and all those inside it, in the order of the text.
+// The field name or map key that this value was printed with. It can be any kind of node.
+pub fn Node.key(self) -> Node? { @other(try @slot().key) }
+
+// The first child with this key. If none has it exactly, "id" also finds Ruby's :id and @id, and
+// PHP's [id].
+pub fn Node.get(self, key: Str) -> Node? {
+  from self
+
+  children = @slot().children
+  exact = children.first_where(id => @other(id).key()?.text() == key)
+  @other(exact else try children.first_where(id => @other(id).key()?.undecorated() == key))
+}
+
+fn Node.undecorated(self) -> Text {
+  if @kind() is :list and @children() is [only] { return only.text() }
+  if @kind() is :text and @source().get(0) is some(':' | '@') { @source()[1..] } else { @text() }
+}
+
+// This node and all those inside it, keys included, in the order of the text.
 pub fn Node.walk(self) -> List<Node> {
   var nodes = List<Node>(), stack: List<Id> = [@id]
   while stack.pop() is some(id) {
     nodes.push(@other(id))
-    for _, child in reverse @dump.tree.slots[id].children { stack.push(child) }
+    for _, child in reverse @dump.tree.slots[id].children {
+      stack.push(child)
+      if @dump.tree.slots[child].key is some(key) { stack.push(key) }
+    }
   }
 
   nodes
@@ -102,3 +124,11 @@ pub fn Node.is_incomplete(self) -> Bool { @loss() is not none }
 
 // Whether nothing is missing from this node, at any depth.
 pub fn Node.is_whole(self) -> Bool { not @walk().any(node => node.is_incomplete()) }
+
+// The choice that was made for this node, if the text could have been read in another way.
+pub fn Node.guess(self) -> Guess? { @slot().guess }
+
+// Whether nothing in this node is missing, guessed or raw, at any depth.
+pub fn Node.is_exact(self) -> Bool {
+  @walk().all(node => not node.is_incomplete() and node.guess() is none and node.kind() is not :raw)
+}

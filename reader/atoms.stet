@@ -81,3 +81,20 @@ pub fn trimmed(atoms: [Atom], start: Size, end: Size) -> Range {
   while range.start < range.end and atoms[range.start].is_blank() { range.start += 1 }
   range
 }
+
+// Cuts a level at each separator, and trims the parts. A separator may follow the last part.
+pub fn cut_at(atoms: [Atom], is_separator: fn(Atom) -> Bool) -> List<Range> {
+  var parts = List<Range>(), start: Size = 0
+  for at, atom in atoms {
+    if not is_separator(atom) { continue }
+    part = trimmed(atoms, start, at)
+
+    // Whitespace can repeat without leaving an empty value, unlike a comma.
+    if not (part.is_empty() and atom.is_blank()) { parts.push(part) }
+    start = at + 1
+  }
+
+  last = trimmed(atoms, start, atoms.size)
+  if not last.is_empty() { parts.push(last) }
+  parts
+}

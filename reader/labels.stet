@@ -25,3 +25,8 @@ pub type Role =
   | bracket
   | separator
   | whitespace
+
+// A choice that the text didn't settle.
+pub type Guess =
+  | separator_in_value  // A comma or another separator was kept in this unquoted value.
+  | value_end           // The fragment after this value may be more of it.

@@ -1,4 +1,5 @@
 // Recognizes the spellings that many languages have for numbers, constants and strings.
+import ./labels { Kind }
 import ./tokens { quotes }
 
 const digits = ascii_set("0123456789_")
@@ -11,7 +12,13 @@ const nulls: List<Text> = [
   "nullptr",
 ]
 
-pub fn is_null(text: Str) -> Bool { nulls.any(it => it == text) }
+pub fn constant_kind(text: Str) -> Kind? {
+  if is_number(text) { return :number }
+  if boolean(text) is not none { return :boolean }
+  if is_null(text) { :null } else { none }
+}
+
+fn is_null(text: Str) -> Bool { nulls.any(it => it == text) }
 
 pub fn boolean(text: Str) -> Bool? {
   match text {
@@ -21,7 +28,7 @@ pub fn boolean(text: Str) -> Bool? {
   }
 }
 
-pub fn is_number(text: Str) -> Bool {
+fn is_number(text: Str) -> Bool {
   body = without_sign(text)
   if body.strip_prefix("0x") is some(hex) {
     return not hex.is_empty() and hex.bytes.skip(0, hex_digits) == hex.size

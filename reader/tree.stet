@@ -1,8 +1,10 @@
 // Builds the tree from the top down. The nodes are kept in a list and the unread groups on a stack,
 // so nothing recurses, however deep the input is.
 import ./atoms { Atom, Range, Source, trimmed }
-import ./entries
-import ./labels { Kind, Loss }
+import ./entries { Entry }
+import ./keys { Setting }
+import ./kinds
+import ./labels { Guess, Kind, Loss }
 import ./scalars
 
 // The root's is 0.
@@ -17,8 +19,11 @@ pub data Slot {
   body: Size,
   name: Text? = none,
   parent: Id?,
+  // A key has the same parent as its value, but isn't one of its children.
+  key: Id? = none,
   children: List<Id> = [],
   loss: Loss? = none,
+  guess: Guess? = none,
 }
 
 pub data Tree {
@@ -52,15 +57,41 @@ fn Builder.read_collection(edit self, source: Source, pending: Pending) {
   group = source.atom_at(pending.opening)
   atoms = source.inside(group)
   @own_level(id, atoms)
-  for entry in entries.split(atoms) {
-    position = atoms.get(entry.value.start)?.first else atoms[atoms.size - 1].end
-    value = @add_value(source, id, entry.value.of(atoms), position)
-    @adopt(id, value)
+  bracket = group.bracket() else panic("only a group is pending")
+  name = copy (@tree.slots[id].name else "")
+  setting = Setting { bracket, name, is_cut: group.is_cut }
+  layout = entries.split(atoms, setting)
+  @tree.slots[id].kind = kinds.collection_kind(setting, layout)
+  for entry in layout.entries { @add_entry(source, id, atoms, entry, group.is_cut) }
+}
 
-    // Only a closing quote or bracket would show that the last value is all there.
-    is_exposed = group.is_cut and entry.value.end == atoms.size
-    if is_exposed and not @has_own_ending(value) { @tree.slots[value].loss = :cut_off }
+fn Builder.add_entry(
+  edit self,
+  source: Source,
+  parent: Id,
+  atoms: [Atom],
+  entry: Entry,
+  is_cut: Bool,
+) {
+  key = entry.key.map(
+    range => @add_value(source, parent, range.of(atoms), atoms[range.start].first)
+  )
+  content = entry.value.of(atoms)
+  position = atoms.get(entry.value.start)?.first else atoms[atoms.size - 1].end
+  id = if entry.is_fragment {
+    @add_leaf(parent, :raw, content, position)
+  } else {
+    @add_value(source, parent, content, position)
   }
+
+  @adopt(parent, id)
+
+  // Only a closing quote or bracket would show that the last value is all there.
+  is_last = trimmed(atoms, entry.value.end, atoms.size).is_empty()
+  if is_cut and is_last and not @has_own_ending(id) { @tree.slots[id].loss = :cut_off }
+  edit slot = @tree.slots[id]
+  slot.key = key
+  if not slot.kind.is_collection() { slot.guess = entry.guess }
 }
 
 fn Builder.has_own_ending(self, id: Id) -> Bool {
@@ -71,7 +102,7 @@ fn Builder.has_own_ending(self, id: Id) -> Bool {
 // position is the token where the value starts, which an empty value's atoms can't tell.
 fn Builder.add_value(edit self, source: Source, parent: Id, atoms: [Atom], position: Size) -> Id {
   text = source.text_of(atoms)
-  if constant_kind(text) is some(kind) { return @add_leaf(parent, kind, atoms, position) }
+  if scalars.constant_kind(text) is some(kind) { return @add_leaf(parent, kind, atoms, position) }
   if atoms is [Atom { kind: :word, .. }, Atom { kind: :open(_), .. }]
       | [Atom { kind: :open(_), .. }] {
     return @add_collection(parent, atoms)
@@ -88,12 +119,6 @@ fn Builder.add_value(edit self, source: Source, parent: Id, atoms: [Atom], posit
   @add_leaf(parent, kind, atoms, position)
 }
 
-fn constant_kind(text: Str) -> Kind? {
-  if scalars.is_number(text) { return :number }
-  if scalars.boolean(text) is not none { return :boolean }
-  if scalars.is_null(text) { :null } else { none }
-}
-
 fn Builder.add_leaf(edit self, parent: Id, kind: Kind, atoms: [Atom], first: Size) -> Id {
   end = atoms.last()?.end else first
   loss: Loss? = if atoms.any(atom => atom.is_cut) { :cut_off } else { none }
@@ -107,7 +132,7 @@ fn Builder.add_collection(edit self, parent: Id, atoms: [Atom]) -> Id {
   group = atoms[atoms.size - 1]
   name: Text? = if atoms.size > 1 { copy atoms[0].text } else { none }
   id = @add(Slot {
-    kind: if name is none { :list } else { :record },
+    kind: :list,  // Reading its entries settles which kind of collection it is.
     first: atoms[0].first,
     end: group.end,
     body: group.first + 1,

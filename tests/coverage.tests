@@ -4,7 +4,15 @@ import random
 import ./noise { noise }
 
 // The nodes that are directly inside this one, in the order of the text.
-fn parts_of(node: Node) -> List<Node> { node.children() }
+fn parts_of(node: Node) -> List<Node> {
+  var parts = List<Node>()
+  for child in node.children() {
+    if child.key() is some(key) { parts.push(key) }
+    parts.push(child)
+  }
+
+  parts
+}
 
 // Checks the tree by itself, as a caller who browses it would, and then the pieces against it.
 pub fn expect_nothing_lost(text: Str) {

@@ -2,7 +2,7 @@
 import dumps { Node }
 
 // A record is Name(…), a list […], a map {…} and a mixed node <…>, with " | " between children.
-// Unquoted text is in 'quotes', and "!" follows what's incomplete.
+// Unquoted text is in 'quotes', "!" follows what's incomplete, and "?" what's guessed.
 pub fn sketch(text: Str) -> Text {
   dump = dumps.parse(text)
   root = dump.root()
@@ -23,5 +23,11 @@ fn draw(node: Node) -> Text {
     :number | :boolean | :null => node.text()
   }
 
-  body + if node.is_incomplete() { "!" } else { "" }
+  key = node.key().map(it => "{draw_key(it)}: ") else ""
+  loss = if node.is_incomplete() { "!" } else { "" }
+  key + body + loss + if node.guess() is none { "" } else { "?" }
+}
+
+fn draw_key(key: Node) -> Text {
+  if key.kind() is :text and key.is_exact() { key.text() } else { draw(key) }
 }

@@ -1,0 +1,100 @@
+// Finds the keys in a group. A binder is what stands between a key and its value, such as "=".
+import ./atoms { Atom, Range, trimmed }
+import ./tokens { Bracket, TokenKind }
+
+pub type Binder = equals | colon | fat_arrow | arrow
+
+// What's known of a group before its contents are read. name is empty if it has none.
+pub data Setting { bracket: Bracket, name: Str, is_cut: Bool }
+
+pub fn Setting.is_named(self) -> Bool { not @name.is_empty() }
+
+// Go prints map[a:1 b:2] and map[string]int{"a":1}.
+pub fn Setting.is_go_map(self) -> Bool { @name == "map" or @name.starts_with("map[") }
+
+// An unnamed […] or (…) is a list, unless it has good evidence of keys.
+pub fn Setting.is_plain_list(self) -> Bool { not @is_named() and @bracket is :square | :round }
+
+fn binder_of(kind: TokenKind) -> Binder? {
+  match kind {
+    :equals => :equals
+    :colon => :colon
+    :fat_arrow => :fat_arrow
+    :arrow => :arrow
+    else => none
+  }
+}
+
+// Ruby mixes the two in one hash, as in {a: 1, "b" => 2}.
+fn Binder.goes_with(self, other: Binder) -> Bool {
+  self == other or (self is :colon | :fat_arrow and other is :colon | :fat_arrow)
+}
+
+// If the range starts with a key, returns the position of its binder.
+pub fn find_binder(atoms: [Atom], range: Range, setting: Setting, wanted: Binder?) -> Size? {
+  var has_space = false, is_query = false
+  for at in range.start..range.end {
+    atom = atoms[at]
+    if atom.kind is :comma | :semicolon | :newline { return none }
+    if binder_of(atom.kind) is some(binder) and at > range.start {
+      // A record's field names have no spaces, though a map's keys may.
+      is_name = not (has_space and setting.is_named() and not setting.is_go_map())
+      binds = match binder {
+        :fat_arrow => true
+        :arrow => atoms[at - 1].is_blank() and is_spaced(atoms, at)
+        :equals => is_name and not is_query and not is_padding(atoms, at, setting)
+        :colon =>
+          is_name and (is_spaced(atoms, at) or binds_tightly(atoms, range.start, at, setting))
+      }
+
+      if binds and (wanted is none or wanted is some(it) and it.goes_with(binder)) { return at }
+      if binder is :equals | :fat_arrow { return none }
+    }
+
+    if at > range.start and atoms[at - 1].is_blank() { has_space = true }
+    if atom.kind is :word and atom.text.has('?') { is_query = true }
+  }
+
+  none
+}
+
+// Whether whitespace or the end of the group follows this atom.
+pub fn is_spaced(atoms: [Atom], at: Size) -> Bool { atoms.get(at + 1)?.is_blank() else true }
+
+// Recognizes base64, as in [YQ==, Yg==].
+fn is_padding(atoms: [Atom], at: Size, setting: Setting) -> Bool {
+  setting.is_plain_list() and atoms.get(at + 1)?.kind == :equals
+}
+
+// A colon with no space after it binds in {Name:Ann}, but not in 10:30, http://x or C:\x.
+fn binds_tightly(atoms: [Atom], start: Size, at: Size, setting: Setting) -> Bool {
+  key = atoms[at - 1]
+  next = atoms[at + 1]
+  if key.is_string() or key.is_group() { return true }
+  if next.text.starts_with("//") or next.text.starts_with("\\") { return false }
+  is_numeric = key.text[0].is_digit()
+  is_time = is_numeric and next.text[0].is_digit() and atoms.get(at + 2)?.kind == :colon
+  if setting.is_go_map() { return not is_time }
+  if key.kind is not :word or at - start > 1 { return false }
+  next.is_string() or next.is_group() or not (is_numeric or setting.is_plain_list())
+}
+
+// Chooses the binder that a group uses, given the parts that its entries might be.
+pub fn infer_binder(atoms: [Atom], parts: [Range], setting: Setting) -> Binder? {
+  first = try parts.find_where(part => find_binder(atoms, part, setting, none) is not none)
+  at = try find_binder(atoms, parts[first], setting, none)
+  binder = try binder_of(atoms[at].kind)
+  votes = count_keys(atoms, parts, setting, binder)
+  if setting.is_plain_list() and (first > 0 or votes * 2 <= parts.size) { return none }
+
+  // In {db:host=a, db:port=1}, the colons are part of the keys.
+  if binder is :colon and count_keys(atoms, parts, setting, :equals) >= max(votes, 2) {
+    return :equals
+  }
+
+  binder
+}
+
+fn count_keys(atoms: [Atom], parts: [Range], setting: Setting, binder: Binder) -> Size {
+  parts.count(part => find_binder(atoms, part, setting, binder) is not none)
+}

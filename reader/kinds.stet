@@ -1,0 +1,26 @@
+// Decides whether a group is a record, a list or a map.
+import ./entries { Layout }
+import ./keys { Setting }
+import ./labels { Kind }
+
+const list_names: List<Text> = [
+  "List", "Vector", "Seq", "Set", "HashSet", "TreeSet", "Array", "ArrayBuffer", "ListBuffer",
+]
+
+pub fn collection_kind(setting: Setting, layout: Layout) -> Kind {
+  binder = layout.binder else return keyless_kind(setting, layout.entries.is_empty())
+  has_fields = setting.is_named() and binder is :equals | :colon and not setting.is_go_map()
+  if has_fields { :record } else { :map }
+}
+
+fn keyless_kind(setting: Setting, is_empty: Bool) -> Kind {
+  if not setting.is_named() {
+    return if is_empty and setting.bracket is :curly { :map } else { :list }
+  }
+
+  // Node adds the size, as in Set(2), and Go's slices are named like []int.
+  (name, _) = setting.name.cut('(')
+  if setting.is_go_map() or name == "Map" { return :map }
+  is_list = setting.bracket is :square or name.starts_with("[") or list_names.any(it => it == name)
+  if is_list { :list } else { :record }
+}
