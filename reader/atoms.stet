@@ -98,3 +98,13 @@ pub fn cut_at(atoms: [Atom], is_separator: fn(Atom) -> Bool) -> List<Range> {
   if not last.is_empty() { parts.push(last) }
   parts
 }
+
+// The stretches of a level that have no whitespace.
+pub fn runs(atoms: [Atom]) -> List<Range> { cut_at(atoms, atom => atom.is_blank()) }
+
+// Whether quotes or brackets show where a value ends. The aside in "Pat (Jr.)" doesn't.
+pub fn is_delimited(value: [Atom]) -> Bool {
+  last = value.last() else return false
+  if last.is_string() { return value.size == 1 }
+  last.is_group() and (value.size <= 2 or last.bracket() == :curly)
+}

@@ -1,9 +1,12 @@
 // Splits what's between a pair of brackets into entries, and decides which separators are really
 // part of an unquoted value.
-import ./atoms { Atom, Range, cut_at, trimmed }
-import ./keys { Binder, Setting }
+import ./atoms { Atom, Range, cut_at, is_delimited, trimmed }
+import ./keys { Binder }
 import ./labels { Guess }
-import ./scalars
+import ./separators { Division, is_constant }
+import ./setting { Separator, Setting }
+
+const digits = ascii_set("0123456789")
 
 pub data Entry {
   key: Range? = none,
@@ -13,52 +16,148 @@ pub data Entry {
   is_fragment: Bool = false,
 }
 
-pub data Layout { entries: List<Entry>, binder: Binder? }
+pub data Layout { entries: List<Entry>, binder: Binder?, separator: Separator, guess: Guess? }
 
 pub fn split(atoms: [Atom], setting: Setting) -> Layout {
-  parts = cut_at(atoms, atom => atom.kind is :comma)
-  voters = if setting.is_cut and parts.size > 1 { parts[..parts.size - 1] } else { parts[..] }
-  binder = keys.infer_binder(atoms, voters, setting)
-    else return Layout { entries: parts.map(value => Entry { value }), binder: none }
+  binder = keys.infer_binder(atoms, likely_entries(atoms, setting), setting)
+  division = match binder {
+    some(it) => separators.divide_keyed(atoms, setting, it)
+    none => separators.divide_keyless(atoms, setting)
+  }
 
-  Layout { entries: keyed_entries(atoms, parts, setting, binder), binder }
+  entries = match binder {
+    some(it) => keyed_entries(atoms, division, setting, it)
+    none => keyless_entries(atoms, division, setting)
+  }
+
+  guess: Guess? = if division.is_guess { :separator } else { none }
+  Layout { entries, binder, separator: division.separator, guess }
 }
 
-fn keyed_entries(atoms: [Atom], parts: [Range], setting: Setting, binder: Binder) -> List<Entry> {
+// A rough split, which is enough to look for keys. A last part that was cut is no evidence.
+fn likely_entries(atoms: [Atom], setting: Setting) -> List<Range> {
+  has_comma = atoms.any(atom => atom.kind is :comma)
+  var parts = cut_at(atoms, atom => {
+    if has_comma { atom.kind is :comma } else { atom.kind is :semicolon | :newline }
+  })
+
+  if setting.is_cut and setting.is_plain_list() and parts.size > 1 { _ = parts.pop() }
+  parts
+}
+
+fn keyed_entries(
+  atoms: [Atom],
+  division: Division,
+  setting: Setting,
+  binder: Binder,
+) -> List<Entry> {
   var entries = List<Entry>()
-  for part in parts {
-    if keys.find_binder(atoms, part, setting, binder) is some(at) {
-      key = trimmed(atoms, part.start, at)
-      entries.push(Entry { key, value: trimmed(atoms, at + 1, part.end) })
-    } else {
-      add_keyless(edit entries, atoms, part, setting.is_cut and part.end == atoms.size)
+  for part in division.parts {
+    at = keys.find_binder(atoms, part, setting, binder) else {
+      is_at_cut = setting.is_cut
+        and part.end + 1 >= atoms.size
+        and trimmed(atoms, part.end, atoms.size).is_empty()
+      add_keyless(edit entries, atoms, part, division.separator, is_at_cut)
+      continue
     }
+
+    value = trimmed(atoms, at + 1, part.end)
+    has_separator = division.separator is :space
+      and value.of(atoms).any(atom => atom.is_blank() or atom.kind is :comma)
+    guess: Guess? = if has_separator { :separator_in_value } else { none }
+    entries.push(Entry { key: trimmed(atoms, part.start, at), value, guess })
   }
 
   entries
 }
 
 // A part with no key usually continues the value before it, as in "name=Smith, John".
-fn add_keyless(edit entries: List<Entry>, atoms: [Atom], part: Range, is_at_cut: Bool) {
+fn add_keyless(
+  edit entries: List<Entry>,
+  atoms: [Atom],
+  part: Range,
+  separator: Separator,
+  is_at_cut: Bool,
+) {
   if entries.last()?.key is none { return entries.push(Entry { value: part }) }
   edit last = entries[entries.size - 1]
   before = last.value.of(atoms)
-  is_literal = before is [only] and scalars.constant_kind(only.text) is not none
-  stands_alone = is_delimited(before) or (is_literal and is_delimited(part.of(atoms)))
-  if is_at_cut {
-    if not stands_alone and not is_literal { last.guess = :value_end }
+  stands_alone = is_delimited(before) or (is_constant(before) and is_delimited(part.of(atoms)))
+
+  // PHP starts a new line after "=>", or between a name and its bracket.
+  is_wrapped = separator is :newline
+    and (before.is_empty() or (atoms[part.start].is_group() and not stands_alone))
+
+  if is_wrapped and before.is_empty() {
+    last.value = part
+  } else if is_at_cut and not is_wrapped {
+    if not stands_alone and not is_constant(before) { last.guess = :value_end }
     entries.push(Entry { value: part, is_fragment: true })
   } else if stands_alone {
     entries.push(Entry { value: part })
   } else {
-    last.value = trimmed(atoms, last.value.start, part.end)
-    last.guess = :separator_in_value
+    last.extend(atoms, part)
   }
 }
 
-// Whether quotes or brackets show where a value ends. The aside in "Pat (Jr.)" doesn't.
-fn is_delimited(value: [Atom]) -> Bool {
-  last = value.last() else return false
-  if last.is_string() { return value.size == 1 }
-  last.is_group() and (value.size <= 2 or last.bracket() == :curly)
+fn Entry.extend(edit self, atoms: [Atom], part: Range) {
+  @value = trimmed(atoms, @value.start, part.end)
+  @guess = :separator_in_value
+}
+
+// With no keys to go by, a comma is only kept in a value if it's spaced differently from the
+// separators, as in [1,000, 2,000] or Scala's User(7,Smith, John).
+fn keyless_entries(atoms: [Atom], division: Division, setting: Setting) -> List<Entry> {
+  parts = division.parts
+  if division.separator is not :comma {
+    return parts.map(value => {
+      has_comma = value.of(atoms).any(atom => atom.kind is :comma)
+      Entry { value, guess: if has_comma { :separator_in_value } else { none } }
+    })
+  }
+
+  var spaced = 0, tight = 0
+  for at in 1..parts.size {
+    if is_spaced_part(atoms, parts[at]) {
+      spaced += 1
+    } else if not is_digit_group(atoms, parts[at - 1], parts[at]) {
+      tight += 1
+    }
+  }
+
+  is_tight_style = tight > spaced or (tight == spaced and setting.bracket is :round)
+  var entries = List<Entry>()
+  for at, part in parts {
+    continues = at > 0
+      and spaced > 0
+      and is_spaced_part(atoms, part) == is_tight_style
+      and (are_prose(atoms, parts[at - 1], part) or is_digit_group(atoms, parts[at - 1], part))
+
+    if continues {
+      entries[entries.size - 1].extend(atoms, part)
+    } else {
+      entries.push(Entry { value: part })
+    }
+  }
+
+  entries
+}
+
+// Whether a space follows the comma before this part.
+fn is_spaced_part(atoms: [Atom], part: Range) -> Bool {
+  part.is_empty() or atoms[part.start - 1].is_blank()
+}
+
+fn are_prose(atoms: [Atom], before: Range, after: Range) -> Bool {
+  [before, after].all(part => {
+    value = part.of(atoms)
+    not value.is_empty() and not is_delimited(value) and not is_constant(value)
+  })
+}
+
+// Recognizes the comma in 1,000.
+fn is_digit_group(atoms: [Atom], before: Range, after: Range) -> Bool {
+  if before.is_empty() or after.is_empty() or after.start != before.end + 1 { return false }
+  left = atoms[before.end - 1].text
+  left[left.size - 1].is_digit() and atoms[after.start].text.bytes.skip(0, digits) == 3
 }

@@ -1,19 +1,9 @@
 // Finds the keys in a group. A binder is what stands between a key and its value, such as "=".
 import ./atoms { Atom, Range, trimmed }
-import ./tokens { Bracket, TokenKind }
+import ./setting { Setting }
+import ./tokens { TokenKind }
 
 pub type Binder = equals | colon | fat_arrow | arrow
-
-// What's known of a group before its contents are read. name is empty if it has none.
-pub data Setting { bracket: Bracket, name: Str, is_cut: Bool }
-
-pub fn Setting.is_named(self) -> Bool { not @name.is_empty() }
-
-// Go prints map[a:1 b:2] and map[string]int{"a":1}.
-pub fn Setting.is_go_map(self) -> Bool { @name == "map" or @name.starts_with("map[") }
-
-// An unnamed […] or (…) is a list, unless it has good evidence of keys.
-pub fn Setting.is_plain_list(self) -> Bool { not @is_named() and @bracket is :square | :round }
 
 fn binder_of(kind: TokenKind) -> Binder? {
   match kind {

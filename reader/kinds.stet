@@ -1,7 +1,7 @@
 // Decides whether a group is a record, a list or a map.
 import ./entries { Layout }
-import ./keys { Setting }
 import ./labels { Kind }
+import ./setting { Setting }
 
 const list_names: List<Text> = [
   "List", "Vector", "Seq", "Set", "HashSet", "TreeSet", "Array", "ArrayBuffer", "ListBuffer",

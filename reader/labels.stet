@@ -30,3 +30,4 @@ pub type Role =
 pub type Guess =
   | separator_in_value  // A comma or another separator was kept in this unquoted value.
   | value_end           // The fragment after this value may be more of it.
+  | separator           // This collection's separator is in doubt, so it may have fewer entries.

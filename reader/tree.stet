@@ -2,10 +2,10 @@
 // so nothing recurses, however deep the input is.
 import ./atoms { Atom, Range, Source, trimmed }
 import ./entries { Entry }
-import ./keys { Setting }
 import ./kinds
 import ./labels { Guess, Kind, Loss }
 import ./scalars
+import ./setting { Separator, Setting }
 
 // The root's is 0.
 pub type Id = Size
@@ -33,7 +33,7 @@ pub data Tree {
 }
 
 // A collection whose entries haven't been read yet.
-data Pending { id: Id, opening: Size }
+data Pending { id: Id, opening: Size, habit: Separator? = none }
 
 type Builder { tree: Tree, pending: List<Pending> = [] }
 
@@ -59,10 +59,16 @@ fn Builder.read_collection(edit self, source: Source, pending: Pending) {
   @own_level(id, atoms)
   bracket = group.bracket() else panic("only a group is pending")
   name = copy (@tree.slots[id].name else "")
-  setting = Setting { bracket, name, is_cut: group.is_cut }
+  setting = Setting { bracket, name, is_cut: group.is_cut, habit: pending.habit }
   layout = entries.split(atoms, setting)
   @tree.slots[id].kind = kinds.collection_kind(setting, layout)
+  if layout.guess is some(guess) { @tree.slots[id].guess = guess }
+  first_inner = @pending.size
   for entry in layout.entries { @add_entry(source, id, atoms, entry, group.is_cut) }
+
+  shows_habit = layout.entries.size > 1 or layout.binder is not none or setting.is_named()
+  habit: Separator? = if shows_habit { layout.separator } else { pending.habit }
+  for edit inner in @pending[first_inner..] { inner.habit = habit }
 }
 
 fn Builder.add_entry(

@@ -1,0 +1,161 @@
+// Infers what separates a group's entries, and cuts the group there.
+import ./atoms { Atom, Range, cut_at, is_delimited, runs, trimmed }
+import ./keys { Binder, find_binder, is_spaced }
+import ./scalars
+import ./setting { Separator, Setting }
+
+pub data Division { separator: Separator, parts: List<Range>, is_guess: Bool = false }
+
+pub fn divide(atoms: [Atom], separator: Separator) -> Division {
+  parts = cut_at(atoms, atom => match separator {
+    :comma => atom.kind is :comma
+    :semicolon => atom.kind is :semicolon
+    :newline => atom.kind is :newline
+    :space => atom.is_blank()
+  })
+
+  Division { separator, parts }
+}
+
+// Where there are keys, the separator is the first kind that a key follows.
+pub fn divide_keyed(atoms: [Atom], setting: Setting, binder: Binder) -> Division {
+  if binder is :colon and is_go_style(atoms, setting) {
+    return Division { separator: :space, parts: cut_before_keys(atoms, setting, binder) }
+  }
+
+  // Inside a group that used commas, another separator may just be part of a value.
+  is_guess = setting.habit == :comma and setting.bracket is not :angle
+  for separator in [Separator.comma, :semicolon, :newline] {
+    parts = divide(atoms, separator).parts
+    if parts[1..].any(part => find_binder(atoms, part, setting, binder) is not none) {
+      return Division { separator, parts, is_guess: is_guess and separator is not :comma }
+    }
+  }
+
+  parts = cut_before_keys(atoms, setting, binder)
+  is_regular = parts.all(part => has_one_word(atoms, part, setting, binder))
+  if parts.size > 1 and (is_regular or setting.bracket is :angle) {
+    return Division { separator: :space, parts, is_guess }
+  }
+
+  last = trimmed(atoms, 0, atoms.size).of(atoms).last()
+  divide(atoms, if last?.kind == :semicolon { :semicolon } else { :comma })
+}
+
+// Go prints {Name:Smith, John Age:3}, and an empty string as in {Name: Age:3}.
+fn is_go_style(atoms: [Atom], setting: Setting) -> Bool {
+  if setting.name == "map" { return true }
+  if setting.bracket is not :curly or not is_field_at(atoms, 0) { return false }
+  if is_spaced(atoms, 1) and not is_go_field_at(atoms, 3) { return false }
+  for at, atom in atoms {
+    next = if is_spaced(atoms, at) { at + 2 } else { at + 1 }
+    if atom.kind is :comma | :semicolon | :newline and is_field_at(atoms, next) { return false }
+  }
+
+  true
+}
+
+fn is_field_at(atoms: [Atom], at: Size) -> Bool {
+  atoms.get(at)?.kind is some(:word | :string) and atoms.get(at + 1)?.kind == :colon
+}
+
+// A field's name is capitalized if it's exported, and that tells "Age:3" from "db:5432".
+fn is_go_field_at(atoms: [Atom], at: Size) -> Bool {
+  is_field_at(atoms, at) and atoms[at].text[0] is 'A'..='Z'
+}
+
+// Cuts at each space that a one-word key follows.
+fn cut_before_keys(atoms: [Atom], setting: Setting, binder: Binder) -> List<Range> {
+  is_go = binder is :colon and is_go_style(atoms, setting)
+  var parts = List<Range>(), has_key = false
+  for run in runs(atoms) {
+    // This reaches the binder in "a = 1".
+    reach = Range { start: run.start, end: min(run.end + 2, atoms.size) }
+    found = find_binder(atoms, reach, setting, binder)
+
+    // In Go's "Err:dial tcp: timeout", the second colon is prose.
+    is_key = found is some(at)
+      and not (is_go
+        and is_spaced(atoms, at)
+        and at + 2 < atoms.size
+        and not is_field_at(atoms, at + 2))
+
+    if parts.is_empty() or (is_key and has_key) {
+      parts.push(run)
+    } else {
+      parts[parts.size - 1].end = run.end
+    }
+
+    has_key = has_key or found is not none
+  }
+
+  parts
+}
+
+// This tells "a=1 b=2" from "sql=select a where b=2".
+fn has_one_word(atoms: [Atom], part: Range, setting: Setting, binder: Binder) -> Bool {
+  at = find_binder(atoms, part, setting, binder) else return false
+  value = trimmed(atoms, at + 1, part.end).of(atoms)
+  if setting.is_cut and part.end + 1 >= atoms.size { return true }
+  if value.is_empty() { return binder is :equals }
+  is_delimited(value) or not value.any(atom => atom.is_blank() or atom.kind is :comma)
+}
+
+pub fn divide_keyless(atoms: [Atom], setting: Setting) -> Division {
+  has_comma = atoms.any(atom => atom.kind is :comma)
+  if has_comma and not is_go_struct(atoms, setting) { return divide(atoms, :comma) }
+  words = divide(atoms, :space)
+  if words.parts.size > 1 and are_alike(atoms, words.parts) { return words }
+
+  // A name suggests a wrapper around one unquoted sentence, as in Error(no disk; giving up).
+  for separator in [Separator.semicolon, :newline] {
+    division = divide(atoms, separator)
+    if division.parts.size < 2 { continue }
+    if division.parts.all(part => is_self_contained(part.of(atoms))) { return division }
+    if not setting.is_named() { return Division { ..division, is_guess: true } }
+  }
+
+  // [New York] is two strings in Go and one in Java, so the groups around it have to decide.
+  may_be_words = words.parts.size > 1 and not setting.is_named() and setting.bracket is not :angle
+  if may_be_words
+      and (setting.habit == :space
+        or (setting.habit is none and not is_one_value(atoms, words.parts))) {
+    return Division { ..words, is_guess: true }
+  }
+
+  divide(atoms, :comma)
+}
+
+// In Go's {Smith, John [1 2] 7}, a space alone follows the list, so the comma isn't a separator.
+fn is_go_struct(atoms: [Atom], setting: Setting) -> Bool {
+  if setting.is_named() or setting.bracket is not :curly or setting.habit == :comma { return false }
+  for at in 2..atoms.size {
+    follows_group =
+      atoms[at - 2].bracket() is some(:square | :curly) and atoms[at - 1].kind is :space
+    if follows_group and atoms[at].kind is :word | :open(:square | :curly) { return true }
+  }
+
+  false
+}
+
+// Whether the parts are all constants, all strings or all one kind of group, as in [1 2 3].
+fn are_alike(atoms: [Atom], parts: [Range]) -> Bool {
+  values = parts.map(part => part.of(atoms)).filter(value => value[0].kind is not :ellipsis)
+  [first, ..] = values else return false
+  values.all(value => {
+    is_alike = value[0].kind == first[0].kind or (value[0].is_string() and first[0].is_string())
+    value.size == 1 and is_self_contained(value) and is_alike
+  })
+}
+
+fn is_self_contained(value: [Atom]) -> Bool { is_constant(value) or is_delimited(value) }
+
+pub fn is_constant(value: [Atom]) -> Bool {
+  value is [only] and scalars.constant_kind(only.text) is not none
+}
+
+// Recognizes "Point { x: 1 }", and Node's "<ref *1> Point { x: 1 }".
+fn is_one_value(atoms: [Atom], words: [Range]) -> Bool {
+  ends_in_group = atoms[words[words.size - 1].start].is_group()
+  ends_in_group and (words.size == 2 or atoms[words[0].start].bracket() == :angle)
+}
