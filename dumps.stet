@@ -6,6 +6,7 @@ part pieces
 
 import ./reader/atoms { Source }
 import ./reader/labels
+import ./reader/marks
 import ./reader/scalars
 import ./reader/tokens { Token }
 import ./reader/tree { Id, Slot, Tree }
@@ -118,6 +119,11 @@ pub fn Node.walk(self) -> List<Node> {
 }
 
 pub fn Node.loss(self) -> Loss? { @slot().loss }
+
+// The number in a mark of omission, such as the 97 in "... 97 more items".
+pub fn Node.omitted_count(self) -> Int? {
+  if @kind() is :omitted { marks.omitted_count(@source()) } else { none }
+}
 
 // Whether part of this node itself is missing. is_whole looks inside its children too.
 pub fn Node.is_incomplete(self) -> Bool { @loss() is not none }

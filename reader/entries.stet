@@ -1,8 +1,9 @@
 // Splits what's between a pair of brackets into entries, and decides which separators are really
 // part of an unquoted value.
-import ./atoms { Atom, Range, cut_at, is_delimited, trimmed }
+import ./atoms { Atom, Range, Source, cut_at, is_delimited, trimmed }
 import ./keys { Binder }
 import ./labels { Guess }
+import ./marks
 import ./separators { Division, is_constant }
 import ./setting { Separator, Setting }
 
@@ -18,34 +19,49 @@ pub data Entry {
 
 pub data Layout { entries: List<Entry>, binder: Binder?, separator: Separator, guess: Guess? }
 
-pub fn split(atoms: [Atom], setting: Setting) -> Layout {
-  binder = keys.infer_binder(atoms, likely_entries(atoms, setting), setting)
+pub fn split(source: Source, atoms: [Atom], setting: Setting) -> Layout {
+  binder = keys.infer_binder(atoms, likely_entries(source, atoms, setting), setting)
   division = match binder {
     some(it) => separators.divide_keyed(atoms, setting, it)
-    none => separators.divide_keyless(atoms, setting)
+    none => separators.divide_keyless(source, atoms, setting)
   }
 
-  entries = match binder {
-    some(it) => keyed_entries(atoms, division, setting, it)
+  var entries = match binder {
+    some(it) => keyed_entries(source, atoms, division, setting, it)
     none => keyless_entries(atoms, division, setting)
   }
 
+  split_off_mark(source, edit entries, atoms)
   guess: Guess? = if division.is_guess { :separator } else { none }
   Layout { entries, binder, separator: division.separator, guess }
 }
 
-// A rough split, which is enough to look for keys. A last part that was cut is no evidence.
-fn likely_entries(atoms: [Atom], setting: Setting) -> List<Range> {
+// A mark needn't have a separator before it, as in [1, 2 ... 5 more].
+fn split_off_mark(source: Source, edit entries: List<Entry>, atoms: [Atom]) {
+  value = entries.last()?.value else return
+  start = value.start + (marks.trailing_omission(source, value.of(atoms)) else return)
+  before = trimmed(atoms, value.start, start)
+  if before.end == start { return }
+  ends_in_group = is_delimited(before.of(atoms)) and atoms[before.end - 1].is_group()
+  if not ends_in_group and not is_constant(before.of(atoms)) { return }
+  entries[entries.size - 1].value = before
+  entries.push(Entry { value: Range { start, end: value.end } })
+}
+
+// A rough split, which is enough to look for keys. A mark or a part that was cut is no evidence.
+fn likely_entries(source: Source, atoms: [Atom], setting: Setting) -> List<Range> {
   has_comma = atoms.any(atom => atom.kind is :comma)
   var parts = cut_at(atoms, atom => {
     if has_comma { atom.kind is :comma } else { atom.kind is :semicolon | :newline }
   })
 
+  parts.retain(part => marks.omission(source, part.of(atoms)) is none)
   if setting.is_cut and setting.is_plain_list() and parts.size > 1 { _ = parts.pop() }
   parts
 }
 
 fn keyed_entries(
+  source: Source,
   atoms: [Atom],
   division: Division,
   setting: Setting,
@@ -53,6 +69,11 @@ fn keyed_entries(
 ) -> List<Entry> {
   var entries = List<Entry>()
   for part in division.parts {
+    if marks.omission(source, part.of(atoms)) is not none {
+      entries.push(Entry { value: part })
+      continue
+    }
+
     at = keys.find_binder(atoms, part, setting, binder) else {
       is_at_cut = setting.is_cut
         and part.end + 1 >= atoms.size

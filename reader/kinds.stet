@@ -7,8 +7,9 @@ const list_names: List<Text> = [
   "List", "Vector", "Seq", "Set", "HashSet", "TreeSet", "Array", "ArrayBuffer", "ListBuffer",
 ]
 
-pub fn collection_kind(setting: Setting, layout: Layout) -> Kind {
-  binder = layout.binder else return keyless_kind(setting, layout.entries.is_empty())
+// is_empty says that the group has no entries but marks.
+pub fn collection_kind(setting: Setting, layout: Layout, is_empty: Bool) -> Kind {
+  binder = layout.binder else return keyless_kind(setting, is_empty)
   has_fields = setting.is_named() and binder is :equals | :colon and not setting.is_go_map()
   if has_fields { :record } else { :map }
 }

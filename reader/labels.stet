@@ -9,14 +9,17 @@ pub type Kind =
   | number
   | boolean
   | null
-  | raw    // Text that couldn't be read as a value.
-  | mixed  // Values and raw text side by side, as in a log line.
+  | omitted   // A mark for something that was left out, such as "... 97 more items".
+  | circular  // A mark for an object that's printed elsewhere, such as [Circular *1].
+  | raw       // Text that couldn't be read as a value.
+  | mixed     // Values and raw text side by side, as in a log line.
 
 pub fn Kind.is_collection(self) -> Bool { self is :record | :list | :map }
 
 // Why a node is incomplete.
 pub type Loss =
-  | cut_off  // Its end is missing, or may be.
+  | cut_off   // Its end is missing, or may be.
+  | abridged  // The printer left part of it out, and marked the place.
 
 // What a piece of the text is to the node that it belongs to.
 pub type Role =
@@ -31,3 +34,4 @@ pub type Guess =
   | separator_in_value  // A comma or another separator was kept in this unquoted value.
   | value_end           // The fragment after this value may be more of it.
   | separator           // This collection's separator is in doubt, so it may have fewer entries.
+  | omission            // What was taken for a mark of omission, such as [Object], may be a value.

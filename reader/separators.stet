@@ -1,6 +1,7 @@
 // Infers what separates a group's entries, and cuts the group there.
-import ./atoms { Atom, Range, cut_at, is_delimited, runs, trimmed }
+import ./atoms { Atom, Range, Source, cut_at, is_delimited, runs, trimmed }
 import ./keys { Binder, find_binder, is_spaced }
+import ./marks
 import ./scalars
 import ./setting { Separator, Setting }
 
@@ -101,11 +102,11 @@ fn has_one_word(atoms: [Atom], part: Range, setting: Setting, binder: Binder) ->
   is_delimited(value) or not value.any(atom => atom.is_blank() or atom.kind is :comma)
 }
 
-pub fn divide_keyless(atoms: [Atom], setting: Setting) -> Division {
+pub fn divide_keyless(source: Source, atoms: [Atom], setting: Setting) -> Division {
   has_comma = atoms.any(atom => atom.kind is :comma)
   if has_comma and not is_go_struct(atoms, setting) { return divide(atoms, :comma) }
-  words = divide(atoms, :space)
-  if words.parts.size > 1 and are_alike(atoms, words.parts) { return words }
+  words = divide_words(source, atoms)
+  if words.parts.size > 1 and are_alike(source, atoms, words.parts) { return words }
 
   // A name suggests a wrapper around one unquoted sentence, as in Error(no disk; giving up).
   for separator in [Separator.semicolon, :newline] {
@@ -126,6 +127,15 @@ pub fn divide_keyless(atoms: [Atom], setting: Setting) -> Division {
   divide(atoms, :comma)
 }
 
+// Cuts at whitespace, but not inside a final mark such as "... 5 more".
+fn divide_words(source: Source, atoms: [Atom]) -> Division {
+  end = trimmed(atoms, 0, atoms.size).end
+  start = marks.trailing_omission(source, atoms[..end]) else return divide(atoms, :space)
+  var parts = runs(atoms[..start + 1])
+  parts[parts.size - 1].end = end
+  Division { separator: :space, parts }
+}
+
 // In Go's {Smith, John [1 2] 7}, a space alone follows the list, so the comma isn't a separator.
 fn is_go_struct(atoms: [Atom], setting: Setting) -> Bool {
   if setting.is_named() or setting.bracket is not :curly or setting.habit == :comma { return false }
@@ -139,8 +149,8 @@ fn is_go_struct(atoms: [Atom], setting: Setting) -> Bool {
 }
 
 // Whether the parts are all constants, all strings or all one kind of group, as in [1 2 3].
-fn are_alike(atoms: [Atom], parts: [Range]) -> Bool {
-  values = parts.map(part => part.of(atoms)).filter(value => value[0].kind is not :ellipsis)
+fn are_alike(source: Source, atoms: [Atom], parts: [Range]) -> Bool {
+  values = parts.map(part => part.of(atoms)).filter(value => marks.omission(source, value) is none)
   [first, ..] = values else return false
   values.all(value => {
     is_alike = value[0].kind == first[0].kind or (value[0].is_string() and first[0].is_string())

@@ -4,6 +4,7 @@ import ./atoms { Atom, Range, Source, trimmed }
 import ./entries { Entry }
 import ./kinds
 import ./labels { Guess, Kind, Loss }
+import ./marks { Omission }
 import ./scalars
 import ./setting { Separator, Setting }
 
@@ -60,11 +61,12 @@ fn Builder.read_collection(edit self, source: Source, pending: Pending) {
   bracket = group.bracket() else panic("only a group is pending")
   name = copy (@tree.slots[id].name else "")
   setting = Setting { bracket, name, is_cut: group.is_cut, habit: pending.habit }
-  layout = entries.split(atoms, setting)
-  @tree.slots[id].kind = kinds.collection_kind(setting, layout)
+  layout = entries.split(source, atoms, setting)
   if layout.guess is some(guess) { @tree.slots[id].guess = guess }
   first_inner = @pending.size
   for entry in layout.entries { @add_entry(source, id, atoms, entry, group.is_cut) }
+  is_empty = @tree.slots[id].children.all(child => @tree.slots[child].kind is :omitted)
+  @tree.slots[id].kind = kinds.collection_kind(setting, layout, is_empty)
 
   shows_habit = layout.entries.size > 1 or layout.binder is not none or setting.is_named()
   habit: Separator? = if shows_habit { layout.separator } else { pending.habit }
@@ -90,6 +92,7 @@ fn Builder.add_entry(
     @add_value(source, parent, content, position)
   }
 
+  if key is some(it) { @inherit_loss(parent, it) }
   @adopt(parent, id)
 
   // Only a closing quote or bracket would show that the last value is all there.
@@ -97,7 +100,7 @@ fn Builder.add_entry(
   if is_cut and is_last and not @has_own_ending(id) { @tree.slots[id].loss = :cut_off }
   edit slot = @tree.slots[id]
   slot.key = key
-  if not slot.kind.is_collection() { slot.guess = entry.guess }
+  if entry.guess is some(guess) and slot.kind is :text | :raw | :mixed { slot.guess = guess }
 }
 
 fn Builder.has_own_ending(self, id: Id) -> Bool {
@@ -109,20 +112,34 @@ fn Builder.has_own_ending(self, id: Id) -> Bool {
 fn Builder.add_value(edit self, source: Source, parent: Id, atoms: [Atom], position: Size) -> Id {
   text = source.text_of(atoms)
   if scalars.constant_kind(text) is some(kind) { return @add_leaf(parent, kind, atoms, position) }
+  if marks.is_circular(source, atoms) { return @add_leaf(parent, :circular, atoms, position) }
+  if marks.omission(source, atoms) is some(mark) {
+    return @abridge(@add_leaf(parent, :omitted, atoms, position), mark)
+  }
+
   if atoms is [Atom { kind: :word, .. }, Atom { kind: :open(_), .. }]
       | [Atom { kind: :open(_), .. }] {
     return @add_collection(parent, atoms)
   }
 
-  kind: Kind = if atoms is [only] and only.is_string() {
-    :string
-  } else if parent == 0 or atoms.any(atom => atom.is_cut or atom.kind is :close(_)) {
-    :raw
-  } else {
-    :text
+  id = @add_leaf(parent, leaf_kind(source, atoms, is_top: parent == 0), atoms, position)
+  if marks.omission_within(source, atoms) is some(mark) { @abridge(id, mark) } else { id }
+}
+
+fn leaf_kind(source: Source, atoms: [Atom], is_top: Bool) -> Kind {
+  if atoms is [first, ..] and first.is_string() {
+    rest = trimmed(atoms, 1, atoms.size).of(atoms)
+    if rest.is_empty() or marks.omission(source, rest) is not none { return :string }
   }
 
-  @add_leaf(parent, kind, atoms, position)
+  if is_top or atoms.any(atom => atom.is_cut or atom.kind is :close(_)) { :raw } else { :text }
+}
+
+fn Builder.abridge(edit self, id: Id, mark: Omission) -> Id {
+  edit slot = @tree.slots[id]
+  slot.loss = slot.loss else :abridged
+  if mark.is_guess { slot.guess = :omission }
+  id
 }
 
 fn Builder.add_leaf(edit self, parent: Id, kind: Kind, atoms: [Atom], first: Size) -> Id {
@@ -158,7 +175,17 @@ fn Builder.add(edit self, take slot: Slot) -> Id {
   @tree.slots.size - 1
 }
 
-fn Builder.adopt(edit self, parent: Id, child: Id) { @tree.slots[parent].children.push(child) }
+fn Builder.adopt(edit self, parent: Id, child: Id) {
+  @tree.slots[parent].children.push(child)
+  @inherit_loss(parent, child)
+}
+
+// A mark in or after a value may stand for whole entries too, as in [1, 2...8, 9].
+fn Builder.inherit_loss(edit self, parent: Id, child: Id) {
+  if @tree.slots[child].loss == :abridged and @tree.slots[parent].loss is none {
+    @tree.slots[parent].loss = :abridged
+  }
+}
 
 fn Builder.own(edit self, id: Id, first: Size, end: Size) {
   for token in first..end { @tree.owners[token] = id }

@@ -2,6 +2,7 @@
 import dumps { Node }
 
 // A record is Name(…), a list […], a map {…} and a mixed node <…>, with " | " between children.
+// A mark of omission is ~, and a circular reference @.
 // Unquoted text is in 'quotes', "!" follows what's incomplete, and "?" what's guessed.
 pub fn sketch(text: Str) -> Text {
   dump = dumps.parse(text)
@@ -19,6 +20,8 @@ fn draw(node: Node) -> Text {
     :mixed => "<{inside}>"
     :string => "\"{node.text()}\""
     :text => "'{node.text()}'"
+    :omitted => "~"
+    :circular => "@"
     :raw => "raw'{node.text()}'"
     :number | :boolean | :null => node.text()
   }

@@ -1,0 +1,148 @@
+// Recognizes the marks that printers leave for omitted items and circular references.
+import ./atoms { Atom, Source }
+import ./tokens { is_alphanumeric }
+
+// No printer's mark is nearly this long, and stopping here keeps the search for one linear.
+const longest_mark = 80
+
+const punctuation = ascii_set(" .+-*()[]<>")
+const digits = ascii_set("0123456789")
+const django_mark = "'...(remaining elements truncated)...'"
+
+const circular_prefixes: List<Text> = [
+  "[Circular]", "[Circular *", "[Circular ~", "[Circular Ref", "<Recursion on ", "<circular",
+  "<Circular", "<cycle", "<recursive", "(this Collection)", "(this Map)", "(circular ref",
+]
+
+// The part that a word can play in a mark such as "... 97 more items".
+type Word = omitted | more | unit | filler
+
+table word_role(lower: Str) -> Word? {
+  "truncated" or "omitted" or "elided" or "snip" or "snipped" => :omitted
+  "more" or "remaining" or "others" => :more
+  "items" or "item" or "elements" or "element" or "entries" => :unit
+  "chars" or "characters" or "character" or "bytes" or "byte" => :filler
+  "and" or "lines" or "fields" or "keys" or "properties" => :filler
+  "rows" or "values" or "output" or "message" or "other" => :filler
+  else                              => none
+}
+
+// A mark without an ellipsis or a word such as "truncated" might be an ordinary value.
+pub data Omission { is_guess: Bool }
+
+// What a mark is made of.
+data Wording { roles: List<Word> = [], numbers: Size = 0 }
+
+// Whether these atoms are a mark for something left out, and nothing else.
+pub fn omission(source: Source, atoms: [Atom]) -> Omission? {
+  text = source.text_of(atoms)
+  if text is ".." or text == django_mark { return Omission { is_guess: false } }
+
+  // Node prints these for an object that's too deep.
+  if text is "[Object]" | "[Array]" { return Omission { is_guess: true } }
+  if text.size > longest_mark { return none }
+  wording = try wording_of(text)
+  if wording.numbers > 1 or has_collection(atoms) or starts_with_item(atoms) { return none }
+  roles = wording.roles
+  has_number = wording.numbers == 1
+  if atoms.any(atom => atom.kind is :ellipsis) {
+    // In [1 2 ... 9], the 9 is an item.
+    is_item = has_number and roles.is_empty() and not text.has('+')
+    return if is_item { none } else { Omission { is_guess: false } }
+  }
+
+  is_bracketed = atoms is [only] and only.is_group()
+  if roles.has(:omitted) and (is_bracketed or has_number) { return Omission { is_guess: false } }
+
+  // Python's unittest shortens a text as in [1, 2[45 chars]9].
+  if is_bracketed and has_number and text.ends_with(" chars]") {
+    return Omission { is_guess: false }
+  }
+
+  is_count = has_number and (roles.has(:more) or (is_bracketed and roles.has(:unit)))
+  if is_count { Omission { is_guess: true } } else { none }
+}
+
+// This is none if the text has a word or a symbol that no mark has.
+fn wording_of(text: [u8]) -> Wording? {
+  var wording = Wording {}, at = 0
+  while at < text.size {
+    if punctuation.has(text[at]) {
+      at += 1
+    } else if text[at..].starts_with("…") {
+      at += "…".size
+    } else if text[at].is_digit() {
+      wording.numbers += 1
+      at = text.skip(at, digits)
+    } else {
+      size = text[at..].find_where(byte => not is_alphanumeric(byte)) else text.size - at
+      wording.roles.push(try word_role(text[at..at + size].lower_ascii().utf8_lossy()))
+      at += size
+    }
+  }
+
+  wording
+}
+
+// […] and items(3) are collections, though they're spelled with a mark's words.
+fn has_collection(atoms: [Atom]) -> Bool {
+  for at, atom in atoms {
+    if not atom.is_group() { continue }
+    is_named = at > 0 and atoms[at - 1].kind is :word
+    has_dots = atom.text.contains("...") or atom.text.contains("…")
+    has_words = atom.text.bytes.any(byte => byte.is_letter())
+    if is_named or has_dots or not has_words { return true }
+  }
+
+  false
+}
+
+// The 2 is a count in "2 more items", but an item in "2... (truncated)".
+fn starts_with_item(atoms: [Atom]) -> Bool {
+  [first, ..] = atoms else return false
+  has_noun = atoms is [_, space, noun, ..] and space.is_blank() and noun.kind is :word
+  first.text[0].is_digit() and not has_noun
+}
+
+// Where the longest mark at the end of these atoms starts, as in "'abc'... 5 more characters".
+pub fn trailing_omission(source: Source, atoms: [Atom]) -> Size? {
+  var found: Size? = none
+  for at in reverse 0..atoms.size {
+    if source.text_of(atoms[at..]).size > longest_mark or atoms[at].is_string() { break }
+    if not atoms[at].is_blank() and omission(source, atoms[at..]) is not none { found = at }
+  }
+
+  found
+}
+
+// Finds a mark anywhere in a value, as in pytest's "Foo(a=12...z=3)".
+pub fn omission_within(source: Source, atoms: [Atom]) -> Omission? {
+  for at, atom in atoms {
+    if atom.kind is not :ellipsis | :open(_) { continue }
+    if omission(source, atoms[at..at + 1]) is some(mark) and not mark.is_guess { return mark }
+  }
+
+  omission(source, atoms[try trailing_omission(source, atoms)..])
+}
+
+// The number in a mark, such as the 97 in "... 97 more items".
+pub fn omitted_count(mark: Str) -> Int? {
+  start = try mark.bytes.find_in(digits)
+  mark[start..mark.bytes.skip(start, digits)].to_int()
+}
+
+pub fn is_circular(source: Source, atoms: [Atom]) -> Bool {
+  text = source.text_of(atoms)
+  if atoms is [only] and only.is_group() {
+    return not only.is_cut and circular_prefixes.any(prefix => text.starts_with(prefix))
+  }
+
+  // Perl names the object, as in $VAR1->{'owner'}, and Lisp numbers it, as in #1#.
+  if text.starts_with("$VAR") {
+    end = text.bytes.skip(4, digits)
+    return end > 4 and (end == text.size or text[end..].starts_with("->"))
+  }
+
+  is_label = text.size > 2 and text[0] == '#' and text[text.bytes.skip(1, digits)..] == "#"
+  is_label or text == "*RECURSION*"
+}

@@ -1,0 +1,74 @@
+import dumps
+import ./sketch { sketch }
+
+fn any_mark() -> Str {
+  each(
+    "...",
+    "…",
+    "..",
+    "... 97 more items",
+    "...and 5 more",
+    "... +3",
+    "<truncated>",
+    "[TRUNCATED]",
+    "...(truncated)...",
+    "12 items omitted",
+    "'...(remaining elements truncated)...'",
+  )
+}
+
+test "a mark makes its collection incomplete, wherever it stands" {
+  mark = any_mark()
+  expect sketch("[1, {mark}]") == "[1 | ~!]!"
+  expect sketch("[{mark}, 9]") == "[~! | 9]!"
+  expect sketch("T(a=x, {mark}, b=2)") == "T(a: 'x' | ~! | b: 2)!"
+  expect sketch("[a: 1, {mark}]") == `{a: 1 | ~!}!`
+  expect sketch("T(a={mark})") == "T(a: ~!)!"
+}
+
+test "a mark needs no separator" {
+  mark = each("...", "... 5 more", "<truncated>")
+  expect sketch("[1 2 {mark}]") == "[1 | 2 | ~!]!"
+  expect sketch("[1, 2 {mark}]") == "[1 | 2 | ~!]!"
+  expect sketch("\{A:1 B:2 {mark}}") == `{A: 1 | B: 2 | ~!}!`
+}
+
+expect sketch("Order(id=7, items=[...])") == "Order(id: 7 | items: [~!]!)"
+expect sketch(`[{...}, items(...)]`) == `[{~!}! | items(~!)!]`
+expect sketch("[1, 2... (truncated)") == "[1 | '2... (truncated)'!]!"
+expect sketch("[1 2 ... 9]") == "[1 | 2 | ~! | 9]!"
+expect sketch(`{1, 2, 3...}`) == "[1 | 2 | '3...'!]!"
+expect sketch("[1, 2...8, 9]") == "[1 | '2...8'! | 9]!"
+expect sketch("[1, 2[45 chars]8, 9]") == "[1 | '2[45 chars]8'! | 9]!"
+expect sketch("['abc'... 5 more characters]") == `["abc"!]!`
+expect sketch("[[Object], (5 more)]") == "[~!? | ~!?]!"
+
+test "ordinary values aren't marks" {
+  value =
+    each("truncated", "more", "5 items", "1..5", "a.txt (5 bytes)", "circular saw", "$VARIABLE")
+  expect sketch("T(a={value})") == "T(a: '{value}')"
+}
+
+expect sketch(`["...", "[Circular]"]`) == `["..." | "[Circular]"]`
+
+test "a mark says how much was left out" {
+  dump = dumps.parse("[1, ... 97 more items, ...]")
+  expect dump.value().children().map(child => child.omitted_count()) == [none, 97, none]
+  expect dump.value().loss() == :abridged
+}
+
+test "circular references are recognized" {
+  mark = each(
+    "[Circular]",
+    "[Circular *1]",
+    "<Recursion on list with id=140258350159232>",
+    "(this Map)",
+    "*RECURSION*",
+    "$VAR1",
+    `$VAR1->{'a'}[0]`,
+    "#1#",
+    "<cycle>",
+  )
+
+  expect sketch("[1, {mark}]") == "[1 | @]"
+}
