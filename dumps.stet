@@ -125,6 +125,22 @@ pub fn Node.omitted_count(self) -> Int? {
   if @kind() is :omitted { marks.omitted_count(@source()) } else { none }
 }
 
+// The object that a circular reference leads to, if it's numbered as in [Circular *1], or is Java's
+// (this Map) or (this Collection).
+pub fn Node.target(self) -> Node? {
+  if @kind() is not :circular { return none }
+  if @source().starts_with("(this ") { return @parent() }
+  anchor = "<ref *{try (try @source().strip_prefix("[Circular *")).strip_suffix("]")}>"
+  var id = @id
+  while @dump.tree.slots[id].parent is some(parent) {
+    node = @other(parent)
+    if node.kind().is_collection() and node.source().starts_with(anchor) { return node }
+    id = parent
+  }
+
+  none
+}
+
 // Whether part of this node itself is missing. is_whole looks inside its children too.
 pub fn Node.is_incomplete(self) -> Bool { @loss() is not none }
 

@@ -29,7 +29,7 @@ pub fn Dump.pieces(self) -> List<Piece> {
 fn Node.role_of(self, token: Size) -> Role {
   slot = @slot()
   if not slot.kind.is_collection() and slot.kind is not :mixed { return :value }
-  if token + 1 < slot.body { return :name }
+  if token < slot.body and slot.opening != token { return :name }
   match @dump.tokens[token].kind {
     :open(_) | :close(_) => :bracket
     :comma | :semicolon | :colon | :equals | :fat_arrow | :arrow => :separator

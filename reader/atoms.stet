@@ -50,11 +50,11 @@ pub fn Source.atoms(self, start: Size, limit: Size) -> List<Atom> {
   atoms
 }
 
-// The atoms between a group's brackets.
-pub fn Source.inside(self, group: Atom) -> List<Atom> {
+// The atoms from the token start to the group's closing bracket.
+pub fn Source.inside(self, group: Atom, start: Size) -> List<Atom> {
   from self
 
-  @atoms(group.first + 1, if group.is_cut { group.end } else { group.end - 1 })
+  @atoms(start, if group.is_cut { group.end } else { group.end - 1 })
 }
 
 pub fn Atom.bracket(self) -> Bracket? {
@@ -71,6 +71,8 @@ pub fn Atom.is_string(self) -> Bool { @kind is :string | :cut_string }
 pub data Range { start: Size, end: Size }
 
 pub fn Range.is_empty(self) -> Bool { @start == @end }
+
+pub fn Range.shifted(self, by: Size) -> Range { Range { start: @start + by, end: @end + by } }
 
 pub fn Range.of(self, atoms: [Atom]) -> [Atom] { atoms[@start..@end] }
 

@@ -1,6 +1,6 @@
 // Splits what's between a pair of brackets into entries, and decides which separators are really
 // part of an unquoted value.
-import ./atoms { Atom, Range, Source, cut_at, is_delimited, trimmed }
+import ./atoms { Atom, Range, Source, cut_at, is_delimited, runs, trimmed }
 import ./keys { Binder }
 import ./labels { Guess }
 import ./marks
@@ -20,18 +20,59 @@ pub data Entry {
 pub data Layout { entries: List<Entry>, binder: Binder?, separator: Separator, guess: Guess? }
 
 pub fn split(source: Source, atoms: [Atom], setting: Setting) -> Layout {
+  var layout = if setting.bracket is :angle and setting.is_named() {
+    split_described(source, atoms, setting)
+  } else {
+    split_evenly(source, atoms, setting)
+  }
+
+  split_off_mark(source, edit layout.entries, atoms)
+  layout
+}
+
+// In angle brackets, one free-form description may come before the fields, as in
+// <UIView: 0x7f; alpha = 1> or <User: Smith, John>.
+fn split_described(source: Source, atoms: [Atom], setting: Setting) -> Layout {
+  start = if atoms.first()?.kind is some(:colon | :semicolon | :comma) { 1 } else { 0 }
+  first_key = runs(atoms).first_where(run => {
+    run.start >= start and keys.find_short_key(atoms, run, setting, none) is not none
+  })
+
+  fields = first_key?.start else atoms.size
+  var layout = split_evenly(source, atoms[fields..], setting)
+  for edit entry in layout.entries {
+    entry.key = entry.key.map(key => key.shifted(fields))
+    entry.value = entry.value.shifted(fields)
+  }
+
+  var value = trimmed(atoms, start, fields)
+  if value.of(atoms).last()?.kind is some(:comma | :semicolon) {
+    value = trimmed(atoms, value.start, value.end - 1)
+  }
+
+  if not value.is_empty() {
+    layout.entries.insert(0, Entry { value, guess: comma_guess(value.of(atoms)) })
+  }
+
+  layout
+}
+
+fn comma_guess(value: [Atom]) -> Guess? {
+  if value.any(atom => atom.kind is :comma) { :separator_in_value } else { none }
+}
+
+fn split_evenly(source: Source, atoms: [Atom], setting: Setting) -> Layout {
   binder = keys.infer_binder(atoms, likely_entries(source, atoms, setting), setting)
   division = match binder {
     some(it) => separators.divide_keyed(atoms, setting, it)
     none => separators.divide_keyless(source, atoms, setting)
   }
 
-  var entries = match binder {
+  entries = match binder {
     some(it) => keyed_entries(source, atoms, division, setting, it)
     none => keyless_entries(atoms, division, setting)
   }
 
-  split_off_mark(source, edit entries, atoms)
   guess: Guess? = if division.is_guess { :separator } else { none }
   Layout { entries, binder, separator: division.separator, guess }
 }
@@ -131,10 +172,7 @@ fn Entry.extend(edit self, atoms: [Atom], part: Range) {
 fn keyless_entries(atoms: [Atom], division: Division, setting: Setting) -> List<Entry> {
   parts = division.parts
   if division.separator is not :comma {
-    return parts.map(value => {
-      has_comma = value.of(atoms).any(atom => atom.kind is :comma)
-      Entry { value, guess: if has_comma { :separator_in_value } else { none } }
-    })
+    return parts.map(value => Entry { value, guess: comma_guess(value.of(atoms)) })
   }
 
   var spaced = 0, tight = 0

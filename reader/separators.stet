@@ -1,6 +1,6 @@
 // Infers what separates a group's entries, and cuts the group there.
 import ./atoms { Atom, Range, Source, cut_at, is_delimited, runs, trimmed }
-import ./keys { Binder, find_binder, is_spaced }
+import ./keys { Binder, find_binder, find_short_key, is_spaced }
 import ./marks
 import ./scalars
 import ./setting { Separator, Setting }
@@ -70,9 +70,7 @@ fn cut_before_keys(atoms: [Atom], setting: Setting, binder: Binder) -> List<Rang
   is_go = binder is :colon and is_go_style(atoms, setting)
   var parts = List<Range>(), has_key = false
   for run in runs(atoms) {
-    // This reaches the binder in "a = 1".
-    reach = Range { start: run.start, end: min(run.end + 2, atoms.size) }
-    found = find_binder(atoms, reach, setting, binder)
+    found = find_short_key(atoms, run, setting, binder)
 
     // In Go's "Err:dial tcp: timeout", the second colon is prose.
     is_key = found is some(at)

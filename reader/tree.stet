@@ -5,6 +5,7 @@ import ./entries { Entry }
 import ./kinds
 import ./labels { Guess, Kind, Loss }
 import ./marks { Omission }
+import ./names { Head }
 import ./scalars
 import ./setting { Separator, Setting }
 
@@ -16,7 +17,8 @@ pub data Slot {
   kind: Kind,
   first: Size,
   end: Size,
-  // The first token after a collection's name and opening bracket.
+  // A collection's opening bracket, and the first token after both that and its name.
+  opening: Size? = none,
   body: Size,
   name: Text? = none,
   parent: Id?,
@@ -34,7 +36,7 @@ pub data Tree {
 }
 
 // A collection whose entries haven't been read yet.
-data Pending { id: Id, opening: Size, habit: Separator? = none }
+data Pending { id: Id, habit: Separator? = none }
 
 type Builder { tree: Tree, pending: List<Pending> = [] }
 
@@ -55,8 +57,8 @@ fn Builder.read_top(edit self, source: Source) {
 
 fn Builder.read_collection(edit self, source: Source, pending: Pending) {
   id = pending.id
-  group = source.atom_at(pending.opening)
-  atoms = source.inside(group)
+  group = source.atom_at(@tree.slots[id].opening else panic("only a collection is pending"))
+  atoms = source.inside(group, @tree.slots[id].body)
   @own_level(id, atoms)
   bracket = group.bracket() else panic("only a group is pending")
   name = copy (@tree.slots[id].name else "")
@@ -117,9 +119,10 @@ fn Builder.add_value(edit self, source: Source, parent: Id, atoms: [Atom], posit
     return @abridge(@add_leaf(parent, :omitted, atoms, position), mark)
   }
 
-  if atoms is [Atom { kind: :word, .. }, Atom { kind: :open(_), .. }]
-      | [Atom { kind: :open(_), .. }] {
-    return @add_collection(parent, atoms)
+  if not atoms.is_empty()
+      and names.head_of(source, atoms, atoms.size - 1) is some(head)
+      and head.start == 0 {
+    return @add_collection(parent, atoms, head)
   }
 
   id = @add_leaf(parent, leaf_kind(source, atoms, is_top: parent == 0), atoms, position)
@@ -151,22 +154,22 @@ fn Builder.add_leaf(edit self, parent: Id, kind: Kind, atoms: [Atom], first: Siz
 }
 
 // The last atom is the group, and any others are its name.
-fn Builder.add_collection(edit self, parent: Id, atoms: [Atom]) -> Id {
+fn Builder.add_collection(edit self, parent: Id, atoms: [Atom], head: Head) -> Id {
   group = atoms[atoms.size - 1]
-  name: Text? = if atoms.size > 1 { copy atoms[0].text } else { none }
   id = @add(Slot {
     kind: :list,  // Reading its entries settles which kind of collection it is.
     first: atoms[0].first,
     end: group.end,
-    body: group.first + 1,
-    name,
+    opening: group.first,
+    body: head.body,
+    name: head.name,
     parent,
     loss: if group.is_cut { :cut_off } else { none },
   })
 
-  @own(id, atoms[0].first, group.first + 1)
+  @own(id, atoms[0].first, head.body)
   if not group.is_cut { @own(id, group.end - 1, group.end) }
-  @pending.push(Pending { id, opening: group.first })
+  @pending.push(Pending { id })
   id
 }
 

@@ -1,0 +1,171 @@
+// Decides whether a group is a collection, and how much of what precedes it is its name.
+import ./atoms { Atom, Range, Source }
+import ./marks
+import ./scalars
+
+// No type's name has more parts than this, and stopping here keeps the search for one linear.
+const most_name_atoms = 32
+const most_plain_tokens = 200
+
+const sigils = ascii_set("&#%@")
+const size_characters = ascii_set("0123456789()[]")
+const log_levels: List<Text> = ["TRACE", "DEBUG", "INFO", "WARN", "WARNING", "ERROR", "FATAL"]
+
+// Node describes a function in brackets, which isn't a list.
+const descriptions: List<Text> = ["[Function", "[AsyncFunction", "[class ", "[Getter", "[Setter"]
+
+pub data Head {
+  // The atom where the collection starts.
+  start: Size,
+  name: Text?,
+  // The first token after both the name and the opening bracket.
+  body: Size,
+}
+
+// This is none if the atom isn't a collection's group.
+pub fn head_of(source: Source, atoms: [Atom], at: Size) -> Head? {
+  group = atoms[at]
+  if not group.is_group() or is_scalar(source, atoms[at..at + 1]) { return none }
+  range = attached_name(source, atoms, at)
+    else detached_name(source, atoms, at)
+    else Range { start: at, end: at }
+
+  written = source.text_of(range.of(atoms))
+  name = written.trim_start_chars(sigils)
+  has_anchor =
+    range.start >= 2 and is_anchor(atoms[range.start - 2]) and atoms[range.start - 1].is_blank()
+  start = if has_anchor { range.start - 2 } else { range.start }
+  head = Head { start, name: if name.is_empty() { none } else { name }, body: group.first + 1 }
+  if group.bracket() != :angle { return head }
+
+  // PhantomData<u8> and Node's <2 empty items> are just text.
+  if not written.starts_with("#") and is_plain(source, group) {
+    if head.name is not none or (group.text[1].is_digit() and not group.text.has(',')) {
+      return none
+    }
+  }
+
+  if head.name is none { with_inner_name(source, group, head) } else { head }
+}
+
+// Node numbers an object that a circular reference leads to, as in "<ref *1> { … }".
+fn is_anchor(atom: Atom) -> Bool { atom.text.starts_with("<ref *") and not atom.is_cut }
+
+fn is_scalar(source: Source, group: [Atom]) -> Bool {
+  text = group[0].text
+  is_description = descriptions.any(it => text.starts_with(it))
+    and group[0].end - group[0].first <= 7
+    and not text.has(',')
+  not group[0].is_cut
+    and (is_description
+      or scalars.constant_kind(text) is not none
+      or marks.is_circular(source, group)
+      or marks.omission(source, group) is not none)
+}
+
+// Whether a group is short, closed and holds only words, like a type's arguments or an aside.
+pub fn is_plain(source: Source, group: Atom) -> Bool {
+  if group.is_cut or group.end - group.first > most_plain_tokens { return false }
+  source.tokens[group.first..group.end].all(token => match token.kind {
+    :word | :comma | :space | :open(_) | :close(_) => true
+    else => false
+  }) and source.groups[group.first..group.end].all(inner => inner?.is_closed != false)
+}
+
+// The name that ends right at this atom, such as Order, Box<T> or map[string]int.
+fn attached_name(source: Source, atoms: [Atom], end: Size) -> Range? {
+  var start = end
+  while start > 0 and end - start < most_name_atoms and is_name_part(source, atoms, start - 1) {
+    start -= 1
+  }
+
+  // Go's []int and (*T) start with a group, but the [main] in "[main]Order" is something else.
+  while start < end
+      and atoms[start].is_group()
+      and not is_size(atoms[start])
+      and not is_pointer(atoms[start]) {
+    start += 1
+  }
+
+  name = atoms[start..end]
+  has_word = name.any(atom => atom.kind is :word or is_pointer(atom))
+  if has_word and not name[0].text[0].is_digit() { Range { start, end } } else { none }
+}
+
+fn is_name_part(source: Source, atoms: [Atom], at: Size) -> Bool {
+  atom = atoms[at]
+  match atom.kind {
+    :word => true
+    :open(:square | :angle) => is_plain(source, atom)
+    :open(:round) => is_pointer(atom) and is_plain(source, atom)
+    :open(:curly) => at > 0 and is_go_interface(atoms, at - 1)
+    :space => is_go_interface(atoms, at)
+    else => false
+  }
+}
+
+// Whether this is the space in Go's "interface {}".
+fn is_go_interface(atoms: [Atom], at: Size) -> Bool {
+  at > 0
+    and atoms[at - 1].text == "interface"
+    and atoms[at].text == " "
+    and atoms.get(at + 1)?.text == "\{}"
+}
+
+fn is_pointer(atom: Atom) -> Bool { atom.text.starts_with("(*") }
+
+// Recognizes [], [3] and (2).
+fn is_size(atom: Atom) -> Bool {
+  atom.is_group()
+    and atom.end - atom.first <= 3
+    and atom.text.trim_chars(size_characters).is_empty()
+}
+
+// The name before a space, as in "Point { x: 1 }", but not in "call me (maybe)" or "got {a=1}".
+fn detached_name(source: Source, atoms: [Atom], at: Size) -> Range? {
+  if at < 2 or not atoms[at - 1].is_blank() or not has_fields(source, atoms[at]) { return none }
+  end = at - 1
+  last = atoms[end - 1]
+  if last.text == "[Object: null prototype]" { return Range { start: end - 1, end } }
+  if last.bracket() == :round and is_size(last) {
+    return Range { start: (try attached_name(source, atoms, end - 1)).start, end }
+  }
+
+  // PHP prints "Order Object".
+  if last.text == "Object"
+      and end >= 3
+      and atoms[end - 2].kind is :space
+      and atoms[at].bracket() == :round {
+    return Range { start: (try attached_name(source, atoms, end - 2)).start, end }
+  }
+
+  range = try attached_name(source, atoms, end)
+  name = source.text_of(range.of(atoms))
+  is_json = atoms[at].text.starts_with("\{\"") or atoms[at].text.starts_with("\{'")
+  if is_json or log_levels.any(level => level == name) { return none }
+  if name.bytes.any(byte => byte is 'A'..='Z') { range } else { none }
+}
+
+// Whether a group starts the way that a record's fields do.
+fn has_fields(source: Source, group: Atom) -> Bool {
+  start = source.tokens[group.first + 1..min(group.first + 3, group.end)].map(token => token.kind)
+  group.bracket() == :curly
+    or (group.bracket() != :angle and start is [:newline, ..] | [:word, :equals])
+}
+
+// In angle brackets the name comes first, as in <User 0x1f> or #<struct Point x=1>.
+fn with_inner_name(source: Source, group: Atom, head: Head) -> Head {
+  start = source.tokens[group.first + 1..min(group.first + 4, group.end)]
+  [first, ..] = start else return head
+  word = source.text[first.start..first.end]
+  if first.kind is not :word or word[0].is_digit() or start.get(1)?.kind == :equals { return head }
+  if word is "struct" | "data"
+      and start is [_, space, name]
+      and space.kind is :space
+      and name.kind is :word
+      and source.text.get(name.end) != '=' {
+    return Head { ..head, name: source.text[name.start..name.end], body: group.first + 4 }
+  }
+
+  Head { ..head, name: word, body: group.first + 2 }
+}

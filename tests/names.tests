@@ -1,0 +1,53 @@
+import dumps
+import ./sketch { sketch }
+
+test "a record's name is found in each language's style" {
+  text = each(
+    "Point(x=1)",
+    "Point[x=1]",
+    "Point [x=1]",
+    `Point{x=1}`,
+    `Point { x: 1 }`,
+    `%Point{x: 1}`,
+    `&Point{x:1}`,
+    "<Point x=1>",
+    "#<Point x: 1>",
+    "#<struct Point x=1>",
+    "#Point<x: 1>",
+    `<ref *1> Point { x: 1 }`,
+  )
+
+  expect sketch(text) == "Point(x: 1)"
+}
+
+expect sketch(`Box<K, V> { x: 1 }`) == "Box<K, V>(x: 1)"
+expect sketch(`Map(1) { 'a' => Set(2) { 1, 2 } }`) == `Map(1){"a": Set(2)[1 | 2]}`
+expect sketch(`map[string]interface {}{"a":[]int{1}}`) == `map[string]interface {}{"a": []int[1]}`
+expect sketch("(*main.Item)(nil)") == "(*main.Item)(nil)"
+expect sketch("Order Object\n(\n  [id] => 7\n)") == "Order Object\{['id']: 7}"
+
+expect sketch("Order(id=7, items=[...], owner=<User 0x1f>)")
+  == "Order(id: 7 | items: [~!]! | owner: User(0x1f))"
+
+expect sketch("<m.User object at 0x7f>") == "m.User('object at 0x7f')"
+expect sketch("<User: Smith, John>") == "User('Smith, John'?)"
+expect sketch(`#<User:0x0001 @name="Ann", @age=3>`) == `User(0x0001 | @name: "Ann" | @age: 3)`
+expect sketch("#<User:0x0001 ...>") == "User(0x0001 | ~!)!"
+expect sketch("<V: 0x7f; frame = (0 0); alpha = 1>") == "V(0x7f | frame: [0 | 0] | alpha: 1)"
+expect sketch("<<1, 2>>") == "[[1 | 2]]"
+
+test "some brackets are just part of a value's text" {
+  value = each("PhantomData<Vec<u8>>", "<2 empty items>", "[Function: g]", "Bob (admin)")
+  expect sketch("T(a={value})") == "T(a: '{value}')"
+}
+
+test "a circular reference leads to its object" {
+  dump = dumps.parse(
+    `<ref *1> A { b: <ref *2> B { a: [Circular *1], b: [Circular *2], c: [Circular *3] } }`
+  )
+  inner = try dump.value().get("b")
+  expect inner.children().map(child => child.target()?.name() else "none") == ["A", "B", "none"]
+
+  java = dumps.parse("[1, (this Collection)]")
+  expect java.value().at(1)?.target()?.source() == "[1, (this Collection)]"
+}
