@@ -32,10 +32,27 @@ pub fn parse(text: Str) -> Dump {
 // The node that covers the whole text. Its children are the values and the raw text around them.
 pub fn Dump.root(self) -> Node { Node { dump: self, id: 0 } }
 
-// The printed object, which is the longest value in the text. It's the root if there's no value.
+// The printed object. If the text has several values, as a log line with a [tag] does, it's the one
+// that's most like an object. It's the root if the text is bare pairs, or has no value.
 pub fn Dump.value(self) -> Node {
-  values = @root().children().filter(child => child.kind() is not :raw)
-  Node { dump: self, id: values.max_by(child => child.source().size)?.id else 0 }
+  root = @root()
+  if root.kind() is :map {
+    // gdb and Perl print an assignment, as in "$1 = {…}".
+    return if root.children() is [only] and only.kind().is_collection() {
+      root.other(only.id)
+    } else {
+      root
+    }
+  }
+
+  values = root.children().filter(child => child.kind() is not :raw | :omitted)
+  best =
+    values.max_by(child => (child.is_object(), child.kind().is_collection(), child.source().size))
+  Node { dump: self, id: best?.id else 0 }
+}
+
+fn Node.is_object(self) -> Bool {
+  @kind().is_collection() and (@name() is not none or @kind() is :map or @is_incomplete())
 }
 
 fn Dump.offset(self, token: Size) -> Size {

@@ -35,3 +35,4 @@ pub type Guess =
   | value_end           // The fragment after this value may be more of it.
   | separator           // This collection's separator is in doubt, so it may have fewer entries.
   | omission            // What was taken for a mark of omission, such as [Object], may be a value.
+  | closing_bracket     // A stray bracket follows, so this collection may have ended too early.

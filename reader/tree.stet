@@ -1,11 +1,12 @@
 // Builds the tree from the top down. The nodes are kept in a list and the unread groups on a stack,
 // so nothing recurses, however deep the input is.
 import ./atoms { Atom, Range, Source, trimmed }
-import ./entries { Entry }
+import ./entries { Entry, Layout }
 import ./kinds
 import ./labels { Guess, Kind, Loss }
-import ./marks { Omission }
+import ./marks
 import ./names { Head }
+import ./prose
 import ./scalars
 import ./setting { Separator, Setting }
 
@@ -51,8 +52,19 @@ pub fn build(source: Source) -> Tree {
 
 fn Builder.read_top(edit self, source: Source) {
   atoms = source.atoms(0, source.tokens.size)
+  if atoms.last()?.is_cut == true { @tree.slots[0].loss = :cut_off }
   content = trimmed(atoms, 0, atoms.size).of(atoms)
-  if not content.is_empty() { @adopt(0, @add_value(source, 0, content, content[0].first)) }
+  if not starts_with_assignment(content) { return @add_segments(source, 0, content) }
+
+  // Pairs with no brackets, as in a logfmt line, may have free text in them like angle brackets'.
+  @tree.slots[0].kind = :map
+  setting = Setting { bracket: :angle, name: "", is_cut: false, habit: none }
+  @add_entries(source, 0, content, setting, entries.split(source, content, setting))
+}
+
+// Recognizes "id=7" and "$1 = {…}".
+fn starts_with_assignment(atoms: [Atom]) -> Bool {
+  atoms.first_items(3).map(atom => atom.kind) is [:word, :equals, ..] | [:word, :space, :equals]
 }
 
 fn Builder.read_collection(edit self, source: Source, pending: Pending) {
@@ -64,14 +76,25 @@ fn Builder.read_collection(edit self, source: Source, pending: Pending) {
   name = copy (@tree.slots[id].name else "")
   setting = Setting { bracket, name, is_cut: group.is_cut, habit: pending.habit }
   layout = entries.split(source, atoms, setting)
-  if layout.guess is some(guess) { @tree.slots[id].guess = guess }
-  first_inner = @pending.size
-  for entry in layout.entries { @add_entry(source, id, atoms, entry, group.is_cut) }
+  @add_entries(source, id, atoms, setting, layout)
   is_empty = @tree.slots[id].children.all(child => @tree.slots[child].kind is :omitted)
   @tree.slots[id].kind = kinds.collection_kind(setting, layout, is_empty)
+}
+
+fn Builder.add_entries(
+  edit self,
+  source: Source,
+  id: Id,
+  atoms: [Atom],
+  setting: Setting,
+  layout: Layout,
+) {
+  @tree.slots[id].guess = @tree.slots[id].guess else layout.guess
+  first_inner = @pending.size
+  for entry in layout.entries { @add_entry(source, id, atoms, entry, setting.is_cut) }
 
   shows_habit = layout.entries.size > 1 or layout.binder is not none or setting.is_named()
-  habit: Separator? = if shows_habit { layout.separator } else { pending.habit }
+  habit: Separator? = if shows_habit { layout.separator } else { setting.habit }
   for edit inner in @pending[first_inner..] { inner.habit = habit }
 }
 
@@ -83,12 +106,10 @@ fn Builder.add_entry(
   entry: Entry,
   is_cut: Bool,
 ) {
-  key = entry.key.map(
-    range => @add_value(source, parent, range.of(atoms), atoms[range.start].first)
-  )
+  key = entry.key.map(range => @add_key(source, parent, range.of(atoms)))
   content = entry.value.of(atoms)
   position = atoms.get(entry.value.start)?.first else atoms[atoms.size - 1].end
-  id = if entry.is_fragment {
+  id = if entry.is_fragment and not content.any(atom => atom.is_group()) {
     @add_leaf(parent, :raw, content, position)
   } else {
     @add_value(source, parent, content, position)
@@ -110,47 +131,91 @@ fn Builder.has_own_ending(self, id: Id) -> Bool {
   kind is :string or kind.is_collection()
 }
 
+// A key can't be a reference, though Perl's $VAR1 is spelled like one.
+fn Builder.add_key(edit self, source: Source, parent: Id, atoms: [Atom]) -> Id {
+  id = @add_value(source, parent, atoms, atoms[0].first)
+  if @tree.slots[id].kind is :circular and not atoms[0].is_group() { @tree.slots[id].kind = :text }
+  id
+}
+
 // position is the token where the value starts, which an empty value's atoms can't tell.
 fn Builder.add_value(edit self, source: Source, parent: Id, atoms: [Atom], position: Size) -> Id {
-  text = source.text_of(atoms)
-  if scalars.constant_kind(text) is some(kind) { return @add_leaf(parent, kind, atoms, position) }
-  if marks.is_circular(source, atoms) { return @add_leaf(parent, :circular, atoms, position) }
-  if marks.omission(source, atoms) is some(mark) {
-    return @abridge(@add_leaf(parent, :omitted, atoms, position), mark)
+  if atoms.is_empty() or marks.is_circular(source, atoms) {
+    return @add_scalar(source, parent, atoms, position, otherwise: :text)
   }
 
-  if not atoms.is_empty()
-      and names.head_of(source, atoms, atoms.size - 1) is some(head)
-      and head.start == 0 {
+  if names.head_of(source, atoms, atoms.size - 1) is some(head) and head.start == 0 {
     return @add_collection(parent, atoms, head)
   }
 
-  id = @add_leaf(parent, leaf_kind(source, atoms, is_top: parent == 0), atoms, position)
-  if marks.omission_within(source, atoms) is some(mark) { @abridge(id, mark) } else { id }
+  if prose.has_structure(source, atoms) { return @add_mixed(source, parent, atoms) }
+  is_readable = not atoms.any(atom => atom.is_cut or atom.kind is :close(_))
+  @add_scalar(source, parent, atoms, position, otherwise: if is_readable { :text } else { :raw })
 }
 
-fn leaf_kind(source: Source, atoms: [Atom], is_top: Bool) -> Kind {
-  if atoms is [first, ..] and first.is_string() {
-    rest = trimmed(atoms, 1, atoms.size).of(atoms)
-    if rest.is_empty() or marks.omission(source, rest) is not none { return :string }
+fn Builder.add_mixed(edit self, source: Source, parent: Id, atoms: [Atom]) -> Id {
+  id = @add(new_slot(parent, :mixed, atoms, atoms[0].first))
+  @own_level(id, atoms)
+  @add_segments(source, id, atoms)
+  id
+}
+
+fn Builder.add_segments(edit self, source: Source, parent: Id, atoms: [Atom]) {
+  var last_collection: Id? = none
+  for segment in prose.segments(source, atoms) {
+    content = segment.range.of(atoms)
+    if segment.head is some(head) {
+      id = @add_collection(parent, content, head)
+      @adopt(parent, id)
+      last_collection = id
+      continue
+    }
+
+    @adopt(parent, @add_scalar(source, parent, content, content[0].first, otherwise: :raw))
+
+    // In "Task(note=1) call Bo, id=3)", the record really ends at the stray bracket.
+    if last_collection is some(id) and content.any(atom => atom.kind is :close(_)) {
+      @tree.slots[id].guess = :closing_bracket
+    }
   }
-
-  if is_top or atoms.any(atom => atom.is_cut or atom.kind is :close(_)) { :raw } else { :text }
 }
 
-fn Builder.abridge(edit self, id: Id, mark: Omission) -> Id {
+fn Builder.add_scalar(
+  edit self,
+  source: Source,
+  parent: Id,
+  atoms: [Atom],
+  position: Size,
+  otherwise: Kind,
+) -> Id {
+  id = @add_leaf(parent, scalar_kind(source, atoms) else otherwise, atoms, position)
+  mark = marks.omission(source, atoms) else marks.omission_within(source, atoms) else return id
   edit slot = @tree.slots[id]
   slot.loss = slot.loss else :abridged
   if mark.is_guess { slot.guess = :omission }
   id
 }
 
+fn scalar_kind(source: Source, atoms: [Atom]) -> Kind? {
+  if scalars.constant_kind(source.text_of(atoms)) is some(kind) { return kind }
+  if marks.is_circular(source, atoms) { return :circular }
+  if marks.omission(source, atoms) is not none { return :omitted }
+  if not (try atoms.first()).is_string() { return none }
+
+  // A mark may follow a string, as in "'abc'... 5 more characters".
+  rest = trimmed(atoms, 1, atoms.size).of(atoms)
+  if rest.is_empty() or marks.omission(source, rest) is not none { :string } else { none }
+}
+
 fn Builder.add_leaf(edit self, parent: Id, kind: Kind, atoms: [Atom], first: Size) -> Id {
-  end = atoms.last()?.end else first
-  loss: Loss? = if atoms.any(atom => atom.is_cut) { :cut_off } else { none }
-  id = @add(Slot { kind, first, end, body: first, parent, loss })
-  @own(id, first, end)
+  id = @add(new_slot(parent, kind, atoms, first))
+  @own(id, first, @tree.slots[id].end)
   id
+}
+
+fn new_slot(parent: Id, kind: Kind, atoms: [Atom], first: Size) -> Slot {
+  loss: Loss? = if atoms.any(atom => atom.is_cut) { :cut_off } else { none }
+  Slot { kind, first, end: atoms.last()?.end else first, body: first, parent, loss }
 }
 
 // The last atom is the group, and any others are its name.
@@ -185,7 +250,8 @@ fn Builder.adopt(edit self, parent: Id, child: Id) {
 
 // A mark in or after a value may stand for whole entries too, as in [1, 2...8, 9].
 fn Builder.inherit_loss(edit self, parent: Id, child: Id) {
-  if @tree.slots[child].loss == :abridged and @tree.slots[parent].loss is none {
+  slot = @tree.slots[child]
+  if slot.loss == :abridged and not slot.kind.is_collection() and @tree.slots[parent].loss is none {
     @tree.slots[parent].loss = :abridged
   }
 }
