@@ -2,7 +2,7 @@
 
 pub module
 
-part pieces
+part indent, pieces
 
 import ./reader/atoms { Source }
 import ./reader/labels
