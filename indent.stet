@@ -22,12 +22,14 @@ pub fn Node.indented(self, indent: Str = "  ", max_levels: Size = 64) -> Text {
           continue
         }
 
-        // A node with no brackets only needs a line if it has something to say.
+        // The root has no brackets, and its children show what it lost, so it seldom needs a line.
         heading = lead + node.opening()
-        has_heading = not heading.is_empty() or not node.labels().is_empty()
-        if has_heading { output.add(line(margin, heading, node.labels())) }
-        steps.push(:finish(id, level))
         is_inset = not heading.is_empty() or id != @id
+        if is_inset or node.guess() is not none {
+          output.add(line(margin, heading.trim_end(), node.labels()))
+        }
+
+        steps.push(:finish(id, level))
         for _, child in reverse node.slot().children {
           steps.push(:begin(child, if is_inset { level + 1 } else { level }))
         }
@@ -75,6 +77,7 @@ fn Node.labels(self) -> List<Text> {
       found.push(if @omitted_count() is some(count) { "{count} omitted" } else { "omitted" })
     :circular => found.push("circular")
     :raw => found.push("raw")
+    :mixed => if @id != 0 { found.push("mixed") }
     else => {}
   }
 

@@ -27,6 +27,10 @@ pub fn split(source: Source, atoms: [Atom], setting: Setting) -> Layout {
   }
 
   split_off_mark(source, edit layout.entries, atoms)
+  for edit entry in layout.entries {
+    if entry.value.of(atoms).any(atom => atom.kind is :comma) { entry.guess = :separator_in_value }
+  }
+
   layout
 }
 
@@ -50,19 +54,17 @@ fn split_described(source: Source, atoms: [Atom], setting: Setting) -> Layout {
     value = trimmed(atoms, value.start, value.end - 1)
   }
 
-  if not value.is_empty() {
-    layout.entries.insert(0, Entry { value, guess: comma_guess(value.of(atoms)) })
-  }
+  if not value.is_empty() { layout.entries.insert(0, Entry { value }) }
 
   layout
 }
 
-fn comma_guess(value: [Atom]) -> Guess? {
-  if value.any(atom => atom.kind is :comma) { :separator_in_value } else { none }
-}
-
 fn split_evenly(source: Source, atoms: [Atom], setting: Setting) -> Layout {
   binder = keys.infer_binder(atoms, likely_entries(source, atoms, setting), setting)
+  if binder is none and keyword_pairs(source, atoms, setting) is some(pairs) {
+    return Layout { entries: pairs, binder: :space, separator: :space, guess: none }
+  }
+
   division = match binder {
     some(it) => separators.divide_keyed(atoms, setting, it)
     none => separators.divide_keyless(source, atoms, setting)
@@ -87,6 +89,28 @@ fn split_off_mark(source: Source, edit entries: List<Entry>, atoms: [Atom]) {
   if not ends_in_group and not is_constant(before.of(atoms)) { return }
   entries[entries.size - 1].value = before
   entries.push(Entry { value: Range { start, end: value.end } })
+}
+
+// In Clojure's {:id 7, :tags []}, keys and values take turns, and a comma can only follow a value.
+fn keyword_pairs(source: Source, atoms: [Atom], setting: Setting) -> List<Entry>? {
+  starts_with_keyword = atoms.first_items(3).map(atom => atom.kind) is [:colon, :word, :space]
+  if setting.bracket is not :curly or not starts_with_keyword { return none }
+  var entries = List<Entry>()
+  for part in separators.divide(atoms, :comma).parts {
+    words = runs(part.of(atoms)).map(word => word.shifted(part.start))
+    for pair in words.chunks(2) {
+      if pair is [key, value] {
+        entries.push(Entry { key, value })
+        continue
+      }
+
+      is_fragment = setting.is_cut and trimmed(atoms, part.end, atoms.size).is_empty()
+      if not is_fragment and marks.omission(source, pair[0].of(atoms)) is none { return none }
+      entries.push(Entry { value: pair[0], is_fragment })
+    }
+  }
+
+  entries
 }
 
 // A rough split, which is enough to look for keys. A mark or a part that was cut is no evidence.
@@ -124,8 +148,7 @@ fn keyed_entries(
     }
 
     value = trimmed(atoms, at + 1, part.end)
-    has_separator = division.separator is :space
-      and value.of(atoms).any(atom => atom.is_blank() or atom.kind is :comma)
+    has_separator = division.separator is :space and value.of(atoms).any(atom => atom.is_blank())
     guess: Guess? = if has_separator { :separator_in_value } else { none }
     entries.push(Entry { key: trimmed(atoms, part.start, at), value, guess })
   }
@@ -171,9 +194,7 @@ fn Entry.extend(edit self, atoms: [Atom], part: Range) {
 // separators, as in [1,000, 2,000] or Scala's User(7,Smith, John).
 fn keyless_entries(atoms: [Atom], division: Division, setting: Setting) -> List<Entry> {
   parts = division.parts
-  if division.separator is not :comma {
-    return parts.map(value => Entry { value, guess: comma_guess(value.of(atoms)) })
-  }
+  if division.separator is not :comma { return parts.map(value => Entry { value }) }
 
   var spaced = 0, tight = 0
   for at in 1..parts.size {

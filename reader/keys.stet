@@ -3,7 +3,7 @@ import ./atoms { Atom, Range, trimmed }
 import ./setting { Setting }
 import ./tokens { TokenKind }
 
-pub type Binder = equals | colon | fat_arrow | arrow
+pub type Binder = equals | colon | fat_arrow | arrow | space
 
 fn binder_of(kind: TokenKind) -> Binder? {
   match kind {
@@ -22,7 +22,7 @@ fn Binder.goes_with(self, other: Binder) -> Bool {
 
 // If the range starts with a key, returns the position of its binder.
 pub fn find_binder(atoms: [Atom], range: Range, setting: Setting, wanted: Binder?) -> Size? {
-  var has_space = false, is_query = false
+  var has_space = false, is_query = false, has_inner_group = false
   for at in range.start..range.end {
     atom = atoms[at]
     if atom.kind is :comma | :semicolon | :newline { return none }
@@ -31,10 +31,12 @@ pub fn find_binder(atoms: [Atom], range: Range, setting: Setting, wanted: Binder
       is_name = not (has_space and setting.is_named() and not setting.is_go_map())
       binds = match binder {
         :fat_arrow => true
+        :space => false
         :arrow => atoms[at - 1].is_blank() and is_spaced(atoms, at)
         :equals => is_name and not is_query and not is_padding(atoms, at, setting)
-        :colon =>
-          is_name and (is_spaced(atoms, at) or binds_tightly(atoms, range.start, at, setting))
+        :colon => is_name
+          and not has_inner_group
+          and (is_spaced(atoms, at) or binds_tightly(atoms, range.start, at, setting))
       }
 
       if binds and (wanted is none or wanted is some(it) and it.goes_with(binder)) { return at }
@@ -42,6 +44,10 @@ pub fn find_binder(atoms: [Atom], range: Range, setting: Setting, wanted: Binder
     }
 
     if at > range.start and atoms[at - 1].is_blank() { has_space = true }
+
+    // No key goes on past a group and a space, as Go's {[1] dial tcp: timeout} would.
+    follows_group = at >= range.start + 2 and atoms[at - 1].is_blank() and atoms[at - 2].is_group()
+    if atom.kind is :word and follows_group { has_inner_group = true }
     if atom.kind is :word and atom.text.has('?') { is_query = true }
   }
 

@@ -144,5 +144,8 @@ pub fn is_circular(source: Source, atoms: [Atom]) -> Bool {
   }
 
   is_label = text.size > 2 and text[0] == '#' and text[text.bytes.skip(1, digits)..] == "#"
-  is_label or text == "*RECURSION*"
+
+  // PHP puts the type first, as in "Array *RECURSION*".
+  is_label
+    or (text.ends_with("*RECURSION*") and atoms.all(atom => atom.kind is :word or atom.is_blank()))
 }

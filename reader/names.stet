@@ -32,10 +32,14 @@ pub fn head_of(source: Source, atoms: [Atom], at: Size) -> Head? {
 
   written = source.text_of(range.of(atoms))
   name = written.trim_start_chars(sigils)
-  has_anchor =
-    range.start >= 2 and is_anchor(atoms[range.start - 2]) and atoms[range.start - 1].is_blank()
+  has_anchor = range.start >= 2
+    and is_anchor(source, atoms[range.start - 2])
+    and atoms[range.start - 1].is_blank()
   start = if has_anchor { range.start - 2 } else { range.start }
   head = Head { start, name: if name.is_empty() { none } else { name }, body: group.first + 1 }
+
+  // C# prints a list's type instead of its items, as in List`1[System.String].
+  if name.has('`') and is_plain(source, group) { return none }
   if group.bracket() != :angle { return head }
 
   // PhantomData<u8> and Node's <2 empty items> are just text.
@@ -49,18 +53,23 @@ pub fn head_of(source: Source, atoms: [Atom], at: Size) -> Head? {
 }
 
 // Node numbers an object that a circular reference leads to, as in "<ref *1> { … }".
-fn is_anchor(atom: Atom) -> Bool { atom.text.starts_with("<ref *") and not atom.is_cut }
+fn is_anchor(source: Source, atom: Atom) -> Bool {
+  atom.text.starts_with("<ref *") and is_plain(source, atom)
+}
 
 fn is_scalar(source: Source, group: [Atom]) -> Bool {
-  text = group[0].text
-  is_description = descriptions.any(it => text.starts_with(it))
-    and group[0].end - group[0].first <= 7
-    and not text.has(',')
   not group[0].is_cut
-    and (is_description
-      or scalars.constant_kind(text) is not none
+    and (is_description(source, group[0])
+      or scalars.constant_kind(group[0].text) is not none
       or marks.is_circular(source, group)
       or marks.omission(source, group) is not none)
+}
+
+fn is_description(source: Source, group: Atom) -> Bool {
+  descriptions.any(it => group.text.starts_with(it))
+    and source.tokens[group.first + 1..group.end - 1].all(
+      token => token.kind is :word | :colon | :space
+    )
 }
 
 // Whether a group is short, closed and holds only words, like a type's arguments or an aside.
@@ -128,6 +137,14 @@ fn detached_name(source: Source, atoms: [Atom], at: Size) -> Range? {
   last = atoms[end - 1]
   if last.text == "[Object: null prototype]" { return Range { start: end - 1, end } }
   if last.bracket() == :round and is_size(last) {
+    // PHP's var_dump prints "object(Order)#1 (2)".
+    if end >= 5
+        and atoms[end - 5].text == "object"
+        and is_plain(source, atoms[end - 4])
+        and atoms[end - 3].text.starts_with("#") {
+      return Range { start: end - 5, end }
+    }
+
     return Range { start: (try attached_name(source, atoms, end - 1)).start, end }
   }
 

@@ -24,8 +24,12 @@ pub fn divide_keyed(atoms: [Atom], setting: Setting, binder: Binder) -> Division
     return Division { separator: :space, parts: cut_before_keys(atoms, setting, binder) }
   }
 
-  // Inside a group that used commas, another separator may just be part of a value.
-  is_guess = setting.habit == :comma and setting.bracket is not :angle
+  // Inside a group that used commas, another separator may be part of a value, such as a cookie.
+  // Those have no space before their "=".
+  is_airy = atoms.find_where(atom => atom.kind is :equals) is some(at)
+    and at > 0
+    and atoms[at - 1].is_blank()
+  is_guess = setting.habit == :comma and setting.bracket is not :angle and not is_airy
   for separator in [Separator.comma, :semicolon, :newline] {
     parts = divide(atoms, separator).parts
     if parts[1..].any(part => find_binder(atoms, part, setting, binder) is not none) {
@@ -79,7 +83,14 @@ fn cut_before_keys(atoms: [Atom], setting: Setting, binder: Binder) -> List<Rang
         and at + 2 < atoms.size
         and not is_field_at(atoms, at + 2))
 
-    if parts.is_empty() or (is_key and has_key) {
+    // In "{Tags:[a b] Ag", the last word is the start of a key.
+    is_fragment = setting.is_cut
+      and run.end == atoms.size
+      and has_key
+      and atoms[run.start].kind is :word
+      and atoms[parts[parts.size - 1].end - 1].is_group()
+
+    if parts.is_empty() or (is_key and has_key) or is_fragment {
       parts.push(run)
     } else {
       parts[parts.size - 1].end = run.end
@@ -106,12 +117,14 @@ pub fn divide_keyless(source: Source, atoms: [Atom], setting: Setting) -> Divisi
   words = divide_words(source, atoms)
   if words.parts.size > 1 and are_alike(source, atoms, words.parts) { return words }
 
-  // A name suggests a wrapper around one unquoted sentence, as in Error(no disk; giving up).
+  // A name, or commas further out, suggest one unquoted sentence, as in Error(no disk; giving up).
   for separator in [Separator.semicolon, :newline] {
     division = divide(atoms, separator)
     if division.parts.size < 2 { continue }
     if division.parts.all(part => is_self_contained(part.of(atoms))) { return division }
-    if not setting.is_named() { return Division { ..division, is_guess: true } }
+    if not setting.is_named() and setting.habit != :comma {
+      return Division { ..division, is_guess: true }
+    }
   }
 
   // [New York] is two strings in Go and one in Java, so the groups around it have to decide.

@@ -28,6 +28,7 @@ const operator_characters = ascii_set("=<>!")
 const color_parameters = ascii_set("0123456789;")
 const hex_digits = ascii_set("0123456789abcdef")
 const class_characters = ascii_set_where(c => is_alphanumeric(c) or c is '.' | '$' | '_')
+const bound_characters = ascii_set("0123456789.-")
 const escape: u8 = 0x1b
 const string_prefixes: List<Text> = ["b", "u", "r", "f", "br", "rb", "@", "~c"]
 const emoticons: List<Text> = [":)", ":(", ";)", ":-)", ":-(", ";-)"]
@@ -53,6 +54,7 @@ fn token_at(text: [u8], start: Size) -> Token {
 
   if prose_symbol_end(text, start) is some(end) { return Token { kind: :word, start, end } }
   if java_array_end(text, start) is some(end) { return Token { kind: :word, start, end } }
+  if interval_end(text, start) is some(end) { return Token { kind: :word, start, end } }
   punctuation_at(text, start) else Token { kind: :word, start, end: word_end(text, start) }
 }
 
@@ -120,6 +122,20 @@ fn java_array_end(text: [u8], start: Size) -> Size? {
 
   end = text.skip(hash, hex_digits)
   if end - hash >= 6 { end } else { none }
+}
+
+// Guava prints a half-open range as [1..5) or (1..5], whose brackets don't pair up.
+fn interval_end(text: [u8], start: Size) -> Size? {
+  closing: u8 = match text[start] {
+    '[' => ')'
+    '(' => ']'
+    else => return none
+  }
+
+  end = text.skip(start + 1, bound_characters)
+  bounds = text[start + 1..end]
+  is_range = bounds.contains("..") and not bounds.contains("...") and not bounds.ends_with(".")
+  if is_range and text.get(end) == closing { end + 1 } else { none }
 }
 
 fn punctuation_at(text: [u8], start: Size) -> Token? {

@@ -110,7 +110,7 @@ fn Builder.add_entry(
   content = entry.value.of(atoms)
   position = atoms.get(entry.value.start)?.first else atoms[atoms.size - 1].end
   id = if entry.is_fragment and not content.any(atom => atom.is_group()) {
-    @add_leaf(parent, :raw, content, position)
+    @add_leaf(source, parent, :raw, content, position)
   } else {
     @add_value(source, parent, content, position)
   }
@@ -188,7 +188,7 @@ fn Builder.add_scalar(
   position: Size,
   otherwise: Kind,
 ) -> Id {
-  id = @add_leaf(parent, scalar_kind(source, atoms) else otherwise, atoms, position)
+  id = @add_leaf(source, parent, scalar_kind(source, atoms) else otherwise, atoms, position)
   mark = marks.omission(source, atoms) else marks.omission_within(source, atoms) else return id
   edit slot = @tree.slots[id]
   slot.loss = slot.loss else :abridged
@@ -207,9 +207,23 @@ fn scalar_kind(source: Source, atoms: [Atom]) -> Kind? {
   if rest.is_empty() or marks.omission(source, rest) is not none { :string } else { none }
 }
 
-fn Builder.add_leaf(edit self, parent: Id, kind: Kind, atoms: [Atom], first: Size) -> Id {
+fn Builder.add_leaf(
+  edit self,
+  source: Source,
+  parent: Id,
+  kind: Kind,
+  atoms: [Atom],
+  first: Size,
+) -> Id {
   id = @add(new_slot(parent, kind, atoms, first))
-  @own(id, first, @tree.slots[id].end)
+  end = @tree.slots[id].end
+  @own(id, first, end)
+
+  // A group that's kept as text gets no node, so this one has to show that it was cut.
+  if source.groups[first..end].any(group => group?.is_closed == false) {
+    @tree.slots[id].loss = :cut_off
+  }
+
   id
 }
 

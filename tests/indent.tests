@@ -6,7 +6,6 @@ test "entries get their own lines, and labels" {
   expect indented(
     "Order(id=7, to=Smith, J, at=P(1, 2), items=[a, ... 3 more], me=[Circular], tags=['x"
   ) == """
-    // cut off
     Order(  // cut off
       id=7
       to=Smith, J  // guessed: one value
@@ -22,6 +21,7 @@ test "entries get their own lines, and labels" {
     """
 }
 
+expect indented("T(a = x P(1))") == "T(\n  a =  // mixed\n    x  // raw\n    P(1)\n)\n"
 expect indented("got [1] ok") == "got  // raw\n[1]\nok  // raw\n"
 expect indented("Array\n(\n  [a] =>\n  [[1]]\n)") == "Array (\n  [a] => [\n    [1]\n  ]\n)\n"
 expect indented(`{[1, ...]: 2}`) == "\{\n  [1, ...]: 2  // key is inexact\n}\n"

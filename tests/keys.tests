@@ -52,3 +52,7 @@ test "a guess deep inside shows in is_exact" {
   expect dump.value().is_whole() and not dump.value().is_exact()
   expect dump.value().at(0)?.get("name")?.guess() == :separator_in_value
 }
+
+// Clojure has no binder, so its maps are only read as such if they pair up.
+expect sketch(`{:a 1, :b`) == `{:a: 1 | raw':b'!}!`
+expect sketch(`{:a b c, d}`) == "[':a b c' | 'd']"

@@ -1,0 +1,21 @@
+// Rule 5: any text gives a tree, however deep or long it is.
+import dumps
+
+const depth = 20_000
+
+test "depth is no limit" {
+  (opening, closing) = each(("[", "]"), ("T(a=", ")"), ("<T ", ">"), ("\{k: x ", "}"))
+  is_cut = each(false, true)
+  dump = dumps.parse(opening.repeat(depth) + "1" + if is_cut { "" } else { closing.repeat(depth) })
+  expect dump.root().walk().count(node => node.kind() is :record | :list | :map) == depth
+  expect dump.value().is_whole() == not is_cut
+  expect dump.root().indented(max_levels: 0).lines().size >= depth
+}
+
+// Each of these would run out of time if some search started again at every repeat.
+test "a long run of one thing is read in linear time" {
+  set_time_limit(120s)
+  run = each("[1]", "a:", "a=1 ", "... ", "#<1", "(*a)", "5 more ", "]", "a,", "[L")
+  text = "T({run.repeat(30_000)})"
+  expect dumps.parse(text).root().source().size == text.size
+}

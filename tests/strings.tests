@@ -1,0 +1,44 @@
+// Rule 3: brackets and commas inside a quoted string never affect the structure.
+import dumps
+import random
+import ./noise { noise }
+
+// Each § is the inside of a string.
+const templates: List<Text> = [
+  `Order(id=7, note="§", tags=['§', b'§'], owner=<User '§'>)`,
+  `{"§":"§","k":["§"]}`,
+  `{Name:"§" Tags:["§" "§"] N:1}`,
+  `{'§' => 1, :a => :"§"}`,
+  `{:a "§", :b ["§"]}`,
+  `E(msg=got "§" again, then "§", n=1)`,
+  `E(a="§"..., b=[1 "§" ... 5 more])`,
+  `ERROR "§" in Foo { a: "§" } and [1, "§`,
+  "Array\n(\n  [\"§\"] => \"§\"\n)",
+  `User(7,"§", x y)`,
+  `[Function: "§"]`,
+  `[<1 "§">, Box<"§">, (note "§")]`,
+]
+
+fn structure(text: Str) -> List<Text> {
+  dump = dumps.parse(text)
+  dump.root().walk().map(node => {
+    "{node.kind()} {node.child_count()} {node.key() is none} {node.is_incomplete()} {node.guess() is none}"
+  })
+}
+
+fn escaped(text: Str) -> Text {
+  text.replace("\\", "\\\\").replace("\"", "\\\"").replace("'", "\\'")
+}
+
+test "what's in a string doesn't change the tree around it" {
+  template = templates[each(0..templates.size)]
+  expected = structure(template.replace("§", "x"))
+  var rng = random.new(1)
+  for _ in 0..300 {
+    expect structure(template.replace("§", escaped(noise(edit rng)))) == expected
+  }
+}
+
+test "a string is read back as it was" (text: Text) {
+  expect dumps.parse("[\"{escaped(text)}\", 1]").value().at(0)?.text() == text
+}
