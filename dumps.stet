@@ -8,7 +8,7 @@ import ./reader/atoms { Source }
 import ./reader/labels
 import ./reader/marks
 import ./reader/scalars
-import ./reader/tokens { Token }
+import ./reader/tokens { Token, covers }
 import ./reader/tree { Id, Slot, Tree }
 
 pub type Kind = labels.Kind
@@ -18,16 +18,22 @@ pub type Role = labels.Role
 
 // A parsed text. It has its own copy of the text.
 pub type Dump { text: Text, tokens: List<Token>, tree: Tree }
+  claim covers(@tokens, @text.size)
 
 // One value in a Dump, which it borrows.
 pub type Node { dump: read Dump, id: Id }
 
 // Reads any text. It never fails, since what it can't read is kept in raw nodes.
 pub fn parse(text: Str) -> Dump {
+  claim result.source() == text
+
   var source = Source.new(text)
   built = tree.build(source)
   Dump { text, tokens: take source.tokens, tree: built }
 }
+
+// The text that was parsed.
+pub fn Dump.source(self) -> Str { @text }
 
 // The node that covers the whole text. Its children are the values and the raw text around them.
 pub fn Dump.root(self) -> Node { Node { dump: self, id: 0 } }

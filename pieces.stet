@@ -5,10 +5,20 @@ part of dumps
 // The bytes start..end of the text, and the innermost node that covers them.
 pub data Piece { start: Size, end: Size, role: Role, node: Node }
 
+spec fn pieces_cover(pieces: [Piece], size: Int) -> Bool {
+  (pieces.last()?.end else 0) == size and every i, piece in pieces {
+    piece.start < piece.end and piece.start == if i == 0 { 0 } else { pieces[i - 1].end }
+  }
+}
+
 // Cuts the whole text into pieces, in order, with no gap and no overlap.
 pub fn Dump.pieces(self) -> List<Piece> {
+  claim pieces_cover(result, @source().size)
+
   var pieces = List<Piece>()
   for index, token in @tokens {
+    invariant pieces_cover(pieces, if index == 0 { 0 } else { @tokens[index - 1].end })
+
     node = Node { dump: self, id: @tree.owners[index] }
     role = node.role_of(index)
     continues = role is :value | :name

@@ -1,6 +1,6 @@
 // Shows one level of nesting at a time, with each inner group folded into a single atom.
 import ./brackets { Group, find_groups }
-import ./tokens { Bracket, Token, TokenKind, tokenize }
+import ./tokens { Bracket, Token, TokenKind, covers, tokenize }
 
 pub data Source { text: Str, tokens: List<Token>, groups: List<Group?> }
 
@@ -9,6 +9,8 @@ pub data Source { text: Str, tokens: List<Token>, groups: List<Group?> }
 pub data Atom { kind: TokenKind, text: Str, first: Size, end: Size, is_cut: Bool }
 
 pub fn Source.new(text: Str) -> Source {
+  claim covers(result.tokens, text.size)
+
   all = tokenize(text)
   Source { text, groups: find_groups(text, all), tokens: all }
 }

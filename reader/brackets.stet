@@ -15,10 +15,51 @@ type Matcher {
   open_counts: [Int; 4] = [0; 4],
 }
 
+// A group stays in the text, and if it's closed, then it ends with a bracket of its own kind.
+spec fn is_sound(tokens: [Token], start: Int, group: Group) -> Bool {
+  0 <= start < group.end <= tokens.size
+    and tokens[start].kind is :open(bracket)
+    and (not group.is_closed or tokens[group.end - 1].kind == :close(bracket))
+}
+
+// No closing bracket is used twice, so in "[[1]" one list has to be left open.
+spec fn share_no_bracket(groups: [Group?]) -> Bool {
+  every i in 0..groups.size {
+    every j in 0..i {
+      if groups[i] is some(a) and groups[j] is some(b) and a.is_closed and b.is_closed {
+        a.end != b.end
+      }
+    }
+  }
+}
+
+// What holds once the tokens before done have been read.
+spec fn Matcher.is_valid(self, tokens: [Token], done: Int) -> Bool {
+  @groups.size == tokens.size
+    and 0 <= done <= tokens.size
+    and share_no_bracket(@groups)
+    and (every i, slot in @groups {
+      if slot is some(group) { is_sound(tokens, i, group) and group.end <= done }
+    })
+    and every opening in @stack {
+      opening.index < done and tokens[opening.index].kind == :open(opening.bracket)
+    }
+}
+
 // Returns the group that each token starts, if any.
 pub fn find_groups(text: [u8], tokens: [Token]) -> List<Group?> {
+  claim result.size == tokens.size
+  claim every i, slot in result {
+    if slot is some(group) { is_sound(tokens, i, group) }
+  }
+
+  claim share_no_bracket(result)
+  claim terminates
+
   var matcher = Matcher { groups: List<Group?>.filled(tokens.size, none) }
   for index, token in tokens {
+    invariant matcher.is_valid(tokens, index)
+
     match token.kind {
       :open(:angle) => if angle_opening(text, token.start, index) is some(opening) {
         matcher.push(opening)
@@ -31,7 +72,13 @@ pub fn find_groups(text: [u8], tokens: [Token]) -> List<Group?> {
     }
   }
 
-  while not matcher.stack.is_empty() { matcher.pop(Group { end: tokens.size, is_closed: false }) }
+  while not matcher.stack.is_empty() {
+    invariant matcher.is_valid(tokens, tokens.size)
+    decreases matcher.stack.size
+
+    matcher.pop(Group { end: tokens.size, is_closed: false })
+  }
+
   matcher.groups
 }
 

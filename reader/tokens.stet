@@ -33,9 +33,45 @@ const escape: u8 = 0x1b
 const string_prefixes: List<Text> = ["b", "u", "r", "f", "br", "rb", "@", "~c"]
 const emoticons: List<Text> = [":)", ":(", ";)", ":-)", ":-(", ";-)"]
 
+// Whether the tokens cover the bytes 0..size in order, with no gap and no overlap.
+pub spec fn covers(tokens: [Token], size: Int) -> Bool {
+  (tokens.last()?.end else 0) == size and every i, token in tokens {
+    token.start < token.end <= size and token.start == if i == 0 { 0 } else { tokens[i - 1].end }
+  }
+}
+
+// Where a string ends by the usual rule, which is after the first quote that isn't escaped.
+spec fn usual_end(text: [u8], quote: u8, at: Int) -> Int {
+  decreases text.size + 1 - at
+  claim result <= text.size
+
+  if at < 0 or at >= text.size { return text.size }
+  if text[at] == quote { return at + 1 }
+  usual_end(text, quote, at + if text[at] == '\\' { 2 } else { 1 })
+}
+
+// A token that starts with a quote takes in the whole string, unless it's the 's of a possessive.
+spec fn keeps_string_whole(text: [u8], token: Token) -> Bool {
+  if token.start < text.size
+      and text[token.start] is '"' | '\'' | '`'
+      and not is_possessive(text, token.start) {
+    token.kind is :string | :cut_string
+      and token.end >= usual_end(text, text[token.start], token.start + 1)
+  } else {
+    true
+  }
+}
+
 pub fn tokenize(text: [u8]) -> List<Token> {
+  claim covers(result, text.size)
+  claim every token in result { keeps_string_whole(text, token) }
+  claim terminates
+
   var tokens = List<Token>(), start: Size = 0
   while start < text.size {
+    invariant start <= text.size and covers(tokens, start)
+    invariant every token in tokens { keeps_string_whole(text, token) }
+
     token = token_at(text, start)
     tokens.push(token)
     start = token.end
@@ -45,6 +81,10 @@ pub fn tokenize(text: [u8]) -> List<Token> {
 }
 
 fn token_at(text: [u8], start: Size) -> Token {
+  require start < text.size
+  claim result.start == start and start < result.end <= text.size
+  claim keeps_string_whole(text, result)
+
   if opening_quote(text, start) is some(quote) {
     closing = closing_quote(text, quote)
       else return Token { kind: :cut_string, start, end: text.size }
@@ -81,9 +121,17 @@ fn is_possessive(text: [u8], at: Size) -> Bool {
 // Java and others don't escape the quotes in a string, as in 'O'Brien'. No printer puts a letter or
 // a second quote right after a string, so a quote that's followed by one doesn't close it.
 fn closing_quote(text: [u8], opening: Size) -> Size? {
+  claim if result is some(closing) {
+    opening < closing < text.size and closing + 1 >= usual_end(text, text[opening], opening + 1)
+  }
+
   quote = text[opening]
   var at = opening + 1
   while at < text.size {
+    invariant at > opening
+    invariant usual_end(text, quote, opening + 1)
+      <= max(usual_end(text, quote, at), min(at, text.size))
+
     is_followed = text.get(at + 1) is some(next) and (next == quote or is_alphanumeric(next))
     if text[at] == quote and not is_followed { return at }
     at += if text[at] == '\\' { 2 } else { 1 }
@@ -180,6 +228,9 @@ fn whitespace_at(text: [u8], start: Size) -> Token? {
 
 // A quote inside a word is part of it, as in O'Brien or 5'10", unless it follows an operator.
 fn word_end(text: [u8], start: Size) -> Size {
+  require start < text.size
+  claim start < result <= text.size
+
   var end = start
   loop {
     end += if text[end..].starts_with("::") { 2 } else { 1 }
