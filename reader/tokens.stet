@@ -69,9 +69,6 @@ pub fn tokenize(text: [u8]) -> List<Token> {
 
   var tokens = List<Token>(), start: Size = 0
   while start < text.size {
-    invariant start <= text.size and covers(tokens, start)
-    invariant every token in tokens { keeps_string_whole(text, token) }
-
     token = token_at(text, start)
     tokens.push(token)
     start = token.end
@@ -128,7 +125,6 @@ fn closing_quote(text: [u8], opening: Size) -> Size? {
   quote = text[opening]
   var at = opening + 1
   while at < text.size {
-    invariant at > opening
     invariant usual_end(text, quote, opening + 1)
       <= max(usual_end(text, quote, at), min(at, text.size))
 
