@@ -45,7 +45,7 @@ pub fn omission(source: Source, atoms: [Atom]) -> Omission? {
   if wording.numbers > 1 or has_collection(atoms) or starts_with_item(atoms) { return none }
   roles = wording.roles
   has_number = wording.numbers == 1
-  if atoms.any(atom => atom.kind is :ellipsis) {
+  if atoms.any(atom => has_dots(atom)) {
     // In [1 2 ... 9], the 9 is an item.
     is_item = has_number and roles.is_empty() and not text.has('+')
     return if is_item { none } else { Omission { is_guess: false } }
@@ -89,9 +89,14 @@ fn has_collection(atoms: [Atom]) -> Bool {
   for at, atom in atoms {
     if not atom.is_group() { continue }
     is_named = at > 0 and atoms[at - 1].kind is :word
-    has_dots = atom.text.contains("...") or atom.text.contains("…")
     has_words = atom.text.bytes.any(byte => byte.is_letter())
-    if is_named or has_dots or not has_words { return true }
+    is_collection = match atom.bracket() {
+      some(:angle) => not has_words and not has_dots(atom)
+      some(:round) => not has_words
+      else => not has_words or has_dots(atom)
+    }
+
+    if is_named or is_collection { return true }
   }
 
   false
@@ -103,6 +108,8 @@ fn starts_with_item(atoms: [Atom]) -> Bool {
   has_noun = atoms is [_, space, noun, ..] and space.is_blank() and noun.kind is :word
   first.text[0].is_digit() and not has_noun
 }
+
+fn has_dots(atom: Atom) -> Bool { atom.text.contains("...") or atom.text.contains("…") }
 
 // Where the longest mark at the end of these atoms starts, as in "'abc'... 5 more characters".
 pub fn trailing_omission(source: Source, atoms: [Atom]) -> Size? {

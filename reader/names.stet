@@ -25,10 +25,12 @@ pub data Head {
 // This is none if the atom isn't a collection's group.
 pub fn head_of(source: Source, atoms: [Atom], at: Size) -> Head? {
   group = atoms[at]
-  if not group.is_group() or is_scalar(source, atoms[at..at + 1]) { return none }
-  range = attached_name(source, atoms, at)
-    else detached_name(source, atoms, at)
-    else Range { start: at, end: at }
+  if not group.is_group() or is_sure_mark(source, atoms, at) { return none }
+
+  // (null) is a scalar by itself, but not in Some(null).
+  attached = attached_name(source, atoms, at)
+  if attached is none and is_scalar(source, atoms[at..at + 1]) { return none }
+  range = attached else detached_name(source, atoms, at) else Range { start: at, end: at }
 
   written = source.text_of(range.of(atoms))
   name = written.trim_start_chars(sigils)
@@ -55,6 +57,13 @@ pub fn head_of(source: Source, atoms: [Atom], at: Size) -> Head? {
 // Node numbers an object that a circular reference leads to, as in "<ref *1> { … }".
 fn is_anchor(source: Source, atom: Atom) -> Bool {
   atom.text.starts_with("<ref *") and is_plain(source, atom)
+}
+
+// In List(... 5 more), the mark is inside the brackets, and isn't the whole group.
+fn is_sure_mark(source: Source, atoms: [Atom], at: Size) -> Bool {
+  is_call = at > 0 and atoms[at - 1].kind is :word and atoms[at].text.starts_with("(...")
+  if is_call { return false }
+  not atoms[at].is_cut and marks.omission(source, atoms[at..at + 1])?.is_guess == false
 }
 
 fn is_scalar(source: Source, group: [Atom]) -> Bool {
@@ -105,7 +114,7 @@ fn is_name_part(source: Source, atoms: [Atom], at: Size) -> Bool {
   atom = atoms[at]
   match atom.kind {
     :word => true
-    :open(:square | :angle) => is_plain(source, atom)
+    :open(:square | :angle) => is_plain(source, atom) and not is_sure_mark(source, atoms, at)
     :open(:round) => is_pointer(atom) and is_plain(source, atom)
     :open(:curly) => at > 0 and is_go_interface(atoms, at - 1)
     :space => is_go_interface(atoms, at)

@@ -10,6 +10,9 @@ fn any_mark() -> Str {
     "...and 5 more",
     "... +3",
     "<truncated>",
+    "<...>",
+    "<... 5 more>",
+    "(...5 more)",
     "[TRUNCATED]",
     "...(truncated)...",
     "12 items omitted",
@@ -36,6 +39,9 @@ test "a mark needs no separator" {
 expect sketch("Order(id=7, items=[...])") == "Order(id: 7 | items: [~!]!)"
 expect sketch(`[{...}, items(...)]`) == `[{~!}! | items(~!)!]`
 expect sketch("[1, 2... (truncated)") == "[1 | '2... (truncated)'!]!"
+expect sketch("[A(a=1), A[45 chars]B(b=2)]") == "[A(a: 1) | <raw'A[45 chars]'! | B(b: 2)>!]!"
+expect sketch("List(1 ... 5 more)") == "List[1 | ~!]!" and sketch("List(... 5 more)") == "List[~!]!"
+expect sketch("(1 2 ... more)") == "[1 | 2 | ~!]!"
 expect sketch("[1 2 ... 9]") == "[1 | 2 | ~! | 9]!"
 expect sketch(`{1, 2, 3...}`) == "[1 | 2 | '3...'!]!"
 expect sketch("[1, 2...8, 9]") == "[1 | '2...8'! | 9]!"

@@ -51,3 +51,6 @@ test "a circular reference leads to its object" {
   java = dumps.parse("[1, (this Collection)]")
   expect java.value().at(1)?.target()?.source() == "[1, (this Collection)]"
 }
+
+expect sketch("[Some(null), (null), Optional[Object]]")
+  == "[Some(null) | (null) | Optional['Object']]"
