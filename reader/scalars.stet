@@ -84,6 +84,9 @@ pub fn to_float(text: Str) -> F64? {
 // The text between a string token's quotes, with its escapes decoded. An escape that languages
 // disagree on, such as \xe9 or \d, is left as it was written.
 pub fn unquote(token: Str, is_closed: Bool) -> Text {
+  require token.bytes.find_in(quotes) is some(at)
+    and (not is_closed or (at < token.size - 1 and token[token.size - 1] == token[at]))
+
   quote = token.bytes.find_in(quotes) else panic("a string token has a quote")
   var rest = token[quote + 1..if is_closed { token.size - 1 } else { token.size }], decoded = ""
   while rest.cut('\\') is (before, some(after)) {
