@@ -6,6 +6,7 @@ import ./labels { Guess }
 import ./marks
 import ./separators { Division, is_constant }
 import ./setting { Separator, Setting }
+import ./tokens { quotes }
 
 const digits = ascii_set("0123456789")
 
@@ -179,6 +180,11 @@ fn add_keyless(
     if not stands_alone and not is_constant(before) { last.guess = :value_end }
     entries.push(Entry { value: part, is_fragment: true })
   } else if stands_alone {
+    // Java doesn't escape quotes, so the string in msg='said 'no', twice' seems to end early.
+    ends_in_quote = part.of(atoms).last() is some(end)
+      and end.kind is :word
+      and quotes.has(end.text[end.text.size - 1])
+    if ends_in_quote { last.guess = :value_end }
     entries.push(Entry { value: part })
   } else {
     last.extend(atoms, part)

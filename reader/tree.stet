@@ -123,7 +123,9 @@ fn Builder.add_entry(
   if is_cut and is_last and not @has_own_ending(id) { @tree.slots[id].loss = :cut_off }
   edit slot = @tree.slots[id]
   slot.key = key
-  if entry.guess is some(guess) and slot.kind is :text | :raw | :mixed { slot.guess = guess }
+  if entry.guess is some(guess) and slot.kind is :text | :string | :raw | :mixed {
+    slot.guess = guess
+  }
 }
 
 fn Builder.has_own_ending(self, id: Id) -> Bool {

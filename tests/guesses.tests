@@ -21,3 +21,5 @@ test "a comma is never kept in a value silently" {
 }
 
 expect dumps.parse("map[a,\n c:1]").value().at(0)?.guess() == :separator_in_value
+
+expect dumps.parse("T(msg='said 'no', twice', n=1)").value().get("msg")?.guess() == :value_end
