@@ -3,10 +3,29 @@
 ## Open questions about the spec
 - **Is `[...]` a shortened list or a cycle?** Python and Ruby print it for both. It's read as an incomplete list, since that's the safe reading.
 - **Is a quote that never closes a string?** `[a, 'tis b]` looks just like a list that was cut inside a string. It's read as cut, so that rules 2 and 3 hold.
+- **Which collection is marked when the text can't show which was cut?** In `[[1, 2]`, the bracket goes to the inner list, and the outer one is marked. A cut that leaves balanced text with no mark, such as bare `a=1 b=2`, can't be seen at all.
 
 ## Rules that must always hold
 1. None of my text is lost. Every character belongs to a node or a separator, and what can't be read is kept as raw text.
 2. A collection that was cut short is always marked incomplete.
 3. Brackets and commas inside a quoted string never affect the structure.
-4. When a separator is kept inside an unquoted value, the value is labeled as a guess.
+4. When a comma that could have separated entries is kept inside an unquoted value, the value is labeled as a guess.
 5. Any text gives me a tree. No input is refused, crashes the parser or hangs it, however deeply it's nested.
+
+## Other rules
+- A string is in `"`, `'` or backticks, and may span lines. Curly quotes, and a quote inside a word or after a backslash, are ordinary characters.
+- A backslash always escapes the next character. A quote that's followed by a letter, a digit or the same quote doesn't close its string.
+- `text()` decodes the escapes that languages agree on, and leaves others, such as `\xe9`, as written.
+- Entries are separated by commas, semicolons, line breaks or spaces, preferred in that order. A `|` is no separator. Keys are joined to values by `=`, `:`, `=>` or `->`, or by a space in Clojure's maps.
+- Among keys, a comma with no key after it belongs to the unquoted value before it.
+- With no keys, a comma separates unless it's spaced differently from the others, so `[Smith, John]` is two items and isn't labeled.
+- `[New York]` is one item inside a group that uses commas. Elsewhere it's two, and labeled as a guess.
+- An unnamed `[…]` or `(…)` is a map only if its first entry and most of the others have keys.
+- Repeated keys are all kept, and `get` finds the first.
+- `<User 0x1f>` is a record named User. Whatever comes before its first key is one child.
+- A closing bracket closes the nearest open one of its kind, and those in between are cut off. If none is open, it's raw text.
+- The last unquoted value in a collection that's cut off is marked as cut off too.
+- A collection that directly holds a mark of omission is incomplete, even if the mark shortens just one value, as in `Status(msg=Loading...)`.
+- Dots inside a quoted string aren't a mark, apart from Django's `'...(remaining elements truncated)...'`.
+- Emoticons after a space, comparisons between spaces, Java's `[I@1a38c59b` and Guava's `[1..5)` are words. Terminal color codes are whitespace.
+- `indented()` escapes control characters, prints keys on one line as they were written, and doesn't make up a missing bracket.

@@ -1,3 +1,61 @@
 # dumps
 
-Reads the debug printouts of many languages into one tree. SPEC.md describes it.
+Reads the objects that programs print into logs, such as `Order(id=7, items=[...], owner=<User 0x1f>)`, into one tree of records, lists, maps and scalars. You don't say which language wrote the text, and it may lack quotes or be cut off. Whatever is missing or was guessed is labeled.
+
+Add it to a Stet project with `stet add DIR logs/dumps`, where DIR is this folder.
+
+```stet
+import logs/dumps
+
+fn main() {
+  dump = dumps.parse("12:00 ERROR lost Order(id=7, to=Smith, John, items=[Item(sku='a,b'), Item(sk")
+  order = dump.value()
+  if order.get("id")?.to_int() is some(id) { Console.print("order {id}") }
+  if not order.is_exact() { Console.print("Parts of it are missing or guessed:") }
+  Console.print(order.indented().trim_end())
+}
+```
+```
+order 7
+Parts of it are missing or guessed:
+Order(  // cut off
+  id=7
+  to=Smith, John  // guessed: one value
+  items=[  // cut off
+    Item(sku='a,b')
+    Item(  // cut off
+      sk  // cut off
+```
+
+demo/main.stet indents its standard input. Build it with `stet build demo/main.stet -o tmp/demo`, and try `echo '{Name:Ann Tags:[1 2 ...]}' | tmp/demo`.
+
+## Calls
+`parse(text)` never fails. Give it one log record at a time, since a printout that was cut takes in all the text after it. A `Node` borrows its `Dump`.
+
+| On a Dump | What it returns |
+|-|-|
+| `value()` | The printed object, picked out of any text around it |
+| `root()` | The node for the whole text, whose children are all the values and the raw text between them |
+| `pieces()` | The text cut into values, names, brackets, separators and whitespace, each with its node |
+
+| On a Node | What it returns |
+|-|-|
+| `kind()` | `:record`, `:list`, `:map`, `:string`, `:text` (unquoted), `:number`, `:boolean`, `:null`, `:omitted`, `:circular`, `:raw`, or `:mixed` for values among other text |
+| `name()`, `key()` | A collection's type, and the node of the key that a value was printed with |
+| `get(key)`, `at(index)`, `children()`, `child_count()`, `parent()`, `walk()` | The nodes around it |
+| `text()`, `to_int()`, `to_float()`, `to_bool()` | Its value. A number that may have been cut gives none |
+| `source()`, `start()`, `end()` | Its exact text, and its byte offsets |
+| `is_incomplete()`, `loss()` | Whether the node itself is `:cut_off`, or `:abridged` by a mark such as `...` |
+| `guess()` | What was guessed about it, such as `:separator_in_value` |
+| `is_whole()`, `is_exact()` | Whether nothing is missing at any depth, and whether nothing is guessed or raw either |
+| `omitted_count()`, `target()` | The 97 in `... 97 more items`, and the object that `[Circular *1]` leads to |
+| `indented()` | One entry on each line, with labels |
+
+tests/samples.tests shows how it reads Python, Node, Go, Rust, Java, Perl, gdb, C#, Swift, Elixir, Clojure, Ruby and PHP. NOTES.md lists what it does where the text is ambiguous. The demo takes about a second and 400 MB for 10 MB of text.
+
+## What's proved
+- The pieces cover the whole text in order, with no gap and no overlap. Which node each belongs to is only tested, and `pieces()` checks on every call that no word or string is passed off as a separator.
+- A string that starts at a quote is kept as one unit, at least up to its first unescaped closing quote, so none of its brackets or commas is seen as one. Which quotes start a string, strings with a prefix such as `b'…'`, and the later stages' blindness to a string's contents are only tested.
+- A bracket only counts as closed if a bracket of its own kind closes it, and no closing bracket is used twice. That an unclosed bracket or a mark then makes its node incomplete is only tested, by cutting each sample at every position.
+
+Everything else is only tested: the choice of separators, keys and names, the labels on guesses, indenting, and that no text crashes or hangs the parser.
