@@ -54,8 +54,7 @@ pub fn find_binder(atoms: [Atom], range: Range, setting: Setting, wanted: Binder
   none
 }
 
-// Like find_binder, for a key that's one run of atoms. The binder may be the next run, as in "a =
-// 1".
+// Like find_binder, for a key that's one run of atoms. A space may come before its binder.
 pub fn find_short_key(atoms: [Atom], run: Range, setting: Setting, wanted: Binder?) -> Size? {
   find_binder(atoms, Range { start: run.start, end: min(run.end + 2, atoms.size) }, setting, wanted)
 }

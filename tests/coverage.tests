@@ -59,7 +59,7 @@ test "pieces say what each character is" {
 
 test "nothing is lost from any text" (text: Text) { expect_nothing_lost(text) }
 
-test "nothing is lost from garbage" {
-  var rng = random.new(each(0..20))
+test "nothing is lost from garbage" (seed: u64) {
+  var rng = random.new(seed)
   for _ in 0..500 { expect_nothing_lost(noise(edit rng)) }
 }

@@ -44,8 +44,8 @@ fn is_bracketed_collection(node: Node) -> Bool {
   node.kind() is :record | :list | :map and node.parent() is not none
 }
 
-test "a collection that's called complete has its closing bracket, and holds no mark" {
-  var rng = random.new(each(0..20))
+test "a collection that's called complete has its closing bracket, and holds no mark" (seed: u64) {
+  var rng = random.new(seed)
   for _ in 0..500 {
     text = noise(edit rng)
     dump = dumps.parse(text)

@@ -3,8 +3,8 @@ import dumps
 import random
 import ./noise { noise }
 
-test "a comma is never kept in a value silently" {
-  var rng = random.new(each(0..20))
+test "a comma is never kept in a value silently" (seed: u64) {
+  var rng = random.new(seed)
   for _ in 0..500 {
     text = noise(edit rng)
     dump = dumps.parse(text)
