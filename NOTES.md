@@ -1,10 +1,5 @@
 # Notes
 
-## Open questions about the spec
-- **Is `[...]` a shortened list or a cycle?** Python and Ruby print it for both. It's read as an incomplete list, since that's the safe reading.
-- **Is a quote that never closes a string?** `[a, 'tis b]` looks just like a list that was cut inside a string. It's read as cut, so that rules 2 and 3 hold.
-- **Which collection is marked when the text can't show which was cut?** In `[[1, 2]`, the bracket goes to the inner list, and the outer one is marked. A cut that leaves balanced text with no mark, such as bare `a=1 b=2`, can't be seen at all.
-
 ## Rules that must always hold
 1. None of my text is lost. Every character belongs to a node or a separator, and what can't be read is kept as raw text.
 2. A collection that was cut short is always marked incomplete.
@@ -13,6 +8,9 @@
 5. Any text gives me a tree. No input is refused, crashes the parser or hangs it, however deeply it's nested.
 
 ## Other rules
+- `[...]` is a shortened list, though Python and Ruby print it for a cycle too.
+- A quote that never closes is a cut string, even in `[a, 'tis b]`.
+- In `[[1, 2]`, the bracket goes to the inner list, and the outer one is marked. A cut that leaves balanced text with no mark, such as bare `a=1 b=2`, can't be seen at all.
 - A string is in `"`, `'` or backticks, and may span lines. Curly quotes, and a quote inside a word or after a backslash, are ordinary characters.
 - A backslash always escapes the next character. A quote that's followed by a letter, a digit or the same quote doesn't close its string.
 - `text()` decodes the escapes that languages agree on, and leaves others, such as `\xe9`, as written.

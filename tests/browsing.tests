@@ -12,6 +12,8 @@ expect sketch("Point(1, [2, 3") == "Point(1 | [2 | 3!]!)!"
 expect sketch("Point([2, 3)") == "Point([2 | 3!]!)"
 expect sketch(`["a", "b]`) == `["a" | "b]"!]!`
 expect sketch(`[1, "a"`) == `[1 | "a"]!`
+expect sketch("[a, 'tis b]") == `['a' | "tis b]"!]!`
+expect sketch("[[1, 2]") == "[[1 | 2]]!"
 
 test "a tree can be browsed" {
   dump = dumps.parse(` Point(7, [1.5, 'a\n'], false)`)
