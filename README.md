@@ -34,7 +34,7 @@ demo/main.stet indents its standard input. Build it with `stet build demo/main.s
 
 | On a Dump | What it returns |
 |-|-|
-| `value()` | The printed object, picked out of any text around it |
+| `value()` | The printed object, picked out of any text around it, such as a stack trace |
 | `root()` | The node for the whole text, whose children are all the values and the raw text between them |
 | `pieces()` | The text cut into values, names, brackets, separators and whitespace, each with its node |
 
@@ -52,6 +52,11 @@ demo/main.stet indents its standard input. Build it with `stet build demo/main.s
 | `indented()` | One entry on each line, with labels |
 
 tests/samples.tests shows how it reads Python, Node, Go, Rust, Java, Perl, gdb, C#, Swift, Elixir, Clojure, Ruby and PHP. NOTES.md lists what it does where the text is ambiguous. The demo takes about a second and 400 MB for 10 MB of text.
+
+## Rules of thumb, and their limits
+**Stack frames.** A line that's indented and then begins with `at ` is a frame. `value()` picks nothing that lies wholly within one, though its nodes are still under `root()`.
+- Other traces aren't recognized, such as Python's, Go's, or one whose indentation or line breaks were stripped.
+- An object that's printed on a frame's line is passed over too, unless it runs on to another line, as the fields of Node's errors usually do. A frame that's cut off with more lines after it runs on as well, so it can be picked.
 
 ## What's proved
 - The pieces cover the whole text in order, with no gap and no overlap. Which node each belongs to is only tested, and `pieces()` checks on every call that no word or string is passed off as a separator.

@@ -5,6 +5,7 @@ pub module
 part indent, pieces
 
 import ./reader/atoms { Source }
+import ./reader/frames { Frames }
 import ./reader/labels
 import ./reader/marks
 import ./reader/scalars
@@ -39,22 +40,31 @@ pub fn Dump.source(self) -> Str { @text }
 pub fn Dump.root(self) -> Node { Node { dump: self, id: 0 } }
 
 // The printed object. If the text has several values, as a log line with a [tag] does, it's the one
-// that's most like an object. It's the root if the text is bare pairs, or has no value.
+// that's most like an object. It's the root if the text is bare pairs, or has no value outside the
+// frames of a stack trace.
 pub fn Dump.value(self) -> Node {
   root = @root()
+  frames = Frames.new(@text)
   if root.kind() is :map {
     // gdb and Perl print an assignment, as in "$1 = {…}".
-    return if root.children() is [only] and only.kind().is_collection() {
+    [only] = root.children() else return root
+    return if only.kind().is_collection() and not only.is_in(frames) {
       root.other(only.id)
     } else {
       root
     }
   }
 
-  values = root.children().filter(child => child.kind() is not :raw | :omitted)
+  values =
+    root.children().filter(child => child.kind() is not :raw | :omitted and not child.is_in(frames))
   best =
     values.max_by(child => (child.is_object(), child.kind().is_collection(), child.source().size))
   Node { dump: self, id: best?.id else 0 }
+}
+
+// A node that's cut off takes in the line break that ends its frame, which doesn't count.
+fn Node.is_in(self, frames: Frames) -> Bool {
+  frames.contain(@start(), @start() + @source().trim_end().size)
 }
 
 fn Node.is_object(self) -> Bool {

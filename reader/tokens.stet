@@ -208,7 +208,7 @@ fn punctuation_at(text: [u8], start: Size) -> Token? {
 }
 
 // A terminal's color codes count as whitespace, since their "[" would otherwise open a list.
-fn whitespace_at(text: [u8], start: Size) -> Token? {
+pub fn whitespace_at(text: [u8], start: Size) -> Token? {
   var end = start
   loop {
     end = text.skip(end, whitespace)
