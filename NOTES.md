@@ -1,5 +1,8 @@
 # Notes
 
+## Open questions about the spec
+- **Are Node's `[Function]`, `[AsyncFunction]`, `[Getter]`, `[Setter]` and `[Getter/Setter]` left-out objects?** Each is one capitalized word in square brackets, but it describes a value, and was never read as a list. They're unquoted text, with no label. A longer word, such as `[FunctionCall]`, follows the rule for `[User]`.
+
 ## Rules that must always hold
 1. None of my text is lost. Every character belongs to a node or a separator, and what can't be read is kept as raw text.
 2. A collection that was cut short is always marked incomplete.
@@ -24,6 +27,7 @@
 - A closing bracket closes the nearest open one of its kind, and those in between are cut off. If none is open, it's raw text.
 - The last unquoted value in a collection that's cut off is marked as cut off too.
 - A collection that directly holds a mark of omission is incomplete, even if the mark shortens just one value, as in `Status(msg=Loading...)`.
+- A left-out object such as `[User]` is incomplete itself, like `[...]`. The collection around it isn't, though it's no longer whole.
 - Dots inside a quoted string aren't a mark, apart from Django's `'...(remaining elements truncated)...'`.
 - Emoticons after a space, comparisons between spaces, Java's `[I@1a38c59b` and Guava's `[1..5)` are words. Terminal color codes are whitespace.
 - `indented()` escapes control characters, prints keys on one line as they were written, and doesn't make up a missing bracket.

@@ -58,6 +58,11 @@ tests/samples.tests shows how it reads Python, Node, Go, Rust, Java, Perl, gdb, 
 - Other traces aren't recognized, such as Python's, Go's, or one whose indentation or line breaks were stripped.
 - An object that's printed on a frame's line is passed over too, unless it runs on to another line, as the fields of Node's errors usually do. A frame that's cut off with more lines after it runs on as well, so it can be picked.
 
+**Objects that the printer left out.** One capitalized word, alone in unnamed square brackets with no spaces, is a list of that word. It's also `:abridged`, with the guess `:omission`, if it's a value directly inside a collection whose opening bracket is followed by a space or a line break, as in `{ owner: [User] }`.
+- A real list in such a place is marked too, as in `{ roles: [ADMIN] }` or `{ a: [None] }`.
+- A left-out object isn't noticed anywhere else, as in `{owner: [User]}`, as a key or among other words, nor if its class's name has no initial capital.
+- `[Object]` and `[Array]` are `:omitted` wherever they stand, and `[Circular]` is `:circular`.
+
 ## What's proved
 - The pieces cover the whole text in order, with no gap and no overlap. Which node each belongs to is only tested, and `pieces()` checks on every call that no word or string is passed off as a separator.
 - A string that starts at a quote is kept as one unit, at least up to its first unescaped closing quote, so none of its brackets or commas is seen as one. Which quotes start a string, strings with a prefix such as `b'…'`, and the later stages' blindness to a string's contents are only tested.

@@ -59,6 +59,12 @@ pub fn Source.inside(self, group: Atom, start: Size) -> List<Atom> {
   @atoms(start, if group.is_cut { group.end } else { group.end - 1 })
 }
 
+// Whether a space or a line break follows a group's opening bracket. A color code is neither.
+pub fn Source.is_padded(self, group: Atom) -> Bool {
+  next = @tokens.get(group.first + 1) else return false
+  next.kind is :newline or (next.kind is :space and @text[next.start..next.end].has(' '))
+}
+
 pub fn Atom.bracket(self) -> Bracket? {
   if @kind is :open(bracket) { bracket } else { none }
 }

@@ -1,4 +1,5 @@
 // Recognizes the marks that printers leave for omitted items and circular references.
+import unicode
 import ./atoms { Atom, Source }
 import ./tokens { is_alphanumeric }
 
@@ -130,6 +131,16 @@ pub fn omission_within(source: Source, atoms: [Atom]) -> Omission? {
   }
 
   omission(source, atoms[try trailing_omission(source, atoms)..])
+}
+
+// Recognizes [User], which is all that Node prints of an object that's too deep.
+pub fn is_class_name(source: Source, group: Atom) -> Bool {
+  source.tokens[group.first..group.end] is [opening, word, closing]
+    and opening.kind is :open(:square)
+    and word.kind is :word
+    and closing.kind is :close(:square)
+    and source.text.bytes.decode_char(word.start) is some((initial, _))
+    and unicode.is_upper(initial)
 }
 
 // The number in a mark, such as the 97 in "... 97 more items".

@@ -75,10 +75,12 @@ fn is_scalar(source: Source, group: [Atom]) -> Bool {
 }
 
 fn is_description(source: Source, group: Atom) -> Bool {
-  descriptions.any(it => group.text.starts_with(it))
-    and source.tokens[group.first + 1..group.end - 1].all(
-      token => token.kind is :word | :colon | :space
-    )
+  start = descriptions.first_where(it => group.text.starts_with(it)) else return false
+  inside = source.tokens[group.first + 1..group.end - 1]
+
+  // [FunctionCall] names a class, unlike [Function] and [Getter/Setter].
+  if inside.size == 1 { return group.text[start.size] is ']' | '/' }
+  inside.all(token => token.kind is :word | :colon | :space)
 }
 
 // Whether a group is short, closed and holds only words, like a type's arguments or an aside.

@@ -77,8 +77,22 @@ fn Builder.read_collection(edit self, source: Source, pending: Pending) {
   setting = Setting { bracket, name, is_cut: group.is_cut, habit: pending.habit }
   layout = entries.split(source, atoms, setting)
   @add_entries(source, id, atoms, setting, layout)
+  if source.is_padded(group) { @mark_left_out(source, id) }
   is_empty = @tree.slots[id].children.all(child => @tree.slots[child].kind is :omitted)
   @tree.slots[id].kind = kinds.collection_kind(setting, layout, is_empty)
+}
+
+// A printer that pads its brackets would write a real list as [ User ], so [User] is taken for an
+// object that it left out.
+fn Builder.mark_left_out(edit self, source: Source, parent: Id) {
+  for child in copy @tree.slots[parent].children {
+    edit slot = @tree.slots[child]
+    opening = slot.opening else continue
+    if slot.name is none and marks.is_class_name(source, source.atom_at(opening)) {
+      slot.loss = :abridged
+      slot.guess = :omission
+    }
+  }
 }
 
 fn Builder.add_entries(

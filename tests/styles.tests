@@ -52,9 +52,18 @@ fn expected(value: Value, style: Style) -> Text {
     :phrase(text) => if style.quote.is_empty() { "'{text}'" } else { "\"{text}\"" }
     :list(items) => "[{items.map(item => expected(item, style)).join(" | ")}]"
     :record(fields) => {
-      "Item({List.filled_by(fields.size, at => "f{at}: {expected(fields[at], style)}").join(" | ")})"
+      entries = List.filled_by(fields.size, at => {
+        "f{at}: {expected(fields[at], style)}{if looks_left_out(fields[at], style) { "!?" } else { "" }}"
+      })
+
+      "Item({entries.join(" | ")})"
     }
   }
+}
+
+// C#'s Item { f0 = [Ann] } can't be told from an object that was left out.
+fn looks_left_out(field: Value, style: Style) -> Bool {
+  style is :csharp and printed(field, style) == "[Ann]"
 }
 
 test "a value reads back the same in every style" {
