@@ -1,5 +1,8 @@
 // Angle brackets that hold only a name and its fields, as in <User(id=7)>, make one collection.
 import dumps
+import random
+import ./coverage { expect_nothing_lost }
+import ./noise { noise }
 import ./sketch { sketch }
 
 expect sketch("<User(name='ed', id=7)>") == `User(name: "ed" | id: 7)`
@@ -12,3 +15,81 @@ test "the fields of an assertion's object are found" {
   expect order.kind() is :record and order.name() == "Order" and order.is_exact()
   expect order.get("id")?.to_int() == 7 and order.get("total")?.to_int() == 5
 }
+
+// Some of these are spelled like a mark, such as <3 items> or <Circular>.
+const names: List<Text> = [
+  "User",
+  "com.x.Order@1b6d",
+  "List",
+  "map",
+  "Box<K, V>",
+  "[]int",
+  "&main.O",
+  "struct",
+  "Item",
+  "Message",
+  "CircularBuffer",
+  "map[string]interface \{}",
+]
+
+const fields: List<Text> = [
+  "",
+  "3",
+  "...",
+  "null",
+  "a b",
+  "1, 2",
+  "id=7, to=Smith, John",
+  "a:1 b:2",
+]
+
+test "angle brackets don't change the collection in them" (seed: u64) {
+  var rng = random.new(seed)
+  for _ in 0..200 {
+    (opening, closing) = [("(", ")"), ("[", "]"), ("\{", "}")][rng.below(3)]
+    inside = if rng.below(2) == 0 { noise(edit rng) } else { copy fields[rng.below(fields.size)] }
+    bare = names[rng.below(names.size)] + opening + inside + closing
+
+    // Noise may close the collection early, or leave it open.
+    dump = dumps.parse(bare)
+    if dump.value().source() != bare or dump.value().name() is none { continue }
+    if dump.value().loss() == :cut_off or dump.pieces().last()?.node.start() != 0 { continue }
+
+    around = ["§", "[§, 1]", "T(a=§, b=2)", "got § here"][rng.below(4)]
+    wrapped = around.replace("§", "<{bare}>")
+    expect sketch(wrapped) == sketch(around.replace("§", bare))
+    expect_nothing_lost(wrapped)
+  }
+}
+
+test "it's cut off if either closing bracket is missing" {
+  ending = each("", "\n")
+  expect sketch("<User(id=7){ending}") == "User(id: 7)!"
+  expect sketch("<User(id=7>{ending}") == "User(id: 7!)!"
+  expect sketch("<User(id=7{ending}") == "User(id: 7!)!"
+  expect sketch("[<User(id=7){ending}]") == "[User(id: 7)!]"
+  expect sketch("[<User(id=7>{ending}]") == "[User(id: 7!)!]"
+}
+
+test "indenting shows the brackets that were printed" {
+  (printed, closing) = each((")>", ")>\n"), (")", ")\n"), (">", ">\n"), ("", ""))
+  dump = dumps.parse("<User(a=[1]{printed}")
+  label = if printed == ")>" { "" } else { "  // cut off" }
+  expect dump.value().indented() == "<User({label}\n  a=[1]\n{closing}"
+}
+
+test "both pairs of brackets belong to the collection" {
+  text = "<P(1)>"
+  dump = dumps.parse(text)
+  expect dump.pieces().map(piece => "{piece.role}:{text[piece.start..piece.end]}").join("|")
+    == "bracket:<|name:P|bracket:(|value:1|bracket:)|bracket:>"
+}
+
+expect sketch("#<User(id=7)>") == "User(id: 7)"
+expect sketch("E(note=got <Order[1]> here)") == "E(note: <raw'got' | Order[1] | raw'here'>)"
+
+// These hold something else, or are marks.
+expect sketch("<QuerySet [1, 2]>") == "QuerySet([1 | 2])"
+expect sketch("<Point \{x=1}>") == "Point(\{x: 1})"
+expect sketch("<User(id=7), 5>") == "User(<\{id: 7} | raw', 5'>?)"
+expect sketch("[1, <truncated(5 bytes)>, <more(5)>]") == "[1 | ~! | ~!?]!"
