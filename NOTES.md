@@ -24,6 +24,7 @@
 - An unnamed `[…]` or `(…)` is a map only if its first entry and most of the others have keys.
 - Repeated keys are all kept, and `get` finds the first.
 - `<User 0x1f>` is a record named User. Whatever comes before its first key is one child.
+- Angle brackets that hold only a name and, with no space between, its fields, as `<User(id=7)>` does, are one collection, read as it would be without them. It's cut off if either closing bracket is missing. `<QuerySet [1, 2]>` holds a list, and `<truncated(5 bytes)>` and `<more(5)>` are marks, so that rule 2 holds.
 - A closing bracket closes the nearest open one of its kind, and those in between are cut off. If none is open, it's raw text.
 - The last unquoted value in a collection that's cut off is marked as cut off too.
 - A collection that directly holds a mark of omission is incomplete, even if the mark shortens just one value, as in `Status(msg=Loading...)`.

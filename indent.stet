@@ -34,8 +34,8 @@ pub fn Node.indented(self, indent: Str = "  ", max_levels: Size = 64) -> Text {
           steps.push(:begin(child, if is_inset { level + 1 } else { level }))
         }
       }
-      :finish(id, level) => if @other(id).closing() is some(bracket) {
-        output.add(line(indent.repeat(min(level, max_levels)), bracket, []))
+      :finish(id, level) => if @other(id).closing() is some(brackets) {
+        output.add(line(indent.repeat(min(level, max_levels)), brackets, []))
       }
     }
   }
@@ -65,8 +65,13 @@ fn Node.opening(self) -> Text {
 }
 
 // A missing bracket isn't made up.
-fn Node.closing(self) -> Str? {
-  if @slot().opening is none or @loss() == :cut_off { none } else { @source().last_bytes(1) }
+fn Node.closing(self) -> Text? {
+  var brackets = ""
+  for token in @dump.tokens[@slot().body_end..@slot().end] {
+    if token.kind is :close(_) { brackets.add(@dump.text[token.start..token.end]) }
+  }
+
+  if brackets.is_empty() { none } else { brackets }
 }
 
 fn Node.labels(self) -> List<Text> {

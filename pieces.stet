@@ -39,8 +39,12 @@ pub fn Dump.pieces(self) -> List<Piece> {
 fn Node.role_of(self, token: Size) -> Role {
   slot = @slot()
   if not slot.kind.is_collection() and slot.kind is not :mixed { return :value }
-  if token < slot.body and slot.opening != token { return :name }
-  match @dump.tokens[token].kind {
+  kind = @dump.tokens[token].kind
+
+  // <User(id=7)> has a second opening bracket, after its name.
+  is_opening = slot.opening == token or (token + 1 == slot.body and kind is :open(_))
+  if token < slot.body and not is_opening { return :name }
+  match kind {
     :open(_) | :close(_) => :bracket
     :comma | :semicolon | :colon | :equals | :fat_arrow | :arrow => :separator
     :space | :newline => :whitespace

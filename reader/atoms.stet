@@ -52,11 +52,11 @@ pub fn Source.atoms(self, start: Size, limit: Size) -> List<Atom> {
   atoms
 }
 
-// The atoms from the token start to the group's closing bracket.
-pub fn Source.inside(self, group: Atom, start: Size) -> List<Atom> {
+// The atoms between a group's brackets.
+pub fn Source.inside(self, group: Atom) -> List<Atom> {
   from self
 
-  @atoms(start, if group.is_cut { group.end } else { group.end - 1 })
+  @atoms(group.first + 1, group.inside_end())
 }
 
 // Whether a space or a line break follows a group's opening bracket. A color code is neither.
@@ -67,6 +67,11 @@ pub fn Source.is_padded(self, group: Atom) -> Bool {
 
 pub fn Atom.bracket(self) -> Bracket? {
   if @kind is :open(bracket) { bracket } else { none }
+}
+
+// The token of a group's closing bracket, or its end if it has none.
+pub fn Atom.inside_end(self) -> Size {
+  if @is_cut { @end } else { @end - 1 }
 }
 
 pub fn Atom.is_group(self) -> Bool { @kind is :open(_) }

@@ -3,8 +3,8 @@ test "a group is one atom, and can be opened" {
   top = source.atoms(0, source.tokens.size)
   expect top.map(atom => atom.text) == ["f", "(a, [b])", " ", "c", "<", "d", " ", "[e"]
   expect top.filter(atom => atom.is_group()).map(atom => atom.is_cut) == [false, true]
-  expect source.inside(top[1], top[1].first + 1).map(atom => atom.text) == ["a", ",", " ", "[b]"]
-  expect source.text_of(source.inside(top[7], top[7].first + 1)) == "e"
+  expect source.inside(top[1]).map(atom => atom.text) == ["a", ",", " ", "[b]"]
+  expect source.text_of(source.inside(top[7])) == "e"
 }
 
 test "trimming drops only the whitespace at the edges" {

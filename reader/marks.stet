@@ -1,6 +1,7 @@
 // Recognizes the marks that printers leave for omitted items and circular references.
 import unicode
 import ./atoms { Atom, Source }
+import ./names
 import ./tokens { is_alphanumeric }
 
 // No printer's mark is nearly this long, and stopping here keeps the search for one linear.
@@ -44,6 +45,7 @@ pub fn omission(source: Source, atoms: [Atom]) -> Omission? {
   if text.size > longest_mark { return none }
   wording = try wording_of(text)
   if wording.numbers > 1 or has_collection(atoms) or starts_with_item(atoms) { return none }
+  if atoms is [only] and wraps_record(source, only) { return none }
   roles = wording.roles
   has_number = wording.numbers == 1
   if atoms.any(atom => has_dots(atom)) {
@@ -103,6 +105,12 @@ fn has_collection(atoms: [Atom]) -> Bool {
   false
 }
 
+// <Item(3)> and <CircularQueue(size=3)> are records too, but <truncated(3 items)> is a mark.
+fn wraps_record(source: Source, atom: Atom) -> Bool {
+  name = names.wrapped_head(source, atom)?.name else return false
+  word_role(name.lower_ascii()) is not some(:omitted | :more)
+}
+
 // The 2 is a count in "2 more items", but an item in "2... (truncated)".
 fn starts_with_item(atoms: [Atom]) -> Bool {
   [first, ..] = atoms else return false
@@ -152,7 +160,9 @@ pub fn omitted_count(mark: Str) -> Int? {
 pub fn is_circular(source: Source, atoms: [Atom]) -> Bool {
   text = source.text_of(atoms)
   if atoms is [only] and only.is_group() {
-    return not only.is_cut and circular_prefixes.any(prefix => text.starts_with(prefix))
+    return not only.is_cut
+      and circular_prefixes.any(prefix => text.starts_with(prefix))
+      and not wraps_record(source, only)
   }
 
   // Perl names the object, as in $VAR1->{'owner'}, and Lisp numbers it, as in #1#.

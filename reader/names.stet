@@ -18,8 +18,11 @@ pub data Head {
   // The atom where the collection starts.
   start: Size,
   name: Text?,
-  // The first token after both the name and the opening bracket.
+  // The first token of the group that holds the entries, which in <User(id=7)> is the inner one.
+  group: Size,
+  // The entries are the tokens body..body_end, after both the name and the opening bracket.
   body: Size,
+  body_end: Size,
 }
 
 // This is none if the atom isn't a collection's group.
@@ -38,7 +41,13 @@ pub fn head_of(source: Source, atoms: [Atom], at: Size) -> Head? {
     and is_anchor(source, atoms[range.start - 2])
     and atoms[range.start - 1].is_blank()
   start = if has_anchor { range.start - 2 } else { range.start }
-  head = Head { start, name: if name.is_empty() { none } else { name }, body: group.first + 1 }
+  head = Head {
+    start,
+    name: if name.is_empty() { none } else { name },
+    group: group.first,
+    body: group.first + 1,
+    body_end: group.inside_end(),
+  }
 
   // C# prints a list's type instead of its items, as in List`1[System.String].
   if name.has('`') and is_plain(source, group) { return none }
@@ -51,7 +60,29 @@ pub fn head_of(source: Source, atoms: [Atom], at: Size) -> Head? {
     }
   }
 
-  if head.name is none { with_inner_name(source, group, head) } else { head }
+  if head.name is not none { return head }
+  wrapped = wrapped_head(source, group) else return with_inner_name(source, group, head)
+  Head { ..wrapped, start }
+}
+
+// The head of the collection in angle brackets that hold only its name and fields.
+pub fn wrapped_head(source: Source, wrapper: Atom) -> Head? {
+  if wrapper.bracket() != :angle { return none }
+  atoms = source.inside(wrapper)
+  at = try atoms.find_last_where(atom => not atom.is_blank())
+  group = atoms[at]
+  if at == 0 or atoms[at - 1].is_blank() or group.bracket() == :angle { return none }
+  head = try head_of(source, atoms, at)
+  if head.start > 0 or head.name is none or is_anchor(source, atoms[0]) { return none }
+
+  // In <User(id=7>, the group that's left open has taken in the wrapper's closing bracket.
+  if group.is_cut
+      and source.inside(group).last_where(atom => not atom.is_blank()) is some(last)
+      and source.tokens[last.first].kind is :close(:angle) {
+    return Head { ..head, body_end: last.first }
+  }
+
+  head
 }
 
 // Node numbers an object that a circular reference leads to, as in "<ref *1> { … }".

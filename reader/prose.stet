@@ -10,11 +10,10 @@ pub fn has_structure(source: Source, atoms: [Atom]) -> Bool {
   has_words = atoms.any(atom => atom.kind is :word)
   for at, atom in atoms {
     head = names.head_of(source, atoms, at) else continue
-    is_type = atom.bracket() != :angle
-      and head.name is some(name)
-      and name.bytes.any(byte => byte is 'A'..='Z')
-    is_aside =
-      has_words and not is_type and atom.bracket() != :curly and names.is_plain(source, atom)
+    bracket = source.atom_at(head.group).bracket()
+    is_type =
+      bracket != :angle and head.name is some(name) and name.bytes.any(byte => byte is 'A'..='Z')
+    is_aside = has_words and not is_type and bracket != :curly and names.is_plain(source, atom)
     if not is_aside { return true }
   }
 

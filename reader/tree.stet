@@ -18,9 +18,11 @@ pub data Slot {
   kind: Kind,
   first: Size,
   end: Size,
-  // A collection's opening bracket, and the first token after both that and its name.
+  // A collection's first opening bracket.
   opening: Size? = none,
+  // The tokens body..body_end are the node without a collection's name and brackets.
   body: Size,
+  body_end: Size,
   name: Text? = none,
   parent: Id?,
   // A key has the same parent as its value, but isn't one of its children.
@@ -36,14 +38,14 @@ pub data Tree {
   owners: List<Id>,
 }
 
-// A collection whose entries haven't been read yet.
-data Pending { id: Id, habit: Separator? = none }
+// A collection whose entries haven't been read yet, and the first token of the group that has them.
+data Pending { id: Id, group: Size, habit: Separator? = none }
 
 type Builder { tree: Tree, pending: List<Pending> = [] }
 
 pub fn build(source: Source) -> Tree {
   size = source.tokens.size
-  root = Slot { kind: :mixed, first: 0, end: size, body: 0, parent: none }
+  root = Slot { kind: :mixed, first: 0, end: size, body: 0, body_end: size, parent: none }
   var builder = Builder { tree: Tree { slots: [root], owners: List<Id>.filled(size, 0) } }
   builder.read_top(source)
   while builder.pending.pop() is some(pending) { builder.read_collection(source, pending) }
@@ -69,8 +71,8 @@ fn starts_with_assignment(atoms: [Atom]) -> Bool {
 
 fn Builder.read_collection(edit self, source: Source, pending: Pending) {
   id = pending.id
-  group = source.atom_at(@tree.slots[id].opening else panic("only a collection is pending"))
-  atoms = source.inside(group, @tree.slots[id].body)
+  group = source.atom_at(pending.group)
+  atoms = source.atoms(@tree.slots[id].body, @tree.slots[id].body_end)
   @own_level(id, atoms)
   bracket = group.bracket() else panic("only a group is pending")
   name = copy (@tree.slots[id].name else "")
@@ -245,7 +247,8 @@ fn Builder.add_leaf(
 
 fn new_slot(parent: Id, kind: Kind, atoms: [Atom], first: Size) -> Slot {
   loss: Loss? = if atoms.any(atom => atom.is_cut) { :cut_off } else { none }
-  Slot { kind, first, end: atoms.last()?.end else first, body: first, parent, loss }
+  end = atoms.last()?.end else first
+  Slot { kind, first, end, body: first, body_end: end, parent, loss }
 }
 
 // The last atom is the group, and any others are its name.
@@ -257,14 +260,15 @@ fn Builder.add_collection(edit self, parent: Id, atoms: [Atom], head: Head) -> I
     end: group.end,
     opening: group.first,
     body: head.body,
+    body_end: head.body_end,
     name: head.name,
     parent,
     loss: if group.is_cut { :cut_off } else { none },
   })
 
   @own(id, atoms[0].first, head.body)
-  if not group.is_cut { @own(id, group.end - 1, group.end) }
-  @pending.push(Pending { id })
+  @own(id, head.body_end, group.end)
+  @pending.push(Pending { id, group: head.group })
   id
 }
 

@@ -48,14 +48,15 @@ test "angle brackets don't change the collection in them" (seed: u64) {
   for _ in 0..200 {
     (opening, closing) = [("(", ")"), ("[", "]"), ("\{", "}")][rng.below(3)]
     inside = if rng.below(2) == 0 { noise(edit rng) } else { copy fields[rng.below(fields.size)] }
-    bare = names[rng.below(names.size)] + opening + inside + closing
-
-    // Noise may close the collection early, or leave it open.
-    dump = dumps.parse(bare)
-    if dump.value().source() != bare or dump.value().name() is none { continue }
-    if dump.value().loss() == :cut_off or dump.pieces().last()?.node.start() != 0 { continue }
-
+    name = names[rng.below(names.size)]
+    bare = name + opening + inside + closing
     around = ["§", "[§, 1]", "T(a=§, b=2)", "got § here"][rng.below(4)]
+
+    // Noise may close the collection early, close one around it or leave it open.
+    dump = dumps.parse(around.replace("§", bare))
+    node = dump.root().walk().last_where(node => node.source() == bare) else continue
+    if node.name() != name.trim_prefix("&") or node.loss() == :cut_off { continue }
+
     wrapped = around.replace("§", "<{bare}>")
     expect sketch(wrapped) == sketch(around.replace("§", bare))
     expect_nothing_lost(wrapped)
@@ -93,3 +94,5 @@ expect sketch("<QuerySet [1, 2]>") == "QuerySet([1 | 2])"
 expect sketch("<Point \{x=1}>") == "Point(\{x: 1})"
 expect sketch("<User(id=7), 5>") == "User(<\{id: 7} | raw', 5'>?)"
 expect sketch("[1, <truncated(5 bytes)>, <more(5)>]") == "[1 | ~! | ~!?]!"
+
+expect sketch("<CircularQueue[int](size=3)>") == "CircularQueue[int](size: 3)"

@@ -4,7 +4,8 @@ import dumps
 const depth = 20_000
 
 test "depth is no limit" {
-  (opening, closing) = each(("[", "]"), ("T(a=", ")"), ("<T ", ">"), ("\{k: x ", "}"))
+  (opening, closing) =
+    each(("[", "]"), ("T(a=", ")"), ("<T ", ">"), ("<T(a=", ")>"), ("\{k: x ", "}"))
   is_cut = each(false, true)
   dump = dumps.parse(opening.repeat(depth) + "1" + if is_cut { "" } else { closing.repeat(depth) })
   expect dump.root().walk().count(node => node.kind() is :record | :list | :map) == depth
