@@ -26,7 +26,7 @@ fn structure(text: Str) -> List<Text> {
   })
 }
 
-fn escaped(text: Str) -> Text {
+pub fn escaped(text: Str) -> Text {
   text.replace("\\", "\\\\").replace("\"", "\\\"").replace("'", "\\'")
 }
 
