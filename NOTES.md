@@ -2,11 +2,13 @@
 
 ## Open questions about the spec
 - **Are Node's `[Function]`, `[AsyncFunction]`, `[Getter]`, `[Setter]` and `[Getter/Setter]` left-out objects?** Each is one capitalized word in square brackets, but it describes a value, and was never read as a list. They're unquoted text, with no label. A longer word, such as `[FunctionCall]`, follows the rule for `[User]`.
+- **Is a key that was itself wrapped one string?** Node prints a Map's long key as `'a' +⏎ 'b' => 1`, where ⏎ is a line break. A `+` always joins, but a key is never joined to the string before it. Parts with `+` that start an entry are read as one key. After another key's value, as in `a: 'x' +⏎ 'b': 1`, they aren't joined.
+- **Should `Error('a '⏎ 'b')` be labeled as a guess?** It's as unsettled as `['a '⏎ 'b']`, but the rule only names lists. It's a record of two strings, with no label.
 
 ## Rules that must always hold
 1. None of my text is lost. Every character belongs to a node or a separator, and what can't be read is kept as raw text.
 2. A collection that was cut short is always marked incomplete.
-3. Brackets and commas inside a quoted string never affect the structure.
+3. Brackets and commas inside a quoted string, or any part of a wrapped one, never affect the structure.
 4. When a comma that could have separated entries is kept inside an unquoted value, the value is labeled as a guess.
 5. Any text gives me a tree. No input is refused, crashes the parser or hangs it, however deeply it's nested.
 
@@ -16,6 +18,9 @@
 - In `[[1, 2]`, the bracket goes to the inner list, and the outer one is marked. A cut that leaves balanced text with no mark, such as bare `a=1 b=2`, can't be seen at all.
 - A string is in `"`, `'` or backticks, and may span lines. Curly quotes, and a quote inside a word or after a backslash, are ordinary characters.
 - A backslash always escapes the next character. A quote that's followed by a letter, a digit or the same quote doesn't close its string.
+- A string is cut off if a last `+` has nothing after it, in a collection that's cut off or after two parts.
+- Where each entry has its own line, a quoted part right at the cut may have been the next key. It's joined to the value before it, which is labeled as a guess.
+- A line break alone never joins the strings of a Clojure map whose keys and values pair up, or Django's quoted mark.
 - `text()` decodes the escapes that languages agree on, and leaves others, such as `\xe9`, as written.
 - Entries are separated by commas, semicolons, line breaks or spaces, preferred in that order. A `|` is no separator. Keys are joined to values by `=`, `:`, `=>` or `->`, or by a space in Clojure's maps.
 - Among keys, a comma with no key after it belongs to the unquoted value before it.

@@ -63,6 +63,13 @@ tests/samples.tests shows how it reads Python, Node, Go, Rust, Java, Perl, gdb, 
 - A left-out object isn't noticed anywhere else, as in `{owner: [User]}`, as a key or among other words, nor if its class's name has no initial capital.
 - `[Object]` and `[Array]` are `:omitted` wherever they stand, and `[Circular]` is `:circular`.
 
+**Wrapped strings.** Quoted parts, one on each line, are one string if a `+` ends each line but the last. With no `+`, they're one string if they're the value of a key, or if their collection's entries are separated by commas. `text()` puts the parts together, and `source()` and `indented()` show them as they were printed. If the last part is cut off, so is the string.
+- A list of only strings, with only line breaks between them, can't be settled. They stay separate items, and the list has the guess `:separator`. That includes Python's `('a '⏎ 'b')`, where ⏎ is a line break.
+- Elsewhere, parts with no `+` stay apart with no label, as they do in `Error('a '⏎ 'b')` or outside any brackets. A `+` that starts a line, or has no line break after it, joins nothing.
+- A string that's a key is never joined to the one before it. A long key is only put together if it has `+` signs, and comes first or after a comma or a semicolon.
+- Two strings that merely lack the comma between their lines are joined.
+- If the text is cut just after a part's closing quote, only the collection around it is marked.
+
 ## What's proved
 - The pieces cover the whole text in order, with no gap and no overlap. Which node each belongs to is only tested, and `pieces()` checks on every call that no word or string is passed off as a separator.
 - A string that starts at a quote is kept as one unit, at least up to its first unescaped closing quote, so none of its brackets or commas is seen as one. Which quotes start a string, strings with a prefix such as `b'…'`, and the later stages' blindness to a string's contents are only tested.

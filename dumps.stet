@@ -92,11 +92,17 @@ pub fn Node.end(self) -> Size { @dump.offset(@slot().end) }
 // The node exactly as it was printed.
 pub fn Node.source(self) -> Str { @dump.text[@start()..@end()] }
 
-// A string without its quotes and escapes, or the source of any other node.
+// A string without its quotes and escapes, or the source of any other node. The parts of a wrapped
+// string are put together.
 pub fn Node.text(self) -> Text {
   if @kind() is not :string { return @source() }
-  token = @dump.tokens[@slot().first]
-  scalars.unquote(@dump.text[token.start..token.end], token.kind is :string)
+  var text = ""
+  for token in @dump.tokens[@slot().body..@slot().body_end] {
+    if token.kind is not :string | :cut_string { continue }
+    text.add(scalars.unquote(@dump.text[token.start..token.end], token.kind is :string))
+  }
+
+  text
 }
 
 // This is none for a number that may have been cut, since "id=12" could be the start of "id=1234".

@@ -4,8 +4,8 @@ import ./tokens { Bracket, Token, TokenKind, covers, tokenize }
 
 pub data Source { text: Str, tokens: List<Token>, groups: List<Group?> }
 
-// A token or a whole group, which covers the tokens first..end. A group has the kind of its opening
-// bracket, and a closing bracket only shows up here if it's a stray one.
+// A token, a whole group or a wrapped string, which covers the tokens first..end. A group has the
+// kind of its opening bracket, and a closing bracket only shows up here if it's a stray one.
 pub data Atom { kind: TokenKind, text: Str, first: Size, end: Size, is_cut: Bool }
 
 pub fn Source.new(text: Str) -> Source {

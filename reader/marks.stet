@@ -1,6 +1,6 @@
 // Recognizes the marks that printers leave for omitted items and circular references.
 import unicode
-import ./atoms { Atom, Source }
+import ./atoms { Atom, Source, trimmed }
 import ./names
 import ./tokens { is_alphanumeric }
 
@@ -131,10 +131,17 @@ pub fn trailing_omission(source: Source, atoms: [Atom]) -> Size? {
   found
 }
 
+// Whether a value is one string. A mark may follow it, as in "'abc'... 5 more characters".
+pub fn is_string(source: Source, atoms: [Atom]) -> Bool {
+  if atoms.first()?.is_string() != true { return false }
+  rest = trimmed(atoms, 1, atoms.size).of(atoms)
+  rest.is_empty() or omission(source, rest) is not none
+}
+
 // Finds a mark anywhere in a value, as in pytest's "Foo(a=12...z=3)".
 pub fn omission_within(source: Source, atoms: [Atom]) -> Omission? {
   for at, atom in atoms {
-    if atom.kind is not :ellipsis | :open(_) { continue }
+    if atom.kind is not :ellipsis | :open(_) | :string { continue }
     if omission(source, atoms[at..at + 1]) is some(mark) and not mark.is_guess { return mark }
   }
 

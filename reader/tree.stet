@@ -9,6 +9,7 @@ import ./names { Head }
 import ./prose
 import ./scalars
 import ./setting { Separator, Setting }
+import ./wrapping
 
 // The root's is 0.
 pub type Id = Size
@@ -20,7 +21,8 @@ pub data Slot {
   end: Size,
   // A collection's first opening bracket.
   opening: Size? = none,
-  // The tokens body..body_end are the node without a collection's name and brackets.
+  // The tokens body..body_end are the node without a collection's name and brackets, or the mark
+  // after a string.
   body: Size,
   body_end: Size,
   name: Text? = none,
@@ -53,15 +55,16 @@ pub fn build(source: Source) -> Tree {
 }
 
 fn Builder.read_top(edit self, source: Source) {
-  atoms = source.atoms(0, source.tokens.size)
+  // Pairs with no brackets, as in a logfmt line, may have free text in them like angle brackets'.
+  setting = Setting { bracket: :angle, name: "", is_cut: false, habit: none }
+  atoms = wrapping.join_at_plus(source, source.atoms(0, source.tokens.size), setting)
   if atoms.last()?.is_cut == true { @tree.slots[0].loss = :cut_off }
   content = trimmed(atoms, 0, atoms.size).of(atoms)
   if not starts_with_assignment(content) { return @add_segments(source, 0, content) }
 
-  // Pairs with no brackets, as in a logfmt line, may have free text in them like angle brackets'.
   @tree.slots[0].kind = :map
-  setting = Setting { bracket: :angle, name: "", is_cut: false, habit: none }
-  @add_entries(source, 0, content, setting, entries.split(source, content, setting))
+  (pairs, layout) = wrapping.split(source, copy content, setting)
+  @add_entries(source, 0, pairs, setting, layout)
 }
 
 // Recognizes "id=7" and "$1 = {…}".
@@ -72,16 +75,20 @@ fn starts_with_assignment(atoms: [Atom]) -> Bool {
 fn Builder.read_collection(edit self, source: Source, pending: Pending) {
   id = pending.id
   group = source.atom_at(pending.group)
-  atoms = source.atoms(@tree.slots[id].body, @tree.slots[id].body_end)
-  @own_level(id, atoms)
+  level = source.atoms(@tree.slots[id].body, @tree.slots[id].body_end)
+  @own_level(id, level)
   bracket = group.bracket() else panic("only a group is pending")
   name = copy (@tree.slots[id].name else "")
   setting = Setting { bracket, name, is_cut: group.is_cut, habit: pending.habit }
-  layout = entries.split(source, atoms, setting)
+  (atoms, layout) = wrapping.split(source, level, setting)
   @add_entries(source, id, atoms, setting, layout)
   if source.is_padded(group) { @mark_left_out(source, id) }
   is_empty = @tree.slots[id].children.all(child => @tree.slots[child].kind is :omitted)
-  @tree.slots[id].kind = kinds.collection_kind(setting, layout, is_empty)
+  edit slot = @tree.slots[id]
+  slot.kind = kinds.collection_kind(setting, layout, is_empty)
+  if slot.kind is :list and wrapping.may_be_one_string(source, atoms, setting) {
+    slot.guess = slot.guess else :separator
+  }
 }
 
 // A printer that pads its brackets would write a real list as [ User ], so [User] is taken for an
@@ -207,6 +214,7 @@ fn Builder.add_scalar(
   otherwise: Kind,
 ) -> Id {
   id = @add_leaf(source, parent, scalar_kind(source, atoms) else otherwise, atoms, position)
+  if @tree.slots[id].kind is :string { @tree.slots[id].body_end = atoms[0].end }
   mark = marks.omission(source, atoms) else marks.omission_within(source, atoms) else return id
   edit slot = @tree.slots[id]
   slot.loss = slot.loss else :abridged
@@ -218,11 +226,7 @@ fn scalar_kind(source: Source, atoms: [Atom]) -> Kind? {
   if scalars.constant_kind(source.text_of(atoms)) is some(kind) { return kind }
   if marks.is_circular(source, atoms) { return :circular }
   if marks.omission(source, atoms) is not none { return :omitted }
-  if not (try atoms.first()).is_string() { return none }
-
-  // A mark may follow a string, as in "'abc'... 5 more characters".
-  rest = trimmed(atoms, 1, atoms.size).of(atoms)
-  if rest.is_empty() or marks.omission(source, rest) is not none { :string } else { none }
+  if marks.is_string(source, atoms) { :string } else { none }
 }
 
 fn Builder.add_leaf(

@@ -121,3 +121,6 @@ expect sketch("'a'\n'b'") == `<"a" | "b">`
 
 expect sketch("T(a='x' + 'y')") == "T(a: ''x' + 'y'')" and sketch("'a' +") == `<"a" | raw'+'>`
 expect sketch("[1, 'a'\n '...(remaining elements truncated)...']") == `[1 | "a"!]!`
+
+expect sketch("\{a: 1\n b: 'x'\n '...(remaining elements truncated)...'}")
+  == `{a: 1 | b: "x" | ~!}!`
