@@ -10,7 +10,11 @@ fn bracket_spans(text: Str) -> List<(Int, Int)> {
   dump = dumps.parse(text)
   openings =
     dump.pieces().filter(piece => piece.role is :bracket and "([\{<".has(text[piece.start]))
-  openings.map(piece => (piece.start, piece.node.end()))
+  openings.map(piece => {
+    // In <User(id=7)>, the inner bracket is closed one place before the node ends.
+    is_inner = text[piece.start] != '<' and piece.node.source().ends_with(">")
+    (piece.start, piece.node.end() - if is_inner { 1 } else { 0 })
+  })
 }
 
 // Whatever the cut text is read as, every node that holds one of the unclosed brackets has to say

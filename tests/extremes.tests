@@ -20,3 +20,17 @@ test "a long run of one thing is read in linear time" {
   text = "T({run.repeat(30_000)})"
   expect dumps.parse(text).root().source().size == text.size
 }
+
+test "long strings and traces are read in linear time" {
+  set_time_limit(120s)
+  (opening, run) = each(
+    ("[", "'a' +\n"),
+    ("[", "'a'\n"),
+    ("T(", "k='a'\n'b'\n"),
+    ("E", "\n\tat a(b)"),
+    ("\tat ", "a(b) "),
+  )
+
+  text = opening + run.repeat(30_000)
+  expect dumps.parse(text).value().end() == text.size
+}

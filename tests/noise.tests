@@ -50,6 +50,12 @@ const fragments: List<Text> = [
   "[]",
   "interface \{}",
   " :)",
+  "<Foo(",
+  ")>",
+  "[Foo]",
+  "\n\"s\"",
+  "\"s\" +\n",
+  "\n\tat ",
 ]
 
 pub fn noise(edit rng: random.Rng) -> Text {

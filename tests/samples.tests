@@ -11,7 +11,16 @@ pub const samples: List<(Text, Text)> = [
   ),
   (`defaultdict(<class 'list'>, {'a': [1]})`, `defaultdict(class("list") | {"a": [1]})`),
   ("<re.Match object; span=(0, 1), match='a'>", `re.Match('object' | span: [0 | 1] | match: "a")`),
+  (
+    "\{'a': 'declined, as the card '\n      'has expired [x',\n 'b': ['one two three four '\n       'five six seven',\n       b'abcdefghijklmnopqrst'\n       b'uvwxyz0123'],\n 'c': ['one two three four '\n       'five six seven']}",
+    `{"a": "declined, as the card has expired [x" | "b": ["one two three four five six seven" | "abcdefghijklmnopqrstuvwxyz0123"] | "c": ["one two three four " | "five six seven"]?}`,
+  ),
+  (`[<User(name='ed', id=7)>, <Item(3)>]`, `[User(name: "ed" | id: 7) | Item(3)]`),
   // Node
+  (
+    "\{\n  b: \{ o: [User], g: [Getter] },\n  s: 'on, and on ]\\n' +\n    'end',\n  m: Map(1) \{\n    'on ]\\n' +\n      'end' => 1\n  }\n}",
+    "\{b: \{o: ['User']!? | g: '[Getter]'} | s: \"on, and on ]\nend\" | m: Map(1)\{\"on ]\nend\": 1}}",
+  ),
   (
     "<ref *1> U \{\n  n: `it's \"x\", y`,\n  f: [Function: g],\n  me: [Circular *1],\n  m: Map(1) \{ 'a' => \{ b: [Object] } },\n  e: [ 1, <2 empty items>, 4 ],\n  o: [Object: null prototype] \{},\n  d: 1970-01-01T00:00:00.000Z,\n  b: <Buffer 61 62>\n}",
     `U(n: "it's "x", y" | f: '[Function: g]' | me: @ | m: Map(1){"a": {b: ~!?}!} | e: [1 | '<2 empty items>' | 4] | o: [Object: null prototype]() | d: '1970-01-01T00:00:00.000Z' | b: Buffer('61 62'))`,
