@@ -65,13 +65,10 @@ fn Node.opening(self) -> Text {
 }
 
 // A missing bracket isn't made up.
-fn Node.closing(self) -> Text? {
-  var brackets = ""
-  for token in @dump.tokens[@slot().body_end..@slot().end] {
-    if token.kind is :close(_) { brackets.add(@dump.text[token.start..token.end]) }
-  }
-
-  if brackets.is_empty() { none } else { brackets }
+fn Node.closing(self) -> Str? {
+  ending = @dump.tokens[@slot().body_end..@slot().end]
+  last = try ending.last_where(token => token.kind is :close(_))
+  @dump.text[ending[0].start..last.end]
 }
 
 fn Node.labels(self) -> List<Text> {

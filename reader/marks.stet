@@ -149,8 +149,8 @@ pub fn omission_within(source: Source, atoms: [Atom]) -> Omission? {
 }
 
 // Recognizes [User], which is all that Node prints of an object that's too deep.
-pub fn is_class_name(source: Source, group: Atom) -> Bool {
-  source.tokens[group.first..group.end] is [opening, word, closing]
+pub fn is_class_name(source: Source, first: Size, end: Size) -> Bool {
+  source.tokens[first..end] is [opening, word, closing]
     and opening.kind is :open(:square)
     and word.kind is :word
     and closing.kind is :close(:square)

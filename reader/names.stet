@@ -68,6 +68,9 @@ pub fn head_of(source: Source, atoms: [Atom], at: Size) -> Head? {
 // The head of the collection in angle brackets that hold only its name and fields.
 pub fn wrapped_head(source: Source, wrapper: Atom) -> Head? {
   if wrapper.bracket() != :angle { return none }
+
+  // This spares <User 0x1f> and its like a second reading.
+  if not wrapper.is_cut and source.tokens[wrapper.end - 2].kind is :word | :string { return none }
   atoms = source.inside(wrapper)
   at = try atoms.find_last_where(atom => not atom.is_blank())
   group = atoms[at]

@@ -94,10 +94,11 @@ fn Builder.read_collection(edit self, source: Source, pending: Pending) {
 // A printer that pads its brackets would write a real list as [ User ], so [User] is taken for an
 // object that it left out.
 fn Builder.mark_left_out(edit self, source: Source, parent: Id) {
-  for child in copy @tree.slots[parent].children {
+  for at in 0..@tree.slots[parent].children.size {
+    child = @tree.slots[parent].children[at]
     edit slot = @tree.slots[child]
     opening = slot.opening else continue
-    if slot.name is none and marks.is_class_name(source, source.atom_at(opening)) {
+    if slot.name is none and marks.is_class_name(source, opening, slot.end) {
       slot.loss = :abridged
       slot.guess = :omission
     }

@@ -16,6 +16,11 @@ pub fn join_at_plus(source: Source, take atoms: List<Atom>, setting: Setting) ->
 // line break alone joins two parts, as it does Python's, depends on the layout and changes it. So
 // they're all joined on trial, and those that the layout doesn't bear out are left apart.
 pub fn split(source: Source, take level: List<Atom>, setting: Setting) -> (List<Atom>, Layout) {
+  if not may_have_parts(level) {
+    layout = entries.split(source, level, setting)
+    return (level, layout)
+  }
+
   atoms = join_at_plus(source, level, setting)
   var runs = find_runs(atoms, run => end_after_line_break(source, atoms, run, setting))
   apart = entries.split(source, atoms, setting)
@@ -47,8 +52,18 @@ pub fn split(source: Source, take level: List<Atom>, setting: Setting) -> (List<
 // Whether there are several strings, and nothing else but the line breaks between them.
 pub fn may_be_one_string(source: Source, atoms: [Atom], setting: Setting) -> Bool {
   content = trimmed(atoms, 0, atoms.size)
-  if content.of(atoms).first()?.is_string() != true { return false }
+  if not starts_line_with_string(content.of(atoms), 1) { return false }
   find_runs(atoms, run => end_after_line_break(source, atoms, run, setting)) == [content]
+}
+
+// A quick look, which spares most collections the search for runs.
+fn may_have_parts(atoms: [Atom]) -> Bool {
+  for at in 1..atoms.size {
+    if not atoms[at - 1].is_string() { continue }
+    if atoms[at].kind is :space | :word or starts_line_with_string(atoms, at) { return true }
+  }
+
+  false
 }
 
 // Finds the strings that go on past their first part. next_end says where the next part ends.
@@ -91,7 +106,7 @@ fn end_after_line_break(source: Source, atoms: [Atom], run: Range, setting: Sett
 }
 
 fn starts_line_with_string(atoms: [Atom], at: Size) -> Bool {
-  atoms[at..] is [gap, next, ..] and gap.kind is :newline and next.is_string()
+  at + 1 < atoms.size and atoms[at].kind is :newline and atoms[at + 1].is_string()
 }
 
 fn is_key(atoms: [Atom], at: Size, setting: Setting) -> Bool {
