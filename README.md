@@ -72,7 +72,7 @@ tests/samples.tests shows how it reads Python, Node, Go, Rust, Java, Perl, gdb, 
 
 ## What's proved
 - The pieces cover the whole text in order, with no gap and no overlap. Which node each belongs to is only tested, and `pieces()` checks on every call that no word or string is passed off as a separator.
-- A string that starts at a quote is kept as one unit, at least up to its first unescaped closing quote, so none of its brackets or commas is seen as one. Which quotes start a string, strings with a prefix such as `b'…'`, and the later stages' blindness to a string's contents are only tested.
+- A string that starts at a quote is kept as one unit, at least up to its first unescaped closing quote, so none of its brackets or commas is seen as one. Which quotes start a string, strings with a prefix such as `b'…'`, joining the parts of a wrapped string, and the later stages' blindness to a string's contents are only tested.
 - A bracket only counts as closed if a bracket of its own kind closes it, and no closing bracket is used twice. That an unclosed bracket or a mark then makes its node incomplete is only tested, by cutting each sample at every position.
 
-Everything else is only tested: the choice of separators, keys and names, the labels on guesses, indenting, and that no text crashes or hangs the parser.
+Everything else is only tested: which value is picked as the printed object, the choice of separators, keys and names, the labels on guesses, indenting, and that no text crashes or hangs the parser.
