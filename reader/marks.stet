@@ -45,6 +45,9 @@ pub fn omission(source: Source, atoms: [Atom]) -> Omission? {
   if text.size > longest_mark { return none }
   wording = try wording_of(text)
   if wording.numbers > 1 or has_collection(atoms) or starts_with_item(atoms) { return none }
+
+  // allow(may-not-terminate): It only comes back here with a group inside this one, which is no
+  // longer than longest_mark.
   if atoms is [only] and wraps_record(source, only) { return none }
   roles = wording.roles
   has_number = wording.numbers == 1
