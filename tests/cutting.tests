@@ -62,3 +62,6 @@ test "a collection that's called complete has its closing bracket, and holds no 
 }
 
 expect not dumps.parse("T(a=[Circular *1 (x])").value().is_whole()
+
+// The mark is cut off itself, and still stands for missing items.
+expect dumps.parse("[1, ([5 more)]").value().is_incomplete()
