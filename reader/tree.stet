@@ -290,9 +290,8 @@ fn Builder.adopt(edit self, parent: Id, child: Id) {
 // A mark in or after a value may stand for whole entries too, as in [1, 2...8, 9].
 fn Builder.inherit_loss(edit self, parent: Id, child: Id) {
   slot = @tree.slots[child]
-  if slot.loss == :abridged and not slot.kind.is_collection() and @tree.slots[parent].loss is none {
-    @tree.slots[parent].loss = :abridged
-  }
+  has_mark = slot.kind is :omitted or (slot.loss == :abridged and not slot.kind.is_collection())
+  if has_mark and @tree.slots[parent].loss is none { @tree.slots[parent].loss = :abridged }
 }
 
 fn Builder.own(edit self, id: Id, first: Size, end: Size) {
