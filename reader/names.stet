@@ -177,19 +177,19 @@ fn is_size(atom: Atom) -> Bool {
 
 // The name before a space, as in "Point { x: 1 }", but not in "call me (maybe)" or "got {a=1}".
 fn detached_name(source: Source, atoms: [Atom], at: Size) -> Range? {
-  if at < 2 or not atoms[at - 1].is_blank() or not has_fields(source, atoms[at]) { return none }
+  if at < 2 or not atoms[at - 1].is_blank() { return none }
   end = at - 1
+
+  // If PHP's count is cut, the object(Order) before it would otherwise pass for a whole record.
+  if atoms[at].is_cut and php_object_start(source, atoms, at) is some(start) {
+    return Range { start, end }
+  }
+
+  if not has_fields(source, atoms[at]) { return none }
   last = atoms[end - 1]
   if last.text == "[Object: null prototype]" { return Range { start: end - 1, end } }
   if last.bracket() == :round and is_size(last) {
-    // PHP's var_dump prints "object(Order)#1 (2)".
-    if end >= 5
-        and atoms[end - 5].text == "object"
-        and is_plain(source, atoms[end - 4])
-        and atoms[end - 3].text.starts_with("#") {
-      return Range { start: end - 5, end }
-    }
-
+    if php_object_start(source, atoms, end - 1) is some(start) { return Range { start, end } }
     return Range { start: (try attached_name(source, atoms, end - 1)).start, end }
   }
 
@@ -206,6 +206,15 @@ fn detached_name(source: Source, atoms: [Atom], at: Size) -> Range? {
   is_json = atoms[at].text.starts_with("\{\"") or atoms[at].text.starts_with("\{'")
   if is_json or log_levels.any(level => level == name) { return none }
   if name.bytes.any(byte => byte is 'A'..='Z') { range } else { none }
+}
+
+// PHP's var_dump prints "object(Order)#1 (2)". count is the atom that should be the (2).
+fn php_object_start(source: Source, atoms: [Atom], count: Size) -> Size? {
+  is_object = count >= 4
+    and atoms[count - 4].text == "object"
+    and is_plain(source, atoms[count - 3])
+    and atoms[count - 2].text.starts_with("#")
+  if is_object { count - 4 } else { none }
 }
 
 // Whether a group starts the way that a record's fields do.

@@ -3,29 +3,20 @@ import dumps { Node }
 import random
 import ./coverage { expect_nothing_lost }
 import ./noise { noise }
+import ./pairs { Pair, pairs_in }
 import ./samples { samples }
+import ./styles { Style, random_printout }
 
-// The position of each collection's opening bracket, and the end of its closing one.
-fn bracket_spans(text: Str) -> List<(Int, Int)> {
-  dump = dumps.parse(text)
-  openings =
-    dump.pieces().filter(piece => piece.role is :bracket and "([\{<".has(text[piece.start]))
-  openings.map(piece => {
-    // In <User(id=7)>, the inner bracket is closed one place before the node ends.
-    is_inner = text[piece.start] != '<' and piece.node.source().ends_with(">")
-    (piece.start, piece.node.end() - if is_inner { 1 } else { 0 })
-  })
-}
-
-// Whatever the cut text is read as, every node that holds one of the unclosed brackets has to say
-// so.
-fn expect_marked(text: Str, spans: [(Int, Int)], cut: Int, ending: Str) {
+// Whatever the cut text is read as, every node that holds one of the unclosed brackets or quotes
+// has to say so.
+fn expect_marked(text: Str, pairs: [Pair], cut: Int, ending: Str) {
   shortened = text[..cut] + ending
   dump = dumps.parse(shortened)
-  for (opening, end) in spans {
-    if not opening < cut < end { continue }
-    for node in dump.root().walk() {
-      if node.start() <= opening < node.end() { expect node.is_incomplete() }
+  nodes = dump.root().walk()
+  for pair in pairs {
+    if not pair.start < cut < pair.end { continue }
+    for node in nodes {
+      if node.start() <= pair.start < node.end() { expect node.is_incomplete() }
     }
 
     expect not dump.value().is_whole()
@@ -34,14 +25,24 @@ fn expect_marked(text: Str, spans: [(Int, Int)], cut: Int, ending: Str) {
   expect_nothing_lost(shortened)
 }
 
+fn expect_every_cut_marked(printout: Str) {
+  ending = each("", "\n", "...", "... (truncated)", " [truncated 120 chars]")
+  pairs = pairs_in(printout)
+  for cut in 0..printout.size {
+    if printout.is_boundary(cut) { expect_marked(printout, pairs, cut, ending) }
+  }
+}
+
 test "a printout that's cut anywhere is marked" {
   set_time_limit(120s)
   (printout, _) = samples[each(0..samples.size)]
-  ending = each("", "...", "... (truncated)", " [truncated 120 chars]")
-  spans = bracket_spans(printout)
-  for cut in 0..printout.size {
-    if printout.is_boundary(cut) { expect_marked(printout, spans, cut, ending) }
-  }
+  expect_every_cut_marked(printout)
+}
+
+test "a random value that's cut anywhere is marked, in every style" {
+  set_time_limit(120s)
+  var rng = random.new(each(1, 2, 3))
+  expect_every_cut_marked(random_printout(edit rng, each(Style.all)))
 }
 
 fn is_bracketed_collection(node: Node) -> Bool {
@@ -65,3 +66,9 @@ expect not dumps.parse("T(a=[Circular *1 (x])").value().is_whole()
 
 // The mark is cut off itself, and still stands for missing items.
 expect dumps.parse("[1, ([5 more)]").value().is_incomplete()
+
+test "a line that's cut right after an angle bracket is marked" {
+  expect dumps.parse("lost <{each("", "\n", "\r\n")}").value().loss() == :cut_off
+}
+
+expect dumps.parse("object(Foo)#1 (2").value().loss() == :cut_off

@@ -4,17 +4,17 @@ import ./sketch { sketch }
 
 type Value = number(Int) | phrase(Text) | list(List<Value>) | record(List<Value>)
 
-table Style | open: Str   | close: Str | binder: Str | between: Str | quote: Str {
-  python    | "Item("     | ")"        | "="         | ", "         | "'"
-  java      | "Item\{"    | "}"        | "="         | ", "         | ""
-  records   | "Item["     | "]"        | "="         | ", "         | ""
-  rust      | "Item \{ "  | " }"       | ": "        | ", "         | "\""
-  csharp    | "Item \{ "  | " }"       | " = "       | ", "         | ""
-  ruby      | "#<Item "   | ">"        | ": "        | ", "         | "\""
-  angled    | "<Item "    | ">"        | "="         | " "          | "'"
-  go        | "Item\{"    | "}"        | ":"         | ", "         | "\""
-  ocaml     | "Item \{"   | "}"        | " = "       | "; "         | "\""
-  multiline | "Item \{\n" | "\n}"      | ": "        | ",\n  "      | "\""
+pub table Style | open: Str   | close: Str | binder: Str | between: Str | quote: Str {
+  python        | "Item("     | ")"        | "="         | ", "         | "'"
+  java          | "Item\{"    | "}"        | "="         | ", "         | ""
+  records       | "Item["     | "]"        | "="         | ", "         | ""
+  rust          | "Item \{ "  | " }"       | ": "        | ", "         | "\""
+  csharp        | "Item \{ "  | " }"       | " = "       | ", "         | ""
+  ruby          | "#<Item "   | ">"        | ": "        | ", "         | "\""
+  angled        | "<Item "    | ">"        | "="         | " "          | "'"
+  go            | "Item\{"    | "}"        | ":"         | ", "         | "\""
+  ocaml         | "Item \{"   | "}"        | " = "       | "; "         | "\""
+  multiline     | "Item \{\n" | "\n}"      | ": "        | ",\n  "      | "\""
 }
 
 const phrases: List<Text> = [
@@ -44,6 +44,10 @@ fn printed(value: Value, style: Style) -> Text {
       "{style.open}{entries.join(style.between)}{style.close}"
     }
   }
+}
+
+pub fn random_printout(edit rng: random.Rng, style: Style) -> Text {
+  printed(random_record(edit rng, 2), style)
 }
 
 fn expected(value: Value, style: Style) -> Text {
