@@ -29,8 +29,8 @@ const color_parameters = ascii_set("0123456789;")
 const hex_digits = ascii_set("0123456789abcdef")
 const class_characters = ascii_set_where(c => is_alphanumeric(c) or c is '.' | '$' | '_')
 const bound_characters = ascii_set("0123456789.-")
+const value_ends = ascii_set(" \t\r\n\u{1b},;:=)]}>.#")
 const escape: u8 = 0x1b
-const string_prefixes: List<Text> = ["b", "u", "r", "f", "br", "rb", "@", "~c"]
 const emoticons: List<Text> = [":)", ":(", ";)", ":-)", ":-(", ";-)"]
 
 // Whether the tokens cover the bytes 0..size in order, with no gap and no overlap.
@@ -102,12 +102,37 @@ fn opening_quote(text: [u8], start: Size) -> Size? {
   }
 
   for quote in start + 1..min(start + 3, text.size) {
-    if quotes.has(text[quote]) and string_prefixes.any(it => it.bytes == text[start..quote]) {
-      return quote
-    }
+    if quotes.has(text[quote]) and is_prefix(text, start, quote) { return quote }
   }
 
   none
+}
+
+// Whether the bytes start..quote say what kind of string the quote opens.
+fn is_prefix(text: [u8], start: Size, quote: Size) -> Bool {
+  match text[start..quote] {
+    ['b' | 'u' | 'r' | 'f' | '@' | '$'] | ['b', 'r'] | ['r', 'b'] | ['u', '8'] => true
+
+    // Elixir's sigils.
+    ['~', letter] => letter.is_letter()
+
+    // These are gdb's and SQL's, but they also start names such as L'Oreal and N'Djamena.
+    ['L' | 'U' | 'N' | 'E'] => text[quote] == '"'
+      or not (text.get(quote + 1) is some(next) and (next.is_letter() or next >= 0x80))
+      or has_partner(text, quote)
+    else => false
+  }
+}
+
+// Whether the next unescaped quote of this kind stands at the end of a value.
+fn has_partner(text: [u8], opening: Size) -> Bool {
+  var at = opening + 1
+  while at < text.size {
+    if text[at] == text[opening] { return at + 1 == text.size or value_ends.has(text[at + 1]) }
+    at += if text[at] == '\\' { 2 } else { 1 }
+  }
+
+  false
 }
 
 // Recognizes the apostrophe in "User(7)'s cart".

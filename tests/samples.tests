@@ -63,6 +63,10 @@ pub const samples: List<(Text, Text)> = [
     `{id = 7, n = 0x2004 "a, b", a = {0 <repeats 300 times>}, p = 0x0}`,
     `{id: 7 | n: '0x2004 "a, b"' | a: ['0 <repeats 300 times>'] | p: 0x0}`,
   ),
+  (
+    `{w = L"Smith, Jo}", u = 0x2004 u"a,]", v = 0x200c U"(b,", c = 125 L'}', d = 44 U',', n = 3}`,
+    `{w: "Smith, Jo}" | u: '0x2004 u"a,]"' | v: '0x200c U"(b,"' | c: '125 L'}'' | d: '44 U','' | n: 3}`,
+  ),
   // Java's libraries
   (
     `com.x.O@1b6d[name=Smith, John,tags={a,b},x=<null>,r=[1..5),type=[text/html; charset=utf-8]]`,
@@ -83,6 +87,7 @@ pub const samples: List<(Text, Text)> = [
     `%User{tags: [a: 1, b: 2], pid: #PID<0.1.0>, t: {:ok, 1}}`,
     `User(tags: {a: 1 | b: 2} | pid: PID('0.1.0') | t: [':ok' | 1])`,
   ),
+  (`[~s"a,b]", ~c"(x", ~S"}", 1]`, `["a,b]" | "(x" | "}" | 1]`),
   // Clojure
   (
     `#app.Order{:id 7, :tags #{"a" "b"}, :owner {:name "x" :roles [:a]}, ...}`,

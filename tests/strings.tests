@@ -2,6 +2,7 @@
 import dumps
 import random
 import ./noise { noise }
+import ./sketch { sketch }
 
 // Each § is the inside of a string.
 const templates: List<Text> = [
@@ -41,4 +42,34 @@ test "what's in a string doesn't change the tree around it" {
 
 test "a string is read back as it was" (text: Text) {
   expect dumps.parse("[\"{escaped(text)}\", 1]").value().at(0)?.text() == text
+}
+
+expect sketch(`{w = L"Smith, Jo}", n = 3}`) == `{w: "Smith, Jo}" | n: 3}`
+expect sketch(`[~s"a,b]", 1]`) == `["a,b]" | 1]`
+
+const prefixes: List<Text> = [
+  "b", "u", "r", "f", "br", "rb", "@", "$", "u8", "L", "U", "N", "E", "~c", "~s", "~S", "~r", "~w",
+]
+
+test "a prefix doesn't change how a string is read" {
+  (prefix, quote) = (prefixes[each(0..prefixes.size)], each("\"", "'"))
+  var rng = random.new(1)
+  for place in ["§", "[§, 1]", "\{w = §, n = 3}", "<T §>", "\{§: §}", "[§..., 1]"] {
+    for _ in 0..20 {
+      string = quote + escaped(noise(edit rng)) + quote
+      expect sketch(place.replace("§", prefix + string)) == sketch(place.replace("§", string))
+    }
+  }
+}
+
+test "a bracket in a string with a prefix closes nothing, even if the string is cut" {
+  string = "{prefixes[each(0..prefixes.size)]}{each("\"a]", "\"]", "']")}"
+  expect dumps.parse("[1, {string}").value().loss() == :cut_off
+}
+
+test "an apostrophe in a name opens no string" {
+  name = each("L'Oreal", "L'été", "N'Djamena", "O'Brien", "I'm", "~bo's")
+  expect sketch("T(a={name}, b={name}, c='x', d='')")
+    == "T(a: '{name}' | b: '{name}' | c: \"x\" | d: \"\")"
+  expect sketch("[{name}, 1]") == "['{name}' | 1]"
 }
