@@ -16,8 +16,10 @@
 - `[...]` is a shortened list, though Python and Ruby print it for a cycle too.
 - A quote that never closes is a cut string, even in `[a, 'tis b]`.
 - In `[[1, 2]`, the bracket goes to the inner list, and the outer one is marked. A cut that leaves balanced text with no mark, such as bare `a=1 b=2`, can't be seen at all.
-- A string is in `"`, `'` or backticks, and may span lines. Curly quotes, and a quote inside a word or after a backslash, are ordinary characters.
+- A string is in `"`, `'` or backticks, and may span lines. Curly quotes are ordinary characters.
 - A string may have the prefix `b`, `u`, `r`, `f`, `br`, `rb`, `@`, `$`, `u8`, `L`, `U`, `N`, `E`, or `~` and a letter, which `text()` drops. In `L'Oreal` and its like, the apostrophe opens a string only if the next one ends a value.
+- Any other quote inside a word opens a string if it follows `|`, `+`, `*` or `/`. A `"` also does if the next one ends a value, as in `#"a,b"`, unless it follows a digit, a backslash or a character that isn't ASCII. The word and its string are one unquoted value.
+- A quote ends a value if whitespace, the end of the text or one of `,;:=)]}>.#` follows it.
 - A backslash always escapes the next character. A quote that's followed by a letter, a digit or the same quote doesn't close its string.
 - A string is cut off if a last `+` has nothing after it, in a collection that's cut off or after two parts.
 - Where each entry has its own line, a quoted part right at the cut may have been the next key. It's joined to the value before it, which is labeled as a guess.

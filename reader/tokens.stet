@@ -247,7 +247,6 @@ pub fn whitespace_at(text: [u8], start: Size) -> Token? {
   Token { kind: if text[start..end].has('\n') { :newline } else { :space }, start, end }
 }
 
-// A quote inside a word is part of it, as in O'Brien or 5'10", unless it follows an operator.
 fn word_end(text: [u8], start: Size) -> Size {
   require start < text.size
   claim start < result <= text.size
@@ -257,8 +256,18 @@ fn word_end(text: [u8], start: Size) -> Size {
     end += if text[end..].starts_with("::") { 2 } else { 1 }
     if end == text.size { return end }
     if is_alphanumeric(text[end]) { continue }
-    if quotes.has(text[end]) and text[end - 1] is '|' | '+' | '*' | '/' { return end }
+    if quotes.has(text[end]) and ends_word(text, end) { return end }
     if punctuation_at(text, end) is not none { return end }
+  }
+}
+
+// Whether a quote inside a word starts a string, as in Clojure's #"a,b". The quotes in O'Brien,
+// 5'10", ½" and \" don't, and nor does one with no partner.
+fn ends_word(text: [u8], quote: Size) -> Bool {
+  match text[quote - 1] {
+    '|' | '+' | '*' | '/' => true
+    '0'..='9' | '\\' | 0x80..=0xff => false
+    else => text[quote] == '"' and has_partner(text, quote)
   }
 }
 

@@ -29,6 +29,8 @@ test "long strings and traces are read in linear time" {
     ("T(", "k='a'\n'b'\n"),
     ("E", "\n\tat a(b)"),
     ("\tat ", "a(b) "),
+    ("[", `x"y\" `),
+    ("[", `L'a\' `),
   )
 
   text = opening + run.repeat(30_000)

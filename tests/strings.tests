@@ -18,6 +18,8 @@ const templates: List<Text> = [
   `User(7,"§", x y)`,
   `[Function: "§"]`,
   `[<1 "§">, Box<"§">, (note "§")]`,
+  `{:re #"§", :id #uuid"§", :path #P"§"}`,
+  `T(a=r#"§"#, b=raw"§"..., c=~SQL"§", d=&"§"; e=a::"§")`,
 ]
 
 fn structure(text: Str) -> List<Text> {
@@ -72,4 +74,34 @@ test "an apostrophe in a name opens no string" {
   expect sketch("T(a={name}, b={name}, c='x', d='')")
     == "T(a: '{name}' | b: '{name}' | c: \"x\" | d: \"\")"
   expect sketch("[{name}, 1]") == "['{name}' | 1]"
+}
+
+test "a string in double quotes is whole after any ASCII character but a digit or a backslash" {
+  var rng = random.new(1)
+  for byte in u8('!')..='~' {
+    if byte.is_digit() or "\\\"'`".has(byte) { continue }
+    template = "T(a=word{Char(byte)}\"§\", n=3)"
+    expected = structure(template.replace("§", "x"))
+    for _ in 0..10 {
+      expect structure(template.replace("§", escaped(noise(edit rng)))) == expected
+    }
+  }
+}
+
+test "a double quote that isn't one of a pair opens no string" {
+  value = each(`6"`, `5'10"`, `½"`, `ארה"ב`, `\"a\"`)
+  expect sketch("[{value}, {value}, \" x\"]") == "['{value}' | '{value}' | \" x\"]"
+  expect sketch(`T(a=x"y, b="z", c="")`) == `T(a: 'x"y' | b: "z" | c: "")`
+  expect sketch(`T(a="said "no", twice", n=1)`) == `T(a: "said "no"? | 'twice"' | n: 1)`
+}
+
+// With no other quotes in the garbage, these surely are strings, wherever they land.
+test "what's in a string doesn't change the tree of any garbage around it" (seed: u64) {
+  var rng = random.new(seed)
+  for _ in 0..200 {
+    around = List.filled_by(3, _ => noise(edit rng).replace("\"", "").replace("'", ""))
+    template = around.join([` "§" `, `="§",`, `('§')`, `,L"§"]`, `#"§"}`][rng.below(5)])
+    expect structure(template.replace("§", escaped(noise(edit rng))))
+      == structure(template.replace("§", "x"))
+  }
 }
