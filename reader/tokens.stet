@@ -1,5 +1,7 @@
 // Cuts text into tokens. A quoted string is one token, so no later stage sees what's inside it.
 
+part token_rules
+
 pub type Bracket = round | square | curly | angle
 
 pub type TokenKind =
@@ -40,31 +42,10 @@ pub spec fn covers(tokens: [Token], size: Int) -> Bool {
   }
 }
 
-// Where a string ends by the usual rule, which is after the first quote that isn't escaped.
-spec fn usual_end(text: [u8], quote: u8, at: Int) -> Int {
-  decreases text.size + 1 - at
-  claim result <= text.size
-
-  if at < 0 or at >= text.size { return text.size }
-  if text[at] == quote { return at + 1 }
-  usual_end(text, quote, at + if text[at] == '\\' { 2 } else { 1 })
-}
-
-// A token that starts with a quote takes in the whole string, unless it's the 's of a possessive.
-spec fn keeps_string_whole(text: [u8], token: Token) -> Bool {
-  if token.start < text.size
-      and text[token.start] is '"' | '\'' | '`'
-      and not is_possessive(text, token.start) {
-    token.kind is :string | :cut_string
-      and token.end >= usual_end(text, text[token.start], token.start + 1)
-  } else {
-    true
-  }
-}
-
 pub fn tokenize(text: [u8]) -> List<Token> {
   claim covers(result, text.size)
-  claim every token in result { keeps_string_whole(text, token) }
+  claim every token in result { keeps_strings_whole(text, token) }
+  claim every token in result { shows_brackets(text, token) }
   claim terminates
 
   var tokens = List<Token>(), start: Size = 0
@@ -80,7 +61,8 @@ pub fn tokenize(text: [u8]) -> List<Token> {
 fn token_at(text: [u8], start: Size) -> Token {
   require start < text.size
   claim result.start == start and start < result.end <= text.size
-  claim keeps_string_whole(text, result)
+  claim keeps_strings_whole(text, result)
+  claim shows_brackets(text, result)
 
   if opening_quote(text, start) is some(quote) {
     closing = closing_quote(text, quote)
@@ -126,8 +108,13 @@ fn is_prefix(text: [u8], start: Size, quote: Size) -> Bool {
 
 // Whether the next unescaped quote of this kind stands at the end of a value.
 fn has_partner(text: [u8], opening: Size) -> Bool {
+  require opening < text.size
+  claim result == is_paired(text, opening)
+
   var at = opening + 1
   while at < text.size {
+    invariant next_quote(text, text[opening], at) == next_quote(text, text[opening], opening + 1)
+
     if text[at] == text[opening] { return at + 1 == text.size or value_ends.has(text[at + 1]) }
     at += if text[at] == '\\' { 2 } else { 1 }
   }
@@ -143,15 +130,20 @@ fn is_possessive(text: [u8], at: Size) -> Bool {
 // Java and others don't escape the quotes in a string, as in 'O'Brien'. No printer puts a letter or
 // a second quote right after a string, so a quote that's followed by one doesn't close it.
 fn closing_quote(text: [u8], opening: Size) -> Size? {
+  require opening < text.size
+  spec usual = next_quote(text, text[opening], opening + 1)
+
   claim if result is some(closing) {
-    opening < closing < text.size and closing + 1 >= usual_end(text, text[opening], opening + 1)
+    opening < closing < text.size and closing >= usual and text[closing] == text[opening]
   }
+
+  claim if surely_closes(text, usual) { result == usual }
 
   quote = text[opening]
   var at = opening + 1
   while at < text.size {
-    invariant usual_end(text, quote, opening + 1)
-      <= max(usual_end(text, quote, at), min(at, text.size))
+    invariant usual == next_quote(text, quote, at)
+      or (usual < at and not surely_closes(text, usual))
 
     is_followed = text.get(at + 1) is some(next) and (next == quote or is_alphanumeric(next))
     if text[at] == quote and not is_followed { return at }
@@ -234,8 +226,14 @@ fn punctuation_at(text: [u8], start: Size) -> Token? {
 
 // A terminal's color codes count as whitespace, since their "[" would otherwise open a list.
 pub fn whitespace_at(text: [u8], start: Size) -> Token? {
+  claim if result is some(token) {
+    every at in start..token.end { is_whitespace_at(text, at) }
+  }
+
   var end = start
   loop {
+    invariant every at in start..end { is_whitespace_at(text, at) }
+
     end = text.skip(end, whitespace)
     if text.get(end) != escape or text.get(end + 1) != '[' { break }
     last = text.skip(end + 2, color_parameters)
@@ -250,9 +248,18 @@ pub fn whitespace_at(text: [u8], start: Size) -> Token? {
 fn word_end(text: [u8], start: Size) -> Size {
   require start < text.size
   claim start < result <= text.size
+  claim every at in start + 1..result { not is_boundary(text[at]) }
+  claim if not is_boundary(text[start]) {
+    every at in start + 1..result { not must_open_string(text, at) }
+  }
 
   var end = start
   loop {
+    invariant every at in start + 1..=end { not is_boundary(text[at]) }
+    invariant if not is_boundary(text[start]) {
+      every at in start + 1..=end { not must_open_string(text, at) }
+    }
+
     end += if text[end..].starts_with("::") { 2 } else { 1 }
     if end == text.size { return end }
     if is_alphanumeric(text[end]) { continue }
