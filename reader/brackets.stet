@@ -1,4 +1,7 @@
 // Pairs up brackets, and works out where a group ends if its closing bracket is missing.
+
+part bracket_rules
+
 import ./tokens { Bracket, Token, is_alphanumeric }
 
 // A group starts at its opening bracket. end is the index after its last token, which is its
@@ -13,37 +16,9 @@ type Matcher {
   stack: List<Opening> = [],
   // Counts the stack's brackets of each kind, so that a stray one needs no search of it.
   open_counts: [Int; 4] = [0; 4],
-}
-
-// A group stays in the text, and if it's closed, then it ends with a bracket of its own kind.
-spec fn is_sound(tokens: [Token], start: Int, group: Group) -> Bool {
-  0 <= start < group.end <= tokens.size
-    and tokens[start].kind is :open(bracket)
-    and (not group.is_closed or tokens[group.end - 1].kind == :close(bracket))
-}
-
-// No closing bracket is used twice, so in "[[1]" one list has to be left open.
-spec fn share_no_bracket(groups: [Group?]) -> Bool {
-  every i in 0..groups.size {
-    every j in 0..i {
-      if groups[i] is some(a) and groups[j] is some(b) and a.is_closed and b.is_closed {
-        a.end != b.end
-      }
-    }
-  }
-}
-
-// What holds once the tokens before done have been read.
-spec fn Matcher.is_valid(self, tokens: [Token], done: Int) -> Bool {
-  @groups.size == tokens.size
-    and 0 <= done <= tokens.size
-    and share_no_bracket(@groups)
-    and (every i, slot in @groups {
-      if slot is some(group) { is_sound(tokens, i, group) and group.end <= done }
-    })
-    and every opening in @stack {
-      opening.index < done and tokens[opening.index].kind == :open(opening.bracket)
-    }
+  // What's being read, for is_valid to refer to.
+  text: ProofOnly<List<u8>>,
+  tokens: ProofOnly<List<Token>>,
 }
 
 // Returns the group that each token starts, if any.
@@ -54,11 +29,28 @@ pub fn find_groups(text: [u8], tokens: [Token]) -> List<Group?> {
   }
 
   claim share_no_bracket(result)
+  claim every i, token in tokens {
+    if is_sure_opening(text, token) { result[i] is not none }
+  }
+
+  claim are_nested(result)
+  claim wastes_no_bracket(tokens, result, tokens.size)
+
+  // However the brackets are paired, one is left open if too few of its kind are closed.
+  claim every bracket: Bracket {
+    if bracket != :angle and surplus(tokens, bracket) > 0 { has_unclosed(result) }
+  }
+
   claim terminates
 
-  var matcher = Matcher { groups: List<Group?>.filled(tokens.size, none) }
+  var matcher = Matcher {
+    groups: List<Group?>.filled(tokens.size, none),
+    text: proof_only(text),
+    tokens: proof_only(tokens),
+  }
+
   for index, token in tokens {
-    invariant matcher.is_valid(tokens, index)
+    invariant matcher.is_valid(index)
 
     match token.kind {
       :open(:angle) => if angle_opening(text, token.start, index) is some(opening) {
@@ -67,13 +59,15 @@ pub fn find_groups(text: [u8], tokens: [Token]) -> List<Group?> {
       :open(bracket) => matcher.push(Opening { index, bracket, is_doubtful: false })
       :close(:angle) => matcher.close_angle(index, text.get(token.end))
       :close(bracket) => matcher.close(index, bracket)
-      :equals | :newline => matcher.drop_doubtful()
+      :equals | :newline => matcher.drop_doubtful(index)
       else => {}
     }
+
+    proof passes_over(matcher, index)
   }
 
   while not matcher.stack.is_empty() {
-    invariant matcher.is_valid(tokens, tokens.size)
+    invariant matcher.is_valid(tokens.size)
     decreases matcher.stack.size
 
     matcher.pop(Group { end: tokens.size, is_closed: false })
@@ -104,11 +98,23 @@ fn angle_opening(text: [u8], at: Size, index: Size) -> Opening? {
 }
 
 fn Matcher.push(edit self, opening: Opening) {
+  proved require @is_valid(opening.index) and opening.index < @tokens.size
+  proved require @tokens[opening.index].kind == :open(opening.bracket)
+  proved require if opening.is_doubtful { not is_sure_opening(@text, @tokens[opening.index]) }
+  claim @is_valid(opening.index + 1)
+
   @stack.push(opening)
   @open_counts[Int(opening.bracket)] += 1
 }
 
 fn Matcher.pop(edit self, group: Group) {
+  proved require @is_valid(if group.is_closed { group.end - 1 } else { group.end })
+  proved require @stack.last() is some(top)
+    and (is_sound(@tokens, top.index, group) or (top.is_doubtful and not group.is_closed))
+
+  claim @is_valid(group.end)
+  claim @stack == (old @stack)[..old @stack.size - 1]
+
   opening = @stack.pop() else panic("only an open bracket is popped")
   @open_counts[Int(opening.bracket)] -= 1
   if group.is_closed or not opening.is_doubtful { @groups[opening.index] = group }
@@ -116,8 +122,17 @@ fn Matcher.pop(edit self, group: Group) {
 
 // Closes the nearest open bracket of this kind. Any that were opened since then were cut short.
 fn Matcher.close(edit self, index: Size, bracket: Bracket) {
+  proved require @is_valid(index) and index < @tokens.size
+  proved require @tokens[index].kind == :close(bracket) and bracket != :angle
+  claim @is_valid(index + 1)
+
+  proof passes_over(self, index)
   if @open_counts[Int(bracket)] == 0 { return }
   while @stack.last() is some(top) {
+    invariant @is_valid(index)
+    invariant any opening in @stack { opening.bracket == bracket }
+    decreases @stack.size
+
     if top.bracket == bracket { return @pop(Group { end: index + 1, is_closed: true }) }
     @pop(Group { end: index, is_closed: false })
   }
@@ -125,6 +140,10 @@ fn Matcher.close(edit self, index: Size, bracket: Bracket) {
 
 // A ">" is often a greater-than sign, so it never cuts another group short.
 fn Matcher.close_angle(edit self, index: Size, next: u8?) {
+  proved require @is_valid(index) and index < @tokens.size and @tokens[index].kind == :close(:angle)
+  claim @is_valid(index + 1)
+
+  proof passes_over(self, index)
   top = @stack.last() else return
   if top.bracket != :angle { return }
   is_comparison = top.is_doubtful and next is some(byte) and is_alphanumeric(byte)
@@ -132,8 +151,14 @@ fn Matcher.close_angle(edit self, index: Size, next: u8?) {
 }
 
 // A type's arguments have no "=" or line break, so one of those shows that a "<" was a comparison.
-fn Matcher.drop_doubtful(edit self) {
+fn Matcher.drop_doubtful(edit self, index: Size) {
+  proved require @is_valid(index)
+  claim @is_valid(index)
+
   while @stack.last() is some(top) and top.is_doubtful {
-    @pop(Group { end: top.index + 1, is_closed: false })
+    invariant @is_valid(index)
+    decreases @stack.size
+
+    @pop(Group { end: index, is_closed: false })
   }
 }
