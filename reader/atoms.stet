@@ -10,6 +10,7 @@ pub data Atom { kind: TokenKind, text: Str, first: Size, end: Size, is_cut: Bool
 
 pub fn Source.new(text: Str) -> Source {
   claim covers(result.tokens, text.size)
+  claim result.tokens == tokenize(text) and result.groups == find_groups(text, result.tokens)
 
   all = tokenize(text)
   Source { text, groups: find_groups(text, all), tokens: all }

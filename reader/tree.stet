@@ -1,6 +1,7 @@
 // Builds the tree from the top down. The nodes are kept in a list and the unread groups on a stack,
 // so nothing recurses, however deep the input is.
 import ./atoms { Atom, Range, Source, trimmed }
+import ./cuts
 import ./entries { Entry, Layout }
 import ./kinds
 import ./labels { Guess, Kind, Loss }
@@ -31,6 +32,8 @@ pub data Slot {
   key: Id? = none,
   children: List<Id> = [],
   loss: Loss? = none,
+  // Whether it is or holds a mark of omission, which loss doesn't show if it's cut off as well.
+  has_mark: Bool = false,
   guess: Guess? = none,
 }
 
@@ -40,17 +43,28 @@ pub data Tree {
   owners: List<Id>,
 }
 
+// Whether the first node covers this many tokens, from the start.
+pub spec fn Tree.has_root(self, size: Int) -> Bool {
+  @slots.size > 0 and @slots[0].first == 0 and @slots[0].end == size
+}
+
 // A collection whose entries haven't been read yet, and the first token of the group that has them.
 data Pending { id: Id, group: Size, habit: Separator? = none }
 
 type Builder { tree: Tree, pending: List<Pending> = [] }
+  claim @tree.has_root(@tree.owners.size)
 
 pub fn build(source: Source) -> Tree {
+  proved require cuts.end_after_starting(source.groups)
+  claim result.has_root(source.tokens.size)
+  claim cuts.shows_every_cut(result.slots, source.tokens, source.groups)
+
   size = source.tokens.size
   root = Slot { kind: :mixed, first: 0, end: size, body: 0, body_end: size, parent: none }
   var builder = Builder { tree: Tree { slots: [root], owners: List<Id>.filled(size, 0) } }
   builder.read_top(source)
   while builder.pending.pop() is some(pending) { builder.read_collection(source, pending) }
+  cuts.mark_cuts(edit builder.tree.slots, source)
   builder.tree
 }
 
@@ -58,7 +72,7 @@ fn Builder.read_top(edit self, source: Source) {
   // Pairs with no brackets, as in a logfmt line, may have free text in them like angle brackets'.
   setting = Setting { bracket: :angle, name: "", is_cut: false, habit: none }
   atoms = wrapping.join_at_plus(source, source.atoms(0, source.tokens.size), setting)
-  if atoms.last()?.is_cut == true { @tree.slots[0].loss = :cut_off }
+  @tree.slots[0].loss = string_loss(atoms)
   content = trimmed(atoms, 0, atoms.size).of(atoms)
   if not starts_with_assignment(content) { return @add_segments(source, 0, content) }
 
@@ -134,7 +148,7 @@ fn Builder.add_entry(
   content = entry.value.of(atoms)
   position = atoms.get(entry.value.start)?.first else atoms[atoms.size - 1].end
   id = if entry.is_fragment and not content.any(atom => atom.is_group()) {
-    @add_leaf(source, parent, :raw, content, position)
+    @add_leaf(parent, :raw, content, position)
   } else {
     @add_value(source, parent, content, position)
   }
@@ -214,11 +228,11 @@ fn Builder.add_scalar(
   position: Size,
   otherwise: Kind,
 ) -> Id {
-  id = @add_leaf(source, parent, scalar_kind(source, atoms) else otherwise, atoms, position)
+  id = @add_leaf(parent, scalar_kind(source, atoms) else otherwise, atoms, position)
   if @tree.slots[id].kind is :string { @tree.slots[id].body_end = atoms[0].end }
   mark = marks.omission(source, atoms) else marks.omission_within(source, atoms) else return id
   edit slot = @tree.slots[id]
-  slot.loss = slot.loss else :abridged
+  slot.abridge()
   if mark.is_guess { slot.guess = :omission }
   id
 }
@@ -230,30 +244,20 @@ fn scalar_kind(source: Source, atoms: [Atom]) -> Kind? {
   if marks.is_string(source, atoms) { :string } else { none }
 }
 
-fn Builder.add_leaf(
-  edit self,
-  source: Source,
-  parent: Id,
-  kind: Kind,
-  atoms: [Atom],
-  first: Size,
-) -> Id {
+fn Builder.add_leaf(edit self, parent: Id, kind: Kind, atoms: [Atom], first: Size) -> Id {
   id = @add(new_slot(parent, kind, atoms, first))
-  end = @tree.slots[id].end
-  @own(id, first, end)
-
-  // A group that's kept as text gets no node, so this one has to show that it was cut.
-  if source.groups[first..end].any(group => group?.is_closed == false) {
-    @tree.slots[id].loss = :cut_off
-  }
-
+  @own(id, first, @tree.slots[id].end)
   id
 }
 
 fn new_slot(parent: Id, kind: Kind, atoms: [Atom], first: Size) -> Slot {
-  loss: Loss? = if atoms.any(atom => atom.is_cut) { :cut_off } else { none }
   end = atoms.last()?.end else first
-  Slot { kind, first, end, body: first, body_end: end, parent, loss }
+  Slot { kind, first, end, body: first, body_end: end, parent, loss: string_loss(atoms) }
+}
+
+// A wrapped string that ends in a + is cut off, though mark_cuts finds no quote missing.
+fn string_loss(atoms: [Atom]) -> Loss? {
+  if atoms.last()?.kind == :cut_string { :cut_off } else { none }
 }
 
 // The last atom is the group, and any others are its name.
@@ -268,7 +272,6 @@ fn Builder.add_collection(edit self, parent: Id, atoms: [Atom], head: Head) -> I
     body_end: head.body_end,
     name: head.name,
     parent,
-    loss: if group.is_cut { :cut_off } else { none },
   })
 
   @own(id, atoms[0].first, head.body)
@@ -290,8 +293,12 @@ fn Builder.adopt(edit self, parent: Id, child: Id) {
 // A mark in or after a value may stand for whole entries too, as in [1, 2...8, 9].
 fn Builder.inherit_loss(edit self, parent: Id, child: Id) {
   slot = @tree.slots[child]
-  has_mark = slot.kind is :omitted or (slot.loss == :abridged and not slot.kind.is_collection())
-  if has_mark and @tree.slots[parent].loss is none { @tree.slots[parent].loss = :abridged }
+  if slot.has_mark and not slot.kind.is_collection() { @tree.slots[parent].abridge() }
+}
+
+fn Slot.abridge(edit self) {
+  @has_mark = true
+  @loss = @loss else :abridged
 }
 
 fn Builder.own(edit self, id: Id, first: Size, end: Size) {

@@ -7,6 +7,8 @@ import ./pairs { Pair, pairs_in }
 import ./samples { samples }
 import ./styles { Style, random_printout }
 
+const openings = ascii_set("([\{<\"'")
+
 // Whatever the cut text is read as, every node that holds one of the unclosed brackets or quotes
 // has to say so.
 fn expect_marked(text: Str, pairs: [Pair], cut: Int, ending: Str) {
@@ -49,6 +51,14 @@ fn is_bracketed_collection(node: Node) -> Bool {
   node.kind() is :record | :list | :map and node.parent() is not none
 }
 
+// Whether an unquoted value has an ellipsis before any bracket or quote.
+fn has_bare_dots(node: Node) -> Bool {
+  if node.kind() is not :text | :raw | :mixed { return false }
+  source = node.source()
+  bare = source[..source.bytes.find_in(openings) else source.size]
+  bare.contains("...") or bare.contains("…")
+}
+
 test "a collection that's called complete has its closing bracket, and holds no mark" (seed: u64) {
   var rng = random.new(seed)
   for _ in 0..500 {
@@ -57,7 +67,7 @@ test "a collection that's called complete has its closing bracket, and holds no 
     for node in dump.root().walk() {
       if not is_bracketed_collection(node) or node.is_incomplete() { continue }
       expect ")]}>".has(text[node.end() - 1])
-      expect node.children().all(child => child.kind() is not :omitted)
+      expect node.children().all(child => child.kind() is not :omitted and not has_bare_dots(child))
     }
   }
 }
@@ -66,6 +76,8 @@ expect not dumps.parse("T(a=[Circular *1 (x])").value().is_whole()
 
 // The mark is cut off itself, and still stands for missing items.
 expect dumps.parse("[1, ([5 more)]").value().is_incomplete()
+expect dumps.parse("[1, a...Foo(]").value().loss() == :abridged
+expect dumps.parse("[1, a... 'b' +\n'c' +]").value().loss() == :abridged
 
 test "a line that's cut right after an angle bracket is marked" {
   expect dumps.parse("lost <{each("", "\n", "\r\n")}").value().loss() == :cut_off
