@@ -2,14 +2,16 @@
 
 pub module
 
-part indent, pieces
+part cut_rules, indent, pieces
 
 import ./reader/atoms { Source }
+import ./reader/brackets { Group, find_groups }
+import ./reader/cuts
 import ./reader/frames { Frames }
 import ./reader/labels
 import ./reader/marks
 import ./reader/scalars
-import ./reader/tokens { Token, covers }
+import ./reader/tokens { Bracket, Token, covers, tokenize }
 import ./reader/tree { Id, Slot, Tree }
 
 pub type Kind = labels.Kind
@@ -18,8 +20,10 @@ pub type Guess = labels.Guess
 pub type Role = labels.Role
 
 // A parsed text. It has its own copy of the text.
-pub type Dump { text: Text, tokens: List<Token>, tree: Tree }
+pub type Dump { text: Text, tokens: List<Token>, tree: Tree, groups: ProofOnly<List<Group?>> }
   claim covers(@tokens, @text.size)
+  claim @tree.has_root(@tokens.size)
+  claim cuts.shows_every_cut(@tree.slots, @tokens, @groups)
 
 // One value in a Dump, which it borrows.
 pub type Node { dump: read Dump, id: Id }
@@ -28,16 +32,23 @@ pub type Node { dump: read Dump, id: Id }
 pub fn parse(text: Str) -> Dump {
   claim result.source() == text
 
+  // So all that's claimed of tokenize and find_groups holds of this Dump.
+  claim result.tokens == tokenize(text) and result.groups == find_groups(text, result.tokens)
+
   var source = Source.new(text)
   built = tree.build(source)
-  Dump { text, tokens: take source.tokens, tree: built }
+  Dump { text, tokens: take source.tokens, tree: built, groups: proof_only(source.groups) }
 }
 
 // The text that was parsed.
 pub fn Dump.source(self) -> Str { @text }
 
 // The node that covers the whole text. Its children are the values and the raw text around them.
-pub fn Dump.root(self) -> Node { Node { dump: self, id: 0 } }
+pub fn Dump.root(self) -> Node {
+  claim result.source() == @source()
+
+  Node { dump: self, id: 0 }
+}
 
 // The printed object. If the text has several values, as a log line with a [tag] does, it's the one
 // that's most like an object. It's the root if the text is bare pairs, or has no value outside the
@@ -145,10 +156,18 @@ fn Node.undecorated(self) -> Text {
 
 // This node and all those inside it, keys included, in the order of the text.
 pub fn Node.walk(self) -> List<Node> {
+  claim @cuts_are_among(result, [])
+
   var nodes = List<Node>(), stack: List<Id> = [@id]
   while stack.pop() is some(id) {
+    invariant @cuts_are_among(nodes, stack)
+
     nodes.push(@other(id))
-    for _, child in reverse @dump.tree.slots[id].children {
+    spec before = stack
+    for done, child in reverse @dump.tree.slots[id].children {
+      invariant every waiting in before { stack.has(waiting) }
+      invariant has_entries(stack, @dump.tree.slots, @dump.tree.slots[id].children[done..])
+
       stack.push(child)
       if @dump.tree.slots[child].key is some(key) { stack.push(key) }
     }
@@ -157,7 +176,11 @@ pub fn Node.walk(self) -> List<Node> {
   nodes
 }
 
-pub fn Node.loss(self) -> Loss? { @slot().loss }
+pub fn Node.loss(self) -> Loss? {
+  claim if @ends_unclosed() { result == :cut_off }
+
+  @slot().loss
+}
 
 // The number in a mark of omission, such as the 97 in "... 97 more items".
 pub fn Node.omitted_count(self) -> Int? {
@@ -181,15 +204,25 @@ pub fn Node.target(self) -> Node? {
 }
 
 // Whether part of this node itself is missing. is_whole looks inside its children too.
-pub fn Node.is_incomplete(self) -> Bool { @loss() is not none }
+pub fn Node.is_incomplete(self) -> Bool {
+  claim if @ends_unclosed() { result }
+
+  @loss() is not none
+}
 
 // Whether nothing is missing from this node, at any depth.
-pub fn Node.is_whole(self) -> Bool { not @walk().any(node => node.is_incomplete()) }
+pub fn Node.is_whole(self) -> Bool {
+  claim if @holds_unclosed() { not result }
+
+  not @walk().any(node => node.is_incomplete())
+}
 
 // The choice that was made for this node, if the text could have been read in another way.
 pub fn Node.guess(self) -> Guess? { @slot().guess }
 
 // Whether nothing in this node is missing, guessed or raw, at any depth.
 pub fn Node.is_exact(self) -> Bool {
+  claim if @holds_unclosed() { not result }
+
   @walk().all(node => not node.is_incomplete() and node.guess() is none and node.kind() is not :raw)
 }

@@ -6,10 +6,10 @@ import ./tokens { Token }
 import ./tree { Id, Slot }
 
 // If this token is a bracket or a string that's never closed, the end of all that it takes in.
-pub fn unclosed_end(tokens: [Token], groups: [Group?], at: Int) -> Int? {
-  if (try tokens.get(at)).kind is :cut_string { return at + 1 }
-  group = try try groups.get(at)
-  if group.is_closed { none } else { group.end }
+pub spec fn unclosed_end(tokens: [Token], groups: [Group?], at: Int) -> Int? {
+  if not 0 <= at < min(tokens.size, groups.size) { return none }
+  if tokens[at].kind is :cut_string { return at + 1 }
+  if groups[at] is some(group) and not group.is_closed { group.end } else { none }
 }
 
 pub spec fn holds(slots: [Slot], id: Int, at: Int) -> Bool {
@@ -65,7 +65,7 @@ pub fn mark_cuts(edit slots: List<Slot>, source: Source) {
 
     invariant every _, start in latest { start < at }
 
-    if unclosed_end(source.tokens, source.groups, at) is some(end) { latest[end] = at }
+    if cut_end(source, at) is some(end) { latest[end] = at }
   }
 
   if latest.is_empty() { return }
@@ -107,8 +107,16 @@ fn has_own_cut(slots: [Slot], id: Id, source: Source) -> Bool {
 
 fn has_unclosed(source: Source, first: Size, end: Size) -> Bool {
   for at in first..end {
-    if unclosed_end(source.tokens, source.groups, at) is not none { return true }
+    if cut_end(source, at) is not none { return true }
   }
 
   false
+}
+
+fn cut_end(source: Source, at: Size) -> Size? {
+  claim result == unclosed_end(source.tokens, source.groups, at)
+
+  group = source.groups[at]
+  if source.tokens[at].kind is :cut_string { return at + 1 }
+  if group?.is_closed == false { group?.end } else { none }
 }
