@@ -28,10 +28,6 @@ pub fn split(source: Source, atoms: [Atom], setting: Setting) -> Layout {
   }
 
   split_off_mark(source, edit layout.entries, atoms)
-  for edit entry in layout.entries {
-    if entry.value.of(atoms).any(atom => atom.kind is :comma) { entry.guess = :separator_in_value }
-  }
-
   layout
 }
 

@@ -164,6 +164,9 @@ fn Builder.add_entry(
   if entry.guess is some(guess) and slot.kind is :text | :string | :raw | :mixed {
     slot.guess = guess
   }
+
+  // This holds whatever kind of value it is, and however the comma came to be in it.
+  if content.any(atom => atom.kind is :comma) { slot.guess = :separator_in_value }
 }
 
 fn Builder.has_own_ending(self, id: Id) -> Bool {

@@ -1,5 +1,5 @@
 // Rule 4: an unquoted value that was given a comma is labeled as a guess.
-import dumps
+import dumps { Node }
 import random
 import ./noise { noise }
 
@@ -23,3 +23,34 @@ test "a comma is never kept in a value silently" (seed: u64) {
 expect dumps.parse("map[a,\n c:1]").value().at(0)?.guess() == :separator_in_value
 
 expect dumps.parse("T(msg='said 'no', twice', n=1)").value().get("msg")?.guess() == :value_end
+
+expect dumps.parse("T(a=$VAR1->[0], y, b=1)").value().get("a")?.guess() == :separator_in_value
+
+const enclosers = ascii_set("\"'`()[]\{}<")
+
+// Whether a comma comes before all of a node's brackets and quotes, or after them.
+fn has_outer_comma(node: Node) -> Bool {
+  source = node.source().bytes
+  first = source.find_in(enclosers) else return source.has(',')
+  last = source.find_last_where(byte => enclosers.has(byte) or byte == '>') else first
+  source[..first].has(',') or (node.is_whole() and source[last..].has(','))
+}
+
+test "no entry of any kind keeps a comma silently, and no key has one" (seed: u64) {
+  var rng = random.new(seed)
+  for _ in 0..300 {
+    place = ["§", "T(a=§, b=1)", "[§, 1]", "\{A:§ B:1}", "<T §>", "a=§"][rng.below(6)]
+    value = ["", "$VAR1->", "... ", "Foo"][rng.below(4)] + noise(edit rng)
+    dump = dumps.parse(place.replace("§", value))
+    for node in dump.root().walk() {
+      if node.kind() is not :record | :list | :map { continue }
+      for child in node.children() {
+        is_silent = has_outer_comma(child) and child.guess() is none
+        has_comma_in_key = child.key() is some(key) and has_outer_comma(key)
+
+        // This shows the text if it fails.
+        expect (if is_silent or has_comma_in_key { dump.source() } else { "" }) == ""
+      }
+    }
+  }
+}
