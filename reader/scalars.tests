@@ -21,3 +21,4 @@ expect unquote(`b'a\'b\\n\n'`, true) == "a'b\\n\n"
 expect unquote(`"\x41\u00e9\u{1f600}\ud83d\ude00\U0001f600"`, true) == "Aé😀😀😀"
 expect unquote(`"\xe9 C:\dir \ud83d \u{"`, true) == `\xe9 C:\dir \ud83d \u{`
 expect unquote(`"cut \`, false) == `cut \`
+expect unquote(`"a\r\tb \u0041\u0042"`, true) == "a\r\tb AB"

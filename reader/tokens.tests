@@ -35,5 +35,8 @@ expect kinds("\u{1b}[33m7\u{1b}[39m,") == [:space, :word, :space, :comma]
 
 expect kinds("[I@1a38c59b,[Ljava.lang.String;@1b6d3586") == [:word, :comma, :word]
 expect kinds("[I@home]") == [:open(:square), :word, :close(:square)]
+expect kinds("[1..5),(1..5]") == [:word, :comma, :word]
+expect kinds("\u{1b}[1]") == [:word, :open(:square), :word, :close(:square)]
+expect kinds("“a,b”") == [:word, :comma, :word]
 
 test "the tokens spell the text" (text: Text) { expect texts(text).join("") == text }

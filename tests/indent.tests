@@ -38,3 +38,14 @@ test "a part of the tree is laid out without its key" {
 test "indenting stops at max_levels" {
   expect dumps.parse("[[[1]]]").value().indented(max_levels: 1) == "[\n  [\n  [1]\n  ]\n]\n"
 }
+
+test "every guess has its label" {
+  (text, line) = each(
+    ("U(name=Smith, Jo", "  name=Smith  // guessed: where it ends"),
+    ("[New York]", "[New York]  // guessed: the separator"),
+    ("[[Object]]", "  [Object]  // omitted, guessed: a mark, not a value"),
+    ("T(a=1) b)", "T(a=1)  // guessed: the closing bracket"),
+  )
+
+  expect indented(text).lines().has(line)
+}

@@ -56,3 +56,8 @@ test "a guess deep inside shows in is_exact" {
 // Clojure has no binder, so its maps are only read as such if they pair up.
 expect sketch(`{:a 1, :b`) == `{:a: 1 | raw':b'!}!`
 expect sketch(`{:a b c, d}`) == "[':a b c' | 'd']"
+
+test "repeated keys are all kept, and the first is found" {
+  dump = dumps.parse("T(a=1, a=2)")
+  expect dump.value().child_count() == 2 and dump.value().get("a")?.to_int() == 1
+}

@@ -37,3 +37,4 @@ expect sketch("[1,000, 2,500.75, 3]") == "['1,000'? | '2,500.75'? | 3]"
 expect sketch("User(7,Smith, John)") == "User(7 | 'Smith, John'?)"
 expect sketch("[a,b, c, d]") == "['a,b'? | 'c' | 'd']"
 expect sketch("[1,2, 3]") == "[1 | 2 | 3]" and sketch("[100,200]") == "[100 | 200]"
+expect sketch("T(a=1|b=2)") == "T(a: '1|b=2')"
