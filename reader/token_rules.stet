@@ -10,6 +10,11 @@ spec fn is_boundary(byte: u8) -> Bool {
   byte is ' ' | '\t' | '\r' | '\n' | ',' | ';' | '=' | '(' | '[' | '{' | '<' | ')' | ']' | '}' | '>'
 }
 
+// A word only has colons in pairs, as in std::vec.
+spec fn is_word_part(text: [u8], at: Int) -> Bool {
+  0 <= at < text.size and not is_boundary(text[at]) and (text[at] != ':' or text.get(at + 1) == ':')
+}
+
 // The position of the first such quote that isn't escaped, or the text's size if there's none.
 spec fn next_quote(text: [u8], quote: u8, at: Int) -> Int {
   decreases text.size + 1 - at
@@ -38,24 +43,32 @@ spec fn surely_closes(text: [u8], at: Int) -> Bool {
       or (text[at + 1] != text[at] and text[at + 1] is not 'a'..='z' | 'A'..='Z' | '0'..='9'))
 }
 
+// As in "User(7)'s cart".
+spec fn is_apostrophe_s(text: [u8], at: Int) -> Bool {
+  0 < at < text.size and text[at - 1] is ')' | ']' | '}' and text[at..] is ['\'', 's', ' ', ..]
+}
+
 // Whether there's a quote here that has to open a string, unless it's inside one.
 spec fn must_open_string(text: [u8], at: Int) -> Bool {
   if not 0 <= at < text.size or not is_quote(text[at]) { return false }
   if at == 0 { return true }
   before = text[at - 1]
-  if before is ')' | ']' | '}' and text[at..] is ['\'', 's', ' ', ..] { return false }
+  if is_apostrophe_s(text, at) { return false }
+  if before == ':' and (at == 1 or text[at - 2] != ':') { return true }
   if is_boundary(before) or before is '|' | '+' | '*' | '/' { return true }
   text[at] == '"' and before is not '0'..='9' | '\\' | 0x80..=0xff and is_paired(text, at)
 }
 
-// Whether a string with a prefix starts here, whatever it holds.
-spec fn has_prefix(text: [u8], at: Int) -> Bool {
-  if not 0 <= at <= text.size { return false }
+// Whether a token that starts here has to be a string, with or without a prefix.
+spec fn must_start_string(text: [u8], at: Int) -> Bool {
+  if not 0 <= at < text.size { return false }
+  if is_quote(text[at]) { return not is_apostrophe_s(text, at) }
   match text[at..] {
-    ['b' | 'u' | 'r' | 'f' | '@' | '$', '"' | '\'', ..] | ['L' | 'U' | 'N' | 'E', '"', ..] => true
+    ['b' | 'u' | 'r' | 'f' | '@' | '$', quote, ..] if is_quote(quote) => true
     ['b', 'r', quote, ..] | ['r', 'b', quote, ..] | ['u', '8', quote, ..] => is_quote(quote)
     ['~', 'a'..='z' | 'A'..='Z', quote, ..] => is_quote(quote)
-    ['L' | 'U' | 'N' | 'E', '\'', ..] => is_paired(text, at + 1)
+    ['L' | 'U' | 'N' | 'E', quote, ..] =>
+      quote == '"' or (is_quote(quote) and is_paired(text, at + 1))
     else => false
   }
 }
@@ -76,7 +89,7 @@ spec fn is_string_from(text: [u8], token: Token, opening: Int) -> Bool {
 // A string token is one whole string, and no other token has the start of a string in it.
 spec fn keeps_strings_whole(text: [u8], token: Token) -> Bool {
   if token.kind is not :string | :cut_string {
-    return not has_prefix(text, token.start)
+    return not must_start_string(text, token.start)
       and every at in token.start..token.end { not must_open_string(text, at) }
   }
 

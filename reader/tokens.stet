@@ -79,6 +79,16 @@ fn token_at(text: [u8], start: Size) -> Token {
 
 // If a string starts here, returns the position of its quote, which may follow a prefix such as b.
 fn opening_quote(text: [u8], start: Size) -> Size? {
+  claim if result is none {
+    not must_start_string(text, start) and not must_open_string(text, start)
+  }
+
+  claim if result is some(quote) {
+    start <= quote < min(start + 3, text.size)
+      and is_quote(text[quote])
+      and every at in start..quote { not is_quote(text[at]) and not is_boundary(text[at]) }
+  }
+
   if quotes.has(text[start]) {
     return if is_possessive(text, start) { none } else { start }
   }
@@ -247,17 +257,17 @@ pub fn whitespace_at(text: [u8], start: Size) -> Token? {
 
 fn word_end(text: [u8], start: Size) -> Size {
   require start < text.size
+  proved require is_word_part(text, start)
   claim start < result <= text.size
-  claim every at in start + 1..result { not is_boundary(text[at]) }
-  claim if not is_boundary(text[start]) {
-    every at in start + 1..result { not must_open_string(text, at) }
+  claim every at in start + 1..result {
+    not is_boundary(text[at]) and not must_open_string(text, at)
   }
 
   var end = start
   loop {
-    invariant every at in start + 1..=end { not is_boundary(text[at]) }
-    invariant if not is_boundary(text[start]) {
-      every at in start + 1..=end { not must_open_string(text, at) }
+    invariant is_word_part(text, end)
+    invariant every at in start + 1..=end {
+      not is_boundary(text[at]) and not must_open_string(text, at)
     }
 
     end += if text[end..].starts_with("::") { 2 } else { 1 }
