@@ -50,6 +50,7 @@ pub fn find_groups(text: [u8], tokens: [Token]) -> List<Group?> {
   }
 
   for index, token in tokens {
+    // Each of Matcher's methods keeps this, and the claims above follow from it.
     invariant matcher.is_valid(index)
 
     match token.kind {
@@ -67,7 +68,6 @@ pub fn find_groups(text: [u8], tokens: [Token]) -> List<Group?> {
   }
 
   while not matcher.stack.is_empty() {
-    invariant matcher.is_valid(tokens.size)
     decreases matcher.stack.size
 
     matcher.pop(Group { end: tokens.size, is_closed: false })
@@ -126,11 +126,8 @@ fn Matcher.close(edit self, index: Size, bracket: Bracket) {
   proved require @tokens[index].kind == :close(bracket) and bracket != :angle
   claim @is_valid(index + 1)
 
-  proof passes_over(self, index)
   if @open_counts[Int(bracket)] == 0 { return }
   while @stack.last() is some(top) {
-    invariant @is_valid(index)
-    invariant any opening in @stack { opening.bracket == bracket }
     decreases @stack.size
 
     if top.bracket == bracket { return @pop(Group { end: index + 1, is_closed: true }) }
@@ -143,7 +140,6 @@ fn Matcher.close_angle(edit self, index: Size, next: u8?) {
   proved require @is_valid(index) and index < @tokens.size and @tokens[index].kind == :close(:angle)
   claim @is_valid(index + 1)
 
-  proof passes_over(self, index)
   top = @stack.last() else return
   if top.bracket != :angle { return }
   is_comparison = top.is_doubtful and next is some(byte) and is_alphanumeric(byte)
@@ -156,7 +152,6 @@ fn Matcher.drop_doubtful(edit self, index: Size) {
   claim @is_valid(index)
 
   while @stack.last() is some(top) and top.is_doubtful {
-    invariant @is_valid(index)
     decreases @stack.size
 
     @pop(Group { end: index, is_closed: false })

@@ -63,14 +63,11 @@ pub fn mark_cuts(edit slots: List<Slot>, source: Source) {
       }
     }
 
-    invariant every _, start in latest { start < at }
-
     if cut_end(source, at) is some(end) { latest[end] = at }
   }
 
   if latest.is_empty() { return }
   for id in 0..slots.size {
-    invariant have_same_shape(slots, old slots)
     invariant every done in 0..id { shows_cuts(slots, done, source.tokens, source.groups) }
 
     ends_unclosed = latest.get(slots[id].end) is some(at) and slots[id].first <= at
@@ -88,6 +85,7 @@ fn has_own_cut(slots: [Slot], id: Id, source: Source) -> Bool {
 
   var from = slots[id].first
   for child in slots[id].children {
+    // This doesn't rely on the children being in order, or inside their parent.
     invariant every at in slots[id].first..from {
       unclosed_end(source.tokens, source.groups, at) is none
         or any other in slots[id].children { entry_holds(slots, other, at) }

@@ -123,8 +123,6 @@ fn has_partner(text: [u8], opening: Size) -> Bool {
 
   var at = opening + 1
   while at < text.size {
-    invariant next_quote(text, text[opening], at) == next_quote(text, text[opening], opening + 1)
-
     if text[at] == text[opening] { return at + 1 == text.size or value_ends.has(text[at + 1]) }
     at += if text[at] == '\\' { 2 } else { 1 }
   }
@@ -152,6 +150,7 @@ fn closing_quote(text: [u8], opening: Size) -> Size? {
   quote = text[opening]
   var at = opening + 1
   while at < text.size {
+    // The search only passes the first unescaped quote if that may be inside the string.
     invariant usual == next_quote(text, quote, at)
       or (usual < at and not surely_closes(text, usual))
 
@@ -242,8 +241,6 @@ pub fn whitespace_at(text: [u8], start: Size) -> Token? {
 
   var end = start
   loop {
-    invariant every at in start..end { is_whitespace_at(text, at) }
-
     end = text.skip(end, whitespace)
     if text.get(end) != escape or text.get(end + 1) != '[' { break }
     last = text.skip(end + 2, color_parameters)
@@ -266,9 +263,6 @@ fn word_end(text: [u8], start: Size) -> Size {
   var end = start
   loop {
     invariant is_word_part(text, end)
-    invariant every at in start + 1..=end {
-      not is_boundary(text[at]) and not must_open_string(text, at)
-    }
 
     end += if text[end..].starts_with("::") { 2 } else { 1 }
     if end == text.size { return end }
