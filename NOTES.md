@@ -4,6 +4,7 @@
 - **Are Node's `[Function]`, `[AsyncFunction]`, `[Getter]`, `[Setter]` and `[Getter/Setter]` left-out objects?** Each is one capitalized word in square brackets, but it describes a value, and was never read as a list. They're unquoted text, with no label. A longer word, such as `[FunctionCall]`, follows the rule for `[User]`.
 - **Is a key that was itself wrapped one string?** Node prints a Map's long key as `'a' +⏎ 'b' => 1`, where ⏎ is a line break. A `+` always joins, but a key is never joined to the string before it. Parts with `+` that start an entry are read as one key. After another key's value, as in `a: 'x' +⏎ 'b': 1`, they aren't joined.
 - **Should `Error('a '⏎ 'b')` be labeled as a guess?** It's as unsettled as `['a '⏎ 'b']`, but the rule only names lists. It's a record of two strings, with no label.
+- **Should a string that starts inside a word be labeled as a guess?** `[x"y, z"]` may be two words with a stray quote each, and `[U', L']` two moves. Each is read as one value with no label, since rule 3 has to hold for `#"a,b"` and `L','`, which look the same.
 
 ## Rules that must always hold
 1. None of my text is lost. Every character belongs to a node or a separator, and what can't be read is kept as raw text.
@@ -17,7 +18,7 @@
 - A quote that never closes is a cut string, even in `[a, 'tis b]`.
 - In `[[1, 2]`, the bracket goes to the inner list, and the outer one is marked. A cut that leaves balanced text with no mark, such as bare `a=1 b=2`, can't be seen at all.
 - A string is in `"`, `'` or backticks, and may span lines. Curly quotes are ordinary characters.
-- A string may have the prefix `b`, `u`, `r`, `f`, `br`, `rb`, `@`, `$`, `u8`, `L`, `U`, `N`, `E`, or `~` and a letter, which `text()` drops. In `L'Oreal` and its like, the apostrophe opens a string only if the next one ends a value.
+- A string may have the prefix `b`, `u`, `r`, `f`, `br`, `rb`, `@`, `$`, `u8`, `L`, `U`, `N`, `E`, or `~` and a letter, which `text()` drops. An apostrophe between one of those four capitals and a letter, as in `L'Oreal`, opens a string only if the next one ends a value.
 - Any other quote inside a word opens a string if it follows `|`, `+`, `*` or `/`. A `"` also does if the next one ends a value, as in `#"a,b"`, unless it follows a digit, a backslash or a character that isn't ASCII. The word and its string are one unquoted value.
 - A quote ends a value if whitespace, the end of the text or one of `,;:=)]}>.#` follows it.
 - A backslash always escapes the next character. A quote that's followed by a letter, a digit or the same quote doesn't close its string.
@@ -34,6 +35,7 @@
 - `<User 0x1f>` is a record named User. Whatever comes before its first key is one child.
 - Angle brackets that hold only a name and, with no space between, its fields, as `<User(id=7)>` does, are one collection, read as it would be without them. It's cut off if either closing bracket is missing. `<QuerySet [1, 2]>` holds a list, and `<truncated(5 bytes)>` and `<more(5)>` are marks, so that rule 2 holds.
 - A closing bracket closes the nearest open one of its kind, and those in between are cut off. If none is open, it's raw text.
+- A `<` at the very end of the text, or before its last line break, is a collection that was cut off, and not a comparison.
 - The last unquoted value in a collection that's cut off is marked as cut off too.
 - A collection that directly holds a mark of omission is incomplete, even if the mark shortens just one value, as in `Status(msg=Loading...)`.
 - A left-out object such as `[User]` is incomplete itself, like `[...]`. The collection around it isn't, though it's no longer whole.

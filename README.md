@@ -51,7 +51,7 @@ demo/main.stet indents its standard input. Build it with `stet build demo/main.s
 | `omitted_count()`, `target()` | The 97 in `... 97 more items`, and the object that `[Circular *1]` leads to |
 | `indented()` | One entry on each line, with labels |
 
-tests/samples.tests shows how it reads Python, Node, Go, Rust, Java, Perl, gdb, C#, Swift, Elixir, Clojure, Ruby and PHP. NOTES.md lists what it does where the text is ambiguous. The demo takes about a second and 400 MB for 10 MB of text.
+tests/samples.tests shows how it reads Python, Node, Go, Rust, Java, Perl, gdb, C#, Swift, Elixir, Clojure, Ruby and PHP. NOTES.md lists what it does where the text is ambiguous. The demo takes about a second and up to 500 MB for 10 MB of text.
 
 ## Rules of thumb, and their limits
 **Stack frames.** A line that's indented and then begins with `at ` is a frame. `value()` picks nothing that lies wholly within one, though its nodes are still under `root()`.
@@ -70,9 +70,34 @@ tests/samples.tests shows how it reads Python, Node, Go, Rust, Java, Perl, gdb, 
 - Two strings that merely lack the comma between their lines are joined.
 - If the text is cut just after a part's closing quote, only the collection around it is marked.
 
-## What's proved
-- The pieces cover the whole text in order, with no gap and no overlap. Which node each belongs to is only tested, and `pieces()` checks on every call that no word or string is passed off as a separator.
-- A string that starts at a quote is kept as one unit, at least up to its first unescaped closing quote, so none of its brackets or commas is seen as one. Which quotes start a string, strings with a prefix such as `b'…'`, joining the parts of a wrapped string, and the later stages' blindness to a string's contents are only tested.
-- A bracket only counts as closed if a bracket of its own kind closes it, and no closing bracket is used twice. That an unclosed bracket or a mark then makes its node incomplete is only tested, by cutting each sample at every position.
+**Quotes inside a word.** NOTES.md lists the prefixes that a string may have, such as gdb's `L"…"` and Elixir's `~s"…"`. After any other word, a `"` starts a string only if its partner ends a value, as in `#"a,b"`.
+- So a string with an unlisted prefix isn't seen as one if it's in single quotes, if it's cut before its closing quote, or if the prefix ends in a digit or a character that isn't ASCII. Nor is a cut `N'Smith, Jo`, which starts like N'Djamena.
+- A stray quote can find a partner by chance, as in `{a=L'Oreal, sep=','}` or `[x"y, z"]`. What lies between them is then a string, with no label.
+- Strings that have no quotes, such as Elixir's `~r/a,b/`, aren't recognized. A letter right after the closing quote, as in `~r"a"i`, keeps the string open.
 
-Everything else is only tested: which value is picked as the printed object, the choice of separators, keys and names, the labels on guesses, indenting, and that no text crashes or hangs the parser.
+## What's proved
+These hold for every text, whenever the call returns.
+
+**No text is lost.** The root covers the whole text. So do the pieces, in order, with no gap and no overlap.
+- Which node each piece belongs to is only tested. `pieces()` checks on every call that no word or string is passed off as a separator.
+
+**A quoted string is one unit,** so none of its brackets or commas is seen as one. It runs to its first unescaped closing quote, and goes further only if a letter, a digit or the same quote follows that. Outside a string, these quotes always start one:
+- One at the start of the text, or after whitespace, a bracket, a single `:` or one of `,;=|+*/`, apart from the apostrophe in `User(7)'s cart`.
+- One after a listed prefix at the start of a word. After `L`, `U`, `N` or `E`, that's proved of any quote but `"` only if its partner ends a value.
+- A `"` whose partner ends a value, after any ASCII character but a digit or a backslash.
+
+That other quotes, as in O'Brien, start no string is only tested. So are joining the parts of a wrapped string, and the later stages' blindness to a string's contents.
+
+**Brackets are paired.** Outside strings, every `(`, `[` and `{` starts a group, unless it's in a color code, or in a word that's shaped like an emoticon, a Java array's name or a half-open range. So does a `<` that starts a word and has a letter after it.
+- Groups nest. One only counts as closed if a bracket of its own kind closes it, and no closing bracket is used twice.
+- A `)`, `]` or `}` that's read as a bracket closes a group if one of its kind is open. An unclosed group runs to the end of the text, or to a closing bracket of another kind.
+- Which other `<` start a group, which `>` close one, and that each closing bracket is read as one are only tested. A cut inside `Map<K, V` isn't noticed unless a bracket around it is cut too.
+
+**What's never closed is marked.** For each group or string that's never closed:
+- A node that holds its start and ends where it ends, as its own collection does, is `:cut_off`.
+- Any node that holds its start is neither whole nor exact, and `walk()` finds a `:cut_off` node that holds it too.
+- However the brackets are paired, if more `(`, `[` or `{` are read than closing ones of that kind, the root isn't whole. If the text ends inside a string, the root is `:cut_off`.
+
+That each node has the right bounds, that a mark such as `...` makes its collection incomplete, and that a whole printout is called whole are only tested. The tests cut each sample, and random values in ten styles, at every position, and find the brackets and quotes without the parser's help.
+
+Everything else is only tested: which value is picked as the printed object, the choice of separators, keys and names, the labels on guesses, indenting, and that no text crashes or hangs the parser. test/large.sh runs 10 MB through the built demo.
