@@ -78,12 +78,10 @@ pub fn find_groups(text: [u8], tokens: [Token]) -> List<Group?> {
 
 // <User 0x1f> and #PID<0.1.0> surely open a group. List<Int>, a<b and <3 are doubtful.
 fn angle_opening(text: [u8], at: Size, index: Size) -> Opening? {
-  // A line that was cut right after the bracket may still have its line break.
-  if text[at + 1..] is [] | ['\n'] | ['\r', '\n'] {
-    return Opening { index, bracket: :angle, is_doubtful: false }
-  }
-
-  next = text[at + 1]
+  // The text may have been cut right after the bracket, with or without its last line break.
+  at_cut = Opening { index, bracket: :angle, is_doubtful: false }
+  next = text.get(at + 1) else return at_cut
+  if text[at + 1..] is ['\n'] | ['\r', '\n'] { return at_cut }
   if next.is_space() or next is '=' | '-' | '/' | ',' | ')' | ']' | '}' { return none }
 
   var name_start = at
