@@ -88,10 +88,10 @@ These hold for every text, whenever the call returns.
 
 That other quotes, as in O'Brien, start no string is only tested. So are joining the parts of a wrapped string, and the later stages' blindness to a string's contents.
 
-**Brackets are paired.** Outside strings, every `(`, `[` and `{` starts a group, unless it's in a color code, or in a word that's shaped like an emoticon, a Java array's name or a half-open range. So does a `<` that starts a word and has a letter after it.
+**Brackets are paired.** Outside strings, every `(`, `[` and `{` starts a group, unless it's in a color code, or in a word that's shaped like an emoticon, a Java array's name or a half-open range. So does a `<` that's read as a bracket, if it starts a word and has a letter after it.
 - Groups nest. One only counts as closed if a bracket of its own kind closes it, and no closing bracket is used twice.
 - A `)`, `]` or `}` that's read as a bracket closes a group if one of its kind is open. An unclosed group runs to the end of the text, or to a closing bracket of another kind.
-- Which other `<` start a group, which `>` close one, and that each closing bracket is read as one are only tested. A cut inside `Map<K, V` isn't noticed unless a bracket around it is cut too.
+- Which other `<` start a group, which `>` close one, and that each `<` and each closing bracket is read as a bracket are only tested. A cut inside `Map<K, V` isn't noticed unless a bracket around it is cut too.
 
 **What's never closed is marked.** For each group or string that's never closed:
 - A node that holds its start and ends where it ends, as its own collection does, is `:cut_off`.
