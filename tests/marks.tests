@@ -78,3 +78,12 @@ test "circular references are recognized" {
 
   expect sketch("[1, {mark}]") == "[1 | @]"
 }
+
+test "an object whose name starts like a mark is still read" {
+  expect sketch("<CircularBuffer size=3>") == "CircularBuffer(size: 3)"
+  expect sketch("<CircularBuffer [1, 2, ...]>") == "CircularBuffer([1 | 2 | ~!]!)"
+  expect sketch("<cycler.Cycler object at 0x7f>") == "cycler.Cycler('object at 0x7f')"
+}
+
+expect sketch("[<Item 3>, <Item 4>]") == "[Item(3) | Item(4)]"
+expect sketch("[Circular Reference in A1, ok]") == "['Circular Reference in A1' | 'ok']"
