@@ -54,3 +54,31 @@ test "a circular reference leads to its object" {
 
 expect sketch("[Some(null), (null), Optional[Object]]")
   == "[Some(null) | (null) | Optional['Object']]"
+
+// The words of the marks, and of Node's descriptions of functions.
+const mark_words: List<Text> = [
+  "Circular", "circular", "cycle", "recursive", "Recursion", "Function", "AsyncFunction", "Getter",
+  "Setter", "Item", "items", "Element", "Entries", "Message",
+]
+
+test "a name that's spelled like part of a mark is read as any other name is" {
+  word = mark_words[each(0..mark_words.size)]
+  for ending in ["", "s2", "Buffer", "_list", ".Node"] {
+    name = word + ending
+    var forms: List<Text> = ["<§ a=1>", "<§ a=1, b=2>", "<§ [1, ...]>", "<§ 'a'>", "<§: a, b>"]
+
+    // Without an ending, these forms could be the marks themselves.
+    if not ending.is_empty() {
+      forms.append(["<§>", "<§ at 0x1f>", "[§ 1]", "[§ a b]", "(§ a)"])
+    }
+
+    if name is not "Circular" | "circular" | "cycle" | "recursive" { forms.push("<§ 3>") }
+    for form in forms {
+      for place in ["§", "[§, 1]", "T(a=§)"] {
+        text = place.replace("§", form)
+        expect sketch(text.replace("§", name))
+          == sketch(text.replace("§", "Zz")).replace("Zz", name)
+      }
+    }
+  }
+}
