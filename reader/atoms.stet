@@ -66,6 +66,11 @@ pub fn Source.is_padded(self, group: Atom) -> Bool {
   next.kind is :newline or (next.kind is :space and @text[next.start..next.end].has(' '))
 }
 
+// Whether a group holds only words, spaces and colons, and so has no entries.
+pub fn Source.is_phrase(self, group: Atom) -> Bool {
+  @tokens[group.first + 1..group.inside_end()].all(token => token.kind is :word | :colon | :space)
+}
+
 pub fn Atom.bracket(self) -> Bracket? {
   if @kind is :open(bracket) { bracket } else { none }
 }

@@ -11,9 +11,10 @@ const punctuation = ascii_set(" .+-*()[]<>")
 const digits = ascii_set("0123456789")
 const django_mark = "'...(remaining elements truncated)...'"
 
-const circular_prefixes: List<Text> = [
-  "[Circular]", "[Circular *", "[Circular ~", "[Circular Ref", "<Recursion on ", "<circular",
-  "<Circular", "<cycle", "<recursive", "(this Collection)", "(this Map)", "(circular ref",
+const circular_phrases: List<Text> = [
+  "[Circular]", "[Circular *", "[Circular ~", "[Circular Ref", "<circular>", "<circular ",
+  "<Circular>", "<Circular ", "<cycle>", "<cycle ", "<recursive>", "<recursive ",
+  "(this Collection)", "(this Map)", "(circular ref",
 ]
 
 // The part that a word can play in a mark such as "... 97 more items".
@@ -65,7 +66,9 @@ pub fn omission(source: Source, atoms: [Atom]) -> Omission? {
     return Omission { is_guess: false }
   }
 
-  is_count = has_number and (roles.has(:more) or (is_bracketed and roles.has(:unit)))
+  // The 3 counts what's missing in <3 items>, but it's an id in <Item 3>.
+  counts_units = is_bracketed and roles.has(:unit) and not text[text.size - 2].is_digit()
+  is_count = has_number and (roles.has(:more) or counts_units)
   if is_count { Omission { is_guess: true } } else { none }
 }
 
@@ -108,7 +111,7 @@ fn has_collection(atoms: [Atom]) -> Bool {
   false
 }
 
-// <Item(3)> and <CircularQueue(size=3)> are records too, but <truncated(3 items)> is a mark.
+// <Item(3)> is a record too, but <truncated(3 items)> is a mark.
 fn wraps_record(source: Source, atom: Atom) -> Bool {
   name = names.wrapped_head(source, atom)?.name else return false
   word_role(name.lower_ascii()) is not some(:omitted | :more)
@@ -170,9 +173,9 @@ pub fn omitted_count(mark: Str) -> Int? {
 pub fn is_circular(source: Source, atoms: [Atom]) -> Bool {
   text = source.text_of(atoms)
   if atoms is [only] and only.is_group() {
-    return not only.is_cut
-      and circular_prefixes.any(prefix => text.starts_with(prefix))
-      and not wraps_record(source, only)
+    // Only Python's mark has a field, as in <Recursion on list with id=7>.
+    is_phrase = circular_phrases.any(it => text.starts_with(it)) and source.is_phrase(only)
+    return not only.is_cut and (is_phrase or text.starts_with("<Recursion on "))
   }
 
   // Perl names the object, as in $VAR1->{'owner'}, and Lisp numbers it, as in #1#.

@@ -12,7 +12,7 @@ const size_characters = ascii_set("0123456789()[]")
 const log_levels: List<Text> = ["TRACE", "DEBUG", "INFO", "WARN", "WARNING", "ERROR", "FATAL"]
 
 // Node describes a function in brackets, which isn't a list.
-const descriptions: List<Text> = ["[Function", "[AsyncFunction", "[class ", "[Getter", "[Setter"]
+const descriptions: List<Text> = ["Function", "AsyncFunction", "Getter", "Setter", "Getter/Setter"]
 
 pub data Head {
   // The atom where the collection starts.
@@ -109,12 +109,11 @@ fn is_scalar(source: Source, group: [Atom]) -> Bool {
 }
 
 fn is_description(source: Source, group: Atom) -> Bool {
-  start = descriptions.first_where(it => group.text.starts_with(it)) else return false
-  inside = source.tokens[group.first + 1..group.end - 1]
-
-  // [FunctionCall] names a class, unlike [Function] and [Getter/Setter].
-  if inside.size == 1 { return group.text[start.size] is ']' | '/' }
-  inside.all(token => token.kind is :word | :colon | :space)
+  if group.bracket() != :square { return false }
+  first = source.tokens[group.first + 1]
+  word = source.text[first.start..first.end]
+  is_known = descriptions.any(it => it == word) or group.text.starts_with("[class ")
+  is_known and source.is_phrase(group)
 }
 
 // Whether a group is short, closed and holds only words, like a type's arguments or an aside.
