@@ -87,3 +87,7 @@ test "an object whose name starts like a mark is still read" {
 
 expect sketch("[<Item 3>, <Item 4>]") == "[Item(3) | Item(4)]"
 expect sketch("[Circular Reference in A1, ok]") == "['Circular Reference in A1' | 'ok']"
+
+test "a mark in a list after a word is noticed" {
+  expect sketch("T(a=items [1, 2, <truncated>])") == "T(a: 'items [1, 2, <truncated>]'!)!"
+}
