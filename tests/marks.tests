@@ -1,4 +1,5 @@
 import dumps
+import random
 import ./sketch { sketch }
 
 fn any_mark() -> Str {
@@ -90,4 +91,34 @@ expect sketch("[Circular Reference in A1, ok]") == "['Circular Reference in A1' 
 
 test "a mark in a list after a word is noticed" {
   expect sketch("T(a=items [1, 2, <truncated>])") == "T(a: 'items [1, 2, <truncated>]'!)!"
+}
+
+// Some of these are read as collections, and some as part of an unquoted value.
+const wrappers: List<Text> = [
+  "[§]",
+  "[1, §]",
+  "(§, 9)",
+  "\{1, §, 9}",
+  "T(a=§)",
+  "see [1, §] here",
+  "x (1, §)",
+  "Vec<1, §>",
+  "<1, §>",
+  "<T §>",
+  "List`1[a, §]",
+]
+
+test "nothing that holds a mark is whole, however it's wrapped" {
+  mark = each(any_mark(), "5 more", "(3 items)")
+  var rng = random.new(1)
+  for _ in 0..200 {
+    var text = "[1, §]"
+    for _ in 0..1 + rng.below(4) { text = text.replace("§", wrappers[rng.below(wrappers.size)]) }
+    start = try text.bytes.find_bytes("§")
+    dump = dumps.parse(text.replace("§", mark))
+    holders = dump.root().walk().filter(node => node.start() <= start < node.end())
+
+    // This shows the text if it fails.
+    expect (if holders.any(node => node.is_whole()) { dump.source() } else { "" }) == ""
+  }
 }
