@@ -1,6 +1,6 @@
 // Recognizes the marks that printers leave for omitted items and circular references.
 import unicode
-import ./atoms { Atom, Source, trimmed }
+import ./atoms { Atom, Source, cut_at, trimmed }
 import ./names
 import ./tokens { is_alphanumeric }
 
@@ -144,8 +144,22 @@ pub fn is_string(source: Source, atoms: [Atom]) -> Bool {
   rest.is_empty() or omission(source, rest) is not none
 }
 
-// Finds a mark anywhere in a value, as in pytest's "Foo(a=12...z=3)".
+// Finds a mark anywhere in a value, even in a group that's only text, as in "see [1, 2, 5 more]".
 pub fn omission_within(source: Source, atoms: [Atom]) -> Omission? {
+  if omission_among(source, atoms) is some(mark) { return mark }
+  for token in (try atoms.first()).first..atoms[atoms.size - 1].end {
+    if source.groups[token] is none { continue }
+    inside = source.inside(source.atom_at(token))
+    for part in cut_at(inside, atom => atom.kind is :comma) {
+      if omission_among(source, part.of(inside)) is some(mark) { return mark }
+    }
+  }
+
+  none
+}
+
+// Finds a mark on one level, as in pytest's "Foo(a=12...z=3)".
+fn omission_among(source: Source, atoms: [Atom]) -> Omission? {
   for at, atom in atoms {
     if atom.kind is not :ellipsis | :open(_) | :string { continue }
     if omission(source, atoms[at..at + 1]) is some(mark) and not mark.is_guess { return mark }
