@@ -84,3 +84,9 @@ test "a line that's cut right after an angle bracket is marked" {
 }
 
 expect dumps.parse("object(Foo)#1 (2").value().loss() == :cut_off
+
+test "a number isn't trusted because a note about the cut follows it" {
+  dump = dumps.parse("Order(id=12 [truncated 120 chars]")
+  id = try dump.value().get("id")
+  expect id.to_int() is none and id.loss() == :cut_off
+}
