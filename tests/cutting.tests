@@ -90,3 +90,31 @@ test "a number isn't trusted because a note about the cut follows it" {
   id = try dump.value().get("id")
   expect id.to_int() is none and id.loss() == :cut_off
 }
+
+fn expect_numbers_right(printout: Str, ending: Str) {
+  whole = dumps.parse(printout)
+  numbers = whole.root().walk().filter(node => node.kind() is :number)
+  for number in numbers {
+    for cut in number.start() + 1..number.end() {
+      dump = dumps.parse(printout[..cut] + ending)
+      for node in dump.root().walk() {
+        if node.start() == number.start() { expect node.to_float() is none }
+      }
+    }
+  }
+}
+
+test "a number that's cut in two is never given, whatever is said after the cut" {
+  ending = each("...", " ...", "\n...", " … 9 more", " <truncated>", "\n[truncated 120 chars]\n")
+  for (printout, _) in samples { expect_numbers_right(printout, ending) }
+  for printout in ["[12 34 56]", "a=12 b=34", "\{\n  a: 12\n  b: 34\n}", "\{:a 12 :b 34}"] {
+    expect_numbers_right(printout, ending)
+  }
+
+  var rng = random.new(1)
+  for style in Style.all {
+    for _ in 0..5 {
+      expect_numbers_right(random_printout(edit rng, style), ending)
+    }
+  }
+}
