@@ -156,9 +156,16 @@ fn Builder.add_entry(
   if key is some(it) { @inherit_loss(parent, it) }
   @adopt(parent, id)
 
-  // Only a closing quote or bracket would show that the last value is all there.
-  is_last = trimmed(atoms, entry.value.end, atoms.size).is_empty()
-  if is_cut and is_last and not @has_own_ending(id) { @tree.slots[id].loss = :cut_off }
+  // Only a closing quote or bracket would show that the last value is all there. A mark after it
+  // may be a logger's note about the cut, which is the only sign of one that bare pairs have.
+  rest = trimmed(atoms, entry.value.end, atoms.size).of(atoms)
+  is_at_cut = if rest.is_empty() {
+    is_cut
+  } else {
+    (is_cut or parent == 0) and marks.omission(source, rest) is not none
+  }
+
+  if is_at_cut and not @has_own_ending(id) { @tree.slots[id].loss = :cut_off }
   edit slot = @tree.slots[id]
   slot.key = key
   if entry.guess is some(guess) and slot.kind is :text | :string | :raw | :mixed {
