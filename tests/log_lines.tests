@@ -39,3 +39,8 @@ test "the root stands in if there's no one object" {
   text = each("", "nothing here", "a=1 b=2")
   expect dumps.parse(text).value().source() == text
 }
+
+test "a shortened string that stands alone is incomplete" {
+  dump = dumps.parse("'xxxxx'... 25 more characters")
+  expect dump.value().text() == "xxxxx" and dump.value().loss() == :abridged
+}
