@@ -44,3 +44,14 @@ test "a shortened string that stands alone is incomplete" {
   dump = dumps.parse("'xxxxx'... 25 more characters")
   expect dump.value().text() == "xxxxx" and dump.value().loss() == :abridged
 }
+
+test "a string that a mark follows is incomplete, wherever it stands" {
+  place =
+    each("§", "got § here", "§\nnext line", "O(1) § [2]", "[§, 1]", "T(a=lost O(1) at §)", "a=§")
+  string = each("'abc'", `b"abc"`, "'ab' +\n 'c'")
+  for mark in ["...", "…", "... 5 more characters", " ... (truncated)", " [5 more chars]"] {
+    dump = dumps.parse(place.replace("§", string + mark))
+    strings = dump.root().walk().filter(node => node.kind() is :string)
+    expect strings.map(node => "{node.text()} {node.is_incomplete()}") == ["abc true"]
+  }
+}
