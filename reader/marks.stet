@@ -137,6 +137,19 @@ pub fn trailing_omission(source: Source, atoms: [Atom]) -> Size? {
   found
 }
 
+// Where the longest mark at the start of these atoms ends. Only spaces may come before it.
+pub fn leading_omission(source: Source, atoms: [Atom]) -> Size? {
+  start = if atoms.first()?.kind == :space { 1 } else { 0 }
+  var found: Size? = none
+  for end in start + 1..=atoms.size {
+    mark = atoms[start..end]
+    if source.text_of(mark).size > longest_mark { break }
+    if not atoms[end - 1].is_blank() and omission(source, mark) is not none { found = end }
+  }
+
+  found
+}
+
 // Whether a value is one string. A mark may follow it, as in "'abc'... 5 more characters".
 pub fn is_string(source: Source, atoms: [Atom]) -> Bool {
   if atoms.first()?.is_string() != true { return false }

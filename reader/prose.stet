@@ -1,5 +1,6 @@
 // Picks out the values that stand among other words, as they do in a log line.
 import ./atoms { Atom, Range, Source, trimmed }
+import ./marks
 import ./names { Head }
 
 // A collection if it has a head, and otherwise a string or a stretch of other text.
@@ -30,8 +31,14 @@ pub fn segments(source: Source, atoms: [Atom]) -> List<Segment> {
       continue
     }
 
-    add_text(edit found, atoms, end, text_end)
     start = head?.start else end - 1
+
+    // A mark after a string says that the string was shortened.
+    if head is none {
+      end += marks.leading_omission(source, atoms[end..text_end]) else 0
+    }
+
+    add_text(edit found, atoms, end, text_end)
     found.push(Segment { range: Range { start, end }, head })
     end = start
     text_end = start
