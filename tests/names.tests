@@ -82,3 +82,6 @@ test "a name that's spelled like part of a mark is read as any other name is" {
     }
   }
 }
+
+expect sketch("Uint8Array(3) [ 1, 2, 3 ]") == "Uint8Array(3)[1 | 2 | 3]"
+expect dumps.parse("Uint8Array(3) [ 1,").value().loss() == :cut_off
