@@ -85,3 +85,16 @@ test "a name that's spelled like part of a mark is read as any other name is" {
 
 expect sketch("Uint8Array(3) [ 1, 2, 3 ]") == "Uint8Array(3)[1 | 2 | 3]"
 expect dumps.parse("Uint8Array(3) [ 1,").value().loss() == :cut_off
+
+test "a collection that Node names reads the same on one line as on several" {
+  name = each("Uint8Array", "Stack", "Set", "Map")
+  (opening, closing) = each(("[", "]"), ("\{", "}"), ("[", ""))
+  for entries in ["", "§1§", "§1,§2§", "§[ 1 ],§... 9 more items§", "§1,§k: 2§"] {
+    for place in ["§", "got § here", "[ § ]", "\{ a: §, b: 1 }", "<ref *1> §"] {
+      text = place.replace("§", "{name}(2) {opening}{entries}{closing}")
+      short = text.replace("§", " ")
+      expect sketch(short) == sketch(text.replace("§", "\n")).replace("\n", " ")
+      expect dumps.parse(short).root().walk().any(node => node.name() == "{name}(2)")
+    }
+  }
+}

@@ -29,6 +29,10 @@ pub const samples: List<(Text, Text)> = [
     `{ a: [ 1, 2, ... 2 more items ], s: 'abc'... 5 more characters }`,
     `{a: [1 | 2 | ~!]! | s: "abc"!}!`,
   ),
+  (
+    `{ a: Uint8Array(2) [ 0, 7 ], b: Float64Array(0) [] }`,
+    `{a: Uint8Array(2)[0 | 7] | b: Float64Array(0)[]}`,
+  ),
   // Go, with %v, %+v and %#v
   (
     `{7 Smith, John [{a 1}] map[x:1 y:[1 2]] <nil> dial tcp: timeout}`,
