@@ -184,10 +184,14 @@ fn detached_name(source: Source, atoms: [Atom], at: Size) -> Range? {
     return Range { start, end }
   }
 
-  if not has_fields(source, atoms[at]) { return none }
   last = atoms[end - 1]
+  has_size = last.bracket() == :round and is_size(last)
+  if not has_fields(source, atoms[at]) and not (has_size and has_items(source, atoms[at])) {
+    return none
+  }
+
   if last.text == "[Object: null prototype]" { return Range { start: end - 1, end } }
-  if last.bracket() == :round and is_size(last) {
+  if has_size {
     if php_object_start(source, atoms, end - 1) is some(start) { return Range { start, end } }
     return Range { start: (try attached_name(source, atoms, end - 1)).start, end }
   }
@@ -221,6 +225,11 @@ fn has_fields(source: Source, group: Atom) -> Bool {
   start = source.tokens[group.first + 1..min(group.first + 3, group.end)].map(token => token.kind)
   group.bracket() == :curly
     or (group.bracket() != :angle and start is [:newline, ..] | [:word, :equals])
+}
+
+// Whether a group may be the list in Node's "Uint8Array(2) [ 0, 7 ]", and not a log's [tag].
+fn has_items(source: Source, group: Atom) -> Bool {
+  group.bracket() == :square and (source.is_padded(group) or group.text == "[]" or group.is_cut)
 }
 
 // In angle brackets the name comes first, as in <User 0x1f> or #<struct Point x=1>.
