@@ -87,3 +87,5 @@ expect sketch("[ [Function], [Getter], [Getter/Setter] ]")
   == "['[Function]' | '[Getter]' | '[Getter/Setter]']"
 
 expect sketch("[ [User") == "[['User'!]!]!"
+
+expect not dumps.parse(`{ a: { b: { query: [Object: null prototype] } } }`).value().is_whole()
