@@ -89,3 +89,16 @@ expect sketch("[ [Function], [Getter], [Getter/Setter] ]")
 expect sketch("[ [User") == "[['User'!]!]!"
 
 expect not dumps.parse(`{ a: { b: { query: [Object: null prototype] } } }`).value().is_whole()
+
+test "an object with no prototype is marked just if its fields were left out" {
+  class = "[{classes[each(0..classes.size)]}: null prototype]"
+  for place in ["\{ a: § }", "[ § ]", "[ 1, §, 2 ]", "Map(1) \{ 'k' => § }", "U \{\n  a: §\n}"] {
+    dump = dumps.parse(place.replace("§", class))
+    marked = dump.root().walk().filter(node => node.is_incomplete())
+    expect marked.map(node => copy node.source()) == [class] and marked[0].guess() == :omission
+
+    for fields in [`{}`, `{ a: 1 }`] {
+      expect dumps.parse(place.replace("§", "{class} {fields}")).root().is_whole()
+    }
+  }
+}
