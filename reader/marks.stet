@@ -181,12 +181,13 @@ fn omission_among(source: Source, atoms: [Atom]) -> Omission? {
   omission(source, atoms[try trailing_omission(source, atoms)..])
 }
 
-// Recognizes [User], which is all that Node prints of an object that's too deep.
+// Recognizes [User] and [User: null prototype], which is all that Node prints of an object that's
+// too deep.
 pub fn is_class_name(source: Source, first: Size, end: Size) -> Bool {
-  source.tokens[first..end] is [opening, word, closing]
+  source.tokens[first..end] is [opening, word, ..]
     and opening.kind is :open(:square)
     and word.kind is :word
-    and closing.kind is :close(:square)
+    and source.text[word.end..source.offset(end)] is "]" | ": null prototype]"
     and source.text.bytes.decode_char(word.start) is some((initial, _))
     and unicode.is_upper(initial)
 }
