@@ -54,3 +54,8 @@ test "no entry of any kind keeps a comma silently, and no key has one" (seed: u6
     }
   }
 }
+
+test "a record that a bracket in its text ended early is labeled" {
+  dump = dumps.parse(each("Order(note=thanks:), items=[1], id=3)", "<Post body=<p>hi</p>, id=3>"))
+  expect dump.value().guess() == :closing_bracket
+}
