@@ -59,3 +59,26 @@ test "a record that a bracket in its text ended early is labeled" {
   dump = dumps.parse(each("Order(note=thanks:), items=[1], id=3)", "<Post body=<p>hi</p>, id=3>"))
   expect dump.value().guess() == :closing_bracket
 }
+
+const later_values: List<Text> = ["1", "x y", "[1]", "P(1)", "\{k=1}", "<U 1>", "'s'", "[P(1), 2]"]
+
+test "a record with a closing bracket in its text has all its fields, or a label" (seed: u64) {
+  var rng = random.new(seed)
+  for _ in 0..200 {
+    (opening, closing) = [("R(", ")"), ("R[", "]"), ("R\{", "}"), ("<R ", ">")][rng.below(4)]
+    fields =
+      List.filled_by(rng.below(4), at => ", f{at}={later_values[rng.below(later_values.size)]}")
+    record = "{opening}note=a{closing}{["", "b", " b"][rng.below(3)]}{fields.join("")}{closing}"
+
+    // The brackets around it are of another kind, or they'd take the record's last one.
+    around = if closing == "]" { "T(a=§, b=1)" } else { "[§, 1]" }
+    dump = dumps.parse(["§", "got § here", "a=§ b=1", around][rng.below(4)].replace("§", record))
+    node = try dump.root().walk().first_where(node => node.name() == "R")
+
+    // This shows the text if it fails.
+    is_silent = node.source() != record and node.guess() != :closing_bracket
+    expect (if is_silent { dump.source() } else { "" }) == ""
+  }
+}
+
+expect dumps.parse("Order(id=7) b] <U 1> a > b").root().walk().all(node => node.guess() is none)
