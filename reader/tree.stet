@@ -51,7 +51,12 @@ pub spec fn Tree.has_root(self, size: Int) -> Bool {
 // A collection whose entries haven't been read yet, and the first token of the group that has them.
 data Pending { id: Id, group: Size, habit: Separator? = none }
 
-type Builder { tree: Tree, pending: List<Pending> = [] }
+type Builder {
+  tree: Tree,
+  pending: List<Pending> = [],
+  // The first tokens of the groups that may have been closed too early.
+  doubted: Set<Size> = Set(),
+}
   claim @tree.has_root(@tree.owners.size)
 
 pub fn build(source: Source) -> Tree {
@@ -73,6 +78,7 @@ fn Builder.read_top(edit self, source: Source) {
   setting = Setting { bracket: :angle, name: "", is_cut: false, habit: none }
   atoms = wrapping.join_at_plus(source, source.atoms(0, source.tokens.size), setting)
   @tree.slots[0].loss = string_loss(atoms)
+  @note_stray_brackets(source, atoms)
   content = trimmed(atoms, 0, atoms.size).of(atoms)
   if not starts_with_assignment(content) { return @add_segments(source, 0, content) }
 
@@ -91,6 +97,7 @@ fn Builder.read_collection(edit self, source: Source, pending: Pending) {
   group = source.atom_at(pending.group)
   level = source.atoms(@tree.slots[id].body, @tree.slots[id].body_end)
   @own_level(id, level)
+  @note_stray_brackets(source, level)
   bracket = group.bracket() else panic("only a group is pending")
   name = copy (@tree.slots[id].name else "")
   setting = Setting { bracket, name, is_cut: group.is_cut, habit: pending.habit }
@@ -102,6 +109,19 @@ fn Builder.read_collection(edit self, source: Source, pending: Pending) {
   slot.kind = kinds.collection_kind(setting, layout, is_empty)
   if slot.kind is :list and wrapping.may_be_one_string(source, atoms, setting) {
     slot.guess = slot.guess else :separator
+  }
+}
+
+// In "Task(note=1) call Bo, id=3)", the record really ends at the stray bracket. So may any group
+// of that kind that comes before it on its level.
+fn Builder.note_stray_brackets(edit self, source: Source, level: [Atom]) {
+  var has_stray = [false; 4]
+  for _, atom in reverse level {
+    match source.tokens[atom.first].kind {
+      :close(bracket) => has_stray[Int(bracket)] = true
+      :open(bracket) => if has_stray[Int(bracket)] { @doubted.add(atom.first) }
+      else => {}
+    }
   }
 }
 
@@ -211,22 +231,14 @@ fn Builder.add_mixed(edit self, source: Source, parent: Id, atoms: [Atom]) -> Id
 }
 
 fn Builder.add_segments(edit self, source: Source, parent: Id, atoms: [Atom]) {
-  var last_collection: Id? = none
   for segment in prose.segments(source, atoms) {
     content = segment.range.of(atoms)
-    if segment.head is some(head) {
-      id = @add_collection(parent, content, head)
-      @adopt(parent, id)
-      last_collection = id
-      continue
+    id = match segment.head {
+      some(head) => @add_collection(parent, content, head)
+      none => @add_scalar(source, parent, content, content[0].first, otherwise: :raw)
     }
 
-    @adopt(parent, @add_scalar(source, parent, content, content[0].first, otherwise: :raw))
-
-    // In "Task(note=1) call Bo, id=3)", the record really ends at the stray bracket.
-    if last_collection is some(id) and content.any(atom => atom.kind is :close(_)) {
-      @tree.slots[id].guess = :closing_bracket
-    }
+    @adopt(parent, id)
   }
 }
 
@@ -282,6 +294,7 @@ fn Builder.add_collection(edit self, parent: Id, atoms: [Atom], head: Head) -> I
     body_end: head.body_end,
     name: head.name,
     parent,
+    guess: if @doubted.has(group.first) { :closing_bracket } else { none },
   })
 
   @own(id, atoms[0].first, head.body)
