@@ -82,3 +82,9 @@ test "a record with a closing bracket in its text has all its fields, or a label
 }
 
 expect dumps.parse("Order(id=7) b] <U 1> a > b").root().walk().all(node => node.guess() is none)
+
+test "a string whose bounds were guessed is labeled" {
+  text =
+    each(`T(dir='C:\', name='a,b')`, `T(dir='C:\', to='/tmp')`, `[r"a"i, "b]", 1]`, `[x"y, z"]`)
+  expect dumps.parse(text).value().at(0)?.guess() == :value_end
+}
