@@ -88,3 +88,26 @@ test "a string whose bounds were guessed is labeled" {
     each(`T(dir='C:\', name='a,b')`, `T(dir='C:\', to='/tmp')`, `[r"a"i, "b]", 1]`, `[x"y, z"]`)
   expect dumps.parse(text).value().at(0)?.guess() == :value_end
 }
+
+const unquoted_bits: List<Text> = [
+  "a", "Bo", " ", "/", ", ", "]", "(", "é", "_", ":", ".", "-", "7",
+]
+
+fn random_bits(edit rng: random.Rng) -> Text {
+  List.filled_by(rng.below(4), _ => unquoted_bits[rng.below(unquoted_bits.size)]).join("")
+}
+
+test "a record with a string that wasn't escaped is read rightly, or isn't exact" (seed: u64) {
+  var rng = random.new(seed)
+  for _ in 0..300 {
+    var contents = List.filled_by(3, _ => random_bits(edit rng))
+    trouble = if rng.below(2) == 0 { "\\" } else { "'" + random_bits(edit rng) }
+    contents[rng.below(3)].add(trouble)
+    dump = dumps.parse("T(a='{contents[0]}', b='{contents[1]}', c='{contents[2]}')")
+    values = dump.value().children().map(child => copy child.source())
+
+    // This shows the text if it fails.
+    is_silent = dump.value().is_exact() and values != contents.map(it => "'{it}'")
+    expect (if is_silent { dump.source() } else { "" }) == ""
+  }
+}
