@@ -150,7 +150,25 @@ fn keyed_entries(
     entries.push(Entry { key: trimmed(atoms, part.start, at), value, guess })
   }
 
+  label_early_ends(edit entries, atoms)
   entries
+}
+
+// Java doesn't escape quotes, so the string in msg='no', he said, twice' seems to end early. What
+// shows it is an entry with no key that ends in a quote.
+fn label_early_ends(edit entries: List<Entry>, atoms: [Atom]) {
+  var last_keyed: Size? = none
+  for at in 0..entries.size {
+    if entries[at].key is not none {
+      last_keyed = at
+      continue
+    }
+
+    end = entries[at].value.of(atoms).last() else continue
+    if end.kind is :word and quotes.has(end.text[end.text.size - 1]) and last_keyed is some(keyed) {
+      entries[keyed].guess = entries[keyed].guess else :value_end
+    }
+  }
 }
 
 // A part with no key usually continues the value before it, as in "name=Smith, John".
@@ -176,11 +194,6 @@ fn add_keyless(
     if not stands_alone and not is_constant(before) { last.guess = :value_end }
     entries.push(Entry { value: part, is_fragment: true })
   } else if stands_alone {
-    // Java doesn't escape quotes, so the string in msg='said 'no', twice' seems to end early.
-    ends_in_quote = part.of(atoms).last() is some(end)
-      and end.kind is :word
-      and quotes.has(end.text[end.text.size - 1])
-    if ends_in_quote { last.guess = :value_end }
     entries.push(Entry { value: part })
   } else {
     last.extend(atoms, part)

@@ -32,7 +32,7 @@ pub type Role =
 // A choice that the text didn't settle.
 pub type Guess =
   | separator_in_value  // A comma or another separator was kept in this unquoted value.
-  | value_end           // The entry after this value may be more of it.
-  | separator           // This collection's separator is in doubt, so it may have fewer entries.
-  | omission            // What was taken for a mark of omission, such as [Object], may be a value.
-  | closing_bracket     // A stray bracket follows, so this collection may have ended too early.
+  | value_end  // The next entry may be more of this value, or its quotes may pair up otherwise.
+  | separator  // This collection's separator is in doubt, so it may have fewer entries.
+  | omission  // What was taken for a mark of omission, such as [Object], may be a value.
+  | closing_bracket  // A stray bracket follows, so this collection may have ended too early.

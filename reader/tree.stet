@@ -8,6 +8,7 @@ import ./labels { Guess, Kind, Loss }
 import ./marks
 import ./names { Head }
 import ./prose
+import ./quoting
 import ./scalars
 import ./setting { Separator, Setting }
 import ./wrapping
@@ -252,6 +253,10 @@ fn Builder.add_scalar(
 ) -> Id {
   id = @add_leaf(parent, scalar_kind(source, atoms) else otherwise, atoms, position)
   if @tree.slots[id].kind is :string { @tree.slots[id].body_end = atoms[0].end }
+  if quoting.has_doubtful_string(source, position, @tree.slots[id].end) {
+    @tree.slots[id].guess = :value_end
+  }
+
   mark = marks.omission(source, atoms) else marks.omission_within(source, atoms) else return id
   edit slot = @tree.slots[id]
   slot.abridge()

@@ -111,3 +111,11 @@ test "a record with a string that wasn't escaped is read rightly, or isn't exact
     expect (if is_silent { dump.source() } else { "" }) == ""
   }
 }
+
+expect dumps.parse(`T(a='\', b=', ./', c=', _')`).value().at(0)?.guess() == :value_end
+expect dumps.parse("T(msg='no', he said, twice', n=1)").value().at(0)?.guess() == :value_end
+
+// Nothing about these strings is in doubt.
+expect dumps.parse(`T(a='x', b=O'Brien, c=6", d="it's", e=#"y", f='\'', g="1"+"2")`)
+  .value()
+  .is_exact()
