@@ -96,3 +96,6 @@ expect sketch("<User(id=7), 5>") == "User(<\{id: 7} | raw', 5'>?)"
 expect sketch("[1, <truncated(5 bytes)>, <more(5)>]") == "[1 | ~! | ~!?]!"
 
 expect sketch("<CircularQueue[int](size=3)>") == "CircularQueue[int](size: 3)"
+
+expect sketch("\u{1b}[31m<User id=7>\u{1b}[0m") == "User(id: 7)"
+expect dumps.parse("\u{1b}[31m<User 0x1").value().loss() == :cut_off
