@@ -27,12 +27,18 @@ spec fn share_no_bracket(groups: [Group?]) -> Bool {
 }
 
 // Any "(", "[" or "{", or a "<" that starts a word and has a letter after it, as in <User 0x1f>.
-pub spec fn is_sure_opening(text: [u8], token: Token) -> Bool {
+// The letter that ends a color code isn't part of a word.
+pub spec fn is_sure_opening(text: [u8], tokens: [Token], index: Int) -> Bool {
+  if not 0 <= index < tokens.size { return false }
+  token = tokens[index]
   if token.kind is not :open(:angle) { return token.kind is :open(_) }
   at = token.start
   at + 1 < text.size
     and text[at + 1] is 'a'..='z' | 'A'..='Z'
-    and (at == 0 or text[at - 1] is not 'a'..='z' | 'A'..='Z' | '0'..='9' | '.')
+    and (at == 0
+      or index == 0
+      or tokens[index - 1].kind is not :word
+      or text[at - 1] is not 'a'..='z' | 'A'..='Z' | '0'..='9' | '.')
 }
 
 // A group that starts inside another ends inside it too, before that one's closing bracket.
@@ -90,7 +96,7 @@ spec fn Matcher.has_valid_stack(self, done: Int) -> Bool {
   every j, opening in @stack {
     opening.index < min(done, @tokens.size)
       and @tokens[opening.index].kind == :open(opening.bracket)
-      and not (opening.is_doubtful and is_sure_opening(@text, @tokens[opening.index]))
+      and not (opening.is_doubtful and is_sure_opening(@text, @tokens, opening.index))
       and (every i in 0..j { @stack[i].index < opening.index })
       and every i, slot in @groups {
         if slot is some(group) { not i <= opening.index < group.end }
@@ -100,8 +106,8 @@ spec fn Matcher.has_valid_stack(self, done: Int) -> Bool {
 
 // Each sure opening before done has its group, or is still open.
 spec fn Matcher.has_every_opening(self, done: Int) -> Bool {
-  every i, token in @tokens {
-    if i < min(done, @groups.size) and is_sure_opening(@text, token) {
+  every i in 0..@tokens.size {
+    if i < min(done, @groups.size) and is_sure_opening(@text, @tokens, i) {
       @groups[i] is not none or any opening in @stack { opening.index == i }
     }
   }
@@ -121,7 +127,7 @@ spec fn Matcher.has_valid_counts(self, done: Int) -> Bool {
 proof fn passes_over(matcher: Matcher, index: Int) {
   claim if matcher.is_valid(index) and index < matcher.tokens.size {
     token = matcher.tokens[index]
-    has_work = is_sure_opening(matcher.text, token)
+    has_work = is_sure_opening(matcher.text, matcher.tokens, index)
       or (token.kind is :close(bracket)
         and bracket != :angle
         and matcher.open_counts[Int(bracket)] > 0)

@@ -29,8 +29,8 @@ pub fn find_groups(text: [u8], tokens: [Token]) -> List<Group?> {
   }
 
   claim share_no_bracket(result)
-  claim every i, token in tokens {
-    if is_sure_opening(text, token) { result[i] is not none }
+  claim every i in 0..tokens.size {
+    if is_sure_opening(text, tokens, i) { result[i] is not none }
   }
 
   claim are_nested(result)
@@ -98,7 +98,7 @@ fn angle_opening(text: [u8], at: Size, index: Size) -> Opening? {
 fn Matcher.push(edit self, opening: Opening) {
   proved require @is_valid(opening.index) and opening.index < @tokens.size
   proved require @tokens[opening.index].kind == :open(opening.bracket)
-  proved require if opening.is_doubtful { not is_sure_opening(@text, @tokens[opening.index]) }
+  proved require if opening.is_doubtful { not is_sure_opening(@text, @tokens, opening.index) }
   claim @is_valid(opening.index + 1)
 
   @stack.push(opening)

@@ -99,3 +99,18 @@ expect sketch("<CircularQueue[int](size=3)>") == "CircularQueue[int](size: 3)"
 
 expect sketch("\u{1b}[31m<User id=7>\u{1b}[0m") == "User(id: 7)"
 expect dumps.parse("\u{1b}[31m<User 0x1").value().loss() == :cut_off
+
+test "color codes around a sign don't change whether it opens a collection" {
+  (before, after) =
+    each(("\u{1b}[31m", ""), ("\u{1b}[1m\u{1b}[31m", "\u{1b}[0m"), ("", "\u{1b}[0m"))
+  for text in ["<U a=1>", "<U 0x1", "[1, <U a=1>]", "T(a=<U b=1)", "x <", "1 < 2", "(a <= b, 2)"] {
+    colored = dumps.parse(text.replace("<", "{before}<{after}"))
+    plain = dumps.parse(text)
+    expect colored.root().is_whole() == plain.root().is_whole()
+    expect collection_count(colored) == collection_count(plain)
+  }
+}
+
+fn collection_count(dump: dumps.Dump) -> Int {
+  dump.root().walk().count(node => node.kind() is :record | :list | :map)
+}
