@@ -2,7 +2,7 @@
 
 part bracket_rules
 
-import ./tokens { Bracket, Token, is_alphanumeric }
+import ./tokens { Bracket, Token, escape, is_alphanumeric }
 
 // A group starts at its opening bracket. end is the index after its last token, which is its
 // closing bracket if is_closed.
@@ -54,7 +54,7 @@ pub fn find_groups(text: [u8], tokens: [Token]) -> List<Group?> {
     invariant matcher.is_valid(index)
 
     match token.kind {
-      :open(:angle) => if angle_opening(text, token.start, index) is some(opening) {
+      :open(:angle) => if angle_opening(text, tokens, index) is some(opening) {
         matcher.push(opening)
       }
       :open(bracket) => matcher.push(Opening { index, bracket, is_doubtful: false })
@@ -77,16 +77,32 @@ pub fn find_groups(text: [u8], tokens: [Token]) -> List<Group?> {
 }
 
 // <User 0x1f> and #PID<0.1.0> surely open a group. List<Int>, a<b and <3 are doubtful.
-fn angle_opening(text: [u8], at: Size, index: Size) -> Opening? {
+fn angle_opening(text: [u8], tokens: [Token], index: Size) -> Opening? {
+  require index < tokens.size and tokens[index].kind is :open(:angle)
+  claim if is_sure_opening(text, tokens, index) { result?.is_doubtful == false }
+  claim if result is some(opening) { opening.index == index and opening.bracket == :angle }
+
+  at = tokens[index].start
+  var after = at + 1
+
+  // A color code is passed over, unless a real space comes with it.
+  if text.get(after) == escape and tokens.get(index + 1) is some(gap) and gap.kind is :space {
+    if text[gap.start..gap.end].has(' ') { return none }
+    after = gap.end
+  }
+
   // The text may have been cut right after the bracket, with or without its last line break.
   at_cut = Opening { index, bracket: :angle, is_doubtful: false }
-  next = text.get(at + 1) else return at_cut
-  if text[at + 1..] is ['\n'] | ['\r', '\n'] { return at_cut }
+  next = text.get(after) else return at_cut
+  if text[after..] is ['\n'] | ['\r', '\n'] { return at_cut }
   if next.is_space() or next is '=' | '-' | '/' | ',' | ')' | ']' | '}' { return none }
 
   var name_start = at
-  while name_start > 0 and (is_alphanumeric(text[name_start - 1]) or text[name_start - 1] == '.') {
-    name_start -= 1
+  if index > 0 and tokens[index - 1].kind is :word {
+    while name_start > 0
+        and (is_alphanumeric(text[name_start - 1]) or text[name_start - 1] == '.') {
+      name_start -= 1
+    }
   }
 
   has_hash = name_start > 0 and text[name_start - 1] == '#'

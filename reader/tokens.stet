@@ -24,6 +24,7 @@ pub type TokenKind =
 pub data Token { kind: TokenKind, start: Size, end: Size }
 
 pub const quotes = ascii_set("\"'`")
+pub const escape: u8 = 0x1b
 
 const whitespace = ascii_set(" \t\r\n")
 const operator_characters = ascii_set("=<>!")
@@ -32,7 +33,6 @@ const hex_digits = ascii_set("0123456789abcdef")
 const class_characters = ascii_set_where(c => is_alphanumeric(c) or c is '.' | '$' | '_')
 const bound_characters = ascii_set("0123456789.-")
 const value_ends = ascii_set(" \t\r\n\u{1b},;:=)]}>.#")
-const escape: u8 = 0x1b
 const emoticons: List<Text> = [":)", ":(", ";)", ":-)", ":-(", ";-)"]
 
 // Whether the tokens cover the bytes 0..size in order, with no gap and no overlap.
