@@ -114,3 +114,8 @@ test "color codes around a sign don't change whether it opens a collection" {
 fn collection_count(dump: dumps.Dump) -> Int {
   dump.root().walk().count(node => node.kind() is :record | :list | :map)
 }
+
+expect dumps.parse("User<id: 7, name: x").value().loss() == :cut_off
+expect dumps.parse("<1.5, 2").value().loss() == :cut_off
+expect sketch("[User<id=7, n=a>, User<id=8>]") == "[User(id: 7 | n: 'a') | User(id: 8)]"
+expect sketch("[<-1, 2>, <3, 4>]") == "[[-1 | 2] | [3 | 4]]"
