@@ -119,3 +119,36 @@ expect dumps.parse("User<id: 7, name: x").value().loss() == :cut_off
 expect dumps.parse("<1.5, 2").value().loss() == :cut_off
 expect sketch("[User<id=7, n=a>, User<id=8>]") == "[User(id: 7 | n: 'a') | User(id: 8)]"
 expect sketch("[<-1, 2>, <3, 4>]") == "[[-1 | 2] | [3 | 4]]"
+
+// It has to read as it does in round brackets, and be marked if it's cut after its first sign.
+fn expect_read_and_cut(printout: Str, round: Str, first_sign: Int) {
+  for place in ["§", "[§, §]", "T(a=§, b=1)", "got §"] {
+    expect sketch(place.replace("§", printout)) == sketch(place.replace("§", round))
+  }
+
+  for cut in first_sign + 1..printout.size {
+    for ending in ["", "\n"] {
+      expect dumps.parse("got {printout[..cut]}{ending}").value().loss() == :cut_off
+    }
+  }
+}
+
+test "a record with its name before the angle bracket is read, and marked if it's cut" {
+  (name, binder) = (each("User", "app.User"), each("=", ": "))
+  inside = "id{binder}{each("7", "'a'", "[1, 2]", "New York")}, n{binder}2"
+  printout = "{name}<{inside}>"
+  expect_read_and_cut(printout, "{name}({inside})", try printout.bytes.find(binder[0]))
+}
+
+test "a vector is read, and marked if it's cut" {
+  numbers = "{each("1", "-1", "0.5", "-1.5E-05")}, {each("2", "-2.5")}, 3"
+  expect_read_and_cut("<{numbers}>", "({numbers})", 1 + try numbers.bytes.find(','))
+}
+
+test "a comparison is still no collection" {
+  text =
+    each("if Age<max, stop", "a<b: no", "x<-1", "took <5 ms, or so", "I <3", "<-1>", "Map<K, V")
+  expect sketch(text) == "raw'{text}'"
+}
+
+expect sketch("[<5, 5-10, >10]") == "['<5' | '5-10' | '>10']"
