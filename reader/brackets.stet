@@ -4,6 +4,8 @@ part bracket_rules
 
 import ./tokens { Bracket, Token, escape, is_alphanumeric }
 
+const vector_characters = ascii_set("0123456789.+-eE, \r\n")
+
 // A group starts at its opening bracket. end is the index after its last token, which is its
 // closing bracket if is_closed.
 pub data Group { end: Size, is_closed: Bool }
@@ -95,7 +97,10 @@ fn angle_opening(text: [u8], tokens: [Token], index: Size) -> Opening? {
   at_cut = Opening { index, bracket: :angle, is_doubtful: false }
   next = text.get(after) else return at_cut
   if text[after..] is ['\n'] | ['\r', '\n'] { return at_cut }
-  if next.is_space() or next is '=' | '-' | '/' | ',' | ')' | ']' | '}' { return none }
+  is_number = text[after..] is ['0'..='9', ..] | ['-', '0'..='9', ..]
+  if not is_number and (next.is_space() or next is '=' | '-' | '/' | ',' | ')' | ']' | '}') {
+    return none
+  }
 
   var name_start = at
   if index > 0 and tokens[index - 1].kind is :word {
@@ -107,8 +112,26 @@ fn angle_opening(text: [u8], tokens: [Token], index: Size) -> Opening? {
 
   has_hash = name_start > 0 and text[name_start - 1] == '#'
   follows_bracket = at > 0 and text[at - 1] == '<'
-  is_doubtful = name_start < at or (next.is_digit() and not follows_bracket)
+  is_doubtful = if name_start < at {
+    not starts_fields(text[name_start..at], tokens[index + 1..])
+  } else {
+    is_number and not follows_bracket and not is_cut_vector(text[after..])
+  }
+
   Opening { index, bracket: :angle, is_doubtful: is_doubtful and not has_hash }
+}
+
+// In User<id=7> and User<id: 7>, a type's name comes before the bracket and a key after it.
+fn starts_fields(name: [u8], inside: [Token]) -> Bool {
+  name.any(byte => byte is 'A'..='Z')
+    and inside is [key, binder, ..]
+    and key.kind is :word
+    and binder.kind is :equals | :colon
+}
+
+// Whether all that's left of the text is a list of numbers, as in "<1.5, 2".
+fn is_cut_vector(rest: [u8]) -> Bool {
+  rest.skip(0, vector_characters) == rest.size and rest.has(',')
 }
 
 fn Matcher.push(edit self, opening: Opening) {

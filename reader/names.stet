@@ -55,9 +55,8 @@ pub fn head_of(source: Source, atoms: [Atom], at: Size) -> Head? {
 
   // PhantomData<u8> and Node's <2 empty items> are just text.
   if not written.starts_with("#") and is_plain(source, group) {
-    if head.name is not none or (group.text[1].is_digit() and not group.text.has(',')) {
-      return none
-    }
+    starts_with_number = group.text[1] is '0'..='9' | '-'
+    if head.name is not none or (starts_with_number and not group.text.has(',')) { return none }
   }
 
   if head.name is not none { return head }
@@ -237,7 +236,10 @@ fn with_inner_name(source: Source, group: Atom, head: Head) -> Head {
   start = source.tokens[group.first + 1..min(group.first + 4, group.end)]
   [first, ..] = start else return head
   word = source.text[first.start..first.end]
-  if first.kind is not :word or word[0].is_digit() or start.get(1)?.kind == :equals { return head }
+  if first.kind is not :word or word[0] is '0'..='9' | '-' or start.get(1)?.kind == :equals {
+    return head
+  }
+
   if word is "struct" | "data"
       and start is [_, space, name]
       and space.kind is :space
