@@ -4,7 +4,11 @@
 - **Are Node's `[Function]`, `[AsyncFunction]`, `[Getter]`, `[Setter]` and `[Getter/Setter]` left-out objects?** Each is one capitalized word in square brackets, but it describes a value, and was never read as a list. They're unquoted text, with no label. A longer word, such as `[FunctionCall]`, follows the rule for `[User]`.
 - **Is a key that was itself wrapped one string?** Node prints a Map's long key as `'a' +⏎ 'b' => 1`, where ⏎ is a line break. A `+` always joins, but a key is never joined to the string before it. Parts with `+` that start an entry are read as one key. After another key's value, as in `a: 'x' +⏎ 'b': 1`, they aren't joined.
 - **Should `Error('a '⏎ 'b')` be labeled as a guess?** It's as unsettled as `['a '⏎ 'b']`, but the rule only names lists. It's a record of two strings, with no label.
-- **Should a string that starts inside a word be labeled as a guess?** `[x"y, z"]` may be two words with a stray quote each, and `[U', L']` two moves. Each is read as one value with no label, since rule 3 has to hold for `#"a,b"` and `L','`, which look the same.
+- **Should a string in single quotes after `L`, `U`, `N` or `E` be labeled as a guess?** `[U', L']` may be two moves, and `{a=L'Oreal, sep=','}` has a name in it. Each is read as having a prefixed string, with no label, since gdb's `L','` and SQL's `N'a,b'` look the same. A label would make all of those inexact.
+- **Which should `value()` pick from `[http-nio-8080-exec-1] INFO [1, 2, 3]`?** It picks the longer, which is the tag. For the same reason, a line of code in a Python traceback can beat the object in its message. It could prefer the last one, or learn more kinds of frames.
+- **Which other marks of omission should be known?** `⋯`, `. . .` and `<5 hidden>` are ordinary values, so their list is called whole. A count with a comma, as in `<1,000 more>`, is split there, and only the brackets around it are incomplete.
+- **Should a map with a keyless entry be labeled as a guess?** Java's `{Smith, John=1}` has one key with a comma, and Lua's `{x, a=1}` has two entries. Both are read as two, with no label.
+- **Should other kinds of quoting be read?** Triple quotes, SQL's doubled quotes and a flag after the quote, as in `r"a"i`, give a string that's labeled as a guess, and may end in the wrong place. JSON with escaped quotes, as in `{\"a\":\"x,y\"}`, has no strings at all.
 
 ## Rules that must always hold
 1. None of my text is lost. Every character belongs to a node or a separator, and what can't be read is kept as raw text.
@@ -22,6 +26,8 @@
 - Any other quote inside a word opens a string if it follows `|`, `+`, `*` or `/`. A `"` also does if the next one ends a value, as in `#"a,b"`, unless it follows a digit, a backslash or a character that isn't ASCII. The word and its string are one unquoted value.
 - A quote ends a value if whitespace, the end of the text or one of `,;:=)]}>.#` follows it.
 - A backslash always escapes the next character. A quote that's followed by a letter, a digit or the same quote doesn't close its string.
+- A value is labeled `:value_end` if a string in it has such a quote, closes right before a `_` or starts after a letter that's no prefix. So is one where a later word has the string's quote, or a later entry with no key ends in a quote.
+- A mark after a string on the same line is part of that string, which is then incomplete.
 - A string is cut off if a last `+` has nothing after it, in a collection that's cut off or after two parts.
 - Where each entry has its own line, a quoted part right at the cut may have been the next key. It's joined to the value before it, which is labeled as a guess.
 - A line break alone never joins the strings of a Clojure map whose keys and values pair up, or Django's quoted mark.
@@ -32,12 +38,15 @@
 - `[New York]` is one item inside a group that uses commas. Elsewhere it's two, and labeled as a guess.
 - An unnamed `[…]` or `(…)` is a map only if its first entry and most of the others have keys.
 - Repeated keys are all kept, and `get` finds the first.
+- A name with a size names the list after it, as in `Uint8Array(2) [ 0, 7 ]`, if that's padded, empty or cut off. So `Order(7) [ main ]` is one list too.
 - `<User 0x1f>` is a record named User. Whatever comes before its first key is one child.
 - Angle brackets that hold only a name and, with no space between, its fields, as `<User(id=7)>` does, are one collection, read as it would be without them. It's cut off if either closing bracket is missing. `<QuerySet [1, 2]>` holds a list, and `<truncated(5 bytes)>` and `<more(5)>` are marks, so that rule 2 holds.
-- A closing bracket closes the nearest open one of its kind, and those in between are cut off. If none is open, it's raw text.
+- A closing bracket closes the nearest open one of its kind, and those in between are cut off. If none is open, it's raw text, and each collection of that kind before it on its level is labeled as a guess. A stray `>` labels them too.
 - A `<` at the very end of the text, or before its last line break, is a collection that was cut off, and not a comparison.
-- The last unquoted value in a collection that's cut off is marked as cut off too.
-- A collection that directly holds a mark of omission is incomplete, even if the mark shortens just one value, as in `Status(msg=Loading...)`.
+- A `<` after a name with a capital starts a collection if a key follows, as in `User<id=7`. One before a number does if a `>` closes it, or if the rest of the text is numbers and commas.
+- The last unquoted value in a collection that's cut off is marked as cut off too, even if whitespace and a mark follow it. So is the value before a last mark in bare pairs. A comma ends a value, so the cut `total=1,00` gives the number 1.
+- `<Item 3>` is a record and `<3 items>` a mark. `<Circular …>` and `<cycle …>` are circular references only if they hold nothing but words.
+- A collection that directly holds a mark of omission is incomplete, even if the mark shortens just one value, as in `Status(msg=Loading...)` or `T(a=see [1, 5 more])`.
 - A left-out object such as `[User]` is incomplete itself, like `[...]`. The collection around it isn't, though it's no longer whole.
 - Dots inside a quoted string aren't a mark, apart from Django's `'...(remaining elements truncated)...'`.
 - Emoticons after a space, comparisons between spaces, Java's `[I@1a38c59b` and Guava's `[1..5)` are words. Terminal color codes are whitespace.

@@ -58,7 +58,7 @@ tests/samples.tests shows how it reads Python, Node, Go, Rust, Java, Perl, gdb, 
 - Other traces aren't recognized, such as Python's, Go's, or one whose indentation or line breaks were stripped.
 - An object that's printed on a frame's line is passed over too, unless it runs on to another line, as the fields of Node's errors usually do. A frame that's cut off with more lines after it runs on as well, so it can be picked.
 
-**Objects that the printer left out.** One capitalized word, alone in unnamed square brackets with no spaces, is a list of that word. It's also `:abridged`, with the guess `:omission`, if it's a value directly inside a collection whose opening bracket is followed by a space or a line break, as in `{ owner: [User] }`.
+**Objects that the printer left out.** One capitalized word, alone in unnamed square brackets with no spaces, is a list of that word. It's also `:abridged`, with the guess `:omission`, if it's a value directly inside a collection whose opening bracket is followed by a space or a line break, as in `{ owner: [User] }`. Node's `[Object: null prototype]` is marked in the same places.
 - A real list in such a place is marked too, as in `{ roles: [ADMIN] }` or `{ a: [None] }`.
 - A left-out object isn't noticed anywhere else, as in `{owner: [User]}`, as a key or among other words, nor if its class's name has no initial capital.
 - `[Object]` and `[Array]` are `:omitted` wherever they stand, and `[Circular]` is `:circular`.
@@ -72,8 +72,8 @@ tests/samples.tests shows how it reads Python, Node, Go, Rust, Java, Perl, gdb, 
 
 **Quotes inside a word.** NOTES.md lists the prefixes that a string may have, such as gdb's `L"…"` and Elixir's `~s"…"`. After any other word, a `"` starts a string only if its partner ends a value, as in `#"a,b"`.
 - So a string with an unlisted prefix isn't seen as one if it's in single quotes, if it's cut before its closing quote, or if the prefix ends in a digit or a character that isn't ASCII. Nor is a cut `N'Smith, Jo`, which starts like N'Djamena.
-- A stray quote can find a partner by chance, as in `{a=L'Oreal, sep=','}` or `[x"y, z"]`. What lies between them is then a string, with no label.
-- Strings that have no quotes, such as Elixir's `~r/a,b/`, aren't recognized. A letter right after the closing quote, as in `~r"a"i`, keeps the string open.
+- A stray quote can find a partner by chance, and what lies between them is then a string. `[x"y, z"]` is labeled as a guess, but `[U', L']` isn't, since `U` is a prefix.
+- Strings that have no quotes, such as Elixir's `~r/a,b/`, aren't recognized. A letter right after the closing quote, as in `~r"a"i`, keeps the string open, and it's labeled as a guess.
 
 ## What's proved
 These hold for every text, whenever the call returns.
@@ -81,7 +81,7 @@ These hold for every text, whenever the call returns.
 **No text is lost.** The root covers the whole text. So do the pieces, in order, with no gap and no overlap.
 - Which node each piece belongs to is only tested. `pieces()` checks on every call that no word or string is passed off as a separator.
 
-**A quoted string is one unit,** so none of its brackets or commas is seen as one. It runs to its first unescaped closing quote, and goes further only if a letter, a digit or the same quote follows that. Outside a string, these quotes always start one:
+**A quoted string is one unit,** so none of its brackets or commas is seen as one. It runs to its first unescaped closing quote, and goes further only if a letter, a digit or the same quote follows that. How far it then goes isn't proved, and its label is only tested. Outside a string, these quotes always start one:
 - One at the start of the text, or after whitespace, a bracket, a single `:` or one of `,;=|+*/`, apart from the apostrophe in `User(7)'s cart`.
 - One after a listed prefix at the start of a word. After `L`, `U`, `N` or `E`, that's proved of any quote but `"` only if its partner ends a value.
 - A `"` whose partner ends a value, after any ASCII character but a digit or a backslash.
@@ -91,13 +91,13 @@ That other quotes, as in O'Brien, start no string is only tested. So are joining
 **Brackets are paired.** Outside strings, every `(`, `[` and `{` starts a group, unless it's in a color code, or in a word that's shaped like an emoticon, a Java array's name or a half-open range. So does a `<` that's read as a bracket, if it starts a word and has a letter after it.
 - Groups nest. One only counts as closed if a bracket of its own kind closes it, and no closing bracket is used twice.
 - A `)`, `]` or `}` that's read as a bracket closes a group if one of its kind is open. An unclosed group runs to the end of the text, or to a closing bracket of another kind.
-- Which other `<` start a group, which `>` close one, and that each `<` and each closing bracket is read as a bracket are only tested. A cut inside `Map<K, V` isn't noticed unless a bracket around it is cut too.
+- Which other `<` start a group, which `>` close one, and that each `<` and each closing bracket is read as a bracket are only tested. A cut inside `Map<K, V`, `Box<User id=7` or `<1` isn't noticed unless a bracket around it is cut too. Nor is one in `[B@1b6d3586, B@45`, which starts like a Java array's name.
 
 **What's never closed is marked.** For each group or string that's never closed:
 - A node that holds its start and ends where it ends, as its own collection does, is `:cut_off`.
 - Any node that holds its start is neither whole nor exact, and `walk()` finds a `:cut_off` node that holds it too.
 - However the brackets are paired, if more `(`, `[` or `{` are read than closing ones of that kind, the root isn't whole. If the text ends inside a string, the root is `:cut_off`.
 
-That each node has the right bounds, that a mark such as `...` makes its collection incomplete, and that a whole printout is called whole are only tested. The tests cut each sample, and random values in ten styles, at every position, and find the brackets and quotes without the parser's help.
+That each node has the right bounds, that a number which was cut isn't given, that a mark such as `...` makes its collection incomplete, and that a whole printout is called whole are only tested. The tests cut each sample, and random values in ten styles, at every position, and find the brackets and quotes without the parser's help.
 
 Everything else is only tested: which value is picked as the printed object, the choice of separators, keys and names, the labels on guesses, indenting, and that no text crashes or hangs the parser. test/large.sh runs 10 MB through the built demo.
