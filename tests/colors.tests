@@ -1,6 +1,11 @@
 // A complete color code takes no room, so color never changes the tree.
-import dumps
+import dumps { Dump, Node }
+import random
+import ./coverage { expect_nothing_lost }
+import ./noise { noise }
+import ./samples { samples }
 import ./sketch { sketch }
+import ./styles { Style, random_printout }
 
 // ␛ stands for the escape character.
 fn colored(text: Str) -> Text { text.replace("␛", "\u{1b}") }
@@ -34,4 +39,87 @@ test "a code inside a string or a number is only in its exact text" {
 
 test "a code that's spelled with a backslash is the string's own data" {
   expect dumps.parse(`['a\x1b[0mb']`).value().at(0)?.text() == colored("a␛[0mb")
+}
+
+// All that a caller can learn of a node, apart from its exact text and its offsets.
+fn describe(node: Node) -> Text {
+  shape = "{node.kind()} {[node.name()]} {node.child_count()} {[node.loss()]} {[node.guess()]}"
+  value = "{node.text()} {[node.to_int()]} {[node.to_float()]} {[node.to_bool()]}"
+  found =
+    node.children().map(child => node.get(child.key()?.text().trim_prefix(":") else "")?.text())
+  "{shape} {value} {found} {[node.omitted_count()]} {[node.target()?.text()]}"
+}
+
+fn reading(dump: Dump) -> List<Text> {
+  dump.root().walk().map(node => describe(node)) + [describe(dump.value()), dump.root().indented()]
+}
+
+const codes: List<Text> = ["␛[0m", "␛[m", "␛[1;35m", "␛[38;5;196m", "␛[0m␛[32m"]
+
+// A text with codes put into it, and where each of its own bytes now is.
+data Painted { text: Text = "", places: List<Int> = [] }
+
+fn paint(text: Str, edit rng: random.Rng) -> Painted {
+  rarity = [1, 3, 10][rng.below(3)]
+  var painted = Painted {}
+  for character in text.chars {
+    if rng.below(rarity) == 0 { painted.text.add(colored(codes[rng.below(codes.size)])) }
+    for at in 0..character.utf8_size() { painted.places.push(painted.text.size + at) }
+    painted.text.push_char(character)
+  }
+
+  if rng.below(2) == 0 { painted.text.add(colored("␛[0m")) }
+  painted
+}
+
+fn expect_color_ignored(text: Str, edit rng: random.Rng) {
+  painted = paint(text, edit rng)
+  (plain, dump) = (dumps.parse(text), dumps.parse(painted.text))
+  expect reading(dump) == reading(plain)
+  expect_nothing_lost(painted.text)
+
+  // Each node but the root runs from its first character to its last, in the text that was given.
+  nodes = dump.root().walk()
+  for at, node in plain.root().walk() {
+    if at == 0 { continue }
+    if node.source().is_empty() {
+      expect nodes[at].source().is_empty()
+    } else {
+      (start, end) = (painted.places[node.start()], painted.places[node.end() - 1] + 1)
+      expect (nodes[at].start(), nodes[at].end()) == (start, end)
+      expect nodes[at].source() == painted.text[start..end]
+    }
+  }
+}
+
+test "color doesn't change how a printout is read, whole or cut" (seed: u64) {
+  var rng = random.new(seed)
+  for _ in 0..5 {
+    printout = if rng.below(2) == 0 {
+      copy samples[rng.below(samples.size)].0
+    } else {
+      random_printout(edit rng, Style.all[rng.below(Style.all.size)])
+    }
+
+    expect_color_ignored(printout, edit rng)
+    expect_color_ignored(printout.first_bytes(rng.below(printout.size)), edit rng)
+  }
+}
+
+test "color doesn't change how garbage is read" (seed: u64) {
+  var rng = random.new(seed)
+  for _ in 0..100 {
+    expect_color_ignored(noise(edit rng).replace(colored("␛[0m"), ""), edit rng)
+  }
+}
+
+test "a code takes no room even inside another, or inside one that isn't complete" (seed: u64) {
+  var rng = random.new(seed)
+  bits = ["␛", "␛[", "[", "]", "1", ";", "m", "K", "␛[1m", "'", ", "]
+  for _ in 0..100 {
+    text = colored(List.filled_by(rng.below(12), _ => bits[rng.below(bits.size)]).join(""))
+    painted = paint(text, edit rng).text
+    expect reading(dumps.parse(painted)) == reading(dumps.parse(text))
+    expect_nothing_lost(painted)
+  }
 }
