@@ -16,6 +16,7 @@
 3. Brackets and commas inside a quoted string, or any part of a wrapped one, never affect the structure.
 4. When a comma that could have separated entries is kept inside an unquoted value, the value is labeled as a guess.
 5. Any text gives me a tree. No input is refused, crashes the parser or hangs it, however deeply it's nested.
+6. Color never changes the tree. A complete color code takes no room, wherever it stands, and rule 1 covers its characters too.
 
 ## Other rules
 - `[...]` is a shortened list, though Python and Ruby print it for a cycle too.
@@ -24,7 +25,7 @@
 - A string is in `"`, `'` or backticks, and may span lines. Curly quotes are ordinary characters.
 - A string may have the prefix `b`, `u`, `r`, `f`, `br`, `rb`, `@`, `$`, `u8`, `L`, `U`, `N`, `E`, or `~` and a letter, which `text()` drops. An apostrophe between one of those four capitals and a letter, as in `L'Oreal`, opens a string only if the next one ends a value.
 - Any other quote inside a word opens a string if it follows `|`, `+`, `*` or `/`. A `"` also does if the next one ends a value, as in `#"a,b"`, unless it follows a digit, a backslash or a character that isn't ASCII. The word and its string are one unquoted value.
-- A quote ends a value if whitespace, the end of the text or one of `,;:=)]}>.#` follows it.
+- A quote ends a value if whitespace, an escape character, the end of the text or one of `,;:=)]}>.#` follows it.
 - A backslash always escapes the next character. A quote that's followed by a letter, a digit or the same quote doesn't close its string.
 - A value is labeled `:value_end` if a string in it has such a quote, closes right before a `_` or starts after a letter that's no prefix. So is one where a later word has the string's quote, or a later entry with no key ends in a quote.
 - A mark after a string on the same line is part of that string, which is then incomplete.
@@ -49,5 +50,5 @@
 - A collection that directly holds a mark of omission is incomplete, even if the mark shortens just one value, as in `Status(msg=Loading...)` or `T(a=see [1, 5 more])`.
 - A left-out object such as `[User]` is incomplete itself, like `[...]`. The collection around it isn't, though it's no longer whole.
 - Dots inside a quoted string aren't a mark, apart from Django's `'...(remaining elements truncated)...'`.
-- Emoticons after a space, comparisons between spaces, Java's `[I@1a38c59b` and Guava's `[1..5)` are words. Terminal color codes are whitespace.
+- Emoticons after a space, comparisons between spaces, Java's `[I@1a38c59b` and Guava's `[1..5)` are words.
 - `indented()` escapes control characters, prints keys on one line as they were written, and doesn't make up a missing bracket.

@@ -43,8 +43,8 @@ demo/main.stet indents its standard input. Build it with `stet build demo/main.s
 | `kind()` | `:record`, `:list`, `:map`, `:string`, `:text` (unquoted), `:number`, `:boolean`, `:null`, `:omitted`, `:circular`, `:raw`, or `:mixed` for values among other text |
 | `name()`, `key()` | A collection's type, and the node of the key that a value was printed with |
 | `get(key)`, `at(index)`, `children()`, `child_count()`, `parent()`, `walk()` | The nodes around it |
-| `text()`, `to_int()`, `to_float()`, `to_bool()` | Its value. A number that may have been cut gives none |
-| `source()`, `start()`, `end()` | Its exact text, and its byte offsets |
+| `text()`, `to_int()`, `to_float()`, `to_bool()` | Its value, without color codes. A number that may have been cut gives none |
+| `source()`, `start()`, `end()` | Its exact text and its byte offsets, color codes included |
 | `is_incomplete()`, `loss()` | Whether the node itself is `:cut_off`, or `:abridged` by a mark such as `...` |
 | `guess()` | What was guessed about it, such as `:separator_in_value` |
 | `is_whole()`, `is_exact()` | Whether nothing is missing at any depth, and whether nothing is guessed or raw either |
@@ -54,6 +54,12 @@ demo/main.stet indents its standard input. Build it with `stet build demo/main.s
 tests/samples.tests shows how it reads Python, Node, Go, Rust, Java, Perl, gdb, C#, Swift, Elixir, Clojure, Ruby and PHP. NOTES.md lists what it does where the text is ambiguous. The demo takes about a second and up to 500 MB for 10 MB of text.
 
 ## Rules of thumb, and their limits
+**Color.** A complete color code takes no room, even inside a word or a quoted string, so a text has the same kinds, names, keys, values and labels as it has without its codes. `name()`, `get()`, `text()` and `indented()` leave them out. `source()`, the offsets and `pieces()` are those of the text that you gave.
+- A code is the escape character, `[`, any digits and semicolons, and `m`. If taking one out completes another, that goes too.
+- Other escape sequences are ordinary text, so their `[` opens a list. That includes `␛[K`, a code with colons such as `␛[38:5:196m`, and one that was cut before its `m`, where ␛ is the escape character.
+- A code that's spelled with a backslash, as in `'a\x1b[0mb'`, is the string's own data, and `text()` keeps it.
+- A node neither starts nor ends with a code, so the codes at its edges belong to the node around it, in pieces of whitespace. The root has the whole text.
+
 **Stack frames.** A line that's indented and then begins with `at ` is a frame. `value()` picks nothing that lies wholly within one, though its nodes are still under `root()`.
 - Other traces aren't recognized, such as Python's, Go's, or one whose indentation or line breaks were stripped.
 - An object that's printed on a frame's line is passed over too, unless it runs on to another line, as the fields of Node's errors usually do. A frame that's cut off with more lines after it runs on as well, so it can be picked.
@@ -81,6 +87,9 @@ These hold for every text, whenever the call returns.
 **No text is lost.** The root covers the whole text. So do the pieces, in order, with no gap and no overlap.
 - Which node each piece belongs to is only tested. `pieces()` checks on every call that no word or string is passed off as a separator.
 
+**Color never changes the tree.** Putting a color code anywhere in a text changes neither its tree nor the plain text that the tree is read from, and a text with no code is its own plain text. The rules below are proved of that plain text.
+- That each call on a node reads the plain text, and that a node's offsets in a colored text are right, are only tested.
+
 **A quoted string is one unit,** so none of its brackets or commas is seen as one. It runs to its first unescaped closing quote, and goes further only if a letter, a digit or the same quote follows that. How far it then goes isn't proved, and its label is only tested. Outside a string, these quotes always start one:
 - One at the start of the text, or after whitespace, a bracket, a single `:` or one of `,;=|+*/`, apart from the apostrophe in `User(7)'s cart`.
 - One after a listed prefix at the start of a word. After `L`, `U`, `N` or `E`, that's proved of any quote but `"` only if its partner ends a value.
@@ -88,7 +97,7 @@ These hold for every text, whenever the call returns.
 
 That other quotes, as in O'Brien, start no string is only tested. So are joining the parts of a wrapped string, and the later stages' blindness to a string's contents.
 
-**Brackets are paired.** Outside strings, every `(`, `[` and `{` starts a group, unless it's in a color code, or in a word that's shaped like an emoticon, a Java array's name or a half-open range. So does a `<` that's read as a bracket, if it starts a word and has a letter after it.
+**Brackets are paired.** Outside strings, every `(`, `[` and `{` starts a group, unless it's in a word that's shaped like an emoticon, a Java array's name or a half-open range. So does a `<` that's read as a bracket, if it starts a word and has a letter after it.
 - Groups nest. One only counts as closed if a bracket of its own kind closes it, and no closing bracket is used twice.
 - A `)`, `]` or `}` that's read as a bracket closes a group if one of its kind is open. An unclosed group runs to the end of the text, or to a closing bracket of another kind.
 - Which other `<` start a group, which `>` close one, and that each `<` and each closing bracket is read as a bracket are only tested. A cut inside `Map<K, V`, `Box<User id=7` or `<1` isn't noticed unless a bracket around it is cut too. Nor is one in `[B@1b6d3586, B@45`, which starts like a Java array's name.

@@ -6,6 +6,7 @@ part cut_rules, indent, pieces
 
 import ./reader/atoms { Source }
 import ./reader/brackets { Group, find_groups }
+import ./reader/colors { Input }
 import ./reader/cuts
 import ./reader/frames { Frames }
 import ./reader/labels
@@ -19,9 +20,10 @@ pub type Loss = labels.Loss
 pub type Guess = labels.Guess
 pub type Role = labels.Role
 
-// A parsed text. It has its own copy of the text.
-pub type Dump { text: Text, tokens: List<Token>, tree: Tree, groups: ProofOnly<List<Group?>> }
-  claim covers(@tokens, @text.size)
+// A parsed text. It has its own copy of the text. The tokens' offsets are those of the plain text,
+// which has no color codes.
+pub type Dump { input: Input, tokens: List<Token>, tree: Tree, groups: ProofOnly<List<Group?>> }
+  claim covers(@tokens, @input.plain.size)
   claim @tree.has_root(@tokens.size)
   claim cuts.shows_every_cut(@tree.slots, @tokens, @groups)
 
@@ -30,18 +32,34 @@ pub type Node { dump: read Dump, id: Id }
 
 // Reads any text. It never fails, since what it can't read is kept in raw nodes.
 pub fn parse(text: Str) -> Dump {
-  claim result.source() == text
+  claim result.source() == text and result.input.plain.bytes == colors.uncolored(text)
+  claim result.tree == tree.build(Source.new(result.input.plain))
 
   // So all that's claimed of tokenize and find_groups holds of this Dump.
-  claim result.tokens == tokenize(text) and result.groups == find_groups(text, result.tokens)
+  claim result.tokens == tokenize(result.input.plain)
+  claim result.groups == find_groups(result.input.plain, result.tokens)
 
-  var source = Source.new(text)
+  input = Input.new(text)
+  var source = Source.new(input.plain)
   built = tree.build(source)
-  Dump { text, tokens: take source.tokens, tree: built, groups: proof_only(source.groups) }
+  Dump { tokens: take source.tokens, tree: built, groups: proof_only(source.groups), input }
+}
+
+// A color code changes neither the tree nor the plain text that its names and values come from.
+pub proof fn color_takes_no_room(text: Str, colored: Str, at: Size, code: [u8]) {
+  require at <= text.size and colors.is_code(code)
+  require colored.bytes == text.bytes[..at] + code + text.bytes[at..]
+  claim if parse(text) returns a {
+    if parse(colored) returns b {
+      a.input.plain == b.input.plain and a.tokens == b.tokens and a.tree == b.tree
+    }
+  }
+
+  colors.code_is_taken_out(text.bytes[..at], code, text.bytes[at..])
 }
 
 // The text that was parsed.
-pub fn Dump.source(self) -> Str { @text }
+pub fn Dump.source(self) -> Str { @input.given() }
 
 // The node that covers the whole text. Its children are the values and the raw text around them.
 pub fn Dump.root(self) -> Node {
@@ -55,7 +73,7 @@ pub fn Dump.root(self) -> Node {
 // frames of a stack trace.
 pub fn Dump.value(self) -> Node {
   root = @root()
-  frames = Frames.new(@text)
+  frames = Frames.new(@input.plain)
   if root.kind() is :map {
     // gdb and Perl print an assignment, as in "$1 = {…}".
     [only] = root.children() else return root
@@ -69,22 +87,29 @@ pub fn Dump.value(self) -> Node {
   values =
     root.children().filter(child => child.kind() is not :raw | :omitted and not child.is_in(frames))
   best =
-    values.max_by(child => (child.is_object(), child.kind().is_collection(), child.source().size))
+    values.max_by(child => (child.is_object(), child.kind().is_collection(), child.plain().size))
   Node { dump: self, id: best?.id else 0 }
 }
 
 // A node that's cut off takes in the line break that ends its frame, which doesn't count.
 fn Node.is_in(self, frames: Frames) -> Bool {
-  frames.contain(@start(), @start() + @source().trim_end().size)
+  start = @dump.offset(@slot().first)
+  frames.contain(start, start + @plain().trim_end().size)
 }
 
 fn Node.is_object(self) -> Bool {
   @kind().is_collection() and (@name() is not none or @kind() is :map or @is_incomplete())
 }
 
+// Where a token starts in the plain text.
 fn Dump.offset(self, token: Size) -> Size {
-  if token == @tokens.size { @text.size } else { @tokens[token].start }
+  if token == @tokens.size { @input.plain.size } else { @tokens[token].start }
 }
+
+// The tokens first..end, without color codes.
+fn Dump.plain(self, first: Size, end: Size) -> Str { @input.plain[@offset(first)..@offset(end)] }
+
+fn Node.plain(self) -> Str { @dump.plain(@slot().first, @slot().end) }
 
 fn Node.slot(self) -> read Slot { @dump.tree.slots[@id] }
 
@@ -95,22 +120,28 @@ pub fn Node.kind(self) -> Kind { @slot().kind }
 // A collection's type, such as "Order", if one was printed.
 pub fn Node.name(self) -> Str? { try @dump.tree.slots[@id].name }
 
-// The byte offsets of the node in the text.
-pub fn Node.start(self) -> Size { @dump.offset(@slot().first) }
+// The byte offsets of the node in the text. Only the root takes in the color codes at its edges.
+pub fn Node.start(self) -> Size {
+  if @id == 0 { return 0 }
+  if @slot().first == @slot().end { return @end() }
+  @dump.input.given_start(@dump.offset(@slot().first))
+}
 
-pub fn Node.end(self) -> Size { @dump.offset(@slot().end) }
+pub fn Node.end(self) -> Size {
+  if @id == 0 { @dump.source().size } else { @dump.input.given_end(@dump.offset(@slot().end)) }
+}
 
-// The node exactly as it was printed.
-pub fn Node.source(self) -> Str { @dump.text[@start()..@end()] }
+// The node exactly as it was printed, with any color codes that are inside it.
+pub fn Node.source(self) -> Str { @dump.source()[@start()..@end()] }
 
-// A string without its quotes and escapes, or the source of any other node. The parts of a wrapped
-// string are put together.
+// A string without its quotes and escapes, or the source of any other node. Color codes are left
+// out, and the parts of a wrapped string are put together.
 pub fn Node.text(self) -> Text {
-  if @kind() is not :string { return @source() }
+  if @kind() is not :string { return @plain() }
   var text = ""
   for token in @dump.tokens[@slot().body..@slot().body_end] {
     if token.kind is not :string | :cut_string { continue }
-    text.add(scalars.unquote(@dump.text[token.start..token.end], token.kind is :string))
+    text.add(scalars.unquote(@dump.input.plain[token.start..token.end], token.kind is :string))
   }
 
   text
@@ -123,10 +154,10 @@ pub fn Node.to_int(self) -> Int? { scalars.to_int(try @whole_number()) }
 pub fn Node.to_float(self) -> F64? { scalars.to_float(try @whole_number()) }
 
 fn Node.whole_number(self) -> Str? {
-  if @kind() is :number and not @is_incomplete() { @source() } else { none }
+  if @kind() is :number and not @is_incomplete() { @plain() } else { none }
 }
 
-pub fn Node.to_bool(self) -> Bool? { scalars.boolean(@source()) }
+pub fn Node.to_bool(self) -> Bool? { scalars.boolean(@plain()) }
 
 pub fn Node.parent(self) -> Node? { @other(try @slot().parent) }
 
@@ -151,7 +182,7 @@ pub fn Node.get(self, key: Str) -> Node? {
 
 fn Node.undecorated(self) -> Text {
   if @kind() is :list and @children() is [only] { return only.text() }
-  if @kind() is :text and @source().get(0) is some(':' | '@') { @source()[1..] } else { @text() }
+  if @kind() is :text and @plain().get(0) is some(':' | '@') { @plain()[1..] } else { @text() }
 }
 
 // This node and all those inside it, keys included, in the order of the text.
@@ -184,19 +215,19 @@ pub fn Node.loss(self) -> Loss? {
 
 // The number in a mark of omission, such as the 97 in "... 97 more items".
 pub fn Node.omitted_count(self) -> Int? {
-  if @kind() is :omitted { marks.omitted_count(@source()) } else { none }
+  if @kind() is :omitted { marks.omitted_count(@plain()) } else { none }
 }
 
 // The object that a circular reference leads to, if it's numbered as in [Circular *1], or is Java's
 // (this Map) or (this Collection).
 pub fn Node.target(self) -> Node? {
   if @kind() is not :circular { return none }
-  if @source().starts_with("(this ") { return @parent() }
-  anchor = "<ref *{try (try @source().strip_prefix("[Circular *")).strip_suffix("]")}>"
+  if @plain().starts_with("(this ") { return @parent() }
+  anchor = "<ref *{try (try @plain().strip_prefix("[Circular *")).strip_suffix("]")}>"
   var id = @id
   while @dump.tree.slots[id].parent is some(parent) {
     node = @other(parent)
-    if node.kind().is_collection() and node.source().starts_with(anchor) { return node }
+    if node.kind().is_collection() and node.plain().starts_with(anchor) { return node }
     id = parent
   }
 

@@ -1,4 +1,4 @@
-// Lays a tree out for a person to read.
+// Lays a tree out for a person to read, without its color codes.
 
 part of dumps
 
@@ -18,7 +18,7 @@ pub fn Node.indented(self, indent: Str = "  ", max_levels: Size = 64) -> Text {
         margin = indent.repeat(min(level, max_levels))
         lead = if id == @id { "" } else { node.key_prefix() }
         if node.fits_on_one_line() {
-          output.add(line(margin, lead + node.source(), node.labels()))
+          output.add(line(margin, lead + node.plain(), node.labels()))
           continue
         }
 
@@ -45,30 +45,30 @@ pub fn Node.indented(self, indent: Str = "  ", max_levels: Size = 64) -> Text {
 
 fn Node.fits_on_one_line(self) -> Bool {
   if @child_count() == 0 { return true }
-  source = @source()
+  plain = @plain()
   @slot().opening is not none
-    and source.size <= short_collection
-    and not source.has('\n')
+    and plain.size <= short_collection
+    and not plain.has('\n')
     and @children().all(child => child.child_count() == 0 and child.labels().is_empty())
 }
 
 // The key and what joined it to this value, such as "id=".
 fn Node.key_prefix(self) -> Text {
   key = @key() else return ""
-  binder = @dump.text[key.end()..@start()]
-  key.source() + if binder.has('\n') { binder.trim_end() + " " } else { copy binder }
+  binder = @dump.plain(key.slot().end, @slot().first)
+  key.plain() + if binder.has('\n') { binder.trim_end() + " " } else { copy binder }
 }
 
 // A collection's name and opening bracket, on one line.
 fn Node.opening(self) -> Text {
-  @dump.text[@start()..@dump.offset(@slot().body)].words().list().join(" ")
+  @dump.plain(@slot().first, @slot().body).words().list().join(" ")
 }
 
 // A missing bracket isn't made up.
 fn Node.closing(self) -> Str? {
   ending = @dump.tokens[@slot().body_end..@slot().end]
   last = try ending.last_where(token => token.kind is :close(_))
-  @dump.text[ending[0].start..last.end]
+  @dump.input.plain[ending[0].start..last.end]
 }
 
 fn Node.labels(self) -> List<Text> {

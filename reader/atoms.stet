@@ -60,7 +60,7 @@ pub fn Source.inside(self, group: Atom) -> List<Atom> {
   @atoms(group.first + 1, group.inside_end())
 }
 
-// Whether a space or a line break follows a group's opening bracket. A color code is neither.
+// Whether a space or a line break follows a group's opening bracket.
 pub fn Source.is_padded(self, group: Atom) -> Bool {
   next = @tokens.get(group.first + 1) else return false
   next.kind is :newline or (next.kind is :space and @text[next.start..next.end].has(' '))

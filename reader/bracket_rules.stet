@@ -27,7 +27,6 @@ spec fn share_no_bracket(groups: [Group?]) -> Bool {
 }
 
 // Any "(", "[" or "{", or a "<" that starts a word and has a letter after it, as in <User 0x1f>.
-// The letter that ends a color code isn't part of a word.
 pub spec fn is_sure_opening(text: [u8], tokens: [Token], index: Int) -> Bool {
   if not 0 <= index < tokens.size { return false }
   token = tokens[index]

@@ -2,7 +2,7 @@
 
 part bracket_rules
 
-import ./tokens { Bracket, Token, escape, is_alphanumeric }
+import ./tokens { Bracket, Token, is_alphanumeric }
 
 const vector_characters = ascii_set("0123456789.+-eE, \r\n")
 
@@ -85,13 +85,7 @@ fn angle_opening(text: [u8], tokens: [Token], index: Size) -> Opening? {
   claim if result is some(opening) { opening.index == index and opening.bracket == :angle }
 
   at = tokens[index].start
-  var after = at + 1
-
-  // A color code is passed over, unless a real space comes with it.
-  if text.get(after) == escape and tokens.get(index + 1) is some(gap) and gap.kind is :space {
-    if text[gap.start..gap.end].has(' ') { return none }
-    after = gap.end
-  }
+  after = at + 1
 
   // The text may have been cut right after the bracket, with or without its last line break.
   at_cut = Opening { index, bracket: :angle, is_doubtful: false }

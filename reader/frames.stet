@@ -25,7 +25,6 @@ pub fn Frames.contain(self, start: Size, end: Size) -> Bool {
     and frame.start <= start
 }
 
-// Node puts a color code before the indentation, but a code alone doesn't indent a line.
 fn is_frame(line: [u8]) -> Bool {
   margin = whitespace_at(line, 0) else return false
   line[margin.end..].starts_with("at ") and line[..margin.end].find_in(indentation) is not none

@@ -116,27 +116,16 @@ spec fn bracket_kind(byte: u8) -> TokenKind? {
   }
 }
 
-// Whether the bracket at this place is part of a color code, an emoticon, a Java array's name, as
-// in
+// Whether the bracket at this place is part of an emoticon, a Java array's name, as in
 // [I@1a38c59b, or a half-open range, as in [1..5).
 spec fn is_lone_bracket(text: [u8], token: Token, at: Int) -> Bool {
   if not 0 <= token.start <= at < token.end <= text.size { return false }
   spelled = text[token.start..token.end]
-  if token.kind is :space | :newline { return is_whitespace_at(text, at) }
   token.kind is :word and match spelled {
     [':', '('] | [':', '-', '('] => true
     ['[', _, '@', ..] => at == token.start
     ['[', 'L', ..] => at == token.start and spelled.has('@')
     ['[', .., ')'] | ['(', .., ']'] => at == token.start and spelled.has('.')
-    else => false
-  }
-}
-
-// Whether this byte can be whitespace, or part of a color code.
-spec fn is_whitespace_at(text: [u8], at: Int) -> Bool {
-  0 <= at < text.size and match text[at] {
-    ' ' | '\t' | '\r' | '\n' | 0x1b | '0'..='9' | ';' | 'm' => true
-    '[' => at > 0 and text[at - 1] == 0x1b
     else => false
   }
 }

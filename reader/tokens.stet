@@ -24,11 +24,9 @@ pub type TokenKind =
 pub data Token { kind: TokenKind, start: Size, end: Size }
 
 pub const quotes = ascii_set("\"'`")
-pub const escape: u8 = 0x1b
 
 const whitespace = ascii_set(" \t\r\n")
 const operator_characters = ascii_set("=<>!")
-const color_parameters = ascii_set("0123456789;")
 const hex_digits = ascii_set("0123456789abcdef")
 const class_characters = ascii_set_where(c => is_alphanumeric(c) or c is '.' | '$' | '_')
 const bound_characters = ascii_set("0123456789.-")
@@ -233,21 +231,8 @@ fn punctuation_at(text: [u8], start: Size) -> Token? {
   Token { kind, start, end: start + size }
 }
 
-// A terminal's color codes count as whitespace, since their "[" would otherwise open a list.
 pub fn whitespace_at(text: [u8], start: Size) -> Token? {
-  claim if result is some(token) {
-    every at in start..token.end { is_whitespace_at(text, at) }
-  }
-
-  var end = start
-  loop {
-    end = text.skip(end, whitespace)
-    if text.get(end) != escape or text.get(end + 1) != '[' { break }
-    last = text.skip(end + 2, color_parameters)
-    if text.get(last) != 'm' { break }
-    end = last + 1
-  }
-
+  end = text.skip(start, whitespace)
   if end == start { return none }
   Token { kind: if text[start..end].has('\n') { :newline } else { :space }, start, end }
 }

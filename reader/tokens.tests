@@ -31,8 +31,6 @@ test "emoticons and comparisons are words" {
   expect kinds("a {symbol} b") == [:word, :space, :word, :space, :word]
 }
 
-expect kinds("\u{1b}[33m7\u{1b}[39m,") == [:space, :word, :space, :comma]
-
 expect kinds("[I@1a38c59b,[Ljava.lang.String;@1b6d3586") == [:word, :comma, :word]
 expect kinds("[I@home]") == [:open(:square), :word, :close(:square)]
 expect kinds("[1..5),(1..5]") == [:word, :comma, :word]

@@ -28,6 +28,11 @@ expect_lines 1 'cut off'
 echo ']' >>"$work/input"
 expect_lines 0 '//'
 
+# Color changes nothing, however many codes there are.
+colored=$(printf '\033[1;35mOrder\033[0m(\033[33mid\033[0m=1\033[0m2, to=\033[32m"a]"\033[0m),')
+{ echo '['; repeat 170000 "$colored"; echo ']'; } >"$work/input"
+expect_lines 170000 '^  Order(id=12, to="a]")$'
+
 # Every level of a deep printout is marked, and so is its last value.
 { repeat 500000 'Node(id=7, next=' | tr -d '\n'; printf 1; } >"$work/input"
 expect_lines 500001 'cut off'

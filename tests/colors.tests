@@ -123,3 +123,28 @@ test "a code takes no room even inside another, or inside one that isn't complet
     expect_nothing_lost(painted)
   }
 }
+
+test "a code between two pieces is whitespace" {
+  text = colored("␛[1mP␛[0mt␛[1m(␛[33m7␛[39m,␛[0m ␛[0m8␛[1m9)␛[0m")
+  dump = dumps.parse(text)
+  expect dump.pieces().map(piece => "{piece.role}:{text[piece.start..piece.end]}")
+    == [
+      "whitespace:␛[1m",
+      "name:P␛[0mt",
+      "whitespace:␛[1m",
+      "bracket:(",
+      "whitespace:␛[33m",
+      "value:7",
+      "whitespace:␛[39m",
+      "separator:,",
+      "whitespace:␛[0m ␛[0m",
+      "value:8␛[1m9",
+      "bracket:)",
+      "whitespace:␛[0m",
+    ].map(it => colored(it))
+}
+
+test "other escape sequences, and a code that isn't complete, are ordinary text" {
+  text = colored("[1, 2{each("␛", "␛[", "␛[3", "␛[K", "␛[38:5:1m", "␛(B")}")
+  expect dumps.parse(text).root().text() == text
+}

@@ -3,6 +3,8 @@ import dumps { Node }
 import random
 import ./noise { noise }
 
+const color_parameters = ascii_set("0123456789;")
+
 // The nodes that are directly inside this one, in the order of the text.
 fn parts_of(node: Node) -> List<Node> {
   var parts = List<Node>()
@@ -12,6 +14,22 @@ fn parts_of(node: Node) -> List<Node> {
   }
 
   parts
+}
+
+// Takes out one color code after another until none is left, without any help from the parser.
+pub fn uncolored(text: Str) -> Text {
+  var rest = copy text, start = 0
+  while start < rest.size {
+    end = rest.bytes.skip(min(start + 2, rest.size), color_parameters)
+    if rest.bytes[start..].starts_with("\u{1b}[") and rest.get(end) == 'm' {
+      rest = rest[..start] + rest[end + 1..]
+      start = 0
+    } else {
+      start += 1
+    }
+  }
+
+  rest
 }
 
 // Checks the tree by itself, as a caller who browses it would, and then the pieces against it.
@@ -38,12 +56,13 @@ pub fn expect_nothing_lost(text: Str) {
     part = text[piece.start..piece.end]
     spelled.add(part)
     expect piece.node.start() <= piece.start < piece.end <= piece.node.end()
+    expect parts_of(piece.node).all(it => it.end() <= piece.start or piece.end <= it.start())
     match piece.role {
       :value => values.push((piece.start, piece.end))
       :name => expect piece.node.kind() is :record | :list | :map
       :bracket => expect part.size == 1 and "()[]\{}<>".contains(part)
-      :separator => expect part is "," | ";" | ":" | "=" | "=>" | "->"
-      :whitespace => expect part.is_blank() or part.has(0x1b)
+      :separator => expect uncolored(part) is "," | ";" | ":" | "=" | "=>" | "->"
+      :whitespace => expect uncolored(part).is_blank()
     }
   }
 

@@ -21,6 +21,11 @@ test "a long run of one thing is read in linear time" {
   expect dumps.parse(text).root().source().size == text.size
 }
 
+test "color codes are taken out in linear time, even if each is inside the last" {
+  text = "[1{"\u{1b}[1".repeat(100_000)}{"m".repeat(100_000)}2]"
+  expect dumps.parse(text).value().at(0)?.to_int() == 12
+}
+
 test "long strings and traces are read in linear time" {
   set_time_limit(120s)
   (opening, run) = each(

@@ -1,6 +1,7 @@
 // Rule 3: brackets and commas inside a quoted string never affect the structure.
 import dumps
 import random
+import ./coverage { uncolored }
 import ./noise { noise }
 import ./sketch { sketch }
 
@@ -43,7 +44,7 @@ test "what's in a string doesn't change the tree around it" {
 }
 
 test "a string is read back as it was" (text: Text) {
-  expect dumps.parse("[\"{escaped(text)}\", 1]").value().at(0)?.text() == text
+  expect dumps.parse("[\"{escaped(text)}\", 1]").value().at(0)?.text() == uncolored(text)
 }
 
 expect sketch(`{w = L"Smith, Jo}", n = 3}`) == `{w: "Smith, Jo}" | n: 3}`

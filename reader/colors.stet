@@ -1,0 +1,66 @@
+// Takes a terminal's color codes out of a text, so that no later stage sees one.
+
+part color_rules
+
+const escape: u8 = 0x1b
+const parameters = ascii_set("0123456789;")
+
+// The plain text is the one that was given, without its color codes.
+pub type Input { pub readonly plain: Text, colored: Colored? }
+
+// The text that was given, and the offset in it of each byte of the plain text.
+type Colored { text: Text, places: List<Size> }
+  claim every place in @places { place < @text.size }
+
+pub fn Input.new(text: Str) -> Input {
+  claim result.given() == text and result.plain.bytes == uncolored(text)
+
+  if not text.has(escape) {
+    proof only_codes_are_taken_out(text)
+    return Input { plain: text, colored: none }
+  }
+
+  // A code is dropped when its end is reached, so one that has another inside it goes too.
+  var bytes = List<u8>(), places = List<Size>()
+  for at, byte in text.bytes {
+    invariant bytes == uncolored(text.bytes[..at])
+    invariant every place in places { place < text.size }
+
+    if byte == 'm' and unfinished_code(bytes) is some(start) {
+      bytes.truncate(start)
+      places.truncate(start)
+    } else {
+      bytes.push(byte)
+      places.push(at)
+    }
+  }
+
+  plain = bytes.into_text() else panic("a color code is all ASCII")
+  Input { plain, colored: Colored { text, places } }
+}
+
+// If the text ends with a color code that lacks only its "m", returns where that starts.
+fn unfinished_code(text: [u8]) -> Size? {
+  claim result == code_start(text)
+
+  bracket = try text.find_last_where(byte => not parameters.has(byte))
+  if bracket > 0 and text[bracket] == '[' and text[bracket - 1] == escape {
+    bracket - 1
+  } else {
+    none
+  }
+}
+
+pub fn Input.given(self) -> Str {
+  if @colored is some(colored) { colored.text } else { @plain }
+}
+
+// Where a stretch of the plain text that starts at this byte starts in the given text.
+pub fn Input.given_start(self, start: Size) -> Size {
+  if @colored is some(colored) { colored.places[start] } else { start }
+}
+
+// Where a stretch that ends at this offset ends in the given text, which is before any code there.
+pub fn Input.given_end(self, end: Size) -> Size {
+  if end == 0 { 0 } else { @given_start(end - 1) + 1 }
+}
