@@ -2,6 +2,7 @@
 import dumps { Node }
 import random
 import ./noise { noise }
+import ./sketch { sketch }
 
 test "a comma is never kept in a value silently" (seed: u64) {
   var rng = random.new(seed)
@@ -119,3 +120,14 @@ expect dumps.parse("T(msg='no', he said, twice', n=1)").value().at(0)?.guess() =
 expect dumps.parse(`T(a='x', b=O'Brien, c=6", d="it's", e=#"y", f='\'', g="1"+"2")`)
   .value()
   .is_exact()
+
+test "an apostrophe after a capital that may have opened no string is labeled" {
+  dump = dumps.parse("Order(brand=L'Oreal, who=James', n=3)")
+  expect dump.value().child_count() == 2 and dump.value().get("brand")?.guess() == :value_end
+  expect sketch("[U', L']") == `[", L"?]`
+}
+
+test "gdb's wide characters and strings, and a name with an apostrophe, are exact" {
+  text = each(`{c = 44 L',', z = 0 L'\000'}`, `[L"a,b", 1]`, "Order(brand=L'Oreal, name='x', n=3)")
+  expect dumps.parse(text).value().is_exact()
+}
