@@ -131,3 +131,50 @@ test "gdb's wide characters and strings, and a name with an apostrophe, are exac
   text = each(`{c = 44 L',', z = 0 L'\000'}`, `[L"a,b", 1]`, "Order(brand=L'Oreal, name='x', n=3)")
   expect dumps.parse(text).value().is_exact()
 }
+
+test "a record with apostrophes in its words has all its fields, or isn't exact" (seed: u64) {
+  var rng = random.new(seed)
+  words = ["L'Oreal", "U'", "N'Djamena", "E'er", "L'été", "James'", "O'Brien", "x", "7", "a L'"]
+  for _ in 0..300 {
+    fields = List.filled_by(2 + rng.below(3), _ => words[rng.below(words.size)])
+    inside = List.filled_by(fields.size, at => "f{at}={fields[at]}").join([", ", ","][rng.below(2)])
+    dump = dumps.parse("T({inside})")
+    values = dump.value().children().map(child => copy child.source())
+
+    // This shows the text if it fails.
+    is_silent = dump.value().is_exact() and values != fields.map(it => copy it)
+    expect (if is_silent { dump.source() } else { "" }) == ""
+  }
+}
+
+const characters: List<Text> = [
+  "a",
+  ",",
+  "]",
+  " ",
+  "é",
+  "😀",
+  `\n`,
+  `\'`,
+  `\\`,
+  `\a`,
+  `\0`,
+  `\000`,
+  `\177777`,
+  `\x7f`,
+  `\xffffffff`,
+  `\u00e9`,
+  `\u{e9}`,
+  `\U0001f600`,
+]
+
+test "single quotes after a capital are a guess just if they hold more than one character" {
+  (prefix, character) = (each("L", "U", "N", "E"), characters[each(0..characters.size)])
+  places = ["§", "[§, 1]", "\{c = 44 §, n = 3}", "\{§: 1}", "<T §>", "T(a=P(1) §)", "T(a=1, §"]
+  for place in places {
+    for (inside, guesses) in [("", 0), (character, 0), (character + ",", 1), ("z" + character, 1)] {
+      dump = dumps.parse(place.replace("§", "{prefix}'{inside}'"))
+      expect dump.root().walk().count(node => node.guess() == :value_end) == guesses
+    }
+  }
+}
