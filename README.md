@@ -76,9 +76,12 @@ tests/samples.tests shows how it reads Python, Node, Go, Rust, Java, Perl, gdb, 
 - Two strings that merely lack the comma between their lines are joined.
 - If the text is cut just after a part's closing quote, only the collection around it is marked.
 
+**Readings that the text can't settle.** These keep the likelier tree, and are labeled as a guess. So they aren't exact even where the reading is right.
+- A string in single quotes after `L`, `U`, `N` or `E`, or the value that holds it, has the guess `:value_end`, as in `[U', L']` or SQL's `N'a,b'`. One with at most one character or one escape, as gdb prints, has none, so `[U',']` is exact. An octal or `\x` escape may have any number of digits.
+
 **Quotes inside a word.** NOTES.md lists the prefixes that a string may have, such as gdb's `L"…"` and Elixir's `~s"…"`. After any other word, a `"` starts a string only if its partner ends a value, as in `#"a,b"`.
 - So a string with an unlisted prefix isn't seen as one if it's in single quotes, if it's cut before its closing quote, or if the prefix ends in a digit or a character that isn't ASCII. Nor is a cut `N'Smith, Jo`, which starts like N'Djamena.
-- A stray quote can find a partner by chance, and what lies between them is then a string. `[x"y, z"]` is labeled as a guess, but `[U', L']` isn't, since `U` is a prefix.
+- A stray quote can find a partner by chance, and what lies between them is then a string. `[x"y, z"]` is labeled as a guess.
 - Strings that have no quotes, such as Elixir's `~r/a,b/`, aren't recognized. A letter right after the closing quote, as in `~r"a"i`, keeps the string open, and it's labeled as a guess.
 
 ## What's proved

@@ -1,5 +1,6 @@
 // Finds the strings whose bounds had to be guessed, as they do if a printer escapes no quotes.
 import ./atoms { Source }
+import ./scalars
 import ./tokens { is_alphanumeric, quotes }
 
 // Whether the tokens first..end have a string that could as well start or end at another quote.
@@ -38,4 +39,23 @@ fn has_inner_quote(text: [u8]) -> Bool {
   }
 
   text.get(at + 1) is some(next) and (is_alphanumeric(next) or next == '_' or next == text[0])
+}
+
+// Whether the tokens first..end have a quote that may not be what it was taken for, whatever quotes
+// are around it.
+pub fn has_ambiguous_quote(source: Source, first: Size, end: Size) -> Bool {
+  source.tokens[first..end].any(token => {
+    spelled = source.text.bytes[token.start..token.end]
+    match token.kind {
+      :string => may_be_apostrophe(spelled[..spelled.size - 1])
+      :cut_string => may_be_apostrophe(spelled)
+      else => false
+    }
+  })
+}
+
+// gdb's L',' is surely one character, but [U', L'] may be two moves. This is given a string without
+// its closing quote.
+fn may_be_apostrophe(string: [u8]) -> Bool {
+  string is ['L' | 'U' | 'N' | 'E', '\'', _, ..] and not scalars.is_one_character(string[2..])
 }

@@ -3,6 +3,7 @@ import ./labels { Kind }
 import ./tokens { quotes }
 
 const digits = ascii_set("0123456789_")
+const octal_digits = ascii_set("01234567")
 const hex_digits = ascii_set("0123456789abcdefABCDEF")
 const number_suffixes: List<Text> = ["", "n", "L", "f", "UL", "u"]
 const special_numbers: List<Text> = ["nan", "inf", "infinity"]
@@ -97,6 +98,19 @@ pub fn unquote(token: Str, is_closed: Bool) -> Text {
   }
 
   decoded + rest
+}
+
+// Whether this is all one character or one escape, even one that unquote leaves as it was written.
+pub fn is_one_character(text: [u8]) -> Bool {
+  match text {
+    ['\\', '0'..='7', ..] => text.skip(1, octal_digits) == text.size
+    ['\\', 'x', ..] => text.skip(2, hex_digits) == text.size
+    ['\\', 'u' | 'U', _, ..] => escaped(text[1..]) is some((_, size)) and size + 1 == text.size
+    else => {
+      start = if text is ['\\', _, ..] { 1 } else { 0 }
+      text.decode_char(start) is some((_, size)) and start + size == text.size
+    }
+  }
 }
 
 // Reads what follows a backslash, and returns the character and how many bytes spelled it.

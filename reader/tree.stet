@@ -169,7 +169,7 @@ fn Builder.add_entry(
   content = entry.value.of(atoms)
   position = atoms.get(entry.value.start)?.first else atoms[atoms.size - 1].end
   id = if entry.is_fragment and not content.any(atom => atom.is_group()) {
-    @add_leaf(parent, :raw, content, position)
+    @add_leaf(source, parent, :raw, content, position)
   } else {
     @add_value(source, parent, content, position)
   }
@@ -251,7 +251,7 @@ fn Builder.add_scalar(
   position: Size,
   otherwise: Kind,
 ) -> Id {
-  id = @add_leaf(parent, scalar_kind(source, atoms) else otherwise, atoms, position)
+  id = @add_leaf(source, parent, scalar_kind(source, atoms) else otherwise, atoms, position)
   if @tree.slots[id].kind is :string { @tree.slots[id].body_end = atoms[0].end }
   if quoting.has_doubtful_string(source, position, @tree.slots[id].end) {
     @tree.slots[id].guess = :value_end
@@ -271,9 +271,18 @@ fn scalar_kind(source: Source, atoms: [Atom]) -> Kind? {
   if marks.is_string(source, atoms) { :string } else { none }
 }
 
-fn Builder.add_leaf(edit self, parent: Id, kind: Kind, atoms: [Atom], first: Size) -> Id {
+fn Builder.add_leaf(
+  edit self,
+  source: Source,
+  parent: Id,
+  kind: Kind,
+  atoms: [Atom],
+  first: Size,
+) -> Id {
   id = @add(new_slot(parent, kind, atoms, first))
-  @own(id, first, @tree.slots[id].end)
+  end = @tree.slots[id].end
+  @own(id, first, end)
+  if quoting.has_ambiguous_quote(source, first, end) { @tree.slots[id].guess = :value_end }
   id
 }
 

@@ -60,7 +60,12 @@ test "a prefix doesn't change how a string is read" {
   for place in ["§", "[§, 1]", "\{w = §, n = 3}", "<T §>", "\{§: §}", "[§..., 1]"] {
     for _ in 0..20 {
       string = quote + escaped(noise(edit rng)) + quote
-      expect sketch(place.replace("§", prefix + string)) == sketch(place.replace("§", string))
+      drawn = sketch(place.replace("§", prefix + string))
+
+      // These may be apostrophes, and guesses.tests says when they're labeled.
+      is_ambiguous = quote == "'" and prefix is "L" | "U" | "N" | "E"
+      expect (if is_ambiguous { drawn.replace("?", "") } else { drawn })
+        == sketch(place.replace("§", string))
     }
   }
 }
