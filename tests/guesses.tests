@@ -178,3 +178,7 @@ test "single quotes after a capital are a guess just if they hold more than one 
     }
   }
 }
+
+expect sketch(`{Smith, John=1}`) == `{'Smith' | John: 1}?`
+expect sketch("datetime(2027, 1, tz=utc)") == "datetime(2027 | 1 | tz: 'utc')"
+expect sketch(`{ a: 1, [Circular] }`) == `{a: 1 | @}` and sketch(`{a=1, ...}`) == `{a: 1 | ~!}!`
