@@ -182,3 +182,59 @@ test "single quotes after a capital are a guess just if they hold more than one 
 expect sketch(`{Smith, John=1}`) == `{'Smith' | John: 1}?`
 expect sketch("datetime(2027, 1, tz=utc)") == "datetime(2027 | 1 | tz: 'utc')"
 expect sketch(`{ a: 1, [Circular] }`) == `{a: 1 | @}` and sketch(`{a=1, ...}`) == `{a: 1 | ~!}!`
+
+test "a map is a guess just if one of its entries should have had a key" {
+  (entry, lacks_key) = each(
+    ("Smith", true),
+    ("'x'", true),
+    ("7", true),
+    ("[1]", true),
+    ("P(1)", true),
+    ("[...]", true),
+    ("b='y'", false),
+    ("...", false),
+    ("<5 more>", false),
+    ("[Circular]", false),
+    ("(this Map)", false),
+  )
+
+  for (opening, closing) in [("\{", "}"), ("map[", "]"), ("<map[", "]>"), ("", "")] {
+    start = "{opening}a='x', z='y', {entry}"
+    for text in ["{start}{closing}", "{start}, c=1{closing}", "{start}, c=1"] {
+      dump = dumps.parse(text)
+      expect dump.value().kind() is :map and (dump.value().guess() == :separator) == lacks_key
+    }
+
+    // The cut may have taken the rest of the last entry.
+    if closing.is_empty() { continue }
+    for kept in 0..closing.size {
+      expect dumps.parse(start + closing[..kept]).value().guess() is none
+    }
+  }
+}
+
+test "no map has an entry without a key silently" (seed: u64) {
+  var rng = random.new(seed)
+  for _ in 0..300 {
+    place = [
+      "§",
+      "\{§, b=1}",
+      "\{a: 'x', §}",
+      "<Map(a -> 'x', §)",
+      "[a: 1, b: 2, §]",
+      "a='x', b='y', §",
+    ][rng.below(6)]
+    dump = dumps.parse(place.replace("§", noise(edit rng)))
+    for node in dump.root().walk() {
+      if node.kind() is not :map or node.guess() is not none { continue }
+      for at, child in node.children() {
+        is_at_cut = node.loss() == :cut_off and at + 1 == node.child_count()
+        is_silent =
+          child.key() is none and child.kind() is not :omitted | :circular and not is_at_cut
+
+        // This shows the text if it fails.
+        expect (if is_silent { dump.source() } else { "" }) == ""
+      }
+    }
+  }
+}
