@@ -6,7 +6,6 @@
 - **Should `Error('a '⏎ 'b')` be labeled as a guess?** It's as unsettled as `['a '⏎ 'b']`, but the rule only names lists. It's a record of two strings, with no label.
 - **Which should `value()` pick from `[http-nio-8080-exec-1] INFO [1, 2, 3]`?** It picks the longer, which is the tag. For the same reason, a line of code in a Python traceback can beat the object in its message. It could prefer the last one, or learn more kinds of frames.
 - **Which other marks of omission should be known?** `⋯`, `. . .` and `<5 hidden>` are ordinary values, so their list is called whole. A count with a comma, as in `<1,000 more>`, is split there, and only the brackets around it are incomplete.
-- **Should a map with a keyless entry be labeled as a guess?** Java's `{Smith, John=1}` has one key with a comma, and Lua's `{x, a=1}` has two entries. Both are read as two, with no label.
 - **Should other kinds of quoting be read?** Triple quotes, SQL's doubled quotes and a flag after the quote, as in `r"a"i`, give a string that's labeled as a guess, and may end in the wrong place. JSON with escaped quotes, as in `{\"a\":\"x,y\"}`, has no strings at all.
 
 ## Rules that must always hold

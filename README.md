@@ -78,6 +78,7 @@ tests/samples.tests shows how it reads Python, Node, Go, Rust, Java, Perl, gdb, 
 
 **Readings that the text can't settle.** These keep the likelier tree, and are labeled as a guess. So they aren't exact even where the reading is right.
 - A string in single quotes after `L`, `U`, `N` or `E`, or the value that holds it, has the guess `:value_end`, as in `[U', L']` or SQL's `N'a,b'`. One with at most one character or one escape, as gdb prints, has none, so `[U',']` is exact. An octal or `\x` escape may have any number of digits.
+- A map with an entry that has no key has the guess `:separator`, as in Java's `{Smith, John=1}` or Lua's `{x, a=1}`, and so do bare pairs. A mark of omission, a circular reference and the last entry of a map that's cut off don't count. A record may have such entries, as `datetime(2027, 1, tz=utc)` does.
 
 **Quotes inside a word.** NOTES.md lists the prefixes that a string may have, such as gdb's `L"…"` and Elixir's `~s"…"`. After any other word, a `"` starts a string only if its partner ends a value, as in `#"a,b"`.
 - So a string with an unlisted prefix isn't seen as one if it's in single quotes, if it's cut before its closing quote, or if the prefix ends in a digit or a character that isn't ASCII. Nor is a cut `N'Smith, Jo`, which starts like N'Djamena.

@@ -86,6 +86,7 @@ fn Builder.read_top(edit self, source: Source) {
   @tree.slots[0].kind = :map
   (pairs, layout) = wrapping.split(source, copy content, setting)
   @add_entries(source, 0, pairs, setting, layout)
+  @label_missing_keys(0, is_cut: atoms[atoms.size - 1].is_cut)
 }
 
 // Recognizes "id=7" and "$1 = {…}".
@@ -111,6 +112,23 @@ fn Builder.read_collection(edit self, source: Source, pending: Pending) {
   if slot.kind is :list and wrapping.may_be_one_string(source, atoms, setting) {
     slot.guess = slot.guess else :separator
   }
+
+  // In <Map(a -> 1), it's the outer bracket that's cut off.
+  if slot.kind is :map and slot.opening is some(opening) {
+    @label_missing_keys(id, is_cut: source.atom_at(opening).is_cut)
+  }
+}
+
+// The entry with no key in {Smith, John=1} may be part of the one beside it. A mark needs no key,
+// and the last entry of a map that's cut off may have lost its binder.
+fn Builder.label_missing_keys(edit self, map: Id, is_cut: Bool) {
+  children = @tree.slots[map].children
+  lacking = children.find_where(child => {
+    @tree.slots[child].key is none and @tree.slots[child].kind is not :omitted | :circular
+  })
+
+  if lacking is none or (is_cut and lacking == children.size - 1) { return }
+  @tree.slots[map].guess = @tree.slots[map].guess else :separator
 }
 
 // In "Task(note=1) call Bo, id=3)", the record really ends at the stray bracket. So may any group
