@@ -114,7 +114,6 @@ test "a list of only strings on their own lines is a guess, wherever it stands" 
 expect sketch("['a' 'b'\n 'c']") == `["a" | "b" | "c"]`
 expect sketch("['a'\n 'b'\n 1]") == `["a" | "b" | 1]`
 expect sketch("['a'\n 'b'; 1]") == "[''a'\n 'b'' | 1]?"
-expect sketch("Error('a'\n 'b')") == `Error("a" | "b")`
 
 expect sketch("'a'\n'b'") == `<"a" | "b">`
   and sketch("- 'a'\n+ 'b'") == `<raw'-' | "a" | raw'+' | "b">`
@@ -124,3 +123,6 @@ expect sketch("[1, 'a'\n '...(remaining elements truncated)...']") == `[1 | "a"!
 
 expect sketch("\{a: 1\n b: 'x'\n '...(remaining elements truncated)...'}")
   == `{a: 1 | b: "x" | ~!}!`
+
+expect sketch("Error('a '\n 'b')") == `Error("a " | "b")?`
+expect sketch("Error('a',\n 'b')") == `Error("a" | "b")`
