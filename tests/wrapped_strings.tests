@@ -126,3 +126,21 @@ expect sketch("\{a: 1\n b: 'x'\n '...(remaining elements truncated)...'}")
 
 expect sketch("Error('a '\n 'b')") == `Error("a " | "b")?`
 expect sketch("Error('a',\n 'b')") == `Error("a" | "b")`
+
+test "a collection of one wrapped string has it whole, or is a guess" (seed: u64) {
+  var rng = random.new(seed)
+  for name in ["", "Error", "app.Failure", "List", "Map"] {
+    for brackets in ["(§)", "[§]", "\{§}", "(\n  §\n)", "(§"] {
+      parts = List.filled_by(2 + rng.below(3), _ => "'{escaped(noise(edit rng))}'")
+      printout = name + brackets.replace("§", parts.join(["\n", "\r\n  "][rng.below(2)]))
+      place = ["§", "<§>", "got §", "T(a=1, b=§)"][rng.below(4)]
+      dump = dumps.parse(if brackets == "(§" { printout } else { place.replace("§", printout) })
+      string = try dump.root().walk().first_where(node => node.kind() is :string)
+      holder = try string.parent()
+
+      // This shows the text if it fails.
+      is_silent = holder.child_count() > 1 and holder.guess() != :separator
+      expect (if is_silent { dump.source() } else { "" }) == ""
+    }
+  }
+}
