@@ -3,7 +3,6 @@
 ## Open questions about the spec
 - **Are Node's `[Function]`, `[AsyncFunction]`, `[Getter]`, `[Setter]` and `[Getter/Setter]` left-out objects?** Each is one capitalized word in square brackets, but it describes a value, and was never read as a list. They're unquoted text, with no label. A longer word, such as `[FunctionCall]`, follows the rule for `[User]`.
 - **Is a key that was itself wrapped one string?** Node prints a Map's long key as `'a' +⏎ 'b' => 1`, where ⏎ is a line break. A `+` always joins, but a key is never joined to the string before it. Parts with `+` that start an entry are read as one key. After another key's value, as in `a: 'x' +⏎ 'b': 1`, they aren't joined.
-- **Should `Error('a '⏎ 'b')` be labeled as a guess?** It's as unsettled as `['a '⏎ 'b']`, but the rule only names lists. It's a record of two strings, with no label.
 - **Which should `value()` pick from `[http-nio-8080-exec-1] INFO [1, 2, 3]`?** It picks the longer, which is the tag. For the same reason, a line of code in a Python traceback can beat the object in its message. It could prefer the last one, or learn more kinds of frames.
 - **Which other marks of omission should be known?** `⋯`, `. . .` and `<5 hidden>` are ordinary values, so their list is called whole. A count with a comma, as in `<1,000 more>`, is split there, and only the brackets around it are incomplete.
 - **Should other kinds of quoting be read?** Triple quotes, SQL's doubled quotes and a flag after the quote, as in `r"a"i`, give a string that's labeled as a guess, and may end in the wrong place. JSON with escaped quotes, as in `{\"a\":\"x,y\"}`, has no strings at all.

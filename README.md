@@ -70,8 +70,8 @@ tests/samples.tests shows how it reads Python, Node, Go, Rust, Java, Perl, gdb, 
 - `[Object]` and `[Array]` are `:omitted` wherever they stand, and `[Circular]` is `:circular`.
 
 **Wrapped strings.** Quoted parts, one on each line, are one string if a `+` ends each line but the last. With no `+`, they're one string if they're the value of a key, or if their collection's entries are separated by commas. `text()` puts the parts together, and `source()` and `indented()` show them as they were printed. If the last part is cut off, so is the string.
-- A list of only strings, with only line breaks between them, can't be settled. They stay separate items, and the list has the guess `:separator`. That includes Python's `('a '⏎ 'b')`, where ⏎ is a line break.
-- Elsewhere, parts with no `+` stay apart with no label, as they do in `Error('a '⏎ 'b')` or among the words of a log line. A `+` that starts a line, or has no line break after it, joins nothing.
+- A list or a record of only strings, with only line breaks between them, can't be settled. They stay separate items, and it has the guess `:separator`. That includes Python's `('a '⏎ 'b')` and `Error('a '⏎ 'b')`, where ⏎ is a line break.
+- Elsewhere, parts with no `+` stay apart with no label, as they do in `['a'⏎ 'b'⏎ 1]` or among the words of a log line. A `+` that starts a line, or has no line break after it, joins nothing.
 - A string that's a key is never joined to the one before it. A long key is only put together if it has `+` signs, and comes first or after a comma or a semicolon.
 - Two strings that merely lack the comma between their lines are joined.
 - If the text is cut just after a part's closing quote, only the collection around it is marked.

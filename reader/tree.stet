@@ -109,7 +109,7 @@ fn Builder.read_collection(edit self, source: Source, pending: Pending) {
   is_empty = @tree.slots[id].children.all(child => @tree.slots[child].kind is :omitted)
   edit slot = @tree.slots[id]
   slot.kind = kinds.collection_kind(setting, layout, is_empty)
-  if slot.kind is :list and wrapping.may_be_one_string(source, atoms, setting) {
+  if slot.kind is :list | :record and wrapping.may_be_one_string(source, atoms, setting) {
     slot.guess = slot.guess else :separator
   }
 
