@@ -238,3 +238,13 @@ test "no map has an entry without a key silently" (seed: u64) {
     }
   }
 }
+
+test "JSON with escaped quotes is a guess" {
+  split = dumps.parse(`{\"a\":\"x,y\"}`)
+  expect split.value().children().map(child => child.guess()) == [:value_end, :value_end]
+
+  dump = dumps.parse(`{\"a\":1,\"b\":2}`)
+  map = dump.value()
+  expect map.kind() is :map and map.child_count() == 2 and map.is_whole() and not map.is_exact()
+  expect dumps.parse(`{"m":"say \"x,y\""}`).value().is_exact()
+}
