@@ -248,3 +248,24 @@ test "JSON with escaped quotes is a guess" {
   expect map.kind() is :map and map.child_count() == 2 and map.is_whole() and not map.is_exact()
   expect dumps.parse(`{"m":"say \"x,y\""}`).value().is_exact()
 }
+
+test "an escaped quote outside any string labels the node that it's in" (seed: u64) {
+  var rng = random.new(seed)
+  for _ in 0..300 {
+    // With no other quotes in the garbage, there are no strings.
+    around = List.filled_by(2, _ => noise(edit rng).replace("\"", "").replace("'", ""))
+    place = ["§", "\{§: 1}", "T(a=§, b=1)", "T(a=1, §", "[§(1)]", "<§ a=1>"][rng.below(6)]
+    text = place.replace("§", around.join(`\"`))
+    at = try text.find('"')
+    dump = dumps.parse(text)
+    node = (try dump.pieces().first_where(piece => piece.end > at)).node
+    is_value_silent = node.kind() is :raw
+      and node.parent() is some(value)
+      and value.kind() is :mixed
+      and value.parent() is not none
+      and value.guess() is none
+
+    // This shows the text if it fails.
+    expect (if node.guess() is none or is_value_silent { dump.source() } else { "" }) == ""
+  }
+}
