@@ -5,7 +5,6 @@
 - **Is a key that was itself wrapped one string?** Node prints a Map's long key as `'a' +⏎ 'b' => 1`, where ⏎ is a line break. A `+` always joins, but a key is never joined to the string before it. Parts with `+` that start an entry are read as one key. After another key's value, as in `a: 'x' +⏎ 'b': 1`, they aren't joined.
 - **Which should `value()` pick from `[http-nio-8080-exec-1] INFO [1, 2, 3]`?** It picks the longer, which is the tag. For the same reason, a line of code in a Python traceback can beat the object in its message. It could prefer the last one, or learn more kinds of frames.
 - **Which other marks of omission should be known?** `⋯`, `. . .` and `<5 hidden>` are ordinary values, so their list is called whole. A count with a comma, as in `<1,000 more>`, is split there, and only the brackets around it are incomplete.
-- **Should other kinds of quoting be read?** Triple quotes, SQL's doubled quotes and a flag after the quote, as in `r"a"i`, give a string that's labeled as a guess, and may end in the wrong place. JSON with escaped quotes, as in `{\"a\":\"x,y\"}`, has no strings at all.
 
 ## Rules that must always hold
 1. None of my text is lost. Every character belongs to a node or a separator, and what can't be read is kept as raw text.

@@ -79,11 +79,14 @@ tests/samples.tests shows how it reads Python, Node, Go, Rust, Java, Perl, gdb, 
 **Readings that the text can't settle.** These keep the likelier tree, and are labeled as a guess. So they aren't exact even where the reading is right.
 - A string in single quotes after `L`, `U`, `N` or `E`, or the value that holds it, has the guess `:value_end`, as in `[U', L']` or SQL's `N'a,b'`. One with at most one character or one escape, as gdb prints, has none, so `[U',']` is exact. An octal or `\x` escape may have any number of digits.
 - A map with an entry that has no key has the guess `:separator`, as in Java's `{Smith, John=1}` or Lua's `{x, a=1}`, and so do bare pairs. A mark of omission, a circular reference and the last entry of a map that's cut off don't count. A record may have such entries, as `datetime(2027, 1, tz=utc)` does.
+- JSON with escaped quotes, as in `{\"a\":\"x,y\"}`, has no strings, so its commas and brackets count. Each unquoted value or key that holds `\"` outside any string has the guess `:value_end`. So does such raw text, and a collection with one in its name.
+- A node has just one guess, so one that's in doubt for two reasons may show the other.
 
 **Quotes inside a word.** NOTES.md lists the prefixes that a string may have, such as gdb's `L"…"` and Elixir's `~s"…"`. After any other word, a `"` starts a string only if its partner ends a value, as in `#"a,b"`.
 - So a string with an unlisted prefix isn't seen as one if it's in single quotes, if it's cut before its closing quote, or if the prefix ends in a digit or a character that isn't ASCII. Nor is a cut `N'Smith, Jo`, which starts like N'Djamena.
 - A stray quote can find a partner by chance, and what lies between them is then a string. `[x"y, z"]` is labeled as a guess.
 - Strings that have no quotes, such as Elixir's `~r/a,b/`, aren't recognized. A letter right after the closing quote, as in `~r"a"i`, keeps the string open, and it's labeled as a guess.
+- No other kinds of quoting are read. Triple quotes and SQL's doubled quotes give a string that's labeled as a guess, and may end in the wrong place.
 
 ## What's proved
 These hold for every text, whenever the call returns.

@@ -49,6 +49,9 @@ pub fn has_ambiguous_quote(source: Source, first: Size, end: Size) -> Bool {
     match token.kind {
       :string => may_be_apostrophe(spelled[..spelled.size - 1])
       :cut_string => may_be_apostrophe(spelled)
+
+      // JSON that was itself quoted has strings that aren't read, as in {\"a\":\"x,y\"}.
+      :word => spelled.contains(`\"`)
       else => false
     }
   })

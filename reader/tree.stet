@@ -234,7 +234,7 @@ fn Builder.add_value(edit self, source: Source, parent: Id, atoms: [Atom], posit
   }
 
   if names.head_of(source, atoms, atoms.size - 1) is some(head) and head.start == 0 {
-    return @add_collection(parent, atoms, head)
+    return @add_collection(source, parent, atoms, head)
   }
 
   if prose.has_structure(source, atoms) { return @add_mixed(source, parent, atoms) }
@@ -246,6 +246,12 @@ fn Builder.add_mixed(edit self, source: Source, parent: Id, atoms: [Atom]) -> Id
   id = @add(new_slot(parent, :mixed, atoms, atoms[0].first))
   @own_level(id, atoms)
   @add_segments(source, id, atoms)
+  has_ambiguous_text = @tree.slots[id].children.any(child => {
+    slot = @tree.slots[child]
+    slot.kind is :raw and quoting.has_ambiguous_quote(source, slot.first, slot.end)
+  })
+
+  if has_ambiguous_text { @tree.slots[id].guess = :value_end }
   id
 }
 
@@ -253,7 +259,7 @@ fn Builder.add_segments(edit self, source: Source, parent: Id, atoms: [Atom]) {
   for segment in prose.segments(source, atoms) {
     content = segment.range.of(atoms)
     id = match segment.head {
-      some(head) => @add_collection(parent, content, head)
+      some(head) => @add_collection(source, parent, content, head)
       none => @add_scalar(source, parent, content, content[0].first, otherwise: :raw)
     }
 
@@ -315,8 +321,16 @@ fn string_loss(atoms: [Atom]) -> Loss? {
 }
 
 // The last atom is the group, and any others are its name.
-fn Builder.add_collection(edit self, parent: Id, atoms: [Atom], head: Head) -> Id {
+fn Builder.add_collection(edit self, source: Source, parent: Id, atoms: [Atom], head: Head) -> Id {
   group = atoms[atoms.size - 1]
+  guess: Guess? = if @doubted.has(group.first) {
+    :closing_bracket
+  } else if quoting.has_ambiguous_quote(source, atoms[0].first, head.body) {
+    :value_end
+  } else {
+    none
+  }
+
   id = @add(Slot {
     kind: :list,  // Reading its entries settles which kind of collection it is.
     first: atoms[0].first,
@@ -326,7 +340,7 @@ fn Builder.add_collection(edit self, parent: Id, atoms: [Atom], head: Head) -> I
     body_end: head.body_end,
     name: head.name,
     parent,
-    guess: if @doubted.has(group.first) { :closing_bracket } else { none },
+    guess,
   })
 
   @own(id, atoms[0].first, head.body)

@@ -95,8 +95,8 @@ test "a string in double quotes is whole after any ASCII character but a digit o
 }
 
 test "a double quote that isn't one of a pair opens no string" {
-  value = each(`6"`, `5'10"`, `½"`, `ארה"ב`, `\"a\"`)
-  expect sketch("[{value}, {value}, \" x\"]") == "['{value}' | '{value}' | \" x\"]"
+  (value, label) = each((`6"`, ""), (`5'10"`, ""), (`½"`, ""), (`ארה"ב`, ""), (`\"a\"`, "?"))
+  expect sketch("[{value}, {value}, \" x\"]") == "['{value}'{label} | '{value}'{label} | \" x\"]"
   expect sketch(`T(a=x"y, b="z", c="")`) == `T(a: 'x"y' | b: "z" | c: "")`
   expect sketch(`T(a="said "no", twice", n=1)`) == `T(a: "said "no"? | 'twice"' | n: 1)`
 }
