@@ -111,3 +111,11 @@ test "what's in a string doesn't change the tree of any garbage around it" (seed
       == structure(template.replace("§", "x"))
   }
 }
+
+test "JSON's escapes are decoded" {
+  dump = dumps.parse(`{"u":"https:\/\/x.io\/a","p":"a\\/b","c":"\b\f"}`)
+  map = dump.value()
+  expect map.kind() is :map and map.is_exact()
+  expect map.get("u")?.text() == "https://x.io/a" and map.get("p")?.text() == `a\/b`
+  expect map.get("c")?.text() == "\u{8}\u{c}"
+}
