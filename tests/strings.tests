@@ -1,5 +1,6 @@
 // Rule 3: brackets and commas inside a quoted string never affect the structure.
 import dumps
+import json
 import random
 import ./coverage { uncolored }
 import ./noise { noise }
@@ -118,4 +119,37 @@ test "JSON's escapes are decoded" {
   expect map.kind() is :map and map.is_exact()
   expect map.get("u")?.text() == "https://x.io/a" and map.get("p")?.text() == `a\/b`
   expect map.get("c")?.text() == "\u{8}\u{c}"
+}
+
+// Every escape in JSON's grammar, and the letters that could be taken for one.
+const json_bits: List<Text> = [
+  `\"`,
+  `\\`,
+  `\/`,
+  `\b`,
+  `\f`,
+  `\n`,
+  `\r`,
+  `\t`,
+  `\u00e9`,
+  `\ud83d\ude00`,
+  "/",
+  "b",
+  "f",
+  "u",
+  "é",
+]
+
+test "a JSON string has the text that a JSON parser gives it" (seed: u64) {
+  var rng = random.new(seed)
+  for _ in 0..100 {
+    inside = List.filled_by(rng.below(6), _ => json_bits[rng.below(json_bits.size)]).join("")
+    expected = json.decode<Text>("\"{inside}\"")
+    for (opening, closing) in [("\"", "\""), ("'", "'"), ("b'", "'"), ("\"", "")] {
+      string = opening + inside + closing
+      expect dumps.parse("[1, {string}").value().at(1)?.text() == expected
+    }
+
+    expect dumps.parse("\{\"{inside}\": 7}").value().get(expected)?.to_int() == 7
+  }
 }
