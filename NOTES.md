@@ -28,7 +28,7 @@
 - A string is cut off if a last `+` has nothing after it, in a collection that's cut off or after two parts.
 - Where each entry has its own line, a quoted part right at the cut may have been the next key. It's joined to the value before it, which is labeled as a guess.
 - A line break alone never joins the strings of a Clojure map whose keys and values pair up, or Django's quoted mark.
-- `text()` decodes the escapes that languages agree on, and leaves others, such as `\xe9`, as written.
+- `text()` decodes all of JSON's escapes, including `\/`, `\b` and `\f`, and the others that languages agree on. It does so in every string, even a raw one or an unescaped Windows path, and leaves the rest, such as `\xe9`, as written.
 - Entries are separated by commas, semicolons, line breaks or spaces, preferred in that order. A `|` is no separator. Keys are joined to values by `=`, `:`, `=>` or `->`, or by a space in Clojure's maps.
 - Among keys, a comma with no key after it belongs to the unquoted value before it.
 - With no keys, a comma separates unless it's spaced differently from the others, so `[Smith, John]` is two items and isn't labeled.

@@ -119,7 +119,9 @@ fn escaped(text: [u8]) -> (Char, Size)? {
     ['n', ..] => ('\n', 1)
     ['r', ..] => ('\r', 1)
     ['t', ..] => ('\t', 1)
-    ['\\' | '"' | '\'' | '`', ..] => (Char(text[0]), 1)
+    ['b', ..] => ('\u{8}', 1)
+    ['f', ..] => ('\u{c}', 1)
+    ['\\' | '/' | '"' | '\'' | '`', ..] => (Char(text[0]), 1)
     ['x', '0'..='7', _, ..] => (try code_point(text[1..3]), 3)
     ['u', '{', ..] => {
       end = text.skip(2, hex_digits)
