@@ -122,3 +122,8 @@ test "nothing that holds a mark is whole, however it's wrapped" {
     expect (if holders.any(node => node.is_whole()) { dump.source() } else { "" }) == ""
   }
 }
+
+expect sketch("[1, 2, ⋯]") == "[1 | 2 | ~!]!"
+expect sketch("[1, <5 hidden>]") == "[1 | ~!?]!"
+expect dumps.parse("[1, <5 hidden>]").value().at(1)?.omitted_count() == 5
+expect sketch("[1, . . .]") == "[1 | '. . .']"
