@@ -1,5 +1,6 @@
 import dumps
 import random
+import ./noise { noise }
 import ./sketch { sketch }
 
 fn any_mark() -> Str {
@@ -127,3 +128,54 @@ expect sketch("[1, 2, ⋯]") == "[1 | 2 | ~!]!"
 expect sketch("[1, <5 hidden>]") == "[1 | ~!?]!"
 expect dumps.parse("[1, <5 hidden>]").value().at(1)?.omitted_count() == 5
 expect sketch("[1, . . .]") == "[1 | '. . .']"
+
+// Each § is where a printer may put a mark.
+const places: List<Text> = [
+  "§",
+  "[1, §]",
+  "[1,§,2]",
+  "[1 2 §]",
+  "[1, 2 §]",
+  "[1, §",
+  "[1, 2, (§)]",
+  "[[1, 2]§]",
+  "List(§)",
+  "T(a=§, b=2)",
+  "T(a=x, §)",
+  "T(a='abc'§, b=2)",
+  "T(a=see [1, §] here)",
+  "<T a='abc'§ b=2>",
+  "<T §>",
+  "\{A:1 B:2 §}",
+  "\{:a 1, §}",
+  "\{\n  a: 1\n  §\n}",
+  "a=12 §",
+  "got 'abc'§ here",
+  "O(id=12 §",
+  "E\n\t§\nO(1)",
+]
+
+// The tree and its counts, with one spelling put for another in the text of its values.
+fn reading(text: Str, spelling: Str, usual: Str) -> Text {
+  dump = dumps.parse(text)
+  "{sketch(text).replace(spelling, usual)} {dump.root().walk().map(node => node.omitted_count())}"
+}
+
+test "another spelling of a mark reads as the usual one does, wherever it stands" (seed: u64) {
+  var rng = random.new(seed)
+  for (spelling, usual) in [("⋯", "…"), ("<5 hidden>", "<5 more>")] {
+    garbage = List.filled_by(50, _ => "{noise(edit rng)}§{noise(edit rng)}")
+    for place in places + garbage {
+      mark = ["§", "§ 5 more", "§ (truncated)", "<§>", "... §", "x§"][rng.below(6)]
+      text = place.replace("§", mark)
+      expect reading(text.replace("§", spelling), spelling, usual)
+        == reading(text.replace("§", usual), spelling, usual)
+    }
+  }
+}
+
+test "hidden is an ordinary word anywhere else" {
+  value =
+    each("hidden", "5 hidden", "(5 hidden)", "<hidden>", "<5 hidden layers>", "<Net 5 hidden>")
+  expect dumps.parse("T(a={value})").value().is_exact()
+}
