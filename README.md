@@ -60,6 +60,12 @@ tests/samples.tests shows how it reads Python, Node, Go, Rust, Java, Perl, gdb, 
 - A code that's spelled with a backslash, as in `'a\x1b[0mb'`, is the string's own data, and `text()` keeps it.
 - A node neither starts nor ends with a code, so the codes at its edges belong to the node around it, in pieces of whitespace. The root has the whole text.
 
+**Marks of omission.** These are the marks that are known, each up to 80 bytes long. Any other, such as `. . .`, is an ordinary value, and its collection is called whole.
+- Dots: `...` or more, `…` or `⋯`. They may have a mark's words and a count with them, as in `... 97 more items`, `... +3`, `<...>` and `...(truncated)`. Also `..` alone, and Django's `'...(remaining elements truncated)...'`.
+- `truncated`, `omitted`, `elided`, `snip` or `snipped`, in brackets or with a count, as in `<truncated>` and `12 items omitted`. Also Python's `[45 chars]`.
+- A count with `more`, `remaining` or `others`, as in `5 more` and `<5 more>`. Also `<5 hidden>`, in just that form, and a count of `items`, `elements` or `entries` in brackets, as in `(3 items)`. These, `[Object]` and `[Array]` may be values, so they have the guess `:omission`.
+- A mark's other words are `item`, `element`, `chars`, `character(s)`, `byte(s)`, `lines`, `fields`, `keys`, `properties`, `rows`, `values`, `output`, `message`, `other` and `and`.
+
 **Stack frames.** A line that's indented and then begins with `at ` is a frame. `value()` picks nothing that lies wholly within one, though its nodes are still under `root()`.
 - Other traces aren't recognized, such as Python's, Go's, or one whose indentation or line breaks were stripped.
 - An object that's printed on a frame's line is passed over too, unless it runs on to another line, as the fields of Node's errors usually do. A frame that's cut off with more lines after it runs on as well, so it can be picked.

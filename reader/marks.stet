@@ -44,7 +44,7 @@ pub fn omission(source: Source, atoms: [Atom]) -> Omission? {
   // Node prints these for an object that's too deep.
   if text is "[Object]" | "[Array]" { return Omission { is_guess: true } }
   if text.size > longest_mark { return none }
-  wording = try wording_of(text)
+  wording = try wording_of(source, atoms)
   if wording.numbers > 1 or has_collection(atoms) or starts_with_item(atoms) { return none }
 
   // allow(may-not-terminate): It only comes back here with a group inside this one, which is no
@@ -73,16 +73,20 @@ pub fn omission(source: Source, atoms: [Atom]) -> Omission? {
 }
 
 // This is none if the text has a word or a symbol that no mark has.
-fn wording_of(text: [u8]) -> Wording? {
-  var wording = Wording {}, at = 0
+fn wording_of(source: Source, atoms: [Atom]) -> Wording? {
+  text = source.text.bytes[..source.offset((try atoms.last()).end)]
+  var wording = Wording {}, at = source.offset(atoms[0].first)
   while at < text.size {
     if punctuation.has(text[at]) {
       at += 1
-    } else if text[at..].starts_with("…") {
+    } else if text[at..].starts_with("…") or text[at..].starts_with("⋯") {
       at += "…".size
     } else if text[at].is_digit() {
       wording.numbers += 1
       at = text.skip(at, digits)
+    } else if is_hidden_count(source.text, at) {
+      wording.roles.push(:more)
+      at += "hidden".size
     } else {
       size = text[at..].find_where(byte => not is_alphanumeric(byte)) else text.size - at
       wording.roles.push(try word_role(text[at..at + size].lower_ascii().utf8_lossy()))
@@ -91,6 +95,16 @@ fn wording_of(text: [u8]) -> Wording? {
   }
 
   wording
+}
+
+// Whether the word that starts here is that of <5 hidden>. Elsewhere, "5 hidden" may well be a
+// value.
+fn is_hidden_count(text: [u8], word: Size) -> Bool {
+  if not text[word..].first_items("hidden>".size).equals_no_case_ascii("hidden>") { return false }
+  count = text[..word].strip_suffix(" ") else return false
+  count.find_last_where(byte => not byte.is_digit()) is some(bracket)
+    and count[bracket] == '<'
+    and bracket + 1 < count.size
 }
 
 // […] and items(3) are collections, though they're spelled with a mark's words.
@@ -124,7 +138,9 @@ fn starts_with_item(atoms: [Atom]) -> Bool {
   first.text[0].is_digit() and not has_noun
 }
 
-fn has_dots(atom: Atom) -> Bool { atom.text.contains("...") or atom.text.contains("…") }
+fn has_dots(atom: Atom) -> Bool {
+  atom.text.contains("...") or atom.text.contains("…") or atom.text.contains("⋯")
+}
 
 // Where the longest mark at the end of these atoms starts, as in "'abc'... 5 more characters".
 pub fn trailing_omission(source: Source, atoms: [Atom]) -> Size? {

@@ -224,7 +224,7 @@ fn punctuation_at(text: [u8], start: Size) -> Token? {
     ['=', ..] => (:equals, 1)
     ['-', '>', ..] => (:arrow, 2)
     ['.', '.', '.', ..] => (:ellipsis, text.skip(start, ".") - start)
-    [0xe2, 0x80, 0xa6, ..] => (:ellipsis, 3)
+    [0xe2, 0x80, 0xa6, ..] | [0xe2, 0x8b, 0xaf, ..] => (:ellipsis, 3)  // … and ⋯
     else => return whitespace_at(text, start)
   }
 

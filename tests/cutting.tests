@@ -56,7 +56,7 @@ fn has_bare_dots(node: Node) -> Bool {
   if node.kind() is not :text | :raw | :mixed { return false }
   source = node.source()
   bare = source[..source.bytes.find_in(openings) else source.size]
-  bare.contains("...") or bare.contains("…")
+  bare.contains("...") or bare.contains("…") or bare.contains("⋯")
 }
 
 test "a collection that's called complete has its closing bracket, and holds no mark" (seed: u64) {

@@ -144,6 +144,7 @@ const places: List<Text> = [
   "T(a=x, §)",
   "T(a='abc'§, b=2)",
   "T(a=see [1, §] here)",
+  "T(a=see § here)",
   "<T a='abc'§ b=2>",
   "<T §>",
   "\{A:1 B:2 §}",
@@ -163,11 +164,11 @@ fn reading(text: Str, spelling: Str, usual: Str) -> Text {
 
 test "another spelling of a mark reads as the usual one does, wherever it stands" (seed: u64) {
   var rng = random.new(seed)
-  for (spelling, usual) in [("⋯", "…"), ("<5 hidden>", "<5 more>")] {
+  for (form, spelling, usual) in [("§", "⋯", "…"), ("<5 §>", "hidden", "more")] {
     garbage = List.filled_by(50, _ => "{noise(edit rng)}§{noise(edit rng)}")
     for place in places + garbage {
       mark = ["§", "§ 5 more", "§ (truncated)", "<§>", "... §", "x§"][rng.below(6)]
-      text = place.replace("§", mark)
+      text = place.replace("§", mark.replace("§", form))
       expect reading(text.replace("§", spelling), spelling, usual)
         == reading(text.replace("§", usual), spelling, usual)
     }
