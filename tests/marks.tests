@@ -180,3 +180,16 @@ test "hidden is an ordinary word anywhere else" {
     each("hidden", "5 hidden", "(5 hidden)", "<hidden>", "<5 hidden layers>", "<Net 5 hidden>")
   expect dumps.parse("T(a={value})").value().is_exact()
 }
+
+test "a count may have commas between its thousands" {
+  (mark, count) = each(("<1,000 more>", 1000), ("... 1,234,567 more items", 1_234_567))
+  dump = dumps.parse("[1, {mark}]")
+  list = dump.value()
+  expect list.kind() is :list and list.loss() == :abridged and list.at(0)?.to_int() == 1
+  expect list.children().map(child => child.omitted_count()) == [none, count]
+}
+
+test "a comma before a mark that starts with its count is a separator" {
+  dump = dumps.parse("[1,200 more]")
+  expect sketch(dump.source()) == "[1 | ~!?]!" and dump.value().at(1)?.omitted_count() == 200
+}
