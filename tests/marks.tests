@@ -1,5 +1,6 @@
 import dumps
 import random
+import ./coverage { expect_nothing_lost }
 import ./noise { noise }
 import ./sketch { sketch }
 
@@ -193,3 +194,66 @@ test "a comma before a mark that starts with its count is a separator" {
   dump = dumps.parse("[1,200 more]")
   expect sketch(dump.source()) == "[1 | ~!?]!" and dump.value().at(1)?.omitted_count() == 200
 }
+
+// Each § is a count.
+const counted_marks: List<Text> = [
+  "... § more items",
+  "…§ more",
+  "⋯ and § others",
+  ".. § more",
+  "... +§",
+  "...(§ more)",
+  "... [truncated § chars]",
+  "... <§ rows>",
+  "<§ more>",
+  "<§ hidden>",
+  "<§ items>",
+  "<... § more>",
+  "<truncated § bytes>",
+  "<more(§)>",
+]
+
+test "a mark reads the same with commas in its count as without them" {
+  mark = counted_marks[each(0..counted_marks.size)]
+  for count in [1000, 25_500, 999_999, 1_234_567, 9_000_000_000_001] {
+    (grouped, bare) = (count.with_commas(), "{count}")
+    for place in places {
+      text = place.replace("§", mark)
+      usual = dumps.parse(text.replace("§", bare))
+      at = try usual.source().bytes.find_bytes(bare)
+      holder = (try usual.pieces().first_where(piece => piece.end > at)).node
+      drawn = reading(text.replace("§", grouped), grouped, bare)
+      expected = reading(usual.source(), grouped, bare)
+      expect_nothing_lost(text.replace("§", grouped))
+
+      // If the mark is only part of an unquoted value, rule 4 may add a label for the comma.
+      if holder.kind() is :omitted | :string {
+        expect drawn == expected
+      } else {
+        expect drawn.replace("?", "") == expected.replace("?", "")
+      }
+    }
+  }
+}
+
+test "a comma still separates where it isn't between the thousands of a mark's count" {
+  (text, count) = each(
+    ("[1,2,...,100,200]", 5),
+    ("[1,... 2,300]", 3),
+    ("[1,... +2,30]", 3),
+    ("[1,... +2,3000]", 3),
+    ("[1,... +2000,300]", 3),
+    ("[1,... +2,  300]", 3),
+    ("[1,... 2 more,300]", 3),
+    ("[... 1,200] more", 2),
+    ("<1,000 rows>", 2),
+    ("<1,200,300>", 3),
+  )
+
+  dump = dumps.parse(text)
+  expect dump.value().child_count() == count
+}
+
+// Rule 4 holds even where the comma is in a mark that ends the value.
+expect sketch("T(a=Loading... 1,000 more)") == "T(a: 'Loading... 1,000 more'!?)!"
+expect sketch(`{a... 1,000 more=3}`) == `{'a... 1,000 more'!?: 3}!`
