@@ -4,7 +4,6 @@
 - **Are Node's `[Function]`, `[AsyncFunction]`, `[Getter]`, `[Setter]` and `[Getter/Setter]` left-out objects?** Each is one capitalized word in square brackets, but it describes a value, and was never read as a list. They're unquoted text, with no label. A longer word, such as `[FunctionCall]`, follows the rule for `[User]`.
 - **Is a key that was itself wrapped one string?** Node prints a Map's long key as `'a' +⏎ 'b' => 1`, where ⏎ is a line break. A `+` always joins, but a key is never joined to the string before it. Parts with `+` that start an entry are read as one key. After another key's value, as in `a: 'x' +⏎ 'b': 1`, they aren't joined.
 - **Which should `value()` pick from `[http-nio-8080-exec-1] INFO [1, 2, 3]`?** It picks the longer, which is the tag. For the same reason, a line of code in a Python traceback can beat the object in its message. It could prefer the last one, or learn more kinds of frames.
-- **Which other marks of omission should be known?** `⋯`, `. . .` and `<5 hidden>` are ordinary values, so their list is called whole. A count with a comma, as in `<1,000 more>`, is split there, and only the brackets around it are incomplete.
 
 ## Rules that must always hold
 1. None of my text is lost. Every character belongs to a node or a separator, and what can't be read is kept as raw text.
@@ -42,6 +41,7 @@
 - A `<` at the very end of the text, or before its last line break, is a collection that was cut off, and not a comparison.
 - A `<` after a name with a capital starts a collection if a key follows, as in `User<id=7`. One before a number does if a `>` closes it, or if the rest of the text is numbers and commas.
 - The last unquoted value in a collection that's cut off is marked as cut off too, even if whitespace and a mark follow it. So is the value before a last mark in bare pairs. A comma ends a value, so the cut `total=1,00` gives the number 1.
+- A count's commas only belong to a mark that begins with dots or `<`. Such a mark is no value, so rule 4 doesn't label it. An unquoted value or key that merely ends in one, as `Loading... 1,000 more` does, is still labeled.
 - `<Item 3>` is a record and `<3 items>` a mark. `<Circular …>` and `<cycle …>` are circular references only if they hold nothing but words.
 - A collection that directly holds a mark of omission is incomplete, even if the mark shortens just one value, as in `Status(msg=Loading...)` or `T(a=see [1, 5 more])`.
 - A left-out object such as `[User]` is incomplete itself, like `[...]`. The collection around it isn't, though it's no longer whole.

@@ -65,6 +65,7 @@ tests/samples.tests shows how it reads Python, Node, Go, Rust, Java, Perl, gdb, 
 - `truncated`, `omitted`, `elided`, `snip` or `snipped`, in brackets or with a count, as in `<truncated>` and `12 items omitted`. Also Python's `[45 chars]`.
 - A count with `more`, `remaining` or `others`, as in `5 more` and `<5 more>`. Also `<5 hidden>`, in just that form, and a count of `items`, `elements` or `entries` in brackets, as in `(3 items)`. These, `[Object]` and `[Array]` may be values, so they have the guess `:omission`.
 - A mark's other words are `item`, `element`, `chars`, `character(s)`, `byte(s)`, `lines`, `fields`, `keys`, `properties`, `rows`, `values`, `output`, `message`, `other` and `and`.
+- In a mark that begins with dots or `<`, the count may have commas between its thousands, as in `<1,000 more>`. In any other, a comma separates, so `[1,200 more]` is 1 and a mark whose count is 200.
 
 **Stack frames.** A line that's indented and then begins with `at ` is a frame. `value()` picks nothing that lies wholly within one, though its nodes are still under `root()`.
 - Other traces aren't recognized, such as Python's, Go's, or one whose indentation or line breaks were stripped.

@@ -1,11 +1,19 @@
 // Shows one level of nesting at a time, with each inner group folded into a single atom.
 import ./brackets { Group, find_groups }
+import ./counts
 import ./tokens { Bracket, Token, TokenKind, covers, tokenize }
 
-pub data Source { text: Str, tokens: List<Token>, groups: List<Group?> }
+pub data Source {
+  text: Str,
+  tokens: List<Token>,
+  groups: List<Group?>,
+  // The tokens of the commas that are inside a mark's count, as in "... 1,000 more".
+  count_commas: Set<Size> = Set(),
+}
 
-// A token, a whole group or a wrapped string, which covers the tokens first..end. A group has the
-// kind of its opening bracket, and a closing bracket only shows up here if it's a stray one.
+// A token, a whole group, a count with commas or a wrapped string, which covers the tokens
+// first..end. A group has the kind of its opening bracket, and a closing bracket only shows up here
+// if it's a stray one.
 pub data Atom { kind: TokenKind, text: Str, first: Size, end: Size, is_cut: Bool }
 
 pub fn Source.new(text: Str) -> Source {
@@ -13,7 +21,9 @@ pub fn Source.new(text: Str) -> Source {
   claim result.tokens == tokenize(text) and result.groups == find_groups(text, result.tokens)
 
   all = tokenize(text)
-  Source { text, groups: find_groups(text, all), tokens: all }
+  var source = Source { text, groups: find_groups(text, all), tokens: all }
+  counts.join_thousands(edit source)
+  source
 }
 
 // The byte offset where a token starts. The index after the last token gives the end of the text.
@@ -50,7 +60,28 @@ pub fn Source.atoms(self, start: Size, limit: Size) -> List<Atom> {
     atoms.push(atom)
   }
 
-  atoms
+  if @count_commas.is_empty() { atoms } else { @with_counts_joined(atoms) }
+}
+
+fn Source.with_counts_joined(self, atoms: [Atom]) -> List<Atom> {
+  from self, atoms
+
+  var joined = List<Atom>()
+  for atom in atoms {
+    is_in_count =
+      @count_commas.has(atom.first) or (atom.first > 0 and @count_commas.has(atom.first - 1))
+    if is_in_count and joined.pop() is some(last) {
+      joined.push(Atom {
+        ..last,
+        text: @text[@offset(last.first)..@offset(atom.end)],
+        end: atom.end,
+      })
+    } else {
+      joined.push(atom)
+    }
+  }
+
+  joined
 }
 
 // The atoms between a group's brackets.
@@ -71,6 +102,16 @@ pub fn Source.is_phrase(self, group: Atom) -> Bool {
   @tokens[group.first + 1..group.inside_end()].all(token => token.kind is :word | :colon | :space)
 }
 
+// Whether these atoms have a comma at any depth, apart from those in a mark's count.
+pub fn Source.has_comma(self, atoms: [Atom]) -> Bool {
+  [first, ..] = atoms else return false
+  for at in first.first..atoms[atoms.size - 1].end {
+    if @tokens[at].kind is :comma and not @count_commas.has(at) { return true }
+  }
+
+  false
+}
+
 pub fn Atom.bracket(self) -> Bracket? {
   if @kind is :open(bracket) { bracket } else { none }
 }
@@ -83,6 +124,9 @@ pub fn Atom.inside_end(self) -> Size {
 pub fn Atom.is_group(self) -> Bool { @kind is :open(_) }
 
 pub fn Atom.is_blank(self) -> Bool { @kind is :space | :newline }
+
+// A count with commas is the only word that has several tokens.
+pub fn Atom.is_count(self) -> Bool { @kind is :word and @end > @first + 1 }
 
 pub fn Atom.is_string(self) -> Bool { @kind is :string | :cut_string }
 

@@ -5,7 +5,7 @@ import ./names
 import ./tokens { is_alphanumeric }
 
 // No printer's mark is nearly this long, and stopping here keeps the search for one linear.
-const longest_mark = 80
+pub const longest_mark = 80
 
 const punctuation = ascii_set(" .+-*()[]<>")
 const digits = ascii_set("0123456789")
@@ -46,6 +46,7 @@ pub fn omission(source: Source, atoms: [Atom]) -> Omission? {
   if text.size > longest_mark { return none }
   wording = try wording_of(source, atoms)
   if wording.numbers > 1 or has_collection(atoms) or starts_with_item(atoms) { return none }
+  if source.has_comma(atoms) { return none }
 
   // allow(may-not-terminate): It only comes back here with a group inside this one, which is no
   // longer than longest_mark.
@@ -83,7 +84,7 @@ fn wording_of(source: Source, atoms: [Atom]) -> Wording? {
       at += "…".size
     } else if text[at].is_digit() {
       wording.numbers += 1
-      at = text.skip(at, digits)
+      at = count_end(text, at)
     } else if is_hidden_count(source.text, at) {
       wording.roles.push(:more)
       at += "hidden".size
@@ -100,9 +101,10 @@ fn wording_of(source: Source, atoms: [Atom]) -> Wording? {
 // Whether the word that starts here is that of <5 hidden>. Elsewhere, "5 hidden" may well be a
 // value.
 fn is_hidden_count(text: [u8], word: Size) -> Bool {
-  if not text[word..].first_items("hidden>".size).equals_no_case_ascii("hidden>") { return false }
+  end = word + "hidden".size
+  if text.get(end) != '>' or not text[word..end].equals_no_case_ascii("hidden") { return false }
   count = text[..word].strip_suffix(" ") else return false
-  count.find_last_where(byte => not byte.is_digit()) is some(bracket)
+  count.find_last_where(byte => not byte.is_digit() and byte != ',') is some(bracket)
     and count[bracket] == '<'
     and bracket + 1 < count.size
 }
@@ -211,7 +213,15 @@ pub fn is_class_name(source: Source, first: Size, end: Size) -> Bool {
 // The number in a mark, such as the 97 in "... 97 more items".
 pub fn omitted_count(mark: Str) -> Int? {
   start = try mark.bytes.find_in(digits)
-  mark[start..mark.bytes.skip(start, digits)].to_int()
+  mark[start..count_end(mark, start)].replace(",", "").to_int()
+}
+
+// Where the number that starts here ends. It may have commas between its thousands.
+pub fn count_end(text: [u8], start: Size) -> Size {
+  var end = text.skip(start, digits)
+  if end - start > 3 { return end }
+  while text.get(end) == ',' and text.skip(end + 1, digits) == end + 4 { end += 4 }
+  end
 }
 
 pub fn is_circular(source: Source, atoms: [Atom]) -> Bool {

@@ -56,7 +56,9 @@ pub fn head_of(source: Source, atoms: [Atom], at: Size) -> Head? {
   // PhantomData<u8> and Node's <2 empty items> are just text.
   if not written.starts_with("#") and is_plain(source, group) {
     starts_with_number = group.text[1] is '0'..='9' | '-'
-    if head.name is not none or (starts_with_number and not group.text.has(',')) { return none }
+    if head.name is not none or (starts_with_number and not source.has_comma(atoms[at..at + 1])) {
+      return none
+    }
   }
 
   if head.name is not none { return head }

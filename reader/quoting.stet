@@ -51,7 +51,7 @@ pub fn has_ambiguous_quote(source: Source, first: Size, end: Size) -> Bool {
       :cut_string => may_be_apostrophe(spelled)
 
       // JSON that was itself quoted has strings that aren't read, as in {\"a\":\"x,y\"}.
-      :word => spelled.contains(`\"`)
+      :word => spelled.has('"') and spelled.contains(`\"`)
       else => false
     }
   })

@@ -211,8 +211,18 @@ fn Builder.add_entry(
     slot.guess = guess
   }
 
-  // This holds whatever kind of value it is, and however the comma came to be in it.
-  if content.any(atom => atom.kind is :comma) { slot.guess = :separator_in_value }
+  @label_kept_comma(id, content)
+}
+
+// This holds whatever kind of value it is, and however the comma came to be in it. Only a count
+// that's read as part of a mark is let off, and not one in a value such as "Loading... 1,000 more".
+fn Builder.label_kept_comma(edit self, id: Id, atoms: [Atom]) {
+  keeps_comma = atoms.any(atom => {
+    atom.kind is :comma
+      or (atom.is_count() and @tree.slots[@tree.owners[atom.first]].kind is not :omitted | :string)
+  })
+
+  if keeps_comma { @tree.slots[id].guess = :separator_in_value }
 }
 
 fn Builder.has_own_ending(self, id: Id) -> Bool {
@@ -224,6 +234,7 @@ fn Builder.has_own_ending(self, id: Id) -> Bool {
 fn Builder.add_key(edit self, source: Source, parent: Id, atoms: [Atom]) -> Id {
   id = @add_value(source, parent, atoms, atoms[0].first)
   if @tree.slots[id].kind is :circular and not atoms[0].is_group() { @tree.slots[id].kind = :text }
+  @label_kept_comma(id, atoms)
   id
 }
 

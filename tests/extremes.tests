@@ -36,6 +36,9 @@ test "long strings and traces are read in linear time" {
     ("\tat ", "a(b) "),
     ("[", `x"y\" `),
     ("[", `L'a\' `),
+    ("[", "... 1,000 more, "),
+    ("[... 1", ",000"),
+    ("[", "...1,000 "),
   )
 
   text = opening + run.repeat(30_000)

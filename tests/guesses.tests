@@ -29,9 +29,10 @@ expect dumps.parse("T(a=$VAR1->[0], y, b=1)").value().get("a")?.guess() == :sepa
 
 const enclosers = ascii_set("\"'`()[]\{}<")
 
-// Whether a comma comes before all of a node's brackets and quotes, or after them.
+// Whether a comma comes before all of a node's brackets and quotes, or after them. One in a mark's
+// count is left to the test above.
 fn has_outer_comma(node: Node) -> Bool {
-  source = node.source().bytes
+  source = node.source().replace("1,000", "1000").into_bytes()
   first = source.find_in(enclosers) else return source.has(',')
   last = source.find_last_where(byte => enclosers.has(byte) or byte == '>') else first
   source[..first].has(',') or (node.is_whole() and source[last..].has(','))

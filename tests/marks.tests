@@ -226,11 +226,14 @@ test "a mark reads the same with commas in its count as without them" {
       expected = reading(usual.source(), grouped, bare)
       expect_nothing_lost(text.replace("§", grouped))
 
-      // If the mark is only part of an unquoted value, rule 4 may add a label for the comma.
-      if holder.kind() is :omitted | :string {
-        expect drawn == expected
-      } else {
-        expect drawn.replace("?", "") == expected.replace("?", "")
+      match holder.kind() {
+        :omitted | :string => expect drawn == expected
+
+        // Clojure's map takes a mark's words for keys and values, so there's no mark to compare.
+        :number => expect drawn.contains("{bare}'?") and place.starts_with("\{:")
+
+        // The mark is only part of an unquoted value, so rule 4 may add a label for the comma.
+        else => expect drawn.replace("?", "") == expected.replace("?", "")
       }
     }
   }

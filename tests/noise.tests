@@ -56,6 +56,9 @@ const fragments: List<Text> = [
   "\n\"s\"",
   "\"s\" +\n",
   "\n\tat ",
+  "⋯",
+  "<5 hidden>",
+  "... 1,000 more",
 ]
 
 pub fn noise(edit rng: random.Rng) -> Text {
