@@ -46,11 +46,11 @@ fn token_with(source: Source, offset: Size) -> Size {
 
 // Whether a mark starts at the token first, and goes at least as far as the token end.
 fn has_mark_past(source: Source, first: Size, end: Size) -> Bool {
-  near = source.atoms(
-    first,
-    min(token_with(source, source.offset(first) + longest_mark) + 1, source.tokens.size),
-  )
-  level =
-    near[..near.find_where(atom => source.tokens[atom.first].kind is :close(_)) else near.size]
-  marks.leading_omission(source, level) is some(size) and level[size - 1].end >= end
+  last = token_with(source, source.offset(first) + longest_mark)
+  near = source.atoms(first, min(last + 1, source.tokens.size))
+
+  // A mark ends with its entry, and with the group that it's in.
+  stop =
+    near.find_where(atom => source.tokens[atom.first].kind is :comma | :close(_)) else near.size
+  marks.leading_omission(source, near[..stop]) is some(size) and near[size - 1].end >= end
 }

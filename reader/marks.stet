@@ -43,7 +43,7 @@ pub fn omission(source: Source, atoms: [Atom]) -> Omission? {
 
   // Node prints these for an object that's too deep.
   if text is "[Object]" | "[Array]" { return Omission { is_guess: true } }
-  if text.size > longest_mark { return none }
+  if text.size > longest_mark or is_surely_value(atoms) { return none }
   wording = try wording_of(source, atoms)
   if wording.numbers > 1 or has_collection(atoms) or starts_with_item(atoms) { return none }
   if source.has_comma(atoms) { return none }
@@ -71,6 +71,13 @@ pub fn omission(source: Source, atoms: [Atom]) -> Omission? {
   counts_units = is_bracketed and roles.has(:unit) and not text[text.size - 2].is_digit()
   is_count = has_number and (roles.has(:more) or counts_units)
   if is_count { Omission { is_guess: true } } else { none }
+}
+
+// A quick look, which spares most values the reading of their words. No mark ends in a string, or
+// is just letters and digits.
+fn is_surely_value(atoms: [Atom]) -> Bool {
+  last = atoms.last() else return true
+  last.is_string() or (atoms.size == 1 and last.text.bytes.all(is_alphanumeric))
 }
 
 // This is none if the text has a word or a symbol that no mark has.
