@@ -1,9 +1,7 @@
 # Notes
 
 ## Open questions about the spec
-- **Are Node's `[Function]`, `[AsyncFunction]`, `[Getter]`, `[Setter]` and `[Getter/Setter]` left-out objects?** Each is one capitalized word in square brackets, but it describes a value, and was never read as a list. They're unquoted text, with no label. A longer word, such as `[FunctionCall]`, follows the rule for `[User]`.
-- **Is a key that was itself wrapped one string?** Node prints a Map's long key as `'a' +⏎ 'b' => 1`, where ⏎ is a line break. A `+` always joins, but a key is never joined to the string before it. Parts with `+` that start an entry are read as one key. After another key's value, as in `a: 'x' +⏎ 'b': 1`, they aren't joined.
-- **Which should `value()` pick from `[http-nio-8080-exec-1] INFO [1, 2, 3]`?** It picks the longer, which is the tag. For the same reason, a line of code in a Python traceback can beat the object in its message. It could prefer the last one, or learn more kinds of frames.
+None.
 
 ## Rules that must always hold
 1. None of my text is lost. Every character belongs to a node or a separator, and what can't be read is kept as raw text.
@@ -26,6 +24,7 @@
 - A mark after a string on the same line is part of that string, which is then incomplete.
 - A string is cut off if a last `+` has nothing after it, in a collection that's cut off or after two parts.
 - Where each entry has its own line, a quoted part right at the cut may have been the next key. It's joined to the value before it, which is labeled as a guess.
+- Parts with `+` that start an entry are one key, as in Node's `'a' +⏎ 'b' => 1`, where ⏎ is a line break. After another key's value, as in `a: 'x' +⏎ 'b': 1`, they aren't joined.
 - A line break alone never joins the strings of a Clojure map whose keys and values pair up, or Django's quoted mark.
 - `text()` decodes all of JSON's escapes, including `\/`, `\b` and `\f`, and the others that languages agree on. It does so in every string, even a raw one or an unescaped Windows path, and leaves the rest, such as `\xe9`, as written.
 - Entries are separated by commas, semicolons, line breaks or spaces, preferred in that order. A `|` is no separator. Keys are joined to values by `=`, `:`, `=>` or `->`, or by a space in Clojure's maps.
@@ -45,6 +44,7 @@
 - `<Item 3>` is a record and `<3 items>` a mark. `<Circular …>` and `<cycle …>` are circular references only if they hold nothing but words.
 - A collection that directly holds a mark of omission is incomplete, even if the mark shortens just one value, as in `Status(msg=Loading...)` or `T(a=see [1, 5 more])`.
 - A left-out object such as `[User]` is incomplete itself, like `[...]`. The collection around it isn't, though it's no longer whole.
+- Node's `[Function]`, `[AsyncFunction]`, `[Getter]`, `[Setter]` and `[Getter/Setter]` are unquoted text, with no label. A longer word, such as `[FunctionCall]`, follows the rule for `[User]`.
 - Dots inside a quoted string aren't a mark, apart from Django's `'...(remaining elements truncated)...'`.
 - Emoticons after a space, comparisons between spaces, Java's `[I@1a38c59b` and Guava's `[1..5)` are words.
 - `indented()` escapes control characters, prints keys on one line as they were written, and doesn't make up a missing bracket.

@@ -51,7 +51,7 @@ demo/main.stet indents its standard input. Build it with `stet build demo/main.s
 | `omitted_count()`, `target()` | The 97 in `... 97 more items`, and the object that `[Circular *1]` leads to |
 | `indented()` | One entry on each line, with labels |
 
-tests/samples.tests shows how it reads Python, Node, Go, Rust, Java, Perl, gdb, C#, Swift, Elixir, Clojure, Ruby and PHP. NOTES.md lists what it does where the text is ambiguous. The demo takes about a second and up to 500 MB for 10 MB of text.
+tests/samples.tests shows how it reads Python, Node, Go, Rust, Java, Perl, gdb, C#, Swift, Elixir, Clojure, Ruby and PHP. NOTES.md lists what it does where the text is ambiguous. The demo takes about a second and up to 500 MB for 10 MB of text, and up to 100 MB more if that has color.
 
 ## Rules of thumb, and their limits
 **Color.** A complete color code takes no room, even inside a word or a quoted string, so a text has the same kinds, names, keys, values and labels as it has without its codes. `name()`, `get()`, `text()` and `indented()` leave them out. `source()`, the offsets and `pieces()` are those of the text that you gave.
@@ -66,6 +66,8 @@ tests/samples.tests shows how it reads Python, Node, Go, Rust, Java, Perl, gdb, 
 - A count with `more`, `remaining` or `others`, as in `5 more` and `<5 more>`. Also `<5 hidden>`, in just that form, and a count of `items`, `elements` or `entries` in brackets, as in `(3 items)`. These, `[Object]` and `[Array]` may be values, so they have the guess `:omission`.
 - A mark's other words are `item`, `element`, `chars`, `character(s)`, `byte(s)`, `lines`, `fields`, `keys`, `properties`, `rows`, `values`, `output`, `message`, `other` and `and`.
 - In a mark that begins with dots or `<`, the count may have commas between its thousands, as in `<1,000 more>`. In any other, a comma separates, so `[1,200 more]` is 1 and a mark whose count is 200.
+
+**The printed object.** `value()` prefers a named collection, a map or an incomplete collection, then any other collection, and then the longest. So it picks the tag from `[http-nio-8080-exec-1] INFO [1, 2, 3]`, and a line of code in a Python traceback can beat the object in its message.
 
 **Stack frames.** A line that's indented and then begins with `at ` is a frame. `value()` picks nothing that lies wholly within one, though its nodes are still under `root()`.
 - Other traces aren't recognized, such as Python's, Go's, or one whose indentation or line breaks were stripped.
