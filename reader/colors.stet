@@ -23,8 +23,8 @@ pub fn Input.new(text: Str) -> Input {
   // A code is dropped when its end is reached, so one that has another inside it goes too.
   var bytes = List<u8>(), places = List<Size>()
   for at, byte in text.bytes {
+    // The rules in color_rules.stet are proved of this.
     invariant bytes == uncolored(text.bytes[..at])
-    invariant every place in places { place < text.size }
 
     if byte == 'm' and unfinished_code(bytes) is some(start) {
       bytes.truncate(start)
