@@ -1,7 +1,7 @@
 # Notes
 
 ## Open questions about the spec
-None.
+- Should these be possible matches too? The ticket's list leaves them out, so a search doesn't find them: `user` ann in `user="ann" logged in`, and `id` 7 in a cut `Order(id=7` whose value takes in the stack trace under it.
 
 ## Rules that must always hold
 1. None of my text is lost. Every character belongs to a node or a separator, and what can't be read is kept as raw text.
@@ -10,6 +10,8 @@ None.
 4. When a comma that could have separated entries is kept inside an unquoted value, the value is labeled as a guess.
 5. Any text gives me a tree. No input is refused, crashes the parser or hangs it, however deeply it's nested.
 6. Color never changes the tree. A complete color code takes no room, wherever it stands, and rule 1 covers its characters too.
+7. The events, put together, are exactly my log, and nothing in one changes how another is read.
+8. A match that rests on cut or guessed text is never called sure.
 
 ## Other rules
 - `[...]` is a shortened list, though Python and Ruby print it for a cycle too.
@@ -48,3 +50,13 @@ None.
 - Dots inside a quoted string aren't a mark, apart from Django's `'...(remaining elements truncated)...'`.
 - Emoticons after a space, comparisons between spaces, Java's `[I@1a38c59b` and Guava's `[1..5)` are words.
 - `indented()` escapes control characters, prints keys on one line as they were written, and doesn't make up a missing bracket.
+- A line ends at LF or CR LF, and my test of a line doesn't see that ending. The day in `Jan  8` has one digit or two.
+- The letters and digits next to a level or a name, and in a field's key, may be of any script.
+- Fields start after whitespace, so not in `[main]id=7`. Nor do they start at `a=>1`, or at a key with `...` in it, since neither reads as a pair.
+- If a whole event is bare pairs, a key that's outside its fields finds that map, unless the fields match too.
+- A quoted string inside an unquoted value, as in `n=1 body "Order(id=7)"`, is searched too. It counts as incomplete if that value is, and as a guess if that value is one or spans lines.
+- The last value of an incomplete string's pairs or fields is cut off even if it has its closing quote or bracket. Whitespace after the fields doesn't keep them from running to the string's end.
+- A string that's never closed takes in the rest of its event, so it may have been cut at its first real line break. By rule 8, fields that run to there are cut off too.
+- By rule 8, a match is only possible if anything inside its value or key is incomplete or a guess, or if my name ends where the collection's may have been cut, as in `<Order`.
+- The mark that's taken off an incomplete value may be inside a string that's never closed, as in `to='Smi...`.
+- A collection only counts as an unquoted value that begins with mine if mine ends before its bracket, as Ann does in `user=Ann {n=1}`.
