@@ -2,7 +2,7 @@
 
 pub module
 
-part cut_rules, indent, pieces
+part cut_rules, events, indent, pieces
 
 import ./reader/atoms { Source }
 import ./reader/brackets { Group, find_groups }
@@ -12,6 +12,7 @@ import ./reader/frames { Frames }
 import ./reader/labels
 import ./reader/marks
 import ./reader/scalars
+import ./reader/starts
 import ./reader/tokens { Bracket, Token, covers, tokenize }
 import ./reader/tree { Id, Slot, Tree }
 

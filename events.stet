@@ -1,0 +1,42 @@
+// Splits a log into events. It goes by lines alone, so one that was cut can't take in the next.
+
+part of dumps
+
+// One record of a log, which it borrows. The text includes its last line break.
+pub data Event { line: Size, offset: Size, text: Str }
+
+// Goes through a log's events in order. line and offset are those of the next one.
+pub type Events { log: Str, starts_event: fn(Str) -> Bool, line: Size = 1, offset: Size = 0 }
+
+// starts_event is given each line but the first, without its color codes or its line break.
+pub fn events(log: Str, take starts_event: fn(Str) -> Bool = starts.is_usual_start) -> Events {
+  Events { log, starts_event }
+}
+
+pub Events is Iterator {
+  fn next(edit self) -> Event? {
+    if @offset == @log.size { return none }
+    var end = line_end(@log, @offset), lines: Size = 1
+    while end < @log.size {
+      next_end = line_end(@log, end)
+      if @starts_event(without_line_break(Input.new(@log[end..next_end]).plain)) { break }
+      end = next_end
+      lines += 1
+    }
+
+    event = Event { line: @line, offset: @offset, text: @log[@offset..end] }
+    @line += lines
+    @offset = end
+    event
+  }
+}
+
+// Where the line that starts here ends, after its line break.
+fn line_end(log: [u8], start: Size) -> Size {
+  if log[start..].find('\n') is some(at) { start + at + 1 } else { log.size }
+}
+
+fn without_line_break(line: Str) -> Str { line.strip_suffix("\r\n") else line.trim_suffix("\n") }
+
+// The tree that the event's text gives alone.
+pub fn Event.parse(self) -> Dump { parse(@text) }

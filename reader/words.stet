@@ -1,0 +1,11 @@
+// Says where a word ends, for the rules that ask for no letter, digit or _ next to one.
+import unicode
+
+pub fn is_word_character(character: Char) -> Bool {
+  character == '_' or unicode.is_letter(character) or unicode.is_digit(character)
+}
+
+pub fn starts_with_word(text: Str, word: Str) -> Bool {
+  var rest = text.strip_prefix(word) else return false
+  not (rest.next_char() is some(next) and is_word_character(next))
+}
