@@ -2,7 +2,7 @@
 
 pub module
 
-part cut_rules, events, indent, pieces
+part cut_rules, events, fields, indent, pieces
 
 import ./reader/atoms { Source }
 import ./reader/brackets { Group, find_groups }
@@ -15,6 +15,7 @@ import ./reader/scalars
 import ./reader/starts
 import ./reader/tokens { Bracket, Token, covers, tokenize }
 import ./reader/tree { Id, Slot, Tree }
+import ./reader/words
 
 pub type Kind = labels.Kind
 pub type Loss = labels.Loss
