@@ -2,7 +2,7 @@
 
 pub module
 
-part cut_rules, events, fields, indent, pieces
+part cut_rules, events, fields, indent, matching, pieces, search
 
 import ./reader/atoms { Source }
 import ./reader/brackets { Group, find_groups }
@@ -93,9 +93,10 @@ pub fn Dump.value(self) -> Node {
   Node { dump: self, id: best?.id else 0 }
 }
 
-// A node that's cut off takes in the line break that ends its frame, which doesn't count.
-fn Node.is_in(self, frames: Frames) -> Bool {
-  start = @dump.offset(@slot().first)
+// A node that's cut off takes in the line break that ends its frame, which doesn't count. shift is
+// where the node's Dump starts in the text that has the frames.
+fn Node.is_in(self, frames: Frames, shift: Size = 0) -> Bool {
+  start = shift + @dump.offset(@slot().first)
   frames.contain(start, start + @plain().trim_end().size)
 }
 

@@ -5,6 +5,10 @@ part of dumps
 // The bytes start..end of a Dump's plain text.
 data Span { start: Size, end: Size }
 
+fn Span.has(self, offset: Size) -> Bool { @start <= offset < @end }
+
+fn Dump.span(self) -> Span { Span { start: 0, end: @input.plain.size } }
+
 // The event's fields, read as their text is alone. The root is their map.
 pub fn Event.fields(self) -> Dump? {
   dump = @parse()

@@ -9,3 +9,12 @@ pub fn starts_with_word(text: Str, word: Str) -> Bool {
   var rest = text.strip_prefix(word) else return false
   not (rest.next_char() is some(next) and is_word_character(next))
 }
+
+// Whether the word stands anywhere in the text, with no letter, digit or _ next to it.
+pub fn has_word(text: Str, word: Str) -> Bool {
+  var rest = text, is_in_word = false
+  loop {
+    if not is_in_word and starts_with_word(rest, word) { return true }
+    is_in_word = is_word_character(rest.next_char() else return false)
+  }
+}
