@@ -11,7 +11,12 @@ pub fn Match.node(self) -> Node { Node { dump: @dump.value, id: @id } }
 
 // The collections whose name has this one in it as a whole word, in the order of the text.
 pub fn Event.search_by_name(self, name: Str) -> List<Match> {
-  search_text(@text, @line, Query { name })
+  search_text(@text, @line, Query { name, pair: none })
+}
+
+// The collections that have this key and value, or may have, and this name if one is given.
+pub fn Event.search(self, key: Str, value: Str, name: Str? = none) -> List<Match> {
+  search_text(@text, @line, Query { name, pair: Pair { key, value } })
 }
 
 // The tree of an event or of its fields. Both start on the event's first line.
@@ -27,19 +32,38 @@ fn search_text(text: Str, line: Size, query: Query) -> List<Match> {
   dump = Frozen.of(parse(text))
   frames = Frames.new(dump.input.plain)
   tree = Reading { dump, line, frames }
-  span = tree.dump.fields_span() else return tree.search(tree.dump.span(), query)
+  span = tree.dump.fields_span()
+    else return tree.search_root(query) + tree.search(tree.dump.span(), query)
+
   fields = Reading { ..tree, dump: Frozen.of(tree.dump.read_alone(span)), start: span.start }
-  tree.search(Span { start: 0, end: span.start }, query)
+  own = fields.search_root(query)
+
+  // If the whole text is bare pairs, they can only add those that are outside the fields.
+  is_outside = own.is_empty() and tree.has_key_outside(span, query)
+  pairs = if is_outside { tree.search_root(query) } else { List<Match>() }
+  pairs
+    + tree.search(Span { start: 0, end: span.start }, query)
+    + own
     + fields.search(fields.dump.span(), query)
     + tree.search(Span { ..tree.dump.span(), start: span.end }, query)
 }
 
-// The matches that start in this span.
+fn Reading.has_key_outside(self, span: Span, query: Query) -> Bool {
+  pair = query.pair else return false
+  key = @node(0).get(pair.key)?.key() else return false
+  not span.has(@dump.offset(key.slot().first)) and not key.is_in(@frames)
+}
+
+fn Reading.search_root(self, query: Query) -> List<Match> {
+  if @match_of(0, @line, query) is some(it) { [it] } else { [] }
+}
+
+// The matches that start in this span, apart from the root.
 fn Reading.search(self, span: Span, query: Query) -> List<Match> {
   var found = List<Match>(), line = @line, counted: Size = 0
   for index, token in @dump.tokens {
     node = @node(@dump.tree.owners[index])
-    if not span.has(token.start) or node.slot().first != index { continue }
+    if not span.has(token.start) or node.id == 0 or node.slot().first != index { continue }
     line += @dump.input.plain[counted..token.start].count("\n")
     counted = token.start
     if @match_of(node.id, line, query) is some(it) { found.push(it) }

@@ -7,9 +7,17 @@ pub fn named(log: Str, name: Str) -> List<Match> {
   dumps.events(text).list().flat_map(event => event.search_by_name(name))
 }
 
-// Each match's line and text, with a ? after the line if it's only possible.
+pub fn having(log: Str, key: Str, value: Str, name: Str? = none) -> List<Match> {
+  text = log_of(log)
+  dumps.events(text).list().flat_map(event => event.search(key, value, name))
+}
+
+// Each match's line, with a ? after it if the match is only possible.
+pub fn lines(matches: [Match]) -> Text { matches.map(it => line_of(it)).join(" ") }
+
+fn line_of(found: Match) -> Text { "{found.line}{if found.is_sure { "" } else { "?" }}" }
+
+// Each match's line and text.
 pub fn shown(matches: [Match]) -> List<Text> {
-  matches.map(it => {
-    "{it.line}{if it.is_sure { "" } else { "?" }} {it.node().text().replace("\n", "⏎")}"
-  })
+  matches.map(it => "{line_of(it)} {it.node().text().replace("\n", "⏎").replace("\t", "⇥")}")
 }

@@ -1,5 +1,5 @@
 // A search finds each collection that matches once, in the order of the text.
-import ./found { named, shown }
+import ./found { having, lines, named, shown }
 
 const cut_and_whole = "12:00:01 ERROR lost Order(id=7, to='Smi⏎12:00:02 INFO saved⏎Order(id=8,⏎      to='Ann')⏎WARN: slow"
 
@@ -38,7 +38,7 @@ expect shown(named("INFO T(1) a=T(2,⏎ T(3))⏎ \{T(4): T(5)}⏎⏎␛[1mT␛[0
 
 test "only what's wholly within a frame is skipped" {
   expect named("⇥at T(1) a=T(2)⏎⇥at T(3⏎", "T").is_empty()
-  expect shown(named("INFO a=T(1⏎⇥at T(2)⏎", "T")) == ["1 T(1⏎⇥at T(2)⏎".replace("⇥", "\t")]
+  expect shown(named("INFO a=T(1⏎⇥at T(2)⏎", "T")) == ["1 T(1⏎⇥at T(2)⏎"]
   expect shown(named("INFO⏎  at T(1,⏎ 2)", "T")) == ["2 T(1,⏎ 2)"]
 }
 
@@ -53,4 +53,53 @@ test "a name that may have been cut is only possible" {
 test "a name is sure if something shows where it ends" {
   text = each("<Order>", "<Order ...>", "<Order id", "Order(", "<Order(", "Order(...)")
   expect named("INFO {text}", "Order").map(it => it.is_sure) == [true]
+}
+
+expect shown(having(cut_and_whole, "id", "7", name: "Order")) == ["1 Order(id=7, to='Smi⏎"]
+
+test "the fields count as a collection" {
+  expect shown(having(with_fields, "user", "ann")) == ["1 user=ann order=Order(id=7) n=2"]
+  expect shown(having(with_fields, "trace", "a")) == ["1 [trace=a, span=b]"]
+  expect shown(having("ts=1 id=7⏎⇥at a.B.c(B.java:4)", "id", "7")) == ["1 ts=1 id=7"]
+  expect having(with_fields, "user", "ann", name: "Order").is_empty()
+}
+
+test "a value is compared by its text" {
+  java = "1 com.x.Order@1b6d[id=7]"
+  quoted = "1 Order(id='7', next=Order(id=7.0))"
+  expect shown(having(spellings, "id", "7", name: "Order")) == [java, quoted]
+  expect shown(having(spellings, "id", "7")) == [java, "1 OrderItem(id=7)", quoted]
+}
+
+test "a key is looked up as get does" {
+  expect lines(having("INFO \{:id=>7}⏎INFO #<T @id=7>⏎INFO Array⏎(⏎ [id] => 7⏎)", "id", "7"))
+    == "1 2 3"
+  expect having("INFO T(id=8, id=7)", "id", "7").is_empty()
+}
+
+expect shown(having("INFO T(id=7) id=7 a=T(id=7)⏎ T(id=7)", "id", "7"))
+  == ["1 T(id=7)", "1 id=7 a=T(id=7)", "1 T(id=7)", "2 T(id=7)"]
+
+test "bare pairs are found once, and by the keys that are outside the fields too" {
+  expect lines(having(each("id=7", " id=7⏎", "id=7⏎id=7", "id = 7", "id = 7 n=1"), "id", "7"))
+    == "1"
+  expect shown(having("ts=1 n=2⏎id=7", "id", "7")) == ["1 ts=1 n=2⏎id=7"]
+  expect having("ts=1⏎⇥at a.B.c(B.java:4), id=7", "id", "7").is_empty()
+
+  // The whole text's reading is that ts is "1 n=2".
+  expect having("ts=1 n=2⏎id=7", "ts", "1 n=2").is_empty()
+}
+
+test "a match is possible if its value, its key or its collection is cut or guessed" {
+  expect lines(having("INFO T(id=7", "id", "7")) == "1?"
+  expect lines(having("INFO T(to='O'Brien')", "to", "O'Brien")) == "1?"
+  expect lines(having("INFO \{'O'Brien': 7}", "O'Brien", "7")) == "1?"
+  expect lines(having("INFO \{'id'...: 7}", "id", "7")) == "1?"
+  expect lines(having("INFO \{x, id=7}", "id", "7")) == "1?"
+  expect lines(having("INFO T(a=[[1, ...]])", "a", "[[1, ...]]")) == "1?"
+}
+
+test "a guess elsewhere leaves a match sure" {
+  expect lines(having("INFO \{x, a=T(id=7, to=Smith, John)}", "id", "7")) == "1"
+  expect lines(having("INFO T(a=lost T(1) again)", "a", "lost T(1) again")) == "1"
 }
