@@ -10,7 +10,7 @@ type Certainty = sure | possible
 fn Query.judge(self, collection: Node) -> Certainty? {
   var is_sure = collection.guess() is none
   if @name is some(name) and (try judge_name(collection, name)) is :possible { is_sure = false }
-  if @pair is some(pair) and (try judge_pair(collection, pair)) is :possible { is_sure = false }
+  if @pair is some(pair) and (try @judge_pair(collection, pair)) is :possible { is_sure = false }
   if is_sure { :sure } else { :possible }
 }
 
@@ -23,10 +23,46 @@ fn judge_name(collection: Node, wanted: Str) -> Certainty? {
   :sure
 }
 
-fn judge_pair(collection: Node, pair: Pair) -> Certainty? {
-  value = try collection.get(pair.key)
-  if value.text() != pair.value { return none }
-  if value.is_settled() and (try value.key()).is_settled() { :sure } else { :possible }
+fn Query.judge_pair(self, collection: Node, pair: Pair) -> Certainty? {
+  value = collection.get(pair.key) else {
+    // The key may be in the part that's missing.
+    return if @name is not none and collection.is_incomplete() { :possible } else { none }
+  }
+
+  if value.text() == pair.value {
+    return if value.is_settled() and (try value.key()).is_settled() { :sure } else { :possible }
+  }
+
+  if value.may_be_start_of(pair.value) or value.may_run_past(pair.value) { :possible } else { none }
+}
+
+// Recognizes the cut 12 and the shortened 12... as what may be left of 1234.
+fn Node.may_be_start_of(self, wanted: Str) -> Bool {
+  loss = @loss() else return false
+  match @kind() {
+    :omitted => true
+
+    // A string's mark comes after its closing quote, unless that was lost.
+    :string => if loss is :cut_off {
+      is_start_without_mark(@text(), wanted)
+    } else {
+      wanted.starts_with(@text().trim_end())
+    }
+    else => is_start_without_mark(@plain(), wanted)
+  }
+}
+
+fn is_start_without_mark(text: Str, wanted: Str) -> Bool {
+  wanted.starts_with(marks.without_last_mark(text.trim_end()).trim_end())
+}
+
+// Recognizes an unquoted value that may have taken in the words after it, as "7 logged in" has.
+fn Node.may_run_past(self, wanted: Str) -> Bool {
+  if @kind() is :string { return false }
+
+  // Only a collection's name is unquoted text, as in user=Ann {n=1}.
+  unquoted = @dump.plain(@slot().first, @slot().opening else @slot().end)
+  unquoted.strip_prefix(wanted)?.get(0) is some(' ' | ',')
 }
 
 // Whether nothing in this node is missing or guessed. Unlike an exact one, it may hold raw text.

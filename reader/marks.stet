@@ -2,7 +2,7 @@
 import unicode
 import ./atoms { Atom, Source, cut_at, trimmed }
 import ./names
-import ./tokens { is_alphanumeric }
+import ./tokens { is_alphanumeric, quotes }
 
 // No printer's mark is nearly this long, and stopping here keeps the search for one linear.
 pub const longest_mark = 80
@@ -160,6 +160,24 @@ pub fn trailing_omission(source: Source, atoms: [Atom]) -> Size? {
   }
 
   found
+}
+
+// The text without the mark at its end, if it has one, even inside a group that's left open.
+pub fn without_last_mark(text: Str) -> Str {
+  // An open quote would hide the mark, and one byte more shows where the longest starts.
+  near = text.last_bytes(longest_mark + 1)
+  start = near.bytes.find_last_where(byte => quotes.has(byte)).map(quote => quote + 1) else 0
+  source = Source.new(near[start..])
+  var level = source.atoms(0, source.tokens.size)
+  loop {
+    if trailing_omission(source, level) is some(at) {
+      return text[..text.size - source.text_of(level[at..]).size]
+    }
+
+    last = level.last() else return text
+    if not last.is_cut { return text }
+    level = source.inside(last)
+  }
 }
 
 // Where the longest mark at the start of these atoms ends. Only spaces may come before it.

@@ -1,0 +1,72 @@
+// A value that was cut, or that ran on, may still be the one that's wanted.
+import ./found { having, lines }
+
+test "a cut value may be the start of mine, and a cut record may have had my key" {
+  log = [
+    "INFO Order(id=1234)",
+    "INFO Order(id=12",
+    "INFO Order(id=13",
+    "INFO Order(id=1234",
+    "INFO Order(to='Ann', ...)",
+    "INFO Order(id=12...)",
+  ].join("⏎")
+
+  expect lines(having(log, "id", "1234", name: "Order")) == "1 2? 4? 5? 6?"
+  expect lines(having(log, "id", "1234")) == "1 2? 4? 6?"
+}
+
+test "an unquoted value may have run on past mine" {
+  order = "INFO Order(to=Smith, John, n=1)"
+  expect lines(having(order, "to", "Smith, John")) == "1?"
+  expect lines(having(order, "to", "Smith")) == "1?"
+  expect lines(having(order, "n", "1")) == "1"
+  expect lines(having("INFO user id=7 logged in", "id", "7")) == "1?"
+  expect having("INFO user id=70 logged in", "id", "7").is_empty()
+}
+
+expect lines(having("INFO user=Ann \{n=1}⏎INFO user=Ann saved T(1)", "user", "Ann")) == "1? 2?"
+expect having("INFO to='Smith, John'", "to", "Smith").is_empty()
+expect having("INFO n=[1, 2]", "n", "[1").is_empty()
+
+test "a mark and the whitespace at a cut are no part of the value" {
+  (printed, wanted, other) = each(
+    ("12", "1234", "1334"),
+    ("New Yo", "New York", "New Jersey"),
+    ("'Smi", "Smith", "Smyth"),
+    (`"it's 'a`, "it's 'ab'", "it's 'b'"),
+    ("[1, 2", "[1, 23]", "[1, 3]"),
+  )
+
+  for mark in [
+    "",
+    "...",
+    "…",
+    " ...",
+    "... (truncated)",
+    " [truncated 120 chars]",
+    "... 1,000 more",
+  ] {
+    for ending in ["", "⏎", " \r⏎"] {
+      log = "INFO T(a={printed}{mark}{ending}"
+      expect lines(having(log, "a", wanted)) == "1?"
+      expect having(log, "a", other).is_empty()
+    }
+  }
+}
+
+test "a shortened value may be the start of mine" {
+  value =
+    each("'Smi'...", "'Smi'... 2 more characters", "Smi...", "Smi[2 chars]", "...", "[Object]")
+  expect lines(having("INFO T(to={value}, n=1)", "to", "Smith")) == "1?"
+}
+
+test "a whole value is never the start of mine" {
+  value = each("Smi", "'Smi'", "'Smi...'", "''", "")
+  expect having("INFO T(to={value}, n=1", "to", "Smith", name: "T").is_empty()
+}
+
+test "only an incomplete collection of my name may have had my key" {
+  log = "INFO Order(n=1⏎INFO Order(n=1)⏎INFO Item(n=1⏎INFO Order(n=[1, ...])⏎INFO Order(id=8, n⏎INFO Order(i"
+  expect lines(having(log, "id", "7", name: "Order")) == "1? 6?"
+  expect having(log, "id", "7").is_empty()
+}
