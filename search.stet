@@ -2,11 +2,16 @@
 
 part of dumps
 
+const max_string_depth = 3
+
+// A text with none of these has no collection, and no escape that could spell one.
+const structure_characters = ascii_set("([\{<=\\")
+
 // A collection that was found, and the log's line on which it starts. It keeps the tree that it's
 // in, so it can outlive its event and the log.
 pub type Match { pub readonly line: Size, pub readonly is_sure: Bool, dump: Frozen<Dump>, id: Id }
 
-// Its offsets are those of the text that it was read from: the event or its fields.
+// Its offsets are those of the text that it was read from: the event, its fields or a string.
 pub fn Match.node(self) -> Node { Node { dump: @dump.value, id: @id } }
 
 // The collections whose name has this one in it as a whole word, in the order of the text.
@@ -19,19 +24,21 @@ pub fn Event.search(self, key: Str, value: Str, name: Str? = none) -> List<Match
   search_text(@text, @line, Query { name, pair: Pair { key, value } })
 }
 
-// The tree of an event or of its fields. Both start on the event's first line.
+// The tree of an event or of its fields, which both start on its first line. A string's text is
+// read as an event too, and depth counts the strings around it.
 data Reading {
   dump: Frozen<Dump>,
   line: Size,
+  depth: Size,
   // The event's frames, and where in its plain text this one starts.
   frames: read Frames,
   start: Size = 0,
 }
 
-fn search_text(text: Str, line: Size, query: Query) -> List<Match> {
+fn search_text(text: Str, line: Size, query: Query, depth: Size = 0) -> List<Match> {
   dump = Frozen.of(parse(text))
   frames = Frames.new(dump.input.plain)
-  tree = Reading { dump, line, frames }
+  tree = Reading { dump, line, depth, frames }
   span = tree.dump.fields_span()
     else return tree.search_root(query) + tree.search(tree.dump.span(), query)
 
@@ -67,9 +74,18 @@ fn Reading.search(self, span: Span, query: Query) -> List<Match> {
     line += @dump.input.plain[counted..token.start].count("\n")
     counted = token.start
     if @match_of(node.id, line, query) is some(it) { found.push(it) }
+    if node.kind() is :string { found.append(@search_string(node, line, query)) }
   }
 
   found
+}
+
+fn Reading.search_string(self, string: Node, line: Size, query: Query) -> List<Match> {
+  if @depth == max_string_depth or string.is_in(@frames, @start) { return [] }
+  text = string.text()
+  if text.bytes.find_in(structure_characters) is none { return [] }
+  search_text(text, line, query, @depth + 1)
+    .map(it => Match { ..it, line, is_sure: it.is_sure and string.guess() is none })
 }
 
 fn Reading.match_of(self, id: Id, line: Size, query: Query) -> Match? {

@@ -1,0 +1,47 @@
+// Each string's text is searched too, as if it were one event.
+import dumps
+import json
+import ./events { log_of }
+import ./found { having, lines, named, shown }
+
+test "a record is found in a string that's inside another" {
+  log = log_of(`INFO up⏎{"log":"{\"msg\":\"failed Order(id=7, note='a, b')\"}"}`)
+  orders = named(log, "Order")
+  note = try orders[0].node().get("note")
+  expect lines(orders) == "2" and orders[0].node().is_exact()
+  expect note.kind() is :string and note.text() == "a, b"
+
+  dump = (try dumps.events(log).get(1)).parse()
+  expect dump.value().kind() is :map and dump.value().children().map(it => it.kind()) == [:string]
+}
+
+expect lines(having(`{"log":"12:00:01 INFO saved id=7"}`, "id", "7")) == "1"
+
+test "strings are searched down to three deep" {
+  var text = "Order(id=7)"
+  for depth in 0..=4 {
+    expect lines(named(text, "Order")) == if depth <= 3 { "1" } else { "" }
+    text = "INFO msg={json.encode(text)}"
+  }
+}
+
+test "a match has the line on which the outermost string starts" {
+  log = `INFO T(1),⏎ {"T(2)":⏎ "a\nINFO T(3)⏎ '\\nT(4)'"}⏎ T(5)`
+  expect shown(named(log, "T")) == ["1 T(1)", "2 T(2)", "3 T(3)", "3 T(4)", "5 T(5)"]
+}
+
+test "a string is searched as the text that it stands for" {
+  string = each(`"T\u0028id\u003d7\u0029"`, `'T(i' +⏎ 'd=7)'`, `"\u001b[1mT\u001b[0m(id=7)"`)
+  expect shown(having("INFO a={string}", "id", "7")) == ["1 T(id=7)"]
+}
+
+test "a string in a frame is skipped, and so is a frame in a string" {
+  expect named(`ERROR⏎⇥at "T(1)"`, "T").is_empty()
+  expect shown(named(`{"trace":"lost T(1)\n\tat a.T(T.java:4)"}`, "T")) == ["1 T(1)"]
+}
+
+test "a match is only possible if any string around it is a guess" {
+  expect lines(named(`INFO 'O'Brien lost T(1)'`, "T")) == "1?"
+  expect lines(named(`INFO 'O'Brien said "T(1)"'`, "T")) == "1?"
+  expect lines(named(`INFO "said 'O'Brien lost T(1)'"`, "T")) == "1?"
+}
