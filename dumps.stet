@@ -140,11 +140,15 @@ pub fn Node.source(self) -> Str { @dump.source()[@start()..@end()] }
 // A string without its quotes and escapes, or the source of any other node. Color codes are left
 // out, and the parts of a wrapped string are put together.
 pub fn Node.text(self) -> Text {
-  if @kind() is not :string { return @plain() }
+  if @kind() is :string { @dump.unquoted(@slot().body, @slot().body_end) } else { @plain() }
+}
+
+// The text of the strings among the tokens first..end, put together.
+fn Dump.unquoted(self, first: Size, end: Size) -> Text {
   var text = ""
-  for token in @dump.tokens[@slot().body..@slot().body_end] {
+  for token in @tokens[first..end] {
     if token.kind is not :string | :cut_string { continue }
-    text.add(scalars.unquote(@dump.input.plain[token.start..token.end], token.kind is :string))
+    text.add(scalars.unquote(@input.plain[token.start..token.end], token.kind is :string))
   }
 
   text

@@ -35,14 +35,28 @@ data Reading {
   start: Size = 0,
 }
 
-fn search_text(text: Str, line: Size, query: Query, depth: Size = 0) -> List<Match> {
-  dump = Frozen.of(parse(text))
+// If the text is that of an incomplete string, cut is where in its plain text that may have
+// happened.
+fn search_text(
+  text: Str,
+  line: Size,
+  query: Query,
+  depth: Size = 0,
+  cut: Size? = none,
+) -> List<Match> {
+  dump = shared_tree(parse(text), is_cut: cut is not none)
   frames = Frames.new(dump.input.plain)
   tree = Reading { dump, line, depth, frames }
   span = tree.dump.fields_span()
     else return tree.search_root(query) + tree.search(tree.dump.span(), query)
 
-  fields = Reading { ..tree, dump: Frozen.of(tree.dump.read_alone(span)), start: span.start }
+  is_cut = cut is some(at) and span.end >= at
+  fields = Reading {
+    ..tree,
+    dump: shared_tree(tree.dump.read_alone(span), is_cut),
+    start: span.start,
+  }
+
   own = fields.search_root(query)
 
   // If the whole text is bare pairs, they can only add those that are outside the fields.
@@ -53,6 +67,16 @@ fn search_text(text: Str, line: Size, query: Query, depth: Size = 0) -> List<Mat
     + own
     + fields.search(fields.dump.span(), query)
     + tree.search(Span { ..tree.dump.span(), start: span.end }, query)
+}
+
+// Bare pairs have no bracket whose loss would show a cut, so they have to be told of it.
+fn shared_tree(take dump: Dump, is_cut: Bool) -> Frozen<Dump> {
+  if is_cut and dump.root().kind() is :map {
+    dump.tree.slots[0].loss = :cut_off
+    if dump.tree.slots[0].children.last() is some(last) { dump.tree.slots[last].loss = :cut_off }
+  }
+
+  Frozen.of(dump)
 }
 
 fn Reading.has_key_outside(self, span: Span, query: Query) -> Bool {
@@ -84,9 +108,20 @@ fn Reading.search_string(self, string: Node, line: Size, query: Query) -> List<M
   if @depth == max_string_depth or string.is_in(@frames, @start) { return [] }
   text = string.text()
   if text.bytes.find_in(structure_characters) is none { return [] }
-  search_text(text, line, query, @depth + 1)
+  cut = if string.is_incomplete() { content_size(string.text_before_cut()) } else { none }
+  search_text(text, line, query, @depth + 1, cut)
     .map(it => Match { ..it, line, is_sure: it.is_sure and string.guess() is none })
 }
+
+// A string that's never closed takes in the rest of its event, which may be no part of it.
+fn Node.text_before_cut(self) -> Text {
+  last = @slot().body_end - 1
+  if @dump.tokens[last].kind is not :cut_string { return @text() }
+  @dump.unquoted(@slot().body, last)
+    + scalars.unquote(first_line(@dump.plain(last, last + 1)), is_closed: false)
+}
+
+fn content_size(text: Str) -> Size { Input.new(text).plain.trim_end().size }
 
 fn Reading.match_of(self, id: Id, line: Size, query: Query) -> Match? {
   node = @node(id)

@@ -45,3 +45,52 @@ test "a match is only possible if any string around it is a guess" {
   expect lines(named(`INFO 'O'Brien said "T(1)"'`, "T")) == "1?"
   expect lines(named(`INFO "said 'O'Brien lost T(1)'"`, "T")) == "1?"
 }
+
+test "the pairs at the end of a cut string are incomplete, and so is their last value" {
+  log = `{"msg":"`
+    + each("", "INFO saved ")
+    + "user=ann id=12"
+    + each("", "⏎", " \r⏎", `\u001b[0m⏎`)
+  users = having(log, "user", "ann")
+  expect lines(users) == "1" and users[0].node().is_incomplete()
+  for wanted in ["12", "1234"] {
+    ids = having(log, "id", wanted)
+    expect lines(ids) == "1?" and (try ids[0].node().get("id")).to_int() is none
+  }
+}
+
+test "a whole record in a cut string is sure and exact" {
+  orders = having(`{"msg":"saved Order(id=7) and th`, "id", "7", name: "Order")
+  expect lines(orders) == "1" and orders[0].node().is_exact()
+}
+
+test "any incomplete string cuts its pairs off" {
+  log = each(
+    "T(m='id=12'... 2 more characters)",
+    "T(m='id=1' +⏎ '2' +⏎",
+    "T(m='id=1' +⏎ '2",
+    `{"log":"{\"msg\":\"id=12`,
+    `{"log":"{\"msg\":\"id=12"}`,
+    `{"log":"msg='id=12'`,
+    `{"msg":"id = 12`,
+    `{"msg":"id='12'`,
+    `{"msg":"n=1\nid=12`,
+  )
+
+  expect lines(having(log, "id", "12")) == "1?"
+}
+
+test "fields that end before the cut are whole" {
+  log = each(
+    `{"msg":"id=12\n\tat a.B.c(B.ja⏎`,
+    `{"msg":"INFO id=12\nmore⏎ more`,
+    `{"m":"id=12", "n":"a`,
+  )
+  ids = having(log, "id", "12")
+  expect lines(ids) == "1" and ids[0].node().is_exact()
+}
+
+test "the lines under a cut string don't hide the cut" {
+  log = `{"msg":"INFO id=12⏎java.io.IOException: no disk⏎⇥at a.B.c(B.java:4)⏎`
+  expect lines(having(log, "id", each("12", "1234"))) == "1?"
+}
