@@ -93,11 +93,9 @@ pub fn Dump.value(self) -> Node {
   Node { dump: self, id: best?.id else 0 }
 }
 
-// A node that's cut off takes in the line break that ends its frame, which doesn't count. shift is
-// where the node's Dump starts in the text that has the frames.
+// shift is where the node's Dump starts in the text that has the frames.
 fn Node.is_in(self, frames: Frames, shift: Size = 0) -> Bool {
-  start = shift + @dump.offset(@slot().first)
-  frames.contain(start, start + @plain().trim_end().size)
+  frames.contain(shift + @dump.offset(@slot().first), shift + @dump.offset(@slot().end))
 }
 
 fn Node.is_object(self) -> Bool {
@@ -183,13 +181,18 @@ pub fn Node.get(self, key: Str) -> Node? {
   from self
 
   children = @slot().children
-  exact = children.first_where(id => @other(id).key()?.text() == key)
-  @other(exact else try children.first_where(id => @other(id).key()?.undecorated() == key))
+  exact = children.first_where(id => @other(id).key()?.has_text(key) == true)
+  @other(exact else try children.first_where(id => @other(id).key()?.decorates(key) == true))
 }
 
-fn Node.undecorated(self) -> Text {
-  if @kind() is :list and @children() is [only] { return only.text() }
-  if @kind() is :text and @plain().get(0) is some(':' | '@') { @plain()[1..] } else { @text() }
+fn Node.decorates(self, key: Str) -> Bool {
+  if @kind() is :list and @children() is [only] { return only.has_text(key) }
+  @kind() is :text and @plain().get(0) is some(':' | '@') and @plain()[1..] == key
+}
+
+// Copying a collection's text just to compare it would make a search of nested ones quadratic.
+fn Node.has_text(self, text: Str) -> Bool {
+  if @kind() is :string { @text() == text } else { @plain() == text }
 }
 
 // This node and all those inside it, keys included, in the order of the text.

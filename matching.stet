@@ -29,7 +29,7 @@ fn Query.judge_pair(self, collection: Node, pair: Pair) -> Certainty? {
     return if @name is not none and collection.is_incomplete() { :possible } else { none }
   }
 
-  if value.text() == pair.value {
+  if value.has_text(pair.value) {
     return if value.is_settled() and (try value.key()).is_settled() { :sure } else { :possible }
   }
 
@@ -53,6 +53,10 @@ fn Node.may_be_start_of(self, wanted: Str) -> Bool {
 }
 
 fn is_start_without_mark(text: Str, wanted: Str) -> Bool {
+  // Only whitespace and a mark may differ. Looking from the front spares each level of a deep
+  // printout a reading of the same ending.
+  rest = text[text.common_prefix(wanted).size..].trim_start()
+  if not rest[rest.first_bytes(marks.longest_mark).size..].trim_start().is_empty() { return false }
   wanted.starts_with(marks.without_last_mark(text.trim_end()).trim_end())
 }
 

@@ -3,7 +3,8 @@ import ./tokens { whitespace_at }
 
 const indentation = ascii_set(" \t")
 
-// start and end are the byte offsets of a line.
+// start and end are the byte offsets of a line and the whitespace after it, which a node that's cut
+// off takes in.
 data Frame { start: Size, end: Size }
 
 // They're in the order of the text.
@@ -12,7 +13,10 @@ pub type Frames { lines: List<Frame> }
 pub fn Frames.new(text: Str) -> Frames {
   var lines = List<Frame>(), start: Size = 0
   for line in text.split('\n') {
-    if is_frame(line) { lines.push(Frame { start, end: start + line.size }) }
+    if is_frame(line) {
+      lines.push(Frame { start, end: text.size - text[start + line.size..].trim_start().size })
+    }
+
     start += line.size + 1
   }
 

@@ -44,3 +44,19 @@ test "long strings and traces are read in linear time" {
   text = opening + run.repeat(30_000)
   expect dumps.parse(text).value().end() == text.size
 }
+
+test "a search takes linear time, however deep or long the event is" {
+  set_time_limit(120s)
+  (opening, closing, sure) = each(
+    ("T(a=", ")", 1),
+    ("T(a=", "        ", 0),
+    ("\{", "}:1", 0),
+    ("\{[", "]=>1}", 0),
+    (" T(a=1)\n", "", depth),
+    (`"a=1" `, "", depth),
+  )
+
+  text = opening.repeat(depth) + "1" + closing.repeat(depth)
+  event = try dumps.events(text).first()
+  expect event.search("a", "1").count(found => found.is_sure) == sure
+}
