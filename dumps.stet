@@ -2,7 +2,7 @@
 
 pub module
 
-part cut_rules, events, fields, indent, matching, pieces, search
+part cut_rules, events, fields, indent, matching, pieces, quoted, search
 
 import ./reader/atoms { Source }
 import ./reader/brackets { Group, find_groups }

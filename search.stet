@@ -93,32 +93,29 @@ fn Reading.search_root(self, query: Query) -> List<Match> {
 fn Reading.search(self, span: Span, query: Query) -> List<Match> {
   var found = List<Match>(), line = @line, counted: Size = 0
   for index, token in @dump.tokens {
-    node = @node(@dump.tree.owners[index])
-    if not span.has(token.start) or node.id == 0 or node.slot().first != index { continue }
+    if not span.has(token.start) { continue }
     line += @dump.input.plain[counted..token.start].count("\n")
     counted = token.start
-    if @match_of(node.id, line, query) is some(it) { found.push(it) }
-    if node.kind() is :string { found.append(@search_string(node, line, query)) }
+    node = @node(@dump.tree.owners[index])
+    if node.string_at(index) is some(string) {
+      found.append(@search_string(string, line, query))
+    } else if node.id != 0 and node.slot().first == index {
+      if @match_of(node.id, line, query) is some(it) { found.push(it) }
+    }
   }
 
   found
 }
 
-fn Reading.search_string(self, string: Node, line: Size, query: Query) -> List<Match> {
-  if @depth == max_string_depth or string.is_in(@frames, @start) { return [] }
-  text = string.text()
+fn Reading.search_string(self, string: Quoted, line: Size, query: Query) -> List<Match> {
+  start = @start + @dump.offset(string.first)
+  end = @start + @dump.offset(string.end)
+  if @depth == max_string_depth or @frames.contain(start, end) { return [] }
+  text = @dump.unquoted(string.first, string.end)
   if text.bytes.find_in(structure_characters) is none { return [] }
-  cut = if string.is_incomplete() { content_size(string.text_before_cut()) } else { none }
+  cut = if string.is_incomplete { content_size(@dump.text_before_cut(string)) } else { none }
   search_text(text, line, query, @depth + 1, cut)
-    .map(it => Match { ..it, line, is_sure: it.is_sure and string.guess() is none })
-}
-
-// A string that's never closed takes in the rest of its event, which may be no part of it.
-fn Node.text_before_cut(self) -> Text {
-  last = @slot().body_end - 1
-  if @dump.tokens[last].kind is not :cut_string { return @text() }
-  @dump.unquoted(@slot().body, last)
-    + scalars.unquote(first_line(@dump.plain(last, last + 1)), is_closed: false)
+    .map(it => Match { ..it, line, is_sure: it.is_sure and not string.is_guess })
 }
 
 fn content_size(text: Str) -> Size { Input.new(text).plain.trim_end().size }

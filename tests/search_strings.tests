@@ -94,3 +94,17 @@ test "the lines under a cut string don't hide the cut" {
   log = `{"msg":"INFO id=12⏎java.io.IOException: no disk⏎⇥at a.B.c(B.java:4)⏎`
   expect lines(having(log, "id", each("12", "1234"))) == "1?"
 }
+
+test "a string inside an unquoted value is searched too" {
+  expect lines(named(`INFO Error(msg=bad "T(1)" and "T(2)")`, "T")) == "1 1"
+  expect lines(named(`ts=1 body "T(1)"⏎ and "T(2)"`, "T")) == "1 2"
+  expect lines(named(`ts=1 n=2 body "T(1)"`, "T")) == "1?"
+
+  // This map's value is all that follows the colon.
+  expect lines(having(`{"m":"id=12", "n`, "id", "12")) == "1?"
+}
+
+test "such a string is only possible if it may have been shortened or wrapped" {
+  value = each("'id=12'... 2 more characters", "'id=12' +⏎ '34'", "'order_'⏎ 'id=12'")
+  expect having("INFO Error(msg=bad {value}, n=1)", "id", "12").map(it => it.is_sure) == [false]
+}
