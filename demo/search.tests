@@ -1,0 +1,19 @@
+import system { FakeEnv, FakeLog, FakeStdin, FakeStdout }
+
+test "the demo searches by a name, by a key and a value, or by both" {
+  (arguments, expected) = each(
+    ("Order", "line 1: sure\nline 3: sure\n"),
+    ("id 7", "line 1: sure\nline 2: sure\nline 3: possible\n"),
+    ("Order id 7", "line 1: sure\nline 3: possible\n"),
+  )
+
+  var stdout = FakeStdout.new()
+  code = with Stdin = FakeStdin.new("INFO Order(id=7)\nINFO id=7\nINFO Order(id=7\n"),
+      Env = FakeEnv { arguments: arguments.words().map(word => copy word) },
+      Console = edit stdout,
+      Log = FakeLog.new() {
+    main()
+  }
+
+  expect code == 0 and stdout.out.utf8_lossy() == expected
+}
