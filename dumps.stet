@@ -2,7 +2,7 @@
 
 pub module
 
-part cut_rules, events, fields, indent, matching, pieces, quoted, search
+part cut_rules, events, fields, indent, match_rules, matching, pieces, quoted, search
 
 import ./reader/atoms { Source }
 import ./reader/brackets { Group, find_groups }
@@ -198,10 +198,12 @@ fn Node.has_text(self, text: Str) -> Bool {
 // This node and all those inside it, keys included, in the order of the text.
 pub fn Node.walk(self) -> List<Node> {
   claim @cuts_are_among(result, [])
+  claim result.size > 0 and identical(result[0], self)
 
   var nodes = List<Node>(), stack: List<Id> = [@id]
   while stack.pop() is some(id) {
     invariant @cuts_are_among(nodes, stack)
+    invariant if nodes.is_empty() { stack == [@id] } else { identical(nodes[0], self) }
 
     nodes.push(@other(id))
     spec before = stack

@@ -7,17 +7,39 @@ pub data Event { line: Size, offset: Size, text: Str }
 
 // Goes through a log's events in order. line and offset are those of the next one.
 pub type Events { log: Str, starts_event: fn(Str) -> Bool, line: Size = 1, offset: Size = 0 }
+  claim @offset <= @log.size
+  claim @offset == @log.size or is_start_of_line(@log, @offset, @line)
+
+spec fn is_start_of_line(log: [u8], offset: Int, line: Int) -> Bool {
+  0 <= offset <= log.size
+    and (offset == 0 or log[offset - 1] == '\n')
+    and line == 1 + log[..offset].count(byte => byte == '\n')
+}
 
 // starts_event is given each line but the first, without its color codes or its line break.
 pub fn events(log: Str, take starts_event: fn(Str) -> Bool = starts.is_usual_start) -> Events {
+  claim result.log == log and result.offset == 0
+
   Events { log, starts_event }
 }
 
 pub Events is Iterator {
   fn next(edit self) -> Event? {
+    // Each event is the next stretch of the log, and they only run out at its end.
+    claim @log == old @log and (result is none) == (old @offset == @log.size)
+    claim old @log.bytes[old @offset..] == (result?.text else "").bytes + @log.bytes[@offset..]
+    claim if result is some(event) {
+      not event.text.is_empty()
+        and event.offset == old @offset
+        and is_start_of_line(@log, event.offset, event.line)
+    }
+
     if @offset == @log.size { return none }
     var end = line_end(@log, @offset), lines: Size = 1
     while end < @log.size {
+      invariant @offset < end <= @log.size
+      invariant end == @log.size or is_start_of_line(@log, end, @line + lines)
+
       next_end = line_end(@log, end)
       if @starts_event(without_line_break(Input.new(@log[end..next_end]).plain)) { break }
       end = next_end

@@ -71,6 +71,8 @@ fn Node.may_run_past(self, wanted: Str) -> Bool {
 
 // Whether nothing in this node is missing or guessed. Unlike an exact one, it may hold raw text.
 fn Node.is_settled(self) -> Bool {
+  claim if result { @is_beyond_doubt() }
+
   @walk().all(node => not node.is_incomplete() and node.guess() is none)
 }
 

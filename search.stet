@@ -16,11 +16,25 @@ pub fn Match.node(self) -> Node { Node { dump: @dump.value, id: @id } }
 
 // The collections whose name has this one in it as a whole word, in the order of the text.
 pub fn Event.search_by_name(self, name: Str) -> List<Match> {
+  claim every found in result {
+    if found.is_sure { found.node().guess() is none }
+  }
+
   search_text(@text, @line, Query { name, pair: none })
 }
 
 // The collections that have this key and value, or may have, and this name if one is given.
 pub fn Event.search(self, key: Str, value: Str, name: Str? = none) -> List<Match> {
+  claim every found in result {
+    if found.is_sure {
+      found.node().guess() is none
+        and found.node().get(key) is some(child)
+        and child.text() == value
+        and child.is_beyond_doubt()
+        and child.key()?.is_beyond_doubt() == true
+    }
+  }
+
   search_text(@text, @line, Query { name, pair: Pair { key, value } })
 }
 
@@ -44,6 +58,10 @@ fn search_text(
   depth: Size = 0,
   cut: Size? = none,
 ) -> List<Match> {
+  claim every found in result {
+    if found.is_sure { query.judge(found.node()) == :sure }
+  }
+
   dump = shared_tree(parse(text), is_cut: cut is not none)
   frames = Frames.new(dump.input.plain)
   tree = Reading { dump, line, depth, frames }
@@ -91,6 +109,10 @@ fn Reading.search_root(self, query: Query) -> List<Match> {
 
 // The matches that start in this span, apart from the root.
 fn Reading.search(self, span: Span, query: Query) -> List<Match> {
+  claim every found in result {
+    if found.is_sure { query.judge(found.node()) == :sure }
+  }
+
   var found = List<Match>(), line = @line, counted: Size = 0
   for index, token in @dump.tokens {
     if not span.has(token.start) { continue }
@@ -108,12 +130,18 @@ fn Reading.search(self, span: Span, query: Query) -> List<Match> {
 }
 
 fn Reading.search_string(self, string: Quoted, line: Size, query: Query) -> List<Match> {
+  claim every found in result {
+    if found.is_sure { query.judge(found.node()) == :sure }
+  }
+
   start = @start + @dump.offset(string.first)
   end = @start + @dump.offset(string.end)
   if @depth == max_string_depth or @frames.contain(start, end) { return [] }
   text = @dump.unquoted(string.first, string.end)
   if text.bytes.find_in(structure_characters) is none { return [] }
   cut = if string.is_incomplete { content_size(@dump.text_before_cut(string)) } else { none }
+
+  // allow(may-not-terminate): The depth grows each time, and stops at max_string_depth.
   search_text(text, line, query, @depth + 1, cut)
     .map(it => Match { ..it, line, is_sure: it.is_sure and not string.is_guess })
 }

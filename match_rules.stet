@@ -1,0 +1,11 @@
+// What's claimed of a match that's called sure.
+
+part of dumps
+
+// The last part goes by the text, so it holds even if a node were to lack its label.
+spec fn Node.is_beyond_doubt(self) -> Bool {
+  @id < @dump.tree.slots.size
+    and @dump.tree.slots[@id].loss is none
+    and @dump.tree.slots[@id].guess is none
+    and not @holds_unclosed()
+}
