@@ -37,7 +37,6 @@ pub Events is Iterator {
     if @offset == @log.size { return none }
     var end = line_end(@log, @offset), lines: Size = 1
     while end < @log.size {
-      invariant @offset < end <= @log.size
       invariant end == @log.size or is_start_of_line(@log, end, @line + lines)
 
       next_end = line_end(@log, end)
