@@ -57,6 +57,6 @@
 - A quoted string inside an unquoted value, as in `n=1 body "Order(id=7)"`, is searched too. It counts as incomplete if that value is, and as a guess if that value is one, or if it may be part of a wrapped string.
 - The last value of an incomplete string's pairs or fields is cut off even if it has its closing quote or bracket. Whitespace after the fields doesn't keep them from running to the string's end.
 - A string that's never closed takes in the rest of its event, so it may have been cut at its first real line break. By rule 8, fields that run to there are cut off too.
-- By rule 8, a match is only possible if anything inside its value or key is incomplete or a guess, or if my name ends where the collection's may have been cut, as in `<Order`.
+- By rule 8, a match is only possible if anything inside its value or key is incomplete or a guess, or if my name ends where the collection's may have been cut, as in `<Order`. So is one on a number that a comma and cut digits follow, as in `T(total=1,00`.
 - The mark that's taken off an incomplete value may be inside a string that's never closed, as in `to='Smi...`.
 - A collection only counts as an unquoted value that begins with mine if mine ends before its bracket, as Ann does in `user=Ann {n=1}`.

@@ -30,7 +30,9 @@ fn Query.judge_pair(self, collection: Node, pair: Pair) -> Certainty? {
   }
 
   if value.has_text(pair.value) {
-    return if value.is_settled() and (try value.key()).is_settled() { :sure } else { :possible }
+    is_sure =
+      value.is_settled() and (try value.key()).is_settled() and not value.is_before_cut_digits()
+    return if is_sure { :sure } else { :possible }
   }
 
   if value.may_be_start_of(pair.value) or value.may_run_past(pair.value) { :possible } else { none }
@@ -74,6 +76,14 @@ fn Node.is_settled(self) -> Bool {
   claim if result { @is_beyond_doubt() }
 
   @walk().all(node => not node.is_incomplete() and node.guess() is none)
+}
+
+// The cut T(total=1,00 is read as a whole 1, though it may have been 1,000.
+fn Node.is_before_cut_digits(self) -> Bool {
+  next = @slot().end + 1
+  @kind() is :number
+    and @dump.plain(@slot().end, @dump.tokens.size).bytes is [',', '0'..='9', ..]
+    and @other(@dump.tree.owners[next]).loss() == :cut_off
 }
 
 // Only a name inside angle brackets has no bracket after it to show where it ends.

@@ -70,3 +70,8 @@ test "only an incomplete collection of my name may have had my key" {
   expect lines(having(log, "id", "7", name: "Order")) == "1? 6?"
   expect having(log, "id", "7").is_empty()
 }
+
+test "a number that was cut among its thousands isn't sure" {
+  expect lines(having("INFO T(total=1,00{each("", "⏎", "...")}", "total", "1")) == "1?"
+  expect lines(having(each("T(total=1,n", "T(total=1, 2", "\{total=1,2=a"), "total", "1")) == "1"
+}
