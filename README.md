@@ -29,8 +29,49 @@ Order(  // cut off
 
 demo/main.stet indents its standard input. Build it with `stet build demo/main.stet -o tmp/demo`, and try `echo '{Name:Ann Tags:[1 2 ...]}' | tmp/demo`.
 
+## Searching a log
+```stet
+import logs/dumps
+
+fn main() {
+  log = """
+    12:00:01 ERROR lost Order(id=7, to='Smi
+    12:00:02 INFO saved user=ann order=Order(id=8, to='Ann')
+    \{"msg":"retrying Order(id=7, to='Smith')"}
+    12:00:04 ERROR lost Order(to='Bo', id=
+    """
+
+  for event in dumps.events(log) {
+    for found in event.search("id", "7", name: "Order") {
+      label = if found.is_sure { "sure" } else { "possible" }
+      to = found.node().get("to")?.source().trim() else "?"
+      Console.print("line {found.line}, {label}: to {to}")
+    }
+  }
+}
+```
+```
+line 1, sure: to 'Smi
+line 3, sure: to 'Smith'
+line 4, possible: to 'Bo'
+```
+
+`events(log)` goes through a log's events in order, and borrows the log. To say for yourself which lines start one, pass a named function, as in `events(log, is_heading)` or `events(log, begins_with(_, "ERROR"))`. It sees each line but the first, without its color codes.
+
+| On an Event | What it returns |
+|-|-|
+| `line`, `offset`, `text` | Its first line's number, from 1, its byte offset, and its exact text with its last line break |
+| `parse()` | The `Dump` that this text gives alone |
+| `fields()` | A `Dump` whose root is the map of the pairs in `INFO saved user=ann id=7`, if it has any |
+| `search_by_name(name)` | A `Match` for each collection with that name, at any depth and in the order of the text |
+| `search(key, value)`, `search(key, value, name)` | The same, for those that have that key and value |
+
+A `Match` has the log's `line` on which it starts, `is_sure`, and a `node()` to browse. The node's offsets are those of the text that it was read from, which is the event, its fields or a string.
+
+Each call reads its event anew, and keeps nothing but the trees of the matches that you keep. demo/search.stet searches 100 MB of short events in about 6 seconds, with 1 MB of memory beyond the text.
+
 ## Calls
-`parse(text)` never fails. Give it one log record at a time, since a printout that was cut takes in all the text after it. A `Node` borrows its `Dump`.
+`parse(text)` never fails. Give it one event at a time, since a printout that was cut takes in all the text after it. A `Node` borrows its `Dump`.
 
 | On a Dump | What it returns |
 |-|-|
@@ -97,6 +138,30 @@ tests/samples.tests shows how it reads Python, Node, Go, Rust, Java, Perl, gdb, 
 - Strings that have no quotes, such as Elixir's `~r/a,b/`, aren't recognized. A letter right after the closing quote, as in `~r"a"i`, keeps the string open, and it's labeled as a guess.
 - No other kinds of quoting are read. Triple quotes and SQL's doubled quotes give a string that's labeled as a guess, and may end in the wrong place.
 
+**Events.** The first line starts one. So does any line that, without its color codes and after an optional `[`, begins with one of these, even inside an open collection or string.
+- A date or time shaped like `2027-01-08`, `2027/01/08`, `12:00:01` or `Jan  8 12:00:01`; `TRACE`, `DEBUG`, `INFO`, `WARN`, `WARNING`, `ERROR`, `FATAL` or `CRITICAL` as a whole word; or `{"`, `time=`, `ts=` or `level=`.
+- So a printout is cut off at a line of its own that begins like that. A log in another format, such as one with indented headings, lowercase levels or a host's name first, is one event unless you give your own test.
+
+**Fields.** They start at the first word of the event's first line that begins with a key and `=`, outside any collection or string. The key is letters, digits, `_`, `.` and `-`. They run to the next line break outside any collection or string, and read as that text does alone.
+- Words after a value become part of it, as in `id=7 logged in`.
+- Pairs on a later line aren't fields. They're only searched if they're in a collection, or if the whole event is bare pairs.
+
+**Search.** Your name has to stand in the collection's with no letter, digit or `_` next to it, so `Order` finds `com.x.Order@1b6d` and not `OrderItem`. Your key is looked up by `get`, which finds the first, and your value is compared with `text()`, so 7 finds `'7'` and not `7.0`. Case matters.
+- The fields count as a collection. Where they overlap the event's tree, their reading counts, so nothing is found twice. What lies wholly within a stack frame is skipped.
+- Each string's text is searched as one event, down to three strings deep, and a match there has the line on which the outermost string starts. If the string is incomplete, so are the bare pairs or fields that run to its end, and their last value.
+
+**Sure or possible.** A match is only possible if its value is incomplete, or if the value, its key, the collection or a string around them is a guess. Otherwise it's sure, even if the collection is cut off further on. NOTES.md adds a few cases. These are possible matches too:
+- An incomplete value that's the start of yours, without the mark of omission and the whitespace at its end, as `12...` is of 1234.
+- An unquoted value that begins with yours and then a space or a comma.
+- If you gave a name too, an incomplete collection of that name that lacks your key.
+
+A search misses these, even as possible matches:
+- A value that's shortened in the middle, as `12...89` is, or cut inside an escape, or in the word after a comma of its own, as in the cut `T(to=Smith, Jo`.
+- A quoted value that took in what follows it, as in `user="ann" logged in` or the cut `{"id":"7","n`.
+- A value that was cut and then took in the lines under it, as `Order(id=7` does a stack trace. Searching by the name alone finds that record.
+
+And a cut that the reader can't see leaves a match sure. That's so of the fields in a cut `INFO id=12`, of a value that was cut right after its own comma, as in `T(total=1,`, and of `T(id=12` if the next line reads as more of its fields.
+
 ## What's proved
 These hold for every text, whenever the call returns.
 
@@ -125,4 +190,10 @@ That other quotes, as in O'Brien, start no string is only tested. So are joining
 
 That each node has the right bounds, that a number which was cut isn't given, that a mark such as `...` makes its collection incomplete, and that a whole printout is called whole are only tested. The tests cut each sample, and random values in ten styles, at every position, and find the brackets and quotes without the parser's help.
 
-Everything else is only tested: which value is picked as the printed object, the choice of separators, keys and names, the labels on guesses, indenting, and that no text crashes or hangs the parser. test/large.sh runs 10 MB through the built demo.
+**The events are exactly the log.** Each is the next stretch of it, none is empty, and they only run out at its end. Each starts at the start of a line, and has the right offset and line number. That holds with any test of a line.
+- Which lines start an event is only tested. So is that nothing in one event changes how another is read.
+
+**A sure match isn't cut or guessed.** Its collection is no guess. If you gave a key, `get` finds it there, with your value as its text. That value and its key are neither incomplete nor a guess, and hold no bracket or string that's never closed.
+- That a match is found at all, once, in order, on the right line and with your name is only tested. So are the fields' bounds, the possible matches, and what a cut or guessed string does to the matches inside it.
+
+Everything else is only tested: which value is picked as the printed object, the choice of separators, keys and names, the labels on guesses, indenting, and that no text crashes or hangs the parser. test/large.sh runs 10 MB through the built demo, and test/large_log.sh searches 100 MB.
