@@ -1,5 +1,6 @@
 // What separates pairs that have no brackets around them.
-import dumps
+import dumps { Node }
+import random
 import ./found { having, lines }
 import ./sketch { sketch }
 
@@ -32,3 +33,65 @@ expect sketch("a=1,b=x y,c=3") == `{a: 1 | b: 'x y' | c: 3}`
 
 expect sketch("Server=db;Initial Catalog=shop;User ID=sa")
   == `{Server: 'db' | Initial Catalog: 'shop' | User ID: 'sa'}`
+
+fn pick(edit rng: random.Rng, choices: [Text]) -> Text { choices[rng.below(choices.size)] }
+
+// Each pair as it was written, with a ? after it if its value is a guess.
+fn pairs_of(map: Node) -> List<Text> {
+  map.children().map(value => {
+    "{value.key()?.source() else ""}={value.source()}{if value.guess() is none { "" } else { "?" }}"
+  })
+}
+
+const items: List<Text> = ["eu", "7", "é/x", `"x, y=1; z"`, "[1, 2]", "T(a=1, b=2;c)"]
+
+test "pairs with spaces between them come back, whatever lists their values are" (seed: u64) {
+  var rng = random.new(seed)
+  for _ in 0..100 {
+    var written = List<Text>(), expected = List<Text>()
+    for at in 0..2 + rng.below(4) {
+      // A semicolon in the first value would make this a connection string.
+      joint = pick(edit rng, if at == 0 { [",", ", "] } else { [",", ", ", ";", "; "] })
+      values = List.filled_by(1 + rng.below(3), _ => pick(edit rng, items))
+      written.push("k{at}={values.join(joint)}")
+      expected.push(written[at] + if values.size > 1 and joint != ";" { "?" } else { "" })
+    }
+
+    line = written.join(pick(edit rng, [" ", "  ", "\t"]))
+    expect pairs_of(dumps.parse(line).root()) == expected and dumps.parse(line).root().is_whole()
+
+    log = pick(edit rng, ["§", "INFO saved, twice §⏎⇥at a.B.c(B.java:4)"]).replace("§", line)
+    for pair in expected {
+      (key, value) = pair.trim_suffix("?").cut('=')
+      if (try value).starts_with(`"`) { continue }
+      expect lines(having(log, key, try value)) == if pair.ends_with("?") { "1?" } else { "1" }
+    }
+  }
+}
+
+test "keys with spaces are kept if anything else shows the separator" (seed: u64) {
+  var rng = random.new(seed)
+  for _ in 0..100 {
+    var pairs = List.filled_by(1 + rng.below(3), at => "key {at}={pick(edit rng, items)}")
+    pairs.insert(0, "a={pick(edit rng, items)}")
+    expect pairs_of(dumps.parse(pairs.join(pick(edit rng, [";", "; "]))).root()) == pairs
+
+    joint = pick(edit rng, [",", ", ", ";", "; "])
+    (opening, closing) = [("\{", "}"), ("[", "]"), ("<", ">")][rng.below(3)]
+    expect pairs_of(dumps.parse(opening + pairs.join(joint) + closing).value()) == pairs
+
+    key = pick(edit rng, ["b", `"b c"`, "[b c]", "b(c d)"])
+    pairs.insert(1 + rng.below(pairs.size), "{key}=1")
+    expect pairs_of(dumps.parse(pairs.join(joint)).root()) == pairs
+  }
+}
+
+// Rule 2.
+test "a mark between commas or semicolons shortens the pairs, whichever separates them" {
+  mark = each("...", "..", "5 more", "<5 more>", "12 items omitted", "[Object]")
+  for line in ["a=1 b=2, §, c d=3", "a=1 b=2;§;c d=3", "a=1 b=2, c d=3, §,", "a=1, §, b=2"] {
+    expect dumps.parse(line.replace("§", mark)).root().loss() == :abridged
+  }
+}
+
+expect dumps.parse("a=1 b=2 path=.;..;bin").root().is_exact()
