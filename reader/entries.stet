@@ -18,7 +18,14 @@ pub data Entry {
   is_fragment: Bool = false,
 }
 
-pub data Layout { entries: List<Entry>, binder: Binder?, separator: Separator, guess: Guess? }
+pub data Layout {
+  entries: List<Entry>,
+  binder: Binder?,
+  separator: Separator,
+  guess: Guess?,
+  // A value took in what may be a mark of omission, as in "a=1 b=2, 5 more, c d=3".
+  hides_mark: Bool = false,
+}
 
 pub fn split(source: Source, atoms: [Atom], setting: Setting) -> Layout {
   var layout = if setting.bracket is :angle and setting.is_named() {
@@ -63,7 +70,7 @@ fn split_evenly(source: Source, atoms: [Atom], setting: Setting) -> Layout {
   }
 
   division = match binder {
-    some(it) => separators.divide_keyed(atoms, setting, it)
+    some(it) => separators.divide_keyed(source, atoms, setting, it)
     none => separators.divide_keyless(source, atoms, setting)
   }
 
@@ -73,7 +80,7 @@ fn split_evenly(source: Source, atoms: [Atom], setting: Setting) -> Layout {
   }
 
   guess: Guess? = if division.is_guess { :separator } else { none }
-  Layout { entries, binder, separator: division.separator, guess }
+  Layout { entries, binder, separator: division.separator, guess, hides_mark: division.hides_mark }
 }
 
 // A mark needn't have a separator before it, as in [1, 2 ... 5 more].

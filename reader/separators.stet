@@ -5,7 +5,13 @@ import ./marks
 import ./scalars
 import ./setting { Separator, Setting }
 
-pub data Division { separator: Separator, parts: List<Range>, is_guess: Bool = false }
+pub data Division {
+  separator: Separator,
+  parts: List<Range>,
+  is_guess: Bool = false,
+  // A separator that was passed over would have given a mark of omission an entry of its own.
+  hides_mark: Bool = false,
+}
 
 pub fn divide(atoms: [Atom], separator: Separator) -> Division {
   parts = cut_at(atoms, atom => match separator {
@@ -19,7 +25,7 @@ pub fn divide(atoms: [Atom], separator: Separator) -> Division {
 }
 
 // Where there are keys, the separator is the first kind that a key follows.
-pub fn divide_keyed(atoms: [Atom], setting: Setting, binder: Binder) -> Division {
+pub fn divide_keyed(source: Source, atoms: [Atom], setting: Setting, binder: Binder) -> Division {
   if binder is :colon and is_go_style(atoms, setting) {
     return Division { separator: :space, parts: cut_before_keys(atoms, setting, binder) }
   }
@@ -30,21 +36,52 @@ pub fn divide_keyed(atoms: [Atom], setting: Setting, binder: Binder) -> Division
     and at > 0
     and atoms[at - 1].is_blank()
   is_guess = setting.habit == :comma and setting.bracket is not :angle and not is_airy
+  var hides_mark = false
   for separator in [Separator.comma, :semicolon, :newline] {
     parts = divide(atoms, separator).parts
-    if parts[1..].any(part => find_binder(atoms, part, setting, binder) is not none) {
-      return Division { separator, parts, is_guess: is_guess and separator is not :comma }
+    if not parts[1..].any(part => find_binder(atoms, part, setting, binder) is not none) {
+      continue
     }
+
+    if is_within_values(atoms, separator, parts, setting, binder) {
+      hides_mark =
+        hides_mark or parts.any(part => marks.omission(source, part.of(atoms)) is not none)
+      continue
+    }
+
+    return Division { separator, parts, is_guess: is_guess and separator is not :comma, hides_mark }
   }
 
   parts = cut_before_keys(atoms, setting, binder)
   is_regular = parts.all(part => has_one_word(atoms, part, setting, binder))
   if parts.size > 1 and (is_regular or setting.bracket is :angle) {
-    return Division { separator: :space, parts, is_guess }
+    return Division { separator: :space, parts, is_guess, hides_mark }
   }
 
   last = trimmed(atoms, 0, atoms.size).of(atoms).last()
   divide(atoms, if last?.kind == :semicolon { :semicolon } else { :comma })
+}
+
+// Among bare pairs, a key with a space in it is likelier to start with the end of a value, as
+// "us id" does in "regions=eu,us id=7". So such keys alone don't make a separator.
+fn is_within_values(
+  atoms: [Atom],
+  separator: Separator,
+  parts: [Range],
+  setting: Setting,
+  binder: Binder,
+) -> Bool {
+  if not setting.is_bare or binder is not :equals or separator is :newline { return false }
+
+  // A connection string has such keys, as in "Server=db;User ID=sa".
+  if separator is :semicolon and parts[0].of(atoms).count(atom => atom.kind is :equals) < 2 {
+    return false
+  }
+
+  parts[1..].all(part => {
+    at = find_binder(atoms, part, setting, binder) else return true
+    trimmed(atoms, part.start, at).of(atoms).any(atom => atom.is_blank())
+  })
 }
 
 // Go prints {Name:Smith, John Age:3}, and an empty string as in {Name: Age:3}.

@@ -10,6 +10,8 @@ pub data Setting {
   is_cut: Bool,
   // The separator of the nearest group around this one that showed which it uses.
   habit: Separator?,
+  // Pairs with no brackets around them are read as a group too.
+  is_bare: Bool = false,
 }
 
 pub fn Setting.is_named(self) -> Bool { not @name.is_empty() }

@@ -76,7 +76,7 @@ pub fn build(source: Source) -> Tree {
 
 fn Builder.read_top(edit self, source: Source) {
   // Pairs with no brackets, as in a logfmt line, may have free text in them like angle brackets'.
-  setting = Setting { bracket: :angle, name: "", is_cut: false, habit: none }
+  setting = Setting { bracket: :angle, name: "", is_cut: false, habit: none, is_bare: true }
   atoms = wrapping.join_at_plus(source, source.atoms(0, source.tokens.size), setting)
   @tree.slots[0].loss = string_loss(atoms)
   @note_stray_brackets(source, atoms)
@@ -86,6 +86,7 @@ fn Builder.read_top(edit self, source: Source) {
   @tree.slots[0].kind = :map
   (pairs, layout) = wrapping.split(source, copy content, setting)
   @add_entries(source, 0, pairs, setting, layout)
+  if layout.hides_mark { @tree.slots[0].abridge() }
   @label_missing_keys(0, is_cut: atoms[atoms.size - 1].is_cut)
 }
 
