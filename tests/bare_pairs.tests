@@ -95,3 +95,10 @@ test "a mark between commas or semicolons shortens the pairs, whichever separate
 }
 
 expect dumps.parse("a=1 b=2 path=.;..;bin").root().is_exact()
+
+test "a value that may have taken in a pair is a guess" {
+  line = "user=ann id=7, took=3"
+  expect sketch(line) == `{user: 'ann id=7'? | took: 3}` and not dumps.parse(line).root().is_exact()
+  expect lines(having(line, "took", "3")) == "1"
+  expect lines(having(line, "user", each("ann", "ann id=7"))) == "1?"
+}
