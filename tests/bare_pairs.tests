@@ -102,3 +102,33 @@ test "a value that may have taken in a pair is a guess" {
   expect lines(having(line, "took", "3")) == "1"
   expect lines(having(line, "user", each("ann", "ann id=7"))) == "1?"
 }
+
+test "among commas or semicolons, a value is a guess just if a later word starts a field" {
+  start = each("ann", "7", `"a b"`, "[1]", "lost T(1)", "$VAR1->x")
+  (word, is_field) = each(
+    ("id=7", true),
+    ("id=", true),
+    ("http.status-code_2='x' more", true),
+    ("größe=T(1)", true),
+    ("id", false),
+    ("id = 7", false),
+    ("id=>7", false),
+    ("/a?id=7", false),
+    ("a:id=7", false),
+    (`"x id=7"`, false),
+    (`"id"=7`, false),
+    ("(x id=7)", false),
+  )
+
+  for gap in [" ", "\t", "\n"] {
+    value = start + gap + word
+    for line in ["a=§, b=1", "b=1,a=§", "b=1; a=§; c=2", "b=1;c d=2;a=§"] {
+      dump = dumps.parse(line.replace("§", value))
+      expect pairs_of(dump.root()).has("a={value}{if is_field { "?" } else { "" }}")
+    }
+
+    for (opening, closing) in [("\{", "}"), ("T(", ")"), ("<", ">")] {
+      expect pairs_of(dumps.parse("{opening}a={value}, b=1{closing}").value()).has("a={value}")
+    }
+  }
+}
