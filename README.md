@@ -126,11 +126,12 @@ tests/samples.tests shows how it reads Python, Node, Go, Rust, Java, Perl, gdb, 
 - Two strings that merely lack the comma between their lines are joined.
 - If the text is cut just after a part's closing quote, only the collection around it is marked.
 
-**Commas in bare pairs.** In bare pairs and fields that are joined by `=`, a key with a space or a tab in it, outside quotes and brackets, isn't enough to make commas the separator. If only such keys follow the commas, the text is split as if it had none, and each value that keeps one has the guess `:separator_in_value`. So `regions=eu,us id=7` has the keys `regions` and `id`. Semicolons go the same way, unless one comes before the second `=`, and a value isn't labeled merely for holding one. None of this applies inside brackets.
+**Commas in bare pairs.** In bare pairs and fields that are joined by `=`, a key with a space or a tab in it, outside quotes and brackets, isn't enough to make commas the separator. If only such keys follow the commas, the text is split as if it had none, and each value that keeps one has the guess `:separator_in_value`. So `regions=eu,us id=7` has the keys `regions` and `id`. Semicolons go the same way, unless one comes before the second `=`, and a value isn't labeled merely for holding one. Where commas or semicolons do separate, a value has that guess if a later word of it, outside quotes and brackets, begins with a field's key and `=`, as in `user=ann id=7, took=3`. None of this applies inside brackets.
 - A real key with a space is split if there's no other to show the separator. In `a=1, first name=Ann`, `a` is the guess `1, first`, and `name` Ann is sure.
 - One comma with a one-word key after it makes them all separators, so `ids=7,8 n=1,m=2` has a sure `ids` 7 and the key `8 n`.
 - A semicolon in the first value looks like a connection string's, so `path=a;b n=2` has the key `b n`. A real one is missed if its first value has an `=` outside quotes and brackets, and every later key has a space, as in `Key=YQ==;User ID=sa`.
-- Line breaks still outrank spaces, so `parse` reads pairs on several lines as one on each. An event's fields aren't affected.
+- A pair that a value took in is still no pair, so `id` 7 isn't found in `user=ann id=7, took=3`. Nothing is labeled if it's the value's first word, as in `user= id=7, took=3`, or is spelled `id = 7` or `id=>7`.
+- Line breaks still outrank spaces, so `parse` reads pairs on several lines as one on each, and doesn't label a value for the pairs in it. An event's fields aren't affected.
 
 **Readings that the text can't settle.** These keep the likelier tree, and are labeled as a guess. So they aren't exact even where the reading is right.
 - A string in single quotes after `L`, `U`, `N` or `E`, or the value that holds it, has the guess `:value_end`, as in `[U', L']` or SQL's `N'a,b'`. One with at most one character or one escape, as gdb prints, has none, so `[U',']` is exact. An octal or `\x` escape may have any number of digits.

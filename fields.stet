@@ -52,5 +52,5 @@ fn Dump.starts_field(self, token: Size) -> Bool {
   @tokens.get(token + 1)?.kind == :equals
     and (token == 0 or @tokens[token - 1].kind is :space)
     and @tokens[token].kind is :word
-    and @plain(token, token + 1).chars.all(it => words.is_word_character(it) or it is '.' | '-')
+    and words.is_field_key(@plain(token, token + 1))
 }

@@ -2,6 +2,7 @@
 import ./atoms { Atom, Range, trimmed }
 import ./setting { Setting }
 import ./tokens { TokenKind }
+import ./words
 
 pub type Binder = equals | colon | fat_arrow | arrow | space
 
@@ -57,6 +58,16 @@ pub fn find_binder(atoms: [Atom], range: Range, setting: Setting, wanted: Binder
 // Like find_binder, for a key that's one run of atoms. A space may come before its binder.
 pub fn find_short_key(atoms: [Atom], run: Range, setting: Setting, wanted: Binder?) -> Size? {
   find_binder(atoms, Range { start: run.start, end: min(run.end + 2, atoms.size) }, setting, wanted)
+}
+
+// Whether a word after the first begins with a field's key and "=".
+pub fn has_later_field(value: [Atom]) -> Bool {
+  for at in 2..value.size {
+    if value[at].kind is not :equals or not value[at - 2].is_blank() { continue }
+    if value[at - 1].kind is :word and words.is_field_key(value[at - 1].text) { return true }
+  }
+
+  false
 }
 
 // Whether whitespace or the end of the group follows this atom.

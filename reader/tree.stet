@@ -3,6 +3,7 @@
 import ./atoms { Atom, Range, Source, trimmed }
 import ./cuts
 import ./entries { Entry, Layout }
+import ./keys
 import ./kinds
 import ./labels { Guess, Kind, Loss }
 import ./marks
@@ -87,7 +88,18 @@ fn Builder.read_top(edit self, source: Source) {
   (pairs, layout) = wrapping.split(source, copy content, setting)
   @add_entries(source, 0, pairs, setting, layout)
   if layout.hides_mark { @tree.slots[0].abridge() }
+  @label_inner_pairs(pairs, layout)
   @label_missing_keys(0, is_cut: atoms[atoms.size - 1].is_cut)
+}
+
+// In the bare "user=ann id=7, took=3", the space may separate pairs as well as the comma.
+fn Builder.label_inner_pairs(edit self, atoms: [Atom], layout: Layout) {
+  if layout.binder != :equals or layout.separator is not :comma | :semicolon { return }
+  for at, entry in layout.entries {
+    if not keys.has_later_field(entry.value.of(atoms)) { continue }
+    child = @tree.slots[0].children[at]
+    @tree.slots[child].guess = @tree.slots[child].guess else :separator_in_value
+  }
 }
 
 // Recognizes "id=7" and "$1 = {…}".

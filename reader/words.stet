@@ -5,6 +5,10 @@ pub fn is_word_character(character: Char) -> Bool {
   character == '_' or unicode.is_letter(character) or unicode.is_digit(character)
 }
 
+pub fn is_field_key(word: Str) -> Bool {
+  word.chars.all(it => is_word_character(it) or it is '.' | '-')
+}
+
 pub fn starts_with_word(text: Str, word: Str) -> Bool {
   var rest = text.strip_prefix(word) else return false
   not (rest.next_char() is some(next) and is_word_character(next))
