@@ -75,3 +75,15 @@ test "a number that was cut among its thousands isn't sure" {
   expect lines(having("INFO T(total=1,00{each("", "⏎", "...")}", "total", "1")) == "1?"
   expect lines(having(each("T(total=1,n", "T(total=1, 2", "\{total=1,2=a"), "total", "1")) == "1"
 }
+
+test "a quoted value may have taken in what follows it" {
+  log = `INFO user="ann" logged in⏎INFO user="ann": denied⏎INFO user="anna" logged in`
+  expect lines(having(log, "user", "ann")) == "1? 2?"
+  expect lines(having(`{"id":"7","n`, "id", "7")) == "1?"
+}
+
+test "a value may have taken in a sentence's punctuation" {
+  log = "ERROR saving id=7: timeout⏎WARN id=7; retry⏎INFO saved id=7."
+  expect lines(having(log, "id", "7")) == "1? 2? 3?"
+  expect having("INFO id=7.5⏎INFO id=7:30⏎ERROR saving id=70: timeout", "id", "7").is_empty()
+}
