@@ -87,3 +87,40 @@ test "a value may have taken in a sentence's punctuation" {
   expect lines(having(log, "id", "7")) == "1? 2? 3?"
   expect having("INFO id=7.5⏎INFO id=7:30⏎ERROR saving id=70: timeout", "id", "7").is_empty()
 }
+
+test "a value that prose follows is possible, however it's spelled" {
+  (printed, text) = each(
+    ("7", "7"),
+    ("é.x", "é.x"),
+    (`"ann"`, "ann"),
+    (`""`, ""),
+    (`b'a, b]'`, "a, b]"),
+    (`"say \"\u00e9\""`, `say "é"`),
+    ("␛[1m'ann'␛[0m", "ann"),
+  )
+
+  for place in ["INFO saved a=§", "INFO k=0 a=§ n=1⏎", "INFO T(a=§, n=1)", "INFO T(n=1, a=§"] {
+    for prose in [" logged in", " lost T(1)", ": no", ":⇥no", ":", "; 2 left", ". Bye", "."] {
+      log = place.replace("§", printed + prose)
+      expect lines(having(log, "a", text)) == "1?"
+      expect having(log, "a", text + "z").is_empty() and having(log, "a", "z" + text).is_empty()
+    }
+
+    for more in [".5", ":30", ";b", "-b", ".T(1)", "/ b"] {
+      expect having(place.replace("§", printed + more), "a", text).is_empty()
+    }
+  }
+
+  expect lines(having("INFO a={printed},b n=1", "a", text)) == "1?"
+}
+
+// A part with a colon after it would be a key, and not part of the string.
+test "so is a wrapped string that prose follows" {
+  value = "'an' +⏎ 'n'" + each(" logged in", " lost T(1)", "; 2 left", ".")
+  expect lines(having(each("INFO a={value}", "INFO T(a={value}, n=1)"), "a", "ann")) == "1?"
+}
+
+test "what's inside a value's quotes or brackets is no prose" {
+  value = each(`"ann. Bo"`, `"ann, Bo" left`, `"ann" +⏎ "a" left`, "ann.(1)", `["ann", 1]`)
+  expect having("INFO a={value}", "a", "ann").is_empty()
+}
