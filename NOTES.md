@@ -1,7 +1,7 @@
 # Notes
 
 ## Open questions about the spec
-- Should these be possible matches too? The ticket's list leaves them out, so a search doesn't find them: `user` ann in `user="ann" logged in`, and `id` 7 in a cut `Order(id=7` whose value takes in the stack trace under it.
+None.
 
 ## Rules that must always hold
 1. None of my text is lost. Every character belongs to a node or a separator, and what can't be read is kept as raw text.

@@ -66,6 +66,7 @@ fn Node.opening(self) -> Text {
 
 // A missing bracket isn't made up.
 fn Node.closing(self) -> Str? {
+  if not @kind().is_collection() { return none }
   ending = @dump.tokens[@slot().body_end..@slot().end]
   last = try ending.last_where(token => token.kind is :close(_))
   @dump.input.plain[ending[0].start..last.end]

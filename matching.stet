@@ -62,13 +62,28 @@ fn is_start_without_mark(text: Str, wanted: Str) -> Bool {
   wanted.starts_with(marks.without_last_mark(text.trim_end()).trim_end())
 }
 
-// Recognizes an unquoted value that may have taken in the words after it, as "7 logged in" has.
+// Recognizes an unquoted value that may have taken in the words after it, as 7 logged in and
+// "ann": denied have.
 fn Node.may_run_past(self, wanted: Str) -> Bool {
   if @kind() is :string { return false }
+  if @starts_with_string()
+      and is_break(@dump.plain(@slot().body_end, @slot().end))
+      and @dump.unquoted(@slot().body, @slot().body_end) == wanted {
+    return true
+  }
 
   // Only a collection's name is unquoted text, as in user=Ann {n=1}.
   unquoted = @dump.plain(@slot().first, @slot().opening else @slot().end)
-  unquoted.strip_prefix(wanted)?.get(0) is some(' ' | ',')
+  wanted.size < unquoted.size and @plain().strip_prefix(wanted) is some(rest) and is_break(rest)
+}
+
+fn Node.starts_with_string(self) -> Bool {
+  @dump.tokens[@slot().first..@slot().end].first()?.kind is some(:string | :cut_string)
+}
+
+// Whether a value could have ended before this rest of it. It can't before the ".5" of 7.5.
+fn is_break(rest: [u8]) -> Bool {
+  rest is [' ' | ',', ..] | [':' | ';' | '.'] | [':' | ';' | '.', ' ' | '\t' | '\r' | '\n', ..]
 }
 
 // Whether nothing in this node is missing or guessed. Unlike an exact one, it may hold raw text.

@@ -24,8 +24,8 @@ pub data Slot {
   end: Size,
   // A collection's first opening bracket.
   opening: Size? = none,
-  // The tokens body..body_end are the node without a collection's name and brackets, or the mark
-  // after a string.
+  // The tokens body..body_end are the node without a collection's name and brackets. If a value
+  // starts with a string, they're just that string, without a mark or any words after it.
   body: Size,
   body_end: Size,
   name: Text? = none,
@@ -300,7 +300,6 @@ fn Builder.add_scalar(
   otherwise: Kind,
 ) -> Id {
   id = @add_leaf(source, parent, scalar_kind(source, atoms) else otherwise, atoms, position)
-  if @tree.slots[id].kind is :string { @tree.slots[id].body_end = atoms[0].end }
   if quoting.has_doubtful_string(source, position, @tree.slots[id].end) {
     @tree.slots[id].guess = :value_end
   }
@@ -336,7 +335,8 @@ fn Builder.add_leaf(
 
 fn new_slot(parent: Id, kind: Kind, atoms: [Atom], first: Size) -> Slot {
   end = atoms.last()?.end else first
-  Slot { kind, first, end, body: first, body_end: end, parent, loss: string_loss(atoms) }
+  body_end = if atoms.first()?.is_string() == true { atoms[0].end } else { end }
+  Slot { kind, first, end, body: first, body_end, parent, loss: string_loss(atoms) }
 }
 
 // A wrapped string that ends in a + is cut off, though mark_cuts finds no quote missing.

@@ -49,3 +49,6 @@ test "every guess has its label" {
 
   expect indented(text).lines().has(line)
 }
+
+expect dumps.parse(`T(a="x" U(1))`).value().indented()
+  == "T(\n  a=  // mixed\n    \"x\"\n    U(1)\n)\n"
