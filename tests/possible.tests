@@ -124,3 +124,18 @@ test "what's inside a value's quotes or brackets is no prose" {
   value = each(`"ann. Bo"`, `"ann, Bo" left`, `"ann" +⏎ "a" left`, "ann.(1)", `["ann", 1]`)
   expect having("INFO a={value}", "a", "ann").is_empty()
 }
+
+test "a cut value may have taken in the stack trace under it" {
+  log = "ERROR lost Order(id={each("12", "12...")}⏎⇥at a.B.c(B.java:4)"
+  for wanted in ["12", "1234"] {
+    expect lines(having(log, "id", wanted)) == "1?"
+    expect lines(having(log, "id", wanted, name: "Order")) == "1?"
+  }
+
+  expect having(log, "id", "13").is_empty() and having(log, "id", "13", name: "Order").is_empty()
+}
+
+test "so may a cut string" {
+  log = "ERROR lost Order(to='An⏎⇥at a.B.c(B.java:4)"
+  expect lines(having(log, "to", "Ann")) == "1?" and having(log, "to", "Bo").is_empty()
+}
