@@ -46,7 +46,7 @@ test "a mark and the whitespace at a cut are no part of the value" {
     " [truncated 120 chars]",
     "... 1,000 more",
   ] {
-    for ending in ["", "⏎", " \r⏎"] {
+    for ending in ["", "⏎", " \r⏎", "⏎⇥at a.B.c(B.java:4)", " \r⏎Error: no disk⏎  at f (a.js:1)⏎"] {
       log = "INFO T(a={printed}{mark}{ending}"
       expect lines(having(log, "a", wanted)) == "1?"
       expect having(log, "a", other).is_empty()
@@ -138,4 +138,15 @@ test "a cut value may have taken in the stack trace under it" {
 test "so may a cut string" {
   log = "ERROR lost Order(to='An⏎⇥at a.B.c(B.java:4)"
   expect lines(having(log, "to", "Ann")) == "1?" and having(log, "to", "Bo").is_empty()
+}
+
+test "a string that was closed above the trace counts without its quotes" {
+  value = each("'Ann'", `b"A\u006en"`, "'An'...", "'An'... 1 more character", "'An' +⏎ 'n")
+  log = "ERROR lost Order(to={value}⏎⇥at a.B.c(B.java:4)"
+  expect lines(having(log, "to", "Ann")) == "1?" and having(log, "to", "Amy").is_empty()
+}
+
+test "only an incomplete value is judged by its first line, which a real line break ends" {
+  text = each("T(a=12⏎ 5)", "T(a='12⏎5', n=1", "T(a=12⏎ 5, n=1", `T(a='12\n5`, "T(a='12' x⏎ 5")
+  expect having("INFO {text}", "a", "1234").is_empty()
 }

@@ -52,6 +52,26 @@ test "a value that was cut in the middle is always possible" {
   }
 }
 
+const traces: List<Text> = [
+  "⏎⇥at a.B.c(B.java:4)",
+  "\r⏎⇥at a.B.c(B.java:4)\r⏎⇥at a.B.d(B.java:9)\r⏎⇥... 5 more\r⏎",
+  "⏎no key 'x' or \"y\" was there⏎    at f (a.js:1:2)⏎",
+]
+
+test "a value that was cut above a stack trace is possible just if what's left starts mine" {
+  (order, trace) = (orders[each(0..orders.size)], traces[each(0..traces.size)])
+  for (key, value) in [("id", "1234"), ("to", "Annabel")] {
+    before = order.cut_text(value).0
+    for size in 0..=value.size {
+      for mark in ["", "...", " [truncated 120 chars]"] {
+        log = "ERROR lost {before}{value[..size]}{mark}{trace}"
+        expect having(log, key, value).map(it => it.is_sure) == [false]
+        expect having(log, key, value[..2] + "x").is_empty() == (size > 2)
+      }
+    }
+  }
+}
+
 fn describe(found: Match, lines_before: Int = 0) -> Text {
   "{found.line + lines_before} {found.is_sure} {found.node().indented()}"
 }
