@@ -60,4 +60,5 @@ None.
 - A string that's never closed takes in the rest of its event, so it may have been cut at its first real line break. By rule 8, fields that run to there are cut off too.
 - By rule 8, a match is only possible if anything inside its value or key is incomplete or a guess, or if my name ends where the collection's may have been cut, as in `<Order`. So is one on a number that a comma and cut digits follow, as in `T(total=1,00`.
 - The mark that's taken off an incomplete value may be inside a string that's never closed, as in `to='Smi...`.
+- The part of a wrapped string that's on its key's line is its first part's text, without the `+`.
 - A collection only counts as an unquoted value that begins with mine if mine ends before its bracket, as Ann does in `user=Ann {n=1}`.

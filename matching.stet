@@ -35,7 +35,10 @@ fn Query.judge_pair(self, collection: Node, pair: Pair) -> Certainty? {
     return if is_sure { :sure } else { :possible }
   }
 
-  if value.may_be_start_of(pair.value) or value.may_run_past(pair.value) { :possible } else { none }
+  is_possible = value.may_be_start_of(pair.value)
+    or value.may_run_past(pair.value)
+    or value.may_be_cut_on_first_line(pair.value)
+  if is_possible { :possible } else { none }
 }
 
 // Recognizes the cut 12 and the shortened 12... as what may be left of 1234.
@@ -54,12 +57,41 @@ fn Node.may_be_start_of(self, wanted: Str) -> Bool {
   }
 }
 
+// Recognizes a value that may have been cut on its key's line, and then took in a stack trace.
+fn Node.may_be_cut_on_first_line(self, wanted: Str) -> Bool {
+  if not @is_incomplete() { return false }
+  first = @slot().first
+
+  // If none of it is on that line, it could have been anything.
+  if @key() is some(key) and @dump.plain(key.slot().end, first).has('\n') { return true }
+  if @kind() is not :string and is_first_line_start_of(@plain(), wanted) { return true }
+  if not @starts_with_string() { return false }
+
+  string = @dump.plain(first, first + 1)
+  if string.has('\n') {
+    return is_start_without_mark(scalars.unquote(first_line(string), is_closed: false), wanted)
+  }
+
+  // The string closes on that line, so only a mark or a wrapped string's + may follow it there.
+  is_wrapped = @slot().body_end > first + 1
+  (is_wrapped or is_first_line_start_of(@dump.plain(first + 1, @slot().end), ""))
+    and wanted.starts_with(@dump.unquoted(first, first + 1).trim_end())
+}
+
+fn is_first_line_start_of(text: Str, wanted: Str) -> Bool {
+  text[..reach(text, wanted)].cut('\n') is (line, some(_)) and is_start_without_mark(line, wanted)
+}
+
 fn is_start_without_mark(text: Str, wanted: Str) -> Bool {
-  // Only whitespace and a mark may differ. Looking from the front spares each level of a deep
-  // printout a reading of the same ending.
+  reach(text, wanted) == text.size
+    and wanted.starts_with(marks.without_last_mark(text.trim_end()).trim_end())
+}
+
+// How much of the text could be the start of the wanted one, with whitespace and a mark after it.
+// Looking from the front spares each level of a deep printout a reading of the same ending.
+fn reach(text: Str, wanted: Str) -> Size {
   rest = text[text.common_prefix(wanted).size..].trim_start()
-  if not rest[rest.first_bytes(marks.longest_mark).size..].trim_start().is_empty() { return false }
-  wanted.starts_with(marks.without_last_mark(text.trim_end()).trim_end())
+  text.size - rest[rest.first_bytes(marks.longest_mark).size..].trim_start().size
 }
 
 // Recognizes an unquoted value that may have taken in the words after it, as 7 logged in and

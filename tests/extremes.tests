@@ -50,6 +50,11 @@ test "a search takes linear time, however deep or long the event is" {
   (opening, closing, sure) = each(
     ("T(a=", ")", 1),
     ("T(a=", "        ", 0),
+    ("T(a=", "\n x", 0),
+    ("T(a=x\n", "", 0),
+    ("T(a='x' ", "", 0),
+    ("b=1,2 ", "", 0),
+    ("b=1;c d=2 ", "", 0),
     ("\{", "}:1", 0),
     ("\{[", "]=>1}", 0),
     (" T(a=1)\n", "", depth),
