@@ -150,3 +150,10 @@ test "only an incomplete value is judged by its first line, which a real line br
   text = each("T(a=12⏎ 5)", "T(a='12⏎5', n=1", "T(a=12⏎ 5, n=1", `T(a='12\n5`, "T(a='12' x⏎ 5")
   expect having("INFO {text}", "a", "1234").is_empty()
 }
+
+test "a comma in the trace doesn't hide the cut value" {
+  log = "ERROR lost Order(id=12⏎java.io.IOException: no disk, giving up⏎⇥at a.B.c(B.java:4)"
+  expect lines(having(log, "id", each("12", "1234"))) == "1?" and having(log, "id", "13").is_empty()
+}
+
+expect having(each("T(a=12⏎ 5, 6)", "T(a=12⏎ 5, 6, n=1"), "a", "1234").is_empty()
