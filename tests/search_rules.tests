@@ -56,6 +56,8 @@ const traces: List<Text> = [
   "⏎⇥at a.B.c(B.java:4)",
   "\r⏎⇥at a.B.c(B.java:4)\r⏎⇥at a.B.d(B.java:9)\r⏎⇥... 5 more\r⏎",
   "⏎no key 'x' or \"y\" was there⏎    at f (a.js:1:2)⏎",
+  "⏎java.io.IOException: no disk, giving up⏎⇥at a.B.c(B.java:4)⏎",
+  `⏎Traceback (most recent call last):⏎  File "a.py", line 3, in f⏎    g()⏎KeyError⏎`,
 ]
 
 test "a value that was cut above a stack trace is possible just if what's left starts mine" {
