@@ -1,7 +1,7 @@
 # Notes
 
 ## Open questions about the spec
-None.
+- Should a value that isn't incomplete be judged by its key's line if a comma in the stack trace ended it, as in `Order(id=12⏎Error: no disk, giving up`? The ticket's rule only names incomplete values, but it asks for a cut value to be found under a trace, so this one is a possible match.
 
 ## Rules that must always hold
 1. None of my text is lost. Every character belongs to a node or a separator, and what can't be read is kept as raw text.

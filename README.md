@@ -159,14 +159,14 @@ tests/samples.tests shows how it reads Python, Node, Go, Rust, Java, Perl, gdb, 
 
 **Sure or possible.** A match is only possible if its value is incomplete, or if the value, its key, the collection or a string around them is a guess. Otherwise it's sure, even if the collection is cut off further on. NOTES.md adds a few cases. These are possible matches too:
 - An incomplete value that's the start of yours, without the mark of omission and the whitespace at its end, as `12...` is of 1234.
-- An incomplete value that runs past its key's line, if the part on that line is the start of yours in the same way, as in a cut `Order(id=12` with a stack trace under it. A string's quotes don't count. If none of the value is on that line, it's a possible match for any of yours.
+- An incomplete value that runs past its key's line, if the part on that line is the start of yours in the same way, as in a cut `Order(id=12` with a stack trace under it. A string's quotes don't count. If none of the value is on that line, it's a possible match for any of yours. A comma in the trace leaves the value a guess and not incomplete, so that counts too, if it's the last with a key in a collection that's cut off.
 - An unquoted value that begins with yours, bare or as a quoted string's text, and then has a space, a comma, or one of `:`, `;` and `.` with whitespace or the value's end next. So ann finds `user="ann" logged in`, and 7 finds `id=7: timeout` and not `id=7.5`.
 - If you gave a name too, an incomplete collection of that name that lacks your key.
 
 A search misses these, even as possible matches:
 - A value that's shortened in the middle, as `12...89` is, or cut inside an escape, or in the word after a comma of its own, as in the cut `T(to=Smith, Jo`.
 - A value that took in anything else right after it, such as a tab or the punctuation in `id=7!` and `id=7:timeout`.
-- A value that was cut and then took in the lines under it, if they make it look complete, as a comma or a stray closing bracket may. Searching by the name alone finds that record.
+- A value that was cut above lines that seem to close its collection, or that read as more of its fields, as `Error: no disk` does under `Order { id: 12`. Searching by the name alone finds that record.
 
 And a cut that the reader can't see leaves a match sure. That's so of the fields in a cut `INFO id=12`, of a value that was cut right after its own comma, as in `T(total=1,`, and of `T(id=12` if the next line reads as more of its fields.
 

@@ -59,7 +59,7 @@ fn Node.may_be_start_of(self, wanted: Str) -> Bool {
 
 // Recognizes a value that may have been cut on its key's line, and then took in a stack trace.
 fn Node.may_be_cut_on_first_line(self, wanted: Str) -> Bool {
-  if not @is_incomplete() { return false }
+  if not @is_incomplete() and not @may_reach_cut() { return false }
   first = @slot().first
 
   // If none of it is on that line, it could have been anything.
@@ -76,6 +76,14 @@ fn Node.may_be_cut_on_first_line(self, wanted: Str) -> Bool {
   is_wrapped = @slot().body_end > first + 1
   (is_wrapped or is_first_line_start_of(@dump.plain(first + 1, @slot().end), ""))
     and wanted.starts_with(@dump.unquoted(first, first + 1).trim_end())
+}
+
+// A comma in a trace ends the value early, but only as a guess, since no key follows it.
+fn Node.may_reach_cut(self) -> Bool {
+  @guess() is not none
+    and @parent() is some(collection)
+    and collection.loss() == :cut_off
+    and collection.children().last_where(child => child.key() is not none)?.id == @id
 }
 
 fn is_first_line_start_of(text: Str, wanted: Str) -> Bool {

@@ -56,12 +56,19 @@ const traces: List<Text> = [
   "⏎⇥at a.B.c(B.java:4)",
   "\r⏎⇥at a.B.c(B.java:4)\r⏎⇥at a.B.d(B.java:9)\r⏎⇥... 5 more\r⏎",
   "⏎no key 'x' or \"y\" was there⏎    at f (a.js:1:2)⏎",
+  "⏎no disk, giving up⏎⇥at a.B.c(B.java:4)⏎",
+]
+
+// Where a colon joins keys to values, these have a line that reads as one more field.
+const headed_traces: List<Text> = [
   "⏎java.io.IOException: no disk, giving up⏎⇥at a.B.c(B.java:4)⏎",
   `⏎Traceback (most recent call last):⏎  File "a.py", line 3, in f⏎    g()⏎KeyError⏎`,
 ]
 
 test "a value that was cut above a stack trace is possible just if what's left starts mine" {
-  (order, trace) = (orders[each(0..orders.size)], traces[each(0..traces.size)])
+  order = orders[each(0..orders.size)]
+  endings = if order.has('=') { traces + headed_traces } else { copy traces }
+  trace = endings[each(0..endings.size)]
   for (key, value) in [("id", "1234"), ("to", "Annabel")] {
     before = order.cut_text(value).0
     for size in 0..=value.size {
