@@ -16,7 +16,11 @@ const orders: List<Text> = [
 ]
 
 // Bare pairs only show a cut if they're in a string.
-const pairs: List<Text> = ["id=1234 to=Annabel", "12:00:01 INFO saved to='Annabel' id=1234"]
+const pairs: List<Text> = [
+  "id=1234 to=Annabel",
+  "12:00:01 INFO saved to='Annabel' id=1234",
+  "ts=1 regions=eu,us id=1234 path=a;b to=Annabel",
+]
 
 fn in_strings(text: Str, depth: Int) -> Text {
   var wrapped = copy text
