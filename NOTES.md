@@ -1,7 +1,7 @@
 # Notes
 
 ## Open questions about the spec
-- Should a value that isn't incomplete be judged by its key's line if a comma in the stack trace ended it, as in `Order(id=12⏎Error: no disk, giving up`? The ticket's rule only names incomplete values, but it asks for a cut value to be found under a trace, so this one is a possible match.
+- Should color codes count toward a limit? The ticket gives the limit in bytes and doesn't name color. If they counted, the same log would give another tree in color, against rule 6. So they don't, and reading a colored text can go past that many of its bytes.
 
 ## Rules that must always hold
 1. None of my text is lost. Every character belongs to a node or a separator, and what can't be read is kept as raw text.
@@ -12,6 +12,8 @@
 6. Color never changes the tree. A complete color code takes no room, wherever it stands, and rule 1 covers its characters too.
 7. The events, put together, are exactly my log, and nothing in one changes how another is read.
 8. A match that rests on cut or guessed text is never called sure.
+9. A text that fits within my limit reads exactly as it does with none.
+10. Nothing that starts beyond my limit is found by a search.
 
 ## Other rules
 - `[...]` is a shortened list, though Python and Ruby print it for a cycle too.
@@ -62,3 +64,8 @@
 - The mark that's taken off an incomplete value may be inside a string that's never closed, as in `to='Smi...`.
 - The part of a wrapped string that's on its key's line is its first part's text, without the `+`.
 - A collection only counts as an unquoted value that begins with mine if mine ends before its bracket, as Ann does in `user=Ann {n=1}`.
+- A text that's over the limit has a root that's cut off. The rest is that root's last child, one raw node with no key, which takes in any color codes at the text's end.
+- By rule 3, a quote before the limit opens or closes a string just as it does with no limit, even if what shows that lies beyond it, as in `#"a,b"` and `'O'Brien'`.
+- By rules 2 and 8, bare pairs and fields that run to the limit are cut off, and so is their last value, unless it's a string or a collection that has ended. Whitespace after the fields, even a line break, doesn't keep them from running to the limit. They then have all the rest of the event as their raw text.
+- By rule 8, a string that closes at the limit, whitespace aside, is cut off unless a comma, a semicolon or a closing bracket is next, since a mark or another part may follow.
+- By rule 8, a key's unquoted text is a guess if reading stops at the comma or semicolon after it, as in `T(to=Smith,`. A number there is only a possible match if a digit is next, as in `T(total=1,000)`.
