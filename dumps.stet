@@ -10,6 +10,7 @@ import ./reader/colors { Input }
 import ./reader/cuts
 import ./reader/frames { Frames }
 import ./reader/labels
+import ./reader/limits
 import ./reader/marks
 import ./reader/scalars
 import ./reader/starts
@@ -32,16 +33,28 @@ pub type Dump { input: Input, tokens: List<Token>, tree: Tree, groups: ProofOnly
 // One value in a Dump, which it borrows.
 pub type Node { dump: read Dump, id: Id }
 
-// Reads any text. It never fails, since what it can't read is kept in raw nodes.
-pub fn parse(text: Str) -> Dump {
+// Reads any text. It never fails, since what it can't read is kept in raw nodes. With a limit, so
+// is all that's beyond that many bytes, not counting color codes.
+pub fn parse(text: Str, limit: Size? = none) -> Dump {
   claim result.source() == text and result.input.plain.bytes == colors.uncolored(text)
-  claim result.tree == tree.build(Source.new(result.input.plain))
+  claim result.is_over_limit() or result.tree == tree.build(Source.new(result.input.plain))
 
   // So all that's claimed of tokenize and find_groups holds of this Dump.
-  claim result.tokens == tokenize(result.input.plain)
-  claim result.groups == find_groups(result.input.plain, result.tokens)
+  claim result.is_over_limit() or result.tokens == tokenize(result.input.plain)
+  claim result.is_over_limit() or result.groups == find_groups(result.input.plain, result.tokens)
+  claim if limit is none { not result.is_over_limit() }
 
-  input = Input.new(text)
+  input = Input.new(text, limit)
+  if input.is_over_limit() {
+    var start = limits.read_start(input.plain, input.read_size)
+    return Dump {
+      tokens: take start.tokens,
+      tree: take start.tree,
+      groups: proof_only(start.groups),
+      input,
+    }
+  }
+
   var source = Source.new(input.plain)
   built = tree.build(source)
   Dump { tokens: take source.tokens, tree: built, groups: proof_only(source.groups), input }
@@ -63,6 +76,9 @@ pub proof fn color_takes_no_room(text: Str, colored: Str, at: Size, code: [u8]) 
 // The text that was parsed.
 pub fn Dump.source(self) -> Str { @input.given() }
 
+// Whether the text went over its limit, so that the root's last child is the rest of it, unread.
+pub fn Dump.is_over_limit(self) -> Bool { @input.is_over_limit() }
+
 // The node that covers the whole text. Its children are the values and the raw text around them.
 pub fn Dump.root(self) -> Node {
   claim result.source() == @source()
@@ -75,10 +91,10 @@ pub fn Dump.root(self) -> Node {
 // frames of a stack trace.
 pub fn Dump.value(self) -> Node {
   root = @root()
-  frames = Frames.new(@input.plain)
+  frames = Frames.new(@input.read_part())
   if root.kind() is :map {
     // gdb and Perl print an assignment, as in "$1 = {…}".
-    [only] = root.children() else return root
+    [only] = root.children().filter(child => not child.is_unread()) else return root
     return if only.kind().is_collection() and not only.is_in(frames) {
       root.other(only.id)
     } else {
@@ -96,6 +112,10 @@ pub fn Dump.value(self) -> Node {
 // shift is where the node's Dump starts in the text that has the frames.
 fn Node.is_in(self, frames: Frames, shift: Size = 0) -> Bool {
   frames.contain(shift + @dump.offset(@slot().first), shift + @dump.offset(@slot().end))
+}
+
+fn Node.is_unread(self) -> Bool {
+  @dump.tokens[@slot().first..@slot().end] is [only] and only.kind is :unread
 }
 
 fn Node.is_object(self) -> Bool {

@@ -78,6 +78,7 @@ fn Node.role_of(self, token: Size) -> Role {
     :open(_) | :close(_) => :bracket
     :comma | :semicolon | :colon | :equals | :fat_arrow | :arrow => :separator
     :space | :newline => :whitespace
-    :word | :string | :cut_string | :ellipsis => panic("every value has a node of its own")
+    :word | :string | :cut_string | :ellipsis | :unread =>
+      panic("every value has a node of its own")
   }
 }

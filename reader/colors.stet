@@ -5,19 +5,21 @@ part color_rules
 const escape: u8 = 0x1b
 const parameters = ascii_set("0123456789;")
 
-// The plain text is the one that was given, without its color codes.
-pub type Input { pub readonly plain: Text, colored: Colored? }
+// The plain text is the one that was given, without its color codes. Only its first read_size
+// bytes are to be read.
+pub type Input { pub readonly plain: Text, pub readonly read_size: Size, colored: Colored? }
 
 // The text that was given, and the offset in it of each byte of the plain text.
 type Colored { text: Text, places: List<Size> }
   claim every place in @places { place < @text.size }
 
-pub fn Input.new(text: Str) -> Input {
+// The limit is on the plain text, since a code takes no room.
+pub fn Input.new(text: Str, limit: Size? = none) -> Input {
   claim result.given() == text and result.plain.bytes == uncolored(text)
 
   if not text.has(escape) {
     proof only_codes_are_taken_out(text)
-    return Input { plain: text, colored: none }
+    return Input { plain: text, read_size: size_within(text, limit), colored: none }
   }
 
   // A code is dropped when its end is reached, so one that has another inside it goes too.
@@ -36,8 +38,14 @@ pub fn Input.new(text: Str) -> Input {
   }
 
   plain = bytes.into_text() else panic("a color code is all ASCII")
-  Input { plain, colored: Colored { text, places } }
+  Input { read_size: size_within(plain, limit), plain, colored: Colored { text, places } }
 }
+
+fn size_within(text: Str, limit: Size?) -> Size { text.first_bytes(limit else text.size).size }
+
+pub fn Input.is_over_limit(self) -> Bool { @read_size < @plain.size }
+
+pub fn Input.read_part(self) -> Str { @plain[..@read_size] }
 
 // If the text ends with a color code that lacks only its "m", returns where that starts.
 fn unfinished_code(text: [u8]) -> Size? {

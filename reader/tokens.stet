@@ -19,6 +19,7 @@ pub type TokenKind =
   | ellipsis
   | space
   | newline  // Any run of whitespace that has a line break in it.
+  | unread   // All the text beyond a limit.
 
 // start and end are byte offsets.
 pub data Token { kind: TokenKind, start: Size, end: Size }

@@ -50,7 +50,7 @@ fn describe(node: Node) -> Text {
   "{shape} {value} {found} {[node.omitted_count()]} {[node.target()?.text()]}"
 }
 
-fn reading(dump: Dump) -> List<Text> {
+pub fn reading(dump: Dump) -> List<Text> {
   dump.root().walk().map(node => describe(node)) + [describe(dump.value()), dump.root().indented()]
 }
 

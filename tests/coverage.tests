@@ -33,8 +33,8 @@ pub fn uncolored(text: Str) -> Text {
 }
 
 // Checks the tree by itself, as a caller who browses it would, and then the pieces against it.
-pub fn expect_nothing_lost(text: Str) {
-  dump = dumps.parse(text)
+pub fn expect_nothing_lost(text: Str, limit: Size? = none) {
+  dump = dumps.parse(text, limit)
   expect dump.root().source() == text
   var leaves = List<(Int, Int)>()
   for node in dump.root().walk() {

@@ -4,8 +4,8 @@ import dumps { Node }
 // A record is Name(…), a list […], a map {…} and a mixed node <…>, with " | " between children.
 // A mark of omission is ~, and a circular reference @.
 // Unquoted text is in 'quotes', "!" follows what's incomplete, and "?" what's guessed.
-pub fn sketch(text: Str) -> Text {
-  dump = dumps.parse(text)
+pub fn sketch(text: Str, limit: Size? = none) -> Text {
+  dump = dumps.parse(text, limit)
   root = dump.root()
   if root.kind() is :mixed and root.children() is [only] { draw(only) } else { draw(root) }
 }

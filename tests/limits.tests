@@ -1,0 +1,79 @@
+// A limit on how much of one text is read.
+import dumps { Dump }
+import random
+import ./colors { reading }
+import ./coverage { expect_nothing_lost }
+import ./noise { noise }
+import ./samples { samples }
+import ./sketch { sketch }
+
+test "a text that fits isn't over the limit" {
+  dump = dumps.parse("INFO Order(id=7, to='Ann')", limit: each(26, 1000))
+  expect not dump.is_over_limit() and dump.value().name() == "Order" and dump.value().is_exact()
+}
+
+test "the object that the limit falls in is cut off" {
+  text = "Order(id=7, items=[10, 20, 30], to='Ann')"
+  expect sketch(text, limit: 25) == "<Order(id: 7 | items: [10 | 20!]!)! | raw', 30], to='Ann')'>!"
+  dump = dumps.parse(text, limit: 25)
+  expect dump.is_over_limit() and dump.value().name() == "Order"
+  expect dump.value().loss() == :cut_off and dump.value().get("to") is none
+}
+
+test "an object that ends before the limit is exact, and the root has all the text" {
+  text = "INFO Order(id=7) then Order(id=8)"
+  dump = dumps.parse(text, limit: each(16, 21))
+  expect dump.is_over_limit() and dump.root().text() == text and not dump.root().is_whole()
+  expect dump.value().source() == "Order(id=7)" and dump.value().is_exact()
+}
+
+test "the limit doesn't split a character" {
+  expect sketch("T(to='Zoë')", limit: 9) == `<T(to: "Zo"!)! | raw'ë')'>!`
+}
+
+test "a limit of 0 reads nothing" {
+  expect sketch("Order(id=7)", limit: 0) == "raw'Order(id=7)'"
+  expect dumps.parse("Order(id=7)", limit: 0).is_over_limit()
+  expect not dumps.parse("", limit: 0).is_over_limit()
+}
+
+expect not dumps.parse("Order(id=7").is_over_limit()
+expect dumps.parse("$1 = \{a = 1, b = 2}", limit: 14).value().get("a")?.to_int() == 1
+
+fn pieces_of(dump: Dump) -> List<Text> {
+  dump.pieces().map(piece => "{piece.start} {piece.end} {piece.role} {piece.node.start()}")
+}
+
+test "a text that fits reads exactly as it does with no limit" (seed: u64) {
+  var rng = random.new(seed)
+  for _ in 0..100 {
+    text = noise(edit rng)
+    (whole, limited) = (dumps.parse(text), dumps.parse(text, limit: text.size + rng.below(2)))
+    expect reading(limited) == reading(whole) and pieces_of(limited) == pieces_of(whole)
+    expect not limited.is_over_limit()
+  }
+}
+
+fn expect_rest_is_raw(text: Str, limit: Size) {
+  stop = text.first_bytes(limit).size
+  dump = dumps.parse(text, limit)
+  expect dump.is_over_limit() and dump.root().loss() == :cut_off
+  nodes = dump.root().walk()
+  rest = nodes[nodes.size - 1]
+  expect rest.kind() is :raw and rest.key() is none and rest.source() == text[stop..]
+  expect nodes[1..nodes.size - 1].all(node => node.end() <= stop)
+  expect_nothing_lost(text, limit)
+}
+
+test "wherever a printout's limit is, the rest is one raw node and nothing is lost" {
+  (printout, _) = samples[each(0..samples.size)]
+  for limit in 0..printout.size { expect_rest_is_raw(printout, limit) }
+}
+
+test "the rest of garbage is one raw node too" (seed: u64) {
+  var rng = random.new(seed)
+  for _ in 0..200 {
+    text = noise(edit rng).replace("\u{1b}", "") + "x"
+    expect_rest_is_raw(text, rng.below(text.size))
+  }
+}
