@@ -20,7 +20,12 @@ pub fn Source.new(text: Str) -> Source {
   claim covers(result.tokens, text.size)
   claim result.tokens == tokenize(text) and result.groups == find_groups(text, result.tokens)
 
-  all = tokenize(text)
+  Source.of(text, tokenize(text))
+}
+
+pub fn Source.of(text: Str, take all: List<Token>) -> Source {
+  claim result.tokens == all and result.groups == find_groups(text, all)
+
   var source = Source { text, groups: find_groups(text, all), tokens: all }
   counts.join_thousands(edit source)
   source

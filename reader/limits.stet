@@ -1,7 +1,7 @@
 // Reads the start of a text that's over its limit, and keeps the rest as one raw node.
 import ./atoms { Source }
 import ./brackets { Group }
-import ./tokens { Token }
+import ./tokens { Token, tokenize_start }
 import ./tree { Slot, Tree }
 
 // The tokens and the tree cover the whole text, and the groups are those of the part that was read.
@@ -10,7 +10,7 @@ pub data Partial { tokens: List<Token>, groups: List<Group?>, tree: Tree }
 pub fn read_start(text: Str, size: Size) -> Partial {
   require size < text.size
 
-  var source = Source.new(text[..size])
+  var source = Source.of(text[..size], tokenize_start(text, size))
   var built = tree.build(source)
   add_rest(edit built)
   source.tokens.push(Token { kind: :unread, start: size, end: text.size })

@@ -57,6 +57,34 @@ pub fn tokenize(text: [u8]) -> List<Token> {
   tokens
 }
 
+// The tokens of a text's first bytes. Which of their quotes open or close a string may depend on
+// the rest, as it does in #"a,b" and 'O'Brien'.
+pub fn tokenize_start(text: [u8], size: Size) -> List<Token> {
+  require size <= text.size
+  claim covers(result, size)
+
+  var tokens = List<Token>(), start: Size = 0
+  while start < size {
+    whole = token_at(text, start)
+    token = if whole.end <= size { whole } else { cut_short(text[..size], whole) }
+    tokens.push(token)
+    start = token.end
+  }
+
+  tokens
+}
+
+// What's left of a token that goes on past the end of this text.
+fn cut_short(text: [u8], token: Token) -> Token {
+  require token.start < text.size
+
+  if token.kind is :string | :cut_string and text[token.start..].find_in(quotes) is not none {
+    return Token { ..token, kind: :cut_string, end: text.size }
+  }
+
+  token_at(text, token.start)
+}
+
 fn token_at(text: [u8], start: Size) -> Token {
   require start < text.size
   claim result.start == start and start < result.end <= text.size

@@ -38,3 +38,19 @@ expect kinds("\u{1b}[1]") == [:word, :open(:square), :word, :close(:square)]
 expect kinds("“a,b”") == [:word, :comma, :word]
 
 test "the tokens spell the text" (text: Text) { expect texts(text).join("") == text }
+
+test "the start of a text has the whole text's strings, and the last may be cut" {
+  text = `a=#"b,c" 'O'Brien' N'd,e' f`
+  strings = tokenize(text).filter(token => token.kind is :string)
+  for size in 0..text.size {
+    start = tokenize_start(text, size)
+    expect start.map(token => text[token.start..token.end]).join("") == text[..size]
+    for string in strings {
+      if string.end <= size {
+        expect start.has(string)
+      } else if string.start + 1 < size {
+        expect start.last() == Token { kind: :cut_string, start: string.start, end: size }
+      }
+    }
+  }
+}

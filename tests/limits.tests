@@ -77,3 +77,19 @@ test "the rest of garbage is one raw node too" (seed: u64) {
     expect_rest_is_raw(text, rng.below(text.size))
   }
 }
+
+// Reads as far as the §.
+fn sketch_to(marked: Str) -> Text {
+  sketch(marked.replace("§", ""), limit: marked.cut_text("§").0.size)
+}
+
+test "a string's commas and brackets don't count, even if only the rest shows that it's one" {
+  expect sketch_to(`T(a=#"x, id=7, [y§")`) == `<T(a: raw'#"x, id=7, [y'!)! | raw'")'>!`
+  expect sketch_to(`T(a=N'Smith, Jo§hn')`) == `<T(a: "Smith, Jo"!?)! | raw'hn')'>!`
+  expect sketch_to(`T(a='O'§Brien')`) == `<T(a: "O'"!)! | raw'Brien')'>!`
+}
+
+test "a limit inside a string's prefix, or inside a symbol, leaves what a cut there would" {
+  expect sketch_to(`[b§'x']`) == `<['b'!]! | raw''x']'>!`
+  expect sketch_to(`[1, ..§.]`) == `<[1 | ~!]! | raw'.]'>!`
+}
