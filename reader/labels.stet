@@ -16,6 +16,9 @@ pub type Kind =
 
 pub fn Kind.is_collection(self) -> Bool { self is :record | :list | :map }
 
+// Whether a closing quote or bracket shows that it's all there.
+internal fn Kind.has_own_ending(self) -> Bool { self is :string or @is_collection() }
+
 // Why a node is incomplete.
 pub type Loss =
   | cut_off   // Its end is missing, or may be.

@@ -4,6 +4,8 @@ import ./brackets { Group }
 import ./tokens { Token, tokenize_start }
 import ./tree { Slot, Tree }
 
+const entry_ends = ascii_set(",;)]}>")
+
 // The tokens and the tree cover the whole text, and the groups are those of the part that was read.
 pub data Partial { tokens: List<Token>, groups: List<Group?>, tree: Tree }
 
@@ -12,9 +14,38 @@ pub fn read_start(text: Str, size: Size) -> Partial {
 
   var source = Source.of(text[..size], tokenize_start(text, size))
   var built = tree.build(source)
+  cut_last_entry(edit built)
+  label_last_value(edit built, source.tokens, text[size..])
   add_rest(edit built)
   source.tokens.push(Token { kind: :unread, start: size, end: text.size })
   Partial { tokens: take source.tokens, groups: take source.groups, tree: built }
+}
+
+// What's outside any bracket has none whose loss would show the cut.
+fn cut_last_entry(edit built: Tree) {
+  last = built.slots[0].children.last() else return
+  if not built.slots[last].kind.has_own_ending() { built.slots[last].loss = :cut_off }
+}
+
+// A value that seems to have ended may go on in the rest.
+fn label_last_value(edit built: Tree, tokens: [Token], rest: [u8]) {
+  last = tokens.find_last_where(token => token.kind is not :space | :newline) else return
+  owner = built.owners[last]
+  match tokens[last].kind {
+    // A mark or another part may follow, as in 'abc'... 5 more characters.
+    :string => if rest.trim_start().first() is some(next) and not entry_ends.has(next) {
+      built.slots[owner].loss = :cut_off
+    }
+
+    // If no key follows, the comma is part of the value, as in to=Smith, John.
+    :comma | :semicolon => if built.slots[owner].children.last() is some(child) {
+      edit value = built.slots[child]
+      if value.key is not none and value.kind is :text | :mixed {
+        value.guess = value.guess else :value_end
+      }
+    }
+    else => {}
+  }
 }
 
 // Gives the root one more token, with a node of its own.

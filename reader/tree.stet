@@ -217,7 +217,7 @@ fn Builder.add_entry(
     (is_cut or parent == 0) and marks.omission(source, rest) is not none
   }
 
-  if is_at_cut and not @has_own_ending(id) { @tree.slots[id].loss = :cut_off }
+  if is_at_cut and not @tree.slots[id].kind.has_own_ending() { @tree.slots[id].loss = :cut_off }
   edit slot = @tree.slots[id]
   slot.key = key
   if entry.guess is some(guess) and slot.kind is :text | :string | :raw | :mixed {
@@ -236,11 +236,6 @@ fn Builder.label_kept_comma(edit self, id: Id, atoms: [Atom]) {
   })
 
   if keeps_comma { @tree.slots[id].guess = :separator_in_value }
-}
-
-fn Builder.has_own_ending(self, id: Id) -> Bool {
-  kind = @tree.slots[id].kind
-  kind is :string or kind.is_collection()
 }
 
 // A key can't be a reference, though Perl's $VAR1 is spelled like one.

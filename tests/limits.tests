@@ -93,3 +93,31 @@ test "a limit inside a string's prefix, or inside a symbol, leaves what a cut th
   expect sketch_to(`[b§'x']`) == `<['b'!]! | raw''x']'>!`
   expect sketch_to(`[1, ..§.]`) == `<[1 | ~!]! | raw'.]'>!`
 }
+
+test "bare pairs that run to the limit are cut off, and so is their last value" {
+  expect sketch_to("a=1 id=12§34") == "\{a: 1 | id: 12! | raw'34'}!"
+  expect sketch_to("a=1 to=New §York") == "\{a: 1 | to: 'New'! | raw'York'}!"
+  expect sketch_to("a=1 id=§7") == "\{a: 1 | id: ''! | raw'7'}!"
+  expect sketch_to("a=T(b=1)§ c=2") == "\{a: T(b: 1) | raw' c=2'}!"
+}
+
+test "a number that the limit may have split isn't given" {
+  text = each("1234", "id=1234", "[1234]", "T(id=1234)")
+  dump = dumps.parse(text, limit: text.cut_text("34").0.size)
+  expect dump.root().walk().all(node => node.to_int() is none)
+}
+
+test "a string that closes at the limit is cut off if a mark or another part may follow" {
+  expect sketch_to("T(a='x'§, b=1)") == `<T(a: "x")! | raw', b=1)'>!`
+  expect sketch_to("T \{ a: 'x'§ }") == `<T(a: "x")! | raw' }'>!`
+  expect sketch_to("T(a='x'§... 5 more)") == `<T(a: "x"!)! | raw'... 5 more)'>!`
+  expect sketch_to("T(a='x'\n§ 'y')") == `<T(a: "x"!)! | raw' 'y')'>!`
+  expect sketch_to("T(a='x' §+\n'y')") == "<T(a: \"x\"!)! | raw'+\n'y')'>!"
+}
+
+test "unquoted text may go on after a comma or a semicolon at the limit" {
+  expect sketch_to("T(to=Smith, §John)") == "<T(to: 'Smith'?)! | raw'John)'>!"
+  expect sketch_to("T(path=a;§b)") == "<T(path: 'a'?)! | raw'b)'>!"
+  expect sketch_to("T(id=7, §to=Ann)") == "<T(id: 7)! | raw'to=Ann)'>!"
+  expect sketch_to("T(to='Ann', §id=7)") == `<T(to: "Ann")! | raw'id=7)'>!`
+}
