@@ -111,7 +111,8 @@ pub fn Dump.value(self) -> Node {
 
 // shift is where the node's Dump starts in the text that has the frames.
 fn Node.is_in(self, frames: Frames, shift: Size = 0) -> Bool {
-  frames.contain(shift + @dump.offset(@slot().first), shift + @dump.offset(@slot().end))
+  end = min(@dump.offset(@slot().end), @dump.input.read_size)
+  frames.contain(shift + @dump.offset(@slot().first), shift + end)
 }
 
 fn Node.is_unread(self) -> Bool {

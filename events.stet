@@ -2,11 +2,18 @@
 
 part of dumps
 
-// One record of a log, which it borrows. The text includes its last line break.
-pub data Event { line: Size, offset: Size, text: Str }
+// One record of a log, which it borrows. The text includes its last line break. Its tree, its
+// fields and its searches read no further than the limit.
+pub data Event { line: Size, offset: Size, text: Str, limit: Size? = none }
 
 // Goes through a log's events in order. line and offset are those of the next one.
-pub type Events { log: Str, starts_event: fn(Str) -> Bool, line: Size = 1, offset: Size = 0 }
+pub type Events {
+  log: Str,
+  starts_event: fn(Str) -> Bool,
+  limit: Size?,
+  line: Size = 1,
+  offset: Size = 0,
+}
   claim @offset <= @log.size
   claim @offset == @log.size or is_start_of_line(@log, @offset, @line)
 
@@ -16,11 +23,16 @@ spec fn is_start_of_line(log: [u8], offset: Int, line: Int) -> Bool {
     and line == 1 + log[..offset].count(byte => byte == '\n')
 }
 
-// starts_event is given each line but the first, without its color codes or its line break.
-pub fn events(log: Str, take starts_event: fn(Str) -> Bool = starts.is_usual_start) -> Events {
+// starts_event is given each line but the first, without its color codes or its line break. Each
+// event has the whole limit to itself.
+pub fn events(
+  log: Str,
+  take starts_event: fn(Str) -> Bool = starts.is_usual_start,
+  limit: Size? = none,
+) -> Events {
   claim result.log == log and result.offset == 0
 
-  Events { log, starts_event }
+  Events { log, starts_event, limit }
 }
 
 pub Events is Iterator {
@@ -45,7 +57,7 @@ pub Events is Iterator {
       lines += 1
     }
 
-    event = Event { line: @line, offset: @offset, text: @log[@offset..end] }
+    event = Event { line: @line, offset: @offset, text: @log[@offset..end], limit: @limit }
     @line += lines
     @offset = end
     event
@@ -60,4 +72,9 @@ fn line_end(log: [u8], start: Size) -> Size {
 fn without_line_break(line: Str) -> Str { line.strip_suffix("\r\n") else line.trim_suffix("\n") }
 
 // The tree that the event's text gives alone.
-pub fn Event.parse(self) -> Dump { parse(@text) }
+pub fn Event.parse(self) -> Dump { parse(@text, @limit) }
+
+// Whether its tree leaves some of it unread. This doesn't parse it.
+pub fn Event.is_over_limit(self) -> Bool {
+  @limit is some(limit) and @text.size > limit and Input.new(@text, limit).is_over_limit()
+}

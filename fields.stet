@@ -16,17 +16,23 @@ pub fn Event.fields(self) -> Dump? {
 }
 
 fn Dump.read_alone(self, span: Span) -> Dump {
-  parse(@source()[@input.given_start(span.start)..@input.given_end(span.end)])
+  text = @source()[@input.given_start(span.start)..@input.given_end(span.end)]
+  parse(text, limit: @input.read_size - span.start)
 }
 
 fn Dump.fields_span(self) -> Span? {
   first = try @find_outside(0, token => @starts_field(token))
   start = @offset(first)
   if @input.plain[..start].has('\n') { return none }
-  last = @find_outside(first, token => @tokens[token].kind is :newline)
+  last = @find_outside(first, token => @ends_fields(token))
     else return Span { start, end: @input.plain.size }
 
   Span { start, end: @offset(last) + without_line_break(first_line(@plain(last, last + 1))).size }
+}
+
+// A value may go on below a line break at the limit, as a wrapped string does.
+fn Dump.ends_fields(self, token: Size) -> Bool {
+  @tokens[token].kind is :newline and @tokens.get(token + 1)?.kind != :unread
 }
 
 fn first_line(text: Str) -> Str { text[..line_end(text, 0)] }

@@ -138,7 +138,7 @@ fn Node.is_before_cut_digits(self) -> Bool {
   next = @slot().end + 1
   @kind() is :number
     and @dump.plain(@slot().end, @dump.tokens.size).bytes is [',', '0'..='9', ..]
-    and @other(@dump.tree.owners[next]).loss() == :cut_off
+    and (@dump.tokens[next].kind is :unread or @other(@dump.tree.owners[next]).loss() == :cut_off)
 }
 
 // Only a name inside angle brackets has no bracket after it to show where it ends.

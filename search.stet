@@ -20,7 +20,7 @@ pub fn Event.search_by_name(self, name: Str) -> List<Match> {
     if found.is_sure { found.node().guess() is none }
   }
 
-  search_text(@text, @line, Query { name, pair: none })
+  search_dump(@parse(), @line, Query { name, pair: none })
 }
 
 // The collections that have this key and value, or may have, and this name if one is given.
@@ -35,7 +35,7 @@ pub fn Event.search(self, key: Str, value: Str, name: Str? = none) -> List<Match
     }
   }
 
-  search_text(@text, @line, Query { name, pair: Pair { key, value } })
+  search_dump(@parse(), @line, Query { name, pair: Pair { key, value } })
 }
 
 // The tree of an event or of its fields, which both start on its first line. A string's text is
@@ -51,8 +51,8 @@ data Reading {
 
 // If the text is that of an incomplete string, cut is where in its plain text that may have
 // happened.
-fn search_text(
-  text: Str,
+fn search_dump(
+  take parsed: Dump,
   line: Size,
   query: Query,
   depth: Size = 0,
@@ -62,8 +62,8 @@ fn search_text(
     if found.is_sure { query.judge(found.node()) == :sure }
   }
 
-  dump = shared_tree(parse(text), is_cut: cut is not none)
-  frames = Frames.new(dump.input.plain)
+  dump = shared_tree(parsed, is_cut: cut is not none)
+  frames = Frames.new(dump.input.read_part())
   tree = Reading { dump, line, depth, frames }
   span = tree.dump.fields_span()
     else return tree.search_root(query) + tree.search(tree.dump.span(), query)
@@ -142,7 +142,7 @@ fn Reading.search_string(self, string: Quoted, line: Size, query: Query) -> List
   cut = if string.is_incomplete { content_size(@dump.text_before_cut(string)) } else { none }
 
   // allow(may-not-terminate): The depth grows each time, and stops at max_string_depth.
-  search_text(text, line, query, @depth + 1, cut)
+  search_dump(parse(text), line, query, @depth + 1, cut)
     .map(it => Match { ..it, line, is_sure: it.is_sure and not string.is_guess })
 }
 

@@ -2,14 +2,20 @@
 import dumps { Match }
 import ./events { log_of }
 
-pub fn named(log: Str, name: Str) -> List<Match> {
+pub fn named(log: Str, name: Str, limit: Size? = none) -> List<Match> {
   text = log_of(log)
-  dumps.events(text).list().flat_map(event => event.search_by_name(name))
+  dumps.events(text, limit: limit).list().flat_map(event => event.search_by_name(name))
 }
 
-pub fn having(log: Str, key: Str, value: Str, name: Str? = none) -> List<Match> {
+pub fn having(
+  log: Str,
+  key: Str,
+  value: Str,
+  name: Str? = none,
+  limit: Size? = none,
+) -> List<Match> {
   text = log_of(log)
-  dumps.events(text).list().flat_map(event => event.search(key, value, name))
+  dumps.events(text, limit: limit).list().flat_map(event => event.search(key, value, name))
 }
 
 // Each match's line, with a ? after it if the match is only possible.
