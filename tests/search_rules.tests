@@ -2,6 +2,7 @@
 import dumps { Match }
 import json
 import random
+import ./coverage { uncolored }
 import ./found { having, named }
 import ./noise { noise }
 import ./styles { Style, random_printout }
@@ -56,6 +57,55 @@ test "a value that was cut in the middle is always possible" {
   }
 }
 
+test "at any limit, a value is found once it's reached, and is never sure to be a shorter one" {
+  set_time_limit(120s)
+  depth = each(0..=3)
+  for order in orders + pairs {
+    whole = in_strings(order, depth) + "\n\tat a.B.c(B.java:4)"
+    for (key, value) in [("id", "1234"), ("to", "Annabel")] {
+      start = whole.cut_text(value).0.size
+      end = start + value.size
+      key_start = whole.cut_text(key).0.size
+      for limit in 0..=whole.size {
+        found = having(whole, key, value, limit: limit).map(it => it.is_sure)
+        if limit <= key_start { expect found.is_empty() }
+        if start <= limit < end { expect found == [false] }
+
+        // README.md lists a value that's cut inside an escape as a miss, as in \"Annabel\.
+        is_in_escape = limit > end and whole[end..limit].bytes.all(byte => byte == '\\')
+        if limit >= end and not is_in_escape { expect found.size == 1 }
+        if limit > whole.size - 10 { expect found == [true] }
+        for size in [0, 1, 3] {
+          expect not having(whole, key, value[..size], limit: limit).any(it => it.is_sure)
+        }
+      }
+    }
+  }
+}
+
+// In each, the value of `to` begins with Ann, and isn't Ann.
+const longer_values: List<Text> = [
+  "Ann, Bo",
+  "Ann Lee",
+  "Ann;Bo",
+  "'Ann'e'",
+  "'Ann''s'",
+  "'Ann'... 5 more characters",
+  "'Ann' +⏎ 'e'",
+  "'Ann'⏎ 'e'",
+  "'Ann' Lee",
+  `"Ann\u0065"`,
+]
+
+test "a value that only seems to end at the limit is never sure" {
+  value = longer_values[each(0..longer_values.size)]
+  for text in ["T(n=1, to={value}, m=2)", "n=1, to={value}, m=2"] {
+    for limit in 0..text.size {
+      expect not having(text, "to", "Ann", limit: limit).any(it => it.is_sure)
+    }
+  }
+}
+
 const traces: List<Text> = [
   "⏎⇥at a.B.c(B.java:4)",
   "\r⏎⇥at a.B.c(B.java:4)\r⏎⇥at a.B.d(B.java:9)\r⏎⇥... 5 more\r⏎",
@@ -89,8 +139,10 @@ fn describe(found: Match, lines_before: Int = 0) -> Text {
   "{found.line + lines_before} {found.is_sure} {found.node().indented()}"
 }
 
-fn everything(log: Str) -> List<Match> {
-  named(log, "Foo") + having(log, "x", "1") + having(log, "x", "a", name: "Foo")
+fn everything(log: Str, limit: Size? = none) -> List<Match> {
+  named(log, "Foo", limit)
+    + having(log, "x", "1", limit: limit)
+    + having(log, "x", "a", "Foo", limit)
 }
 
 test "what comes before an event, and color, change nothing that's found in it" (seed: u64) {
@@ -103,6 +155,31 @@ test "what comes before an event, and color, change nothing that's found in it" 
     colored = event.char_list().map(it => if rng.below(4) == 0 { "␛[1m{it}" } else { "{it}" })
     found = everything(before + colored.join("")).filter(it => it.line > lines)
     expect found.map(it => describe(it)) == expected
+  }
+}
+
+test "a limit that an event fits within changes nothing that's found in it" (seed: u64) {
+  var rng = random.new(seed)
+  for _ in 0..20 {
+    event = "INFO " + noise(edit rng) + in_strings(noise(edit rng), rng.below(3))
+    expect everything(event, limit: event.size).map(it => describe(it))
+      == everything(event).map(it => describe(it))
+  }
+}
+
+// Each has what's searched for, in a collection, in fields or in a string.
+const baits: List<Text> = ["Bait(y=2)", " y=2", "⏎y=2", `"Bait(y=2)"`, ", y=2)", "\{y: 2}"]
+
+test "nothing that starts beyond the limit is found" (seed: u64) {
+  var rng = random.new(seed)
+  for _ in 0..100 {
+    start = ["", "INFO ", "n=1 ", "T(n=1"][rng.below(4)] + noise(edit rng).replace("\n", "\n ")
+    log = start + baits[rng.below(baits.size)] + noise(edit rng).replace("\n", "\n ")
+    limit = uncolored(start).size
+    expect named(log, "Bait", limit).is_empty() and having(log, "y", "2", limit: limit).is_empty()
+
+    // The search has to get through whatever the limit leaves.
+    _ = everything(log, limit: rng.below(log.size))
   }
 }
 
