@@ -1,10 +1,11 @@
 import system { FakeEnv, FakeLog, FakeStdin, FakeStdout }
 
-test "the demo searches by a name, by a key and a value, or by both" {
+test "the demo searches by a name, by a key and a value, or by both, and takes a limit" {
   (arguments, expected) = each(
     ("Order", "line 1: sure\nline 3: sure\n"),
     ("id 7", "line 1: sure\nline 2: sure\nline 3: possible\n"),
     ("Order id 7", "line 1: sure\nline 3: possible\n"),
+    ("--limit 14 id 7", "line 1: possible\nline 2: sure\nline 3: possible\n"),
   )
 
   var stdout = FakeStdout.new()

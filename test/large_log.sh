@@ -1,5 +1,5 @@
 #!/bin/sh
-# Searches 100 MB of short events with the built demo.
+# Searches 100 MB of short events with the built demo, and then a long event with a limit.
 set -eu
 
 mkdir -p tmp
@@ -23,5 +23,21 @@ found=$("$work/search" Order id 7 <"$work/log")
 if [ "$found" != "$(printf 'line 1: sure\nline 2000002: possible')" ]; then
   echo "expected a sure match on the first line and a possible one on the last, and found:" >&2
   echo "$found" | head >&2
+  exit 1
+fi
+
+# 10 MB of short events, and then one of 10 MB, of which only the start is read.
+{
+  yes "$round" | head -n 200000
+  printf 'DEBUG Batch(id=7, rows=['
+  seq -f 'Row(n=%.0f), ' 0 675000 | tr -d '\n'
+  echo 'Row(n=last)])'
+} >"$work/log"
+
+found=$("$work/search" --limit 65536 Batch id 7 <"$work/log")
+beyond=$("$work/search" --limit 65536 n last <"$work/log")
+if [ "$found" != 'line 200001: sure' ] || [ -n "$beyond" ]; then
+  echo "expected a sure match for the batch and none for its last row, and found:" >&2
+  echo "$found $beyond" | head >&2
   exit 1
 fi
