@@ -142,7 +142,8 @@ pub fn Node.kind(self) -> Kind { @slot().kind }
 // A collection's type, such as "Order", if one was printed.
 pub fn Node.name(self) -> Str? { try @dump.tree.slots[@id].name }
 
-// The byte offsets of the node in the text. Only the root takes in the color codes at its edges.
+// The byte offsets of the node in the text. Only the root takes in the color codes at its edges,
+// and the unread rest those at its end.
 pub fn Node.start(self) -> Size {
   if @id == 0 { return 0 }
   if @slot().first == @slot().end { return @end() }

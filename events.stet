@@ -52,7 +52,7 @@ pub Events is Iterator {
       invariant end == @log.size or is_start_of_line(@log, end, @line + lines)
 
       next_end = line_end(@log, end)
-      if @starts_event(without_line_break(Input.new(@log[end..next_end]).plain)) { break }
+      if @starts_event(without_line_break(colors.without_codes(@log[end..next_end]))) { break }
       end = next_end
       lines += 1
     }
@@ -76,5 +76,5 @@ pub fn Event.parse(self) -> Dump { parse(@text, @limit) }
 
 // Whether its tree leaves some of it unread. This doesn't parse it.
 pub fn Event.is_over_limit(self) -> Bool {
-  @limit is some(limit) and @text.size > limit and Input.new(@text, limit).is_over_limit()
+  @limit is some(limit) and @text.size > limit and colors.without_codes(@text).size > limit
 }

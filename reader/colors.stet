@@ -9,7 +9,8 @@ const parameters = ascii_set("0123456789;")
 // bytes are to be read.
 pub type Input { pub readonly plain: Text, pub readonly read_size: Size, colored: Colored? }
 
-// The text that was given, and the offset in it of each byte of the plain text.
+// The text that was given, and the offset in it of each byte of the plain text. Those stop after
+// the first byte that's beyond the limit, since they take eight times the room of their text.
 type Colored { text: Text, places: List<Size> }
   claim every place in @places { place < @text.size }
 
@@ -22,6 +23,8 @@ pub fn Input.new(text: Str, limit: Size? = none) -> Input {
     return Input { plain: text, read_size: size_within(text, limit), colored: none }
   }
 
+  most = limit else text.size
+
   // A code is dropped when its end is reached, so one that has another inside it goes too.
   var bytes = List<u8>(), places = List<Size>()
   for at, byte in text.bytes {
@@ -33,12 +36,18 @@ pub fn Input.new(text: Str, limit: Size? = none) -> Input {
       places.truncate(start)
     } else {
       bytes.push(byte)
-      places.push(at)
+      if places.size <= most { places.push(at) }
     }
   }
 
   plain = bytes.into_text() else panic("a color code is all ASCII")
   Input { read_size: size_within(plain, limit), plain, colored: Colored { text, places } }
+}
+
+// The plain text alone, with no room spent on its offsets.
+pub fn without_codes(text: Str) -> Text {
+  var input = Input.new(text, limit: 0)
+  take input.plain
 }
 
 fn size_within(text: Str, limit: Size?) -> Size { text.first_bytes(limit else text.size).size }
@@ -69,6 +78,8 @@ pub fn Input.given_start(self, start: Size) -> Size {
 }
 
 // Where a stretch that ends at this offset ends in the given text, which is before any code there.
+// The unread rest is never split, and runs to the text's very end.
 pub fn Input.given_end(self, end: Size) -> Size {
+  if end > @read_size { return @given().size }
   if end == 0 { 0 } else { @given_start(end - 1) + 1 }
 }

@@ -113,6 +113,23 @@ test "color doesn't change how garbage is read" (seed: u64) {
   }
 }
 
+test "a code takes no room in a limit, and is never split by one" (seed: u64) {
+  var rng = random.new(seed)
+  for _ in 0..100 {
+    text = noise(edit rng).replace(colored("␛[0m"), "")
+    painted = paint(text, edit rng)
+    limit = rng.below(text.size + 2)
+    dump = dumps.parse(painted.text, limit)
+    expect reading(dump) == reading(dumps.parse(text, limit))
+    expect dump.is_over_limit() == (text.size > limit)
+    expect_nothing_lost(painted.text, limit)
+    if dump.is_over_limit() {
+      rest = painted.text[painted.places[text.first_bytes(limit).size]..]
+      expect dump.root().children().last()?.source() == rest
+    }
+  }
+}
+
 test "a code takes no room even inside another, or inside one that isn't complete" (seed: u64) {
   var rng = random.new(seed)
   bits = ["␛", "␛[", "[", "]", "1", ";", "m", "K", "␛[1m", "'", ", "]
@@ -121,6 +138,9 @@ test "a code takes no room even inside another, or inside one that isn't complet
     painted = paint(text, edit rng).text
     expect reading(dumps.parse(painted)) == reading(dumps.parse(text))
     expect_nothing_lost(painted)
+    limit = rng.below(6)
+    expect reading(dumps.parse(painted, limit)) == reading(dumps.parse(text, limit))
+    expect_nothing_lost(painted, limit)
   }
 }
 

@@ -20,6 +20,11 @@ test "an event's last line break counts" {
   expect dumps.events("INFO a\nINFO b", limit: 6).map(it => it.is_over_limit()) == [true, false]
 }
 
+test "an event's color codes don't count" {
+  log = log_of("␛[1mINFO␛[0m a␛[0m⏎␛[1mINFO␛[0m ab⏎")
+  expect dumps.events(log, limit: 7).map(it => it.is_over_limit()) == [false, true]
+}
+
 test "an event that's over the limit can be read again in full" {
   log = log_of(order_log)
   whole = Event { ..try dumps.events(log, limit: 30).get(1), limit: none }

@@ -158,6 +158,17 @@ test "what comes before an event, and color, change nothing that's found in it" 
   }
 }
 
+test "color changes nothing that's found within a limit" (seed: u64) {
+  var rng = random.new(seed)
+  for _ in 0..50 {
+    event = uncolored("INFO " + noise(edit rng) + in_strings(noise(edit rng), rng.below(2)))
+    colored = event.char_list().map(it => if rng.below(4) == 0 { "␛[1m{it}" } else { "{it}" })
+    limit = rng.below(event.size)
+    expect everything(colored.join(""), limit).map(it => describe(it))
+      == everything(event, limit).map(it => describe(it))
+  }
+}
+
 test "a limit that an event fits within changes nothing that's found in it" (seed: u64) {
   var rng = random.new(seed)
   for _ in 0..20 {
