@@ -2,7 +2,7 @@
 
 pub module
 
-part cut_rules, events, fields, indent, match_rules, matching, pieces, quoted, search
+part cut_rules, events, fields, indent, limit_rules, match_rules, matching, pieces, quoted, search
 
 import ./reader/atoms { Source }
 import ./reader/brackets { Group, find_groups }
@@ -42,7 +42,14 @@ pub fn parse(text: Str, limit: Size? = none) -> Dump {
   // So all that's claimed of tokenize and find_groups holds of this Dump.
   claim result.is_over_limit() or result.tokens == tokenize(result.input.plain)
   claim result.is_over_limit() or result.groups == find_groups(result.input.plain, result.tokens)
-  claim if limit is none { not result.is_over_limit() }
+  claim result.is_over_limit() == is_over(text, limit)
+  claim result.input.read_size
+    == result.input.plain.first_bytes(limit else result.input.plain.size).size
+  claim if result.is_over_limit() {
+    result.stops_at(result.input.read_size)
+      and result.tree == limits.read_start(result.input.plain, result.input.read_size).tree
+      and result.tokens == limits.read_start(result.input.plain, result.input.read_size).tokens
+  }
 
   input = Input.new(text, limit)
   if input.is_over_limit() {
@@ -61,11 +68,11 @@ pub fn parse(text: Str, limit: Size? = none) -> Dump {
 }
 
 // A color code changes neither the tree nor the plain text that its names and values come from.
-pub proof fn color_takes_no_room(text: Str, colored: Str, at: Size, code: [u8]) {
+pub proof fn color_takes_no_room(text: Str, colored: Str, at: Size, code: [u8], limit: Size?) {
   require at <= text.size and colors.is_code(code)
   require colored.bytes == text.bytes[..at] + code + text.bytes[at..]
-  claim if parse(text) returns a {
-    if parse(colored) returns b {
+  claim if parse(text, limit) returns a {
+    if parse(colored, limit) returns b {
       a.input.plain == b.input.plain and a.tokens == b.tokens and a.tree == b.tree
     }
   }

@@ -30,7 +30,7 @@ pub fn events(
   take starts_event: fn(Str) -> Bool = starts.is_usual_start,
   limit: Size? = none,
 ) -> Events {
-  claim result.log == log and result.offset == 0
+  claim result.log == log and result.offset == 0 and result.limit == limit
 
   Events { log, starts_event, limit }
 }
@@ -40,8 +40,10 @@ pub Events is Iterator {
     // Each event is the next stretch of the log, and they only run out at its end.
     claim @log == old @log and (result is none) == (old @offset == @log.size)
     claim old @log.bytes[old @offset..] == (result?.text else "").bytes + @log.bytes[@offset..]
+    claim @limit == old @limit
     claim if result is some(event) {
       not event.text.is_empty()
+        and event.limit == @limit
         and event.offset == old @offset
         and is_start_of_line(@log, event.offset, event.line)
     }
@@ -76,5 +78,7 @@ pub fn Event.parse(self) -> Dump { parse(@text, @limit) }
 
 // Whether its tree leaves some of it unread. This doesn't parse it.
 pub fn Event.is_over_limit(self) -> Bool {
+  claim result == is_over(@text, @limit)
+
   @limit is some(limit) and @text.size > limit and colors.without_codes(@text).size > limit
 }

@@ -34,6 +34,8 @@ pub proof fn only_codes_are_taken_out(text: [u8]) {
 
 // What the loop in Input.new has made of this much of a text.
 pub spec fn uncolored(text: [u8]) -> [u8] {
+  claim result.size <= text.size
+
   last = text.last() else return []
   before = uncolored(text[..text.size - 1])
   if last == 'm' and code_start(before) is some(start) { before[..start] } else { before + [last] }

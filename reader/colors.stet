@@ -17,6 +17,7 @@ type Colored { text: Text, places: List<Size> }
 // The limit is on the plain text, since a code takes no room.
 pub fn Input.new(text: Str, limit: Size? = none) -> Input {
   claim result.given() == text and result.plain.bytes == uncolored(text)
+  claim result.read_size == size_within(result.plain, limit)
 
   if not text.has(escape) {
     proof only_codes_are_taken_out(text)

@@ -1,7 +1,8 @@
 // Reads the start of a text that's over its limit, and keeps the rest as one raw node.
 import ./atoms { Source }
 import ./brackets { Group }
-import ./tokens { Token, tokenize_start }
+import ./cuts
+import ./tokens { Token, covers, tokenize_start }
 import ./tree { Slot, Tree }
 
 const entry_ends = ascii_set(",;)]}>")
@@ -9,8 +10,24 @@ const entry_ends = ascii_set(",;)]}>")
 // The tokens and the tree cover the whole text, and the groups are those of the part that was read.
 pub data Partial { tokens: List<Token>, groups: List<Group?>, tree: Tree }
 
+// Whether the root is cut off, and its last child is raw text that has just the last token.
+pub spec fn ends_in_rest(slots: [Slot], token_count: Int) -> Bool {
+  slots.size > 0
+    and slots[0].loss == :cut_off
+    and slots[0].children.last() is some(id)
+    and id < slots.size
+    and slots[id].kind is :raw
+    and slots[id].children.is_empty()
+    and slots[id].first == token_count - 1
+    and slots[id].end == token_count
+}
+
 pub fn read_start(text: Str, size: Size) -> Partial {
   require size < text.size
+  claim covers(result.tokens, text.size) and result.tree.has_root(result.tokens.size)
+  claim cuts.shows_every_cut(result.tree.slots, result.tokens, result.groups)
+  claim result.tokens.last() == Token { kind: :unread, start: size, end: text.size }
+  claim ends_in_rest(result.tree.slots, result.tokens.size)
 
   var source = Source.of(text[..size], tokenize_start(text, size))
   var built = tree.build(source)
