@@ -47,6 +47,23 @@ test "a random value that's cut anywhere is marked, in every style" {
   expect_every_cut_marked(random_printout(edit rng, each(Style.all)))
 }
 
+test "a printout is marked wherever a limit stops it" {
+  set_time_limit(120s)
+  (printout, _) = samples[each(0..samples.size)]
+  pairs = pairs_in(printout)
+  for limit in 0..printout.size {
+    dump = dumps.parse(printout, limit)
+    for pair in pairs {
+      if not pair.start < limit < pair.end { continue }
+      for node in dump.root().walk() {
+        if node.start() <= pair.start < node.end() { expect node.is_incomplete() }
+      }
+
+      expect not dump.value().is_whole()
+    }
+  }
+}
+
 fn is_bracketed_collection(node: Node) -> Bool {
   node.kind() is :record | :list | :map and node.parent() is not none
 }
