@@ -62,6 +62,7 @@ line 4, possible: to 'Bo'
 |-|-|
 | `line`, `offset`, `text` | Its first line's number, from 1, its byte offset, and its exact text with its last line break |
 | `parse()` | The `Dump` that this text gives alone |
+| `is_over_limit()` | Whether a limit leaves some of it unread |
 | `fields()` | A `Dump` whose root is the map of the pairs in `INFO saved user=ann id=7`, if it has any |
 | `search_by_name(name)` | A `Match` for each collection with that name, at any depth and in the order of the text |
 | `search(key, value)`, `search(key, value, name)` | The same, for those that have that key and value |
@@ -70,6 +71,39 @@ A `Match` has the log's `line` on which it starts, `is_sure`, and a `node()` to 
 
 Each call reads its event anew, and keeps nothing but the trees of the matches that you keep. demo/search.stet searches 100 MB of short events in about 6 seconds, with 1 MB of memory beyond the text.
 
+## Limiting how much is read
+An event takes about 40 times its size to read. To bound that, give `parse` or `events` a limit in bytes.
+
+```stet
+import logs/dumps
+
+fn main() {
+  dump = dumps.parse("Order(id=7, items=[10, 20, 30], to='Ann')", limit: 25)
+  if dump.is_over_limit() { Console.print("only read {dump.value().source()}") }
+
+  log = "INFO Order(id=9)\nINFO Order(id=8, note='a long, long note', next=Order(id=9))\n"
+  for event in dumps.events(log, limit: 30) {
+    for found in event.search("id", "9") { Console.print("line {found.line}") }
+    if event.is_over_limit() {
+      whole = dumps.Event { ..event, limit: none }
+      for found in whole.search("id", "9") { Console.print("line {found.line}, read in full") }
+    }
+  }
+}
+```
+```
+only read Order(id=7, items=[10, 20
+line 1
+line 2, read in full
+```
+
+A text that fits reads as it does with no limit. In any other, reading stops at the limit, or just before it if that would split a character. What's still open there is cut off, and so is the root. The rest is the root's last child, one `:raw` node that isn't taken apart or searched.
+- Each event has the whole limit to itself, line breaks included, for its tree, its fields and its searches. The events themselves stay the same, also with your own test, as in `events(log, is_heading, limit: 65_536)`.
+- Color codes take no room here either, so they don't count toward the limit.
+- A value at the limit may go on, so it's seldom a sure match. NOTES.md has the rules. What's listed below as missed in a cut text is missed at a limit too.
+- Separators, keys and names are inferred from the part that's read, so they can differ from those of the whole. Node's `Map(1) {…}` is a complete record if the limit comes before its `{`.
+- A long event takes what the part that's read needs, and one to four copies of its text. With `--limit 65536`, demo/search.stet searches 10 MB of short events and one of 10 MB in 38 MB, the log included. That's 68 MB if the long one has color, and fields that run to the limit.
+
 ## Calls
 `parse(text)` never fails. Give it one event at a time, since a printout that was cut takes in all the text after it. A `Node` borrows its `Dump`.
 
@@ -77,6 +111,7 @@ Each call reads its event anew, and keeps nothing but the trees of the matches t
 |-|-|
 | `value()` | The printed object, picked out of any text around it, such as a stack trace |
 | `root()` | The node for the whole text, whose children are all the values and the raw text between them |
+| `is_over_limit()` | Whether a limit left some of the text unread |
 | `pieces()` | The text cut into values, names, brackets, separators and whitespace, each with its node |
 
 | On a Node | What it returns |
@@ -99,7 +134,7 @@ tests/samples.tests shows how it reads Python, Node, Go, Rust, Java, Perl, gdb, 
 - A code is the escape character, `[`, any digits and semicolons, and `m`. If taking one out completes another, that goes too.
 - Other escape sequences are ordinary text, so their `[` opens a list. That includes `␛[K`, a code with colons such as `␛[38:5:196m`, and one that was cut before its `m`, where ␛ is the escape character.
 - A code that's spelled with a backslash, as in `'a\x1b[0mb'`, is the string's own data, and `text()` keeps it.
-- A node neither starts nor ends with a code, so the codes at its edges belong to the node around it, in pieces of whitespace. The root has the whole text.
+- A node neither starts nor ends with a code, so the codes at its edges belong to the node around it, in pieces of whitespace. The root has the whole text, and the rest beyond a limit runs to its end.
 
 **Marks of omission.** These are the marks that are known, each up to 80 bytes long. Any other, such as `. . .`, is an ordinary value, and its collection is called whole.
 - Dots: `...` or more, `…` or `⋯`. They may have a mark's words and a count with them, as in `... 97 more items`, `... +3`, `<...>` and `...(truncated)`. Also `..` alone, and Django's `'...(remaining elements truncated)...'`.
@@ -171,12 +206,12 @@ A search misses these, even as possible matches:
 And a cut that the reader can't see leaves a match sure. That's so of the fields in a cut `INFO id=12`, of a value that was cut right after its own comma, as in `T(total=1,`, and of `T(id=12` if the next line reads as more of its fields.
 
 ## What's proved
-These hold for every text, whenever the call returns.
+These hold for every text, whenever the call returns. In one that's over its limit, the three rules on strings, brackets and what's never closed are only tested.
 
 **No text is lost.** The root covers the whole text. So do the pieces, in order, with no gap and no overlap.
 - Which node each piece belongs to is only tested. `pieces()` checks on every call that no word or string is passed off as a separator.
 
-**Color never changes the tree.** Putting a color code anywhere in a text changes neither its tree nor the plain text that the tree is read from, and a text with no code is its own plain text. The rules below are proved of that plain text.
+**Color never changes the tree.** With or without a limit, putting a color code anywhere in a text changes neither its tree nor the plain text that the tree is read from, and a text with no code is its own plain text. The rules below are proved of that plain text.
 - That each call on a node reads the plain text, and that a node's offsets in a colored text are right, are only tested.
 
 **A quoted string is one unit,** so none of its brackets or commas is seen as one. It runs to its first unescaped closing quote, and goes further only if a letter, a digit or the same quote follows that. How far it then goes isn't proved, and its label is only tested. Outside a string, these quotes always start one:
@@ -201,7 +236,10 @@ That each node has the right bounds, that a number which was cut isn't given, th
 **The events are exactly the log.** Each is the next stretch of it, none is empty, and they only run out at its end. Each starts at the start of a line, and has the right offset and line number. That holds with any test of a line.
 - Which lines start an event is only tested. So is that nothing in one event changes how another is read.
 
+**A limit only changes a text that's over it.** A text that fits has the tree that it has with no limit. A tree or an event says that it's over just if its text, without color codes, is longer than the limit, and each event has the limit that you gave. Such a tree's root is cut off, and its last child is one raw node with all the text from the limit on, or from the start of the character that the limit splits.
+- That no other node reaches into that rest, and that fields and searches keep to the limit, are only tested. So are the labels on the value at the limit, and a colored text's offsets. Memory was measured by hand.
+
 **A sure match isn't cut or guessed.** Its collection is no guess. If you gave a key, `get` finds it there, with your value as its text. That value and its key are neither incomplete nor a guess, and hold no bracket or string that's never closed.
 - That a match is found at all, once, in order, on the right line and with your name is only tested. So are the fields' bounds, the possible matches, and what a cut or guessed string does to the matches inside it.
 
-Everything else is only tested: which value is picked as the printed object, the choice of separators, keys and names, the labels on guesses, indenting, and that no text crashes or hangs the parser. test/large.sh runs 10 MB through the built demo, and test/large_log.sh searches 100 MB.
+Everything else is only tested: which value is picked as the printed object, the choice of separators, keys and names, the labels on guesses, indenting, and that no text crashes or hangs the parser. test/large.sh runs 10 MB through the built demo, and test/large_log.sh searches 100 MB, and a 10 MB event with a limit.
