@@ -68,4 +68,5 @@
 - By rule 3, a quote before the limit opens or closes a string just as it does with no limit, even if what shows that lies beyond it, as in `#"a,b"` and `'O'Brien'`.
 - By rules 2 and 8, bare pairs and fields that run to the limit are cut off, and so is their last value, unless it's a string or a collection that has ended. Whitespace after the fields, even a line break, doesn't keep them from running to the limit. They then have all the rest of the event as their raw text.
 - By rule 8, a string that closes at the limit, whitespace aside, is cut off unless a comma, a semicolon or a closing bracket is next, since a mark or another part may follow.
+- By rules 2 and 8, a key's collection that closes at the limit is cut off if it may only be a type, as in `a=[]int{1}` and `a=Set(1) { 7 }`. That's so if a letter or `*` comes right after the limit, or `(`, `[`, `{` or `"` is next.
 - By rule 8, a key's unquoted text is a guess if reading stops at the comma or semicolon after it, as in `T(to=Smith,`. A number there is only a possible match if a digit is next, as in `T(total=1,000)`.

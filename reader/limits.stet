@@ -54,6 +54,11 @@ fn label_last_value(edit built: Tree, tokens: [Token], rest: [u8]) {
       built.slots[owner].loss = :cut_off
     }
 
+    // What was read may only be the value's type.
+    :close(_) => if built.slots[owner].key is not none and may_follow_type(rest) {
+      built.slots[owner].loss = :cut_off
+    }
+
     // If no key follows, the comma is part of the value, as in to=Smith, John.
     :comma | :semicolon => if built.slots[owner].children.last() is some(child) {
       edit value = built.slots[child]
@@ -63,6 +68,11 @@ fn label_last_value(edit built: Tree, tokens: [Token], rest: [u8]) {
     }
     else => {}
   }
+}
+
+// Recognizes the rest of Go's []int{1}, Node's Map(1) {…} and PHP's string(1) "a".
+fn may_follow_type(rest: [u8]) -> Bool {
+  rest is ['a'..='z' | 'A'..='Z' | '*', ..] or rest.trim_start() is ['(' | '[' | '{' | '"', ..]
 }
 
 // Gives the root one more token, with a node of its own.

@@ -115,6 +115,12 @@ test "a string that closes at the limit is cut off if a mark or another part may
   expect sketch_to("T(a='x' §+\n'y')") == "<T(a: \"x\"!)! | raw'+\n'y')'>!"
 }
 
+test "a key's collection that closes at the limit is cut off if it may only be a type" {
+  expect sketch_to("T(a=[]§int\{1})") == "<T(a: []!)! | raw'int\{1})'>!"
+  expect sketch_to("T(a=Set(1) §\{ 7 })") == "<T(a: Set[1]!)! | raw'\{ 7 })'>!"
+  expect sketch_to("T(a=[]§, b=1)") == "<T(a: [])! | raw', b=1)'>!"
+}
+
 test "unquoted text may go on after a comma or a semicolon at the limit" {
   expect sketch_to("T(to=Smith, §John)") == "<T(to: 'Smith'?)! | raw'John)'>!"
   expect sketch_to("T(path=a;§b)") == "<T(path: 'a'?)! | raw'b)'>!"
