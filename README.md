@@ -102,7 +102,7 @@ A text that fits reads as it does with no limit. In any other, reading stops at 
 - Color codes take no room here either, so they don't count toward the limit.
 - A value at the limit may go on, so it's seldom a sure match. NOTES.md has the rules. What's listed below as missed in a cut text is missed at a limit too.
 - Separators, keys and names are inferred from the part that's read, so they can differ from those of the whole. Node's `Map(1) {…}`, if it has no key, is a complete record when the limit comes before its `{`.
-- A long event takes what the part that's read needs, and one to four copies of its text. With `--limit 65536`, demo/search.stet searches 10 MB of short events and one of 10 MB in 38 MB, the log included. That's 68 MB if the long one has color, and fields that run to the limit.
+- A long event takes what the part that's read needs, and one to four copies of its text. With `--limit 65536`, demo/search.stet searches 10 MB of short events and one of 10 MB in about 40 MB, the log included. That's about 70 MB if the long one has color, and fields that run to the limit.
 
 ## Calls
 `parse(text)` never fails. Give it one event at a time, since a printout that was cut takes in all the text after it. A `Node` borrows its `Dump`.
