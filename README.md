@@ -206,40 +206,45 @@ A search misses these, even as possible matches:
 And a cut that the reader can't see leaves a match sure. That's so of the fields in a cut `INFO id=12`, of a value that was cut right after its own comma, as in `T(total=1,`, and of `T(id=12` if the next line reads as more of its fields.
 
 ## What's proved
-These hold for every text, whenever the call returns. In one that's over its limit, the three rules on strings, brackets and what's never closed are only tested.
+These hold for every text, whenever the call returns. Two gaps are shared by several of them:
+- The rules on strings and brackets are about the first stages of reading, which find the strings and pair the brackets. That the tree follows those stages is only tested: that a pair of brackets becomes a collection, that each node has the right bounds, and that no later stage looks inside a string.
+- In a text that's over its limit, all that's said below of strings, of brackets and of what's never closed is only tested.
 
 **No text is lost.** The root covers the whole text. So do the pieces, in order, with no gap and no overlap.
-- Which node each piece belongs to is only tested. `pieces()` checks on every call that no word or string is passed off as a separator.
+- Which node each piece belongs to, and that you can browse to that node from the root, are only tested. `pieces()` checks on every call that no word or string is passed off as a separator.
 
-**Color never changes the tree.** With or without a limit, putting a color code anywhere in a text changes neither its tree nor the plain text that the tree is read from, and a text with no code is its own plain text. The rules below are proved of that plain text.
-- That each call on a node reads the plain text, and that a node's offsets in a colored text are right, are only tested.
+**Color never changes the tree.** With or without a limit, `parse` reads the tree from the plain text, which is your text without its color codes. Putting a code anywhere changes neither that plain text nor the tree, and a text with no code is its own plain text. The rules below on strings and brackets are proved of the plain text.
+- That color changes no name or value that a node gives you, no event's start, no field and no search is only tested. So are a node's offsets in a colored text.
 
-**A quoted string is one unit,** so none of its brackets or commas is seen as one. It runs to its first unescaped closing quote, and goes further only if a letter, a digit or the same quote follows that. How far it then goes isn't proved, and its label is only tested. Outside a string, these quotes always start one:
+**A quoted string is one unit,** so none of its brackets or commas is seen as one. It runs to its first unescaped closing quote, and goes further only if a letter, a digit or the same quote follows that. Outside a string, these quotes always start one:
 - One at the start of the text, or after whitespace, a bracket, a single `:` or one of `,;=|+*/`, apart from the apostrophe in `User(7)'s cart`.
-- One after a listed prefix at the start of a word. After `L`, `U`, `N` or `E`, that's proved of any quote but `"` only if its partner ends a value.
+- One after a prefix that NOTES.md lists, at the start of a word. After `L`, `U`, `N` or `E`, any quote but `"` also needs a partner that ends a value.
 - A `"` whose partner ends a value, after any ASCII character but a digit or a backslash.
 
-That other quotes, as in O'Brien, start no string is only tested. So are joining the parts of a wrapped string, and the later stages' blindness to a string's contents.
+That other quotes, as in O'Brien, start no string is only tested. So are the end and the label of a string that goes past its first closing quote, and joining the parts of a wrapped string.
 
-**Brackets are paired.** Outside strings, every `(`, `[` and `{` starts a group, unless it's in a word that's shaped like an emoticon, a Java array's name or a half-open range. So does a `<` that's read as a bracket, if it starts a word and has a letter after it.
+**Brackets are paired.** A group is an opening bracket and what it encloses. Outside strings, every `(`, `[` and `{` starts one, unless it's in a word that's shaped like an emoticon, a Java array's name or a half-open range. So does a `<` that's read as a bracket, if it starts a word and has a letter after it.
 - Groups nest. One only counts as closed if a bracket of its own kind closes it, and no closing bracket is used twice.
 - A `)`, `]` or `}` that's read as a bracket closes a group if one of its kind is open. An unclosed group runs to the end of the text, or to a closing bracket of another kind.
-- Which other `<` start a group, which `>` close one, and that each `<` and each closing bracket is read as a bracket are only tested. A cut inside `Map<K, V`, `Box<User id=7` or `<1` isn't noticed unless a bracket around it is cut too. Nor is one in `[B@1b6d3586, B@45`, which starts like a Java array's name.
+- Whether a `<` or a closing bracket is read as a bracket at all is only tested. So are which other `<` start a group, and which `>` close one.
+- A cut inside `Map<K, V`, `Box<User id=7` or `<1` isn't noticed unless a bracket around it is cut too. Nor is one in `[B@1b6d3586, B@45`, which starts like a Java array's name.
 
-**What's never closed is marked.** For each group or string that's never closed:
-- A node that holds its start and ends where it ends, as its own collection does, is `:cut_off`.
-- Any node that holds its start is neither whole nor exact, and `walk()` finds a `:cut_off` node that holds it too.
-- However the brackets are paired, if more `(`, `[` or `{` are read than closing ones of that kind, the root isn't whole. If the text ends inside a string, the root is `:cut_off`.
+**What's never closed is marked.** If a group or a string is never closed:
+- No node that holds its start is whole or exact, and that node's `walk()` finds a `:cut_off` node that holds it too.
+- A node that holds its start and ends where it ends is itself `:cut_off`.
+- If the text ends inside a string, the root is `:cut_off`. If more `(`, `[` or `{` are read than closing ones of that kind, the root isn't whole, however they're paired.
 
-That each node has the right bounds, that a number which was cut isn't given, that a mark such as `...` makes its collection incomplete, and that a whole printout is called whole are only tested. The tests cut each sample, and random values in ten styles, at every position, and find the brackets and quotes without the parser's help.
+That a number which was cut isn't given, that a mark such as `...` makes its collection incomplete, and that a whole printout is called whole are only tested. The tests cut each sample, and random values in ten styles, at every position, and find the brackets and quotes without the parser's help.
 
 **The events are exactly the log.** Each is the next stretch of it, none is empty, and they only run out at its end. Each starts at the start of a line, and has the right offset and line number. That holds with any test of a line.
-- Which lines start an event is only tested. So is that nothing in one event changes how another is read.
+- Which lines start an event, and that a limit doesn't change that, are only tested. So is that nothing in one event changes how another is read.
 
-**A limit only changes a text that's over it.** A text that fits has the tree that it has with no limit. A tree or an event says that it's over just if its text, without color codes, is longer than the limit, and each event has the limit that you gave. Such a tree's root is cut off, and its last child is one raw node with all the text from the limit on, or from the start of the character that the limit splits.
-- That no other node reaches into that rest, and that fields and searches keep to the limit, are only tested. So are the labels on the value at the limit, and a colored text's offsets. Memory was measured by hand.
+**A limit only changes a text that's over it.** This is proved of `parse(text, limit)`. A text that fits has the tree that it has with no limit. In any other, the root is cut off, and its last child is one raw node with all the text from the limit on, or from the start of the character that the limit splits. On a tree or an event, `is_over_limit()` is true just if the text, without color codes, is longer than the limit.
+- Each event is proved to carry the limit that you gave. That its tree, its fields and its searches keep to that limit, and are unchanged if it fits, is only tested.
+- That no other node reaches into the unread rest is only tested. So are the labels on the value at the limit. Memory was measured by hand.
 
-**A sure match isn't cut or guessed.** Its collection is no guess. If you gave a key, `get` finds it there, with your value as its text. That value and its key are neither incomplete nor a guess, and hold no bracket or string that's never closed.
-- That a match is found at all, once, in order, on the right line and with your name is only tested. So are the fields' bounds, the possible matches, and what a cut or guessed string does to the matches inside it.
+**A sure match's value isn't labeled as cut or guessed.** If you gave a key, `get` finds it in the match, with your value as its text. Neither that value nor its key is labeled as incomplete or a guess, or holds a bracket or string that's never closed. The collection isn't labeled as a guess, though it may be cut off.
+- That whatever was cut or guessed gets its label is only tested, apart from the rule above on what's never closed. So is what a cut or guessed string does to the matches inside it. A value can be cut and still be sure, as it is in a cut `INFO id=12`, or when a limit falls after the comma in `{"msg":"T(total=1,000)"}`.
+- That a match is found at all, once, in order, in your event's text, on the right line and with your name is only tested. So are the fields' bounds, and the possible matches.
 
 Everything else is only tested: which value is picked as the printed object, the choice of separators, keys and names, the labels on guesses, indenting, and that no text crashes or hangs the parser. test/large.sh runs 10 MB through the built demo, and test/large_log.sh searches 100 MB, and a 10 MB event with a limit.
