@@ -66,3 +66,60 @@ These three aren't written down anywhere:
 - The name `Order` with `id` 7 finds nothing in `<Order(id=7) at 0x1f>`, though `id` 7 alone does.
 - A value that starts with `>` hides the other keys, so `id` 7 finds nothing in `Dep(version=>=1.2, id=7)`. The value is labeled as a guess.
 - README.md says that an event takes about 40 times its size to read. With no limit, searching one of 11 MB took 560 MB, and 1,130 MB if it had color and the long list was among its fields.
+
+## 2027-01-09, of 9901d4b
+The code is the same as in the review above, so its five bugs are still open. I looked where it didn't, with the demos and a caller that isn't committed.
+
+**These showed nothing wrong.**
+- 3,000 nested records, lists and maps that Java printed. Each had the right tree.
+- About 21,000 cuts of Java, Rust and gdb printouts. None was called whole.
+- 150,000 random logs. Neither color nor a limit that fits changed a search, and matches were in the order of their lines. `indented()` dropped no letter or digit from the 77,000 that I checked.
+- 5,300 texts of 150 KB, each with one or two repeated patterns. None took over 2.5 seconds to parse, indent and search.
+- Six events of 8 to 10 MB with a limit of 65,536, full of color codes, unfinished codes, escapes or frames. They took 24 to 71 MB.
+
+**These found the bugs below:** about 200 real printouts from Java, Rust, gdb, Node's classes and Python's libraries, about 250 lines written by hand, and 12 million random texts.
+
+### Bugs, worst first
+**1. In a log with `|` between its columns, a record loses its name.**
+- Input: `12:00:01|INFO|Order(id=7)`, searched for the name `Order`. Also `2027-01-09 12:00:01.1234|INFO|Shop|Order { Id = 7 }`, which I wrote by hand in NLog's default layout.
+- Right: one match, since README.md promises each collection with that name. `12:00:01|INFO|saved Order(id=7)` gives it.
+- Seen: nothing, not even a possible match. The printed object is an exact map with no name. With no time in front, the columns become part of the name, so the name `Order` with `id` 7 is a sure match in `INFO|Shop.Order|User(id=7)`, which has only a User.
+
+**2. `pieces()` panics on a mark that's cut off, and some of the text is lost.**
+- Input: `[1, <+1,000 more`, or the whole `[1, <+1,000 more>]` with a limit of 16. Also `T(b=<+1,024 bytes truncated`, and the uncut `#<+1,000 more>`.
+- Right: pieces that cover the text, by rules 1 and 5. `[1, <+1000 more` and `[1, <1,000 more` have them, and the whole `<+1,000 more>` is read as a mark.
+- Seen: `Panic at pieces.stet:82 "every value has a node of its own"`. The first input's tree has a record named `+1` whose only child is `more`, so `indented()` leaves out `,000`.
+
+**3. A list of comparisons becomes a map, and is called exact.**
+- Input: `Rule[when=[age<18, age>=65], id=7]`, which Java printed. Also `[numpy<2, pandas>=1.5]`.
+- Right: a list of two texts, as `[urllib3<3, idna==2.5]` is, or at least a guess. The comma could have separated entries, so rule 4 applies.
+- Seen: `when` is an exact map, whose one key `age<18, age>` has the value 65. `[x<0, x>.5]` is an exact list of one text.
+
+**4. A Java array of arrays swallows the fields after it.**
+- Input: `Grid[cells=[[I@69b794e2, id=7]`, which Java printed for a record with an `int[][]`.
+- Right: a whole record with `cells` and `id`. NOTES.md makes Java's `[I@…` a word, and with an `int[]`, `id` 7 is sure.
+- Seen: `id` 7 finds nothing. `cells` is a list of the texts `[I@69b794e2` and `id=7`, and the Grid is called cut off. In a list of two Grids, the second ends up inside the first.
+
+**5. Node's objects lose their class if it prints a tag too.**
+- Input: `Order [Model] { id: 7 }` and `Cart(1) [Map] { 'id' => 7 }`. Node printed them for a class with a `Symbol.toStringTag`, and for one that extends Map.
+- Right: one collection each, with Order or Cart in its name, or at least a guess.
+- Seen: the printed object is an exact map with no name, so `id` 7 with that name finds nothing. In `{ c: Cart(1) [Map] { 'id' => 7 } }`, `c` is three separate values, and is called exact.
+
+**6. A first field is lost if it touches the name's colon in angle brackets.**
+- Input: `<Order:id=7, n=1>`, which I wrote by hand.
+- Right: the keys `id` and `n`, as `<Order: id=7, n=1>` has.
+- Seen: an exact record whose first child is the text `id=7`, with no key. `id` 7 finds nothing in `INFO <Order:id=7,n=1>`.
+
+Bug 4 of the review above isn't confined to lists. The name `User` finds nothing in `INFO user=ann saved <User 0x1f>`, or in `INFO Err(no <User 7>)`.
+
+### For the owner to decide
+README.md or NOTES.md names these gaps. I tried each, and each misses a value with no warning.
+- A field that's called `at` and has its own line is taken for a stack frame. So `id` 8 finds nothing in `INFO Ev {⏎  at = Order(id=8)⏎}`.
+- Only the first of a repeated key is searched, so `id` 8 finds nothing in `INFO id=7 id=8`.
+- The rule for commas in bare pairs stops at a bracket. So `id` 7 finds nothing in `INFO request{method=GET id=7 ids=1,2}: x`, which is how Rust's tracing prints a span.
+- A list with a few keys has none, so `index` isn't a key in Node's `[ 'a', index: 0, input: 'a', groups: undefined ]`, which is exact.
+
+These aren't written down anywhere, but the text can't always settle them:
+- An empty last item is dropped. Java's `[a, ]` has two items and is an exact list of one.
+- `=` can outrank `:`, so `{token: YWI=, sig: YWM=}` is an exact map with the keys `token: YWI` and `sig: YWM`. Java's `{user:1=a}` goes the other way, and has the key `user`.
+- A byte order mark hides a log's first key, so `level` INFO finds nothing if one comes before `level=INFO id=7`.
