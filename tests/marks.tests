@@ -260,3 +260,17 @@ test "a comma still separates where it isn't between the thousands of a mark's c
 // Rule 4 holds even where the comma is in a mark that ends the value.
 expect sketch("T(a=Loading... 1,000 more)") == "T(a: 'Loading... 1,000 more'!?)!"
 expect sketch(`{a... 1,000 more=3}`) == `{'a... 1,000 more'!?: 3}!`
+
+test "a mark with commas in its count keeps its text if it's cut" {
+  text = each("[1, <+1,000 more", "T(b=<+1,024 bytes truncated", "#<+1,000 more>")
+  dump = dumps.parse(text)
+  expect dump.root().indented().contains(if text.contains("024") { "1,024" } else { "1,000" })
+  expect (dump.value().loss() == :cut_off) == not text.ends_with(">")
+  expect_nothing_lost(text)
+}
+
+test "such a mark keeps its text at any limit" {
+  text = "[1, <+1,000 more>]"
+  for limit in 0..=text.size { expect_nothing_lost(text, limit) }
+  expect sketch(text) == "[1 | ~!?]!" and dumps.parse(text).value().loss() == :abridged
+}
