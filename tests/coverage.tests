@@ -1,5 +1,5 @@
 // Rule 1: every character belongs to a node or a separator.
-import dumps { Node }
+import dumps { Dump, Node }
 import random
 import ./noise { noise }
 
@@ -32,10 +32,22 @@ pub fn uncolored(text: Str) -> Text {
   rest
 }
 
+// Indenting drops separators and adds labels, but every letter and digit has to be there, in order.
+fn expect_all_indented(dump: Dump) {
+  indented = dump.root().indented(max_levels: 0)
+  var at = 0
+  for byte in uncolored(dump.source()).bytes {
+    if not byte.is_letter() and not byte.is_digit() { continue }
+    found = indented.bytes[at..].find(byte) else panic("indenting loses some of {dump.source()}")
+    at += found + 1
+  }
+}
+
 // Checks the tree by itself, as a caller who browses it would, and then the pieces against it.
 pub fn expect_nothing_lost(text: Str, limit: Size? = none) {
   dump = dumps.parse(text, limit)
   expect dump.root().source() == text
+  expect_all_indented(dump)
   var leaves = List<(Int, Int)>()
   for node in dump.root().walk() {
     if node.kind() is not :record | :list | :map | :mixed {

@@ -274,3 +274,24 @@ test "such a mark keeps its text at any limit" {
   for limit in 0..=text.size { expect_nothing_lost(text, limit) }
   expect sketch(text) == "[1 | ~!?]!" and dumps.parse(text).value().loss() == :abridged
 }
+
+// A count may touch any of these, and so be in one word with them.
+const mark_parts: List<Text> = [
+  "", " ", "<", "#<", "<struct ", "(", "[", "+", "-", "*", ".", "..", "...", "…", "more", " more",
+  "truncated ", " bytes", ")", ">",
+]
+
+test "whatever a count stands among, no cut and no limit loses any of the text" (seed: u64) {
+  set_time_limit(120s)
+  var rng = random.new(seed)
+  for _ in 0..30 {
+    parts = List.filled_by(5, _ => mark_parts[rng.below(mark_parts.size)])
+    count = ["1,000", "23,456,789"][rng.below(2)]
+    mark = ["<", "...", ""][rng.below(3)] + parts[..2].join("") + count + parts[2..].join("")
+    text = places[rng.below(places.size)].replace("§", mark)
+    for end in 0..=text.size {
+      expect_nothing_lost(text.first_bytes(end))
+      expect_nothing_lost(text, limit: end)
+    }
+  }
+}
