@@ -89,6 +89,9 @@ fn Source.with_counts_joined(self, atoms: [Atom]) -> List<Atom> {
   joined
 }
 
+// Whether a count's comma follows this token, so that its atom goes on past it.
+pub fn Source.starts_count(self, token: Size) -> Bool { @count_commas.has(token + 1) }
+
 // The atoms between a group's brackets.
 pub fn Source.inside(self, group: Atom) -> List<Atom> {
   from self

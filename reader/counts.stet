@@ -8,7 +8,7 @@ pub fn join_thousands(edit source: Source) {
   for first in 0..source.tokens.size {
     if not may_begin_mark(source, first) { continue }
     count = next_count(source, first) else continue
-    if source.count_commas.has(count.start + 1) { continue }
+    if source.starts_count(count.start) { continue }
 
     // The count is joined on trial, and left apart if that makes no mark.
     for comma in count.start + 1..count.end by 2 { source.count_commas.add(comma) }

@@ -242,10 +242,14 @@ fn with_inner_name(source: Source, group: Atom, head: Head) -> Head {
     return head
   }
 
+  // The +1 in <+1,000 more is only part of a word.
+  if source.starts_count(group.first + 1) { return head }
+
   if word is "struct" | "data"
       and start is [_, space, name]
       and space.kind is :space
       and name.kind is :word
+      and not source.starts_count(group.first + 3)
       and source.text.get(name.end) != '=' {
     return Head { ..head, name: source.text[name.start..name.end], body: group.first + 4 }
   }

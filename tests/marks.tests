@@ -295,3 +295,6 @@ test "whatever a count stands among, no cut and no limit loses any of the text" 
     }
   }
 }
+
+expect sketch("[1, <+1,000 more") == "[1 | [~!?]!]!"
+expect sketch("<struct ..1,000 more>") == "struct(~!?)!"
