@@ -110,3 +110,18 @@ test "a field that the limit splits is only possible, and a later one isn't foun
   expect lines(having(text, "id", each("12", "1234"), limit: limit)) == "1?"
   expect having(text, "n", "2", limit: limit).is_empty()
 }
+
+test "a value that the limit cuts inside a string is only possible" {
+  (text, key, value, limit) = each(
+    (`{"msg":"T(total=1,000)"}`, "total", "1", 18),
+    (`{"log":"{\"msg\":\"T(total=1,000)\"}"}`, "total", "1", 29),
+    (`{"msg":"T(to=Smith, John)"}`, "to", "Smith", 19),
+    (`{"msg":"T(to=Smith, John)"}`, "to", "Smith", 20),
+    (`{"msg":"T(to='a'... 5 more characters)"}`, "to", "a", 16),
+  )
+
+  expect lines(having(text, key, value, limit: limit)) == "1?"
+}
+
+expect not having(`{"msg":"T(to='O'Brien')"}`, "to", "O", limit: 16).any(it => it.is_sure)
+expect lines(having(`{"msg":"T(id=7, n=1)"}`, "id", "7", limit: each(15..=18))) == "1"
