@@ -3,6 +3,7 @@ import dumps { Match }
 import json
 import random
 import ./coverage { uncolored }
+import ./events { log_of }
 import ./found { having, named }
 import ./noise { noise }
 import ./styles { Style, random_printout }
@@ -103,6 +104,54 @@ test "a value that only seems to end at the limit is never sure" {
     for limit in 0..text.size {
       expect not having(text, "to", "Ann", limit: limit).any(it => it.is_sure)
     }
+  }
+}
+
+// In each, the value of `to` begins with the second text, and goes on.
+const longer_records: List<(Text, Text)> = [
+  ("T(to=1,000)", "1"),
+  ("T(to=7, Main Street, m=2)", "7"),
+  ("T(to=null;x, m=2)", "null"),
+  ("T(to='Ann'; Bo, m=2)", "Ann"),
+  ("T(to=P(1) again, m=2)", "P(1)"),
+  ("T(to=[]int\{1})", "[]"),
+  (`T(to=#"a, m=2, b")`, `#"a`),
+  ("T(to=Ann m=2 n=3, k=4)", "Ann"),
+  ("\{to: Ann, http://x/y}", "Ann"),
+  ("\{n:1 to:dial tcp: timeout m:2}", "dial"),
+  ("INFO to=[1] again m=2", "[1]"),
+]
+
+// A printer may wrap a string anywhere, and may or may not join the parts with a +.
+fn in_parts(text: Str, at: Size) -> List<Text> {
+  (first, second) = (json.encode(text[..at]), json.encode(text[at..]))
+  ["E(m={first} +⏎ {second})", "INFO {first} +⏎ {second}", "[{first}⏎ {second}, 5]"]
+}
+
+fn expect_never_sure(text: Str, value: Str) {
+  for limit in 0..=text.size {
+    is_sure = having(text, "to", value, limit: limit).any(it => it.is_sure)
+
+    // This shows the text if it fails.
+    expect (if is_sure { "{text} at {limit}" } else { "" }) == ""
+  }
+}
+
+test "no limit makes the start of a value sure, however many strings are around it" {
+  set_time_limit(120s)
+  records = longer_records + longer_values.map(it => ("T(n=1, to={it}, m=2)", "Ann"))
+  (record, value) = records[each(0..records.size)]
+  for depth in 0..=3 { expect_never_sure(in_strings(log_of(record), depth), value) }
+  expect_never_sure(
+    json.encode(log_of(record).char_list().map(it => "{it}\u{1b}[0m").join("")),
+    value,
+  )
+}
+
+test "nor does one near where the string around it is wrapped" {
+  (record, value) = each(("T(to=1,000)", "1"), ("T(to=Ann, Bo)", "Ann"), ("to=1234", "12"))
+  for at in 0..=record.size {
+    for text in in_parts(record, at) { expect_never_sure(text, value) }
   }
 }
 
