@@ -70,3 +70,4 @@
 - By rule 8, a string that closes at the limit, whitespace aside, is cut off unless a comma, a semicolon or a closing bracket is next, since a mark or another part may follow.
 - By rules 2 and 8, a key's collection that closes at the limit is cut off if it may only be a type, as in `a=[]int{1}` and `a=Set(1) { 7 }`. That's so if a letter or `*` comes right after the limit, or `(`, `[`, `{` or `"` is next.
 - By rule 8, a key's unquoted text is a guess if reading stops at the comma or semicolon after it, as in `T(to=Smith,`. A number there is only a possible match if a digit is next, as in `T(total=1,000)`.
+- A string that the limit falls in is searched with a limit at the same place in its text, at each depth. So is one whose next part may lie beyond the limit. What follows, for about 1,000 bytes, is that text's raw rest.

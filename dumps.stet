@@ -14,7 +14,7 @@ import ./reader/limits
 import ./reader/marks
 import ./reader/scalars
 import ./reader/starts
-import ./reader/tokens { Bracket, Token, covers, tokenize }
+import ./reader/tokens { Bracket, Token, covers, token_within, tokenize }
 import ./reader/tree { Id, Slot, Tree }
 import ./reader/words
 

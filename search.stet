@@ -91,7 +91,8 @@ fn search_dump(
 fn shared_tree(take dump: Dump, is_cut: Bool) -> Frozen<Dump> {
   if is_cut and dump.root().kind() is :map {
     dump.tree.slots[0].loss = :cut_off
-    if dump.tree.slots[0].children.last() is some(last) { dump.tree.slots[last].loss = :cut_off }
+    last = dump.root().children().last_where(child => not child.is_unread())?.id
+    if last is some(id) { dump.tree.slots[id].loss = :cut_off }
   }
 
   Frozen.of(dump)
@@ -113,6 +114,7 @@ fn Reading.search(self, span: Span, query: Query) -> List<Match> {
     if found.is_sure { query.judge(found.node()) == :sure }
   }
 
+  around_limit = @dump.around_limit()
   var found = List<Match>(), line = @line, counted: Size = 0
   for index, token in @dump.tokens {
     if not span.has(token.start) { continue }
@@ -120,7 +122,7 @@ fn Reading.search(self, span: Span, query: Query) -> List<Match> {
     counted = token.start
     node = @node(@dump.tree.owners[index])
     if node.string_at(index) is some(string) {
-      found.append(@search_string(string, line, query))
+      found.append(@search_string(string, line, query, around_limit))
     } else if node.id != 0 and node.slot().first == index {
       if @match_of(node.id, line, query) is some(it) { found.push(it) }
     }
@@ -129,7 +131,13 @@ fn Reading.search(self, span: Span, query: Query) -> List<Match> {
   found
 }
 
-fn Reading.search_string(self, string: Quoted, line: Size, query: Query) -> List<Match> {
+fn Reading.search_string(
+  self,
+  string: Quoted,
+  line: Size,
+  query: Query,
+  around_limit: Span?,
+) -> List<Match> {
   claim every found in result {
     if found.is_sure { query.judge(found.node()) == :sure }
   }
@@ -140,9 +148,14 @@ fn Reading.search_string(self, string: Quoted, line: Size, query: Query) -> List
   text = @dump.unquoted(string.first, string.end)
   if text.bytes.find_in(structure_characters) is none { return [] }
   cut = if string.is_incomplete { content_size(@dump.text_before_cut(string)) } else { none }
+  parsed = if around_limit is some(span) and @dump.offset(string.end) > span.start {
+    @dump.parse_with_rest(string, text, horizon: span.end)
+  } else {
+    parse(text)
+  }
 
   // allow(may-not-terminate): The depth grows each time, and stops at max_string_depth.
-  search_dump(parse(text), line, query, @depth + 1, cut)
+  search_dump(parsed, line, query, @depth + 1, cut)
     .map(it => Match { ..it, line, is_sure: it.is_sure and not string.is_guess })
 }
 

@@ -65,13 +65,21 @@ pub fn tokenize_start(text: [u8], size: Size) -> List<Token> {
 
   var tokens = List<Token>(), start: Size = 0
   while start < size {
-    whole = token_at(text, start)
-    token = if whole.end <= size { whole } else { cut_short(text[..size], whole) }
+    token = token_within(text, start, size)
     tokens.push(token)
     start = token.end
   }
 
   tokens
+}
+
+// As much of the token that starts here as lies within the text's first size bytes.
+pub fn token_within(text: [u8], start: Size, size: Size) -> Token {
+  require start < size <= text.size
+  claim result.start == start and start < result.end <= size
+
+  whole = token_at(text, start)
+  if whole.end <= size { whole } else { cut_short(text[..size], whole) }
 }
 
 // What's left of a token that goes on past the end of this text.
