@@ -9,7 +9,14 @@ const structure_characters = ascii_set("([\{<=\\")
 
 // A collection that was found, and the log's line on which it starts. It keeps the tree that it's
 // in, so it can outlive its event and the log.
-pub type Match { pub readonly line: Size, pub readonly is_sure: Bool, dump: Frozen<Dump>, id: Id }
+pub type Match {
+  pub readonly line: Size,
+  pub readonly is_sure: Bool,
+  dump: Frozen<Dump>,
+  id: Id,
+  // Where a sure match's value is, until the text beyond a limit has shown that it ends there.
+  unconfirmed: Span? = none,
+}
 
 // Its offsets are those of the text that it was read from: the event, its fields or a string.
 pub fn Match.node(self) -> Node { Node { dump: @dump.value, id: @id } }
@@ -44,6 +51,8 @@ data Reading {
   dump: Frozen<Dump>,
   line: Size,
   depth: Size,
+  // The event may be over its limit even if its fields aren't.
+  is_over_limit: Bool,
   // The event's frames, and where in its plain text this one starts.
   frames: read Frames,
   start: Size = 0,
@@ -64,27 +73,57 @@ fn search_dump(
 
   dump = shared_tree(parsed, is_cut: cut is not none)
   frames = Frames.new(dump.input.read_part())
-  tree = Reading { dump, line, depth, frames }
-  span = tree.dump.fields_span()
-    else return tree.search_root(query) + tree.search(tree.dump.span(), query)
+  tree = Reading { dump, line, depth, is_over_limit: dump.is_over_limit(), frames }
+  found = tree.search_with_fields(query, cut)
+  if found.all(it => it.unconfirmed is none) { return found }
 
-  is_cut = cut is some(at) and span.end >= at
-  fields = Reading {
-    ..tree,
-    dump: shared_tree(tree.dump.read_alone(span), is_cut),
-    start: span.start,
+  // What seems to have ended may go on, as in a=7, Main Street, or be split off by another
+  // separator.
+  values = tree.dump.values_up_to_horizon()
+  found.map(it => {
+    is_cut = it.unconfirmed is some(value) and not values.has(value)
+    Match { ..it, is_sure: it.is_sure and not is_cut, unconfirmed: none }
+  })
+}
+
+fn Reading.search_with_fields(self, query: Query, cut: Size?) -> List<Match> {
+  claim every found in result {
+    if found.is_sure { query.judge(found.node()) == :sure }
   }
 
+  span = @dump.fields_span() else return @search_root(query) + @search(@dump.span(), query)
+  is_cut = cut is some(at) and span.end >= at
+  fields = Reading { ..self, dump: shared_tree(@dump.read_alone(span), is_cut), start: span.start }
   own = fields.search_root(query)
 
   // If the whole text is bare pairs, they can only add those that are outside the fields.
-  is_outside = own.is_empty() and tree.has_key_outside(span, query)
-  pairs = if is_outside { tree.search_root(query) } else { List<Match>() }
+  is_outside = own.is_empty() and @has_key_outside(span, query)
+  pairs = if is_outside { @search_root(query) } else { List<Match>() }
   pairs
-    + tree.search(Span { start: 0, end: span.start }, query)
+    + @search(Span { start: 0, end: span.start }, query)
     + own
     + fields.search(fields.dump.span(), query)
-    + tree.search(Span { ..tree.dump.span(), start: span.end }, query)
+    + @search(Span { ..@dump.span(), start: span.end }, query)
+}
+
+// Where the values with keys are, in the tree and the fields, if reading goes a little further.
+fn Dump.values_up_to_horizon(self) -> Set<Span> {
+  longer = parse(@input.plain[..limits.horizon(@input.plain, @input.read_size)])
+  var values = Set.of(longer.keyed_values(shift: 0))
+  if longer.fields_span() is some(span) {
+    values.extend(longer.read_alone(span).keyed_values(shift: span.start))
+  }
+
+  values
+}
+
+fn Dump.keyed_values(self, shift: Size) -> List<Span> {
+  @root().walk().filter(node => node.key() is not none).map(node => node.span(shift))
+}
+
+// shift is where the node's Dump starts in the event.
+fn Node.span(self, shift: Size) -> Span {
+  Span { start: shift + @dump.offset(@slot().first), end: shift + @dump.offset(@slot().end) }
 }
 
 // Bare pairs have no bracket whose loss would show a cut, so they have to be told of it.
@@ -164,7 +203,14 @@ fn content_size(text: Str) -> Size { Input.new(text).plain.trim_end().size }
 fn Reading.match_of(self, id: Id, line: Size, query: Query) -> Match? {
   node = @node(id)
   if not node.kind().is_collection() or node.is_in(@frames, @start) { return none }
-  Match { line, is_sure: (try query.judge(node)) is :sure, dump: @dump, id }
+  is_sure = (try query.judge(node)) is :sure
+  unconfirmed = if is_sure and @is_over_limit and query.pair is some(pair) {
+    node.get(pair.key)?.span(@start)
+  } else {
+    none
+  }
+
+  Match { line, is_sure, dump: @dump, id, unconfirmed }
 }
 
 fn Reading.node(self, id: Id) -> Node { Node { dump: @dump.value, id } }

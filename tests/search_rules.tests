@@ -120,6 +120,7 @@ const longer_records: List<(Text, Text)> = [
   ("\{to: Ann, http://x/y}", "Ann"),
   ("\{n:1 to:dial tcp: timeout m:2}", "dial"),
   ("INFO to=[1] again m=2", "[1]"),
+  ("to=b'Ann'⏎ b'e'", "Ann"),
 ]
 
 // A printer may wrap a string anywhere, and may or may not join the parts with a +.
@@ -224,6 +225,23 @@ test "a limit that an event fits within changes nothing that's found in it" (see
     event = "INFO " + noise(edit rng) + in_strings(noise(edit rng), rng.below(3))
     expect everything(event, limit: event.size).map(it => describe(it))
       == everything(event).map(it => describe(it))
+  }
+}
+
+test "a value that's sure at some limit is there with none" (seed: u64) {
+  set_time_limit(120s)
+  var rng = random.new(seed)
+  for _ in 0..10 {
+    (printed, value) = [("1", "1"), ("a", "a"), ("'a'", "a"), ("[1]", "[1]")][rng.below(4)]
+    start = ["T(x=", "\{x: ", "\{n:1 x:", "<T x=", "x=", "INFO n=1 x="][rng.below(6)]
+    log = in_strings(start + printed + noise(edit rng).replace("\n", "\n "), rng.below(3))
+    if having(log, "x", value).any(it => it.node().get("x")?.text() == value) { continue }
+    for limit in 0..log.size {
+      is_sure = having(log, "x", value, limit: limit).any(it => it.is_sure)
+
+      // This shows the text if it fails.
+      expect (if is_sure { "{log} at {limit}" } else { "" }) == ""
+    }
   }
 }
 
