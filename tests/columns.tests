@@ -1,7 +1,12 @@
 // In the text before a printout or the fields, a | ends a column.
 import dumps
-import ./found { having, lines, named }
+import json
+import random
+import ./coverage { expect_nothing_lost }
+import ./found { having, lines, named, shown }
+import ./samples { samples }
 import ./sketch { sketch }
+import ./styles { Style, random_printout }
 
 test "a record after a column has its own name" {
   dump = dumps.parse("12:00:01|INFO|Order(id=7)")
@@ -22,3 +27,62 @@ test "fields may start right after a column" {
 
 expect sketch("T(flags=READ|WRITE)") == "T(flags: 'READ|WRITE')"
 expect sketch("<Perm.R|W: 6>") == "Perm.R|W(6)"
+
+const columns: List<Text> = [
+  "12:00:01",
+  "2027-01-09 12:00:01.1234",
+  "INFO",
+  "Shop.Item",
+  "7",
+  "",
+  " ",
+  "é",
+  "[main]",
+  "[a|b]",
+  "GET /a?b=1",
+  "'x|y'",
+  "Shop::save",
+]
+
+fn random_columns(edit rng: random.Rng) -> Text {
+  List.filled_by(1 + rng.below(4), _ => columns[rng.below(columns.size)] + "|").join("")
+}
+
+// Each node that starts at this offset or after it, apart from the root.
+fn nodes_from(text: Str, start: Size) -> List<Text> {
+  dump = dumps.parse(text)
+  nodes = dump.root().walk()[1..].filter(node => node.start() >= start and node.kind() is not :raw)
+  nodes.map(it => "{it.kind()} {it.name() else ""} {it.is_exact()} {it.source()}")
+}
+
+test "a printout reads the same after any columns as it does alone" (seed: u64) {
+  var rng = random.new(seed)
+  for printout in samples.map(it => it.0) + Style.all.map(it => random_printout(edit rng, it)) {
+    heading = ["", "a|b\n"][rng.below(2)] + random_columns(edit rng)
+    expect nodes_from(heading + printout, heading.size) == nodes_from(printout, 0)
+    expect shown(named(heading.replace("\n", "") + printout, "Item"))
+      == shown(named(printout, "Item"))
+    expect_nothing_lost(heading + printout)
+    expect_nothing_lost(heading + printout, limit: rng.below(heading.size + 5))
+  }
+}
+
+test "fields read the same after any columns as they do alone" (seed: u64) {
+  var rng = random.new(seed)
+  for fields in ["id=7", "id=7 n=1", "a=x|y id=7", "a=1|b=2 id=7", "a=R|W(1) id=7", "é.x=| id=7"] {
+    line = random_columns(edit rng) + fields
+    expect (try dumps.events(line).first()).fields()?.source() == fields
+    for log in [copy line, "INFO {json.encode(line)}"] {
+      expect shown(having(log, "id", "7")) == ["1 {fields}"]
+    }
+  }
+}
+
+test "a | inside brackets or in a field's value is like a letter" {
+  value =
+    each("A|B", "A|B(1)", "A|(1)", "1|B(1)", "1|b=2", "x A|B \{ c: 1 }", "<A|B 1>", "A|b'c, d'")
+  for place in ["T(a=§, n=1)", "[§]", "a=§", "a = §", "$1 = §", "INFO a=§", "INFO n=1 a=§ m=2"] {
+    text = place.replace("§", value)
+    expect sketch(text).replace("|", "z") == sketch(text.replace("|", "z")).replace("|", "z")
+  }
+}
