@@ -55,7 +55,8 @@
 - `indented()` escapes control characters, prints keys on one line as they were written, and doesn't make up a missing bracket.
 - A line ends at LF or CR LF, and my test of a line doesn't see that ending. The day in `Jan  8` has one digit or two.
 - The letters and digits next to a level or a name, and in a field's key, may be of any script.
-- Fields start after whitespace, so not in `[main]id=7`. Nor do they start at `a=>1`, or at a key with `...` in it, since neither reads as a pair. So neither makes a guess of the bare value that it's in.
+- A `|` ends a column unless it's inside brackets, or comes after a field's key on its line, or after the first word and `=` of any line, as in `$1 = A|B(1)`. It's part of the raw text around it.
+- Fields start after whitespace or a column, so not in `[main]id=7`. Nor do they start at `a=>1`, or at a key with `...` in it, since neither reads as a pair. So neither makes a guess of the bare value that it's in.
 - If a whole event is bare pairs, a key that's outside its fields finds that map, unless the fields match too.
 - A quoted string inside an unquoted value, as in `n=1 body "Order(id=7)"`, is searched too. It counts as incomplete if that value is, and as a guess if that value is one, or if it may be part of a wrapped string.
 - The last value of an incomplete string's pairs or fields is cut off even if it has its closing quote or bracket. Whitespace after the fields doesn't keep them from running to the string's end.

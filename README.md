@@ -184,6 +184,10 @@ tests/samples.tests shows how it reads Python, Node, Go, Rust, Java, Perl, gdb, 
 - A date or time shaped like `2027-01-08`, `2027/01/08`, `12:00:01` or `Jan  8 12:00:01`; `TRACE`, `DEBUG`, `INFO`, `WARN`, `WARNING`, `ERROR`, `FATAL` or `CRITICAL` as a whole word; or `{"`, `time=`, `ts=` or `level=`.
 - So a printout is cut off at a line of its own that begins like that. A log in another format, such as one with indented headings, lowercase levels or a host's name first, is one event unless you give your own test.
 
+**Columns.** In the text before a printout or the fields, a `|` ends a column, as in `12:00:01|INFO|Order(id=7)`. It's no part of the name after it, and fields may start right after it.
+- Inside brackets or in a field's value, it's an ordinary character, and separates no entries. So `id` is `7|n=1` in `INFO|id=7|n=1`.
+- A name with a `|` of its own loses its start outside those places, as `Read|Write(6)` does.
+
 **Fields.** They start at the first word of the event's first line that begins with a key and `=`, outside any collection or string. The key is letters, digits, `_`, `.` and `-`. They run to the next line break outside any collection or string, and read as that text does alone.
 - Words after a value become part of it, as in `id=7 logged in`.
 - Pairs on a later line aren't fields. They're only searched if they're in a collection, or if the whole event is bare pairs.

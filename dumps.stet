@@ -40,7 +40,8 @@ pub fn parse(text: Str, limit: Size? = none) -> Dump {
   claim result.is_over_limit() or result.tree == tree.build(Source.new(result.input.plain))
 
   // So all that's claimed of tokenize and find_groups holds of this Dump.
-  claim result.is_over_limit() or result.tokens == tokenize(result.input.plain)
+  claim result.is_over_limit()
+    or result.tokens == tokenize(result.input.plain, Source.new(result.input.plain).word_breaks)
   claim result.is_over_limit() or result.groups == find_groups(result.input.plain, result.tokens)
   claim result.is_over_limit() == is_over(text, limit)
   claim result.input.read_size

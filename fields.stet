@@ -56,7 +56,7 @@ fn Dump.find_outside(self, start: Size, is_wanted: fn(Size) -> Bool) -> Size? {
 
 fn Dump.starts_field(self, token: Size) -> Bool {
   @tokens.get(token + 1)?.kind == :equals
-    and (token == 0 or @tokens[token - 1].kind is :space)
+    and (token == 0 or @tokens[token - 1].kind is :space | :bar)
     and @tokens[token].kind is :word
     and words.is_field_key(@plain(token, token + 1))
 }

@@ -78,7 +78,7 @@ fn Node.role_of(self, token: Size) -> Role {
     :open(_) | :close(_) => :bracket
     :comma | :semicolon | :colon | :equals | :fat_arrow | :arrow => :separator
     :space | :newline => :whitespace
-    :word | :string | :cut_string | :ellipsis | :unread =>
+    :word | :string | :cut_string | :ellipsis | :bar | :unread =>
       panic("every value has a node of its own")
   }
 }

@@ -1,5 +1,6 @@
 // Shows one level of nesting at a time, with each inner group folded into a single atom.
 import ./brackets { Group, find_groups }
+import ./breaks
 import ./counts
 import ./tokens { Bracket, Token, TokenKind, covers, tokenize }
 
@@ -9,6 +10,8 @@ pub data Source {
   groups: List<Group?>,
   // The tokens of the commas that are inside a mark's count, as in "... 1,000 more".
   count_commas: Set<Size> = Set(),
+  // What tokenize was given, for the claims to refer to.
+  word_breaks: Set<Size> = Set(),
 }
 
 // A token, a whole group, a count with commas or a wrapped string, which covers the tokens
@@ -18,9 +21,13 @@ pub data Atom { kind: TokenKind, text: Str, first: Size, end: Size, is_cut: Bool
 
 pub fn Source.new(text: Str) -> Source {
   claim covers(result.tokens, text.size)
-  claim result.tokens == tokenize(text) and result.groups == find_groups(text, result.tokens)
+  claim result.tokens == tokenize(text, result.word_breaks)
+  claim result.groups == find_groups(text, result.tokens)
 
-  Source.of(text, tokenize(text))
+  unbroken = Source.of(text, tokenize(text))
+  word_breaks = breaks.find(unbroken)
+  if word_breaks.is_empty() { return Source { ..unbroken, word_breaks } }
+  Source { ..Source.of(text, tokenize(text, word_breaks)), word_breaks }
 }
 
 pub fn Source.of(text: Str, take all: List<Token>) -> Source {

@@ -1,6 +1,7 @@
 // Reads the start of a text that's over its limit, and keeps the rest as one raw node.
 import ./atoms { Source }
 import ./brackets { Group }
+import ./breaks
 import ./cuts
 import ./tokens { Token, covers, tokenize_start }
 import ./tree { Slot, Tree }
@@ -36,6 +37,11 @@ pub fn read_start(text: Str, size: Size) -> Partial {
   claim ends_in_rest(result.tree.slots, result.tokens.size)
 
   var source = Source.of(text[..size], tokenize_start(text, size))
+  word_breaks = breaks.find(source)
+  if not word_breaks.is_empty() {
+    source = Source.of(text[..size], tokenize_start(text, size, word_breaks))
+  }
+
   var built = tree.build(source)
   cut_last_entry(edit built)
   label_last_value(edit built, source.tokens, text[size..])

@@ -17,6 +17,7 @@ pub type TokenKind =
   | fat_arrow
   | arrow
   | ellipsis
+  | bar  // A | that ends one of a log's columns.
   | space
   | newline  // Any run of whitespace that has a line break in it.
   | unread   // All the text beyond a limit.
@@ -41,7 +42,8 @@ pub spec fn covers(tokens: [Token], size: Int) -> Bool {
   }
 }
 
-pub fn tokenize(text: [u8]) -> List<Token> {
+// breaks has the offsets of the bars, since any other | is part of a word.
+pub fn tokenize(text: [u8], breaks: Set<Size> = Set()) -> List<Token> {
   claim covers(result, text.size)
   claim every token in result { keeps_strings_whole(text, token) }
   claim every token in result { shows_brackets(text, token) }
@@ -49,7 +51,7 @@ pub fn tokenize(text: [u8]) -> List<Token> {
 
   var tokens = List<Token>(), start: Size = 0
   while start < text.size {
-    token = token_at(text, start)
+    token = token_at(text, start, breaks)
     tokens.push(token)
     start = token.end
   }
@@ -59,13 +61,13 @@ pub fn tokenize(text: [u8]) -> List<Token> {
 
 // The tokens of a text's first bytes. Which of their quotes open or close a string may depend on
 // the rest, as it does in #"a,b" and 'O'Brien'.
-pub fn tokenize_start(text: [u8], size: Size) -> List<Token> {
+pub fn tokenize_start(text: [u8], size: Size, breaks: Set<Size> = Set()) -> List<Token> {
   require size <= text.size
   claim covers(result, size)
 
   var tokens = List<Token>(), start: Size = 0
   while start < size {
-    token = token_within(text, start, size)
+    token = token_within(text, start, size, breaks)
     tokens.push(token)
     start = token.end
   }
@@ -74,26 +76,26 @@ pub fn tokenize_start(text: [u8], size: Size) -> List<Token> {
 }
 
 // As much of the token that starts here as lies within the text's first size bytes.
-pub fn token_within(text: [u8], start: Size, size: Size) -> Token {
+pub fn token_within(text: [u8], start: Size, size: Size, breaks: Set<Size> = Set()) -> Token {
   require start < size <= text.size
   claim result.start == start and start < result.end <= size
 
-  whole = token_at(text, start)
-  if whole.end <= size { whole } else { cut_short(text[..size], whole) }
+  whole = token_at(text, start, breaks)
+  if whole.end <= size { whole } else { cut_short(text[..size], whole, breaks) }
 }
 
 // What's left of a token that goes on past the end of this text.
-fn cut_short(text: [u8], token: Token) -> Token {
+fn cut_short(text: [u8], token: Token, breaks: Set<Size>) -> Token {
   require token.start < text.size
 
   if token.kind is :string | :cut_string and text[token.start..].find_in(quotes) is not none {
     return Token { ..token, kind: :cut_string, end: text.size }
   }
 
-  token_at(text, token.start)
+  token_at(text, token.start, breaks)
 }
 
-fn token_at(text: [u8], start: Size) -> Token {
+fn token_at(text: [u8], start: Size, breaks: Set<Size>) -> Token {
   require start < text.size
   claim result.start == start and start < result.end <= text.size
   claim keeps_strings_whole(text, result)
@@ -106,11 +108,14 @@ fn token_at(text: [u8], start: Size) -> Token {
     return Token { kind: :string, start, end: closing + 1 }
   }
 
+  if is_break(text, start, breaks) { return Token { kind: :bar, start, end: start + 1 } }
   if prose_symbol_end(text, start) is some(end) { return Token { kind: :word, start, end } }
   if java_array_end(text, start) is some(end) { return Token { kind: :word, start, end } }
   if interval_end(text, start) is some(end) { return Token { kind: :word, start, end } }
-  punctuation_at(text, start) else Token { kind: :word, start, end: word_end(text, start) }
+  punctuation_at(text, start) else Token { kind: :word, start, end: word_end(text, start, breaks) }
 }
+
+fn is_break(text: [u8], at: Size, breaks: Set<Size>) -> Bool { text[at] == '|' and breaks.has(at) }
 
 // If a string starts here, returns the position of its quote, which may follow a prefix such as b.
 fn opening_quote(text: [u8], start: Size) -> Size? {
@@ -274,7 +279,7 @@ pub fn whitespace_at(text: [u8], start: Size) -> Token? {
   Token { kind: if text[start..end].has('\n') { :newline } else { :space }, start, end }
 }
 
-fn word_end(text: [u8], start: Size) -> Size {
+fn word_end(text: [u8], start: Size, breaks: Set<Size>) -> Size {
   require start < text.size
   proved require is_word_part(text, start)
   claim start < result <= text.size
@@ -290,7 +295,7 @@ fn word_end(text: [u8], start: Size) -> Size {
     if end == text.size { return end }
     if is_alphanumeric(text[end]) { continue }
     if quotes.has(text[end]) and ends_word(text, end) { return end }
-    if punctuation_at(text, end) is not none { return end }
+    if is_break(text, end, breaks) or punctuation_at(text, end) is not none { return end }
   }
 }
 

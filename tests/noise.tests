@@ -34,6 +34,7 @@ const fragments: List<Text> = [
   "é",
   "#",
   "&",
+  "|",
   "map[",
   ":a ",
   "\"s\"",
