@@ -1,5 +1,7 @@
 // Go puts only a space between fields, and no quotes around their values.
-import dumps
+import dumps { Node }
+import random
+import ./coverage { expect_nothing_lost }
 import ./found { having, lines }
 import ./sketch { sketch }
 
@@ -34,4 +36,61 @@ test "these only look a little like Go's, and are exact" {
   )
 
   expect sketch(text) == expected
+}
+
+const everyday_values: List<Text> = [
+  "7",
+  "orders",
+  "",
+  ":8080",
+  "::1",
+  "fe80::1",
+  "[::]:80",
+  "db:5432",
+  "k1:9092,k2:9092",
+  "k1:1,k2:2,k3:3,k4:4",
+  "Smith, John",
+  "save failed, cause: timeout",
+  "dial tcp: timeout",
+  "no disk; hint: retry",
+  "failed\ncause: timeout",
+  "bad id=7, n=2",
+  "http://x/?a=1",
+  "2027-01-09 12:00:01",
+  "[1 2]",
+  "<nil>",
+  "\{A::80 B:1}",
+  "map[a::80 b:1]",
+]
+
+fn fields_of(collection: Node) -> List<Text> {
+  collection.children().map(value => "{value.key()?.source() else "?"}:{value.source()}")
+}
+
+fn random_fields(edit rng: random.Rng, keys: [Text], least: Size) -> List<Text> {
+  keys[..least + rng.below(keys.size - least + 1)].map(
+    key => "{key}:{everyday_values[rng.below(everyday_values.size)]}"
+  )
+}
+
+test "exported fields and a map's keys come back, whatever their values are" (seed: u64) {
+  var rng = random.new(seed)
+  for _ in 0..100 {
+    fields = random_fields(edit rng, ["ID", "Addr", "Err", "Topic", "N"], least: 3)
+    text = ["\{§}", "&\{§}", "map[§]", "got \{§} here"][rng.below(4)].replace("§", fields.join(" "))
+    expect fields_of(dumps.parse(text).value()) == fields
+    expect_nothing_lost(text, limit: rng.below(text.size + 1))
+  }
+}
+
+test "other fields come back, or aren't called exact" (seed: u64) {
+  var rng = random.new(seed)
+  for _ in 0..100 {
+    fields = random_fields(edit rng, ["id", "db", "Err", "topic", "n"], least: 2)
+
+    // README.md lists this, which is spelled like {host: db:5432}.
+    if fields is ["id:", _] { continue }
+    dump = dumps.parse("\{{fields.join(" ")}}")
+    if dump.value().is_exact() { expect fields_of(dump.value()) == fields }
+  }
 }
