@@ -1,6 +1,7 @@
 // Splits what's between a pair of brackets into entries, and decides which separators are really
 // part of an unquoted value.
 import ./atoms { Atom, Range, Source, cut_at, is_delimited, runs, trimmed }
+import ./go
 import ./keys { Binder }
 import ./labels { Guess }
 import ./marks
@@ -158,7 +159,30 @@ fn keyed_entries(
   }
 
   label_early_ends(edit entries, atoms)
+  if binder is :colon {
+    label_spaced_fields(edit entries, atoms, setting, division.separator)
+  }
+
   entries
+}
+
+// Labels the values that would end elsewhere if the choice for or against Go's style were wrong.
+fn label_spaced_fields(
+  edit entries: List<Entry>,
+  atoms: [Atom],
+  setting: Setting,
+  separator: Separator,
+) {
+  spaced = go.keys_after_spaces(atoms, setting)
+  if spaced.is_empty() or setting.name == "map" { return }
+  if separator is :space and go.may_lack_first_value(atoms) and entries[0].value.is_empty() {
+    entries[0].guess = :value_end
+  }
+
+  for edit entry in entries {
+    next = spaced.get(spaced.partition_point(key => key < entry.value.start)) else break
+    if next < entry.value.end { entry.guess = :separator_in_value }
+  }
 }
 
 // Java doesn't escape quotes, so the string in msg='no', he said, twice' seems to end early. What

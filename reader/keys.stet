@@ -1,5 +1,6 @@
 // Finds the keys in a group. A binder is what stands between a key and its value, such as "=".
 import ./atoms { Atom, Range, trimmed }
+import ./go
 import ./setting { Setting }
 import ./tokens { TokenKind }
 import ./words
@@ -99,8 +100,10 @@ pub fn infer_binder(atoms: [Atom], parts: [Range], setting: Setting) -> Binder? 
   votes = count_keys(atoms, parts, setting, binder)
   if setting.is_plain_list() and (first > 0 or votes * 2 <= parts.size) { return none }
 
-  // In {db:host=a, db:port=1}, the colons are part of the keys.
-  if binder is :colon and count_keys(atoms, parts, setting, :equals) >= max(votes, 2) {
+  // In {db:host=a, db:port=1}, the colons are part of the keys, unlike those of {Q:a=1,b=2 N:2}.
+  if binder is :colon
+      and count_keys(atoms, parts, setting, :equals) >= max(votes, 2)
+      and go.keys_after_spaces(atoms, setting).is_empty() {
     return :equals
   }
 

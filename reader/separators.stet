@@ -1,5 +1,6 @@
 // Infers what separates a group's entries, and cuts the group there.
 import ./atoms { Atom, Range, Source, cut_at, is_delimited, runs, trimmed }
+import ./go { is_field_at, is_go_style }
 import ./keys { Binder, find_binder, find_short_key, is_spaced }
 import ./marks
 import ./scalars
@@ -82,28 +83,6 @@ fn is_within_values(
     at = find_binder(atoms, part, setting, binder) else return true
     trimmed(atoms, part.start, at).of(atoms).any(atom => atom.is_blank())
   })
-}
-
-// Go prints {Name:Smith, John Age:3}, and an empty string as in {Name: Age:3}.
-fn is_go_style(atoms: [Atom], setting: Setting) -> Bool {
-  if setting.name == "map" { return true }
-  if setting.bracket is not :curly or not is_field_at(atoms, 0) { return false }
-  if is_spaced(atoms, 1) and not is_go_field_at(atoms, 3) { return false }
-  for at, atom in atoms {
-    next = if is_spaced(atoms, at) { at + 2 } else { at + 1 }
-    if atom.kind is :comma | :semicolon | :newline and is_field_at(atoms, next) { return false }
-  }
-
-  true
-}
-
-fn is_field_at(atoms: [Atom], at: Size) -> Bool {
-  atoms.get(at)?.kind is some(:word | :string) and atoms.get(at + 1)?.kind == :colon
-}
-
-// A field's name is capitalized if it's exported, and that tells "Age:3" from "db:5432".
-fn is_go_field_at(atoms: [Atom], at: Size) -> Bool {
-  is_field_at(atoms, at) and atoms[at].text[0] is 'A'..='Z'
 }
 
 // Cuts at each space that a one-word key follows.
