@@ -31,7 +31,7 @@
 - Parts with `+` that start an entry are one key, as in Node's `'a' +⏎ 'b' => 1`, where ⏎ is a line break. After another key's value, as in `a: 'x' +⏎ 'b': 1`, they aren't joined.
 - A line break alone never joins the strings of a Clojure map whose keys and values pair up, or Django's quoted mark.
 - `text()` decodes all of JSON's escapes, including `\/`, `\b` and `\f`, and the others that languages agree on. It does so in every string, even a raw one or an unescaped Windows path, and leaves the rest, such as `\xe9`, as written.
-- Entries are separated by commas, semicolons, line breaks or spaces, preferred in that order, apart from README.md's rule for commas in bare pairs. A `|` is no separator. Keys are joined to values by `=`, `:`, `=>` or `->`, or by a space in Clojure's maps.
+- Entries are separated by commas, semicolons, line breaks or spaces, preferred in that order, apart from README.md's rules for commas in bare pairs and for spaces between fields. A `|` is no separator. Keys are joined to values by `=`, `:`, `=>` or `->`, or by a space in Clojure's maps.
 - Bare pairs are incomplete if a mark stands alone between their commas or semicolons, even where those are passed over for keys with spaces, as in `a=1, 5 more, b c=2`. That keeps rule 2.
 - Among keys, a comma with no key after it belongs to the unquoted value before it.
 - With no keys, a comma separates unless it's spaced differently from the others, so `[Smith, John]` is two items and isn't labeled.

@@ -168,6 +168,13 @@ tests/samples.tests shows how it reads Python, Node, Go, Rust, Java, Perl, gdb, 
 - A pair that a value took in is still no pair, so `id` 7 isn't found in `user=ann id=7, took=3`. Nothing is labeled if it's the value's first word, as in `user= id=7, took=3`, or is spelled `id = 7` or `id=>7`.
 - Line breaks still outrank spaces, so `parse` reads pairs on several lines as one on each, and doesn't label a value for the pairs in it. An event's fields aren't affected.
 
+**Spaces between fields.** Go prints `{ID:7 Err:save failed, cause: timeout Tries:2}`. In braces that start with a key and `:`, with no space after it or with another key next, spaces separate if more keys follow them than follow commas, semicolons and line breaks. If the first key has a capital, only keys with one count. A key after a space needs its value right after its colon, and doesn't count if it could be another key's whole value. In `map[…]`, spaces always separate. A value that keeps a comma, a space or such a key has the guess `:separator_in_value`.
+- If spaces lose, the fields after them are missed, as `topic` is in `{to:k1:1,k2:2 topic:x}`. If they win wrongly, a value is split, as in `{a:at db:1 db:2, n:3}`. Neither is exact.
+- With no key after a space, commas separate and nothing is labeled, so `{Err:failed, cause: timeout}` has two fields.
+- An empty first value before a key with no capital has the guess `:value_end`, as in `{name: id:7 n:2}`. It takes a third field to show it, so `{name: id:7}` is exact with one field, as `{host: db:5432}` is.
+- A value may start with a colon if a digit or another colon is next, as in `{Addr::8080}`, unless the key is four hex digits like the `fe80` of an address. Any other `::` is part of a word, so `Addr` is no key in `{ID:7 Addr::http N:2}`.
+- A word of a value that's spelled like a field is taken for one with no label, as `db:5432` is in `{ID:7 Err:no db:5432}`.
+
 **Readings that the text can't settle.** These keep the likelier tree, and are labeled as a guess. So they aren't exact even where the reading is right.
 - A string in single quotes after `L`, `U`, `N` or `E`, or the value that holds it, has the guess `:value_end`, as in `[U', L']` or SQL's `N'a,b'`. One with at most one character or one escape, as gdb prints, has none, so `[U',']` is exact. An octal or `\x` escape may have any number of digits.
 - A map with an entry that has no key has the guess `:separator`, as in Java's `{Smith, John=1}` or Lua's `{x, a=1}`, and so do bare pairs. A mark of omission, a circular reference and the last entry of a map that's cut off don't count. A record may have such entries, as `datetime(2027, 1, tz=utc)` does.

@@ -87,9 +87,20 @@ fn binds_tightly(atoms: [Atom], start: Size, at: Size, setting: Setting) -> Bool
   if next.text.starts_with("//") or next.text.starts_with("\\") { return false }
   is_numeric = key.text[0].is_digit()
   is_time = is_numeric and next.text[0].is_digit() and atoms.get(at + 2)?.kind == :colon
-  if setting.is_go_map() { return not is_time }
+  if setting.is_go_map() {
+    return not is_time and not is_before_seconds(atoms[start..at + 2])
+  }
+
   if key.kind is not :word or at - start > 1 { return false }
   next.is_string() or next.is_group() or not (is_numeric or setting.is_plain_list())
+}
+
+// Recognizes the second colon of 12:00:01.
+fn is_before_seconds(start: [Atom]) -> Bool {
+  start is [hours, colon, minutes, _, seconds]
+    and colon.kind is :colon
+    and [hours, minutes].all(it => it.text.bytes is ['0'..='9', '0'..='9'])
+    and seconds.text[0].is_digit()
 }
 
 // Chooses the binder that a group uses, given the parts that its entries might be.

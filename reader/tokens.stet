@@ -42,7 +42,7 @@ pub spec fn covers(tokens: [Token], size: Int) -> Bool {
   }
 }
 
-// breaks has the offsets of the bars, since any other | is part of a word.
+// breaks has the offsets of each | and : that's a token, though it would usually be in a word.
 pub fn tokenize(text: [u8], breaks: Set<Size> = Set()) -> List<Token> {
   claim covers(result, text.size)
   claim every token in result { keeps_strings_whole(text, token) }
@@ -108,14 +108,19 @@ fn token_at(text: [u8], start: Size, breaks: Set<Size>) -> Token {
     return Token { kind: :string, start, end: closing + 1 }
   }
 
-  if is_break(text, start, breaks) { return Token { kind: :bar, start, end: start + 1 } }
+  if is_break(text, start, breaks) {
+    return Token { kind: if text[start] == '|' { :bar } else { :colon }, start, end: start + 1 }
+  }
+
   if prose_symbol_end(text, start) is some(end) { return Token { kind: :word, start, end } }
   if java_array_end(text, start) is some(end) { return Token { kind: :word, start, end } }
   if interval_end(text, start) is some(end) { return Token { kind: :word, start, end } }
   punctuation_at(text, start) else Token { kind: :word, start, end: word_end(text, start, breaks) }
 }
 
-fn is_break(text: [u8], at: Size, breaks: Set<Size>) -> Bool { text[at] == '|' and breaks.has(at) }
+fn is_break(text: [u8], at: Size, breaks: Set<Size>) -> Bool {
+  text[at] is '|' | ':' and breaks.has(at)
+}
 
 // If a string starts here, returns the position of its quote, which may follow a prefix such as b.
 fn opening_quote(text: [u8], start: Size) -> Size? {

@@ -94,3 +94,11 @@ test "other fields come back, or aren't called exact" (seed: u64) {
     if dump.value().is_exact() { expect fields_of(dump.value()) == fields }
   }
 }
+
+expect sketch("map[at:2027-01-09 12:00:01 id:7]") == `map{at: '2027-01-09 12:00:01'? | id: 7}`
+expect sketch(`{id:k1:1,k2:2 db::80}`) == `{id: 'k1:1' | k2: '2 db::80'?}`
+
+// These are the limits that README.md gives.
+expect sketch(`{msg:failed at db:5432, id:7}`) == `{msg: 'failed at db:5432'? | id: 7}`
+expect sketch(`{Err:failed, cause: timeout}`) == `{Err: 'failed' | cause: 'timeout'}`
+expect sketch(`{ID:7 Addr::http N:2}`) == `{ID: '7 Addr::http'? | N: 2}`
