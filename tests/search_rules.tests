@@ -4,7 +4,7 @@ import json
 import random
 import ./coverage { uncolored }
 import ./events { log_of }
-import ./found { having, named }
+import ./found { having, named, shown }
 import ./noise { noise }
 import ./styles { Style, random_printout }
 
@@ -271,6 +271,75 @@ test "a name finds just the records of a printout, once each and in order" (seed
       expect named(heading + printout, "Item").map(it => "{it.line} {it.node().source()}")
         == records.map(it => "{1 + printout[..it.start()].count("\n")} {it.source()}")
     }
+  }
+}
+
+// Each § is a name.
+const keyless_records: List<Text> = [
+  "§(7)",
+  "§()",
+  "§[1, 2]",
+  "a.§(2027, 1, 9)",
+  "<§ 0x1f>",
+  "<m.§ object at 0x7f>",
+  "<§(7)>",
+  "#<§>",
+  "[§(7), §(8)]",
+  "(see <§ 7>)",
+  "<§ of <§ 7>>",
+  "§(no [§(7)])",
+  `"§(7)"`,
+  "§(id=7)",
+  "§\{a}",
+  "§(7, ...)",
+  "12:00:01|INFO|§(id=7)",
+  "7|§(7)",
+]
+
+fn random_message(edit rng: random.Rng, name: Str) -> Text {
+  List
+    .filled_by(1 + rng.below(3), _ => {
+      ["saved ", "lost 2 ", "and, "][rng.below(3)]
+        + keyless_records[rng.below(keyless_records.size)]
+    })
+    .join(" ")
+    .replace("§", name)
+}
+
+test "a name finds the same records, whatever unquoted value they stand in" (seed: u64) {
+  var rng = random.new(seed)
+  for _ in 0..20 {
+    name = ["Order", "order"][rng.below(2)]
+    message = random_message(edit rng, name)
+    expected = shown(named("INFO {message}", name))
+    expect expected.size >= 1
+    for place in [
+      "INFO req=a1 §",
+      "req=a1 § ok=1",
+      "INFO|n=1, m=2 §⏎⇥at a.{name}(b)",
+      "a=$VAR1->b §",
+    ] {
+      expect shown(named(place.replace("§", message), name)) == expected
+      expect shown(named(in_strings(log_of(place.replace("§", message)), 1), name)) == expected
+    }
+
+    // A | inside brackets ends no column.
+    if message.has('|') { continue }
+    for place in ["Err(§)", "Err(msg=bad §, n=1)", "\{A:x § B:1}", "<Err §>", "[1, a §]"] {
+      expect shown(named(place.replace("§", message), name)) == expected
+    }
+  }
+}
+
+test "fields hide nothing that a name finds in garbage" (seed: u64) {
+  var rng = random.new(seed)
+  for _ in 0..200 {
+    message = noise(edit rng) + random_message(edit rng, "Foo") + noise(edit rng)
+    count = named("INFO saved {message}", "Foo").size
+
+    // This shows the text if it fails.
+    is_hidden = named("INFO req=a1 saved {message}", "Foo").size < count
+    expect (if is_hidden { copy message } else { "" }) == ""
   }
 }
 
