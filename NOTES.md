@@ -59,6 +59,8 @@
 - Fields start after whitespace or a column, so not in `[main]id=7`. Nor do they start at `a=>1`, or at a key with `...` in it, since neither reads as a pair. So neither makes a guess of the bare value that it's in.
 - If a whole event is bare pairs, a key that's outside its fields finds that map, unless the fields match too.
 - A quoted string inside an unquoted value, as in `n=1 body "Order(id=7)"`, is searched too. It counts as incomplete if that value is, and as a guess if that value is one, or if it may be part of a wrapped string.
+- A search by name also finds a collection that the tree has as part of an unquoted value, if it would be one among the words of a log line. So `item` finds the `item(s)` in `T(note=2 item(s))`. That match's node is from a second tree, in which such values are `:mixed`.
+- A wrapped string inside an unquoted value is searched whole for a name alone, and part by part for a key and a value.
 - The last value of an incomplete string's pairs or fields is cut off even if it has its closing quote or bracket. Whitespace after the fields doesn't keep them from running to the string's end.
 - A string that's never closed takes in the rest of its event, so it may have been cut at its first real line break. By rule 8, fields that run to there are cut off too.
 - By rule 8, a match is only possible if anything inside its value or key is incomplete or a guess, or if my name ends where the collection's may have been cut, as in `<Order`. So is one on a number that a comma and cut digits follow, as in `T(total=1,00`.

@@ -200,6 +200,7 @@ tests/samples.tests shows how it reads Python, Node, Go, Rust, Java, Perl, gdb, 
 - Pairs on a later line aren't fields. They're only searched if they're in a collection, or if the whole event is bare pairs.
 
 **Search.** Your name has to stand in the collection's with no letter, digit or `_` next to it, so `Order` finds `com.x.Order@1b6d` and not `OrderItem`. Your key is looked up by `get`, which finds the first, and your value is compared with `text()`, so 7 finds `'7'` and not `7.0`. Case matters.
+- A name also finds a record with no keys among the words of an unquoted value, as in `req=a1 saved <User 0x1f>`, though `parse()` and `fields()` keep that value as text. Such an event is read a second time.
 - The fields count as a collection. Where they overlap the event's tree, their reading counts, so nothing is found twice. What lies wholly within a stack frame is skipped.
 - Each string's text is searched as one event, down to three strings deep, and a match there has the line on which the outermost string starts. If the string is incomplete, so are the bare pairs or fields that run to its end, and their last value.
 

@@ -2,7 +2,17 @@
 
 pub module
 
-part cut_rules, events, fields, indent, limit_rules, match_rules, matching, pieces, quoted, search
+part asides
+part cut_rules
+part events
+part fields
+part indent
+part limit_rules
+part match_rules
+part matching
+part pieces
+part quoted
+part search
 
 import ./reader/atoms { Source }
 import ./reader/brackets { Group, find_groups }
@@ -52,9 +62,12 @@ pub fn parse(text: Str, limit: Size? = none) -> Dump {
       and result.tokens == limits.read_start(result.input.plain, result.input.read_size).tokens
   }
 
-  input = Input.new(text, limit)
+  read_input(Input.new(text, limit), opens_values: false)
+}
+
+inline fn read_input(take input: Input, opens_values: Bool) -> Dump {
   if input.is_over_limit() {
-    var start = limits.read_start(input.plain, input.read_size)
+    var start = limits.read_start(input.plain, input.read_size, opens_values)
     return Dump {
       tokens: take start.tokens,
       tree: take start.tree,
@@ -63,7 +76,7 @@ pub fn parse(text: Str, limit: Size? = none) -> Dump {
     }
   }
 
-  var source = Source.new(input.plain)
+  var source = Source.new(input.plain, opens_values)
   built = tree.build(source)
   Dump { tokens: take source.tokens, tree: built, groups: proof_only(source.groups), input }
 }

@@ -44,6 +44,8 @@ fn Dump.find_outside(self, start: Size, is_wanted: fn(Size) -> Bool) -> Size? {
     owner = @tree.slots[@tree.owners[token]]
     if owner.opening is not none or owner.kind is :string {
       token = owner.end
+    } else if @tree.wrapped_ends.get(token) is some(end) {
+      token = end
     } else if is_wanted(token) {
       return token
     } else {

@@ -10,8 +10,9 @@ const part_gaps = ascii_set(" \t\r\n+")
 data Quoted { first: Size, end: Size, is_incomplete: Bool, is_guess: Bool }
 
 // The string that starts at one of this node's own tokens. An unquoted value may hold one too, as
-// it does in n=1 body "Order(id=7)". There, it may be just one part of a wrapped string.
-fn Node.string_at(self, token: Size) -> Quoted? {
+// it does in n=1 body "Order(id=7)". There, it may be just one part of a wrapped string,
+// unless joins_parts asks for all of them.
+fn Node.string_at(self, token: Size, joins_parts: Bool) -> Quoted? {
   if @dump.tokens[token].kind is not :string | :cut_string { return none }
   string = Quoted {
     first: token,
@@ -28,6 +29,7 @@ fn Node.string_at(self, token: Size) -> Quoted? {
   after = @dump.plain(token + 1, @slot().end).trim_start_chars(part_joiners)
   Quoted {
     ..string,
+    end: if joins_parts { @dump.tree.wrapped_ends.get(token) else string.end } else { string.end },
     is_guess: string.is_guess or before.ends_with("\n") or after.starts_with("\n"),
   }
 }

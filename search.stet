@@ -49,6 +49,8 @@ pub fn Event.search(self, key: Str, value: Str, name: Str? = none) -> List<Match
 // read as an event too, and depth counts the strings around it.
 data Reading {
   dump: Frozen<Dump>,
+  // A second tree, for any records that the first has as part of an unquoted value.
+  opened: Frozen<Dump>?,
   line: Size,
   depth: Size,
   // The event may be over its limit even if its fields aren't.
@@ -73,7 +75,8 @@ fn search_dump(
 
   dump = shared_tree(parsed, is_cut: cut is not none)
   frames = Frames.new(dump.input.read_part())
-  tree = Reading { dump, line, depth, is_over_limit: dump.is_over_limit(), frames }
+  opened = dump.opened(query)
+  tree = Reading { dump, opened, line, depth, is_over_limit: dump.is_over_limit(), frames }
   found = tree.search_with_fields(query, cut)
   if found.all(it => it.unconfirmed is none) { return found }
 
@@ -93,7 +96,8 @@ fn Reading.search_with_fields(self, query: Query, cut: Size?) -> List<Match> {
 
   span = @dump.fields_span() else return @search_root(query) + @search(@dump.span(), query)
   is_cut = cut is some(at) and span.end >= at
-  fields = Reading { ..self, dump: shared_tree(@dump.read_alone(span), is_cut), start: span.start }
+  dump = shared_tree(@dump.read_alone(span), is_cut)
+  fields = Reading { ..self, dump, opened: dump.opened(query), start: span.start }
   own = fields.search_root(query)
 
   // If the whole text is bare pairs, they can only add those that are outside the fields.
@@ -154,17 +158,20 @@ fn Reading.search(self, span: Span, query: Query) -> List<Match> {
   }
 
   around_limit = @dump.around_limit()
-  var found = List<Match>(), line = @line, counted: Size = 0
+  var found = List<Match>(), line = @line, counted: Size = 0, string_end: Size = 0
   for index, token in @dump.tokens {
-    if not span.has(token.start) { continue }
+    if not span.has(token.start) or index < string_end { continue }
     line += @dump.input.plain[counted..token.start].count("\n")
     counted = token.start
     node = @node(@dump.tree.owners[index])
-    if node.string_at(index) is some(string) {
+    if node.string_at(index, joins_parts: query.pair is none) is some(string) {
       found.append(@search_string(string, line, query, around_limit))
+      string_end = string.end
     } else if node.id != 0 and node.slot().first == index {
       if @match_of(node.id, line, query) is some(it) { found.push(it) }
     }
+
+    if token.kind is :open(_) and @hidden_match(index, line, query) is some(it) { found.push(it) }
   }
 
   found

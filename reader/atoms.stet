@@ -12,6 +12,8 @@ pub data Source {
   count_commas: Set<Size> = Set(),
   // What tokenize was given, for the claims to refer to.
   word_breaks: Set<Size> = Set(),
+  // Whether to read bare pairs and unquoted values as a log line is, with no brackets as asides.
+  opens_values: Bool = false,
 }
 
 // A token, a whole group, a count with commas or a wrapped string, which covers the tokens
@@ -19,15 +21,15 @@ pub data Source {
 // if it's a stray one.
 pub data Atom { kind: TokenKind, text: Str, first: Size, end: Size, is_cut: Bool }
 
-pub fn Source.new(text: Str) -> Source {
+pub fn Source.new(text: Str, opens_values: Bool = false) -> Source {
   claim covers(result.tokens, text.size)
   claim result.tokens == tokenize(text, result.word_breaks)
   claim result.groups == find_groups(text, result.tokens)
 
   unbroken = Source.of(text, tokenize(text))
-  word_breaks = breaks.find(unbroken)
-  if word_breaks.is_empty() { return Source { ..unbroken, word_breaks } }
-  Source { ..Source.of(text, tokenize(text, word_breaks)), word_breaks }
+  word_breaks = breaks.find(unbroken, opens_values)
+  if word_breaks.is_empty() { return Source { ..unbroken, word_breaks, opens_values } }
+  Source { ..Source.of(text, tokenize(text, word_breaks)), word_breaks, opens_values }
 }
 
 pub fn Source.of(text: Str, take all: List<Token>) -> Source {

@@ -29,7 +29,7 @@ pub spec fn ends_in_rest(slots: [Slot], token_count: Int) -> Bool {
     and slots[id].end == token_count
 }
 
-pub fn read_start(text: Str, size: Size) -> Partial {
+pub fn read_start(text: Str, size: Size, opens_values: Bool = false) -> Partial {
   require size < text.size
   claim covers(result.tokens, text.size) and result.tree.has_root(result.tokens.size)
   claim cuts.shows_every_cut(result.tree.slots, result.tokens, result.groups)
@@ -37,11 +37,12 @@ pub fn read_start(text: Str, size: Size) -> Partial {
   claim ends_in_rest(result.tree.slots, result.tokens.size)
 
   var source = Source.of(text[..size], tokenize_start(text, size))
-  word_breaks = breaks.find(source)
+  word_breaks = breaks.find(source, opens_values)
   if not word_breaks.is_empty() {
     source = Source.of(text[..size], tokenize_start(text, size, word_breaks))
   }
 
+  source.opens_values = opens_values
   var built = tree.build(source)
   cut_last_entry(edit built)
   label_last_value(edit built, source.tokens, text[size..])

@@ -15,7 +15,7 @@ pub fn has_structure(source: Source, atoms: [Atom]) -> Bool {
     is_type =
       bracket != :angle and head.name is some(name) and name.bytes.any(byte => byte is 'A'..='Z')
     is_aside = has_words and not is_type and bracket != :curly and names.is_plain(source, atom)
-    if not is_aside { return true }
+    if source.opens_values or not is_aside { return true }
   }
 
   false

@@ -43,6 +43,8 @@ pub data Tree {
   slots: List<Slot>,
   // For each token, the innermost node that covers it.
   owners: List<Id>,
+  // For the first token of a wrapped string, its end. One among other words has no node to say so.
+  wrapped_ends: Map<Size, Size> = Map(),
 }
 
 // Whether the first node covers this many tokens, from the start.
@@ -82,7 +84,9 @@ fn Builder.read_top(edit self, source: Source) {
   @tree.slots[0].loss = string_loss(atoms)
   @note_stray_brackets(source, atoms)
   content = trimmed(atoms, 0, atoms.size).of(atoms)
-  if not starts_with_assignment(content) { return @add_segments(source, 0, content) }
+  if source.opens_values or not starts_with_assignment(content) {
+    return @add_segments(source, 0, content)
+  }
 
   @tree.slots[0].kind = :map
   (pairs, layout) = wrapping.split(source, copy content, setting)
@@ -324,6 +328,10 @@ fn Builder.add_leaf(
   id = @add(new_slot(parent, kind, atoms, first))
   end = @tree.slots[id].end
   @own(id, first, end)
+  for atom in atoms {
+    if atom.is_string() and atom.end > atom.first + 1 { @tree.wrapped_ends[atom.first] = atom.end }
+  }
+
   if quoting.has_ambiguous_quote(source, first, end) { @tree.slots[id].guess = :value_end }
   id
 }

@@ -126,3 +126,8 @@ test "brackets among a value's words are still its text" {
   errors = named("T(msg=see [1, 2], n=1)", "T")
   expect errors[0].node().is_exact() and errors[0].node().get("msg")?.text() == "see [1, 2]"
 }
+
+expect shown(named("INFO req=a1 total of Order \{ id: 7 } = 30", "Order")) == ["1 Order \{ id: 7 }"]
+expect shown(named("INFO req=a1|<Order(id=7)>", "Order")).size == 1
+expect lines(having("12:00:01|req=7|INFO|Order(id=7)", "id", "7", name: "Order")) == "1"
+expect lines(named("ts=1 saved <User 7>⏎ and <User 8>⏎⇥at User(x y)", "User")) == "1 2"

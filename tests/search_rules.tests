@@ -288,12 +288,13 @@ const keyless_records: List<Text> = [
   "(see <§ 7>)",
   "<§ of <§ 7>>",
   "§(no [§(7)])",
-  `"§(7)"`,
+  `"§(quoted)"`,
   "§(id=7)",
   "§\{a}",
   "§(7, ...)",
   "12:00:01|INFO|§(id=7)",
   "7|§(7)",
+  "x|<§ id=7>",
 ]
 
 fn random_message(edit rng: random.Rng, name: Str) -> Text {
@@ -306,12 +307,18 @@ fn random_message(edit rng: random.Rng, name: Str) -> Text {
     .replace("§", name)
 }
 
+// NOTES.md makes a string a guess if the value around it is one, so what's in it may not be sure.
+fn records(log: Str, name: Str) -> List<Text> {
+  shown(named(log, name))
+    .map(it => if it.ends_with("(quoted)") { it.replace("?", "") } else { copy it })
+}
+
 test "a name finds the same records, whatever unquoted value they stand in" (seed: u64) {
   var rng = random.new(seed)
   for _ in 0..20 {
     name = ["Order", "order"][rng.below(2)]
     message = random_message(edit rng, name)
-    expected = shown(named("INFO {message}", name))
+    expected = records("INFO {message}", name)
     expect expected.size >= 1
     for place in [
       "INFO req=a1 §",
@@ -319,14 +326,14 @@ test "a name finds the same records, whatever unquoted value they stand in" (see
       "INFO|n=1, m=2 §⏎⇥at a.{name}(b)",
       "a=$VAR1->b §",
     ] {
-      expect shown(named(place.replace("§", message), name)) == expected
-      expect shown(named(in_strings(log_of(place.replace("§", message)), 1), name)) == expected
+      expect records(place.replace("§", message), name) == expected
+      expect records(in_strings(log_of(place.replace("§", message)), 1), name) == expected
     }
 
     // A | inside brackets ends no column.
     if message.has('|') { continue }
     for place in ["Err(§)", "Err(msg=bad §, n=1)", "\{A:x § B:1}", "<Err §>", "[1, a §]"] {
-      expect shown(named(place.replace("§", message), name)) == expected
+      expect records(place.replace("§", message), name) == expected
     }
   }
 }
@@ -335,10 +342,14 @@ test "fields hide nothing that a name finds in garbage" (seed: u64) {
   var rng = random.new(seed)
   for _ in 0..200 {
     message = noise(edit rng) + random_message(edit rng, "Foo") + noise(edit rng)
-    count = named("INFO saved {message}", "Foo").size
+    alone = "INFO saved {message}"
+    if dumps.events(alone).first()?.fields() is not none { continue }
+    count = named(alone, "Foo").size
 
     // This shows the text if it fails.
-    is_hidden = named("INFO req=a1 saved {message}", "Foo").size < count
+    is_hidden = ["INFO req=a1", "req=a1", "n=1 m=2"].any(
+      it => named("{it} saved {message}", "Foo").size < count
+    )
     expect (if is_hidden { copy message } else { "" }) == ""
   }
 }

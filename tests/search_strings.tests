@@ -108,3 +108,8 @@ test "such a string is only possible if it may have been shortened or wrapped" {
   value = each("'id=12'... 2 more characters", "'id=12' +⏎ '34'", "'order_'⏎ 'id=12'")
   expect having("INFO Error(msg=bad {value}, n=1)", "id", "12").map(it => it.is_sure) == [false]
 }
+
+test "a name finds a record that's split between the parts of such a string" {
+  expect shown(named(each("INFO ", "") + "req=a1 saved 'Ord' +⏎ 'er(' +⏎ '7)'", "Order"))
+    == ["1? Order(7)"]
+}

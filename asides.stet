@@ -1,0 +1,64 @@
+// Finds the records that a tree keeps as part of an unquoted value. It does that if they're spelled
+// like an aside, as <User 7> and item(s) are, but a name has to find them all the same.
+
+part of dumps
+
+const openings = ascii_set("([\{<")
+
+// The same text with its values read as a log line is, if they may hide the name that's wanted.
+fn Dump.opened(self, query: Query) -> Frozen<Dump>? {
+  if not @may_hide(try query.name) { return none }
+  Frozen.of(read_input(@input, opens_values: true))
+}
+
+// A quick look, which spares most texts a second reading.
+fn Dump.may_hide(self, name: Str) -> Bool {
+  text = @input.read_part()
+  if not text.contains(name) or text.bytes.find_in(openings) is none { return false }
+  nodes = List.filled_by(@tree.slots.size, id => Node { dump: self, id })
+  if @root().kind() is not :map { return nodes.any(node => node.may_hide(name)) }
+
+  // Pairs change how all of the text is split, so the name may be hidden wherever else it stands.
+  text.count(name) > nodes.count(node => judge_name(node, name) is not none)
+}
+
+fn Node.may_hide(self, name: Str) -> Bool {
+  match @kind() {
+    // In a field's value, the x| of x|<User id=7> is taken for the name.
+    :record | :list | :map => @name()?.has('|') == true
+    :mixed | :string => false
+
+    // It may have just the record's name, as it does in 7|Order(id=7) and Order { id: 7 } = 30.
+    else => not @is_unread()
+      and @plain().contains(name)
+      and (@plain().bytes.find_in(openings) is not none or @is_before_bracket())
+  }
+}
+
+fn Node.is_before_bracket(self) -> Bool {
+  next = @dump.tokens[@slot().end..].first_where(token => token.kind is not :space | :newline)
+  next?.kind is some(:open(_))
+}
+
+// The bracket that a collection's entries follow, which in <User(id=7)> is the second.
+fn Node.inner_opening(self) -> Size? {
+  opening = try @slot().opening
+  if @dump.tokens[@slot().body - 1].kind is :open(_) { @slot().body - 1 } else { opening }
+}
+
+// The match that the bracket at this token and line starts, if only the opened tree has it.
+fn Reading.hidden_match(self, token: Size, line: Size, query: Query) -> Match? {
+  claim if result is some(found) and found.is_sure { query.judge(found.node()) == :sure }
+
+  opened = Reading { ..self, dump: try @opened }
+  owner = @node(@dump.tree.owners[token])
+  if owner.inner_opening() == token and judge_name(owner, try query.name) is not none {
+    return none
+  }
+
+  // Its tokens may differ, since every | outside brackets ends a column there.
+  bracket = opened.dump.tokens.partition_point(it => it.end <= @dump.offset(token))
+  node = opened.node(opened.dump.tree.owners[bracket])
+  if node.inner_opening() != bracket { return none }
+  opened.match_of(node.id, line - opened.dump.plain(node.slot().first, bracket).count("\n"), query)
+}
