@@ -13,10 +13,15 @@ pub fn is_go_style(atoms: [Atom], setting: Setting) -> Bool {
 }
 
 fn starts_like_go(atoms: [Atom], setting: Setting) -> Bool {
-  setting.name == "map"
-    or (setting.bracket is :curly
-      and is_field_at(atoms, 0)
-      and (not is_spaced(atoms, 1) or is_field_at(atoms, 3)))
+  if setting.name == "map" { return true }
+  if setting.bracket is not :curly or not is_field_at(atoms, 0) { return false }
+  not is_spaced(atoms, 1)
+    or (is_field_at(atoms, 3) and (is_exported(atoms[3]) or binds(atoms, 3, setting)))
+}
+
+// The colon after this word doesn't if it's that of a time or a URL.
+fn binds(atoms: [Atom], key: Size, setting: Setting) -> Bool {
+  find_binder(atoms, Range { start: key, end: key + 2 }, setting, :colon) is not none
 }
 
 // The first value may be empty in {name: id:7}, which is spelled like {host: db:5432}.
@@ -59,9 +64,7 @@ pub fn keys_after_spaces(atoms: [Atom], setting: Setting) -> List<Size> {
     starts_value = is_field_at(atoms, at - 3) and (at == 3 or follows_separator(atoms, at - 3))
     is_prose = is_spaced(atoms, at + 1) and at + 2 < atoms.size
     if starts_value or is_prose or follows_separator(atoms, at) { continue }
-    if find_binder(atoms, Range { start: at, end: at + 2 }, setting, :colon) is not none {
-      found.push(at)
-    }
+    if binds(atoms, at, setting) { found.push(at) }
   }
 
   found

@@ -30,6 +30,7 @@ test "these only look a little like Go's, and are exact" {
     (`{id: SKU:1, to: SKU:2}`, `{id: 'SKU:1' | to: 'SKU:2'}`),
     (`{a:1, b:see http://x}`, `{a: 1 | b: 'see http://x'}`),
     (`{a:no disk: full, b:2}`, `{a: 'no disk: full' | b: 2}`),
+    (`{at: 12:00:01, to: use db:1 db:2}`, `{at: '12:00:01' | to: 'use db:1 db:2'}`),
     (`{x::1, y::2}`, "['x::1' | 'y::2']"),
     (`{fe80::1}`, "['fe80::1']"),
     ("T(a=x[i::2])", "T(a: x['i::2'])"),
