@@ -18,8 +18,9 @@ fn Dump.may_hide(self, name: Str) -> Bool {
   nodes = List.filled_by(@tree.slots.size, id => Node { dump: self, id })
   if @root().kind() is not :map { return nodes.any(node => node.may_hide(name)) }
 
-  // Pairs change how all of the text is split, so the name may be hidden wherever else it stands.
-  text.count(name) > nodes.count(node => judge_name(node, name) is not none)
+  // Pairs change how all of the text is split, so any other use of the name may be a hidden one.
+  quoted = nodes.sum(node => if node.kind() is :string { node.plain().count(name) } else { 0 })
+  text.count(name) > quoted + nodes.count(node => judge_name(node, name) is not none)
 }
 
 fn Node.may_hide(self, name: Str) -> Bool {
@@ -50,7 +51,8 @@ fn Node.inner_opening(self) -> Size? {
 fn Reading.hidden_match(self, token: Size, line: Size, query: Query) -> Match? {
   claim if result is some(found) and found.is_sure { query.judge(found.node()) == :sure }
 
-  opened = Reading { ..self, dump: try @opened }
+  dump = try @opened
+  opened = Reading { ..self, dump }
   owner = @node(@dump.tree.owners[token])
   if owner.inner_opening() == token and judge_name(owner, try query.name) is not none {
     return none

@@ -28,7 +28,10 @@ pub fn Source.new(text: Str, opens_values: Bool = false) -> Source {
 
   unbroken = Source.of(text, tokenize(text))
   word_breaks = breaks.find(unbroken, opens_values)
-  if word_breaks.is_empty() { return Source { ..unbroken, word_breaks: Set(), opens_values } }
+  if word_breaks.is_empty() {
+    return Source { ..unbroken, word_breaks: Set(), opens_values }
+  }
+
   Source { ..Source.of(text, tokenize(text, word_breaks)), word_breaks, opens_values }
 }
 

@@ -45,6 +45,24 @@ test "long strings and traces are read in linear time" {
   expect dumps.parse(text).value().end() == text.size
 }
 
+test "columns, Go's fields and asides are read and searched in linear time, with any limit" {
+  set_time_limit(120s)
+  (opening, run, count) = each(
+    ("", "a|", 0),
+    ("\{a:1", " b::1", 0),
+    ("\{a:1", ",b:1 c:2 ", 0),
+    ("", "map[a::1 ", 0),
+    ("a=1 ", "'a=1' +\n", 0),
+    ("[", "'a=1'\n", 0),
+    ("a=1 ", "x <T 1> ", depth),
+    ("a=1 ", "1|T(b=1) ", depth),
+  )
+
+  text = opening + run.repeat(depth)
+  expect (try dumps.events(text).first()).search_by_name("T").size == count
+  expect (try dumps.events(text, limit: text.size / 2).first()).search("b", "2").is_empty()
+}
+
 test "a search takes linear time, however deep or long the event is" {
   set_time_limit(120s)
   (opening, closing, sure) = each(
