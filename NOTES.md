@@ -74,4 +74,4 @@
 - By rules 2 and 8, a key's collection that closes at the limit is cut off if it may only be a type, as in `a=[]int{1}` and `a=Set(1) { 7 }`. That's so if a letter or `*` comes right after the limit, or `(`, `[`, `{` or `"` is next.
 - By rule 8, a key's unquoted text is a guess if reading stops at the comma or semicolon after it, as in `T(to=Smith,`. A number there is only a possible match if a digit is next, as in `T(total=1,000)`.
 - A string that the limit falls in is searched with a limit at the same place in its text, at each depth. So is one whose next part may lie beyond the limit. What follows, for about 1,000 bytes, is that text's raw rest.
-- By rule 8, a match on a value is only possible if the text is over its limit, and reading about 1,000 bytes more, whitespace at the limit aside, gives no such value. So it is with 7 in `T(to=7, Main Street)` at a limit of 7. The tree's labels don't show this.
+- By rule 8, a match on a value is only possible if the text is over its limit, and reading about 1,000 bytes more, whitespace at the limit aside, gives no such value, or ends before a key follows it. So it is with 7 in `T(to=7, Main Street)` at a limit of 7. The tree's labels don't show this.

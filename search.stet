@@ -121,8 +121,17 @@ fn Dump.values_up_to_horizon(self) -> Set<Span> {
   values
 }
 
+// A value is left out if the text after it ends before showing a key, since that may be more of it.
 fn Dump.keyed_values(self, shift: Size) -> List<Span> {
-  @root().walk().filter(node => node.key() is not none).map(node => node.span(shift))
+  var values = List<Span>()
+  for node in @root().walk() {
+    for at, child in node.children() {
+      may_go_on = node.at(at + 1) is some(next) and next.key() is none and next.kind() is :raw
+      if child.key() is not none and not may_go_on { values.push(child.span(shift)) }
+    }
+  }
+
+  values
 }
 
 // shift is where the node's Dump starts in the event.

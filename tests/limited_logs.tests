@@ -1,5 +1,6 @@
 // A limit on how much of each event is read, which its tree, its fields and its searches keep to.
 import dumps { Dump, Event }
+import json
 import ./events { log_of }
 import ./found { having, lines, named, shown }
 
@@ -125,3 +126,13 @@ test "a value that the limit cuts inside a string is only possible" {
 
 expect not having(`{"msg":"T(to='O'Brien')"}`, "to", "O", limit: 16).any(it => it.is_sure)
 expect lines(having(`{"msg":"T(id=7, n=1)"}`, "id", "7", limit: each(15..=18))) == "1"
+
+test "a value isn't sure for want of an end to the words or the whitespace after it" {
+  rest = each(", {"x".repeat(5000)}", "{" ".repeat(5000)}x", ", {"\n".repeat(5000)}x")
+  record = "T(to={each("7", "'7'; a")}{rest})"
+  for text in [copy record, json.encode(record)] {
+    for limit in 0..12 {
+      expect not having(text, "to", "7", limit: limit).any(it => it.is_sure)
+    }
+  }
+}
