@@ -8,7 +8,12 @@ const openings = ascii_set("([\{<")
 // The same text with its values read as a log line is, if they may hide the name that's wanted.
 fn Dump.opened(self, query: Query) -> Frozen<Dump>? {
   if not @may_hide(try query.name) { return none }
-  Frozen.of(read_input(@input, opens_values: true))
+
+  // Only the start of any unread rest is copied.
+  size = @input.read_size
+  text =
+    @source()[..@input.given_end(size)] + @input.plain[size..limits.horizon(@input.plain, size)]
+  Frozen.of(read_input(Input.new(text, limit: size), opens_values: true))
 }
 
 // A quick look, which spares most texts a second reading.

@@ -136,3 +136,12 @@ test "a value isn't sure for want of an end to the words or the whitespace after
     }
   }
 }
+
+test "a record among a value's words is found once the limit has reached it" {
+  log = "INFO req=␛[1ma1 saved <␛[0mUser 7> ok=1"
+  for limit in 0..35 {
+    found = shown(named(log, "User", limit))
+    if limit <= "INFO req=a1 saved ".size { expect found.is_empty() }
+    if limit >= "INFO req=a1 saved <User 7>".size { expect found == ["1 <User 7>"] }
+  }
+}

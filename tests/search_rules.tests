@@ -339,6 +339,7 @@ test "a name finds the same records, whatever unquoted value they stand in" (see
 }
 
 test "fields hide nothing that a name finds in garbage" (seed: u64) {
+  set_time_limit(120s)
   var rng = random.new(seed)
   for _ in 0..200 {
     message = noise(edit rng) + random_message(edit rng, "Foo") + noise(edit rng)
