@@ -1,19 +1,21 @@
 # Notes
 
 ## Open questions about the spec
-- Should color codes count toward a limit? The ticket gives the limit in bytes and doesn't name color. If they counted, the same log would give another tree in color, against rule 6. So they don't, and reading a colored text can go past that many of its bytes.
+- How far past a limit may a search look, to keep rule 11? Any later comma can change how a collection is split, as in `T(msg=failed id=7 n=2 … , x=1)`, so only reading all of it would settle every value. That would cost the memory that a limit is meant to save. So it looks about 1,000 bytes further, and a value that only later text shows to go on is still sure.
 
 ## Rules that must always hold
-1. None of my text is lost. Every character belongs to a node or a separator, and what can't be read is kept as raw text.
+1. None of my text is lost, wherever it's cut or limited. Every character belongs to a node or a separator, and what can't be read is kept as raw text.
 2. A collection that was cut short is always marked incomplete.
 3. Brackets and commas inside a quoted string, or any part of a wrapped one, never affect the structure.
 4. When a comma that could have separated entries is kept inside an unquoted value, the value is labeled as a guess.
-5. Any text gives me a tree. No input is refused, crashes the parser or hangs it, however deeply it's nested.
+5. Any text gives me a tree. No input is refused, crashes a call or hangs it, however deeply it's nested and wherever it's cut or limited.
 6. Color never changes the tree. A complete color code takes no room, wherever it stands, and rule 1 covers its characters too.
 7. The events, put together, are exactly my log, and nothing in one changes how another is read.
 8. A match that rests on cut or guessed text is never called sure.
 9. A text that fits within my limit reads exactly as it does with none.
 10. Nothing that starts beyond my limit is found by a search.
+11. A value that my limit cuts is never a sure match, inside a string or outside one.
+12. A record that a search by name finds is still found when fields come before it on its line.
 
 ## Other rules
 - `[...]` is a shortened list, though Python and Ruby print it for a cycle too.
@@ -42,6 +44,7 @@
 - `<User 0x1f>` is a record named User. Whatever comes before its first key is one child.
 - Angle brackets that hold only a name and, with no space between, its fields, as `<User(id=7)>` does, are one collection, read as it would be without them. It's cut off if either closing bracket is missing. `<QuerySet [1, 2]>` holds a list, and `<truncated(5 bytes)>` and `<more(5)>` are marks, so that rule 2 holds.
 - A closing bracket closes the nearest open one of its kind, and those in between are cut off. If none is open, it's raw text, and each collection of that kind before it on its level is labeled as a guess. A stray `>` labels them too.
+- The first word in angle brackets is no name if it's part of a mark's count with commas, so the cut `<+1,000 more` is a list.
 - A `<` at the very end of the text, or before its last line break, is a collection that was cut off, and not a comparison.
 - A `<` after a name with a capital starts a collection if a key follows, as in `User<id=7`. One before a number does if a `>` closes it, or if the rest of the text is numbers and commas.
 - The last unquoted value in a collection that's cut off is marked as cut off too, even if whitespace and a mark follow it. So is the value before a last mark in bare pairs. A comma ends a value, so the cut `total=1,00` gives the number 1.
@@ -74,4 +77,4 @@
 - By rules 2 and 8, a key's collection that closes at the limit is cut off if it may only be a type, as in `a=[]int{1}` and `a=Set(1) { 7 }`. That's so if a letter or `*` comes right after the limit, or `(`, `[`, `{` or `"` is next.
 - By rule 8, a key's unquoted text is a guess if reading stops at the comma or semicolon after it, as in `T(to=Smith,`. A number there is only a possible match if a digit is next, as in `T(total=1,000)`.
 - A string that the limit falls in is searched with a limit at the same place in its text, at each depth. So is one whose next part may lie beyond the limit. What follows, for about 1,000 bytes, is that text's raw rest.
-- By rule 8, a match on a value is only possible if the text is over its limit, and reading about 1,000 bytes more, whitespace at the limit aside, gives no such value, or ends before a key follows it. So it is with 7 in `T(to=7, Main Street)` at a limit of 7. The tree's labels don't show this.
+- By rule 11, a sure match in a text that's over its limit becomes possible if reading about 1,000 bytes more, whitespace at the limit aside, gives no such value, or ends before a key follows it. So it is with 7 in `T(to=7, Main Street)` at a limit of 7. The tree's labels don't show this.

@@ -100,9 +100,9 @@ line 2, read in full
 A text that fits reads as it does with no limit. In any other, reading stops at the limit, or just before it if that would split a character. What's still open there is cut off, and so is the root. The rest is the root's last child, one `:raw` node that isn't taken apart or searched.
 - Each event has the whole limit to itself, line breaks included, for its tree, its fields and its searches. The events themselves stay the same, also with your own test, as in `events(log, is_heading, limit: 65_536)`.
 - Color codes take no room here either, so they don't count toward the limit.
-- A value at the limit may go on, so it's seldom a sure match. NOTES.md has the rules. What's listed below as missed in a cut text is missed at a limit too.
-- Separators, keys and names are inferred from the part that's read, so they can differ from those of the whole. Node's `Map(1) {…}`, if it has no key, is a complete record when the limit comes before its `{`.
-- A long event takes what the part that's read needs, and one to four copies of its text. With `--limit 65536`, demo/search.stet searches 10 MB of short events and one of 10 MB in about 40 MB, the log included. That's about 70 MB if the long one has color, and fields that run to the limit.
+- A value that the limit cuts is at most a possible match, inside a string or outside one. To tell whether it goes on, a search looks about 1,000 bytes further, though it takes no match from there. NOTES.md has the rules. What's listed below as missed in a cut text is missed at a limit too.
+- Separators, keys and names are inferred from the part that's read, so they can differ from those of the whole. If only text beyond those 1,000 bytes shows that a value goes on, as a distant comma does for `T(msg=failed id=7 n=2`, the match is still sure. Node's `Map(1) {…}`, if it has no key, is a complete record when the limit comes before its `{`.
+- A long event takes what the part that's read needs, and one to four copies of its text. With `--limit 65536`, demo/search.stet searches 10 MB of short events and one of 10 MB in about 45 MB, the log included. That's about 80 MB if the long one has color, and fields that run to the limit.
 
 ## Calls
 `parse(text)` never fails. Give it one event at a time, since a printout that was cut takes in all the text after it. A `Node` borrows its `Dump`.
@@ -256,7 +256,7 @@ That a number which was cut isn't given, that a mark such as `...` makes its col
 - That no other node reaches into the unread rest is only tested. So are the labels on the value at the limit. Memory was measured by hand.
 
 **A sure match's value isn't labeled as cut or guessed.** If you gave a key, `get` finds it in the match, with your value as its text. Neither that value nor its key is labeled as incomplete or a guess, or holds a bracket or string that's never closed. The collection isn't labeled as a guess, though it may be cut off.
-- That whatever was cut or guessed gets its label is only tested, apart from the rule above on what's never closed. So is what a cut or guessed string does to the matches inside it. A value can be cut and still be sure, as it is in a cut `INFO id=12`, or when a limit falls after the comma in `{"msg":"T(total=1,000)"}`.
-- That a match is found at all, once, in order, in your event's text, on the right line and with your name is only tested. So are the fields' bounds, and the possible matches.
+- That whatever was cut or guessed gets its label is only tested, apart from the rule above on what's never closed. So is what a cut or guessed string does to the matches inside it. A value can be cut and still be sure, as it is in a cut `INFO id=12`. That one which a limit cuts isn't sure is only tested.
+- That a match is found at all, once, in order, in your event's text, on the right line and with your name is only tested. So are the fields' bounds, that fields hide no record from a name, and the possible matches.
 
-Everything else is only tested: which value is picked as the printed object, the choice of separators, keys and names, the labels on guesses, indenting, and that no text crashes or hangs the parser. test/large.sh runs 10 MB through the built demo, and test/large_log.sh searches 100 MB, and a 10 MB event with a limit.
+Everything else is only tested: which value is picked as the printed object, the choice of columns, separators, keys and names, the labels on guesses, that indenting loses no letter or digit, and that no text crashes or hangs a call. test/large.sh runs 10 MB through the built demo, and test/large_log.sh searches 100 MB, and a 10 MB event with a limit.
