@@ -33,6 +33,13 @@ pub fn is_field_at(atoms: [Atom], at: Size) -> Bool {
   atoms.get(at)?.kind is some(:word | :string) and atoms.get(at + 1)?.kind == :colon
 }
 
+// Passes over the words from here on that end in a colon, as the keys of empty fields do.
+pub fn after_empty_fields(atoms: [Atom], start: Size) -> Size {
+  var at = start
+  while is_field_at(atoms, at) and is_spaced(atoms, at + 1) { at += 3 }
+  at
+}
+
 // A field's name is capitalized if it's exported, and that tells "Age:3" from "db:5432".
 fn is_exported(key: Atom) -> Bool { key.text[0] is 'A'..='Z' }
 

@@ -88,16 +88,16 @@ fn is_within_values(
 // Cuts at each space that a one-word key follows.
 fn cut_before_keys(atoms: [Atom], setting: Setting, binder: Binder) -> List<Range> {
   is_go = binder is :colon and is_go_style(atoms, setting)
-  var parts = List<Range>(), has_key = false
+  var parts = List<Range>(), has_key = false, next_word: Size = 0
   for run in runs(atoms) {
     found = find_short_key(atoms, run, setting, binder)
 
-    // In Go's "Err:dial tcp: timeout", the second colon is prose.
-    is_key = found is some(at)
-      and not (is_go
-        and is_spaced(atoms, at)
-        and at + 2 < atoms.size
-        and not is_field_at(atoms, at + 2))
+    // In Go's "Err:dial tcp: read: timeout", the later colons are prose, since no field is next.
+    var is_key = found is not none
+    if is_go and found is some(at) and is_spaced(atoms, at) {
+      next_word = go.after_empty_fields(atoms, max(next_word, at + 2))
+      is_key = next_word >= atoms.size or is_field_at(atoms, next_word)
+    }
 
     // In "{Tags:[a b] Ag", the last word is the start of a key.
     is_fragment = setting.is_cut

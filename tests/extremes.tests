@@ -51,6 +51,7 @@ test "columns, Go's fields and asides are read and searched in linear time, with
     ("", "a|", 0),
     ("\{a:1", " b::1", 0),
     ("\{a:1", ",b:1 c:2 ", 0),
+    ("\{a:1", " c:", 0),
     ("", "map[a::1 ", 0),
     ("a=1 ", "'a=1' +\n", 0),
     ("[", "'a=1'\n", 0),

@@ -53,6 +53,7 @@ const everyday_values: List<Text> = [
   "Smith, John",
   "save failed, cause: timeout",
   "dial tcp: timeout",
+  "save order: query: timeout",
   "no disk; hint: retry",
   "failed\ncause: timeout",
   "bad id=7, n=2",
