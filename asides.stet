@@ -11,8 +11,7 @@ fn Dump.opened(self, query: Query) -> Frozen<Dump>? {
 
   // Only the start of any unread rest is copied.
   size = @input.read_size
-  text =
-    @source()[..@input.given_end(size)] + @input.plain[size..limits.horizon(@input.plain, size)]
+  text = @source()[..@input.given_end(size)] + @input.plain[size..@horizon()]
   Frozen.of(read_input(Input.new(text, limit: size), opens_values: true))
 }
 
@@ -53,8 +52,8 @@ fn Node.inner_opening(self) -> Size? {
 }
 
 // The match that the bracket at this token and line starts, if only the opened tree has it.
-fn Reading.hidden_match(self, token: Size, line: Size, query: Query) -> Match? {
-  claim if result is some(found) and found.is_sure { query.judge(found.node()) == :sure }
+fn Reading.hidden_match(self, token: Size, line: Size, query: Query) -> Candidate? {
+  claim if result is some(candidate) { query.bears_out(candidate.found) }
 
   dump = try @opened
   opened = Reading { ..self, dump }

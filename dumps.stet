@@ -8,6 +8,7 @@ part events
 part fields
 part indent
 part limit_rules
+part lookahead
 part match_rules
 part matching
 part pieces

@@ -9,6 +9,11 @@ fn Span.has(self, offset: Size) -> Bool { @start <= offset < @end }
 
 fn Dump.span(self) -> Span { Span { start: 0, end: @input.plain.size } }
 
+// shift is where the node's Dump starts in the event.
+fn Node.span(self, shift: Size) -> Span {
+  Span { start: shift + @dump.offset(@slot().first), end: shift + @dump.offset(@slot().end) }
+}
+
 // The event's fields, read as their text is alone. The root is their map.
 pub fn Event.fields(self) -> Dump? {
   dump = @parse()

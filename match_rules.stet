@@ -9,3 +9,8 @@ spec fn Node.is_beyond_doubt(self) -> Bool {
     and @dump.tree.slots[@id].guess is none
     and not @holds_unclosed()
 }
+
+// A match is only called sure if the query judges its collection so.
+spec fn Query.bears_out(self, found: Match) -> Bool {
+  not found.is_sure or @judge(found.node()) == :sure
+}

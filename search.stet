@@ -9,14 +9,7 @@ const structure_characters = ascii_set("([\{<=\\")
 
 // A collection that was found, and the log's line on which it starts. It keeps the tree that it's
 // in, so it can outlive its event and the log.
-pub type Match {
-  pub readonly line: Size,
-  pub readonly is_sure: Bool,
-  dump: Frozen<Dump>,
-  id: Id,
-  // Where a sure match's value is, until the text beyond a limit has shown that it ends there.
-  unconfirmed: Span? = none,
-}
+pub type Match { pub readonly line: Size, pub readonly is_sure: Bool, dump: Frozen<Dump>, id: Id }
 
 // Its offsets are those of the text that it was read from: the event, its fields or a string.
 pub fn Match.node(self) -> Node { Node { dump: @dump.value, id: @id } }
@@ -69,30 +62,17 @@ fn search_dump(
   depth: Size = 0,
   cut: Size? = none,
 ) -> List<Match> {
-  claim every found in result {
-    if found.is_sure { query.judge(found.node()) == :sure }
-  }
+  claim every found in result { query.bears_out(found) }
 
   dump = shared_tree(parsed, is_cut: cut is not none)
   frames = Frames.new(dump.input.read_part())
   opened = dump.opened(query)
   tree = Reading { dump, opened, line, depth, is_over_limit: dump.is_over_limit(), frames }
-  found = tree.search_with_fields(query, cut)
-  if found.all(it => it.unconfirmed is none) { return found }
-
-  // What seems to have ended may go on, as in a=7, Main Street, or be split off by another
-  // separator.
-  values = tree.dump.values_up_to_horizon()
-  found.map(it => {
-    is_cut = it.unconfirmed is some(value) and not values.has(value)
-    Match { ..it, is_sure: it.is_sure and not is_cut, unconfirmed: none }
-  })
+  tree.dump.confirm(tree.search_with_fields(query, cut))
 }
 
-fn Reading.search_with_fields(self, query: Query, cut: Size?) -> List<Match> {
-  claim every found in result {
-    if found.is_sure { query.judge(found.node()) == :sure }
-  }
+fn Reading.search_with_fields(self, query: Query, cut: Size?) -> List<Candidate> {
+  claim every candidate in result { query.bears_out(candidate.found) }
 
   span = @dump.fields_span() else return @search_root(query) + @search(@dump.span(), query)
   is_cut = cut is some(at) and span.end >= at
@@ -102,41 +82,12 @@ fn Reading.search_with_fields(self, query: Query, cut: Size?) -> List<Match> {
 
   // If the whole text is bare pairs, they can only add those that are outside the fields.
   is_outside = own.is_empty() and @has_key_outside(span, query)
-  pairs = if is_outside { @search_root(query) } else { List<Match>() }
+  pairs = if is_outside { @search_root(query) } else { List<Candidate>() }
   pairs
     + @search(Span { start: 0, end: span.start }, query)
     + own
     + fields.search(fields.dump.span(), query)
     + @search(Span { ..@dump.span(), start: span.end }, query)
-}
-
-// Where the values with keys are, in the tree and the fields, if reading goes a little further.
-fn Dump.values_up_to_horizon(self) -> Set<Span> {
-  longer = parse(@input.plain[..limits.horizon(@input.plain, @input.read_size)])
-  var values = Set.of(longer.keyed_values(shift: 0))
-  if longer.fields_span() is some(span) {
-    values.extend(longer.read_alone(span).keyed_values(shift: span.start))
-  }
-
-  values
-}
-
-// A value is left out if the text after it ends before showing a key, since that may be more of it.
-fn Dump.keyed_values(self, shift: Size) -> List<Span> {
-  var values = List<Span>()
-  for node in @root().walk() {
-    for at, child in node.children() {
-      may_go_on = node.at(at + 1) is some(next) and next.key() is none and next.kind() is :raw
-      if child.key() is not none and not may_go_on { values.push(child.span(shift)) }
-    }
-  }
-
-  values
-}
-
-// shift is where the node's Dump starts in the event.
-fn Node.span(self, shift: Size) -> Span {
-  Span { start: shift + @dump.offset(@slot().first), end: shift + @dump.offset(@slot().end) }
 }
 
 // Bare pairs have no bracket whose loss would show a cut, so they have to be told of it.
@@ -156,18 +107,16 @@ fn Reading.has_key_outside(self, span: Span, query: Query) -> Bool {
   not span.has(@dump.offset(key.slot().first)) and not key.is_in(@frames)
 }
 
-fn Reading.search_root(self, query: Query) -> List<Match> {
+fn Reading.search_root(self, query: Query) -> List<Candidate> {
   if @match_of(0, @line, query) is some(it) { [it] } else { [] }
 }
 
 // The matches that start in this span, apart from the root.
-fn Reading.search(self, span: Span, query: Query) -> List<Match> {
-  claim every found in result {
-    if found.is_sure { query.judge(found.node()) == :sure }
-  }
+fn Reading.search(self, span: Span, query: Query) -> List<Candidate> {
+  claim every candidate in result { query.bears_out(candidate.found) }
 
   around_limit = @dump.around_limit()
-  var found = List<Match>(), line = @line, counted: Size = 0, string_end: Size = 0
+  var found = List<Candidate>(), line = @line, counted: Size = 0, string_end: Size = 0
   for index, token in @dump.tokens {
     if not span.has(token.start) or index < string_end { continue }
     line += @dump.input.plain[counted..token.start].count("\n")
@@ -192,10 +141,8 @@ fn Reading.search_string(
   line: Size,
   query: Query,
   around_limit: Span?,
-) -> List<Match> {
-  claim every found in result {
-    if found.is_sure { query.judge(found.node()) == :sure }
-  }
+) -> List<Candidate> {
+  claim every candidate in result { query.bears_out(candidate.found) }
 
   start = @start + @dump.offset(string.first)
   end = @start + @dump.offset(string.end)
@@ -203,30 +150,25 @@ fn Reading.search_string(
   text = @dump.unquoted(string.first, string.end)
   if text.bytes.find_in(structure_characters) is none { return [] }
   cut = if string.is_incomplete { content_size(@dump.text_before_cut(string)) } else { none }
-  parsed = if around_limit is some(span) and @dump.offset(string.end) > span.start {
-    @dump.parse_with_rest(string, text, horizon: span.end)
-  } else {
-    parse(text)
-  }
+  parsed = @dump.parse_string(string, text, around_limit)
 
   // allow(may-not-terminate): The depth grows each time, and stops at max_string_depth.
-  search_dump(parsed, line, query, @depth + 1, cut)
-    .map(it => Match { ..it, line, is_sure: it.is_sure and not string.is_guess })
+  search_dump(parsed, line, query, @depth + 1, cut).map(it => Candidate {
+    found: Match { ..it, line, is_sure: it.is_sure and not string.is_guess },
+  })
 }
 
 fn content_size(text: Str) -> Size { Input.new(text).plain.trim_end().size }
 
-fn Reading.match_of(self, id: Id, line: Size, query: Query) -> Match? {
+fn Reading.match_of(self, id: Id, line: Size, query: Query) -> Candidate? {
   node = @node(id)
   if not node.kind().is_collection() or node.is_in(@frames, @start) { return none }
-  is_sure = (try query.judge(node)) is :sure
-  unconfirmed = if is_sure and @is_over_limit and query.pair is some(pair) {
-    node.get(pair.key)?.span(@start)
-  } else {
-    none
+  found = Match { line, is_sure: (try query.judge(node)) is :sure, dump: @dump, id }
+  if found.is_sure and @is_over_limit and query.pair is some(pair) {
+    return Candidate { found, value_to_confirm: node.get(pair.key)?.span(@start) }
   }
 
-  Match { line, is_sure, dump: @dump, id, unconfirmed }
+  Candidate { found }
 }
 
 fn Reading.node(self, id: Id) -> Node { Node { dump: @dump.value, id } }

@@ -18,3 +18,22 @@ test "the demo searches by a name, by a key and a value, or by both, and takes a
 
   expect code == 0 and stdout.out.utf8_lossy() == expected
 }
+
+fn expect_refused(arguments: Str, input: [u8], reason: Str) {
+  var log = FakeLog.new()
+  code = with Stdin = FakeStdin.new(input),
+      Env = FakeEnv { arguments: arguments.words().map(word => copy word) },
+      Console = FakeStdout.new(),
+      Log = edit log {
+    main()
+  }
+
+  expect code == 1 and log.lines.any(line => line.contains(reason))
+}
+
+test "the demo refuses arguments that it can't use" {
+  arguments = each("", "a b c d", "--limit x Order", "--limit -1 Order")
+  expect_refused(arguments, "INFO Order(id=7)\n", "usage")
+}
+
+test "the demo refuses a log that isn't UTF-8" { expect_refused("Order", [0xff], "not_utf8") }

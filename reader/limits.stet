@@ -8,12 +8,6 @@ import ./tree { Slot, Tree }
 
 const entry_ends = ascii_set(",;)]}>")
 
-// What spells whitespace, in a string or outside one.
-const blank_characters = ascii_set(" \t\r\n\\trn")
-
-// Looking at all of the rest would take the memory that a limit is meant to save.
-const look_ahead = 1024
-
 // The tokens and the tree cover the whole text, and the groups are those of the part that was read.
 pub data Partial { tokens: List<Token>, groups: List<Group?>, tree: Tree }
 
@@ -49,11 +43,6 @@ pub fn read_start(text: Str, size: Size, opens_values: Bool = false) -> Partial 
   add_rest(edit built)
   source.tokens.push(Token { kind: :unread, start: size, end: text.size })
   Partial { tokens: take source.tokens, groups: take source.groups, tree: built }
-}
-
-// How far a search looks past a limit, to tell whether a value goes on.
-pub fn horizon(text: Str, limit: Size) -> Size {
-  text.first_bytes(text.bytes.skip(limit, blank_characters) + look_ahead).size
 }
 
 // What's outside any bracket has none whose loss would show the cut.

@@ -3,6 +3,7 @@ import dumps
 import json
 import random
 import ./coverage { expect_nothing_lost }
+import ./events { log_of }
 import ./found { having, lines, named, shown }
 import ./samples { samples }
 import ./sketch { sketch }
@@ -85,4 +86,34 @@ test "a | inside brackets or in a field's value is like a letter" {
     text = place.replace("§", value)
     expect sketch(text).replace("|", "z") == sketch(text.replace("|", "z")).replace("|", "z")
   }
+}
+
+test "Go's fields are read after a column, and in a string" {
+  line = "12:00:01|INFO|\{ID:7 Addr::8080 N:2}"
+  dump = dumps.parse(line)
+  expect dump.value().kind() is :map and dump.value().is_exact()
+  expect dump.value().children().filter_map(child => child.key()?.text()) == ["ID", "Addr", "N"]
+  expect lines(having(line, "Addr", ":8080")) == "1"
+  expect lines(having(`{"msg":"{ID:7 Addr::8080 N:2}"}`, "Addr", ":8080")) == "1"
+}
+
+test "so is Go's map" {
+  dump = dumps.parse("INFO|map[addr::80 n:1]")
+  map = dump.value()
+  expect map.kind() is :map and map.is_exact()
+  expect map.get("addr")?.text() == ":80" and map.get("n")?.to_int() == 1
+}
+
+test "columns may have color" {
+  expect lines(having("12:00:01|␛[32mINFO␛[0m|␛[1mid␛[0m=7 n=1", "id", "7")) == "1"
+  dump = dumps.parse(log_of("12:00:01|␛[32mINFO␛[0m|␛[1mOrder␛[0m(id=7)"))
+  order = dump.value()
+  expect order.kind() is :record and order.name() == "Order" and order.is_exact()
+}
+
+test "fields after a column become sure as the limit passes them" {
+  line = "12:00:01|INFO|id=7 n=12"
+  (limit, id, n) = each((20, "1?", ""), (22, "1", "1?"), (23, "1", "1"))
+  expect lines(having(line, "id", "7", limit: limit)) == id
+  expect lines(having(line, "n", "12", limit: limit)) == n
 }

@@ -270,3 +270,13 @@ test "an escaped quote outside any string labels the node that it's in" (seed: u
     expect (if node.guess() is none or is_value_silent { dump.source() } else { "" }) == ""
   }
 }
+
+test "a comma that's kept in a value outranks a doubtful quote" {
+  expect dumps.parse(`T(a=x\"y, n=1)`).value().get("a")?.guess() == :value_end
+  expect dumps.parse(`T(a=x\"y, z, n=1)`).value().get("a")?.guess() == :separator_in_value
+}
+
+test "a stray bracket outranks a missing key" {
+  expect dumps.parse(`{x, a=1}`).value().guess() == :separator
+  expect dumps.parse(`{x, a=1} b}`).value().guess() == :closing_bracket
+}

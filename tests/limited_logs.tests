@@ -145,3 +145,17 @@ test "a record among a value's words is found once the limit has reached it" {
     if limit >= "INFO req=a1 saved <User 7>".size { expect found == ["1 <User 7>"] }
   }
 }
+
+test "such a record is only possible until something shows where its name ends" {
+  log = "INFO req=a1 saved <User 7> ok=1"
+  expect shown(named(log, "User", limit: 23)) == ["1? <User"]
+  expect shown(named(log, "User", limit: 25)) == ["1 <User 7"]
+}
+
+test "a comma within the look past a limit keeps a match from being sure" {
+  start = "T(msg=failed id=7 n=2" + " x=1".repeat(200)
+  expect lines(having(start + ")", "id", "7", limit: 21)) == "1"
+  expect lines(having(start + ")", "id", "7")) == "1"
+  expect lines(having(start + ", k=1)", "id", "7", limit: 21)) == "1?"
+  expect having(start + ", k=1)", "id", "7").is_empty()
+}

@@ -104,3 +104,12 @@ expect sketch(`{id:k1:1,k2:2 db::80}`) == `{id: 'k1:1' | k2: '2 db::80'?}`
 expect sketch(`{msg:failed at db:5432, id:7}`) == `{msg: 'failed at db:5432'? | id: 7}`
 expect sketch(`{Err:failed, cause: timeout}`) == `{Err: 'failed' | cause: 'timeout'}`
 expect sketch(`{ID:7 Addr::http N:2}`) == `{ID: '7 Addr::http'? | N: 2}`
+
+test "spaces separate in Go's map, unless it's printed with its type" {
+  plain = dumps.parse("map[a:1, b:2]")
+  expect sketch(plain.source()) == `map{a: '1,'? | b: 2}`
+  expect plain.value().get("a")?.guess() == :separator_in_value
+
+  typed = dumps.parse(`map[string]int{a:1, b:2}`)
+  expect sketch(typed.source()) == `map[string]int{a: 1 | b: 2}` and typed.value().is_exact()
+}
