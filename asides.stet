@@ -12,7 +12,9 @@ fn Dump.opened(self, query: Query) -> Frozen<Dump>? {
   // Only the start of any unread rest is copied.
   size = @input.read_size
   text = @source()[..@input.given_end(size)] + @input.plain[size..@horizon()]
-  Frozen.of(read_input(Input.new(text, limit: size), opens_values: true))
+  input = Input.new(text, limit: size)
+  parsed = limits.read_up_to_limit(Source.new(input.plain, input.read_size, opens_values: true))
+  Frozen.of(Dump.of(input, parsed))
 }
 
 // A quick look, which spares most texts a second reading.

@@ -21,7 +21,7 @@ import ./reader/colors { Input }
 import ./reader/cuts
 import ./reader/frames { Frames }
 import ./reader/labels
-import ./reader/limits
+import ./reader/limits { Parsed }
 import ./reader/marks
 import ./reader/scalars
 import ./reader/starts
@@ -48,38 +48,38 @@ pub type Node { dump: read Dump, id: Id }
 // is all that's beyond that many bytes, not counting color codes.
 pub fn parse(text: Str, limit: Size? = none) -> Dump {
   claim result.source() == text and result.input.plain.bytes == colors.uncolored(text)
-  claim result.is_over_limit() or result.tree == tree.build(Source.new(result.input.plain))
+  claim result.is_over_limit()
+    or result.tree == tree.build(Source.new(result.input.plain, result.input.read_size))
 
   // So all that's claimed of tokenize and find_groups holds of this Dump.
   claim result.is_over_limit()
-    or result.tokens == tokenize(result.input.plain, Source.new(result.input.plain).word_breaks)
+    or result.tokens == tokenize(
+      result.input.plain,
+      Source.new(result.input.plain, result.input.read_size).dividers,
+      result.input.plain.size,
+    )
   claim result.is_over_limit() or result.groups == find_groups(result.input.plain, result.tokens)
   claim result.is_over_limit() == is_over(text, limit)
   claim result.input.read_size
     == result.input.plain.first_bytes(limit else result.input.plain.size).size
-  claim if result.is_over_limit() {
-    result.stops_at(result.input.read_size)
-      and result.tree == limits.read_start(result.input.plain, result.input.read_size).tree
-      and result.tokens == limits.read_start(result.input.plain, result.input.read_size).tokens
-  }
+  claim if result.is_over_limit() { result.stops_at(result.input.read_size) }
+  claim result.tree
+    == limits.read_up_to_limit(Source.new(result.input.plain, result.input.read_size)).tree
+  claim result.tokens
+    == limits.read_up_to_limit(Source.new(result.input.plain, result.input.read_size)).tokens
 
-  read_input(Input.new(text, limit), opens_values: false)
+  input = Input.new(text, limit)
+  parsed = limits.read_up_to_limit(Source.new(input.plain, input.read_size))
+  Dump.of(input, parsed)
 }
 
-inline fn read_input(take input: Input, opens_values: Bool) -> Dump {
-  if input.is_over_limit() {
-    var start = limits.read_start(input.plain, input.read_size, opens_values)
-    return Dump {
-      tokens: take start.tokens,
-      tree: take start.tree,
-      groups: proof_only(start.groups),
-      input,
-    }
+inline fn Dump.of(take input: Input, take parsed: Parsed) -> Dump {
+  Dump {
+    input,
+    tokens: take parsed.tokens,
+    tree: take parsed.tree,
+    groups: proof_only(parsed.groups),
   }
-
-  var source = Source.new(input.plain, opens_values)
-  built = tree.build(source)
-  Dump { tokens: take source.tokens, tree: built, groups: proof_only(source.groups), input }
 }
 
 // A color code changes neither the tree nor the plain text that its names and values come from.

@@ -1,19 +1,21 @@
 // Shows one level of nesting at a time, with each inner group folded into a single atom.
 import ./brackets { Group, find_groups }
-import ./breaks
 import ./counts
+import ./dividers
 import ./tokens { Bracket, Token, TokenKind, covers, tokenize }
 
 pub data Source {
+  // The part of a text that's read, and the rest of it, which is beyond a limit.
   text: Str,
+  rest: Str,
   tokens: List<Token>,
   groups: List<Group?>,
   // The tokens of the commas that are inside a mark's count, as in "... 1,000 more".
   count_commas: Set<Size> = Set(),
   // What tokenize was given, for the claims to refer to.
-  word_breaks: Set<Size> = Set(),
+  dividers: Set<Size>,
   // Whether to read bare pairs and unquoted values as a log line is, with no brackets as asides.
-  opens_values: Bool = false,
+  opens_values: Bool,
 }
 
 // A token, a whole group, a count with commas or a wrapped string, which covers the tokens
@@ -21,24 +23,42 @@ pub data Source {
 // if it's a stray one.
 pub data Atom { kind: TokenKind, text: Str, first: Size, end: Size, is_cut: Bool }
 
-pub fn Source.new(text: Str, opens_values: Bool = false) -> Source {
-  claim covers(result.tokens, text.size)
-  claim result.tokens == tokenize(text, result.word_breaks)
-  claim result.groups == find_groups(text, result.tokens)
+// A divider is a | or a : that ends a word only because of where it stands. Finding those takes the
+// brackets, so a text that has any is cut into tokens twice.
+pub fn Source.new(text: Str, limit: Size? = none, opens_values: Bool = false) -> Source {
+  require (limit else 0) <= text.size
+  claim covers(result.tokens, limit else text.size)
+  claim result.text == text[..limit else text.size] and result.rest == text[limit else text.size..]
+  claim result.tokens == tokenize(text, result.dividers, limit)
+  claim result.groups == find_groups(result.text, result.tokens)
 
-  unbroken = Source.of(text, tokenize(text))
-  word_breaks = breaks.find(unbroken, opens_values)
-  if word_breaks.is_empty() {
-    return Source { ..unbroken, word_breaks: Set(), opens_values }
-  }
-
-  Source { ..Source.of(text, tokenize(text, word_breaks)), word_breaks, opens_values }
+  undivided = Source.with_dividers(text, Set(), limit, opens_values)
+  found = dividers.find(undivided)
+  if found.is_empty() { undivided } else { Source.with_dividers(text, found, limit, opens_values) }
 }
 
-pub fn Source.of(text: Str, take all: List<Token>) -> Source {
-  claim result.tokens == all and result.groups == find_groups(text, all)
+pub fn Source.with_dividers(
+  text: Str,
+  take offsets: Set<Size>,
+  limit: Size? = none,
+  opens_values: Bool = false,
+) -> Source {
+  require (limit else 0) <= text.size
+  claim result.text == text[..limit else text.size] and result.rest == text[limit else text.size..]
+  claim result.tokens == tokenize(text, result.dividers, limit)
+  claim result.groups == find_groups(result.text, result.tokens)
 
-  var source = Source { text, groups: find_groups(text, all), tokens: all }
+  size = limit else text.size
+  all = tokenize(text, offsets, limit)
+  var source = Source {
+    text: text[..size],
+    rest: text[size..],
+    groups: find_groups(text[..size], all),
+    tokens: all,
+    dividers: offsets,
+    opens_values,
+  }
+
   counts.join_thousands(edit source)
   source
 }

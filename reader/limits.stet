@@ -1,15 +1,14 @@
-// Reads the start of a text that's over its limit, and keeps the rest as one raw node.
+// Reads a text as far as its limit, if it has one, and keeps the rest as one raw node.
 import ./atoms { Source }
 import ./brackets { Group }
-import ./breaks
 import ./cuts
-import ./tokens { Token, covers, tokenize_start }
+import ./tokens { Token, covers }
 import ./tree { Slot, Tree }
 
 const entry_ends = ascii_set(",;)]}>")
 
 // The tokens and the tree cover the whole text, and the groups are those of the part that was read.
-pub data Partial { tokens: List<Token>, groups: List<Group?>, tree: Tree }
+pub data Parsed { tokens: List<Token>, groups: List<Group?>, tree: Tree }
 
 // Whether the root is cut off, and its last child is raw text that has just the last token.
 pub spec fn ends_in_rest(slots: [Slot], token_count: Int) -> Bool {
@@ -23,26 +22,35 @@ pub spec fn ends_in_rest(slots: [Slot], token_count: Int) -> Bool {
     and slots[id].end == token_count
 }
 
-pub fn read_start(text: Str, size: Size, opens_values: Bool = false) -> Partial {
-  require size < text.size
-  claim covers(result.tokens, text.size) and result.tree.has_root(result.tokens.size)
-  claim cuts.shows_every_cut(result.tree.slots, result.tokens, result.groups)
-  claim result.tokens.last() == Token { kind: :unread, start: size, end: text.size }
-  claim ends_in_rest(result.tree.slots, result.tokens.size)
+pub fn read_up_to_limit(take source: Source) -> Parsed {
+  proved require covers(source.tokens, source.text.size) and cuts.end_after_starting(source.groups)
+  spec given = old source
+  spec start = given.text.size
+  spec size = start + given.rest.size
 
-  var source = Source.of(text[..size], tokenize_start(text, size))
-  word_breaks = breaks.find(source, opens_values)
-  if not word_breaks.is_empty() {
-    source = Source.of(text[..size], tokenize_start(text, size, word_breaks))
+  claim covers(result.tokens, size) and result.tree.has_root(result.tokens.size)
+  claim cuts.shows_every_cut(result.tree.slots, result.tokens, result.groups)
+  claim result.groups == given.groups
+  claim if start == size {
+    result.tokens == given.tokens and result.tree == tree.build(given)
+  } else {
+    result.tokens.last() == Token { kind: :unread, start, end: size }
+      and ends_in_rest(result.tree.slots, result.tokens.size)
   }
 
-  source.opens_values = opens_values
-  var built = tree.build(source)
-  cut_last_entry(edit built)
-  label_last_value(edit built, source.tokens, text[size..])
-  add_rest(edit built)
-  source.tokens.push(Token { kind: :unread, start: size, end: text.size })
-  Partial { tokens: take source.tokens, groups: take source.groups, tree: built }
+  var built = tree.build(source), all = take source.tokens
+  if not source.rest.is_empty() {
+    cut_last_entry(edit built)
+    label_last_value(edit built, all, source.rest)
+    add_rest(edit built)
+    all.push(Token {
+      kind: :unread,
+      start: source.text.size,
+      end: source.text.size + source.rest.size,
+    })
+  }
+
+  Parsed { tokens: all, groups: take source.groups, tree: built }
 }
 
 // What's outside any bracket has none whose loss would show the cut.

@@ -2,7 +2,7 @@
 import unicode
 import ./atoms { Atom, Source, cut_at, trimmed }
 import ./names
-import ./tokens { is_alphanumeric, quotes, tokenize }
+import ./tokens { is_alphanumeric, quotes }
 
 // No printer's mark is nearly this long, and stopping here keeps the search for one linear.
 pub const longest_mark = 80
@@ -167,7 +167,7 @@ pub fn without_last_mark(text: Str) -> Str {
   // An open quote would hide the mark, and one byte more shows where the longest starts.
   near = text.last_bytes(longest_mark + 1)
   start = near.bytes.find_last_where(byte => quotes.has(byte)).map(quote => quote + 1) else 0
-  source = Source.of(near[start..], tokenize(near[start..]))
+  source = Source.with_dividers(near[start..], Set())
   var level = source.atoms(0, source.tokens.size)
   loop {
     if trailing_omission(source, level) is some(at) {

@@ -42,32 +42,28 @@ pub spec fn covers(tokens: [Token], size: Int) -> Bool {
   }
 }
 
-// breaks has the offsets of each | and : that's a token, though it would usually be in a word.
-pub fn tokenize(text: [u8], breaks: Set<Size> = Set()) -> List<Token> {
-  claim covers(result, text.size)
-  claim every token in result { keeps_strings_whole(text, token) }
-  claim every token in result { shows_brackets(text, token) }
-  claim terminates
+// dividers has the offsets of each | and : that's a token, though it would usually be in a word.
+// With a limit, only that many bytes get tokens. Which of their quotes open or close a string may
+// still depend on the rest, as it does in #"a,b" and 'O'Brien'.
+pub fn tokenize(text: [u8], dividers: Set<Size> = Set(), limit: Size? = none) -> List<Token> {
+  require (limit else 0) <= text.size
+  spec is_all = (limit else text.size) == text.size
 
-  var tokens = List<Token>(), start: Size = 0
-  while start < text.size {
-    token = token_at(text, start, breaks)
-    tokens.push(token)
-    start = token.end
+  claim covers(result, limit else text.size)
+  claim every token in result {
+    if is_all { keeps_strings_whole(text, token) }
   }
 
-  tokens
-}
+  claim every token in result {
+    if is_all { shows_brackets(text, token) }
+  }
 
-// The tokens of a text's first bytes. Which of their quotes open or close a string may depend on
-// the rest, as it does in #"a,b" and 'O'Brien'.
-pub fn tokenize_start(text: [u8], size: Size, breaks: Set<Size> = Set()) -> List<Token> {
-  require size <= text.size
-  claim covers(result, size)
+  claim terminates
 
+  size = limit else text.size
   var tokens = List<Token>(), start: Size = 0
   while start < size {
-    token = token_within(text, start, size, breaks)
+    token = token_within(text, start, size, dividers)
     tokens.push(token)
     start = token.end
   }
@@ -76,26 +72,34 @@ pub fn tokenize_start(text: [u8], size: Size, breaks: Set<Size> = Set()) -> List
 }
 
 // As much of the token that starts here as lies within the text's first size bytes.
-pub fn token_within(text: [u8], start: Size, size: Size, breaks: Set<Size> = Set()) -> Token {
+pub inline fn token_within(
+  text: [u8],
+  start: Size,
+  size: Size,
+  dividers: Set<Size> = Set(),
+) -> Token {
   require start < size <= text.size
   claim result.start == start and start < result.end <= size
+  claim if size == text.size {
+    keeps_strings_whole(text, result) and shows_brackets(text, result)
+  }
 
-  whole = token_at(text, start, breaks)
-  if whole.end <= size { whole } else { cut_short(text[..size], whole, breaks) }
+  whole = token_at(text, start, dividers)
+  if whole.end <= size { whole } else { cut_short(text[..size], whole, dividers) }
 }
 
 // What's left of a token that goes on past the end of this text.
-fn cut_short(text: [u8], token: Token, breaks: Set<Size>) -> Token {
+fn cut_short(text: [u8], token: Token, dividers: Set<Size>) -> Token {
   require token.start < text.size
 
   if token.kind is :string | :cut_string and text[token.start..].find_in(quotes) is not none {
     return Token { ..token, kind: :cut_string, end: text.size }
   }
 
-  token_at(text, token.start, breaks)
+  token_at(text, token.start, dividers)
 }
 
-fn token_at(text: [u8], start: Size, breaks: Set<Size>) -> Token {
+fn token_at(text: [u8], start: Size, dividers: Set<Size>) -> Token {
   require start < text.size
   claim result.start == start and start < result.end <= text.size
   claim keeps_strings_whole(text, result)
@@ -108,18 +112,19 @@ fn token_at(text: [u8], start: Size, breaks: Set<Size>) -> Token {
     return Token { kind: :string, start, end: closing + 1 }
   }
 
-  if is_break(text, start, breaks) {
+  if is_divider(text, start, dividers) {
     return Token { kind: if text[start] == '|' { :bar } else { :colon }, start, end: start + 1 }
   }
 
   if prose_symbol_end(text, start) is some(end) { return Token { kind: :word, start, end } }
   if java_array_end(text, start) is some(end) { return Token { kind: :word, start, end } }
   if interval_end(text, start) is some(end) { return Token { kind: :word, start, end } }
-  punctuation_at(text, start) else Token { kind: :word, start, end: word_end(text, start, breaks) }
+  punctuation_at(text, start)
+    else Token { kind: :word, start, end: word_end(text, start, dividers) }
 }
 
-fn is_break(text: [u8], at: Size, breaks: Set<Size>) -> Bool {
-  text[at] is '|' | ':' and breaks.has(at)
+fn is_divider(text: [u8], at: Size, dividers: Set<Size>) -> Bool {
+  text[at] is '|' | ':' and dividers.has(at)
 }
 
 // If a string starts here, returns the position of its quote, which may follow a prefix such as b.
@@ -284,7 +289,7 @@ pub fn whitespace_at(text: [u8], start: Size) -> Token? {
   Token { kind: if text[start..end].has('\n') { :newline } else { :space }, start, end }
 }
 
-fn word_end(text: [u8], start: Size, breaks: Set<Size>) -> Size {
+fn word_end(text: [u8], start: Size, dividers: Set<Size>) -> Size {
   require start < text.size
   proved require is_word_part(text, start)
   claim start < result <= text.size
@@ -300,7 +305,7 @@ fn word_end(text: [u8], start: Size, breaks: Set<Size>) -> Size {
     if end == text.size { return end }
     if is_alphanumeric(text[end]) { continue }
     if quotes.has(text[end]) and ends_word(text, end) { return end }
-    if is_break(text, end, breaks) or punctuation_at(text, end) is not none { return end }
+    if is_divider(text, end, dividers) or punctuation_at(text, end) is not none { return end }
   }
 }
 

@@ -43,7 +43,7 @@ test "the start of a text has the whole text's strings, and the last may be cut"
   text = `a=#"b,c" 'O'Brien' N'd,e' f`
   strings = tokenize(text).filter(token => token.kind is :string)
   for size in 0..text.size {
-    start = tokenize_start(text, size)
+    start = tokenize(text, limit: size)
     expect start.map(token => text[token.start..token.end]).join("") == text[..size]
     for string in strings {
       if string.end <= size {

@@ -1,5 +1,4 @@
-// Finds the characters that end a word only because of where they stand. That takes the brackets,
-// so a text that has any is cut into tokens twice.
+// Finds the characters that end a word only because of where they stand.
 import ./atoms { Atom, Source }
 import ./go
 import ./setting { Setting }
@@ -8,12 +7,10 @@ import ./words
 const hex_digits = ascii_set("0123456789abcdefABCDEF")
 
 // Their byte offsets.
-pub fn find(source: Source, opens_values: Bool) -> Set<Size> {
-  Set.of(column_ends(source, opens_values) + hidden_binders(source))
-}
+pub fn find(source: Source) -> Set<Size> { Set.of(column_ends(source) + hidden_binders(source)) }
 
 // A | ends a column if it's outside any bracket, and no value has started on its line.
-fn column_ends(source: Source, opens_values: Bool) -> List<Size> {
+fn column_ends(source: Source) -> List<Size> {
   if not source.text.has('|') { return [] }
   var ends = List<Size>(), token: Size = 0, is_in_value = false
   while token < source.tokens.size {
@@ -24,7 +21,7 @@ fn column_ends(source: Source, opens_values: Bool) -> List<Size> {
         if byte == '|' { ends.push(source.offset(token) + at) }
       }
 
-      is_in_value = not opens_values and ends_in_key(source, token, atom.text)
+      is_in_value = not source.opens_values and ends_in_key(source, token, atom.text)
     }
 
     token = atom.end
