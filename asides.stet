@@ -1,35 +1,35 @@
-// Finds the records that a tree keeps as part of an unquoted value. It does that if they're spelled
-// like an aside, as <User 7> and item(s) are, but a name has to find them all the same.
+// Lets a name find the asides. An aside is a collection that the tree keeps as part of an unquoted
+// value, as it does the <User 7> in "req=a1 saved <User 7>". A second tree has nodes for them.
 
 part of dumps
 
-const openings = ascii_set("([\{<")
+const opening_brackets = ascii_set("([\{<")
 
-// The same text with its values read as a log line is, if they may hide the name that's wanted.
-fn Dump.opened(self, query: Query) -> Frozen<Dump>? {
-  if not @may_hide(try query.name) { return none }
+// The second tree of this text. It's none if no aside can have the name that's wanted.
+fn Dump.aside_tree(self, query: Query) -> Frozen<Dump>? {
+  if not @may_have_aside(try query.name) { return none }
 
   // Only the start of any unread rest is copied.
   size = @input.read_size
   text = @source()[..@input.given_end(size)] + @input.plain[size..@horizon()]
   input = Input.new(text, limit: size)
-  parsed = limits.read_up_to_limit(Source.new(input.plain, input.read_size, opens_values: true))
+  parsed = limits.read_up_to_limit(Source.new(input.plain, input.read_size, reads_asides: true))
   Frozen.of(Dump.of(input, parsed))
 }
 
 // A quick look, which spares most texts a second reading.
-fn Dump.may_hide(self, name: Str) -> Bool {
+fn Dump.may_have_aside(self, name: Str) -> Bool {
   text = @input.read_part()
-  if not text.contains(name) or text.bytes.find_in(openings) is none { return false }
+  if not text.contains(name) or text.bytes.find_in(opening_brackets) is none { return false }
   nodes = List.filled_by(@tree.slots.size, id => Node { dump: self, id })
-  if @root().kind() is not :map { return nodes.any(node => node.may_hide(name)) }
+  if @root().kind() is not :map { return nodes.any(node => node.may_hold_aside(name)) }
 
-  // Pairs change how all of the text is split, so any other use of the name may be a hidden one.
+  // Pairs change how all of the text is split, so any other use of the name may be an aside's.
   quoted = nodes.sum(node => if node.kind() is :string { node.plain().count(name) } else { 0 })
   text.count(name) > quoted + nodes.count(node => judge_name(node, name) is not none)
 }
 
-fn Node.may_hide(self, name: Str) -> Bool {
+fn Node.may_hold_aside(self, name: Str) -> Bool {
   match @kind() {
     // In a field's value, the x| of x|<User id=7> is taken for the name.
     :record | :list | :map => @name()?.has('|') == true
@@ -38,7 +38,7 @@ fn Node.may_hide(self, name: Str) -> Bool {
     // It may have just the record's name, as it does in 7|Order(id=7) and Order { id: 7 } = 30.
     else => not @is_unread()
       and @plain().contains(name)
-      and (@plain().bytes.find_in(openings) is not none or @is_before_bracket())
+      and (@plain().bytes.find_in(opening_brackets) is not none or @is_before_bracket())
   }
 }
 
@@ -53,20 +53,19 @@ fn Node.inner_opening(self) -> Size? {
   if @dump.tokens[@slot().body - 1].kind is :open(_) { @slot().body - 1 } else { opening }
 }
 
-// The match that the bracket at this token and line starts, if only the opened tree has it.
-fn Reading.hidden_match(self, token: Size, line: Size, query: Query) -> Candidate? {
+// The match that the bracket at this token and line starts, if that's an aside.
+fn Reading.aside_match(self, token: Size, line: Size, query: Query) -> Candidate? {
   claim if result is some(candidate) { query.bears_out(candidate.found) }
 
-  dump = try @opened
-  opened = Reading { ..self, dump }
+  asides = Reading { ..self, dump: try @aside_tree }
   owner = @node(@dump.tree.owners[token])
   if owner.inner_opening() == token and judge_name(owner, try query.name) is not none {
     return none
   }
 
   // Its tokens may differ, since every | outside brackets ends a column there.
-  bracket = opened.dump.tokens.partition_point(it => it.end <= @dump.offset(token))
-  node = opened.node(opened.dump.tree.owners[bracket])
+  bracket = asides.dump.tokens.partition_point(it => it.end <= @dump.offset(token))
+  node = asides.node(asides.dump.tree.owners[bracket])
   if node.inner_opening() != bracket { return none }
-  opened.match_of(node.id, line - opened.dump.plain(node.slot().first, bracket).count("\n"), query)
+  asides.match_of(node.id, line - asides.dump.plain(node.slot().first, bracket).count("\n"), query)
 }

@@ -107,14 +107,16 @@ fn reach(text: Str, wanted: Str) -> Size {
 fn Node.may_run_past(self, wanted: Str) -> Bool {
   if @kind() is :string { return false }
   if @starts_with_string()
-      and is_break(@dump.plain(@slot().body_end, @slot().end))
+      and may_follow_value(@dump.plain(@slot().body_end, @slot().end))
       and @dump.unquoted(@slot().body, @slot().body_end) == wanted {
     return true
   }
 
   // Only a collection's name is unquoted text, as in user=Ann {n=1}.
   unquoted = @dump.plain(@slot().first, @slot().opening else @slot().end)
-  wanted.size < unquoted.size and @plain().strip_prefix(wanted) is some(rest) and is_break(rest)
+  wanted.size < unquoted.size
+    and @plain().strip_prefix(wanted) is some(rest)
+    and may_follow_value(rest)
 }
 
 fn Node.starts_with_string(self) -> Bool {
@@ -122,7 +124,7 @@ fn Node.starts_with_string(self) -> Bool {
 }
 
 // Whether a value could have ended before this rest of it. It can't before the ".5" of 7.5.
-fn is_break(rest: [u8]) -> Bool {
+fn may_follow_value(rest: [u8]) -> Bool {
   rest is [' ' | ',', ..] | [':' | ';' | '.'] | [':' | ';' | '.', ' ' | '\t' | '\r' | '\n', ..]
 }
 

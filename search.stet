@@ -1,4 +1,6 @@
-// Goes through an event's tree and fields, and gathers the collections that match.
+// Goes through an event's tree and fields, and gathers the collections that match. Three things
+// make it read some text again: a string (quoted.stet), an aside (asides.stet), and a sure match in
+// a text that's over its limit (lookahead.stet).
 
 part of dumps
 
@@ -42,8 +44,7 @@ pub fn Event.search(self, key: Str, value: Str, name: Str? = none) -> List<Match
 // read as an event too, and depth counts the strings around it.
 data Reading {
   dump: Frozen<Dump>,
-  // A second tree, for any records that the first has as part of an unquoted value.
-  opened: Frozen<Dump>?,
+  aside_tree: Frozen<Dump>?,
   line: Size,
   depth: Size,
   // The event may be over its limit even if its fields aren't.
@@ -66,9 +67,9 @@ fn search_dump(
 
   dump = shared_tree(parsed, is_cut: cut is not none)
   frames = Frames.new(dump.input.read_part())
-  opened = dump.opened(query)
-  tree = Reading { dump, opened, line, depth, is_over_limit: dump.is_over_limit(), frames }
-  tree.dump.confirm(tree.search_with_fields(query, cut))
+  aside_tree = dump.aside_tree(query)
+  event = Reading { dump, aside_tree, line, depth, is_over_limit: dump.is_over_limit(), frames }
+  event.dump.confirm(event.search_with_fields(query, cut))
 }
 
 fn Reading.search_with_fields(self, query: Query, cut: Size?) -> List<Candidate> {
@@ -77,7 +78,7 @@ fn Reading.search_with_fields(self, query: Query, cut: Size?) -> List<Candidate>
   span = @dump.fields_span() else return @search_root(query) + @search(@dump.span(), query)
   is_cut = cut is some(at) and span.end >= at
   dump = shared_tree(@dump.read_alone(span), is_cut)
-  fields = Reading { ..self, dump, opened: dump.opened(query), start: span.start }
+  fields = Reading { ..self, dump, aside_tree: dump.aside_tree(query), start: span.start }
   own = fields.search_root(query)
 
   // If the whole text is bare pairs, they can only add those that are outside the fields.
@@ -129,7 +130,7 @@ fn Reading.search(self, span: Span, query: Query) -> List<Candidate> {
       if @match_of(node.id, line, query) is some(it) { found.push(it) }
     }
 
-    if token.kind is :open(_) and @hidden_match(index, line, query) is some(it) { found.push(it) }
+    if token.kind is :open(_) and @aside_match(index, line, query) is some(it) { found.push(it) }
   }
 
   found

@@ -14,8 +14,9 @@ pub data Source {
   count_commas: Set<Size> = Set(),
   // What tokenize was given, for the claims to refer to.
   dividers: Set<Size>,
-  // Whether to read bare pairs and unquoted values as a log line is, with no brackets as asides.
-  opens_values: Bool,
+  // Whether to read all of the text as the words of a log line are, so that each aside is a
+  // collection. There are then no bare pairs, and no field's value for a | to be part of.
+  reads_asides: Bool,
 }
 
 // A token, a whole group, a count with commas or a wrapped string, which covers the tokens
@@ -25,23 +26,23 @@ pub data Atom { kind: TokenKind, text: Str, first: Size, end: Size, is_cut: Bool
 
 // A divider is a | or a : that ends a word only because of where it stands. Finding those takes the
 // brackets, so a text that has any is cut into tokens twice.
-pub fn Source.new(text: Str, limit: Size? = none, opens_values: Bool = false) -> Source {
+pub fn Source.new(text: Str, limit: Size? = none, reads_asides: Bool = false) -> Source {
   require (limit else 0) <= text.size
   claim covers(result.tokens, limit else text.size)
   claim result.text == text[..limit else text.size] and result.rest == text[limit else text.size..]
   claim result.tokens == tokenize(text, result.dividers, limit)
   claim result.groups == find_groups(result.text, result.tokens)
 
-  undivided = Source.with_dividers(text, Set(), limit, opens_values)
+  undivided = Source.with_dividers(text, Set(), limit, reads_asides)
   found = dividers.find(undivided)
-  if found.is_empty() { undivided } else { Source.with_dividers(text, found, limit, opens_values) }
+  if found.is_empty() { undivided } else { Source.with_dividers(text, found, limit, reads_asides) }
 }
 
 pub fn Source.with_dividers(
   text: Str,
   take offsets: Set<Size>,
   limit: Size? = none,
-  opens_values: Bool = false,
+  reads_asides: Bool = false,
 ) -> Source {
   require (limit else 0) <= text.size
   claim result.text == text[..limit else text.size] and result.rest == text[limit else text.size..]
@@ -56,7 +57,7 @@ pub fn Source.with_dividers(
     groups: find_groups(text[..size], all),
     tokens: all,
     dividers: offsets,
-    opens_values,
+    reads_asides,
   }
 
   counts.join_thousands(edit source)

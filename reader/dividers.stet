@@ -21,7 +21,7 @@ fn column_ends(source: Source) -> List<Size> {
         if byte == '|' { ends.push(source.offset(token) + at) }
       }
 
-      is_in_value = not source.opens_values and ends_in_key(source, token, atom.text)
+      is_in_value = not source.reads_asides and ends_in_key(source, token, atom.text)
     }
 
     token = atom.end

@@ -6,7 +6,8 @@ import ./names { Head }
 // A collection if it has a head, and otherwise a string or a stretch of other text.
 pub data Segment { range: Range, head: Head? = none }
 
-// Whether an unquoted value has structure in it. The aside in "call me (maybe)" is just more text.
+// Whether an unquoted value has structure in it. An aside, as in "call me (maybe)", is just more
+// text, unless it's the asides that are being read.
 pub fn has_structure(source: Source, atoms: [Atom]) -> Bool {
   has_words = atoms.any(atom => atom.kind is :word)
   for at, atom in atoms {
@@ -15,7 +16,7 @@ pub fn has_structure(source: Source, atoms: [Atom]) -> Bool {
     is_type =
       bracket != :angle and head.name is some(name) and name.bytes.any(byte => byte is 'A'..='Z')
     is_aside = has_words and not is_type and bracket != :curly and names.is_plain(source, atom)
-    if source.opens_values or not is_aside { return true }
+    if source.reads_asides or not is_aside { return true }
   }
 
   false

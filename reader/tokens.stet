@@ -72,12 +72,7 @@ pub fn tokenize(text: [u8], dividers: Set<Size> = Set(), limit: Size? = none) ->
 }
 
 // As much of the token that starts here as lies within the text's first size bytes.
-pub inline fn token_within(
-  text: [u8],
-  start: Size,
-  size: Size,
-  dividers: Set<Size> = Set(),
-) -> Token {
+pub fn token_within(text: [u8], start: Size, size: Size, dividers: Set<Size> = Set()) -> Token {
   require start < size <= text.size
   claim result.start == start and start < result.end <= size
   claim if size == text.size {

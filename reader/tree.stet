@@ -84,7 +84,7 @@ fn Builder.read_top(edit self, source: Source) {
   @tree.slots[0].loss = string_loss(atoms)
   @note_stray_brackets(source, atoms)
   content = trimmed(atoms, 0, atoms.size).of(atoms)
-  if source.opens_values or not starts_with_assignment(content) {
+  if source.reads_asides or not starts_with_assignment(content) {
     return @add_segments(source, 0, content)
   }
 
