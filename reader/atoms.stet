@@ -1,7 +1,8 @@
 // Shows one level of nesting at a time, with each inner group folded into a single atom.
 import ./brackets { Group, find_groups }
+import ./columns
 import ./counts
-import ./dividers
+import ./go
 import ./tokens { Bracket, Token, TokenKind, covers, tokenize }
 
 pub data Source {
@@ -34,13 +35,13 @@ pub fn Source.new(text: Str, limit: Size? = none, reads_asides: Bool = false) ->
   claim result.groups == find_groups(result.text, result.tokens)
 
   undivided = Source.with_dividers(text, Set(), limit, reads_asides)
-  found = dividers.find(undivided)
+  found = Set.of(columns.find_ends(undivided) + go.colons_before_ports(undivided))
   if found.is_empty() { undivided } else { Source.with_dividers(text, found, limit, reads_asides) }
 }
 
 pub fn Source.with_dividers(
   text: Str,
-  take offsets: Set<Size>,
+  take dividers: Set<Size>,
   limit: Size? = none,
   reads_asides: Bool = false,
 ) -> Source {
@@ -50,13 +51,13 @@ pub fn Source.with_dividers(
   claim result.groups == find_groups(result.text, result.tokens)
 
   size = limit else text.size
-  all = tokenize(text, offsets, limit)
+  all = tokenize(text, dividers, limit)
   var source = Source {
     text: text[..size],
     rest: text[size..],
     groups: find_groups(text[..size], all),
     tokens: all,
-    dividers: offsets,
+    dividers,
     reads_asides,
   }
 

@@ -65,21 +65,24 @@ fn split_described(source: Source, atoms: [Atom], setting: Setting) -> Layout {
 }
 
 fn split_evenly(source: Source, atoms: [Atom], setting: Setting) -> Layout {
-  binder = keys.infer_binder(atoms, likely_entries(source, atoms, setting), setting)
+  spacing = go.spacing(atoms, setting)
+  binder = keys.infer_binder(atoms, likely_entries(source, atoms, setting), setting, spacing)
   if binder is none and keyword_pairs(source, atoms, setting) is some(pairs) {
     return Layout { entries: pairs, binder: :space, separator: :space, guess: none }
   }
 
   division = match binder {
+    some(:colon) if spacing.separates => go.divide(atoms, setting)
     some(it) => separators.divide_keyed(source, atoms, setting, it)
     none => separators.divide_keyless(source, atoms, setting)
   }
 
-  entries = match binder {
+  var entries = match binder {
     some(it) => keyed_entries(source, atoms, division, setting, it)
     none => keyless_entries(atoms, division, setting)
   }
 
+  if binder == :colon { spacing.label(edit entries, setting, division.separator) }
   guess: Guess? = if division.is_guess { :separator } else { none }
   Layout { entries, binder, separator: division.separator, guess, hides_mark: division.hides_mark }
 }
@@ -159,30 +162,7 @@ fn keyed_entries(
   }
 
   label_early_ends(edit entries, atoms)
-  if binder is :colon {
-    label_spaced_fields(edit entries, atoms, setting, division.separator)
-  }
-
   entries
-}
-
-// Labels the values that would end elsewhere if the choice for or against Go's style were wrong.
-fn label_spaced_fields(
-  edit entries: List<Entry>,
-  atoms: [Atom],
-  setting: Setting,
-  separator: Separator,
-) {
-  spaced = go.keys_after_spaces(atoms, setting)
-  if spaced.is_empty() or setting.name == "map" { return }
-  if separator is :space and go.may_lack_first_value(atoms) and entries[0].value.is_empty() {
-    entries[0].guess = :value_end
-  }
-
-  for edit entry in entries {
-    next = spaced.get(spaced.partition_point(key => key < entry.value.start)) else break
-    if next < entry.value.end { entry.guess = :separator_in_value }
-  }
 }
 
 // Java doesn't escape quotes, so the string in msg='no', he said, twice' seems to end early. What

@@ -24,13 +24,14 @@ fn Binder.goes_with(self, other: Binder) -> Bool {
 
 // If the range starts with a key, returns the position of its binder.
 pub fn find_binder(atoms: [Atom], range: Range, setting: Setting, wanted: Binder?) -> Size? {
+  is_go_map = setting.go_map is not none
   var has_space = false, is_query = false, has_inner_group = false
   for at in range.start..range.end {
     atom = atoms[at]
     if atom.kind is :comma | :semicolon | :newline { return none }
     if binder_of(atom.kind) is some(binder) and at > range.start {
       // A record's field names have no spaces, though a map's keys may.
-      is_name = not (has_space and setting.is_named() and not setting.is_go_map())
+      is_name = not (has_space and setting.is_named() and not is_go_map)
       binds = match binder {
         :fat_arrow => true
         :space => false
@@ -38,7 +39,8 @@ pub fn find_binder(atoms: [Atom], range: Range, setting: Setting, wanted: Binder
         :equals => is_name and not is_query and not is_padding(atoms, at, setting)
         :colon => is_name
           and not has_inner_group
-          and (is_spaced(atoms, at) or binds_tightly(atoms, range.start, at, setting))
+          and (is_spaced(atoms, at)
+            or binds_tightly(atoms, range.start, at, is_go_map, is_list: setting.is_plain_list()))
       }
 
       if binds and (wanted is none or wanted is some(it) and it.goes_with(binder)) { return at }
@@ -79,32 +81,31 @@ fn is_padding(atoms: [Atom], at: Size, setting: Setting) -> Bool {
   setting.is_plain_list() and atoms.get(at + 1)?.kind == :equals
 }
 
-// A colon with no space after it binds in {Name:Ann}, but not in 10:30, http://x or C:\x.
-fn binds_tightly(atoms: [Atom], start: Size, at: Size, setting: Setting) -> Bool {
-  key = atoms[at - 1]
-  next = atoms[at + 1]
+// A colon with no space after it binds in {Name:Ann}, but not in 10:30, http://x or C:\x. The key
+// starts at the atom start.
+pub fn binds_tightly(
+  atoms: [Atom],
+  start: Size,
+  colon: Size,
+  is_go_map: Bool,
+  is_list: Bool = false,
+) -> Bool {
+  key = atoms[colon - 1]
+  next = atoms[colon + 1]
   if key.is_string() or key.is_group() { return true }
   if next.text.starts_with("//") or next.text.starts_with("\\") { return false }
-  is_numeric = key.text[0].is_digit()
-  is_time = is_numeric and next.text[0].is_digit() and atoms.get(at + 2)?.kind == :colon
-  if setting.is_go_map() {
-    return not is_time and not is_before_seconds(atoms[start..at + 2])
-  }
-
-  if key.kind is not :word or at - start > 1 { return false }
-  next.is_string() or next.is_group() or not (is_numeric or setting.is_plain_list())
-}
-
-// Recognizes the second colon of 12:00:01.
-fn is_before_seconds(start: [Atom]) -> Bool {
-  start is [hours, colon, minutes, _, seconds]
-    and colon.kind is :colon
-    and [hours, minutes].all(it => it.text.bytes is ['0'..='9', '0'..='9'])
-    and seconds.text[0].is_digit()
+  if is_go_map { return go.binds_in_map(atoms, start, colon) }
+  if key.kind is not :word or colon - start > 1 { return false }
+  next.is_string() or next.is_group() or not (key.text[0].is_digit() or is_list)
 }
 
 // Chooses the binder that a group uses, given the parts that its entries might be.
-pub fn infer_binder(atoms: [Atom], parts: [Range], setting: Setting) -> Binder? {
+pub fn infer_binder(
+  atoms: [Atom],
+  parts: [Range],
+  setting: Setting,
+  spacing: go.Spacing,
+) -> Binder? {
   first = try parts.find_where(part => find_binder(atoms, part, setting, none) is not none)
   at = try find_binder(atoms, parts[first], setting, none)
   binder = try binder_of(atoms[at].kind)
@@ -114,7 +115,7 @@ pub fn infer_binder(atoms: [Atom], parts: [Range], setting: Setting) -> Binder? 
   // In {db:host=a, db:port=1}, the colons are part of the keys, unlike those of {Q:a=1,b=2 N:2}.
   if binder is :colon
       and count_keys(atoms, parts, setting, :equals) >= max(votes, 2)
-      and go.keys_after_spaces(atoms, setting).is_empty() {
+      and spacing.keys_after_spaces.is_empty() {
     return :equals
   }
 

@@ -10,8 +10,7 @@ const list_names: List<Text> = [
 // is_empty says that the group has no entries but marks.
 pub fn collection_kind(setting: Setting, layout: Layout, is_empty: Bool) -> Kind {
   binder = layout.binder else return keyless_kind(setting, is_empty)
-  has_fields =
-    setting.is_named() and binder is :equals | :colon | :space and not setting.is_go_map()
+  has_fields = setting.is_named() and binder is :equals | :colon | :space and setting.go_map is none
   if has_fields { :record } else { :map }
 }
 
@@ -22,7 +21,7 @@ fn keyless_kind(setting: Setting, is_empty: Bool) -> Kind {
 
   // Node adds the size, as in Set(2), and Go's slices are named like []int.
   (name, _) = setting.name.cut('(')
-  if setting.is_go_map() or name == "Map" { return :map }
+  if setting.go_map is not none or name == "Map" { return :map }
   is_go_slice = name.starts_with("[") and not name.ends_with("]")
   is_list = setting.bracket is :square or is_go_slice or list_names.any(it => it == name)
   if is_list { :list } else { :record }

@@ -1,7 +1,7 @@
 // Infers what separates a group's entries, and cuts the group there.
 import ./atoms { Atom, Range, Source, cut_at, is_delimited, runs, trimmed }
-import ./go { is_field_at, is_go_style }
-import ./keys { Binder, find_binder, find_short_key, is_spaced }
+import ./go
+import ./keys { Binder, find_binder, find_short_key }
 import ./marks
 import ./scalars
 import ./setting { Separator, Setting }
@@ -27,10 +27,6 @@ pub fn divide(atoms: [Atom], separator: Separator) -> Division {
 
 // Where there are keys, the separator is the first kind that a key follows.
 pub fn divide_keyed(source: Source, atoms: [Atom], setting: Setting, binder: Binder) -> Division {
-  if binder is :colon and is_go_style(atoms, setting) {
-    return Division { separator: :space, parts: cut_before_keys(atoms, setting, binder) }
-  }
-
   // Inside a group that used commas, another separator may be part of a value, such as a cookie.
   // Those have no space before their "=".
   is_airy = atoms.find_where(atom => atom.kind is :equals) is some(at)
@@ -53,7 +49,7 @@ pub fn divide_keyed(source: Source, atoms: [Atom], setting: Setting, binder: Bin
     return Division { separator, parts, is_guess: is_guess and separator is not :comma, hides_mark }
   }
 
-  parts = cut_before_keys(atoms, setting, binder)
+  parts = cut_before_keys(atoms, setting, binder, _ => true)
   is_regular = parts.all(part => has_one_word(atoms, part, setting, binder))
   if parts.size > 1 and (is_regular or setting.bracket is :angle) {
     return Division { separator: :space, parts, is_guess, hides_mark }
@@ -85,19 +81,17 @@ fn is_within_values(
   })
 }
 
-// Cuts at each space that a one-word key follows.
-fn cut_before_keys(atoms: [Atom], setting: Setting, binder: Binder) -> List<Range> {
-  is_go = binder is :colon and is_go_style(atoms, setting)
-  var parts = List<Range>(), has_key = false, next_word: Size = 0
+// Cuts at each space that a one-word key follows, if starts_entry accepts the atom of its binder.
+pub fn cut_before_keys(
+  atoms: [Atom],
+  setting: Setting,
+  binder: Binder,
+  starts_entry: fn(Size) -> Bool,
+) -> List<Range> {
+  var parts = List<Range>(), has_key = false
   for run in runs(atoms) {
     found = find_short_key(atoms, run, setting, binder)
-
-    // In Go's "Err:dial tcp: read: timeout", the later colons are prose, since no field is next.
-    var is_key = found is not none
-    if is_go and found is some(at) and is_spaced(atoms, at) {
-      next_word = go.after_empty_fields(atoms, max(next_word, at + 2))
-      is_key = next_word >= atoms.size or is_field_at(atoms, next_word)
-    }
+    is_key = found is some(at) and starts_entry(at)
 
     // In "{Tags:[a b] Ag", the last word is the start of a key.
     is_fragment = setting.is_cut
@@ -129,7 +123,7 @@ fn has_one_word(atoms: [Atom], part: Range, setting: Setting, binder: Binder) ->
 
 pub fn divide_keyless(source: Source, atoms: [Atom], setting: Setting) -> Division {
   has_comma = atoms.any(atom => atom.kind is :comma)
-  if has_comma and not is_go_struct(atoms, setting) { return divide(atoms, :comma) }
+  if has_comma and not go.is_keyless_struct(atoms, setting) { return divide(atoms, :comma) }
   words = divide_words(source, atoms)
   if words.parts.size > 1 and are_alike(source, atoms, words.parts) { return words }
 
@@ -161,18 +155,6 @@ fn divide_words(source: Source, atoms: [Atom]) -> Division {
   var parts = runs(atoms[..start + 1])
   parts[parts.size - 1].end = end
   Division { separator: :space, parts }
-}
-
-// In Go's {Smith, John [1 2] 7}, a space alone follows the list, so the comma isn't a separator.
-fn is_go_struct(atoms: [Atom], setting: Setting) -> Bool {
-  if setting.is_named() or setting.bracket is not :curly or setting.habit == :comma { return false }
-  for at in 2..atoms.size {
-    follows_group =
-      atoms[at - 2].bracket() is some(:square | :curly) and atoms[at - 1].kind is :space
-    if follows_group and atoms[at].kind is :word | :open(:square | :curly) { return true }
-  }
-
-  false
 }
 
 // Whether the parts are all constants, all strings or all one kind of group, as in [1 2 3].

@@ -1,4 +1,5 @@
 // What's known of a group before its contents are read.
+import ./go { MapStyle }
 import ./tokens { Bracket }
 
 pub type Separator = comma | semicolon | newline | space
@@ -7,6 +8,7 @@ pub data Setting {
   bracket: Bracket,
   // This is empty if the group has no name.
   name: Str,
+  go_map: MapStyle? = none,
   is_cut: Bool,
   // The separator of the nearest group around this one that showed which it uses.
   habit: Separator?,
@@ -15,9 +17,6 @@ pub data Setting {
 }
 
 pub fn Setting.is_named(self) -> Bool { not @name.is_empty() }
-
-// Go prints map[a:1 b:2] and map[string]int{"a":1}.
-pub fn Setting.is_go_map(self) -> Bool { @name == "map" or @name.starts_with("map[") }
 
 // An unnamed […] or (…) is a list, unless it has good evidence of keys.
 pub fn Setting.is_plain_list(self) -> Bool { not @is_named() and @bracket is :square | :round }

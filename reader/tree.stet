@@ -3,6 +3,7 @@
 import ./atoms { Atom, Range, Source, trimmed }
 import ./cuts
 import ./entries { Entry, Layout }
+import ./go
 import ./keys
 import ./kinds
 import ./labels { Guess, Kind, Loss }
@@ -119,7 +120,14 @@ fn Builder.read_collection(edit self, source: Source, pending: Pending) {
   @note_stray_brackets(source, level)
   bracket = group.bracket() else panic("only a group is pending")
   name = copy (@tree.slots[id].name else "")
-  setting = Setting { bracket, name, is_cut: group.is_cut, habit: pending.habit }
+  setting = Setting {
+    bracket,
+    name,
+    go_map: go.map_style(name),
+    is_cut: group.is_cut,
+    habit: pending.habit,
+  }
+
   (atoms, layout) = wrapping.split(source, level, setting)
   @add_entries(source, id, atoms, setting, layout)
   if source.is_padded(group) { @mark_left_out(source, id) }
