@@ -305,7 +305,7 @@ pub fn Node.is_whole(self) -> Bool {
 }
 
 // The choice that was made for this node, if the text could have been read in another way.
-pub fn Node.guess(self) -> Guess? { @slot().guess }
+pub fn Node.guess(self) -> Guess? { @slot().doubt?.guess }
 
 // Whether nothing in this node is missing, guessed or raw, at any depth.
 pub fn Node.is_exact(self) -> Bool {

@@ -6,7 +6,7 @@ part of dumps
 spec fn Node.is_beyond_doubt(self) -> Bool {
   @id < @dump.tree.slots.size
     and @dump.tree.slots[@id].loss is none
-    and @dump.tree.slots[@id].guess is none
+    and @dump.tree.slots[@id].doubt is none
     and not @holds_unclosed()
 }
 

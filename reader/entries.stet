@@ -1,9 +1,9 @@
 // Splits what's between a pair of brackets into entries, and decides which separators are really
 // part of an unquoted value.
 import ./atoms { Atom, Range, Source, cut_at, is_delimited, runs, trimmed }
+import ./doubts { Doubt }
 import ./go
 import ./keys { Binder }
-import ./labels { Guess }
 import ./marks
 import ./separators { Division, is_constant }
 import ./setting { Separator, Setting }
@@ -14,16 +14,19 @@ const digits = ascii_set("0123456789")
 pub data Entry {
   key: Range? = none,
   value: Range,
-  guess: Guess? = none,
+  doubt: Doubt? = none,
   // The text was cut before it could show whether this is a key or more of the last value.
   is_fragment: Bool = false,
 }
+
+pub fn Entry.suspect(edit self, doubt: Doubt) { @doubt = doubts.stronger(@doubt, doubt) }
 
 pub data Layout {
   entries: List<Entry>,
   binder: Binder?,
   separator: Separator,
-  guess: Guess?,
+  // The separator is in doubt.
+  is_guess: Bool = false,
   // A value took in what may be a mark of omission, as in "a=1 b=2, 5 more, c d=3".
   hides_mark: Bool = false,
 }
@@ -68,7 +71,7 @@ fn split_evenly(source: Source, atoms: [Atom], setting: Setting) -> Layout {
   spacing = go.spacing(atoms, setting)
   binder = keys.infer_binder(atoms, likely_entries(source, atoms, setting), setting, spacing)
   if binder is none and keyword_pairs(source, atoms, setting) is some(pairs) {
-    return Layout { entries: pairs, binder: :space, separator: :space, guess: none }
+    return Layout { entries: pairs, binder: :space, separator: :space }
   }
 
   division = match binder {
@@ -83,8 +86,13 @@ fn split_evenly(source: Source, atoms: [Atom], setting: Setting) -> Layout {
   }
 
   if binder == :colon { spacing.label(edit entries, setting, division.separator) }
-  guess: Guess? = if division.is_guess { :separator } else { none }
-  Layout { entries, binder, separator: division.separator, guess, hides_mark: division.hides_mark }
+  Layout {
+    entries,
+    binder,
+    separator: division.separator,
+    is_guess: division.is_guess,
+    hides_mark: division.hides_mark,
+  }
 }
 
 // A mark needn't have a separator before it, as in [1, 2 ... 5 more].
@@ -157,8 +165,8 @@ fn keyed_entries(
 
     value = trimmed(atoms, at + 1, part.end)
     has_separator = division.separator is :space and value.of(atoms).any(atom => atom.is_blank())
-    guess: Guess? = if has_separator { :separator_in_value } else { none }
-    entries.push(Entry { key: trimmed(atoms, part.start, at), value, guess })
+    doubt: Doubt? = if has_separator { :kept_separator } else { none }
+    entries.push(Entry { key: trimmed(atoms, part.start, at), value, doubt })
   }
 
   label_early_ends(edit entries, atoms)
@@ -177,7 +185,7 @@ fn label_early_ends(edit entries: List<Entry>, atoms: [Atom]) {
 
     end = entries[at].value.of(atoms).last() else continue
     if end.kind is :word and quotes.has(end.text[end.text.size - 1]) and last_keyed is some(keyed) {
-      entries[keyed].guess = entries[keyed].guess else :value_end
+      entries[keyed].suspect(:later_quote)
     }
   }
 }
@@ -202,7 +210,7 @@ fn add_keyless(
   if is_wrapped and before.is_empty() {
     last.value = part
   } else if is_at_cut and not is_wrapped {
-    if not stands_alone and not is_constant(before) { last.guess = :value_end }
+    if not stands_alone and not is_constant(before) { last.suspect(:fragment_follows) }
     entries.push(Entry { value: part, is_fragment: true })
   } else if stands_alone {
     entries.push(Entry { value: part })
@@ -213,7 +221,7 @@ fn add_keyless(
 
 fn Entry.extend(edit self, atoms: [Atom], part: Range) {
   @value = trimmed(atoms, @value.start, part.end)
-  @guess = :separator_in_value
+  @suspect(:kept_separator)
 }
 
 // With no keys to go by, a comma is only kept in a value if it's spaced differently from the

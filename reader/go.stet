@@ -142,12 +142,12 @@ pub fn Spacing.label(self, edit fields: List<Entry>, setting: Setting, separator
   spaced = @keys_after_spaces
   if spaced.is_empty() or setting.go_map == :plain { return }
   if separator is :space and @may_lack_first_value and fields[0].value.is_empty() {
-    fields[0].guess = :value_end
+    fields[0].suspect(:go_empty_value)
   }
 
   for edit field in fields {
     next = spaced.get(spaced.partition_point(key => key < field.value.start)) else break
-    if next < field.value.end { field.guess = :separator_in_value }
+    if next < field.value.end { field.suspect(:go_key_in_value) }
   }
 }
 

@@ -78,7 +78,7 @@ fn label_last_value(edit built: Tree, tokens: [Token], rest: [u8]) {
     :comma | :semicolon => if built.slots[owner].children.last() is some(child) {
       edit value = built.slots[child]
       if value.key is not none and value.kind is :text | :mixed {
-        value.guess = value.guess else :value_end
+        value.suspect(:separator_at_limit)
       }
     }
     else => {}

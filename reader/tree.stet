@@ -2,11 +2,12 @@
 // so nothing recurses, however deep the input is.
 import ./atoms { Atom, Range, Source, trimmed }
 import ./cuts
+import ./doubts { Doubt }
 import ./entries { Entry, Layout }
 import ./go
 import ./keys
 import ./kinds
-import ./labels { Guess, Kind, Loss }
+import ./labels { Kind, Loss }
 import ./marks
 import ./names { Head }
 import ./prose
@@ -37,8 +38,10 @@ pub data Slot {
   loss: Loss? = none,
   // Whether it is or holds a mark of omission, which loss doesn't show if it's cut off as well.
   has_mark: Bool = false,
-  guess: Guess? = none,
+  doubt: Doubt? = none,
 }
+
+pub fn Slot.suspect(edit self, doubt: Doubt) { @doubt = doubts.stronger(@doubt, doubt) }
 
 pub data Tree {
   slots: List<Slot>,
@@ -103,7 +106,7 @@ fn Builder.label_inner_pairs(edit self, atoms: [Atom], layout: Layout) {
   for at, entry in layout.entries {
     if not keys.has_later_field(entry.value.of(atoms)) { continue }
     child = @tree.slots[0].children[at]
-    @tree.slots[child].guess = @tree.slots[child].guess else :separator_in_value
+    @tree.slots[child].suspect(:pair_in_value)
   }
 }
 
@@ -135,7 +138,7 @@ fn Builder.read_collection(edit self, source: Source, pending: Pending) {
   edit slot = @tree.slots[id]
   slot.kind = kinds.collection_kind(setting, layout, is_empty)
   if slot.kind is :list | :record and wrapping.may_be_one_string(source, atoms, setting) {
-    slot.guess = slot.guess else :separator
+    slot.suspect(:doubtful_separator)
   }
 
   // In <Map(a -> 1), it's the outer bracket that's cut off.
@@ -153,7 +156,7 @@ fn Builder.label_missing_keys(edit self, map: Id, is_cut: Bool) {
   })
 
   if lacking is none or (is_cut and lacking == children.size - 1) { return }
-  @tree.slots[map].guess = @tree.slots[map].guess else :separator
+  @tree.slots[map].suspect(:doubtful_separator)
 }
 
 // In "Task(note=1) call Bo, id=3)", the record really ends at the stray bracket. So may any group
@@ -178,7 +181,7 @@ fn Builder.mark_left_out(edit self, source: Source, parent: Id) {
     opening = slot.opening else continue
     if slot.name is none and marks.is_class_name(source, opening, slot.end) {
       slot.loss = :abridged
-      slot.guess = :omission
+      slot.suspect(:left_out_object)
     }
   }
 }
@@ -191,7 +194,7 @@ fn Builder.add_entries(
   setting: Setting,
   layout: Layout,
 ) {
-  @tree.slots[id].guess = @tree.slots[id].guess else layout.guess
+  if layout.is_guess { @tree.slots[id].suspect(:doubtful_separator) }
   first_inner = @pending.size
   for entry in layout.entries { @add_entry(source, id, atoms, entry, setting.is_cut) }
 
@@ -232,8 +235,8 @@ fn Builder.add_entry(
   if is_at_cut and not @tree.slots[id].kind.has_own_ending() { @tree.slots[id].loss = :cut_off }
   edit slot = @tree.slots[id]
   slot.key = key
-  if entry.guess is some(guess) and slot.kind is :text | :string | :raw | :mixed {
-    slot.guess = guess
+  if entry.doubt is some(doubt) and slot.kind is :text | :string | :raw | :mixed {
+    slot.suspect(doubt)
   }
 
   @label_kept_comma(id, content)
@@ -247,7 +250,7 @@ fn Builder.label_kept_comma(edit self, id: Id, atoms: [Atom]) {
       or (atom.is_count() and @tree.slots[@tree.owners[atom.first]].kind is not :omitted | :string)
   })
 
-  if keeps_comma { @tree.slots[id].guess = :separator_in_value }
+  if keeps_comma { @tree.slots[id].suspect(:kept_comma) }
 }
 
 // A key can't be a reference, though Perl's $VAR1 is spelled like one.
@@ -282,7 +285,7 @@ fn Builder.add_mixed(edit self, source: Source, parent: Id, atoms: [Atom]) -> Id
     slot.kind is :raw and quoting.has_ambiguous_quote(source, slot.first, slot.end)
   })
 
-  if has_ambiguous_text { @tree.slots[id].guess = :value_end }
+  if has_ambiguous_text { @tree.slots[id].suspect(:doubtful_quote) }
   id
 }
 
@@ -308,13 +311,13 @@ fn Builder.add_scalar(
 ) -> Id {
   id = @add_leaf(source, parent, scalar_kind(source, atoms) else otherwise, atoms, position)
   if quoting.has_doubtful_string(source, position, @tree.slots[id].end) {
-    @tree.slots[id].guess = :value_end
+    @tree.slots[id].suspect(:doubtful_quote)
   }
 
   mark = marks.omission(source, atoms) else marks.omission_within(source, atoms) else return id
   edit slot = @tree.slots[id]
   slot.abridge()
-  if mark.is_guess { slot.guess = :omission }
+  if mark.is_guess { slot.suspect(:doubtful_mark) }
   id
 }
 
@@ -340,7 +343,7 @@ fn Builder.add_leaf(
     if atom.is_string() and atom.end > atom.first + 1 { @tree.wrapped_ends[atom.first] = atom.end }
   }
 
-  if quoting.has_ambiguous_quote(source, first, end) { @tree.slots[id].guess = :value_end }
+  if quoting.has_ambiguous_quote(source, first, end) { @tree.slots[id].suspect(:doubtful_quote) }
   id
 }
 
@@ -358,10 +361,10 @@ fn string_loss(atoms: [Atom]) -> Loss? {
 // The last atom is the group, and any others are its name.
 fn Builder.add_collection(edit self, source: Source, parent: Id, atoms: [Atom], head: Head) -> Id {
   group = atoms[atoms.size - 1]
-  guess: Guess? = if @doubted.has(group.first) {
-    :closing_bracket
+  doubt: Doubt? = if @doubted.has(group.first) {
+    :stray_bracket
   } else if quoting.has_ambiguous_quote(source, atoms[0].first, head.body) {
-    :value_end
+    :doubtful_quote
   } else {
     none
   }
@@ -375,7 +378,7 @@ fn Builder.add_collection(edit self, source: Source, parent: Id, atoms: [Atom], 
     body_end: head.body_end,
     name: head.name,
     parent,
-    guess,
+    doubt,
   })
 
   @own(id, atoms[0].first, head.body)

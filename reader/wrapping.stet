@@ -43,7 +43,7 @@ pub fn split(source: Source, take level: List<Atom>, setting: Setting) -> (List<
   end = trimmed(atoms, 0, atoms.size).end
   is_at_cut = setting.is_cut and runs[runs.size - 1].end == end and not atoms[end - 1].is_cut
   if is_at_cut and layout.separator is :newline {
-    layout.entries[layout.entries.size - 1].guess = :value_end
+    layout.entries[layout.entries.size - 1].suspect(:key_at_cut)
   }
 
   (joined, layout)
