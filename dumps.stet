@@ -19,6 +19,7 @@ import ./reader/atoms { Source }
 import ./reader/brackets { Group, find_groups }
 import ./reader/colors { Input }
 import ./reader/cuts
+import ./reader/endings
 import ./reader/frames { Frames }
 import ./reader/labels
 import ./reader/limits { Parsed }
@@ -137,9 +138,7 @@ fn Node.is_in(self, frames: Frames, shift: Size = 0) -> Bool {
   frames.contain(shift + @dump.offset(@slot().first), shift + end)
 }
 
-fn Node.is_unread(self) -> Bool {
-  @dump.tokens[@slot().first..@slot().end] is [only] and only.kind is :unread
-}
+fn Node.is_unread(self) -> Bool { @slot().is_unread(@dump.tokens) }
 
 fn Node.is_object(self) -> Bool {
   @kind().is_collection() and (@name() is not none or @kind() is :map or @is_incomplete())

@@ -65,7 +65,8 @@ fn search_dump(
 ) -> List<Match> {
   claim every found in result { query.bears_out(found) }
 
-  dump = shared_tree(parsed, is_cut: cut is not none)
+  if cut is not none { parsed.cut_off_bare_pairs() }
+  dump = Frozen.of(parsed)
   frames = Frames.new(dump.input.read_part())
   aside_tree = dump.aside_tree(query)
   event = Reading { dump, aside_tree, line, depth, is_over_limit: dump.is_over_limit(), frames }
@@ -76,8 +77,9 @@ fn Reading.search_with_fields(self, query: Query, cut: Size?) -> List<Candidate>
   claim every candidate in result { query.bears_out(candidate.found) }
 
   span = @dump.fields_span() else return @search_root(query) + @search(@dump.span(), query)
-  is_cut = cut is some(at) and span.end >= at
-  dump = shared_tree(@dump.read_alone(span), is_cut)
+  var parsed = @dump.read_alone(span)
+  if cut is some(at) and span.end >= at { parsed.cut_off_bare_pairs() }
+  dump = Frozen.of(parsed)
   fields = Reading { ..self, dump, aside_tree: dump.aside_tree(query), start: span.start }
   own = fields.search_root(query)
 
@@ -91,15 +93,11 @@ fn Reading.search_with_fields(self, query: Query, cut: Size?) -> List<Candidate>
     + @search(Span { ..@dump.span(), start: span.end }, query)
 }
 
-// Bare pairs have no bracket whose loss would show a cut, so they have to be told of it.
-fn shared_tree(take dump: Dump, is_cut: Bool) -> Frozen<Dump> {
-  if is_cut and dump.root().kind() is :map {
-    dump.tree.slots[0].loss = :cut_off
-    last = dump.root().children().last_where(child => not child.is_unread())?.id
-    if last is some(id) { dump.tree.slots[id].loss = :cut_off }
+// The text of an incomplete string may have been cut, which bare pairs can't show by themselves.
+fn Dump.cut_off_bare_pairs(edit self) {
+  if @root().kind() is :map {
+    endings.cut_off_root(edit @tree.slots, @tokens, :incomplete_string)
   }
-
-  Frozen.of(dump)
 }
 
 fn Reading.has_key_outside(self, span: Span, query: Query) -> Bool {

@@ -32,7 +32,7 @@ pub data Layout {
 }
 
 pub fn split(source: Source, atoms: [Atom], setting: Setting) -> Layout {
-  var layout = if setting.bracket is :angle and setting.is_named() {
+  var layout = if setting.bracket == :angle and setting.is_named() {
     split_described(source, atoms, setting)
   } else {
     split_evenly(source, atoms, setting)
@@ -110,7 +110,7 @@ fn split_off_mark(source: Source, edit entries: List<Entry>, atoms: [Atom]) {
 // In Clojure's {:id 7, :tags []}, keys and values take turns, and a comma can only follow a value.
 fn keyword_pairs(source: Source, atoms: [Atom], setting: Setting) -> List<Entry>? {
   starts_with_keyword = atoms.first_items(3).map(atom => atom.kind) is [:colon, :word, :space]
-  if setting.bracket is not :curly or not starts_with_keyword { return none }
+  if setting.bracket != :curly or not starts_with_keyword { return none }
   var entries = List<Entry>()
   for part in separators.divide(atoms, :comma).parts {
     words = runs(part.of(atoms)).map(word => word.shifted(part.start))
@@ -239,7 +239,7 @@ fn keyless_entries(atoms: [Atom], division: Division, setting: Setting) -> List<
     }
   }
 
-  is_tight_style = tight > spaced or (tight == spaced and setting.bracket is :round)
+  is_tight_style = tight > spaced or (tight == spaced and setting.bracket == :round)
   var entries = List<Entry>()
   for at, part in parts {
     continues = at > 0

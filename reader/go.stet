@@ -51,7 +51,7 @@ pub fn spacing(atoms: [Atom], setting: Setting) -> Spacing {
     }
   }
 
-  if setting.bracket is not :curly { return Spacing {} }
+  if setting.bracket != :curly { return Spacing {} }
   spacing_in_braces(atoms, at => colon_after(atoms, at, is_map))
 }
 
@@ -167,7 +167,7 @@ pub fn binds_in_map(atoms: [Atom], start: Size, colon: Size) -> Bool {
 
 // In {Smith, John [1 2] 7}, a space alone follows the list, so the comma isn't a separator.
 pub fn is_keyless_struct(atoms: [Atom], setting: Setting) -> Bool {
-  if setting.is_named() or setting.bracket is not :curly or setting.habit == :comma { return false }
+  if setting.is_named() or setting.bracket != :curly or setting.habit == :comma { return false }
   for at in 0..atoms.size {
     is_spaced_off = atoms[at..] is [group, space, next, ..]
       and group.bracket() is some(:square | :curly)

@@ -16,13 +16,13 @@ pub fn collection_kind(setting: Setting, layout: Layout, is_empty: Bool) -> Kind
 
 fn keyless_kind(setting: Setting, is_empty: Bool) -> Kind {
   if not setting.is_named() {
-    return if is_empty and setting.bracket is :curly { :map } else { :list }
+    return if is_empty and setting.bracket == :curly { :map } else { :list }
   }
 
   // Node adds the size, as in Set(2), and Go's slices are named like []int.
   (name, _) = setting.name.cut('(')
   if setting.go_map is not none or name == "Map" { return :map }
   is_go_slice = name.starts_with("[") and not name.ends_with("]")
-  is_list = setting.bracket is :square or is_go_slice or list_names.any(it => it == name)
+  is_list = setting.bracket == :square or is_go_slice or list_names.any(it => it == name)
   if is_list { :list } else { :record }
 }

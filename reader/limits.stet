@@ -2,6 +2,7 @@
 import ./atoms { Source }
 import ./brackets { Group }
 import ./cuts
+import ./endings
 import ./tokens { Token, covers }
 import ./tree { Slot, Tree }
 
@@ -40,7 +41,7 @@ pub fn read_up_to_limit(take source: Source) -> Parsed {
 
   var built = tree.build(source), all = take source.tokens
   if not source.rest.is_empty() {
-    cut_last_entry(edit built)
+    endings.cut_off_root(edit built.slots, all, :limit)
     label_last_value(edit built, all, source.rest)
     add_rest(edit built)
     all.push(Token {
@@ -51,12 +52,6 @@ pub fn read_up_to_limit(take source: Source) -> Parsed {
   }
 
   Parsed { tokens: all, groups: take source.groups, tree: built }
-}
-
-// What's outside any bracket has none whose loss would show the cut.
-fn cut_last_entry(edit built: Tree) {
-  last = built.slots[0].children.last() else return
-  if not built.slots[last].kind.has_own_ending() { built.slots[last].loss = :cut_off }
 }
 
 // A value that seems to have ended may go on in the rest.
@@ -101,5 +96,4 @@ fn add_rest(edit built: Tree) {
   root.children.push(id)
   root.end = end
   root.body_end = end
-  root.loss = :cut_off
 }

@@ -32,7 +32,7 @@ pub fn divide_keyed(source: Source, atoms: [Atom], setting: Setting, binder: Bin
   is_airy = atoms.find_where(atom => atom.kind is :equals) is some(at)
     and at > 0
     and atoms[at - 1].is_blank()
-  is_guess = setting.habit == :comma and setting.bracket is not :angle and not is_airy
+  is_guess = setting.habit == :comma and not setting.has_free_text() and not is_airy
   var hides_mark = false
   for separator in [Separator.comma, :semicolon, :newline] {
     parts = divide(atoms, separator).parts
@@ -51,7 +51,7 @@ pub fn divide_keyed(source: Source, atoms: [Atom], setting: Setting, binder: Bin
 
   parts = cut_before_keys(atoms, setting, binder, _ => true)
   is_regular = parts.all(part => has_one_word(atoms, part, setting, binder))
-  if parts.size > 1 and (is_regular or setting.bracket is :angle) {
+  if parts.size > 1 and (is_regular or setting.has_free_text()) {
     return Division { separator: :space, parts, is_guess, hides_mark }
   }
 
@@ -68,7 +68,7 @@ fn is_within_values(
   setting: Setting,
   binder: Binder,
 ) -> Bool {
-  if not setting.is_bare or binder is not :equals or separator is :newline { return false }
+  if not setting.is_bare() or binder is not :equals or separator is :newline { return false }
 
   // A connection string has such keys, as in "Server=db;User ID=sa".
   if separator is :semicolon and parts[0].of(atoms).count(atom => atom.kind is :equals) < 2 {
@@ -138,7 +138,7 @@ pub fn divide_keyless(source: Source, atoms: [Atom], setting: Setting) -> Divisi
   }
 
   // [New York] is two strings in Go and one in Java, so the groups around it have to decide.
-  may_be_words = words.parts.size > 1 and not setting.is_named() and setting.bracket is not :angle
+  may_be_words = words.parts.size > 1 and not setting.is_named() and not setting.has_free_text()
   if may_be_words
       and (setting.habit == :space
         or (setting.habit is none and not is_one_value(atoms, words.parts))) {

@@ -3,6 +3,7 @@
 import ./atoms { Atom, Range, Source, trimmed }
 import ./cuts
 import ./doubts { Doubt }
+import ./endings
 import ./entries { Entry, Layout }
 import ./go
 import ./keys
@@ -14,6 +15,7 @@ import ./prose
 import ./quoting
 import ./scalars
 import ./setting { Separator, Setting }
+import ./tokens { Token }
 import ./wrapping
 
 // The root's is 0.
@@ -42,6 +44,11 @@ pub data Slot {
 }
 
 pub fn Slot.suspect(edit self, doubt: Doubt) { @doubt = doubts.stronger(@doubt, doubt) }
+
+// Whether this is the rest of a text, beyond its limit.
+pub fn Slot.is_unread(self, tokens: [Token]) -> Bool {
+  tokens[@first..@end] is [only] and only.kind is :unread
+}
 
 pub data Tree {
   slots: List<Slot>,
@@ -82,8 +89,7 @@ pub fn build(source: Source) -> Tree {
 }
 
 fn Builder.read_top(edit self, source: Source) {
-  // Pairs with no brackets, as in a logfmt line, may have free text in them like angle brackets'.
-  setting = Setting { bracket: :angle, name: "", is_cut: false, habit: none, is_bare: true }
+  setting = Setting.bare()
   atoms = wrapping.join_at_plus(source, source.atoms(0, source.tokens.size), setting)
   @tree.slots[0].loss = string_loss(atoms)
   @note_stray_brackets(source, atoms)
@@ -196,7 +202,7 @@ fn Builder.add_entries(
 ) {
   if layout.is_guess { @tree.slots[id].suspect(:doubtful_separator) }
   first_inner = @pending.size
-  for entry in layout.entries { @add_entry(source, id, atoms, entry, setting.is_cut) }
+  for entry in layout.entries { @add_entry(source, id, atoms, entry, setting) }
 
   shows_habit = layout.entries.size > 1 or layout.binder is not none or setting.is_named()
   habit: Separator? = if shows_habit { layout.separator } else { setting.habit }
@@ -209,7 +215,7 @@ fn Builder.add_entry(
   parent: Id,
   atoms: [Atom],
   entry: Entry,
-  is_cut: Bool,
+  setting: Setting,
 ) {
   key = entry.key.map(range => @add_key(source, parent, range.of(atoms)))
   content = entry.value.of(atoms)
@@ -223,17 +229,11 @@ fn Builder.add_entry(
   if key is some(it) { @inherit_loss(parent, it) }
   @adopt(parent, id)
 
-  // Only a closing quote or bracket would show that the last value is all there. A mark after it
-  // may be a logger's note about the cut, which is the only sign of one that bare pairs have.
-  rest = trimmed(atoms, entry.value.end, atoms.size).of(atoms)
-  is_at_cut = if rest.is_empty() {
-    is_cut
-  } else {
-    (is_cut or parent == 0) and marks.omission(source, rest) is not none
+  edit slot = @tree.slots[id]
+  if endings.sign_after(source, atoms, entry, setting) is some(sign) {
+    endings.cut_off(edit slot, sign)
   }
 
-  if is_at_cut and not @tree.slots[id].kind.has_own_ending() { @tree.slots[id].loss = :cut_off }
-  edit slot = @tree.slots[id]
   slot.key = key
   if entry.doubt is some(doubt) and slot.kind is :text | :string | :raw | :mixed {
     slot.suspect(doubt)
