@@ -1,18 +1,17 @@
 // Builds the tree from the top down. The nodes are kept in a list and the unread groups on a stack,
-// so nothing recurses, however deep the input is.
+// so nothing recurses, however deep the input is. Each node is handed to labeling.stet once its
+// children are there.
 import ./atoms { Atom, Range, Source, trimmed }
 import ./cuts
 import ./doubts { Doubt }
-import ./endings
 import ./entries { Entry, Layout }
 import ./go
-import ./keys
 import ./kinds
+import ./labeling
 import ./labels { Kind, Loss }
 import ./marks
 import ./names { Head }
 import ./prose
-import ./quoting
 import ./scalars
 import ./setting { Separator, Setting }
 import ./tokens { Token }
@@ -66,12 +65,7 @@ pub spec fn Tree.has_root(self, size: Int) -> Bool {
 // A collection whose entries haven't been read yet, and the first token of the group that has them.
 data Pending { id: Id, group: Size, habit: Separator? = none }
 
-type Builder {
-  tree: Tree,
-  pending: List<Pending> = [],
-  // The first tokens of the groups that may have been closed too early.
-  doubted: Set<Size> = Set(),
-}
+type Builder { tree: Tree, pending: List<Pending> = [] }
   claim @tree.has_root(@tree.owners.size)
 
 pub fn build(source: Source) -> Tree {
@@ -91,29 +85,23 @@ pub fn build(source: Source) -> Tree {
 fn Builder.read_top(edit self, source: Source) {
   setting = Setting.bare()
   atoms = wrapping.join_at_plus(source, source.atoms(0, source.tokens.size), setting)
-  @tree.slots[0].loss = string_loss(atoms)
-  @note_stray_brackets(source, atoms)
   content = trimmed(atoms, 0, atoms.size).of(atoms)
-  if source.reads_asides or not starts_with_assignment(content) {
-    return @add_segments(source, 0, content)
+  if not source.reads_asides and starts_with_assignment(content) {
+    @tree.slots[0].kind = :map
+    (pairs, layout) = wrapping.split(source, copy content, setting)
+    @add_entries(source, 0, pairs, setting, layout)
+    labeling.label_bare_pairs(
+      edit @tree,
+      source,
+      pairs,
+      layout,
+      is_cut: atoms[atoms.size - 1].is_cut,
+    )
+  } else {
+    @add_segments(source, 0, content)
   }
 
-  @tree.slots[0].kind = :map
-  (pairs, layout) = wrapping.split(source, copy content, setting)
-  @add_entries(source, 0, pairs, setting, layout)
-  if layout.hides_mark { @tree.slots[0].abridge() }
-  @label_inner_pairs(pairs, layout)
-  @label_missing_keys(0, is_cut: atoms[atoms.size - 1].is_cut)
-}
-
-// In the bare "user=ann id=7, took=3", the space may separate pairs as well as the comma.
-fn Builder.label_inner_pairs(edit self, atoms: [Atom], layout: Layout) {
-  if layout.binder != :equals or layout.separator is not :comma | :semicolon { return }
-  for at, entry in layout.entries {
-    if not keys.has_later_field(entry.value.of(atoms)) { continue }
-    child = @tree.slots[0].children[at]
-    @tree.slots[child].suspect(:pair_in_value)
-  }
+  labeling.label_root(edit @tree, source, atoms)
 }
 
 // Recognizes "id=7" and "$1 = {…}".
@@ -126,7 +114,6 @@ fn Builder.read_collection(edit self, source: Source, pending: Pending) {
   group = source.atom_at(pending.group)
   level = source.atoms(@tree.slots[id].body, @tree.slots[id].body_end)
   @own_level(id, level)
-  @note_stray_brackets(source, level)
   bracket = group.bracket() else panic("only a group is pending")
   name = copy (@tree.slots[id].name else "")
   setting = Setting {
@@ -139,57 +126,10 @@ fn Builder.read_collection(edit self, source: Source, pending: Pending) {
 
   (atoms, layout) = wrapping.split(source, level, setting)
   @add_entries(source, id, atoms, setting, layout)
-  if source.is_padded(group) { @mark_left_out(source, id) }
   is_empty = @tree.slots[id].children.all(child => @tree.slots[child].kind is :omitted)
-  edit slot = @tree.slots[id]
-  slot.kind = kinds.collection_kind(setting, layout, is_empty)
-  if slot.kind is :list | :record and wrapping.may_be_one_string(source, atoms, setting) {
-    slot.suspect(:doubtful_separator)
-  }
-
-  // In <Map(a -> 1), it's the outer bracket that's cut off.
-  if slot.kind is :map and slot.opening is some(opening) {
-    @label_missing_keys(id, is_cut: source.atom_at(opening).is_cut)
-  }
-}
-
-// The entry with no key in {Smith, John=1} may be part of the one beside it. A mark needs no key,
-// and the last entry of a map that's cut off may have lost its binder.
-fn Builder.label_missing_keys(edit self, map: Id, is_cut: Bool) {
-  children = @tree.slots[map].children
-  lacking = children.find_where(child => {
-    @tree.slots[child].key is none and @tree.slots[child].kind is not :omitted | :circular
-  })
-
-  if lacking is none or (is_cut and lacking == children.size - 1) { return }
-  @tree.slots[map].suspect(:doubtful_separator)
-}
-
-// In "Task(note=1) call Bo, id=3)", the record really ends at the stray bracket. So may any group
-// of that kind that comes before it on its level.
-fn Builder.note_stray_brackets(edit self, source: Source, level: [Atom]) {
-  var has_stray = [false; 4]
-  for _, atom in reverse level {
-    match source.tokens[atom.first].kind {
-      :close(bracket) => has_stray[Int(bracket)] = true
-      :open(bracket) => if has_stray[Int(bracket)] { @doubted.add(atom.first) }
-      else => {}
-    }
-  }
-}
-
-// A printer that pads its brackets would write a real list as [ User ], so [User] is taken for an
-// object that it left out.
-fn Builder.mark_left_out(edit self, source: Source, parent: Id) {
-  for at in 0..@tree.slots[parent].children.size {
-    child = @tree.slots[parent].children[at]
-    edit slot = @tree.slots[child]
-    opening = slot.opening else continue
-    if slot.name is none and marks.is_class_name(source, opening, slot.end) {
-      slot.loss = :abridged
-      slot.suspect(:left_out_object)
-    }
-  }
+  @tree.slots[id].kind = kinds.collection_kind(setting, layout, is_empty)
+  labeling.label_collection(edit @tree, source, id, atoms, setting, layout)
+  if source.is_padded(group) { labeling.label_left_out(edit @tree, source, id) }
 }
 
 fn Builder.add_entries(
@@ -200,23 +140,15 @@ fn Builder.add_entries(
   setting: Setting,
   layout: Layout,
 ) {
-  if layout.is_guess { @tree.slots[id].suspect(:doubtful_separator) }
   first_inner = @pending.size
-  for entry in layout.entries { @add_entry(source, id, atoms, entry, setting) }
+  for entry in layout.entries { @add_entry(source, id, atoms, entry) }
 
   shows_habit = layout.entries.size > 1 or layout.binder is not none or setting.is_named()
   habit: Separator? = if shows_habit { layout.separator } else { setting.habit }
   for edit inner in @pending[first_inner..] { inner.habit = habit }
 }
 
-fn Builder.add_entry(
-  edit self,
-  source: Source,
-  parent: Id,
-  atoms: [Atom],
-  entry: Entry,
-  setting: Setting,
-) {
+fn Builder.add_entry(edit self, source: Source, parent: Id, atoms: [Atom], entry: Entry) {
   key = entry.key.map(range => @add_key(source, parent, range.of(atoms)))
   content = entry.value.of(atoms)
   position = atoms.get(entry.value.start)?.first else atoms[atoms.size - 1].end
@@ -226,38 +158,14 @@ fn Builder.add_entry(
     @add_value(source, parent, content, position)
   }
 
-  if key is some(it) { @inherit_loss(parent, it) }
-  @adopt(parent, id)
-
-  edit slot = @tree.slots[id]
-  if endings.sign_after(source, atoms, entry, setting) is some(sign) {
-    endings.cut_off(edit slot, sign)
-  }
-
-  slot.key = key
-  if entry.doubt is some(doubt) and slot.kind is :text | :string | :raw | :mixed {
-    slot.suspect(doubt)
-  }
-
-  @label_kept_comma(id, content)
-}
-
-// This holds whatever kind of value it is, and however the comma came to be in it. Only a count
-// that's read as part of a mark is let off, and not one in a value such as "Loading... 1,000 more".
-fn Builder.label_kept_comma(edit self, id: Id, atoms: [Atom]) {
-  keeps_comma = atoms.any(atom => {
-    atom.kind is :comma
-      or (atom.is_count() and @tree.slots[@tree.owners[atom.first]].kind is not :omitted | :string)
-  })
-
-  if keeps_comma { @tree.slots[id].suspect(:kept_comma) }
+  @tree.slots[id].key = key
+  @tree.slots[parent].children.push(id)
 }
 
 // A key can't be a reference, though Perl's $VAR1 is spelled like one.
 fn Builder.add_key(edit self, source: Source, parent: Id, atoms: [Atom]) -> Id {
   id = @add_value(source, parent, atoms, atoms[0].first)
   if @tree.slots[id].kind is :circular and not atoms[0].is_group() { @tree.slots[id].kind = :text }
-  @label_kept_comma(id, atoms)
   id
 }
 
@@ -280,12 +188,7 @@ fn Builder.add_mixed(edit self, source: Source, parent: Id, atoms: [Atom]) -> Id
   id = @add(new_slot(parent, :mixed, atoms, atoms[0].first))
   @own_level(id, atoms)
   @add_segments(source, id, atoms)
-  has_ambiguous_text = @tree.slots[id].children.any(child => {
-    slot = @tree.slots[child]
-    slot.kind is :raw and quoting.has_ambiguous_quote(source, slot.first, slot.end)
-  })
-
-  if has_ambiguous_text { @tree.slots[id].suspect(:doubtful_quote) }
+  labeling.label_mixed(edit @tree, source, id, atoms)
   id
 }
 
@@ -297,7 +200,7 @@ fn Builder.add_segments(edit self, source: Source, parent: Id, atoms: [Atom]) {
       none => @add_scalar(source, parent, content, content[0].first, otherwise: :raw)
     }
 
-    @adopt(parent, id)
+    @tree.slots[parent].children.push(id)
   }
 }
 
@@ -310,14 +213,7 @@ fn Builder.add_scalar(
   otherwise: Kind,
 ) -> Id {
   id = @add_leaf(source, parent, scalar_kind(source, atoms) else otherwise, atoms, position)
-  if quoting.has_doubtful_string(source, position, @tree.slots[id].end) {
-    @tree.slots[id].suspect(:doubtful_quote)
-  }
-
-  mark = marks.omission(source, atoms) else marks.omission_within(source, atoms) else return id
-  edit slot = @tree.slots[id]
-  slot.abridge()
-  if mark.is_guess { slot.suspect(:doubtful_mark) }
+  labeling.label_scalar(edit @tree.slots[id], source, atoms)
   id
 }
 
@@ -337,38 +233,24 @@ fn Builder.add_leaf(
   first: Size,
 ) -> Id {
   id = @add(new_slot(parent, kind, atoms, first))
-  end = @tree.slots[id].end
-  @own(id, first, end)
+  @own(id, first, @tree.slots[id].end)
   for atom in atoms {
     if atom.is_string() and atom.end > atom.first + 1 { @tree.wrapped_ends[atom.first] = atom.end }
   }
 
-  if quoting.has_ambiguous_quote(source, first, end) { @tree.slots[id].suspect(:doubtful_quote) }
+  labeling.label_leaf(edit @tree.slots[id], source, atoms)
   id
 }
 
 fn new_slot(parent: Id, kind: Kind, atoms: [Atom], first: Size) -> Slot {
   end = atoms.last()?.end else first
   body_end = if atoms.first()?.is_string() == true { atoms[0].end } else { end }
-  Slot { kind, first, end, body: first, body_end, parent, loss: string_loss(atoms) }
-}
-
-// A wrapped string that ends in a + is cut off, though mark_cuts finds no quote missing.
-fn string_loss(atoms: [Atom]) -> Loss? {
-  if atoms.last()?.kind == :cut_string { :cut_off } else { none }
+  Slot { kind, first, end, body: first, body_end, parent }
 }
 
 // The last atom is the group, and any others are its name.
 fn Builder.add_collection(edit self, source: Source, parent: Id, atoms: [Atom], head: Head) -> Id {
   group = atoms[atoms.size - 1]
-  doubt: Doubt? = if @doubted.has(group.first) {
-    :stray_bracket
-  } else if quoting.has_ambiguous_quote(source, atoms[0].first, head.body) {
-    :doubtful_quote
-  } else {
-    none
-  }
-
   id = @add(Slot {
     kind: :list,  // Reading its entries settles which kind of collection it is.
     first: atoms[0].first,
@@ -378,7 +260,6 @@ fn Builder.add_collection(edit self, source: Source, parent: Id, atoms: [Atom], 
     body_end: head.body_end,
     name: head.name,
     parent,
-    doubt,
   })
 
   @own(id, atoms[0].first, head.body)
@@ -390,22 +271,6 @@ fn Builder.add_collection(edit self, source: Source, parent: Id, atoms: [Atom], 
 fn Builder.add(edit self, take slot: Slot) -> Id {
   @tree.slots.push(slot)
   @tree.slots.size - 1
-}
-
-fn Builder.adopt(edit self, parent: Id, child: Id) {
-  @tree.slots[parent].children.push(child)
-  @inherit_loss(parent, child)
-}
-
-// A mark in or after a value may stand for whole entries too, as in [1, 2...8, 9].
-fn Builder.inherit_loss(edit self, parent: Id, child: Id) {
-  slot = @tree.slots[child]
-  if slot.has_mark and not slot.kind.is_collection() { @tree.slots[parent].abridge() }
-}
-
-fn Slot.abridge(edit self) {
-  @has_mark = true
-  @loss = @loss else :abridged
 }
 
 fn Builder.own(edit self, id: Id, first: Size, end: Size) {
