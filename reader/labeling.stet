@@ -23,7 +23,15 @@ pub fn label_scalar(edit scalar: Slot, source: Source, atoms: [Atom]) {
     scalar.suspect(:doubtful_quote)
   }
 
-  mark = marks.omission(source, atoms) else marks.omission_within(source, atoms) else return
+  // A number, a boolean or a null has no mark in it.
+  if scalar.kind is :number | :boolean | :null { return }
+  found = if scalar.kind is :omitted {
+    marks.omission(source, atoms)
+  } else {
+    marks.omission_within(source, atoms)
+  }
+
+  mark = found else return
   abridge(edit scalar)
   if mark.is_guess { scalar.suspect(:doubtful_mark) }
 }
