@@ -1,6 +1,7 @@
 // Splits what's between a pair of brackets into entries, and decides which separators are really
 // part of an unquoted value.
 import ./atoms { Atom, Range, Source, cut_at, is_delimited, runs, trimmed }
+import ./characters { digits }
 import ./doubts { Doubt }
 import ./go
 import ./keys { Binder }
@@ -8,8 +9,6 @@ import ./marks
 import ./separators { Division, is_constant }
 import ./setting { Separator, Setting }
 import ./tokens { quotes }
-
-const digits = ascii_set("0123456789")
 
 pub data Entry {
   key: Range? = none,

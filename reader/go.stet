@@ -1,12 +1,11 @@
 // Decides where Go's fields start and end. Go puts only a space between them, and no quotes around
 // their values, as in {Name:Smith, John Age:3}. An empty string is printed as in {Name: Age:3}.
 import ./atoms { Atom, Range, Source }
+import ./characters { hex_digits }
 import ./entries { Entry }
 import ./keys { is_spaced }
 import ./separators { Division }
 import ./setting { Separator, Setting }
-
-const hex_digits = ascii_set("0123456789abcdefABCDEF")
 
 // The atoms of a field with no value are its key, a colon and a space.
 const empty_field_size = 3

@@ -1,6 +1,7 @@
 // Recognizes the marks that printers leave for omitted items and circular references.
 import unicode
 import ./atoms { Atom, Source, cut_at, trimmed }
+import ./characters { digits }
 import ./names
 import ./tokens { is_alphanumeric, quotes }
 
@@ -8,7 +9,6 @@ import ./tokens { is_alphanumeric, quotes }
 pub const longest_mark = 80
 
 const punctuation = ascii_set(" .+-*()[]<>")
-const digits = ascii_set("0123456789")
 const django_mark = "'...(remaining elements truncated)...'"
 
 const circular_phrases: List<Text> = [

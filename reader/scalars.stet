@@ -1,10 +1,12 @@
 // Recognizes the spellings that many languages have for numbers, constants and strings.
+import ./characters { hex_digits }
 import ./labels { Kind }
 import ./tokens { quotes }
 
-const digits = ascii_set("0123456789_")
+// A number may be grouped, as in 1_000.
+const grouped_digits = ascii_set("0123456789_")
+
 const octal_digits = ascii_set("01234567")
-const hex_digits = ascii_set("0123456789abcdefABCDEF")
 const number_suffixes: List<Text> = ["", "n", "L", "f", "UL", "u"]
 const special_numbers: List<Text> = ["nan", "inf", "infinity"]
 
@@ -46,11 +48,13 @@ fn without_sign(text: Str) -> Str {
 // Where the decimal number at the start of the text ends, if there is one.
 fn decimal_end(text: [u8]) -> Size? {
   if not (try text.first()).is_digit() { return none }
-  var end = text.skip(0, digits)
-  if text.get(end) == '.' { end = text.skip(end + 1, digits) }
+  var end = text.skip(0, grouped_digits)
+  if text.get(end) == '.' { end = text.skip(end + 1, grouped_digits) }
   if text.get(end) is some('e' | 'E') {
     exponent = if text.get(end + 1) is some('-' | '+') { end + 2 } else { end + 1 }
-    if text.get(exponent) is some(byte) and byte.is_digit() { end = text.skip(exponent, digits) }
+    if text.get(exponent) is some(byte) and byte.is_digit() {
+      end = text.skip(exponent, grouped_digits)
+    }
   }
 
   end

@@ -12,7 +12,7 @@ const months: List<Text> = [
   "Jan", "Feb", "Mar", "Apr", "May", "Jun", "Jul", "Aug", "Sep", "Oct", "Nov", "Dec",
 ]
 
-const levels: List<Text> = [
+pub const levels: List<Text> = [
   "TRACE", "DEBUG", "INFO", "WARN", "WARNING", "ERROR", "FATAL", "CRITICAL",
 ]
 

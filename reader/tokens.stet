@@ -29,11 +29,13 @@ pub const quotes = ascii_set("\"'`")
 
 const whitespace = ascii_set(" \t\r\n")
 const operator_characters = ascii_set("=<>!")
-const hex_digits = ascii_set("0123456789abcdef")
 const class_characters = ascii_set_where(c => is_alphanumeric(c) or c is '.' | '$' | '_')
 const bound_characters = ascii_set("0123456789.-")
 const value_ends = ascii_set(" \t\r\n\u{1b},;:=)]}>.#")
 const emoticons: List<Text> = [":)", ":(", ";)", ":-)", ":-(", ";-)"]
+
+// Java prints a hash in lowercase.
+const java_hash_digits = ascii_set("0123456789abcdef")
 
 // Whether the tokens cover the bytes 0..size in order, with no gap and no overlap.
 pub spec fn covers(tokens: [Token], size: Int) -> Bool {
@@ -235,7 +237,7 @@ fn java_array_end(text: [u8], start: Size) -> Size? {
     else => return none
   }
 
-  end = text.skip(hash, hex_digits)
+  end = text.skip(hash, java_hash_digits)
   if end - hash >= 6 { end } else { none }
 }
 

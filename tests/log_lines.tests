@@ -55,3 +55,7 @@ test "a string that a mark follows is incomplete, wherever it stands" {
     expect strings.map(node => "{node.text()} {node.is_incomplete()}") == ["abc true"]
   }
 }
+
+// README.md lists this gap.
+expect sketch(`FATAL {a=1}`) == `<raw'FATAL' | {a: 1}>`
+  and sketch(`CRITICAL {a=1}`) == "CRITICAL(a: 1)"
