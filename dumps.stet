@@ -48,26 +48,20 @@ pub type Node { dump: read Dump, id: Id }
 // Reads any text. It never fails, since what it can't read is kept in raw nodes. With a limit, so
 // is all that's beyond that many bytes, not counting color codes.
 pub fn parse(text: Str, limit: Size? = none) -> Dump {
-  claim result.source() == text and result.input.plain.bytes == colors.uncolored(text)
-  claim result.is_over_limit()
-    or result.tree == tree.build(Source.new(result.input.plain, result.input.read_size))
+  spec plain = result.input.plain
+  spec source = Source.new(plain, result.input.read_size)
 
-  // So all that's claimed of tokenize and find_groups holds of this Dump.
-  claim result.is_over_limit()
-    or result.tokens == tokenize(
-      result.input.plain,
-      Source.new(result.input.plain, result.input.read_size).dividers,
-      result.input.plain.size,
-    )
-  claim result.is_over_limit() or result.groups == find_groups(result.input.plain, result.tokens)
+  claim result.source() == text and plain.bytes == colors.uncolored(text)
+  claim result.input.read_size == plain.first_bytes(limit else plain.size).size
   claim result.is_over_limit() == is_over(text, limit)
-  claim result.input.read_size
-    == result.input.plain.first_bytes(limit else result.input.plain.size).size
   claim if result.is_over_limit() { result.stops_at(result.input.read_size) }
-  claim result.tree
-    == limits.read_up_to_limit(Source.new(result.input.plain, result.input.read_size)).tree
-  claim result.tokens
-    == limits.read_up_to_limit(Source.new(result.input.plain, result.input.read_size)).tokens
+  claim result.tree == limits.read_up_to_limit(source).tree
+  claim result.tokens == limits.read_up_to_limit(source).tokens
+
+  // So all that's claimed of build, tokenize and find_groups holds of a Dump that's read in full.
+  claim result.is_over_limit() or result.tree == tree.build(source)
+  claim result.is_over_limit() or result.tokens == tokenize(plain, source.dividers, plain.size)
+  claim result.is_over_limit() or result.groups == find_groups(plain, result.tokens)
 
   input = Input.new(text, limit)
   parsed = limits.read_up_to_limit(Source.new(input.plain, input.read_size))
@@ -75,6 +69,10 @@ pub fn parse(text: Str, limit: Size? = none) -> Dump {
 }
 
 inline fn Dump.of(take input: Input, take parsed: Parsed) -> Dump {
+  proved require covers(parsed.tokens, input.plain.size)
+    and parsed.tree.has_root(parsed.tokens.size)
+  proved require cuts.shows_every_cut(parsed.tree.slots, parsed.tokens, parsed.groups)
+
   Dump {
     input,
     tokens: take parsed.tokens,

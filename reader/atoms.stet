@@ -39,6 +39,7 @@ pub fn Source.new(text: Str, limit: Size? = none, reads_asides: Bool = false) ->
   if found.is_empty() { undivided } else { Source.with_dividers(text, found, limit, reads_asides) }
 }
 
+// This cuts the text into tokens once, and looks for no other dividers.
 pub fn Source.with_dividers(
   text: Str,
   take dividers: Set<Size>,

@@ -23,8 +23,10 @@ pub spec fn ends_in_rest(slots: [Slot], token_count: Int) -> Bool {
     and slots[id].end == token_count
 }
 
+// A source with no rest just gets its tree.
 pub fn read_up_to_limit(take source: Source) -> Parsed {
-  proved require covers(source.tokens, source.text.size) and cuts.end_after_starting(source.groups)
+  proved require covers(source.tokens, source.text.size)
+  proved require source.groups.size == source.tokens.size and cuts.end_after_starting(source.groups)
   spec given = old source
   spec start = given.text.size
   spec size = start + given.rest.size

@@ -176,7 +176,7 @@ fn Builder.add_value(edit self, source: Source, parent: Id, atoms: [Atom], posit
   }
 
   if names.head_of(source, atoms, atoms.size - 1) is some(head) and head.start == 0 {
-    return @add_collection(source, parent, atoms, head)
+    return @add_collection(parent, atoms, head)
   }
 
   if prose.has_structure(source, atoms) { return @add_mixed(source, parent, atoms) }
@@ -196,7 +196,7 @@ fn Builder.add_segments(edit self, source: Source, parent: Id, atoms: [Atom]) {
   for segment in prose.segments(source, atoms) {
     content = segment.range.of(atoms)
     id = match segment.head {
-      some(head) => @add_collection(source, parent, content, head)
+      some(head) => @add_collection(parent, content, head)
       none => @add_scalar(source, parent, content, content[0].first, otherwise: :raw)
     }
 
@@ -249,7 +249,7 @@ fn new_slot(parent: Id, kind: Kind, atoms: [Atom], first: Size) -> Slot {
 }
 
 // The last atom is the group, and any others are its name.
-fn Builder.add_collection(edit self, source: Source, parent: Id, atoms: [Atom], head: Head) -> Id {
+fn Builder.add_collection(edit self, parent: Id, atoms: [Atom], head: Head) -> Id {
   group = atoms[atoms.size - 1]
   id = @add(Slot {
     kind: :list,  // Reading its entries settles which kind of collection it is.
