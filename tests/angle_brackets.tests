@@ -1,9 +1,9 @@
 // Angle brackets that hold only a name and its fields, as in <User(id=7)>, make one collection.
 import dumps
 import random
-import ./coverage { expect_nothing_lost }
-import ./noise { noise }
-import ./sketch { sketch }
+import ./helpers/checks { expect_nothing_lost }
+import ./helpers/noise { noise }
+import ./helpers/sketch { sketch }
 
 expect sketch("<User(name='ed', id=7)>") == `User(name: "ed" | id: 7)`
 expect sketch("<User(name='ed', id=7)") == `User(name: "ed" | id: 7)!`

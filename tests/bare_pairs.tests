@@ -1,8 +1,8 @@
 // What separates pairs that have no brackets around them.
 import dumps { Node }
 import random
-import ./found { having, lines }
-import ./sketch { sketch }
+import ./helpers/found { having, lines }
+import ./helpers/sketch { sketch }
 
 test "a comma in one value leaves the other pairs as they are" {
   line = "level=INFO msg=saved regions=eu,us id=7"

@@ -1,5 +1,5 @@
 import dumps
-import ./sketch { sketch }
+import ./helpers/sketch { sketch }
 
 expect sketch(`Point(1, -2.5, [True, None], "a, b]", New York)`)
   == `Point(1 | -2.5 | [True | None] | "a, b]" | 'New York')`

@@ -1,17 +1,15 @@
 // A complete color code takes no room, so color never changes the tree.
-import dumps { Dump, Node }
+import dumps
 import random
-import ./coverage { expect_nothing_lost }
-import ./noise { noise }
-import ./samples { samples }
-import ./sketch { sketch }
-import ./styles { Style, random_printout }
-
-// ␛ stands for the escape character.
-fn colored(text: Str) -> Text { text.replace("␛", "\u{1b}") }
+import ./helpers/checks { expect_nothing_lost }
+import ./helpers/noise { noise }
+import ./helpers/samples { samples }
+import ./helpers/sketch { describe_dump, sketch }
+import ./helpers/styles { Style, random_printout }
+import ./helpers/texts { text_of }
 
 test "a colored record has its name, keys and values" {
-  text = colored(
+  text = text_of(
     "␛[1;35mOrder␛[0m␛[1m(␛[0m␛[33mid␛[0m=␛[1;36m7␛[0m, ␛[33mname␛[0m=␛[32m'Ann'␛[0m␛[1m)␛[0m"
   )
 
@@ -22,8 +20,8 @@ test "a colored record has its name, keys and values" {
 }
 
 test "a colored record in angle brackets is read, and marked if it's cut" {
-  cut = colored("␛[1m<␛[0m␛[95mUser␛[0m id=7")
-  expect sketch(cut + colored("␛[1m>␛[0m")) == "User(id: 7)"
+  cut = text_of("␛[1m<␛[0m␛[95mUser␛[0m id=7")
+  expect sketch(cut + text_of("␛[1m>␛[0m")) == "User(id: 7)"
   expect sketch(cut) == "User(id: 7!)!"
   dump = dumps.parse(cut)
   expect dump.value().loss() == :cut_off and (try dump.value().get("id")).to_int() is none
@@ -31,27 +29,14 @@ test "a colored record in angle brackets is read, and marked if it's cut" {
 
 test "a code inside a string or a number is only in its exact text" {
   dump =
-    dumps.parse(colored("[␛[32m'call me ␛[0m␛[32m(␛[0m␛[32mmaybe␛[0m␛[32m)␛[0m␛[32m'␛[0m, 1␛[0m2]"))
+    dumps.parse(text_of("[␛[32m'call me ␛[0m␛[32m(␛[0m␛[32mmaybe␛[0m␛[32m)␛[0m␛[32m'␛[0m, 1␛[0m2]"))
   expect sketch(dump.source()) == `["call me (maybe)" | 12]` and dump.value().is_exact()
   number = try dump.value().at(1)
-  expect number.to_int() == 12 and number.source() == colored("1␛[0m2")
+  expect number.to_int() == 12 and number.source() == text_of("1␛[0m2")
 }
 
 test "a code that's spelled with a backslash is the string's own data" {
-  expect dumps.parse(`['a\x1b[0mb']`).value().at(0)?.text() == colored("a␛[0mb")
-}
-
-// All that a caller can learn of a node, apart from its exact text and its offsets.
-fn describe(node: Node) -> Text {
-  shape = "{node.kind()} {[node.name()]} {node.child_count()} {[node.loss()]} {[node.guess()]}"
-  value = "{node.text()} {[node.to_int()]} {[node.to_float()]} {[node.to_bool()]}"
-  found =
-    node.children().map(child => node.get(child.key()?.text().trim_prefix(":") else "")?.text())
-  "{shape} {value} {found} {[node.omitted_count()]} {[node.target()?.text()]}"
-}
-
-pub fn reading(dump: Dump) -> List<Text> {
-  dump.root().walk().map(node => describe(node)) + [describe(dump.value()), dump.root().indented()]
+  expect dumps.parse(`['a\x1b[0mb']`).value().at(0)?.text() == text_of("a␛[0mb")
 }
 
 const codes: List<Text> = ["␛[0m", "␛[m", "␛[1;35m", "␛[38;5;196m", "␛[0m␛[32m"]
@@ -63,19 +48,19 @@ fn paint(text: Str, edit rng: random.Rng) -> Painted {
   rarity = [1, 3, 10][rng.below(3)]
   var painted = Painted {}
   for character in text.chars {
-    if rng.below(rarity) == 0 { painted.text.add(colored(codes[rng.below(codes.size)])) }
+    if rng.below(rarity) == 0 { painted.text.add(text_of(codes[rng.below(codes.size)])) }
     for at in 0..character.utf8_size() { painted.places.push(painted.text.size + at) }
     painted.text.push_char(character)
   }
 
-  if rng.below(2) == 0 { painted.text.add(colored("␛[0m")) }
+  if rng.below(2) == 0 { painted.text.add(text_of("␛[0m")) }
   painted
 }
 
 fn expect_color_ignored(text: Str, edit rng: random.Rng) {
   painted = paint(text, edit rng)
   (plain, dump) = (dumps.parse(text), dumps.parse(painted.text))
-  expect reading(dump) == reading(plain)
+  expect describe_dump(dump) == describe_dump(plain)
   expect_nothing_lost(painted.text)
 
   // Each node but the root runs from its first character to its last, in the text that was given.
@@ -109,18 +94,18 @@ test "color doesn't change how a printout is read, whole or cut" (seed: u64) {
 test "color doesn't change how garbage is read" (seed: u64) {
   var rng = random.new(seed)
   for _ in 0..100 {
-    expect_color_ignored(noise(edit rng).replace(colored("␛[0m"), ""), edit rng)
+    expect_color_ignored(noise(edit rng).replace(text_of("␛[0m"), ""), edit rng)
   }
 }
 
 test "a code takes no room in a limit, and is never split by one" (seed: u64) {
   var rng = random.new(seed)
   for _ in 0..100 {
-    text = noise(edit rng).replace(colored("␛[0m"), "")
+    text = noise(edit rng).replace(text_of("␛[0m"), "")
     painted = paint(text, edit rng)
     limit = rng.below(text.size + 2)
     dump = dumps.parse(painted.text, limit)
-    expect reading(dump) == reading(dumps.parse(text, limit))
+    expect describe_dump(dump) == describe_dump(dumps.parse(text, limit))
     expect dump.is_over_limit() == (text.size > limit)
     expect_nothing_lost(painted.text, limit)
     if dump.is_over_limit() {
@@ -134,18 +119,18 @@ test "a code takes no room even inside another, or inside one that isn't complet
   var rng = random.new(seed)
   bits = ["␛", "␛[", "[", "]", "1", ";", "m", "K", "␛[1m", "'", ", "]
   for _ in 0..100 {
-    text = colored(List.filled_by(rng.below(12), _ => bits[rng.below(bits.size)]).join(""))
+    text = text_of(List.filled_by(rng.below(12), _ => bits[rng.below(bits.size)]).join(""))
     painted = paint(text, edit rng).text
-    expect reading(dumps.parse(painted)) == reading(dumps.parse(text))
+    expect describe_dump(dumps.parse(painted)) == describe_dump(dumps.parse(text))
     expect_nothing_lost(painted)
     limit = rng.below(6)
-    expect reading(dumps.parse(painted, limit)) == reading(dumps.parse(text, limit))
+    expect describe_dump(dumps.parse(painted, limit)) == describe_dump(dumps.parse(text, limit))
     expect_nothing_lost(painted, limit)
   }
 }
 
 test "a code between two pieces is whitespace" {
-  text = colored("␛[1mP␛[0mt␛[1m(␛[33m7␛[39m,␛[0m ␛[0m8␛[1m9)␛[0m")
+  text = text_of("␛[1mP␛[0mt␛[1m(␛[33m7␛[39m,␛[0m ␛[0m8␛[1m9)␛[0m")
   dump = dumps.parse(text)
   expect dump.pieces().map(piece => "{piece.role}:{text[piece.start..piece.end]}")
     == [
@@ -161,10 +146,10 @@ test "a code between two pieces is whitespace" {
       "value:8␛[1m9",
       "bracket:)",
       "whitespace:␛[0m",
-    ].map(it => colored(it))
+    ].map(it => text_of(it))
 }
 
 test "other escape sequences, and a code that isn't complete, are ordinary text" {
-  text = colored("[1, 2{each("␛", "␛[", "␛[3", "␛[K", "␛[38:5:1m", "␛(B")}")
+  text = text_of("[1, 2{each("␛", "␛[", "␛[3", "␛[K", "␛[38:5:1m", "␛(B")}")
   expect dumps.parse(text).root().text() == text
 }

@@ -2,12 +2,12 @@
 import dumps
 import json
 import random
-import ./coverage { expect_nothing_lost }
-import ./events { log_of }
-import ./found { having, lines, named, shown }
-import ./samples { samples }
-import ./sketch { sketch }
-import ./styles { Style, random_printout }
+import ./helpers/checks { expect_nothing_lost }
+import ./helpers/found { having, lines, named, shown }
+import ./helpers/samples { samples }
+import ./helpers/sketch { sketch }
+import ./helpers/styles { Style, random_printout }
+import ./helpers/texts { text_of }
 
 test "a record after a column has its own name" {
   dump = dumps.parse("12:00:01|INFO|Order(id=7)")
@@ -106,7 +106,7 @@ test "so is Go's map" {
 
 test "columns may have color" {
   expect lines(having("12:00:01|␛[32mINFO␛[0m|␛[1mid␛[0m=7 n=1", "id", "7")) == "1"
-  dump = dumps.parse(log_of("12:00:01|␛[32mINFO␛[0m|␛[1mOrder␛[0m(id=7)"))
+  dump = dumps.parse(text_of("12:00:01|␛[32mINFO␛[0m|␛[1mOrder␛[0m(id=7)"))
   order = dump.value()
   expect order.kind() is :record and order.name() == "Order" and order.is_exact()
 }

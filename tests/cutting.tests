@@ -1,11 +1,11 @@
 // Rule 2: a collection that was cut short is always marked incomplete.
 import dumps { Node }
 import random
-import ./coverage { expect_nothing_lost }
-import ./noise { noise }
-import ./pairs { Pair, pairs_in }
-import ./samples { samples }
-import ./styles { Style, random_printout }
+import ./helpers/brackets { Pair, pairs_in }
+import ./helpers/checks { expect_nothing_lost }
+import ./helpers/noise { noise }
+import ./helpers/samples { samples }
+import ./helpers/styles { Style, random_printout }
 
 const openings = ascii_set("([\{<\"'")
 

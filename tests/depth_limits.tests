@@ -1,7 +1,7 @@
 // A printer that stops at a depth writes just the class's name, as in { owner: [User] }.
 import dumps
 import random
-import ./sketch { sketch }
+import ./helpers/sketch { sketch }
 
 test "objects that the printer left out are marked" {
   text = `{ a: { b: { owner: [User], n: 1 }, items: [ [Item], [Item] ] } }`

@@ -1,17 +1,13 @@
 // Rule 7: the events are exactly the log, and nothing in one changes how another is read.
 import dumps
 import random
-import ./noise { noise }
+import ./helpers/noise { noise }
+import ./helpers/texts { text_of }
 
-// Spells a log as the tickets do: ⏎ is a line break, ⇥ a tab and ␛ the escape character.
-pub fn log_of(text: Str) -> Text {
-  text.replace("⏎", "\n").replace("⇥", "\t").replace("␛", "\u{1b}")
-}
-
-fn first_lines(log: Str) -> List<Int> { dumps.events(log_of(log)).map(event => Int(event.line)) }
+fn first_lines(log: Str) -> List<Int> { dumps.events(text_of(log)).map(event => Int(event.line)) }
 
 test "an event that's cut off doesn't take in the next" {
-  log = log_of(
+  log = text_of(
     "12:00:01 ERROR lost Order(id=7, to='Smi⏎12:00:02 INFO saved⏎Order(id=8,⏎      to='Ann')⏎WARN: slow"
   )
 
@@ -27,21 +23,21 @@ const mixed_log = `starting⏎[2027-01-08 12:00:01] a⏎␛[31mERROR␛[0m b⏎E
 
 test "a log may mix formats, and its events keep their color" {
   expect first_lines(mixed_log) == [1, 2, 3, 6, 7, 8]
-  log = log_of(mixed_log)
-  expect dumps.events(log).get(2)?.text == log_of("␛[31mERROR␛[0m b⏎ERRORS: 2⏎  INFO c⏎")
+  log = text_of(mixed_log)
+  expect dumps.events(log).get(2)?.text == text_of("␛[31mERROR␛[0m b⏎ERRORS: 2⏎  INFO c⏎")
 }
 
 fn begins_with(line: Str, start: Str) -> Bool { line.starts_with(start) }
 
 test "my own test of a line takes the place of the usual one" {
-  log = log_of(mixed_log)
+  log = text_of(mixed_log)
   expect dumps.events(log, begins_with(_, "ERROR")).map(event => event.line) == [1, 3, 4]
 }
 
 fn is_rule(line: Str) -> Bool { line == "--" }
 
 test "my test sees no color and no line break" {
-  log = log_of("a⏎--⏎b⏎-␛[0m-\r⏎-- ⏎--")
+  log = text_of("a⏎--⏎b⏎-␛[0m-\r⏎-- ⏎--")
   expect dumps.events(log, is_rule).map(event => event.line) == [1, 2, 4, 6]
 }
 
@@ -119,7 +115,7 @@ test "a log is split back into the events that it was made of" (seed: u64) {
   var rng = random.new(seed)
   made = List.filled_by(rng.below(8), _ => {
     indented = noise(edit rng).replace("\n", "\n ")
-    log_of("{starts[rng.below(starts.size)]} {indented}⏎")
+    text_of("{starts[rng.below(starts.size)]} {indented}⏎")
   })
 
   log = made.join("")

@@ -1,12 +1,7 @@
 // An event's fields are the pairs that follow its heading, and read as their text does alone.
-import dumps { Dump }
-import ./events { log_of }
-import ./sketch { sketch }
-
-fn fields_of(event: Str) -> Dump? {
-  log = log_of(event)
-  (try dumps.events(log).first()).fields()
-}
+import ./helpers/found { fields_of }
+import ./helpers/sketch { sketch }
+import ./helpers/texts { text_of }
 
 test "the fields of a line are an exact map" {
   fields = try fields_of(
@@ -50,7 +45,7 @@ test "the fields run from the first key to the next line break outside any colle
   )
 
   fields = try fields_of(marked.replace("§", ""))
-  expect fields.source() == log_of(marked.split_text("§")[1]) and fields.root().kind() is :map
+  expect fields.source() == text_of(marked.split_text("§")[1]) and fields.root().kind() is :map
 }
 
 test "fields that were cut are incomplete" {

@@ -1,7 +1,7 @@
 // Nothing that lies wholly within a stack frame is picked as the printed object.
 import dumps
 import random
-import ./coverage { expect_nothing_lost }
+import ./helpers/checks { expect_nothing_lost }
 
 test "the object is picked, and not a frame of the trace under it" {
   dump = dumps.parse(

@@ -1,8 +1,8 @@
 // Rule 4: an unquoted value that was given a comma is labeled as a guess.
 import dumps { Node }
 import random
-import ./noise { noise }
-import ./sketch { sketch }
+import ./helpers/noise { noise }
+import ./helpers/sketch { sketch }
 
 test "a comma is never kept in a value silently" (seed: u64) {
   var rng = random.new(seed)

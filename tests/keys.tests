@@ -1,5 +1,5 @@
 import dumps
-import ./sketch { sketch }
+import ./helpers/sketch { sketch }
 
 expect sketch("Order(id=7, tags=[a, b])") == "Order(id: 7 | tags: ['a' | 'b'])"
 expect sketch("array([1], dtype=int32)") == "array([1] | dtype: 'int32')"

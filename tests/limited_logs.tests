@@ -1,13 +1,13 @@
 // A limit on how much of each event is read, which its tree, its fields and its searches keep to.
 import dumps { Dump, Event }
 import json
-import ./events { log_of }
-import ./found { having, lines, named, shown }
+import ./helpers/found { fields_of, having, lines, named, shown }
+import ./helpers/texts { text_and_limit, text_of }
 
 const order_log = "INFO Order(id=7)⏎INFO Order(id=8, note='a long, long note',⏎  next=Order(id=9))⏎INFO Order(id=9)⏎"
 
 test "each event has the whole limit to itself" {
-  log = log_of(order_log)
+  log = text_of(order_log)
   events = dumps.events(log, limit: 30).list()
   expect events.map(it => "{it.line} {it.offset} {it.is_over_limit()}")
     == ["1 0 false", "2 17 true", "4 80 false"]
@@ -22,12 +22,12 @@ test "an event's last line break counts" {
 }
 
 test "an event's color codes don't count" {
-  log = log_of("␛[1mINFO␛[0m a␛[0m⏎␛[1mINFO␛[0m ab⏎")
+  log = text_of("␛[1mINFO␛[0m a␛[0m⏎␛[1mINFO␛[0m ab⏎")
   expect dumps.events(log, limit: 7).map(it => it.is_over_limit()) == [false, true]
 }
 
 test "an event that's over the limit can be read again in full" {
-  log = log_of(order_log)
+  log = text_of(order_log)
   whole = Event { ..try dumps.events(log, limit: 30).get(1), limit: none }
   expect not whole.is_over_limit() and lines(whole.search("id", "9")) == "3"
 }
@@ -37,7 +37,7 @@ fn place_of(event: Event) -> Text { "{event.line} {event.offset} {event.text}" }
 fn has_nine(line: Str) -> Bool { line.contains("id=9") }
 
 test "the limit doesn't change the events, and my own test sees all of each line" {
-  log = log_of(order_log)
+  log = text_of(order_log)
   limit = each(0, 3, 30, 1000)
   expect dumps.events(log, limit: limit).map(place_of) == dumps.events(log).map(place_of)
   expect dumps.events(log, has_nine, limit).map(place_of)
@@ -81,16 +81,15 @@ test "a stack frame that the limit falls in is still skipped" {
   expect having("⇥at f id=7 n=1", "id", "7", limit: each(0..15)).is_empty()
 }
 
-// Reads as far as the §.
 fn fields_to(marked: Str) -> Dump? {
-  text = log_of(marked.replace("§", ""))
-  (try dumps.events(text, limit: log_of(marked).cut_text("§").0.size).first()).fields()
+  (text, limit) = text_and_limit(marked)
+  fields_of(text, limit)
 }
 
 test "fields that run to the limit are cut off, and have the rest of the event" {
   rest = each("§34 n=1⏎ more", " §n=1", "§⏎", "⏎§(1)")
   fields = try fields_to("INFO a=1 id=12{rest}")
-  expect fields.source() == log_of("a=1 id=12{rest}".replace("§", ""))
+  expect fields.source() == text_of("a=1 id=12{rest}".replace("§", ""))
   expect fields.is_over_limit() and fields.root().loss() == :cut_off
   expect fields.root().get("a")?.to_int() == 1 and fields.root().get("id")?.loss() == :cut_off
   expect fields.root().get("n") is none

@@ -1,11 +1,11 @@
 // A limit on how much of one text is read.
 import dumps { Dump }
 import random
-import ./colors { reading }
-import ./coverage { expect_nothing_lost }
-import ./noise { noise }
-import ./samples { samples }
-import ./sketch { sketch }
+import ./helpers/checks { expect_nothing_lost }
+import ./helpers/noise { noise }
+import ./helpers/samples { samples }
+import ./helpers/sketch { describe_dump, sketch }
+import ./helpers/texts { text_and_limit }
 
 test "a text that fits isn't over the limit" {
   dump = dumps.parse("INFO Order(id=7, to='Ann')", limit: each(26, 1000))
@@ -49,7 +49,7 @@ test "a text that fits reads exactly as it does with no limit" (seed: u64) {
   for _ in 0..100 {
     text = noise(edit rng)
     (whole, limited) = (dumps.parse(text), dumps.parse(text, limit: text.size + rng.below(2)))
-    expect reading(limited) == reading(whole) and pieces_of(limited) == pieces_of(whole)
+    expect describe_dump(limited) == describe_dump(whole) and pieces_of(limited) == pieces_of(whole)
     expect not limited.is_over_limit()
   }
 }
@@ -78,9 +78,9 @@ test "the rest of garbage is one raw node too" (seed: u64) {
   }
 }
 
-// Reads as far as the §.
 fn sketch_to(marked: Str) -> Text {
-  sketch(marked.replace("§", ""), limit: marked.cut_text("§").0.size)
+  (text, limit) = text_and_limit(marked)
+  sketch(text, limit)
 }
 
 test "a string's commas and brackets don't count, even if only the rest shows that it's one" {

@@ -1,5 +1,5 @@
 import dumps
-import ./sketch { sketch }
+import ./helpers/sketch { sketch }
 
 expect sketch("12:00 ERROR couldn't save order=Order(id=7), giving up")
   == "<raw'12:00 ERROR couldn't save order=' | Order(id: 7) | raw', giving up'>"

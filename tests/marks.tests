@@ -1,8 +1,8 @@
 import dumps
 import random
-import ./coverage { expect_nothing_lost }
-import ./noise { noise }
-import ./sketch { sketch }
+import ./helpers/checks { expect_nothing_lost }
+import ./helpers/noise { noise }
+import ./helpers/sketch { sketch }
 
 fn any_mark() -> Str {
   each(
@@ -158,7 +158,7 @@ const places: List<Text> = [
 ]
 
 // The tree and its counts, with one spelling put for another in the text of its values.
-fn reading(text: Str, spelling: Str, usual: Str) -> Text {
+fn respelled_sketch(text: Str, spelling: Str, usual: Str) -> Text {
   dump = dumps.parse(text)
   "{sketch(text).replace(spelling, usual)} {dump.root().walk().map(node => node.omitted_count())}"
 }
@@ -170,8 +170,8 @@ test "another spelling of a mark reads as the usual one does, wherever it stands
     for place in places + garbage {
       mark = ["§", "§ 5 more", "§ (truncated)", "<§>", "... §", "x§"][rng.below(6)]
       text = place.replace("§", mark.replace("§", form))
-      expect reading(text.replace("§", spelling), spelling, usual)
-        == reading(text.replace("§", usual), spelling, usual)
+      expect respelled_sketch(text.replace("§", spelling), spelling, usual)
+        == respelled_sketch(text.replace("§", usual), spelling, usual)
     }
   }
 }
@@ -222,8 +222,8 @@ test "a mark reads the same with commas in its count as without them" {
       usual = dumps.parse(text.replace("§", bare))
       at = try usual.source().bytes.find_bytes(bare)
       holder = (try usual.pieces().first_where(piece => piece.end > at)).node
-      drawn = reading(text.replace("§", grouped), grouped, bare)
-      expected = reading(usual.source(), grouped, bare)
+      drawn = respelled_sketch(text.replace("§", grouped), grouped, bare)
+      expected = respelled_sketch(usual.source(), grouped, bare)
       expect_nothing_lost(text.replace("§", grouped))
 
       match holder.kind() {

@@ -1,5 +1,5 @@
 import dumps
-import ./sketch { sketch }
+import ./helpers/sketch { sketch }
 
 test "a record's name is found in each language's style" {
   text = each(

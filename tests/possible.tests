@@ -1,5 +1,5 @@
 // A value that was cut, or that ran on, may still be the one that's wanted.
-import ./found { having, lines }
+import ./helpers/found { having, lines }
 
 test "a cut value may be the start of mine, and a cut record may have had my key" {
   log = [

@@ -1,5 +1,5 @@
 // A search finds each collection that matches once, in the order of the text.
-import ./found { having, lines, named, shown }
+import ./helpers/found { having, lines, named, shown }
 
 const cut_and_whole = "12:00:01 ERROR lost Order(id=7, to='Smi⏎12:00:02 INFO saved⏎Order(id=8,⏎      to='Ann')⏎WARN: slow"
 

@@ -2,11 +2,10 @@
 import dumps { Match }
 import json
 import random
-import ./coverage { uncolored }
-import ./events { log_of }
-import ./found { having, named, shown }
-import ./noise { noise }
-import ./styles { Style, random_printout }
+import ./helpers/found { having, named, shown }
+import ./helpers/noise { noise }
+import ./helpers/styles { Style, random_printout }
+import ./helpers/texts { in_strings, text_of, uncolored }
 
 // Each has order 1234 for Annabel, and no other.
 const orders: List<Text> = [
@@ -23,12 +22,6 @@ const pairs: List<Text> = [
   "12:00:01 INFO saved to='Annabel' id=1234",
   "ts=1 regions=eu,us id=1234 path=a;b to=Annabel",
 ]
-
-fn in_strings(text: Str, depth: Int) -> Text {
-  var wrapped = copy text
-  for _ in 0..depth { wrapped = "\{\"n\":1,\"msg\":{json.encode(wrapped)}}" }
-  wrapped
-}
 
 test "a value that was cut anywhere is never sure to be the shorter one" {
   set_time_limit(120s)
@@ -142,9 +135,9 @@ test "no limit makes the start of a value sure, however many strings are around 
   set_time_limit(120s)
   records = longer_records + longer_values.map(it => ("T(n=1, to={it}, m=2)", "Ann"))
   (record, value) = records[each(0..records.size)]
-  for depth in 0..=3 { expect_never_sure(in_strings(log_of(record), depth), value) }
+  for depth in 0..=3 { expect_never_sure(in_strings(text_of(record), depth), value) }
   expect_never_sure(
-    json.encode(log_of(record).char_list().map(it => "{it}\u{1b}[0m").join("")),
+    json.encode(text_of(record).char_list().map(it => "{it}\u{1b}[0m").join("")),
     value,
   )
 }
@@ -185,7 +178,7 @@ test "a value that was cut above a stack trace is possible just if what's left s
   }
 }
 
-fn describe(found: Match, lines_before: Int = 0) -> Text {
+fn describe_match(found: Match, lines_before: Int = 0) -> Text {
   "{found.line + lines_before} {found.is_sure} {found.node().indented()}"
 }
 
@@ -201,10 +194,10 @@ test "what comes before an event, and color, change nothing that's found in it" 
     before = noise(edit rng) + "\n"
     event = "INFO " + noise(edit rng) + in_strings(noise(edit rng), rng.below(3))
     lines = before.count("\n")
-    expected = everything(event).map(it => describe(it, lines))
+    expected = everything(event).map(it => describe_match(it, lines))
     colored = event.char_list().map(it => if rng.below(4) == 0 { "␛[1m{it}" } else { "{it}" })
     found = everything(before + colored.join("")).filter(it => it.line > lines)
-    expect found.map(it => describe(it)) == expected
+    expect found.map(it => describe_match(it)) == expected
   }
 }
 
@@ -214,8 +207,8 @@ test "color changes nothing that's found within a limit" (seed: u64) {
     event = uncolored("INFO " + noise(edit rng) + in_strings(noise(edit rng), rng.below(2)))
     colored = event.char_list().map(it => if rng.below(4) == 0 { "␛[1m{it}" } else { "{it}" })
     limit = rng.below(event.size)
-    expect everything(colored.join(""), limit).map(it => describe(it))
-      == everything(event, limit).map(it => describe(it))
+    expect everything(colored.join(""), limit).map(it => describe_match(it))
+      == everything(event, limit).map(it => describe_match(it))
   }
 }
 
@@ -223,8 +216,8 @@ test "a limit that an event fits within changes nothing that's found in it" (see
   var rng = random.new(seed)
   for _ in 0..20 {
     event = "INFO " + noise(edit rng) + in_strings(noise(edit rng), rng.below(3))
-    expect everything(event, limit: event.size).map(it => describe(it))
-      == everything(event).map(it => describe(it))
+    expect everything(event, limit: event.size).map(it => describe_match(it))
+      == everything(event).map(it => describe_match(it))
   }
 }
 
@@ -327,7 +320,7 @@ test "a name finds the same records, whatever unquoted value they stand in" (see
       "a=$VAR1->b §",
     ] {
       expect records(place.replace("§", message), name) == expected
-      expect records(in_strings(log_of(place.replace("§", message)), 1), name) == expected
+      expect records(in_strings(text_of(place.replace("§", message)), 1), name) == expected
     }
 
     // A | inside brackets ends no column.

@@ -1,11 +1,11 @@
 // Each string's text is searched too, as if it were one event.
 import dumps
 import json
-import ./events { log_of }
-import ./found { having, lines, named, shown }
+import ./helpers/found { having, lines, named, shown }
+import ./helpers/texts { text_of }
 
 test "a record is found in a string that's inside another" {
-  log = log_of(`INFO up⏎{"log":"{\"msg\":\"failed Order(id=7, note='a, b')\"}"}`)
+  log = text_of(`INFO up⏎{"log":"{\"msg\":\"failed Order(id=7, note='a, b')\"}"}`)
   orders = named(log, "Order")
   note = try orders[0].node().get("note")
   expect lines(orders) == "2" and orders[0].node().is_exact()

@@ -1,4 +1,4 @@
-import ./sketch { sketch }
+import ./helpers/sketch { sketch }
 
 test "the same fields are found with any separator" {
   expect sketch("T(a=1{each(", ", ",", "; ", ";", "\n", " ")}b=x)") == "T(a: 1 | b: 'x')"

@@ -1,9 +1,9 @@
 // Go puts only a space between fields, and no quotes around their values.
 import dumps { Node }
 import random
-import ./coverage { expect_nothing_lost }
-import ./found { having, lines }
-import ./sketch { sketch }
+import ./helpers/checks { expect_nothing_lost }
+import ./helpers/found { having, lines }
+import ./helpers/sketch { sketch }
 
 test "a comma and a colon in a value don't make a field" {
   brokers = `{ID:7 Brokers:k1:9092,k2:9092 Topic:orders}`
@@ -65,7 +65,7 @@ const everyday_values: List<Text> = [
   "map[a::80 b:1]",
 ]
 
-fn fields_of(collection: Node) -> List<Text> {
+fn written_fields(collection: Node) -> List<Text> {
   collection.children().map(value => "{value.key()?.source() else "?"}:{value.source()}")
 }
 
@@ -80,7 +80,7 @@ test "exported fields and a map's keys come back, whatever their values are" (se
   for _ in 0..100 {
     fields = random_fields(edit rng, ["ID", "Addr", "Err", "Topic", "N"], least: 3)
     text = ["\{§}", "&\{§}", "map[§]", "got \{§} here"][rng.below(4)].replace("§", fields.join(" "))
-    expect fields_of(dumps.parse(text).value()) == fields
+    expect written_fields(dumps.parse(text).value()) == fields
     expect_nothing_lost(text, limit: rng.below(text.size + 1))
   }
 }
@@ -93,7 +93,7 @@ test "other fields come back, or aren't called exact" (seed: u64) {
     // README.md lists this, which is spelled like {host: db:5432}.
     if fields is ["id:", _] { continue }
     dump = dumps.parse("\{{fields.join(" ")}}")
-    if dump.value().is_exact() { expect fields_of(dump.value()) == fields }
+    if dump.value().is_exact() { expect written_fields(dump.value()) == fields }
   }
 }
 

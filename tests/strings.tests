@@ -2,9 +2,9 @@
 import dumps
 import json
 import random
-import ./coverage { uncolored }
-import ./noise { noise }
-import ./sketch { sketch }
+import ./helpers/noise { noise }
+import ./helpers/sketch { sketch }
+import ./helpers/texts { escaped, uncolored }
 
 // Each § is the inside of a string.
 const templates: List<Text> = [
@@ -29,10 +29,6 @@ fn structure(text: Str) -> List<Text> {
   dump.root().walk().map(node => {
     "{node.kind()} {node.child_count()} {node.key() is none} {node.is_incomplete()} {node.guess() is none}"
   })
-}
-
-pub fn escaped(text: Str) -> Text {
-  text.replace("\\", "\\\\").replace("\"", "\\\"").replace("'", "\\'")
 }
 
 test "what's in a string doesn't change the tree around it" {

@@ -1,10 +1,10 @@
 // A long string that a printer split into quoted parts, one on each line, is one string.
 import dumps
 import random
-import ./coverage { expect_nothing_lost }
-import ./noise { noise }
-import ./strings { escaped }
-import ./sketch { sketch }
+import ./helpers/checks { expect_nothing_lost }
+import ./helpers/noise { noise }
+import ./helpers/sketch { sketch }
+import ./helpers/texts { escaped }
 
 expect sketch("\{'a': 'declined, as the card '\n      'has expired',\n 'b': 1}")
   == `{"a": "declined, as the card has expired" | "b": 1}`

@@ -1,9 +1,15 @@
-// Searches a whole log, which is spelled as the tickets do.
-import dumps { Match }
-import ./events { log_of }
+// Searches a whole log, which is spelled as text_of says.
+import dumps { Dump, Match }
+import ./texts { text_of }
+
+// The fields of the log's first event.
+pub fn fields_of(log: Str, limit: Size? = none) -> Dump? {
+  text = text_of(log)
+  (try dumps.events(text, limit: limit).first()).fields()
+}
 
 pub fn named(log: Str, name: Str, limit: Size? = none) -> List<Match> {
-  text = log_of(log)
+  text = text_of(log)
   dumps.events(text, limit: limit).list().flat_map(event => event.search_by_name(name))
 }
 
@@ -14,7 +20,7 @@ pub fn having(
   name: Str? = none,
   limit: Size? = none,
 ) -> List<Match> {
-  text = log_of(log)
+  text = text_of(log)
   dumps.events(text, limit: limit).list().flat_map(event => event.search(key, value, name))
 }
 

@@ -1,5 +1,5 @@
-// Draws a tree on one line, so that a test can state all of it.
-import dumps { Node }
+// Puts a tree into words, so that a test can state all of it or compare it with another.
+import dumps { Dump, Node }
 
 // A record is Name(…), a list […], a map {…} and a mixed node <…>, with " | " between children.
 // A mark of omission is ~, and a circular reference @.
@@ -33,4 +33,18 @@ fn draw(node: Node) -> Text {
 
 fn draw_key(key: Node) -> Text {
   if key.kind() is :text and key.is_exact() { key.text() } else { draw(key) }
+}
+
+// All that a caller can learn of a node, apart from its exact text and its offsets.
+fn describe_node(node: Node) -> Text {
+  shape = "{node.kind()} {[node.name()]} {node.child_count()} {[node.loss()]} {[node.guess()]}"
+  value = "{node.text()} {[node.to_int()]} {[node.to_float()]} {[node.to_bool()]}"
+  found =
+    node.children().map(child => node.get(child.key()?.text().trim_prefix(":") else "")?.text())
+  "{shape} {value} {found} {[node.omitted_count()]} {[node.target()?.text()]}"
+}
+
+pub fn describe_dump(dump: Dump) -> List<Text> {
+  dump.root().walk().map(node => describe_node(node))
+    + [describe_node(dump.value()), dump.root().indented()]
 }
