@@ -2,6 +2,7 @@
 import dumps
 import random
 import ./helpers/checks { expect_nothing_lost }
+import ./helpers/choices { pick }
 import ./helpers/noise { noise }
 import ./helpers/sketch { sketch }
 
@@ -46,11 +47,11 @@ const fields: List<Text> = [
 test "angle brackets don't change the collection in them" (seed: u64) {
   var rng = random.new(seed)
   for _ in 0..200 {
-    (opening, closing) = [("(", ")"), ("[", "]"), ("\{", "}")][rng.below(3)]
-    inside = if rng.below(2) == 0 { noise(edit rng) } else { copy fields[rng.below(fields.size)] }
-    name = names[rng.below(names.size)]
+    (opening, closing) = pick(edit rng, [("(", ")"), ("[", "]"), ("\{", "}")])
+    inside = if rng.below(2) == 0 { noise(edit rng) } else { pick(edit rng, fields) }
+    name = pick(edit rng, names)
     bare = name + opening + inside + closing
-    around = ["§", "[§, 1]", "T(a=§, b=2)", "got § here"][rng.below(4)]
+    around = pick(edit rng, ["§", "[§, 1]", "T(a=§, b=2)", "got § here"])
 
     // Noise may close the collection early, close one around it or leave it open.
     dump = dumps.parse(around.replace("§", bare))

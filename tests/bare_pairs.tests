@@ -1,6 +1,7 @@
 // What separates pairs that have no brackets around them.
 import dumps { Node }
 import random
+import ./helpers/choices { pick }
 import ./helpers/found { having, lines }
 import ./helpers/sketch { sketch }
 
@@ -33,8 +34,6 @@ expect sketch("a=1,b=x y,c=3") == `{a: 1 | b: 'x y' | c: 3}`
 
 expect sketch("Server=db;Initial Catalog=shop;User ID=sa")
   == `{Server: 'db' | Initial Catalog: 'shop' | User ID: 'sa'}`
-
-fn pick(edit rng: random.Rng, choices: [Text]) -> Text { choices[rng.below(choices.size)] }
 
 // Each pair as it was written, with a ? after it if its value is a guess.
 fn pairs_of(map: Node) -> List<Text> {
@@ -77,7 +76,7 @@ test "keys with spaces are kept if anything else shows the separator" (seed: u64
     expect pairs_of(dumps.parse(pairs.join(pick(edit rng, [";", "; "]))).root()) == pairs
 
     joint = pick(edit rng, [",", ", ", ";", "; "])
-    (opening, closing) = [("\{", "}"), ("[", "]"), ("<", ">")][rng.below(3)]
+    (opening, closing) = pick(edit rng, [("\{", "}"), ("[", "]"), ("<", ">")])
     expect pairs_of(dumps.parse(opening + pairs.join(joint) + closing).value()) == pairs
 
     key = pick(edit rng, ["b", `"b c"`, "[b c]", "b(c d)"])

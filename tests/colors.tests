@@ -2,6 +2,7 @@
 import dumps
 import random
 import ./helpers/checks { expect_nothing_lost }
+import ./helpers/choices { pick }
 import ./helpers/noise { noise }
 import ./helpers/samples { samples }
 import ./helpers/sketch { describe_dump, sketch }
@@ -45,10 +46,10 @@ const codes: List<Text> = ["␛[0m", "␛[m", "␛[1;35m", "␛[38;5;196m", "␛
 data Painted { text: Text = "", places: List<Int> = [] }
 
 fn paint(text: Str, edit rng: random.Rng) -> Painted {
-  rarity = [1, 3, 10][rng.below(3)]
+  rarity = pick(edit rng, [1, 3, 10])
   var painted = Painted {}
   for character in text.chars {
-    if rng.below(rarity) == 0 { painted.text.add(text_of(codes[rng.below(codes.size)])) }
+    if rng.below(rarity) == 0 { painted.text.add(text_of(pick(edit rng, codes))) }
     for at in 0..character.utf8_size() { painted.places.push(painted.text.size + at) }
     painted.text.push_char(character)
   }
@@ -81,9 +82,9 @@ test "color doesn't change how a printout is read, whole or cut" (seed: u64) {
   var rng = random.new(seed)
   for _ in 0..5 {
     printout = if rng.below(2) == 0 {
-      copy samples[rng.below(samples.size)].0
+      pick(edit rng, samples).0
     } else {
-      random_printout(edit rng, Style.all[rng.below(Style.all.size)])
+      random_printout(edit rng, pick(edit rng, Style.all))
     }
 
     expect_color_ignored(printout, edit rng)
@@ -119,7 +120,7 @@ test "a code takes no room even inside another, or inside one that isn't complet
   var rng = random.new(seed)
   bits = ["␛", "␛[", "[", "]", "1", ";", "m", "K", "␛[1m", "'", ", "]
   for _ in 0..100 {
-    text = text_of(List.filled_by(rng.below(12), _ => bits[rng.below(bits.size)]).join(""))
+    text = text_of(List.filled_by(rng.below(12), _ => pick(edit rng, bits)).join(""))
     painted = paint(text, edit rng).text
     expect describe_dump(dumps.parse(painted)) == describe_dump(dumps.parse(text))
     expect_nothing_lost(painted)

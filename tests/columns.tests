@@ -3,6 +3,7 @@ import dumps
 import json
 import random
 import ./helpers/checks { expect_nothing_lost }
+import ./helpers/choices { pick }
 import ./helpers/found { having, lines, named, shown }
 import ./helpers/samples { samples }
 import ./helpers/sketch { sketch }
@@ -46,7 +47,7 @@ const columns: List<Text> = [
 ]
 
 fn random_columns(edit rng: random.Rng) -> Text {
-  List.filled_by(1 + rng.below(4), _ => columns[rng.below(columns.size)] + "|").join("")
+  List.filled_by(1 + rng.below(4), _ => pick(edit rng, columns) + "|").join("")
 }
 
 // Each node that starts at this offset or after it, apart from the root.
@@ -59,7 +60,7 @@ fn nodes_from(text: Str, start: Size) -> List<Text> {
 test "a printout reads the same after any columns as it does alone" (seed: u64) {
   var rng = random.new(seed)
   for printout in samples.map(it => it.0) + Style.all.map(it => random_printout(edit rng, it)) {
-    heading = ["", "a|b\n"][rng.below(2)] + random_columns(edit rng)
+    heading = pick(edit rng, ["", "a|b\n"]) + random_columns(edit rng)
     expect nodes_from(heading + printout, heading.size) == nodes_from(printout, 0)
     expect shown(named(heading.replace("\n", "") + printout, "Item"))
       == shown(named(printout, "Item"))

@@ -1,6 +1,7 @@
 // A printer that stops at a depth writes just the class's name, as in { owner: [User] }.
 import dumps
 import random
+import ./helpers/choices { pick }
 import ./helpers/sketch { sketch }
 
 test "objects that the printer left out are marked" {
@@ -26,7 +27,7 @@ const classes: List<Text> = [
 
 // Prints a random value as Node does, and notes the objects that are too deep to show.
 fn inspect(edit rng: random.Rng, depth: Int, edit left_out: List<Text>) -> Text {
-  class = classes[rng.below(classes.size)]
+  class = pick(edit rng, classes)
   if rng.below(4) == 0 { return "{rng.below(100)}" }
   if depth == 0 {
     left_out.push(class)
@@ -40,7 +41,7 @@ fn inspect(edit rng: random.Rng, depth: Int, edit left_out: List<Text>) -> Text 
     else => ("Map(2) \{", "'k' => ", "}")
   }
 
-  gap = [" ", "\n  ", "\r\n"][rng.below(3)]
+  gap = pick(edit rng, [" ", "\n  ", "\r\n"])
   entries = List.filled_by(1 + rng.below(3), _ => key + inspect(edit rng, depth - 1, edit left_out))
   opening + gap + entries.join("," + gap) + gap + closing
 }

@@ -1,6 +1,7 @@
 // Rule 7: the events are exactly the log, and nothing in one changes how another is read.
 import dumps
 import random
+import ./helpers/choices { pick }
 import ./helpers/noise { noise }
 import ./helpers/texts { text_of }
 
@@ -115,7 +116,7 @@ test "a log is split back into the events that it was made of" (seed: u64) {
   var rng = random.new(seed)
   made = List.filled_by(rng.below(8), _ => {
     indented = noise(edit rng).replace("\n", "\n ")
-    text_of("{starts[rng.below(starts.size)]} {indented}⏎")
+    text_of("{pick(edit rng, starts)} {indented}⏎")
   })
 
   log = made.join("")

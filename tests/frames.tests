@@ -2,6 +2,7 @@
 import dumps
 import random
 import ./helpers/checks { expect_nothing_lost }
+import ./helpers/choices { pick }
 
 test "the object is picked, and not a frame of the trace under it" {
   dump = dumps.parse(
@@ -39,9 +40,7 @@ const places: List<Text> = [
 const margins: List<Text> = ["\t", " ", "    ", "\t\t", "\u{1b}[90m    ", "  \u{1b}[2m"]
 
 fn random_frames(edit rng: random.Rng) -> List<Text> {
-  List.filled_by(rng.below(4), _ => {
-    "{margins[rng.below(margins.size)]}at {places[rng.below(places.size)]}"
-  })
+  List.filled_by(rng.below(4), _ => { "{pick(edit rng, margins)}at {pick(edit rng, places)}" })
 }
 
 test "frames around a line don't change what's picked from it" (seed: u64) {

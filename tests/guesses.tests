@@ -1,6 +1,8 @@
 // Rule 4: an unquoted value that was given a comma is labeled as a guess.
 import dumps { Node }
 import random
+import ./helpers/checks { expect_of }
+import ./helpers/choices { pick }
 import ./helpers/noise { noise }
 import ./helpers/sketch { sketch }
 
@@ -13,9 +15,7 @@ test "a comma is never kept in a value silently" (seed: u64) {
       // A comma between quotes or brackets is no guess.
       is_bare = not node.source().bytes.any(byte => "\"'([\{<".has(byte))
       if node.kind() is :text and is_bare and node.source().has(',') {
-        // This shows the text if it fails.
-        silent = if node.guess() is none { copy text } else { "" }
-        expect silent == ""
+        expect_of(text, node.guess() is not none)
       }
     }
   }
@@ -41,17 +41,15 @@ fn has_outer_comma(node: Node) -> Bool {
 test "no entry of any kind keeps a comma silently, and no key has one" (seed: u64) {
   var rng = random.new(seed)
   for _ in 0..300 {
-    place = ["§", "T(a=§, b=1)", "[§, 1]", "\{A:§ B:1}", "<T §>", "a=§"][rng.below(6)]
-    value = ["", "$VAR1->", "... ", "Foo"][rng.below(4)] + noise(edit rng)
+    place = pick(edit rng, ["§", "T(a=§, b=1)", "[§, 1]", "\{A:§ B:1}", "<T §>", "a=§"])
+    value = pick(edit rng, ["", "$VAR1->", "... ", "Foo"]) + noise(edit rng)
     dump = dumps.parse(place.replace("§", value))
     for node in dump.root().walk() {
       if node.kind() is not :record | :list | :map { continue }
       for child in node.children() {
         is_silent = has_outer_comma(child) and child.guess() is none
         has_comma_in_key = child.key() is some(key) and has_outer_comma(key)
-
-        // This shows the text if it fails.
-        expect (if is_silent or has_comma_in_key { dump.source() } else { "" }) == ""
+        expect_of(dump.source(), not (is_silent or has_comma_in_key))
       }
     }
   }
@@ -67,19 +65,16 @@ const later_values: List<Text> = ["1", "x y", "[1]", "P(1)", "\{k=1}", "<U 1>", 
 test "a record with a closing bracket in its text has all its fields, or a label" (seed: u64) {
   var rng = random.new(seed)
   for _ in 0..200 {
-    (opening, closing) = [("R(", ")"), ("R[", "]"), ("R\{", "}"), ("<R ", ">")][rng.below(4)]
-    fields =
-      List.filled_by(rng.below(4), at => ", f{at}={later_values[rng.below(later_values.size)]}")
-    record = "{opening}note=a{closing}{["", "b", " b"][rng.below(3)]}{fields.join("")}{closing}"
+    (opening, closing) = pick(edit rng, [("R(", ")"), ("R[", "]"), ("R\{", "}"), ("<R ", ">")])
+    fields = List.filled_by(rng.below(4), at => ", f{at}={pick(edit rng, later_values)}")
+    record = "{opening}note=a{closing}{pick(edit rng, ["", "b", " b"])}{fields.join("")}{closing}"
 
     // The brackets around it are of another kind, or they'd take the record's last one.
     around = if closing == "]" { "T(a=§, b=1)" } else { "[§, 1]" }
-    dump = dumps.parse(["§", "got § here", "a=§ b=1", around][rng.below(4)].replace("§", record))
+    dump = dumps.parse(pick(edit rng, ["§", "got § here", "a=§ b=1", around]).replace("§", record))
     node = try dump.root().walk().first_where(node => node.name() == "R")
-
-    // This shows the text if it fails.
     is_silent = node.source() != record and node.guess() != :closing_bracket
-    expect (if is_silent { dump.source() } else { "" }) == ""
+    expect_of(dump.source(), not is_silent)
   }
 }
 
@@ -96,7 +91,7 @@ const unquoted_bits: List<Text> = [
 ]
 
 fn random_bits(edit rng: random.Rng) -> Text {
-  List.filled_by(rng.below(4), _ => unquoted_bits[rng.below(unquoted_bits.size)]).join("")
+  List.filled_by(rng.below(4), _ => pick(edit rng, unquoted_bits)).join("")
 }
 
 test "a record with a string that wasn't escaped is read rightly, or isn't exact" (seed: u64) {
@@ -107,10 +102,8 @@ test "a record with a string that wasn't escaped is read rightly, or isn't exact
     contents[rng.below(3)].add(trouble)
     dump = dumps.parse("T(a='{contents[0]}', b='{contents[1]}', c='{contents[2]}')")
     values = dump.value().children().map(child => copy child.source())
-
-    // This shows the text if it fails.
     is_silent = dump.value().is_exact() and values != contents.map(it => "'{it}'")
-    expect (if is_silent { dump.source() } else { "" }) == ""
+    expect_of(dump.source(), not is_silent)
   }
 }
 
@@ -137,14 +130,13 @@ test "a record with apostrophes in its words has all its fields, or isn't exact"
   var rng = random.new(seed)
   words = ["L'Oreal", "U'", "N'Djamena", "E'er", "L'été", "James'", "O'Brien", "x", "7", "a L'"]
   for _ in 0..300 {
-    fields = List.filled_by(2 + rng.below(3), _ => words[rng.below(words.size)])
-    inside = List.filled_by(fields.size, at => "f{at}={fields[at]}").join([", ", ","][rng.below(2)])
+    fields = List.filled_by(2 + rng.below(3), _ => pick(edit rng, words))
+    inside =
+      List.filled_by(fields.size, at => "f{at}={fields[at]}").join(pick(edit rng, [", ", ","]))
     dump = dumps.parse("T({inside})")
     values = dump.value().children().map(child => copy child.source())
-
-    // This shows the text if it fails.
     is_silent = dump.value().is_exact() and values != fields.map(it => copy it)
-    expect (if is_silent { dump.source() } else { "" }) == ""
+    expect_of(dump.source(), not is_silent)
   }
 }
 
@@ -217,14 +209,14 @@ test "a map is a guess just if one of its entries should have had a key" {
 test "no map has an entry without a key silently" (seed: u64) {
   var rng = random.new(seed)
   for _ in 0..300 {
-    place = [
+    place = pick(edit rng, [
       "§",
       "\{§, b=1}",
       "\{a: 'x', §}",
       "<Map(a -> 'x', §)",
       "[a: 1, b: 2, §]",
       "a='x', b='y', §",
-    ][rng.below(6)]
+    ])
     dump = dumps.parse(place.replace("§", noise(edit rng)))
     for node in dump.root().walk() {
       if node.kind() is not :map or node.guess() is not none { continue }
@@ -232,9 +224,7 @@ test "no map has an entry without a key silently" (seed: u64) {
         is_at_cut = node.loss() == :cut_off and at + 1 == node.child_count()
         is_silent =
           child.key() is none and child.kind() is not :omitted | :circular and not is_at_cut
-
-        // This shows the text if it fails.
-        expect (if is_silent { dump.source() } else { "" }) == ""
+        expect_of(dump.source(), not is_silent)
       }
     }
   }
@@ -255,7 +245,7 @@ test "an escaped quote outside any string labels the node that it's in" (seed: u
   for _ in 0..300 {
     // With no other quotes in the garbage, there are no strings.
     around = List.filled_by(2, _ => noise(edit rng).replace("\"", "").replace("'", ""))
-    place = ["§", "\{§: 1}", "T(a=§, b=1)", "T(a=1, §", "[§(1)]", "<§ a=1>"][rng.below(6)]
+    place = pick(edit rng, ["§", "\{§: 1}", "T(a=§, b=1)", "T(a=1, §", "[§(1)]", "<§ a=1>"])
     text = place.replace("§", around.join(`\"`))
     at = try text.find('"')
     dump = dumps.parse(text)
@@ -265,9 +255,7 @@ test "an escaped quote outside any string labels the node that it's in" (seed: u
       and value.kind() is :mixed
       and value.parent() is not none
       and value.guess() is none
-
-    // This shows the text if it fails.
-    expect (if node.guess() is none or is_value_silent { dump.source() } else { "" }) == ""
+    expect_of(dump.source(), not (node.guess() is none or is_value_silent))
   }
 }
 

@@ -1,6 +1,7 @@
 import dumps
 import random
-import ./helpers/checks { expect_nothing_lost }
+import ./helpers/checks { expect_nothing_lost, expect_of }
+import ./helpers/choices { pick }
 import ./helpers/noise { noise }
 import ./helpers/sketch { sketch }
 
@@ -115,13 +116,11 @@ test "nothing that holds a mark is whole, however it's wrapped" {
   var rng = random.new(1)
   for _ in 0..200 {
     var text = "[1, §]"
-    for _ in 0..1 + rng.below(4) { text = text.replace("§", wrappers[rng.below(wrappers.size)]) }
+    for _ in 0..1 + rng.below(4) { text = text.replace("§", pick(edit rng, wrappers)) }
     start = try text.bytes.find_bytes("§")
     dump = dumps.parse(text.replace("§", mark))
     holders = dump.root().walk().filter(node => node.start() <= start < node.end())
-
-    // This shows the text if it fails.
-    expect (if holders.any(node => node.is_whole()) { dump.source() } else { "" }) == ""
+    expect_of(dump.source(), not holders.any(node => node.is_whole()))
   }
 }
 
@@ -168,7 +167,7 @@ test "another spelling of a mark reads as the usual one does, wherever it stands
   for (form, spelling, usual) in [("§", "⋯", "…"), ("<5 §>", "hidden", "more")] {
     garbage = List.filled_by(50, _ => "{noise(edit rng)}§{noise(edit rng)}")
     for place in places + garbage {
-      mark = ["§", "§ 5 more", "§ (truncated)", "<§>", "... §", "x§"][rng.below(6)]
+      mark = pick(edit rng, ["§", "§ 5 more", "§ (truncated)", "<§>", "... §", "x§"])
       text = place.replace("§", mark.replace("§", form))
       expect respelled_sketch(text.replace("§", spelling), spelling, usual)
         == respelled_sketch(text.replace("§", usual), spelling, usual)
@@ -285,10 +284,10 @@ test "whatever a count stands among, no cut and no limit loses any of the text" 
   set_time_limit(120s)
   var rng = random.new(seed)
   for _ in 0..30 {
-    parts = List.filled_by(5, _ => mark_parts[rng.below(mark_parts.size)])
-    count = ["1,000", "23,456,789"][rng.below(2)]
-    mark = ["<", "...", ""][rng.below(3)] + parts[..2].join("") + count + parts[2..].join("")
-    text = places[rng.below(places.size)].replace("§", mark)
+    parts = List.filled_by(5, _ => pick(edit rng, mark_parts))
+    count = pick(edit rng, ["1,000", "23,456,789"])
+    mark = pick(edit rng, ["<", "...", ""]) + parts[..2].join("") + count + parts[2..].join("")
+    text = pick(edit rng, places).replace("§", mark)
     for end in 0..=text.size {
       expect_nothing_lost(text.first_bytes(end))
       expect_nothing_lost(text, limit: end)

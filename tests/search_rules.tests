@@ -2,6 +2,8 @@
 import dumps { Match }
 import json
 import random
+import ./helpers/checks { expect_of }
+import ./helpers/choices { pick }
 import ./helpers/found { having, named, shown }
 import ./helpers/noise { noise }
 import ./helpers/styles { Style, random_printout }
@@ -125,9 +127,7 @@ fn in_parts(text: Str, at: Size) -> List<Text> {
 fn expect_never_sure(text: Str, value: Str) {
   for limit in 0..=text.size {
     is_sure = having(text, "to", value, limit: limit).any(it => it.is_sure)
-
-    // This shows the text if it fails.
-    expect (if is_sure { "{text} at {limit}" } else { "" }) == ""
+    expect_of("{text} at {limit}", not is_sure)
   }
 }
 
@@ -225,15 +225,13 @@ test "a value that's sure at some limit is there with none" (seed: u64) {
   set_time_limit(120s)
   var rng = random.new(seed)
   for _ in 0..10 {
-    (printed, value) = [("1", "1"), ("a", "a"), ("'a'", "a"), ("[1]", "[1]")][rng.below(4)]
-    start = ["T(x=", "\{x: ", "\{n:1 x:", "<T x=", "x=", "INFO n=1 x="][rng.below(6)]
+    (printed, value) = pick(edit rng, [("1", "1"), ("a", "a"), ("'a'", "a"), ("[1]", "[1]")])
+    start = pick(edit rng, ["T(x=", "\{x: ", "\{n:1 x:", "<T x=", "x=", "INFO n=1 x="])
     log = in_strings(start + printed + noise(edit rng).replace("\n", "\n "), rng.below(3))
     if having(log, "x", value).any(it => it.node().get("x")?.text() == value) { continue }
     for limit in 0..log.size {
       is_sure = having(log, "x", value, limit: limit).any(it => it.is_sure)
-
-      // This shows the text if it fails.
-      expect (if is_sure { "{log} at {limit}" } else { "" }) == ""
+      expect_of("{log} at {limit}", not is_sure)
     }
   }
 }
@@ -244,8 +242,8 @@ const baits: List<Text> = ["Bait(y=2)", " y=2", "⏎y=2", `"Bait(y=2)"`, ", y=2)
 test "nothing that starts beyond the limit is found" (seed: u64) {
   var rng = random.new(seed)
   for _ in 0..100 {
-    start = ["", "INFO ", "n=1 ", "T(n=1"][rng.below(4)] + noise(edit rng).replace("\n", "\n ")
-    log = start + baits[rng.below(baits.size)] + noise(edit rng).replace("\n", "\n ")
+    start = pick(edit rng, ["", "INFO ", "n=1 ", "T(n=1"]) + noise(edit rng).replace("\n", "\n ")
+    log = start + pick(edit rng, baits) + noise(edit rng).replace("\n", "\n ")
     limit = uncolored(start).size
     expect named(log, "Bait", limit).is_empty() and having(log, "y", "2", limit: limit).is_empty()
 
@@ -293,8 +291,7 @@ const keyless_records: List<Text> = [
 fn random_message(edit rng: random.Rng, name: Str) -> Text {
   List
     .filled_by(1 + rng.below(3), _ => {
-      ["saved ", "lost 2 ", "and, "][rng.below(3)]
-        + keyless_records[rng.below(keyless_records.size)]
+      pick(edit rng, ["saved ", "lost 2 ", "and, "]) + pick(edit rng, keyless_records)
     })
     .join(" ")
     .replace("§", name)
@@ -309,7 +306,7 @@ fn records(log: Str, name: Str) -> List<Text> {
 test "a name finds the same records, whatever unquoted value they stand in" (seed: u64) {
   var rng = random.new(seed)
   for _ in 0..20 {
-    name = ["Order", "order"][rng.below(2)]
+    name = pick(edit rng, ["Order", "order"])
     message = random_message(edit rng, name)
     expected = records("INFO {message}", name)
     expect expected.size >= 1
@@ -339,12 +336,10 @@ test "fields hide nothing that a name finds in garbage" (seed: u64) {
     alone = "INFO saved {message}"
     if dumps.events(alone).first()?.fields() is not none { continue }
     count = named(alone, "Foo").size
-
-    // This shows the text if it fails.
     is_hidden = ["INFO req=a1", "req=a1", "n=1 m=2"].any(
       it => named("{it} saved {message}", "Foo").size < count
     )
-    expect (if is_hidden { copy message } else { "" }) == ""
+    expect_of(message, not is_hidden)
   }
 }
 

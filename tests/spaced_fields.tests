@@ -2,6 +2,7 @@
 import dumps { Node }
 import random
 import ./helpers/checks { expect_nothing_lost }
+import ./helpers/choices { pick }
 import ./helpers/found { having, lines }
 import ./helpers/sketch { sketch }
 
@@ -71,7 +72,7 @@ fn written_fields(collection: Node) -> List<Text> {
 
 fn random_fields(edit rng: random.Rng, keys: [Text], least: Size) -> List<Text> {
   keys[..least + rng.below(keys.size - least + 1)].map(
-    key => "{key}:{everyday_values[rng.below(everyday_values.size)]}"
+    key => "{key}:{pick(edit rng, everyday_values)}"
   )
 }
 
@@ -79,7 +80,8 @@ test "exported fields and a map's keys come back, whatever their values are" (se
   var rng = random.new(seed)
   for _ in 0..100 {
     fields = random_fields(edit rng, ["ID", "Addr", "Err", "Topic", "N"], least: 3)
-    text = ["\{§}", "&\{§}", "map[§]", "got \{§} here"][rng.below(4)].replace("§", fields.join(" "))
+    text =
+      pick(edit rng, ["\{§}", "&\{§}", "map[§]", "got \{§} here"]).replace("§", fields.join(" "))
     expect written_fields(dumps.parse(text).value()) == fields
     expect_nothing_lost(text, limit: rng.below(text.size + 1))
   }

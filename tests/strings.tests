@@ -2,6 +2,7 @@
 import dumps
 import json
 import random
+import ./helpers/choices { pick }
 import ./helpers/noise { noise }
 import ./helpers/sketch { sketch }
 import ./helpers/texts { escaped, uncolored }
@@ -103,7 +104,7 @@ test "what's in a string doesn't change the tree of any garbage around it" (seed
   var rng = random.new(seed)
   for _ in 0..200 {
     around = List.filled_by(3, _ => noise(edit rng).replace("\"", "").replace("'", ""))
-    template = around.join([` "§" `, `="§",`, `('§')`, `,L"§"]`, `#"§"}`][rng.below(5)])
+    template = around.join(pick(edit rng, [` "§" `, `="§",`, `('§')`, `,L"§"]`, `#"§"}`]))
     expect structure(template.replace("§", escaped(noise(edit rng))))
       == structure(template.replace("§", "x"))
   }
@@ -139,7 +140,7 @@ const json_bits: List<Text> = [
 test "a JSON string has the text that a JSON parser gives it" (seed: u64) {
   var rng = random.new(seed)
   for _ in 0..100 {
-    inside = List.filled_by(rng.below(6), _ => json_bits[rng.below(json_bits.size)]).join("")
+    inside = List.filled_by(rng.below(6), _ => pick(edit rng, json_bits)).join("")
     expected = json.decode<Text>("\"{inside}\"")
     for (opening, closing) in [("\"", "\""), ("'", "'"), ("b'", "'"), ("\"", "")] {
       string = opening + inside + closing

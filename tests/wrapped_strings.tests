@@ -1,7 +1,8 @@
 // A long string that a printer split into quoted parts, one on each line, is one string.
 import dumps
 import random
-import ./helpers/checks { expect_nothing_lost }
+import ./helpers/checks { expect_nothing_lost, expect_of }
+import ./helpers/choices { pick }
 import ./helpers/noise { noise }
 import ./helpers/sketch { sketch }
 import ./helpers/texts { escaped }
@@ -53,8 +54,8 @@ fn expect_read_as_one(place: Str, joints: [Str], edit rng: random.Rng) {
   parts = List.filled_by(2 + rng.below(3), _ => escaped(noise(edit rng)))
   var wrapped = "'{parts[0]}'"
   for part in parts[1..] {
-    (opening, closing) = [("'", "'"), ("\"", "\""), ("b'", "'")][rng.below(3)]
-    wrapped.add("{joints[rng.below(joints.size)]}{opening}{part}{closing}")
+    (opening, closing) = pick(edit rng, [("'", "'"), ("\"", "\""), ("b'", "'")])
+    wrapped.add("{pick(edit rng, joints)}{opening}{part}{closing}")
   }
 
   text = place.replace("§", wrapped)
@@ -132,15 +133,13 @@ test "a collection of one wrapped string has it whole, or is a guess" (seed: u64
   for name in ["", "Error", "app.Failure", "List", "Map"] {
     for brackets in ["(§)", "[§]", "\{§}", "(\n  §\n)", "(§"] {
       parts = List.filled_by(2 + rng.below(3), _ => "'{escaped(noise(edit rng))}'")
-      printout = name + brackets.replace("§", parts.join(["\n", "\r\n  "][rng.below(2)]))
-      place = ["§", "<§>", "got §", "T(a=1, b=§)"][rng.below(4)]
+      printout = name + brackets.replace("§", parts.join(pick(edit rng, ["\n", "\r\n  "])))
+      place = pick(edit rng, ["§", "<§>", "got §", "T(a=1, b=§)"])
       dump = dumps.parse(if brackets == "(§" { printout } else { place.replace("§", printout) })
       string = try dump.root().walk().first_where(node => node.kind() is :string)
       holder = try string.parent()
-
-      // This shows the text if it fails.
       is_silent = holder.child_count() > 1 and holder.guess() != :separator
-      expect (if is_silent { dump.source() } else { "" }) == ""
+      expect_of(dump.source(), not is_silent)
     }
   }
 }

@@ -2,6 +2,9 @@
 import dumps { Dump, Node }
 import ./texts { uncolored }
 
+// Like a plain expect, but a failure shows the generated text that caused it.
+pub fn expect_of(text: Str, holds: Bool) { expect (text, holds) == (text, true) }
+
 // The nodes that are directly inside this one, in the order of the text.
 fn parts_of(node: Node) -> List<Node> {
   var parts = List<Node>()

@@ -1,5 +1,6 @@
 // Makes the kind of garbage that gets furthest into the parser.
 import random
+import ./choices { pick }
 
 const fragments: List<Text> = [
   "(",
@@ -64,6 +65,6 @@ const fragments: List<Text> = [
 
 pub fn noise(edit rng: random.Rng) -> Text {
   var text = ""
-  for _ in 0..rng.below(25) { text.add(fragments[rng.below(fragments.size)]) }
+  for _ in 0..rng.below(25) { text.add(pick(edit rng, fragments)) }
   text
 }

@@ -1,5 +1,6 @@
 // Prints random values the way that several languages do.
 import random
+import ./choices { pick }
 
 pub type Value = number(Int) | phrase(Text) | list(List<Value>) | record(List<Value>)
 
@@ -27,7 +28,7 @@ pub fn random_record(edit rng: random.Rng, depth: Int) -> Value {
 fn random_value(edit rng: random.Rng, depth: Int) -> Value {
   match rng.below(if depth == 0 { 2 } else { 4 }) {
     0 => :number(rng.below(2000) - 1000)
-    1 => :phrase(phrases[rng.below(phrases.size)])
+    1 => :phrase(pick(edit rng, phrases))
     2 => :list(List.filled_by(rng.below(4), _ => random_value(edit rng, depth - 1)))
     else => random_record(edit rng, depth - 1)
   }
