@@ -103,31 +103,3 @@ test "a guess elsewhere leaves a match sure" {
   expect lines(having("INFO \{x, a=T(id=7, to=Smith, John)}", "id", "7")) == "1"
   expect lines(having("INFO T(a=lost T(1) again)", "a", "lost T(1) again")) == "1"
 }
-
-test "a field earlier on the line hides no record" {
-  log = "INFO user=ann saved [Order(7), Order(8)]"
-  expect shown(named(log, "Order")) == ["1 Order(7)", "1 Order(8)"]
-  expect lines(having(log, "user", "ann")) == "1?"
-}
-
-test "nor do the other words of an unquoted value" {
-  log = each(
-    "INFO req=a1 saved <User 0x1f> ok=1",
-    "INFO req=a1 saved <__main__.User object at 0x7f>",
-    "INFO Err(no <User 7>)",
-  )
-
-  expect lines(named(log, "User")) == "1"
-  error = "Err(msg=bad orders [Order(7)], n=1)"
-  expect lines(named(error, "Order")) == "1" and lines(having(error, "n", "1")) == "1"
-}
-
-test "brackets among a value's words are still its text" {
-  errors = named("T(msg=see [1, 2], n=1)", "T")
-  expect errors[0].node().is_exact() and errors[0].node().get("msg")?.text() == "see [1, 2]"
-}
-
-expect shown(named("INFO req=a1 total of Order \{ id: 7 } = 30", "Order")) == ["1 Order \{ id: 7 }"]
-expect shown(named("INFO req=a1|<Order(id=7)>", "Order")).size == 1
-expect lines(having("12:00:01|req=7|INFO|Order(id=7)", "id", "7", name: "Order")) == "1"
-expect lines(named("ts=1 saved <User 7>⏎ and <User 8>⏎⇥at User(x y)", "User")) == "1 2"

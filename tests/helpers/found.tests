@@ -33,3 +33,14 @@ fn line_of(found: Match) -> Text { "{found.line}{if found.is_sure { "" } else { 
 pub fn shown(matches: [Match]) -> List<Text> {
   matches.map(it => "{line_of(it)} {it.node().text().replace("\n", "⏎").replace("\t", "⇥")}")
 }
+
+pub fn describe_match(found: Match, lines_before: Int = 0) -> Text {
+  "{found.line + lines_before} {found.is_sure} {found.node().indented()}"
+}
+
+// Searches in each way, for what noise is likely to have.
+pub fn everything(log: Str, limit: Size? = none) -> List<Match> {
+  named(log, "Foo", limit)
+    + having(log, "x", "1", limit: limit)
+    + having(log, "x", "a", "Foo", limit)
+}
