@@ -41,13 +41,11 @@ data LaterKeys { after_separators: List<Size> = [], after_spaces: List<Size> = [
 pub fn spacing(atoms: [Atom], setting: Setting) -> Spacing {
   is_map = setting.go_map is not none
   if setting.go_map == :plain {
-    later = later_keys(atoms, at => colon_after(atoms, at, is_map))
+    var later = later_keys(atoms, at => colon_after(atoms, at, is_map))
 
     // A key only comes later if there's room for a field before it.
-    return Spacing {
-      separates: true,
-      keys_after_spaces: later.after_spaces.filter(at => at >= empty_field_size),
-    }
+    later.after_spaces.retain(at => at >= empty_field_size)
+    return Spacing { separates: true, keys_after_spaces: take later.after_spaces }
   }
 
   if setting.bracket != :curly { return Spacing {} }

@@ -3,7 +3,7 @@
 // cut off outranks being abridged.
 import ./atoms { Atom, Source }
 import ./endings
-import ./entries { Layout }
+import ./entries { Entry, Layout }
 import ./keys
 import ./marks
 import ./quoting
@@ -38,7 +38,6 @@ pub fn label_scalar(edit scalar: Slot, source: Source, atoms: [Atom]) {
 
 pub fn label_mixed(edit tree: Tree, source: Source, id: Id, atoms: [Atom]) {
   label_cut_string(edit tree.slots[id], atoms)
-  inherit_marks(edit tree, id)
   has_ambiguous_text = tree.slots[id].children.any(child => {
     slot = tree.slots[child]
     slot.kind is :raw and quoting.has_ambiguous_quote(source, slot.first, slot.end)
@@ -49,19 +48,12 @@ pub fn label_mixed(edit tree: Tree, source: Source, id: Id, atoms: [Atom]) {
 
 pub fn label_root(edit tree: Tree, source: Source, atoms: [Atom]) {
   label_cut_string(edit tree.slots[0], atoms)
-  inherit_marks(edit tree, 0)
   label_stray_brackets(edit tree, source, atoms)
 }
 
 // is_cut says that the text ends inside a string or a group.
-pub fn label_bare_pairs(
-  edit tree: Tree,
-  source: Source,
-  atoms: [Atom],
-  layout: Layout,
-  is_cut: Bool,
-) {
-  label_entries(edit tree, source, 0, atoms, Setting.bare(), layout)
+pub fn label_bare_pairs(edit tree: Tree, atoms: [Atom], layout: Layout, is_cut: Bool) {
+  if layout.is_guess { tree.slots[0].suspect(:doubtful_separator) }
   label_missing_keys(edit tree, 0, is_cut)
   if layout.hides_mark { abridge(edit tree.slots[0]) }
 
@@ -81,15 +73,12 @@ pub fn label_collection(
   setting: Setting,
   layout: Layout,
 ) {
-  label_entries(edit tree, source, id, atoms, setting, layout)
-  inherit_marks(edit tree, id)
   label_stray_brackets(edit tree, source, atoms)
 
   edit slot = tree.slots[id]
   if quoting.has_ambiguous_quote(source, slot.first, slot.body) { slot.suspect(:doubtful_quote) }
-  if slot.kind is :list | :record and wrapping.may_be_one_string(source, atoms, setting) {
-    slot.suspect(:doubtful_separator)
-  }
+  may_be_one = slot.kind is :list | :record and wrapping.may_be_one_string(source, atoms, setting)
+  if layout.is_guess or may_be_one { slot.suspect(:doubtful_separator) }
 
   // In <Map(a -> 1), it's the outer bracket that's cut off.
   if slot.kind is :map and slot.opening is some(opening) {
@@ -111,31 +100,30 @@ pub fn label_left_out(edit tree: Tree, source: Source, padded: Id) {
   }
 }
 
-// The parent has one child for each of the layout's entries.
-fn label_entries(
+// A value and its key, once they're in the group that has these atoms.
+pub fn label_entry(
   edit tree: Tree,
   source: Source,
-  parent: Id,
+  id: Id,
   atoms: [Atom],
+  entry: Entry,
   setting: Setting,
-  layout: Layout,
 ) {
-  if layout.is_guess { tree.slots[parent].suspect(:doubtful_separator) }
-  for at, entry in layout.entries {
-    id = tree.slots[parent].children[at]
-    if entry.key is some(range) and tree.slots[id].key is some(key) {
-      label_kept_comma(edit tree, key, range.of(atoms))
-    }
+  if entry.key is some(range) and tree.slots[id].key is some(key) {
+    label_kept_comma(edit tree, key, range.of(atoms))
+    pass_mark_on(edit tree, key)
+  }
 
-    label_kept_comma(edit tree, id, entry.value.of(atoms))
-    edit value = tree.slots[id]
-    if entry.doubt is some(doubt) and value.kind is :text | :string | :raw | :mixed {
-      value.suspect(doubt)
-    }
+  label_kept_comma(edit tree, id, entry.value.of(atoms))
+  pass_mark_on(edit tree, id)
 
-    if endings.sign_after(source, atoms, entry, setting) is some(sign) {
-      endings.cut_off(edit value, sign)
-    }
+  edit value = tree.slots[id]
+  if entry.doubt is some(doubt) and value.kind is :text | :string | :raw | :mixed {
+    value.suspect(doubt)
+  }
+
+  if endings.sign_after(source, atoms, entry, setting) is some(sign) {
+    endings.cut_off(edit value, sign)
   }
 }
 
@@ -184,16 +172,12 @@ fn label_cut_string(edit slot: Slot, atoms: [Atom]) {
 }
 
 // A mark in or after a key or a value may stand for whole entries too, as in [1, 2...8, 9].
-fn inherit_marks(edit tree: Tree, parent: Id) {
-  has_mark = tree.slots[parent].children.any(id => {
-    child = tree.slots[id]
-    passes_mark_on(child) or (child.key is some(key) and passes_mark_on(tree.slots[key]))
-  })
-
-  if has_mark { abridge(edit tree.slots[parent]) }
+pub fn pass_mark_on(edit tree: Tree, child: Id) {
+  slot = tree.slots[child]
+  if slot.has_mark and not slot.kind.is_collection() and slot.parent is some(parent) {
+    abridge(edit tree.slots[parent])
+  }
 }
-
-fn passes_mark_on(slot: Slot) -> Bool { slot.has_mark and not slot.kind.is_collection() }
 
 fn abridge(edit slot: Slot) {
   slot.has_mark = true

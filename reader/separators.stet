@@ -122,6 +122,8 @@ fn has_one_word(atoms: [Atom], part: Range, setting: Setting, binder: Binder) ->
 }
 
 pub fn divide_keyless(source: Source, atoms: [Atom], setting: Setting) -> Division {
+  // One atom leaves no choice of separator.
+  if atoms.size <= 1 { return divide(atoms, :comma) }
   has_comma = atoms.any(atom => atom.kind is :comma)
   if has_comma and not go.is_keyless_struct(atoms, setting) { return divide(atoms, :comma) }
   words = divide_words(source, atoms)

@@ -90,13 +90,7 @@ fn Builder.read_top(edit self, source: Source) {
     @tree.slots[0].kind = :map
     (pairs, layout) = wrapping.split(source, copy content, setting)
     @add_entries(source, 0, pairs, setting, layout)
-    labeling.label_bare_pairs(
-      edit @tree,
-      source,
-      pairs,
-      layout,
-      is_cut: atoms[atoms.size - 1].is_cut,
-    )
+    labeling.label_bare_pairs(edit @tree, pairs, layout, is_cut: atoms[atoms.size - 1].is_cut)
   } else {
     @add_segments(source, 0, content)
   }
@@ -141,14 +135,17 @@ fn Builder.add_entries(
   layout: Layout,
 ) {
   first_inner = @pending.size
-  for entry in layout.entries { @add_entry(source, id, atoms, entry) }
+  for entry in layout.entries {
+    value = @add_entry(source, id, atoms, entry)
+    labeling.label_entry(edit @tree, source, value, atoms, entry, setting)
+  }
 
   shows_habit = layout.entries.size > 1 or layout.binder is not none or setting.is_named()
   habit: Separator? = if shows_habit { layout.separator } else { setting.habit }
   for edit inner in @pending[first_inner..] { inner.habit = habit }
 }
 
-fn Builder.add_entry(edit self, source: Source, parent: Id, atoms: [Atom], entry: Entry) {
+fn Builder.add_entry(edit self, source: Source, parent: Id, atoms: [Atom], entry: Entry) -> Id {
   key = entry.key.map(range => @add_key(source, parent, range.of(atoms)))
   content = entry.value.of(atoms)
   position = atoms.get(entry.value.start)?.first else atoms[atoms.size - 1].end
@@ -160,6 +157,7 @@ fn Builder.add_entry(edit self, source: Source, parent: Id, atoms: [Atom], entry
 
   @tree.slots[id].key = key
   @tree.slots[parent].children.push(id)
+  id
 }
 
 // A key can't be a reference, though Perl's $VAR1 is spelled like one.
@@ -201,6 +199,7 @@ fn Builder.add_segments(edit self, source: Source, parent: Id, atoms: [Atom]) {
     }
 
     @tree.slots[parent].children.push(id)
+    labeling.pass_mark_on(edit @tree, id)
   }
 }
 
