@@ -58,7 +58,7 @@ These are the ones that neither SPEC.md nor README.md gives. ⏎ stands for a li
 
 ### Searching
 - If a whole event is bare pairs, a key that's outside its fields finds that map, unless the fields match too.
-- A name finds a collection inside an unquoted value just if it would be one among the words of a log line. So `item` finds the `item(s)` in `T(note=2 item(s))`. That match's node is from a second tree, in which such values are `:mixed`.
+- A name finds an aside, a collection that the tree has as part of an unquoted value, if it would be one among the words of a log line. So `item` finds the `item(s)` in `T(note=2 item(s))`. That match's node is from a second tree, in which such values are `:mixed`.
 - A quoted string inside an unquoted value, as in `n=1 body "Order(id=7)"`, is searched too. It counts as incomplete if that value is, and as a guess if that value is one, or if it may be part of a wrapped string. A wrapped one is searched whole for a name alone, and part by part for a key and a value.
 - Pairs or fields that run to the end of an incomplete string, whitespace aside, have their last value cut off even if it has its closing quote or bracket. A string that's never closed may have been cut at its first real line break, so that goes for fields that run to there too.
 - A match is only possible if anything inside its value or key is incomplete or a guess, or if my name ends where the collection's may have been cut, as in `<Order`. So is one on a number that a comma and a digit follow, if the digits are cut off or beyond the limit, as in `T(total=1,00`.
@@ -66,7 +66,7 @@ These are the ones that neither SPEC.md nor README.md gives. ⏎ stands for a li
 
 ### At a limit
 - A quote before the limit opens or closes a string just as it does with no limit, even if what shows that lies beyond it, as in `#"a,b"` and `'O'Brien'`.
-- Bare pairs and fields that run to the limit, whitespace and line breaks aside, are cut off, and so is their last value, unless it's a string or a collection that has ended. They have all the rest of the event as their raw text, which has no key.
+- Bare pairs and fields that run to the limit, whitespace and line breaks aside, are cut off, and so is their last value, unless it's a string or a collection that has ended. They have all the rest of the event as their raw text.
 - A string that closes at the limit, whitespace aside, is cut off unless a comma, a semicolon or a closing bracket is next, since a mark or another part may follow.
 - A key's collection that closes at the limit is cut off if it may only be a type, as in `a=[]int{1}` and `a=Set(1) { 7 }`. That's so if a letter or `*` comes right after the limit, or `(`, `[`, `{` or `"` is next.
 - A key's unquoted text is a guess if reading stops at the comma or semicolon after it, as in `T(to=Smith,`.
